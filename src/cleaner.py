@@ -1,0 +1,32 @@
+"""The Python side of cleaner.stet."""
+import re
+import unicodedata
+
+# These stand inside a word, as in Ng'ang'a, and people often leave them out.
+APOSTROPHES = str.maketrans("", "", "'`´‘’ʻʼ′")
+ARROWS = ">→⇒⟶➔➜➡"
+
+DOT_BETWEEN_INITIALS = re.compile(r"(?<=\b[a-z])\.(?=[a-z]\b)")
+
+# A number is a word of its own, so that "no46" is "no 46" and "Umoja1" is "umoja 1".
+WORD = re.compile(r"[0-9]+|[^0-9 ]+")
+
+
+def plain(char: str) -> str:
+    category = unicodedata.category(char)
+    if category == "Nd":
+        return str(unicodedata.decimal(char))
+    if category.startswith("L") or char == ".":
+        return char
+    if category.startswith("M") or category == "Cf":  # accents and invisible characters
+        return ""
+    return " to " if char in ARROWS else " "
+
+
+def words(text: str) -> list[str]:
+    # Decomposing turns ´ into a space and an accent, and ＇ into ', so apostrophes are removed both
+    # before and after it. Folding comes after it because it can yield capitals, as it does for 𝐊.
+    decomposed = unicodedata.normalize("NFKD", text.translate(APOSTROPHES))
+    folded = decomposed.casefold().translate(APOSTROPHES)
+    letters = "".join(map(plain, folded))
+    return WORD.findall(DOT_BETWEEN_INITIALS.sub("", letters).replace(".", " "))

@@ -1,0 +1,29 @@
+test "case, accents and fancy letters don't matter" {
+  expect clean("KENCOM") == "kencom"
+  expect clean("Gĩthũrai") == "githurai"
+  expect clean("Gi\u{303}thu\u{303}rai") == "githurai"
+  expect clean("𝐊𝐞𝐧𝐜𝐨𝐦 Ｙａｙａ") == "kencom yaya"
+  expect clean("Ken\u{200b}com") == "kencom"
+}
+
+test "an apostrophe doesn't split a word" {
+  mark = each("'", "’", "‘", "`", "´", "ʼ", "＇")
+  expect clean("Ng{mark}ang{mark}a") == "nganga"
+}
+
+test "other punctuation does, unless it's between initials" {
+  expect clean("  T-Mall,\tYaya.Adams?! 🚐") == "t mall yaya adams"
+  expect clean("G.P.O.") == "gpo"
+  expect clean("?!") == ""
+}
+
+test "a number is a word of its own, in ASCII digits" {
+  expect clean("no.46 17B Umoja1") == "no 46 17 b umoja 1"
+  expect clean("٤٦ ４６") == "46 46"
+}
+
+test "an arrow means to" {
+  expect clean("Kencom{each("->", "→", " ➡️ ")}Yaya") == "kencom to yaya"
+}
+
+test "cleaning twice changes nothing more" (text: Text) { expect clean(clean(text)) == clean(text) }
