@@ -1,0 +1,11 @@
+// The stages, and the routes that join them.
+
+pub type StageId = index of Network.stages
+
+// `code` is what the files call the stage, and is the only part that no other stage shares.
+pub data Stage { code: Text, name: Text, neighborhood: Text?, nicknames: List<Text> = [] }
+
+// A route runs one way. Its return trip is another Route, which usually has the same name.
+pub data Route { name: Text, stages: List<StageId> }
+
+pub data Network { stages: List<Stage>, routes: List<Route> }
