@@ -1,0 +1,125 @@
+// Finds the ride between two stages that has the fewest changes.
+import ./network { Network, Route, StageId }
+
+// One matatu's part of a ride. `route` is a position in the network's routes, and `boards_at` and
+// `alights_at` are the positions of `from` and `to` in that route, which may pass a stage twice.
+pub data Leg { route: Size, from: StageId, to: StageId, boards_at: Size, alights_at: Size }
+
+pub type Ride = List<Leg> where not it.is_empty()
+
+// The leg visits its two stages in that order on a listed route.
+pub spec fn is_listed(routes: [Route], leg: Leg) -> Bool {
+  leg.route < routes.size
+    and leg.boards_at < leg.alights_at < routes[leg.route].stages.size
+    and routes[leg.route].stages[leg.boards_at] == leg.from
+    and routes[leg.route].stages[leg.alights_at] == leg.to
+}
+
+// A passenger who takes these legs in turn gets from `origin` to `destination` without walking.
+pub spec fn can_be_ridden(
+  routes: [Route],
+  legs: [Leg],
+  origin: StageId,
+  destination: StageId,
+) -> Bool {
+  legs.size > 0
+    and legs[0].from == origin
+    and legs[legs.size - 1].to == destination
+    and (every leg in legs { is_listed(routes, leg) })
+    and (every i in 1..legs.size { legs[i - 1].to == legs[i].from })
+}
+
+// Rides are compared by these fields, in this order.
+data Cost { legs: Int, stops: Int }
+
+Cost is Ordered
+
+// The cheapest known way to a stage. The origin's has no leg.
+data Arrival { cost: Cost, last_leg: Leg? }
+
+spec fn are_sound(routes: [Route], arrivals: [Arrival?]) -> Bool {
+  every stage, arrival in arrivals {
+    if arrival is some(known) and known.last_leg is some(leg) {
+      is_listed(routes, leg) and Int(leg.to) == stage
+    }
+  }
+}
+
+// Returns the ride with the fewest changes, and of those the one with the fewest stops. Returns
+// none if no routes join the two stages, or if they're the same stage.
+pub fn find(network: Network, origin: StageId, destination: StageId) -> Ride? {
+  claim if result is some(ride) { can_be_ridden(network.routes, ride, origin, destination) }
+
+  if origin == destination { return none }
+
+  var arrivals = List<Arrival?>.filled(network.stages.size, none), legs_taken = 0
+  arrivals[Int(origin)] = Arrival { cost: Cost { legs: 0, stops: 0 }, last_leg: none }
+
+  // Each round reaches the stages that take one more leg.
+  while arrivals[Int(destination)] is none {
+    invariant are_sound(network.routes, arrivals)
+
+    if not arrivals.any(arrival => arrival?.cost.legs == legs_taken) { return none }
+    for route in 0..network.routes.size {
+      ride_along(network.routes, route, legs_taken, edit arrivals)
+    }
+
+    legs_taken += 1
+  }
+
+  trace_back(network.routes, arrivals, origin, destination)
+}
+
+// Boards the route at the stages that take `legs_taken` legs, and records each cheaper arrival.
+fn ride_along(routes: [Route], route: Size, legs_taken: Int, edit arrivals: [Arrival?]) {
+  proved require are_sound(routes, arrivals)
+  claim are_sound(routes, arrivals)
+
+  stages = routes[route].stages
+  var boards_at: Size = 0, aboard: Cost? = none
+  for at, stage in stages {
+    invariant are_sound(routes, arrivals) and (aboard is none or boards_at < at)
+
+    if edit aboard is some(cost) {
+      cost.stops += 1
+      if is_cheaper(cost, arrivals[Int(stage)]?.cost) {
+        leg = Leg { route, from: stages[boards_at], to: stage, boards_at, alights_at: at }
+        arrivals[Int(stage)] = Arrival { cost, last_leg: leg }
+      }
+    }
+
+    if arrivals[Int(stage)] is some(waiting) and waiting.cost.legs == legs_taken {
+      boarded = Cost { ..waiting.cost, legs: legs_taken + 1 }
+      if is_cheaper(boarded, aboard) { (boards_at, aboard) = (at, copy boarded) }
+    }
+  }
+}
+
+fn is_cheaper(cost: Cost, best: Cost?) -> Bool {
+  if best is some(known) { cost < known } else { true }
+}
+
+fn trace_back(
+  routes: [Route],
+  arrivals: [Arrival?],
+  origin: StageId,
+  destination: StageId,
+) -> Ride {
+  proved require are_sound(routes, arrivals) and origin != destination
+  claim can_be_ridden(routes, result, origin, destination)
+
+  var legs = List<Leg>(), stage = destination
+  while stage != origin {
+    invariant if legs.is_empty() {
+      stage == destination
+    } else {
+      can_be_ridden(routes, legs, stage, destination)
+    }
+
+    leg = arrivals[Int(stage)]?.last_leg else panic("every leg starts at a stage that was reached")
+    legs.insert(0, leg)
+    stage = leg.from
+  }
+
+  legs
+}
