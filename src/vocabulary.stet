@@ -1,0 +1,90 @@
+// Everything that a phrase in a request can mean, and the misspellings that are forgiven.
+import spelling
+import ./cleaner
+import ./network { Network, StageId }
+
+pub type Direction = from | to
+pub type Meaning = stage(StageId) | direction(Direction) | filler
+
+// `typos` counts the letters that were added, dropped, changed or swapped. It's 0 for an exact
+// match.
+pub data Match { meaning: Meaning, typos: Int }
+
+// These are in English, Swahili and Sheng, and are spelled as the cleaner leaves them.
+const from_words = "from frm kutoka toka natoka niko"
+const to_words = "to till until towards hadi mpaka kwenda kuenda naenda"
+const filler_words = """
+  a am an and at bus by can do get go going hello hey hi how i im in is mat matatu me near need no
+  number on please pls plz ride route stage stop take thanks the then via want way what which
+  asante gani gari kwa na namba nataka ni niaje pale sasa tafadhali ya
+  """
+
+const max_typos = 2
+
+// In a very short name, such as GPO, one letter is enough to make another word.
+table typos_forgiven(name_length: Size) -> Int {
+  0..=3 => 0
+  4..=7 => 1
+  else  => max_typos
+}
+
+// A name that may be misspelled.
+type Name { text: Text, length: Size, digits: Text, meaning: Meaning }
+
+pub type Vocabulary {
+  meanings: Map<Text, List<Meaning>> = Map(),
+  names: List<Name> = [],
+  most_words: Int = 0,
+}
+
+pub fn Vocabulary.of(network: Network) -> Vocabulary {
+  var vocabulary = Vocabulary {}
+  for word in from_words.words() { vocabulary.add(word, :direction(:from)) }
+  for word in to_words.words() { vocabulary.add(word, :direction(:to)) }
+  for word in filler_words.words() { vocabulary.add(word, :filler) }
+
+  for id: StageId, stage in network.stages {
+    vocabulary.add_name(cleaner.clean(stage.name), :stage(id))
+    for nickname in stage.nicknames { vocabulary.add_name(cleaner.clean(nickname), :stage(id)) }
+  }
+
+  vocabulary
+}
+
+// Adds a phrase that only matches exactly.
+fn Vocabulary.add(edit self, phrase: Str, meaning: Meaning) {
+  @meanings.get_or_insert(phrase, []).push_unique(meaning)
+  @most_words = max(@most_words, phrase.words().count())
+}
+
+fn Vocabulary.add_name(edit self, name: Str, meaning: Meaning) {
+  @add(name, meaning)
+  @names.push(Name { text: name, length: name.char_count(), digits: digits_of(name), meaning })
+}
+
+// No phrase with more words than this matches anything. Each typo could be a stray space.
+pub fn Vocabulary.longest_phrase(self) -> Int { @most_words + max_typos }
+
+// Returns all that a clean phrase may mean.
+pub fn Vocabulary.look_up(self, phrase: Str) -> List<Match> {
+  // A known phrase means just what it's known for, and is never taken for a misspelling.
+  claim if @meanings.get(phrase) is some(known) {
+    result.map(found => found.meaning) == known and every found in result { found.typos == 0 }
+  }
+
+  if @meanings.get(phrase) is some(known) {
+    return known.map(meaning => Match { meaning, typos: 0 })
+  }
+
+  length = phrase.char_count()
+  digits = digits_of(phrase)
+  @names.filter_map(name => {
+    forgiven = typos_forgiven(name.length)
+
+    // A different number is another place, and no typo: Umoja 2 isn't Umoja 1.
+    if (name.length - length).abs() > forgiven or name.digits != digits { return none }
+    Match { meaning: name.meaning, typos: try spelling.distance(phrase, name.text, forgiven) }
+  })
+}
+
+fn digits_of(phrase: Str) -> Text { phrase.words().filter(word => word[0].is_digit()).join("") }
