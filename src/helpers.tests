@@ -22,3 +22,7 @@ pub fn network_of(stages: [Stage], routes: [List<Int>]) -> Network {
 
   network
 }
+
+pub fn stages_named(names: [Str]) -> Network {
+  network_of(names.map(name => Stage { code: name, name, neighborhood: none }), [])
+}

@@ -1,5 +1,4 @@
-import ./helpers { network_of, sample }
-import ./network { Stage }
+import ./helpers { sample, stages_named }
 
 // Returns the code of each stage that the phrase matches, with its number of typos.
 fn stages_for(phrase: Str, network: Network) -> Text {
@@ -10,10 +9,6 @@ fn stages_for(phrase: Str, network: Network) -> Text {
       "{network.stages[id].code}:{found.typos}"
     })
     .join(" ")
-}
-
-fn stages_named(names: [Str]) -> Network {
-  network_of(names.map(name => Stage { code: name, name, neighborhood: none }), [])
 }
 
 test "a name or a nickname finds every stage that has it" {

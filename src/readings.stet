@@ -1,0 +1,118 @@
+// Finds every way to read a request as an origin and a destination.
+//
+// A request has two halves, and each names one stage, perhaps after a word such as "from" or "to".
+// Filler may come anywhere. Every word has to be accounted for, since a word that's skipped could
+// be the one that tells Kenyatta from Kenyatta Market.
+import ./cleaner { Word }
+import ./network { StageId }
+import ./vocabulary { Direction, Match, Vocabulary }
+
+// One end of a trip, and how the passenger referred to it.
+pub data End { stage: StageId, typos: Int }
+
+// `phrases` is how many phrases the request was divided into.
+pub data Reading { origin: End, destination: End, phrases: Int }
+
+// A known phrase, which is the request's words from `start` up to `end`.
+data Mention { start: Size, end: Size, found: Match }
+
+data Half { direction: Direction? = none, end: End? = none }
+
+// A reading of the words so far. `current` is the second half once there's a `first`.
+data Draft { first: Half? = none, current: Half = Half {}, phrases: Int = 0 }
+
+pub fn all(vocabulary: Vocabulary, words: [Word]) -> List<Reading> {
+  // Item n has the drafts of the first n words. They're sets, so that the many ways to divide a
+  // long request aren't each followed separately.
+  var drafts = List.filled(words.size + 1, Set<Draft>())
+  drafts[0].add(Draft {})
+  for mention in mentions(vocabulary, words) {
+    for draft in drafts[mention.start].keys() {
+      if draft.followed_by(mention.found) is some(next) { drafts[mention.end].add(next) }
+      if draft.with_second_half()?.followed_by(mention.found) is some(next) {
+        drafts[mention.end].add(next)
+      }
+    }
+  }
+
+  drafts[words.size].keys().flat_map(draft => draft.readings())
+}
+
+// Returns each run of words that's in no known phrase, to explain why a request has no reading.
+pub fn unknown_phrases(vocabulary: Vocabulary, words: [Word]) -> List<Text> {
+  var is_known = List.filled(words.size, false)
+  for mention in mentions(vocabulary, words) {
+    for at in mention.start..mention.end { is_known[at] = true }
+  }
+
+  var unknown = List<Text>()
+  for at, word in words {
+    if is_known[at] { continue }
+    if at == 0 or is_known[at - 1] {
+      unknown.push(word)
+    } else {
+      unknown[unknown.size - 1].add(" {word}")
+    }
+  }
+
+  unknown
+}
+
+// Returns them in order of where they start.
+fn mentions(vocabulary: Vocabulary, words: [Word]) -> List<Mention> {
+  var all_found = List<Mention>()
+  for start in 0..words.size {
+    for end in start + 1..=min(start + vocabulary.longest_phrase(), words.size) {
+      for found in vocabulary.look_up(words[start..end].join(" ")) {
+        all_found.push(Mention { start, end, found })
+      }
+    }
+  }
+
+  all_found
+}
+
+// Returns none if the phrase can't come next in the current half.
+fn Draft.followed_by(self, found: Match) -> Draft? {
+  var next = Draft { ..self, phrases: @phrases + 1 }
+  match found.meaning {
+    :filler => {}
+
+    // The last one counts, as in "how to get from".
+    :direction(direction) if @current.end is none => next.current.direction = direction
+    :stage(stage) if @current.end is none => next.current.end = End { stage, typos: found.typos }
+    :direction(_) | :stage(_) => return none
+  }
+
+  next
+}
+
+fn Draft.with_second_half(self) -> Draft? {
+  if @first is not none or @current.end is none { return none }
+  Draft { ..self, first: @current, current: Half {} }
+}
+
+type Order = origin_first | destination_first | either | neither
+
+// A "to" at the start settles nothing, since it may be the one in "I want to go".
+table order_of(first: Direction?, second: Direction?) -> Order {
+  _           | some(:to)   => :origin_first
+  some(:from) | some(:from) => :neither
+  _           | some(:from) => :destination_first
+  some(:to)   | none        => :either
+  _           | none        => :origin_first
+}
+
+fn Draft.readings(self) -> List<Reading> {
+  half = @first else return []
+  first = half.end else return []
+  second = @current.end else return []
+  forward = Reading { origin: first, destination: second, phrases: @phrases }
+  backward = Reading { origin: second, destination: first, phrases: @phrases }
+  match order_of(half.direction, @current.direction) {
+    :origin_first => [forward]
+    :destination_first => [backward]
+    :either => [forward, backward]
+    :neither => []
+  }
+}

@@ -1,0 +1,60 @@
+import ./cleaner { Cleaner }
+import ./helpers { sample, stages_named }
+import ./network { Network }
+
+// Returns the distinct trips that the request can be read as.
+fn trips(request: Str, network: Network) -> Text {
+  readings = all(Vocabulary.of(network), Cleaner.words(request))
+  found = readings.map(reading => {
+    "{network.stages[reading.origin.stage].code} > {network.stages[reading.destination.stage].code}"
+  })
+
+  Set.of(found).keys().sorted().join(", ")
+}
+
+test "the origin is found however the request is put" {
+  request = each(
+    "kencom to karen",
+    "Kencom Karen",
+    "kencom -> karen",
+    "from kencom, karen",
+    "karen from kencom",
+    "to karen from kencom pls",
+    "Hi, how to get from Kencom stage to Karen?",
+    "I want to go to karen from kencom",
+    "kutoka kencom hadi karen",
+    "naenda karen, niko kencom",
+  )
+
+  expect trips(request, sample()) == "kencom > karen"
+}
+
+test "a lone to at the start is read both ways" {
+  expect trips("i want to go kencom karen", sample()) == "karen > kencom, kencom > karen"
+}
+
+test "the origin can end wherever both halves are names" {
+  network = stages_named(["Ruai", "Ruai Bypass", "Bypass Kamakis", "Kamakis"])
+  expect trips("ruai bypass kamakis", network) == "Ruai > Bypass Kamakis, Ruai Bypass > Kamakis"
+  expect trips("ruai bypass to kamakis", network) == "Ruai Bypass > Kamakis"
+}
+
+test "a name may have a linking word in it" {
+  network = stages_named(["Gate to Heaven", "Kwa Njenga"])
+  expect trips("gate to heaven to kwa njenga", network) == "Gate to Heaven > Kwa Njenga"
+}
+
+test "no word is skipped" {
+  expect trips("kenyatta markt to gpo", sample()) == "kenyatta-market > gpo"
+  expect trips("ngong road to gpo", sample()) == ""
+}
+
+test "a request needs one origin and one destination" {
+  request = each("", "to", "to kencom", "gpo to kencom to bomas", "from gpo from kencom")
+  expect trips(request, sample()) == ""
+}
+
+test "words that aren't known are picked out" {
+  unknown = unknown_phrases(Vocabulary.of(sample()), Cleaner.words("Two Rivers to ngong road"))
+  expect unknown == ["two rivers", "road"]
+}
