@@ -1,5 +1,6 @@
 import ./network { Network, Route, Stage, StageId }
 import ./network_files
+import ./readings { Reading }
 
 pub const stages_csv: Str = embed "../sample/stages.csv"
 pub const routes_csv: Str = embed "../sample/routes.csv"
@@ -25,4 +26,13 @@ pub fn network_of(stages: [Stage], routes: [List<Int>]) -> Network {
 
 pub fn stages_named(names: [Str]) -> Network {
   network_of(names.map(name => Stage { code: name, name, neighborhood: none }), [])
+}
+
+// Lists the distinct trips among the readings, by their stages' codes.
+pub fn trips_of(readings: [Reading], network: Network) -> Text {
+  trips = readings.map(reading => {
+    "{network.stages[reading.origin.stage].code} > {network.stages[reading.destination.stage].code}"
+  })
+
+  Set.of(trips).keys().sorted().join(", ")
 }

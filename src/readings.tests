@@ -1,15 +1,9 @@
 import ./cleaner { Cleaner }
-import ./helpers { sample, stages_named }
+import ./helpers { sample, stages_named, trips_of }
 import ./network { Network }
 
-// Returns the distinct trips that the request can be read as.
 fn trips(request: Str, network: Network) -> Text {
-  readings = all(Vocabulary.of(network), Cleaner.words(request))
-  found = readings.map(reading => {
-    "{network.stages[reading.origin.stage].code} > {network.stages[reading.destination.stage].code}"
-  })
-
-  Set.of(found).keys().sorted().join(", ")
+  trips_of(all(Vocabulary.of(network), Cleaner.words(request)), network)
 }
 
 test "the origin is found however the request is put" {

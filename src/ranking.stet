@@ -1,0 +1,47 @@
+// Picks the best of a request's readings.
+import ./readings { End, Reading }
+
+// Readings are compared by these fields, in this order, and less is better. `phrases` lets a whole
+// name beat a shorter one with other words around it.
+pub data Penalty { misspelled_ends: Int, typos: Int, phrases: Int }
+
+pub Penalty is Ordered
+
+pub fn penalty(reading: Reading) -> Penalty {
+  Penalty {
+    misspelled_ends: count_ends(reading, end => end.typos != 0),
+    typos: reading.origin.typos + reading.destination.typos,
+    phrases: reading.phrases,
+  }
+}
+
+fn count_ends(reading: Reading, counts: fn(End) -> Bool) -> Int {
+  (if counts(reading.origin) { 1 } else { 0 }) + (if counts(reading.destination) { 1 } else { 0 })
+}
+
+pub spec fn exact_ends(reading: Reading) -> Int {
+  match (reading.origin.typos, reading.destination.typos) {
+    (0, 0) => 2
+    (0, _) | (_, 0) => 1
+    else => 0
+  }
+}
+
+// Returns all the readings that tie for first place.
+pub fn best(readings: [Reading]) -> List<Reading> {
+  claim result.is_empty() == readings.is_empty()
+  claim every chosen in result { readings.has(chosen) }
+  claim every chosen in result {
+    every other in readings {
+      penalty(chosen) <= penalty(other) and result.has(other) == (penalty(other) == penalty(chosen))
+    }
+  }
+
+  // Whatever else is in its favor, a misspelled match never beats an exact one, or ties with it.
+  claim every chosen in result {
+    every other in readings { exact_ends(chosen) >= exact_ends(other) }
+  }
+
+  least = readings.map(penalty).min() else return []
+  readings.filter(reading => penalty(reading) == least)
+}
