@@ -1,0 +1,70 @@
+// Decides whether a request's readings settle on one ride.
+import ./network { Network }
+import ./ranking
+import ./readings { Reading }
+import ./rides { Ride }
+
+pub type Decision =
+  | ride(Ride)
+  | question(choices: List<Ride>)
+  | no_ride(best: List<Reading>)
+  | not_understood
+
+// The rides that the passenger is told of.
+pub spec fn offers(decision: Decision, ride: Ride) -> Bool {
+  match decision {
+    :ride(only) => only == ride
+    :question(choices) => choices.has(ride)
+    :no_ride(_) | :not_understood => false
+  }
+}
+
+pub fn ride_for(network: Network, reading: Reading) -> Ride? {
+  rides.find(network, reading.origin.stage, reading.destination.stage)
+}
+
+pub fn decide(network: Network, readings: [Reading]) -> Decision {
+  // No best reading's ride is left out, so if two of them differ, the result has to be a question.
+  claim every reading in ranking.best(readings) {
+    if ride_for(network, reading) is some(ride) { offers(result, ride) }
+  }
+
+  // Nothing else is offered, not even when the best readings have no ride and a worse one has.
+  claim if result is :ride(ride) { serves_one_of(network, ranking.best(readings), ride) }
+  claim if result is :question(choices) {
+    every ride in choices { serves_one_of(network, ranking.best(readings), ride) }
+  }
+
+  // Nobody is asked a question that has just one answer.
+  claim if result is :question(choices) { choices.size >= 2 and choices[0] != choices[1] }
+  claim (result is :not_understood) == readings.is_empty()
+
+  best = ranking.best(readings)
+  if best.is_empty() { return :not_understood }
+
+  choices = distinct_rides(network, best)
+  match choices {
+    [] => :no_ride(best)
+    [only] => :ride(only)
+    else => :question(choices)
+  }
+}
+
+pub spec fn serves_one_of(network: Network, readings: [Reading], ride: Ride) -> Bool {
+  any reading in readings {
+    rides.can_be_ridden(network.routes, ride, reading.origin.stage, reading.destination.stage)
+  }
+}
+
+// Those with fewer changes come first.
+fn distinct_rides(network: Network, readings: [Reading]) -> List<Ride> {
+  claim every reading in readings {
+    if ride_for(network, reading) is some(ride) { result.has(ride) }
+  }
+
+  claim every ride in result { serves_one_of(network, readings, ride) }
+  claim if result.size >= 2 { result[0] != result[1] }
+
+  found = Set.of(readings.filter_map(reading => ride_for(network, reading)))
+  found.keys().sorted_by(ride => ride.size)
+}
