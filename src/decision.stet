@@ -56,7 +56,7 @@ pub spec fn serves_one_of(network: Network, readings: [Reading], ride: Ride) -> 
   }
 }
 
-// Those with fewer changes come first.
+// Those with fewer changes come first, and ties are in the order of the network's stages.
 fn distinct_rides(network: Network, readings: [Reading]) -> List<Ride> {
   claim every reading in readings {
     if ride_for(network, reading) is some(ride) { result.has(ride) }
@@ -66,5 +66,5 @@ fn distinct_rides(network: Network, readings: [Reading]) -> List<Ride> {
   claim if result.size >= 2 { result[0] != result[1] }
 
   found = Set.of(readings.filter_map(reading => ride_for(network, reading)))
-  found.keys().sorted_by(ride => ride.size)
+  found.keys().sorted_by(ride => (ride.size, rides.origin_of(ride), rides.destination_of(ride)))
 }

@@ -13,7 +13,7 @@ fn outcome(request: Str, network: Network) -> Text {
 }
 
 fn trip(network: Network, ride: Ride) -> Text {
-  "{network.stages[ride[0].from].code} > {network.stages[ride[ride.size - 1].to].code}"
+  "{network.stages[rides.origin_of(ride)].code} > {network.stages[rides.destination_of(ride)].code}"
 }
 
 test "a clear request gets a ride" {

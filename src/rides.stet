@@ -7,6 +7,9 @@ pub data Leg { route: Size, from: StageId, to: StageId, boards_at: Size, alights
 
 pub type Ride = List<Leg> where not it.is_empty()
 
+pub fn origin_of(ride: Ride) -> StageId { ride[0].from }
+pub fn destination_of(ride: Ride) -> StageId { ride[ride.size - 1].to }
+
 // The leg visits its two stages in that order on a listed route.
 pub spec fn is_listed(routes: [Route], leg: Leg) -> Bool {
   leg.route < routes.size

@@ -1,0 +1,67 @@
+import ./helpers { network_of, sample, stages_named }
+import ./network { Stage }
+
+fn reply_on(network: Network, message: Str) -> Text {
+  Desk(network).reply(message).lines.join("\n")
+}
+
+test "a ride says what to take, where to board and where to alight" {
+  expect reply_on(sample(), "Kencom 👉 posta") == """
+    Kencom (CBD) to GPO (CBD), direct
+      Take the 46 towards Kawangware 46: Kencom (CBD) to GPO (CBD), 1 stop
+    """
+
+  expect reply_on(sample(), "karren hadi ronga") == """
+    Karen to Ongata Rongai (Rongai), 1 change
+      Take the 111 towards Railways: Karen to Railways (CBD), 5 stops
+      Take the 125 towards Ongata Rongai: Railways (CBD) to Ongata Rongai (Rongai), 5 stops
+    """
+}
+
+test "a question is about the end that's in doubt" {
+  expect reply_on(sample(), "total to kangemi") == """
+    Which stage did you mean to start from?
+      1. Total (Westlands), by 23
+      2. Total (Hurlingham), by 46 then 48 then 23
+    """
+
+  expect reply_on(sample(), "ngong to kenyatta") == """
+    Which stage did you mean to go to?
+      1. Kenyatta Hospital (Upper Hill), by 111
+      2. Kenyatta Market (Ngumo), by 111 then 7C
+    """
+}
+
+test "one question covers both ends" {
+  expect reply_on(sample(), "total to total") == """
+    Which trip did you mean?
+      1. Total (Hurlingham) to Total (Westlands), by 46 then 48 then 23
+      2. Total (Westlands) to Total (Hurlingham), by 23 then 48 then 46
+    """
+}
+
+test "namesakes in one neighborhood are told apart by their ids" {
+  stages = [
+    Stage { code: "upper", name: "Shell", neighborhood: "Ruaka" },
+    Stage { code: "lower", name: "SHELL", neighborhood: "Ruaka" },
+    Stage { code: "gpo", name: "GPO", neighborhood: none },
+  ]
+
+  expect reply_on(network_of(stages, [[0, 1, 2]]), "shell gpo") == """
+    Which stage did you mean to start from?
+      1. Shell (Ruaka) [upper], by 0
+      2. SHELL (Ruaka) [lower], by 0
+    """
+}
+
+test "a refusal says what's wrong" {
+  (message, expected) = each(
+    ("gpo to karen", "No listed routes go from GPO to Karen."),
+    ("gpo to gpo", "You're already at GPO."),
+    ("to karen", "Please name two stages: from where, and to where?"),
+    ("Two Rivers to Ruaka", `I don't know "two rivers" or "ruaka".`),
+  )
+
+  expect Desk(stages_named(["GPO", "Karen"])).reply(message)
+    == Reply { lines: [expected], is_refusal: true }
+}

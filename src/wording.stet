@@ -1,0 +1,95 @@
+// Puts rides, questions and refusals into words. Each reply is a list of lines.
+import ./cleaner
+import ./network { Network, Stage, StageId }
+import ./readings { Reading }
+import ./rides { Leg, Ride, destination_of, origin_of }
+
+pub type Wording { labels: SideTable<StageId, Text>, routes: List<Sign> }
+
+// What a matatu's conductor calls out.
+data Sign { name: Text, terminus: Text }
+
+pub fn Wording.of(network: Network) -> Wording {
+  var uses = Map<Text, Int>()
+  for stage in network.stages { uses.increment(cleaner.clean(label(stage))) }
+
+  // A passenger can only answer a question if its stages look different.
+  var labels = SideTable<StageId, Text>.filled(network.stages, "")
+  for id: StageId, stage in network.stages {
+    is_shared = uses[cleaner.clean(label(stage))] > 1
+    labels[id] = if is_shared { "{label(stage)} [{stage.code}]" } else { label(stage) }
+  }
+
+  routes = network.routes.map(route => {
+    terminus = route.stages.last() else panic("a route has stages")
+    Sign { name: route.name, terminus: network.stages[terminus].name }
+  })
+
+  Wording { labels, routes }
+}
+
+fn label(stage: Stage) -> Text {
+  if stage.neighborhood is some(neighborhood) and neighborhood != stage.name {
+    "{stage.name} ({neighborhood})"
+  } else {
+    stage.name
+  }
+}
+
+fn Wording.trip(self, from: StageId, to: StageId) -> Text { "{@labels[from]} to {@labels[to]}" }
+
+pub fn Wording.ride(self, ride: Ride) -> List<Text> {
+  changes = if ride.size == 1 { "direct" } else { (ride.size - 1).with_noun("change", "changes") }
+  ["{@trip(origin_of(ride), destination_of(ride))}, {changes}"] + ride.map(leg => "  {@leg(leg)}")
+}
+
+fn Wording.leg(self, leg: Leg) -> Text {
+  sign = @routes[leg.route]
+  stops = (leg.alights_at - leg.boards_at).with_noun("stop", "stops")
+  "Take the {sign.name} towards {sign.terminus}: {@trip(leg.from, leg.to)}, {stops}"
+}
+
+// Asks only about the end that's in doubt, if there's just one.
+pub fn Wording.question(self, choices: [Ride]) -> List<Text> {
+  require choices.size >= 2
+
+  (from, to) = (origin_of(choices[0]), destination_of(choices[0]))
+  if choices.all(ride => destination_of(ride) == to) {
+    ["Which stage did you mean to start from?"]
+      + @numbered(choices, ride => @labels[origin_of(ride)])
+  } else if choices.all(ride => origin_of(ride) == from) {
+    ["Which stage did you mean to go to?"]
+      + @numbered(choices, ride => @labels[destination_of(ride)])
+  } else {
+    ["Which trip did you mean?"]
+      + @numbered(choices, ride => @trip(origin_of(ride), destination_of(ride)))
+  }
+}
+
+fn Wording.numbered(self, choices: [Ride], describe: fn(Ride) -> Text) -> List<Text> {
+  List.filled_by(choices.size, at => {
+    routes = choices[at].map(leg => @routes[leg.route].name).join(" then ")
+    "  {at + 1}. {describe(choices[at])}, by {routes}"
+  })
+}
+
+pub fn Wording.no_ride(self, readings: [Reading]) -> List<Text> {
+  lines = readings.map(reading => {
+    (from, to) = (reading.origin.stage, reading.destination.stage)
+    if from == to {
+      "You're already at {@labels[from]}."
+    } else {
+      "No listed routes go from {@trip(from, to)}."
+    }
+  })
+
+  Set.of(lines).keys()
+}
+
+pub fn not_understood(unknown_phrases: [Text]) -> List<Text> {
+  if unknown_phrases.is_empty() {
+    ["Please name two stages: from where, and to where?"]
+  } else {
+    ["I don't know {unknown_phrases.map(phrase => "\"{phrase}\"").join(" or ")}."]
+  }
+}
