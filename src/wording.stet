@@ -1,4 +1,5 @@
-// Puts rides, questions and refusals into words. Each reply is a list of lines.
+// Puts rides, questions and refusals into words. Each reply is a list of lines, and all but the
+// first are indented, so that a batch's replies can be told apart.
 import ./cleaner
 import ./network { Network, Stage, StageId }
 import ./readings { Reading }
@@ -74,7 +75,7 @@ fn Wording.numbered(self, choices: [Ride], describe: fn(Ride) -> Text) -> List<T
 }
 
 pub fn Wording.no_ride(self, readings: [Reading]) -> List<Text> {
-  lines = readings.map(reading => {
+  reasons = readings.map(reading => {
     (from, to) = (reading.origin.stage, reading.destination.stage)
     if from == to {
       "You're already at {@labels[from]}."
@@ -83,7 +84,7 @@ pub fn Wording.no_ride(self, readings: [Reading]) -> List<Text> {
     }
   })
 
-  Set.of(lines).keys()
+  [Set.of(reasons).keys().join(" ")]
 }
 
 pub fn not_understood(unknown_phrases: [Text]) -> List<Text> {
