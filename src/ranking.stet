@@ -1,22 +1,19 @@
 // Picks the best of a request's readings.
-import ./readings { End, Reading }
+import ./readings { Reading }
 
 // Readings are compared by these fields, in this order, and less is better. `phrases` lets a whole
 // name beat a shorter one with other words around it.
-pub data Penalty { misspelled_ends: Int, typos: Int, phrases: Int }
+pub data Penalty { misspelled_ends: Int, mismatches: Int, typos: Int, phrases: Int }
 
 pub Penalty is Ordered
 
 pub fn penalty(reading: Reading) -> Penalty {
   Penalty {
-    misspelled_ends: count_ends(reading, end => end.typos != 0),
-    typos: reading.origin.typos + reading.destination.typos,
+    misspelled_ends: [reading.origin.typos, reading.destination.typos].count(typos => typos != 0),
+    mismatches: reading.mismatches,
+    typos: reading.origin.typos + reading.destination.typos + reading.neighborhood_typos,
     phrases: reading.phrases,
   }
-}
-
-fn count_ends(reading: Reading, counts: fn(End) -> Bool) -> Int {
-  (if counts(reading.origin) { 1 } else { 0 }) + (if counts(reading.destination) { 1 } else { 0 })
 }
 
 pub spec fn exact_ends(reading: Reading) -> Int {

@@ -1,6 +1,6 @@
 import ./cleaner { Cleaner }
-import ./helpers { stages_named, trips_of }
-import ./network { Network }
+import ./helpers { network_of, sample, stages_named, trips_of }
+import ./network { Network, Stage }
 import ./readings
 import ./vocabulary { Vocabulary }
 
@@ -29,4 +29,39 @@ test "a whole name beats a shorter one with filler" {
   network = stages_named(["Chief", "Kwa Chief", "GPO"])
   expect best_trips("gpo to kwa chief", network) == "GPO > Kwa Chief"
   expect best_trips("gpo to chief", network) == "GPO > Chief"
+}
+
+test "a neighborhood picks among namesakes" {
+  request = each(
+    "total westlands to gpo",
+    "Total in Westlands, GPO",
+    "westlands total gpo",
+    "totl westlnds to gpo",
+    "to gpo cbd from total (westlands)",
+  )
+
+  expect best_trips(request, sample()) == "total-westlands > gpo"
+}
+
+test "a neighborhood belongs to its own half of the request" {
+  expect best_trips("total hurlingham to total westlands", sample())
+    == "total-hurlingham > total-westlands"
+  expect best_trips("kangemi westlands to total", sample()).contains("> total-hurlingham")
+}
+
+test "a neighborhood that has none of the namesakes settles nothing" {
+  expect best_trips("total kasarani to gpo", sample())
+    == "total-hurlingham > gpo, total-westlands > gpo"
+}
+
+test "a neighborhood outweighs a typo, but never an exact name" {
+  stages = [
+    Stage { code: "south", name: "Kariobangi", neighborhood: "Embakasi" },
+    Stage { code: "north", name: "Kariobanga", neighborhood: "Kasarani" },
+    Stage { code: "gpo", name: "GPO", neighborhood: none },
+  ]
+
+  network = network_of(stages, [])
+  expect best_trips("karibangi kasarani to gpo", network) == "north > gpo"
+  expect best_trips("kariobangi kasarani to gpo", network) == "south > gpo"
 }

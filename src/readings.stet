@@ -1,8 +1,8 @@
 // Finds every way to read a request as an origin and a destination.
 //
 // A request has two halves, and each names one stage, perhaps after a word such as "from" or "to".
-// Filler may come anywhere. Every word has to be accounted for, since a word that's skipped could
-// be the one that tells Kenyatta from Kenyatta Market.
+// A neighborhood may come before or after its stage, and filler anywhere. Every word has to be
+// accounted for, since one that's skipped could be what tells Kenyatta from Kenyatta Market.
 import ./cleaner { Word }
 import ./network { StageId }
 import ./vocabulary { Direction, Match, Vocabulary }
@@ -10,16 +10,26 @@ import ./vocabulary { Direction, Match, Vocabulary }
 // One end of a trip, and how the passenger referred to it.
 pub data End { stage: StageId, typos: Int }
 
-// `phrases` is how many phrases the request was divided into.
-pub data Reading { origin: End, destination: End, phrases: Int }
+pub data Reading {
+  origin: End,
+  destination: End,
+  mismatches: Int,  // how often a stage isn't where the request says that it is
+  neighborhood_typos: Int,
+  phrases: Int,  // how many phrases the request was divided into
+}
 
 // A known phrase, which is the request's words from `start` up to `end`.
 data Mention { start: Size, end: Size, found: Match }
 
-data Half { direction: Direction? = none, end: End? = none }
+data Half { direction: Direction? = none, end: End? = none, neighborhood: Text? = none }
 
 // A reading of the words so far. `current` is the second half once there's a `first`.
-data Draft { first: Half? = none, current: Half = Half {}, phrases: Int = 0 }
+data Draft {
+  first: Half? = none,
+  current: Half = Half {},
+  neighborhood_typos: Int = 0,
+  phrases: Int = 0,
+}
 
 pub fn all(vocabulary: Vocabulary, words: [Word]) -> List<Reading> {
   // Item n has the drafts of the first n words. They're sets, so that the many ways to divide a
@@ -35,7 +45,7 @@ pub fn all(vocabulary: Vocabulary, words: [Word]) -> List<Reading> {
     }
   }
 
-  drafts[words.size].keys().flat_map(draft => draft.readings())
+  drafts[words.size].keys().flat_map(draft => draft.readings(vocabulary))
 }
 
 // Returns each run of words that's in no known phrase, to explain why a request has no reading.
@@ -79,9 +89,15 @@ fn Draft.followed_by(self, found: Match) -> Draft? {
     :filler => {}
 
     // The last one counts, as in "how to get from".
-    :direction(direction) if @current.end is none => next.current.direction = direction
+    :direction(direction) if @current.end is none and @current.neighborhood is none => {
+      next.current.direction = direction
+    }
     :stage(stage) if @current.end is none => next.current.end = End { stage, typos: found.typos }
-    :direction(_) | :stage(_) => return none
+    :neighborhood(name) if @current.neighborhood is none => {
+      next.current.neighborhood = name
+      next.neighborhood_typos += found.typos
+    }
+    :direction(_) | :stage(_) | :neighborhood(_) => return none
   }
 
   next
@@ -103,16 +119,28 @@ table order_of(first: Direction?, second: Direction?) -> Order {
   _           | none        => :origin_first
 }
 
-fn Draft.readings(self) -> List<Reading> {
+fn Draft.readings(self, vocabulary: Vocabulary) -> List<Reading> {
   half = @first else return []
   first = half.end else return []
   second = @current.end else return []
-  forward = Reading { origin: first, destination: second, phrases: @phrases }
-  backward = Reading { origin: second, destination: first, phrases: @phrases }
+  forward = Reading {
+    origin: first,
+    destination: second,
+    mismatches: mismatches(vocabulary, first.stage, half.neighborhood)
+      + mismatches(vocabulary, second.stage, @current.neighborhood),
+    neighborhood_typos: @neighborhood_typos,
+    phrases: @phrases,
+  }
+
+  backward = Reading { ..forward, origin: second, destination: first }
   match order_of(half.direction, @current.direction) {
     :origin_first => [forward]
     :destination_first => [backward]
     :either => [forward, backward]
     :neither => []
   }
+}
+
+fn mismatches(vocabulary: Vocabulary, stage: StageId, neighborhood: Str?) -> Int {
+  if neighborhood is some(name) and not vocabulary.is_in(stage, name) { 1 } else { 0 }
 }

@@ -4,7 +4,9 @@ import ./cleaner
 import ./network { Network, StageId }
 
 pub type Direction = from | to
-pub type Meaning = stage(StageId) | direction(Direction) | filler
+
+// A neighborhood is given by its clean name.
+pub type Meaning = stage(StageId) | neighborhood(Text) | direction(Direction) | filler
 
 // `typos` counts the letters that were added, dropped, changed or swapped. It's 0 for an exact
 // match.
@@ -35,6 +37,7 @@ pub type Vocabulary {
   meanings: Map<Text, List<Meaning>> = Map(),
   names: List<Name> = [],
   most_words: Int = 0,
+  stages_in: Map<Text, Set<StageId>> = Map(),
 }
 
 pub fn Vocabulary.of(network: Network) -> Vocabulary {
@@ -46,6 +49,7 @@ pub fn Vocabulary.of(network: Network) -> Vocabulary {
   for id: StageId, stage in network.stages {
     vocabulary.add_name(cleaner.clean(stage.name), :stage(id))
     for nickname in stage.nicknames { vocabulary.add_name(cleaner.clean(nickname), :stage(id)) }
+    if stage.neighborhood is some(name) { vocabulary.add_neighborhood(cleaner.clean(name), id) }
   }
 
   vocabulary
@@ -60,6 +64,15 @@ fn Vocabulary.add(edit self, phrase: Str, meaning: Meaning) {
 fn Vocabulary.add_name(edit self, name: Str, meaning: Meaning) {
   @add(name, meaning)
   @names.push(Name { text: name, length: name.char_count(), digits: digits_of(name), meaning })
+}
+
+fn Vocabulary.add_neighborhood(edit self, name: Str, stage: StageId) {
+  if not @stages_in.has(name) { @add_name(name, :neighborhood(name)) }
+  @stages_in.get_or_insert(name, Set()).add(stage)
+}
+
+pub fn Vocabulary.is_in(self, stage: StageId, neighborhood: Str) -> Bool {
+  @stages_in[neighborhood].has(stage)
 }
 
 // No phrase with more words than this matches anything. Each typo could be a stray space.
