@@ -20,7 +20,7 @@ pub spec fn offers(decision: Decision, ride: Ride) -> Bool {
 }
 
 pub fn ride_for(network: Network, reading: Reading) -> Ride? {
-  rides.find(network, reading.origin.stage, reading.destination.stage)
+  rides.find(network, reading.origin.stage, reading.destination.stage, reading.routes)
 }
 
 pub fn decide(network: Network, readings: [Reading]) -> Decision {

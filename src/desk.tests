@@ -18,6 +18,12 @@ test "a ride says what to take, where to board and where to alight" {
     """
 }
 
+test "a route that's mentioned is taken, unless it adds a change" {
+  expect reply_on(sample(), "kencom to ungwaro").contains("Take the 46 ")
+  expect reply_on(sample(), "kencom to ungwaro by 2").contains("Take the 2 ")
+  expect reply_on(sample(), "kencom to ungwaro by 7c") == reply_on(sample(), "kencom to ungwaro")
+}
+
 test "a question is about the end that's in doubt" {
   expect reply_on(sample(), "total to kangemi") == """
     Which stage did you mean to start from?

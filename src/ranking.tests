@@ -65,3 +65,26 @@ test "a neighborhood outweighs a typo, but never an exact name" {
   expect best_trips("karibangi kasarani to gpo", network) == "north > gpo"
   expect best_trips("kariobangi kasarani to gpo", network) == "south > gpo"
 }
+
+test "a route picks among namesakes, wherever it's mentioned" {
+  request = each("46 total to gpo", "total on the 46 to gpo", "total to gpo, route no.46")
+  expect best_trips(request, sample()) == "total-hurlingham > gpo"
+  expect best_trips("tao to knh 7c", sample()) == "kencom > knh"
+}
+
+test "routes that serve both namesakes, or neither, settle nothing" {
+  request = each("total to gpo on 23 then 46", "total to gpo on 125")
+  expect best_trips(request, sample()) == "total-hurlingham > gpo, total-westlands > gpo"
+}
+
+test "a number that completes a name is part of it" {
+  expect best_trips("gpo to kawangware 46", sample()) == "gpo > kawangware-46"
+  expect best_trips("gpo to kawangware on 46", sample()) == "gpo > kawangware"
+}
+
+test "a route's letter isn't filler" {
+  var network = network_of(stages_named(["Shell", "SHELL", "GPO"]).stages, [[0, 2], [1]])
+  (network.routes[0].name, network.routes[1].name) = ("17", "17A")
+  expect best_trips("17a shell to gpo", network) == "SHELL > GPO"
+  expect best_trips("17 shell to gpo", network) == "Shell > GPO"
+}

@@ -1,8 +1,8 @@
 // Finds every way to read a request as an origin and a destination.
 //
 // A request has two halves, and each names one stage, perhaps after a word such as "from" or "to".
-// A neighborhood may come before or after its stage, and filler anywhere. Every word has to be
-// accounted for, since one that's skipped could be what tells Kenyatta from Kenyatta Market.
+// A neighborhood may come before or after its stage, and routes and filler anywhere. Every word has
+// to be accounted for, since one that's skipped could be what tells Kenyatta from Kenyatta Market.
 import ./cleaner { Word }
 import ./network { StageId }
 import ./vocabulary { Direction, Match, Vocabulary }
@@ -13,7 +13,8 @@ pub data End { stage: StageId, typos: Int }
 pub data Reading {
   origin: End,
   destination: End,
-  mismatches: Int,  // how often a stage isn't where the request says that it is
+  routes: List<Size>,  // the positions in the network of the routes that were mentioned
+  mismatches: Int,     // how often a stage isn't where the request says that it is
   neighborhood_typos: Int,
   phrases: Int,  // how many phrases the request was divided into
 }
@@ -27,6 +28,7 @@ data Half { direction: Direction? = none, end: End? = none, neighborhood: Text? 
 data Draft {
   first: Half? = none,
   current: Half = Half {},
+  routes: List<Text> = [],
   neighborhood_typos: Int = 0,
   phrases: Int = 0,
 }
@@ -72,8 +74,15 @@ pub fn unknown_phrases(vocabulary: Vocabulary, words: [Word]) -> List<Text> {
 fn mentions(vocabulary: Vocabulary, words: [Word]) -> List<Mention> {
   var all_found = List<Mention>()
   for start in 0..words.size {
-    for end in start + 1..=min(start + vocabulary.longest_phrase(), words.size) {
+    var has_route = false
+    for end in reverse start + 1..min(start + vocabulary.longest_phrase(), words.size) + 1 {
       for found in vocabulary.look_up(words[start..end].join(" ")) {
+        // Only the longest route's name counts, so that 17A isn't also the 17 and the word "a".
+        if found.meaning is :route(_) {
+          if has_route { continue }
+          has_route = true
+        }
+
         all_found.push(Mention { start, end, found })
       }
     }
@@ -87,6 +96,7 @@ fn Draft.followed_by(self, found: Match) -> Draft? {
   var next = Draft { ..self, phrases: @phrases + 1 }
   match found.meaning {
     :filler => {}
+    :route(name) => next.routes.push_unique(name)
 
     // The last one counts, as in "how to get from".
     :direction(direction) if @current.end is none and @current.neighborhood is none => {
@@ -126,8 +136,9 @@ fn Draft.readings(self, vocabulary: Vocabulary) -> List<Reading> {
   forward = Reading {
     origin: first,
     destination: second,
-    mismatches: mismatches(vocabulary, first.stage, half.neighborhood)
-      + mismatches(vocabulary, second.stage, @current.neighborhood),
+    routes: @routes.flat_map(name => copy vocabulary.positions_of(name)),
+    mismatches: mismatches(vocabulary, first.stage, half.neighborhood, @routes)
+      + mismatches(vocabulary, second.stage, @current.neighborhood, @routes),
     neighborhood_typos: @neighborhood_typos,
     phrases: @phrases,
   }
@@ -141,6 +152,10 @@ fn Draft.readings(self, vocabulary: Vocabulary) -> List<Reading> {
   }
 }
 
-fn mismatches(vocabulary: Vocabulary, stage: StageId, neighborhood: Str?) -> Int {
-  if neighborhood is some(name) and not vocabulary.is_in(stage, name) { 1 } else { 0 }
+// Where a route is mentioned doesn't say which end it serves, as in "Total to Kencom on the 46". So
+// each end is tried against all the routes.
+fn mismatches(vocabulary: Vocabulary, stage: StageId, neighborhood: Str?, routes: [Text]) -> Int {
+  is_elsewhere = neighborhood is some(name) and not vocabulary.is_in(stage, name)
+  is_off_route = not routes.is_empty() and not routes.any(route => vocabulary.is_on(stage, route))
+  [is_elsewhere, is_off_route].count(is_mismatch => is_mismatch)
 }

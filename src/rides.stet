@@ -33,7 +33,7 @@ pub spec fn can_be_ridden(
 }
 
 // Rides are compared by these fields, in this order.
-data Cost { legs: Int, stops: Int }
+data Cost { legs: Int, unpreferred_legs: Int = 0, stops: Int }
 
 Cost is Ordered
 
@@ -48,9 +48,15 @@ spec fn are_sound(routes: [Route], arrivals: [Arrival?]) -> Bool {
   }
 }
 
-// Returns the ride with the fewest changes, and of those the one with the fewest stops. Returns
-// none if no routes join the two stages, or if they're the same stage.
-pub fn find(network: Network, origin: StageId, destination: StageId) -> Ride? {
+// Returns the ride with the fewest changes. Ties go to the one with the most legs on `preferred`
+// routes, and then to the fewest stops. Returns none if no routes join the two stages, or if
+// they're the same stage.
+pub fn find(
+  network: Network,
+  origin: StageId,
+  destination: StageId,
+  preferred: [Size] = [],
+) -> Ride? {
   claim if result is some(ride) { can_be_ridden(network.routes, ride, origin, destination) }
 
   if origin == destination { return none }
@@ -64,7 +70,7 @@ pub fn find(network: Network, origin: StageId, destination: StageId) -> Ride? {
 
     if not arrivals.any(arrival => arrival?.cost.legs == legs_taken) { return none }
     for route in 0..network.routes.size {
-      ride_along(network.routes, route, legs_taken, edit arrivals)
+      ride_along(network.routes, route, preferred.has(route), legs_taken, edit arrivals)
     }
 
     legs_taken += 1
@@ -74,7 +80,13 @@ pub fn find(network: Network, origin: StageId, destination: StageId) -> Ride? {
 }
 
 // Boards the route at the stages that take `legs_taken` legs, and records each cheaper arrival.
-fn ride_along(routes: [Route], route: Size, legs_taken: Int, edit arrivals: [Arrival?]) {
+fn ride_along(
+  routes: [Route],
+  route: Size,
+  is_preferred: Bool,
+  legs_taken: Int,
+  edit arrivals: [Arrival?],
+) {
   proved require are_sound(routes, arrivals)
   claim are_sound(routes, arrivals)
 
@@ -92,7 +104,8 @@ fn ride_along(routes: [Route], route: Size, legs_taken: Int, edit arrivals: [Arr
     }
 
     if arrivals[Int(stage)] is some(waiting) and waiting.cost.legs == legs_taken {
-      boarded = Cost { ..waiting.cost, legs: legs_taken + 1 }
+      unpreferred_legs = waiting.cost.unpreferred_legs + if is_preferred { 0 } else { 1 }
+      boarded = Cost { ..waiting.cost, legs: legs_taken + 1, unpreferred_legs }
       if is_cheaper(boarded, aboard) { (boards_at, aboard) = (at, copy boarded) }
     }
   }

@@ -31,16 +31,21 @@ test "a long direct ride beats a short one with a change" {
   expect ride.map(leg => leg.route) == [2]
 }
 
-// Returns the least legs and stops from the origin to each stage, by trying every possible leg
-// until nothing improves.
-fn least_costs(stage_count: Int, routes: [List<Int>], origin: Int) -> Map<Int, (Int, Int)> {
-  var least = Map.of_pairs([(origin, (0, 0))])
+// Returns the least legs, unpreferred legs and stops from the origin to each stage, by trying every
+// possible leg until nothing improves.
+fn least_costs(
+  stage_count: Int,
+  routes: [List<Int>],
+  preferred: [Size],
+  origin: Int,
+) -> Map<Int, (Int, Int, Int)> {
+  var least = Map.of_pairs([(origin, (0, 0, 0))])
   for _ in 0..stage_count {
-    for route in routes {
+    for number, route in routes {
       for i in 0..route.size {
         for j in i + 1..route.size {
-          (legs, stops) = least.get(route[i]) else continue
-          cost = (legs + 1, stops + j - i)
+          (legs, unpreferred, stops) = least.get(route[i]) else continue
+          cost = (legs + 1, unpreferred + if preferred.has(number) { 0 } else { 1 }, stops + j - i)
           least[route[j]] = min(cost, least.get(route[j]) else cost)
         }
       }
@@ -56,12 +61,19 @@ test "every ride is as cheap as a slow search's, and none is missed" (seed: u32)
   routes =
     List.filled_by(rng.below(9), _ => List.filled_by(2 + rng.below(5), _ => rng.below(stage_count)))
   network = plain_network(stage_count, routes)
+  preferred = List<Size>.filled_by(rng.below(4), _ => rng.below(9))
   for origin in 0..stage_count {
-    least = least_costs(stage_count, routes, origin)
+    least = least_costs(stage_count, routes, preferred, origin)
     for destination in 0..stage_count {
       if destination == origin { continue }
-      ride = find(network, id_of(network, "{origin}"), id_of(network, "{destination}"))
-      cost = ride.map(legs => (Int(legs.size), legs.sum(leg => leg.alights_at - leg.boards_at)))
+      ride = find(network, id_of(network, "{origin}"), id_of(network, "{destination}"), preferred)
+      cost = ride.map(
+        legs => (
+          Int(legs.size),
+          Int(legs.count(leg => not preferred.has(leg.route))),
+          legs.sum(leg => leg.alights_at - leg.boards_at),
+        )
+      )
       expect cost == least.get(destination)
     }
   }

@@ -5,8 +5,8 @@ import ./network { Network, StageId }
 
 pub type Direction = from | to
 
-// A neighborhood is given by its clean name.
-pub type Meaning = stage(StageId) | neighborhood(Text) | direction(Direction) | filler
+// A neighborhood or a route is given by its clean name.
+pub type Meaning = stage(StageId) | neighborhood(Text) | route(Text) | direction(Direction) | filler
 
 // `typos` counts the letters that were added, dropped, changed or swapped. It's 0 for an exact
 // match.
@@ -38,6 +38,8 @@ pub type Vocabulary {
   names: List<Name> = [],
   most_words: Int = 0,
   stages_in: Map<Text, Set<StageId>> = Map(),
+  routes_named: Map<Text, List<Size>> = Map(),
+  routes_at: Map<StageId, Set<Text>> = Map(),
 }
 
 pub fn Vocabulary.of(network: Network) -> Vocabulary {
@@ -50,6 +52,13 @@ pub fn Vocabulary.of(network: Network) -> Vocabulary {
     vocabulary.add_name(cleaner.clean(stage.name), :stage(id))
     for nickname in stage.nicknames { vocabulary.add_name(cleaner.clean(nickname), :stage(id)) }
     if stage.neighborhood is some(name) { vocabulary.add_neighborhood(cleaner.clean(name), id) }
+  }
+
+  for position, route in network.routes {
+    name = cleaner.clean(route.name)
+    vocabulary.add(name, :route(name))
+    vocabulary.routes_named.get_or_insert(name, []).push(position)
+    for stage in route.stages { vocabulary.routes_at.get_or_insert(stage, Set()).add(name) }
   }
 
   vocabulary
@@ -74,6 +83,13 @@ fn Vocabulary.add_neighborhood(edit self, name: Str, stage: StageId) {
 pub fn Vocabulary.is_in(self, stage: StageId, neighborhood: Str) -> Bool {
   @stages_in[neighborhood].has(stage)
 }
+
+pub fn Vocabulary.is_on(self, stage: StageId, route: Str) -> Bool {
+  @routes_at.get(stage) is some(routes) and routes.has(route)
+}
+
+// Returns the position in the network of each direction and branch of the route.
+pub fn Vocabulary.positions_of(self, route: Str) -> [Size] { @routes_named[route] }
 
 // No phrase with more words than this matches anything. Each typo could be a stray space.
 pub fn Vocabulary.longest_phrase(self) -> Int { @most_words + max_typos }
