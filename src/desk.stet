@@ -1,12 +1,18 @@
 // The help desk, which replies to each message that a passenger types.
-import ./cleaner { Cleaner }
+import ./cleaner { Cleaner, Word }
 import ./decision
 import ./network { Network }
 import ./readings
+import ./rides { Ride }
 import ./vocabulary { Vocabulary }
 import ./wording { Wording }
 
-pub type Desk { network: Network, vocabulary: Vocabulary, wording: Wording }
+pub type Desk {
+  network: Network,
+  vocabulary: Vocabulary,
+  wording: Wording,
+  choices: List<Ride> = [],  // from the latest request, if it got a question
+}
 
 // `is_refusal` is true if the reply is neither a ride nor a question.
 pub data Reply { lines: List<Text>, is_refusal: Bool = false }
@@ -15,11 +21,33 @@ pub fn Desk.new(take network: Network) -> Desk {
   Desk { vocabulary: Vocabulary.of(network), wording: Wording.of(network), network }
 }
 
-pub fn Desk.reply(self, message: Str) -> Reply {
+// A request names two stages, so a number by itself can only be the answer to a question.
+pub fn Desk.reply(edit self, message: Str) -> Reply {
   words = Cleaner.words(message)
+  if words is [word] and word.bytes.all(byte => byte.is_digit()) {
+    @reply_to_answer(word)
+  } else {
+    @reply_to_request(words)
+  }
+}
+
+// The question stays open, so that a slip of the thumb can be corrected.
+fn Desk.reply_to_answer(self, digits: Str) -> Reply {
+  if digits.to_int() is some(number) and 1 <= number <= @choices.size {
+    Reply { lines: @wording.ride(@choices[number - 1]) }
+  } else {
+    refusal(wording.no_such_choice(@choices.size))
+  }
+}
+
+fn Desk.reply_to_request(edit self, words: [Word]) -> Reply {
+  @choices.clear()
   match decision.decide(@network, readings.all(@vocabulary, words)) {
     :ride(ride) => Reply { lines: @wording.ride(ride) }
-    :question(choices) => Reply { lines: @wording.question(choices) }
+    :question(choices) => {
+      @choices = choices
+      Reply { lines: @wording.question(@choices) }
+    }
     :no_ride(best) => refusal(@wording.no_ride(best))
     :not_understood => refusal(wording.not_understood(readings.unknown_phrases(@vocabulary, words)))
   }

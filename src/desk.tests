@@ -2,7 +2,13 @@ import ./helpers { network_of, sample, stages_named }
 import ./network { Stage }
 
 fn reply_on(network: Network, message: Str) -> Text {
-  Desk(network).reply(message).lines.join("\n")
+  last_reply(network, [message]).lines.join("\n")
+}
+
+fn last_reply(network: Network, messages: [Str]) -> Reply {
+  var desk = Desk(network), reply = Reply { lines: [] }
+  for message in messages { reply = desk.reply(message) }
+  reply
 }
 
 test "a ride says what to take, where to board and where to alight" {
@@ -68,6 +74,25 @@ test "a refusal says what's wrong" {
     ("Two Rivers to Ruaka", `I don't know "two rivers" or "ruaka".`),
   )
 
-  expect Desk(stages_named(["GPO", "Karen"])).reply(message)
+  expect last_reply(stages_named(["GPO", "Karen"]), [message])
     == Reply { lines: [expected], is_refusal: true }
+}
+
+test "a number settles the question, and can be corrected" {
+  expect last_reply(sample(), ["total to kangemi", "1"])
+    == last_reply(sample(), ["total westlands to kangemi"])
+  expect last_reply(sample(), ["total to kangemi", "1", "9", "2."])
+    == last_reply(sample(), ["total hurlingham to kangemi"])
+}
+
+test "a number that isn't a choice is refused" {
+  number = each("0", "3", "99999999999999999999")
+  expect last_reply(sample(), ["total to kangemi", number])
+    == refusal(["Please answer with a number from 1 to 2."])
+}
+
+test "a later request closes the question, however it ends" {
+  later = each("gpo to yaya", "gpo to gpo", "gpo to mombasa")
+  expect last_reply(sample(), ["total to kangemi", later, "1"]) == last_reply(sample(), ["1"])
+  expect last_reply(sample(), ["1"]).lines[0].starts_with("There's no question to answer.")
 }

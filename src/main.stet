@@ -12,7 +12,7 @@ import ./network_files
 // Works out which stages a matatu passenger means, and prints a ride or a question.
 data Options {
   folder: cli.File,           // has stages.csv, routes.csv and nicknames.csv
-  messages: List<Text> = [],  // such as "kencom to yaya". Without any, reads lines of input
+  messages: List<Text> = [],  // a trip, or the number of a choice (default: lines of input)
 }
 
 Options is cli.Cli { folder as "FOLDER", messages as "MESSAGE" }
@@ -35,8 +35,7 @@ fn each_message(options: Options, handle: fn(Str)) {
 
 // Returns the exit code.
 fn run(options: Options) -> u8 {
-  desk = Desk(read_network(options.folder.path()))
-  var has_refused = false
+  var desk = Desk(read_network(options.folder.path())), has_refused = false
   each_message(options, message => {
     if message.is_blank() { return }
     reply = desk.reply(message)

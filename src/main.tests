@@ -1,5 +1,5 @@
 // These tests run the real main on a simulated machine.
-import server/scenarios { CommandResult, run_command, write_file }
+import server/scenarios { CommandResult, becomes_true, run_command, start_command, write_file }
 import ./helpers
 
 fn with_tool(scene: fn()) {
@@ -21,6 +21,18 @@ test "a request is an argument or a line of input" with scenarios {
     expect run_command("net", input: "odeon ngara\r\n \nngara from odeon")
       == CommandResult { stdout: to_ngara + to_ngara }
     expect run_command("net") == CommandResult {}
+  })
+}
+
+test "a question is printed before the command waits for its answer" with scenarios {
+  with_tool(() => {
+    process = start_command("net")
+    process.type_text("tao to ngara\n")
+    expect becomes_true(1s, () => process.stdout().contains("  1. Odeon (CBD), by 45\n"))
+
+    process.type_text("1\n")
+    process.close_input()
+    expect process.wait_for_exit(1s) == 0 and process.stdout().ends_with(to_ngara)
   })
 }
 

@@ -94,3 +94,11 @@ pub fn not_understood(unknown_phrases: [Text]) -> List<Text> {
     ["I don't know {unknown_phrases.map(phrase => "\"{phrase}\"").join(" or ")}."]
   }
 }
+
+pub fn no_such_choice(choice_count: Size) -> List<Text> {
+  if choice_count == 0 {
+    ["There's no question to answer. Please name two stages: from where, and to where?"]
+  } else {
+    ["Please answer with a number from 1 to {choice_count}."]
+  }
+}
