@@ -52,6 +52,15 @@ test "one question covers both ends" {
     """
 }
 
+test "a 2 between the stages may be the word to, or the route" {
+  expect reply_on(sample(), "odeon 2 ngara") == reply_on(sample(), "odeon to ngara")
+  expect reply_on(sample(), "kencom 2 ungwaro") == """
+    Which trip did you mean?
+      1. Kencom (CBD) to Kawangware (Dagoretti), by 46
+      2. Kencom (CBD) to Kawangware (Dagoretti), by 2
+    """
+}
+
 test "namesakes in one neighborhood are told apart by their ids" {
   stages = [
     Stage { code: "upper", name: "Shell", neighborhood: "Ruaka" },

@@ -77,6 +77,12 @@ test "routes that serve both namesakes, or neither, settle nothing" {
   expect best_trips(request, sample()) == "total-hurlingham > gpo, total-westlands > gpo"
 }
 
+test "a 2 that may mean to doesn't pick the namesake on route 2" {
+  network = network_of(stages_named(["Shell", "SHELL", "GPO"]).stages, [[2, 0], [0, 2], [1, 2]])
+  expect best_trips("shell 2 gpo", network) == "SHELL > GPO, Shell > GPO"
+  expect best_trips("shell to gpo 2", network) == "SHELL > GPO"
+}
+
 test "a number that completes a name is part of it" {
   expect best_trips("gpo to kawangware 46", sample()) == "gpo > kawangware-46"
   expect best_trips("gpo to kawangware on 46", sample()) == "gpo > kawangware"

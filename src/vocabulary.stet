@@ -14,7 +14,7 @@ pub data Match { meaning: Meaning, typos: Int }
 
 // These are in English, Swahili and Sheng, and are spelled as the cleaner leaves them.
 const from_words = "from frm kutoka toka natoka niko"
-const to_words = "to till until towards hadi mpaka kwenda kuenda naenda"
+const to_words = "to 2 till until towards hadi mpaka kwenda kuenda naenda"
 const filler_words = """
   a am an and at bus by can do get go going hello hey hi how i im in is mat matatu me near need no
   number on please pls plz ride route stage stop take thanks the then via want way what which

@@ -55,10 +55,12 @@ pub fn Wording.question(self, choices: [Ride]) -> List<Text> {
   require choices.size >= 2
 
   (from, to) = (origin_of(choices[0]), destination_of(choices[0]))
-  if choices.all(ride => destination_of(ride) == to) {
+  has_one_origin = choices.all(ride => origin_of(ride) == from)
+  has_one_destination = choices.all(ride => destination_of(ride) == to)
+  if has_one_destination and not has_one_origin {
     ["Which stage did you mean to start from?"]
       + @numbered(choices, ride => @labels[origin_of(ride)])
-  } else if choices.all(ride => origin_of(ride) == from) {
+  } else if has_one_origin and not has_one_destination {
     ["Which stage did you mean to go to?"]
       + @numbered(choices, ride => @labels[destination_of(ride)])
   } else {
