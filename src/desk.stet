@@ -49,7 +49,7 @@ fn Desk.reply_to_request(edit self, words: [Word]) -> Reply {
       Reply { lines: @wording.question(@choices) }
     }
     :no_ride(best) => refusal(@wording.no_ride(best))
-    :not_understood => refusal(wording.not_understood(readings.unknown_phrases(@vocabulary, words)))
+    :not_understood => refusal(@wording.not_understood(readings.obstacle(@vocabulary, words)))
   }
 }
 

@@ -87,6 +87,16 @@ test "a refusal says what's wrong" {
     == Reply { lines: [expected], is_refusal: true }
 }
 
+test "a neighborhood alone gets a list of its stages" {
+  expect reply_on(sample(), "kilimanii to gpo") == """
+    "kilimani" is a neighborhood. Please ask again with a stage, such as:
+      Yaya Centre (Kilimani)
+      Adams Arcade (Kilimani)
+    """
+
+  expect reply_on(sample(), "yaya kilimani").starts_with("Please name two stages")
+}
+
 test "a number settles the question, and can be corrected" {
   expect last_reply(sample(), ["total to kangemi", "1"])
     == last_reply(sample(), ["total westlands to kangemi"])

@@ -50,10 +50,32 @@ pub fn all(vocabulary: Vocabulary, words: [Word]) -> List<Reading> {
   drafts[words.size].keys().flat_map(draft => draft.readings(vocabulary))
 }
 
-// Returns each run of words that's in no known phrase, to explain why a request has no reading.
-pub fn unknown_phrases(vocabulary: Vocabulary, words: [Word]) -> List<Text> {
+// Why a request has no reading.
+pub type Obstacle =
+  | unknown_phrases(List<Text>)
+  | only_a_neighborhood(name: Text, stages: List<StageId>)
+  | not_two_stages
+
+pub fn obstacle(vocabulary: Vocabulary, words: [Word]) -> Obstacle {
+  known = mentions(vocabulary, words)
+  unknown = unknown_phrases(words, known)
+  if not unknown.is_empty() { return :unknown_phrases(unknown) }
+
+  for mention in known {
+    :neighborhood(name) = mention.found.meaning else continue
+    stages = vocabulary.stages_in(name)
+    if not known.any(other => other.found.meaning is :stage(stage) and stages.has(stage)) {
+      return :only_a_neighborhood(name, stages.keys())
+    }
+  }
+
+  :not_two_stages
+}
+
+// Returns each run of words that's in no known phrase.
+fn unknown_phrases(words: [Word], known: [Mention]) -> List<Text> {
   var is_known = List.filled(words.size, false)
-  for mention in mentions(vocabulary, words) {
+  for mention in known {
     for at in mention.start..mention.end { is_known[at] = true }
   }
 
@@ -155,7 +177,7 @@ fn Draft.readings(self, vocabulary: Vocabulary) -> List<Reading> {
 // Where a route is mentioned doesn't say which end it serves, as in "Total to Kencom on the 46". So
 // each end is tried against all the routes.
 fn mismatches(vocabulary: Vocabulary, stage: StageId, neighborhood: Str?, routes: [Text]) -> Int {
-  is_elsewhere = neighborhood is some(name) and not vocabulary.is_in(stage, name)
+  is_elsewhere = neighborhood is some(name) and not vocabulary.stages_in(name).has(stage)
   is_off_route = not routes.is_empty() and not routes.any(route => vocabulary.is_on(stage, route))
   [is_elsewhere, is_off_route].count(is_mismatch => is_mismatch)
 }

@@ -49,6 +49,6 @@ test "a request needs one origin and one destination" {
 }
 
 test "words that aren't known are picked out" {
-  unknown = unknown_phrases(Vocabulary.of(sample()), Cleaner.words("Two Rivers to ngong road"))
-  expect unknown == ["two rivers", "road"]
+  found = obstacle(Vocabulary.of(sample()), Cleaner.words("Two Rivers to ngong road"))
+  expect found == :unknown_phrases(["two rivers", "road"])
 }

@@ -37,7 +37,7 @@ pub type Vocabulary {
   meanings: Map<Text, List<Meaning>> = Map(),
   names: List<Name> = [],
   most_words: Int = 0,
-  stages_in: Map<Text, Set<StageId>> = Map(),
+  neighborhoods: Map<Text, Set<StageId>> = Map(),
   routes_named: Map<Text, List<Size>> = Map(),
   routes_at: Map<StageId, Set<Text>> = Map(),
 }
@@ -76,12 +76,12 @@ fn Vocabulary.add_name(edit self, name: Str, meaning: Meaning) {
 }
 
 fn Vocabulary.add_neighborhood(edit self, name: Str, stage: StageId) {
-  if not @stages_in.has(name) { @add_name(name, :neighborhood(name)) }
-  @stages_in.get_or_insert(name, Set()).add(stage)
+  if not @neighborhoods.has(name) { @add_name(name, :neighborhood(name)) }
+  @neighborhoods.get_or_insert(name, Set()).add(stage)
 }
 
-pub fn Vocabulary.is_in(self, stage: StageId, neighborhood: Str) -> Bool {
-  @stages_in[neighborhood].has(stage)
+pub fn Vocabulary.stages_in(self, neighborhood: Str) -> read Set<StageId> {
+  @neighborhoods[neighborhood]
 }
 
 pub fn Vocabulary.is_on(self, stage: StageId, route: Str) -> Bool {

@@ -2,7 +2,7 @@
 // first are indented, so that a batch's replies can be told apart.
 import ./cleaner
 import ./network { Network, Stage, StageId }
-import ./readings { Reading }
+import ./readings { Obstacle, Reading }
 import ./rides { Leg, Ride, destination_of, origin_of }
 
 pub type Wording { labels: SideTable<StageId, Text>, routes: List<Sign> }
@@ -89,11 +89,16 @@ pub fn Wording.no_ride(self, readings: [Reading]) -> List<Text> {
   [Set.of(reasons).keys().join(" ")]
 }
 
-pub fn not_understood(unknown_phrases: [Text]) -> List<Text> {
-  if unknown_phrases.is_empty() {
-    ["Please name two stages: from where, and to where?"]
-  } else {
-    ["I don't know {unknown_phrases.map(phrase => "\"{phrase}\"").join(" or ")}."]
+pub fn Wording.not_understood(self, obstacle: Obstacle) -> List<Text> {
+  match obstacle {
+    :unknown_phrases(phrases) => [
+      "I don't know {phrases.map(phrase => "\"{phrase}\"").join(" or ")}.",
+    ]
+    :only_a_neighborhood(name, stages) => {
+      ["\"{name}\" is a neighborhood. Please ask again with a stage, such as:"]
+        + stages.map(stage => "  {@labels[stage]}")
+    }
+    :not_two_stages => ["Please name two stages: from where, and to where?"]
   }
 }
 
