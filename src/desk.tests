@@ -24,6 +24,10 @@ test "a ride says what to take, where to board and where to alight" {
     """
 }
 
+test "a neighborhood that only repeats its stage's name is left out" {
+  expect reply_on(sample(), "githu to ngara").starts_with("Gĩthũrai to Ngara, direct")
+}
+
 test "a route that's mentioned is taken, unless it adds a change" {
   expect reply_on(sample(), "kencom to ungwaro").contains("Take the 46 ")
   expect reply_on(sample(), "kencom to ungwaro by 2").contains("Take the 2 ")

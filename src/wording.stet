@@ -30,7 +30,8 @@ pub fn Wording.of(network: Network) -> Wording {
 }
 
 fn label(stage: Stage) -> Text {
-  if stage.neighborhood is some(neighborhood) and neighborhood != stage.name {
+  if stage.neighborhood is some(neighborhood)
+      and cleaner.clean(neighborhood) != cleaner.clean(stage.name) {
     "{stage.name} ({neighborhood})"
   } else {
     stage.name
