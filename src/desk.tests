@@ -119,3 +119,7 @@ test "a later request closes the question, however it ends" {
   expect last_reply(sample(), ["total to kangemi", later, "1"]) == last_reply(sample(), ["1"])
   expect last_reply(sample(), ["1"]).lines[0].starts_with("There's no question to answer.")
 }
+
+test "any text gets a reply" (message: Text) {
+  expect not last_reply(sample(), [message]).lines.is_empty()
+}

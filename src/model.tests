@@ -1,0 +1,151 @@
+// Compares what the desk prints with a plain model of the spec, on small random networks in which
+// names are often shared or one letter apart.
+import random { Rng }
+import ./desk { Desk }
+import ./helpers { network_of }
+import ./network { Stage }
+
+const names: List<Text> = ["karen", "karan", "ngara", "total"]
+const neighborhoods: List<Text> = ["eastleigh", "lavington", "umoja"]
+const spellings: List<Text> = names + ["karin", "ngar", "ttoal"]
+
+table one_typo_from(typed: Str) -> List<Text> {
+  "karen" => ["karan"]
+  "karan" => ["karen"]
+  "karin" => ["karen", "karan"]
+  "ngar"  => ["ngara"]
+  "ttoal" => ["total"]
+  else    => []
+}
+
+data World { stages: List<Stage>, routes: List<List<Int>> }
+data Place { name: Text, neighborhood: Text? }
+
+fn pick(edit rng: Rng, texts: [Text]) -> Text { texts[rng.below(texts.size)] }
+
+// No two stages share both a name and a neighborhood, so a printed label says which one is meant.
+fn random_world(edit rng: Rng) -> World {
+  var stages = List<Stage>()
+  for neighborhood in neighborhoods {
+    for name in names {
+      nicknames: List<Text> = if rng.below(6) == 0 { [pick(edit rng, names)] } else { [] }
+      if name == "total" or rng.below(3) == 0 {
+        stages.push(Stage { code: "{name} ({neighborhood})", name, neighborhood, nicknames })
+      }
+    }
+  }
+
+  routes = List.filled_by(
+    2 + rng.below(4),
+    _ => List.filled_by(2 + rng.below(3), _ => rng.below(stages.size)),
+  )
+  World { stages, routes }
+}
+
+fn random_place(edit rng: Rng) -> Place {
+  neighborhood: Text? = if rng.below(3) == 0 { pick(edit rng, neighborhoods) } else { none }
+  Place { name: pick(edit rng, spellings), neighborhood }
+}
+
+fn Place.typed(self) -> Text { "{@name} {@neighborhood else ""}" }
+
+fn World.called(self, name: Str) -> List<Int> {
+  List
+    .filled_by(@stages.size, at => at)
+    .filter(at => @stages[at].name == name or @stages[at].nicknames.has(name))
+}
+
+fn World.likeliest(self, place: Place, route: Int?) -> List<Int> {
+  exact = @called(place.name)
+  candidates = if exact.is_empty() {
+    one_typo_from(place.name).flat_map(name => @called(name))
+  } else {
+    exact
+  }
+
+  most = candidates.map(stage => @hints_met(stage, place, route)).max()
+  candidates.filter(stage => @hints_met(stage, place, route) == most)
+}
+
+fn World.hints_met(self, stage: Int, place: Place, route: Int?) -> Int {
+  (if @stages[stage].neighborhood == place.neighborhood { 1 } else { 0 })
+    + (if route is some(number) and @routes[number].has(stage) { 1 } else { 0 })
+}
+
+fn goes(route: [Int], from: Int, to: Int) -> Bool {
+  route.find(from) is some(at) and route[at + 1..].has(to)
+}
+
+fn World.connects(self, from: Int, to: Int) -> Bool {
+  var reached: List<Int> = [from]
+  for _ in @stages {
+    for next in 0..@stages.size {
+      if reached.any(stage => @routes.any(route => goes(route, stage, next))) {
+        reached.push_unique(next)
+      }
+    }
+  }
+
+  from != to and reached.has(to)
+}
+
+// Reads "A to B, anything".
+fn World.ends_of(self, line: Str) -> (Int, Int) {
+  ends = line.cut(',').0.split_text(" to ").map(label => {
+    @stages.find_where(stage => stage.code == label) else panic("no stage has that label")
+  })
+
+  (ends[0], ends[1])
+}
+
+// Follows a printed ride as a passenger would, and returns where it starts and ends.
+fn World.follow(self, lines: [Text]) -> (Int, Int) {
+  (origin, destination) = @ends_of(lines[0])
+  var here = origin
+  for line in lines[1..] {
+    (sign, some(rest)) = line.cut_text(": ") else panic("a leg has a colon")
+    route = sign.words().get(2)?.to_int() else panic("a leg names its route")
+    (from, to) = @ends_of(rest)
+    expect from == here and goes(@routes[route], from, to)
+    here = to
+  }
+
+  expect here == destination
+  (origin, destination)
+}
+
+// Returns the trip of the ride that's printed, or of each one that an answer leads to.
+fn World.trips_offered(self, edit desk: Desk, request: Str) -> List<(Int, Int)> {
+  reply = desk.reply(request)
+  if reply.is_refusal { return [] }
+  if not reply.lines[0].starts_with("Which") { return [@follow(reply.lines)] }
+
+  expect reply.lines.size > 2
+  List.filled_by(reply.lines.size - 1, at => @follow(desk.reply("{at + 1}").lines))
+}
+
+test "the desk offers just the trips that the model does, and each can be ridden" (seed: u32) {
+  var rng = random.new(seed)
+  world = random_world(edit rng)
+  var desk = Desk(network_of(world.stages, world.routes))
+  for _ in 0..20 {
+    (from, to) = (random_place(edit rng), random_place(edit rng))
+    route: Int? = if rng.below(3) == 0 { rng.below(2) } else { none }
+    trip = if rng.below(2) == 0 {
+      "{from.typed()} to {to.typed()}"
+    } else {
+      "{to.typed()} from {from.typed()}"
+    }
+
+    request = if route is some(number) { "{trip} on {number}" } else { trip }
+
+    var expected = Set<(Int, Int)>()
+    for origin in world.likeliest(from, route) {
+      for destination in world.likeliest(to, route) {
+        if world.connects(origin, destination) { expected.add((origin, destination)) }
+      }
+    }
+
+    expect world.trips_offered(edit desk, request).sorted() == expected.keys().sorted()
+  }
+}
