@@ -30,3 +30,7 @@ def words(text: str) -> list[str]:
     folded = decomposed.casefold().translate(APOSTROPHES)
     letters = "".join(map(plain, folded))
     return WORD.findall(DOT_BETWEEN_INITIALS.sub("", letters).replace(".", " "))
+
+
+def words_of_each(texts: list[str]) -> dict[str, list[str]]:
+    return {text: words(text) for text in dict.fromkeys(texts)}

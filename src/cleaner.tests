@@ -1,3 +1,5 @@
+fn clean(text: Str) -> Text { clean_all([text])[text] }
+
 test "case, accents and fancy letters don't matter" {
   expect clean("KENCOM") == "kencom"
   expect clean("Gĩthũrai") == "githurai"
@@ -27,3 +29,8 @@ test "an arrow means to" {
 }
 
 test "cleaning twice changes nothing more" (text: Text) { expect clean(clean(text)) == clean(text) }
+
+test "a name is cleaned just as a request is" (texts: List<Text>) {
+  cleaned = clean_all(texts)
+  for text in texts { expect cleaned[text] == Cleaner.words(text).join(" ") }
+}

@@ -9,3 +9,10 @@ pub data Stage { code: Text, name: Text, neighborhood: Text?, nicknames: List<Te
 pub data Route { name: Text, stages: List<StageId> }
 
 pub data Network { stages: List<Stage>, routes: List<Route> }
+
+// Returns all that a passenger might call something in the network.
+pub fn Network.names(self) -> List<Text> {
+  @stages.flat_map(stage => [stage.name] + stage.nicknames)
+    + @stages.filter_map(stage => stage.neighborhood)
+    + @routes.map(route => route.name)
+}

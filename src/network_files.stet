@@ -13,6 +13,23 @@ StageRow is csv.Csv
 RouteRow is csv.Csv
 NicknameRow is csv.Csv
 
+// The cells that a passenger has to be able to type.
+trait Named { names(self) -> List<Text> }
+
+StageRow is Named {
+  fn names(self) -> List<Text> {
+    if @neighborhood is some(name) { [@name, name] } else { [@name] }
+  }
+}
+
+RouteRow is Named {
+  fn names(self) -> List<Text> { [@route] }
+}
+
+NicknameRow is Named {
+  fn names(self) -> List<Text> { [@nickname] }
+}
+
 type BadRow { reason: Text }
 
 pub fn parse(stages_csv: Str, routes_csv: Str, nicknames_csv: Str) -> Network {
@@ -23,22 +40,17 @@ pub fn parse(stages_csv: Str, routes_csv: Str, nicknames_csv: Str) -> Network {
       fail BadRow { reason: "two stages have the id \"{row.id}\"" }
     }
 
-    check_typeable(row.name)
-    if row.neighborhood is some(neighborhood) { check_typeable(neighborhood) }
-
     network.stages.push(Stage { code: row.id, name: row.name, neighborhood: row.neighborhood })
     ids[row.id] = StageId.at(network.stages, network.stages.size - 1)
   })
 
   each_row<RouteRow>("routes.csv", routes_csv, row => {
-    check_typeable(row.route)
     stages = row.stages.words().map(code => stage_with_code(ids, code))
     if stages.size < 2 { fail BadRow { reason: "a route needs at least two stages" } }
     network.routes.push(Route { name: row.route, stages })
   })
 
   each_row<NicknameRow>("nicknames.csv", nicknames_csv, row => {
-    check_typeable(row.nickname)
     network.stages[stage_with_code(ids, row.stage)].nicknames.push(row.nickname)
   })
 
@@ -49,22 +61,24 @@ fn stage_with_code(ids: Map<Text, StageId>, code: Str) -> StageId {
   ids.get(code) else fail BadRow { reason: "no stage has the id \"{code}\"" }
 }
 
-fn check_typeable(name: Str) {
-  if cleaner.clean(name).is_empty() {
-    fail BadRow { reason: "the name \"{name}\" has no letter or digit" }
-  }
-}
-
-fn each_row<Row: csv.Csv + Owned>(file: Str, text: Str, add: fn(Row) fails BadRow) {
+fn each_row<Row: csv.Csv + Named + Owned>(file: Str, text: Str, add: fn(Row) fails BadRow) {
   options = csv.RecordOptions { trim_cells: true }
   {
-    // A Reader alone wouldn't notice that an empty file has none of the columns.
-    _ = csv.decode<Row>(text, ',', options)
+    clean = cleaner.clean_all(csv.decode<Row>(text, ',', options).flat_map(row => row.names()))
 
+    // The rows are read again by a Reader, which knows their line numbers.
     var reader = csv.named_reader(text, ',')
     while reader.next() {
       if reader.row.all(cell => cell.is_blank()) { continue }
-      add(reader.decode<Row>(options)) catch BadRow(bad) {
+      row = reader.decode<Row>(options)
+      if row.names().first_where(name => clean[name].is_empty()) is some(name) {
+        fail BadFile {
+          file,
+          reason: "line {reader.line}: the name \"{name}\" has no letter or digit",
+        }
+      }
+
+      add(row) catch BadRow(bad) {
         fail BadFile { file, reason: "line {reader.line}: {bad.reason}" }
       }
     }

@@ -48,14 +48,15 @@ pub fn Vocabulary.of(network: Network) -> Vocabulary {
   for word in to_words.words() { vocabulary.add(word, :direction(:to)) }
   for word in filler_words.words() { vocabulary.add(word, :filler) }
 
+  clean = cleaner.clean_all(network.names())
   for id: StageId, stage in network.stages {
-    vocabulary.add_name(cleaner.clean(stage.name), :stage(id))
-    for nickname in stage.nicknames { vocabulary.add_name(cleaner.clean(nickname), :stage(id)) }
-    if stage.neighborhood is some(name) { vocabulary.add_neighborhood(cleaner.clean(name), id) }
+    vocabulary.add_name(clean[stage.name], :stage(id))
+    for nickname in stage.nicknames { vocabulary.add_name(clean[nickname], :stage(id)) }
+    if stage.neighborhood is some(name) { vocabulary.add_neighborhood(clean[name], id) }
   }
 
   for position, route in network.routes {
-    name = cleaner.clean(route.name)
+    name = clean[route.name]
     vocabulary.add(name, :route(name))
     vocabulary.routes_named.get_or_insert(name, []).push(position)
     for stage in route.stages { vocabulary.routes_at.get_or_insert(stage, Set()).add(name) }

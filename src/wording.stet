@@ -11,14 +11,16 @@ pub type Wording { labels: SideTable<StageId, Text>, routes: List<Sign> }
 data Sign { name: Text, terminus: Text }
 
 pub fn Wording.of(network: Network) -> Wording {
+  clean = cleaner.clean_all(network.names())
+  plain = network.stages.map(stage => label(stage, clean))
   var uses = Map<Text, Int>()
-  for stage in network.stages { uses.increment(cleaner.clean(label(stage))) }
+  for one in plain { uses.increment(one.clean) }
 
   // A passenger can only answer a question if its stages look different.
   var labels = SideTable<StageId, Text>.filled(network.stages, "")
   for id: StageId, stage in network.stages {
-    is_shared = uses[cleaner.clean(label(stage))] > 1
-    labels[id] = if is_shared { "{label(stage)} [{stage.code}]" } else { label(stage) }
+    Label { shown, clean: key } = plain[Int(id)]
+    labels[id] = if uses[key] > 1 { "{shown} [{stage.code}]" } else { shown }
   }
 
   routes = network.routes.map(route => {
@@ -29,12 +31,16 @@ pub fn Wording.of(network: Network) -> Wording {
   Wording { labels, routes }
 }
 
-fn label(stage: Stage) -> Text {
-  if stage.neighborhood is some(neighborhood)
-      and cleaner.clean(neighborhood) != cleaner.clean(stage.name) {
-    "{stage.name} ({neighborhood})"
+data Label { shown: Text, clean: Text }
+
+fn label(stage: Stage, clean: Map<Text, Text>) -> Label {
+  if stage.neighborhood is some(neighborhood) and clean[neighborhood] != clean[stage.name] {
+    Label {
+      shown: "{stage.name} ({neighborhood})",
+      clean: "{clean[stage.name]} {clean[neighborhood]}",
+    }
   } else {
-    stage.name
+    Label { shown: stage.name, clean: clean[stage.name] }
   }
 }
 
