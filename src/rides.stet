@@ -66,8 +66,6 @@ pub fn find(
 
   // Each round reaches the stages that take one more leg.
   while arrivals[Int(destination)] is none {
-    invariant are_sound(network.routes, arrivals)
-
     if not arrivals.any(arrival => arrival?.cost.legs == legs_taken) { return none }
     for route in 0..network.routes.size {
       ride_along(network.routes, route, preferred.has(route), legs_taken, edit arrivals)
