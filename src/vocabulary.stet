@@ -1,7 +1,7 @@
 // Everything that a phrase in a request can mean, and the misspellings that are forgiven.
-import spelling
 import ./cleaner
 import ./network { Network, StageId }
+import ./typos
 
 pub type Direction = from | to
 
@@ -31,7 +31,7 @@ table typos_forgiven(name_length: Size) -> Int {
 }
 
 // A name that may be misspelled.
-type Name { text: Text, length: Size, digits: Text, meaning: Meaning }
+type Name { letters: List<Char>, digits: Text, meaning: Meaning }
 
 pub type Vocabulary {
   meanings: Map<Text, List<Meaning>> = Map(),
@@ -73,7 +73,7 @@ fn Vocabulary.add(edit self, phrase: Str, meaning: Meaning) {
 
 fn Vocabulary.add_name(edit self, name: Str, meaning: Meaning) {
   @add(name, meaning)
-  @names.push(Name { text: name, length: name.char_count(), digits: digits_of(name), meaning })
+  @names.push(Name { letters: name.char_list(), digits: digits_of(name), meaning })
 }
 
 fn Vocabulary.add_neighborhood(edit self, name: Str, stage: StageId) {
@@ -106,14 +106,13 @@ pub fn Vocabulary.look_up(self, phrase: Str) -> List<Match> {
     return known.map(meaning => Match { meaning, typos: 0 })
   }
 
-  length = phrase.char_count()
+  letters = phrase.char_list()
   digits = digits_of(phrase)
   @names.filter_map(name => {
-    forgiven = typos_forgiven(name.length)
-
     // A different number is another place, and no typo: Umoja 2 isn't Umoja 1.
-    if (name.length - length).abs() > forgiven or name.digits != digits { return none }
-    Match { meaning: name.meaning, typos: try spelling.distance(phrase, name.text, forgiven) }
+    if name.digits != digits { return none }
+    count = try typos.count(letters, name.letters, typos_forgiven(name.letters.size))
+    Match { meaning: name.meaning, typos: count }
   })
 }
 
