@@ -47,7 +47,12 @@ pub fn all(vocabulary: Vocabulary, words: [Word]) -> List<Reading> {
     }
   }
 
-  drafts[words.size].keys().flat_map(draft => draft.readings(vocabulary))
+  // "To Kenyatta Market" lacks an origin, and isn't a trip from Kenyatta to something like Market.
+  finished = drafts[words.size].keys()
+  lone_names = finished.filter(draft => draft.is_one_exact_name())
+  finished
+    .filter(draft => not lone_names.any(lone => lone.phrases < draft.phrases))
+    .flat_map(draft => draft.readings(vocabulary))
 }
 
 // Why a request has no reading.
@@ -138,6 +143,10 @@ fn Draft.followed_by(self, found: Match) -> Draft? {
 fn Draft.with_second_half(self) -> Draft? {
   if @first is not none or @current.end is none { return none }
   Draft { ..self, first: @current, current: Half {} }
+}
+
+fn Draft.is_one_exact_name(self) -> Bool {
+  @first is none and @current.neighborhood is none and @current.end?.typos == 0
 }
 
 type Order = origin_first | destination_first | either | neither

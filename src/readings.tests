@@ -48,6 +48,12 @@ test "a request needs one origin and one destination" {
   expect trips(request, sample()) == ""
 }
 
+test "a name by itself isn't split into a trip" {
+  network = stages_named(["Kenyatta Market", "Kenyatta", each("Market", "Markit")])
+  expect trips(each("kenyatta market", "to kenyatta market pls"), network) == ""
+  expect trips("kenyatta to market", network).starts_with("Kenyatta > Mark")
+}
+
 test "words that aren't known are picked out" {
   found = obstacle(Vocabulary.of(sample()), Cleaner.words("Two Rivers to ngong road"))
   expect found == :unknown_phrases(["two rivers", "road"])
