@@ -18,3 +18,27 @@
 5. My ride starts at my origin and ends at my destination, and I board each matatu where I left the
    last.
 6. I never change more often than I have to, and I'm never told that there's no ride when there is.
+
+## Other rules
+- Case, accents, apostrophes and punctuation are ignored, and an arrow to the right means "to". A
+  name is exact if it's the same after that. A missing or extra space is a typo.
+- A stage's or neighborhood's name is forgiven no typo if it has up to 3 characters, one up to 7, and
+  two beyond that. Its numbers have to be right, and so does a route's name.
+- Readings are ranked by the fewest misspelled stages, then the fewest stages that are outside the
+  neighborhood or off the routes mentioned, then the fewest typos, then the fewest phrases. So
+  "Kawangware 46" is the stage of that name, and "Kawangware on 46" is Kawangware.
+- A neighborhood or route that fits no candidate doesn't stop a ride. Stages are printed with their
+  neighborhoods, and with their ids if they'd otherwise look the same.
+- Every word has to be a name, a neighborhood, a route, or one of the English, Swahili and Sheng
+  linking and filler words in src/vocabulary.stet. Any other is reported, and never skipped.
+- The origin comes first, unless the second stage follows a word for "from". If only the first
+  follows a word for "to", both directions are readings.
+- A "2" before a stage is read both as "to" and as route 2, if there is one.
+- "Via" is filler. A request can't ask to pass through a place, or to avoid one.
+- A request that's one exact name isn't split into two stages, unless "to" or the like divides it.
+- A neighborhood with no stage gets a list of its stages, and no ride.
+- Among rides with the fewest changes, the one with the most legs on mentioned routes wins, and then
+  the one with the fewest stops. A tie after that isn't asked about, since the trip is the same.
+- A question lists every choice, however many, by fewest changes and then in the order of
+  stages.csv. It can be answered, more than once, until the next request.
+- Blank messages get no reply, and bytes of standard input that aren't UTF-8 count as punctuation.
