@@ -1,5 +1,6 @@
 import ./helpers { network_of, sample, stages_named }
 import ./network { Stage }
+import ./network_files
 
 fn reply_on(network: Network, message: Str) -> Text {
   last_reply(network, [message]).lines.join("\n")
@@ -122,4 +123,102 @@ test "a later request closes the question, however it ends" {
 
 test "any text gets a reply" (message: Text) {
   expect not last_reply(sample(), [message]).lines.is_empty()
+}
+
+// Kawangware 46 is one stop past Kawangware, and only the 46 goes there.
+fn dagoretti(nickname_of_46: Str = "Ungwaro 46") -> Network {
+  network_files.parse(
+    stages_csv: """
+      id,name,neighborhood
+      kencom,Kencom,CBD
+      kaw,Kawangware,Dagoretti
+      kaw46,Kawangware 46,Dagoretti
+      corner,Dagoretti Corner,Dagoretti
+      karen,Karen,Karen
+      total-h,Total,Hurlingham
+      total-k,Total,Karen
+      """,
+    routes_csv: """
+      route,stages
+      46,kencom total-h kaw kaw46
+      46,kaw46 kaw total-h kencom
+      2,kencom corner kaw
+      2,kaw corner kencom
+      111,corner total-k karen
+      111,karen total-k corner
+      """,
+    nicknames_csv: "nickname,stage\nUngwaro,kaw\n{nickname_of_46},kaw46\n",
+  )
+}
+
+test "a name keeps its number when a route is mentioned" {
+  request = each(
+    "karen to kawangware 46 by 111",
+    "111 from karen to kawangwre 46",
+    "karen to ungwaro46 by 111",
+  )
+
+  expect reply_on(dagoretti(), request) == """
+    Karen to Kawangware 46 (Dagoretti), 2 changes
+      Take the 111 towards Dagoretti Corner: Karen to Dagoretti Corner (Dagoretti), 2 stops
+      Take the 2 towards Kawangware: Dagoretti Corner (Dagoretti) to Kawangware (Dagoretti), 1 stop
+      Take the 46 towards Kawangware 46: Kawangware (Dagoretti) to Kawangware 46 (Dagoretti), 1 stop
+    """
+}
+
+test "an origin keeps its number too" {
+  expect reply_on(dagoretti(), "kawangware 46 to karen on 111") == """
+    Kawangware 46 (Dagoretti) to Karen, 2 changes
+      Take the 46 towards Kencom: Kawangware 46 (Dagoretti) to Kawangware (Dagoretti), 1 stop
+      Take the 2 towards Kencom: Kawangware (Dagoretti) to Dagoretti Corner (Dagoretti), 1 stop
+      Take the 111 towards Karen: Dagoretti Corner (Dagoretti) to Karen, 2 stops
+    """
+}
+
+test "a route that misses a numbered stage doesn't stop the ride" {
+  expect reply_on(dagoretti(), "kencom to kawangware 46 on 2") == """
+    Kencom (CBD) to Kawangware 46 (Dagoretti), direct
+      Take the 46 towards Kawangware 46: Kencom (CBD) to Kawangware 46 (Dagoretti), 3 stops
+    """
+}
+
+test "a name's number doesn't help to choose among namesakes" {
+  expect reply_on(dagoretti(), "total to kawangware 46 on 111") == """
+    Total (Karen) to Kawangware 46 (Dagoretti), 2 changes
+      Take the 111 towards Dagoretti Corner: Total (Karen) to Dagoretti Corner (Dagoretti), 1 stop
+      Take the 2 towards Kawangware: Dagoretti Corner (Dagoretti) to Kawangware (Dagoretti), 1 stop
+      Take the 46 towards Kawangware 46: Kawangware (Dagoretti) to Kawangware 46 (Dagoretti), 1 stop
+    """
+}
+
+test "a name's 2 isn't the word to" {
+  network = network_files.parse(
+    stages_csv: "id,name,neighborhood\nu,Umoja,Embakasi\nu2,Umoja 2,Kayole\nk,Kencom,CBD\n",
+    routes_csv: "route,stages\n35,u k\n60,u2 u\n",
+    nicknames_csv: "nickname,stage\n",
+  )
+
+  expect reply_on(network, each("umoja 2 to kencom on 35", "umoja 2 kencom on 35")) == """
+    Umoja 2 (Kayole) to Kencom (CBD), 1 change
+      Take the 60 towards Umoja: Umoja 2 (Kayole) to Umoja (Embakasi), 1 stop
+      Take the 35 towards Kencom: Umoja (Embakasi) to Kencom (CBD), 1 stop
+    """
+}
+
+const karen_to_kawangware = """
+  Karen to Kawangware (Dagoretti), 1 change
+    Take the 111 towards Dagoretti Corner: Karen to Dagoretti Corner (Dagoretti), 2 stops
+    Take the 2 towards Kawangware: Dagoretti Corner (Dagoretti) to Kawangware (Dagoretti), 1 stop
+  """
+
+test "a number that completes no name is a route" {
+  expect reply_on(dagoretti(), "karen to kawangware on 46 by 111") == karen_to_kawangware
+  expect reply_on(dagoretti(), "kencom to total 46") == """
+    Kencom (CBD) to Total (Hurlingham), direct
+      Take the 46 towards Kawangware 46: Kencom (CBD) to Total (Hurlingham), 1 stop
+    """
+}
+
+test "an exact name beats a misspelled one that has the number" {
+  expect reply_on(dagoretti("Ungwaru 46"), "karen to ungwaro 46 by 111") == karen_to_kawangware
 }
