@@ -1,25 +1,28 @@
 // Compares what the desk prints with a plain model of the spec, on small random networks in which
-// names are often shared or one letter apart.
+// names are often shared, one letter apart, or the same but for a number.
 import random { Rng }
 import ./desk { Desk }
 import ./helpers { network_of }
 import ./network { Stage }
 
 const names: List<Text> = ["karen", "karan", "ngara", "total"]
+const all_names: List<Text> = names + ["karen 1", "total 1"]
 const neighborhoods: List<Text> = ["eastleigh", "lavington", "umoja"]
 const spellings: List<Text> = names + ["karin", "ngar", "ttoal"]
 
 table one_typo_from(typed: Str) -> List<Text> {
-  "karen" => ["karan"]
-  "karan" => ["karen"]
-  "karin" => ["karen", "karan"]
-  "ngar"  => ["ngara"]
-  "ttoal" => ["total"]
-  else    => []
+  "karen"                => ["karan"]
+  "karan"                => ["karen"]
+  "karin"                => ["karen", "karan"]
+  "ngar"                 => ["ngara"]
+  "ttoal"                => ["total"]
+  "karan 1" or "karin 1" => ["karen 1"]
+  "ttoal 1"              => ["total 1"]
+  else                   => []
 }
 
 data World { stages: List<Stage>, routes: List<List<Int>> }
-data Place { name: Text, neighborhood: Text? }
+data Place { name: Text, number: Int?, neighborhood: Text? }
 
 fn pick(edit rng: Rng, texts: [Text]) -> Text { texts[rng.below(texts.size)] }
 
@@ -27,8 +30,8 @@ fn pick(edit rng: Rng, texts: [Text]) -> Text { texts[rng.below(texts.size)] }
 fn random_world(edit rng: Rng) -> World {
   var stages = List<Stage>()
   for neighborhood in neighborhoods {
-    for name in names {
-      nicknames: List<Text> = if rng.below(6) == 0 { [pick(edit rng, names)] } else { [] }
+    for name in all_names {
+      nicknames: List<Text> = if rng.below(6) == 0 { [pick(edit rng, all_names)] } else { [] }
       if name == "total" or rng.below(3) == 0 {
         stages.push(Stage { code: "{name} ({neighborhood})", name, neighborhood, nicknames })
       }
@@ -44,10 +47,15 @@ fn random_world(edit rng: Rng) -> World {
 
 fn random_place(edit rng: Rng) -> Place {
   neighborhood: Text? = if rng.below(3) == 0 { pick(edit rng, neighborhoods) } else { none }
-  Place { name: pick(edit rng, spellings), neighborhood }
+  number: Int? = if rng.below(3) == 0 { rng.below(2) } else { none }
+  Place { name: pick(edit rng, spellings), number, neighborhood }
 }
 
-fn Place.typed(self) -> Text { "{@name} {@neighborhood else ""}" }
+fn Place.with_number(self) -> Text {
+  if @number is some(number) { "{@name} {number}" } else { @name }
+}
+
+fn Place.typed(self) -> Text { "{@with_number()} {@neighborhood else ""}" }
 
 fn World.called(self, name: Str) -> List<Int> {
   List
@@ -55,21 +63,31 @@ fn World.called(self, name: Str) -> List<Int> {
     .filter(at => @stages[at].name == name or @stages[at].nicknames.has(name))
 }
 
-fn World.likeliest(self, place: Place, route: Int?) -> List<Int> {
-  exact = @called(place.name)
-  candidates = if exact.is_empty() {
-    one_typo_from(place.name).flat_map(name => @called(name))
-  } else {
-    exact
-  }
-
-  most = candidates.map(stage => @hints_met(stage, place, route)).max()
-  candidates.filter(stage => @hints_met(stage, place, route) == most)
+fn World.candidates(self, typed: Str) -> List<Int> {
+  exact = @called(typed)
+  if exact.is_empty() { one_typo_from(typed).flat_map(name => @called(name)) } else { exact }
 }
 
-fn World.hints_met(self, stage: Int, place: Place, route: Int?) -> Int {
+fn World.typos_needed(self, typed: Str) -> Int {
+  if @called(typed).is_empty() { 1 } else { 0 }
+}
+
+// A number is a route, unless a name has it and needs no more typos than the name without it.
+fn World.route_in(self, place: Place) -> Int? {
+  is_in_name = not @candidates(place.with_number()).is_empty()
+    and @typos_needed(place.with_number()) <= @typos_needed(place.name)
+  if is_in_name { none } else { place.number }
+}
+
+fn World.likeliest(self, place: Place, routes: [Int]) -> List<Int> {
+  candidates = @candidates(if @route_in(place) is none { place.with_number() } else { place.name })
+  most = candidates.map(stage => @hints_met(stage, place, routes)).max()
+  candidates.filter(stage => @hints_met(stage, place, routes) == most)
+}
+
+fn World.hints_met(self, stage: Int, place: Place, routes: [Int]) -> Int {
   (if @stages[stage].neighborhood == place.neighborhood { 1 } else { 0 })
-    + (if route is some(number) and @routes[number].has(stage) { 1 } else { 0 })
+    + (if routes.any(number => @routes[number].has(stage)) { 1 } else { 0 })
 }
 
 fn goes(route: [Int], from: Int, to: Int) -> Bool {
@@ -139,13 +157,62 @@ test "the desk offers just the trips that the model does, and each can be ridden
 
     request = if route is some(number) { "{trip} on {number}" } else { trip }
 
+    routes = [route, world.route_in(from), world.route_in(to)].filter_map(number => number)
     var expected = Set<(Int, Int)>()
-    for origin in world.likeliest(from, route) {
-      for destination in world.likeliest(to, route) {
+    for origin in world.likeliest(from, routes) {
+      for destination in world.likeliest(to, routes) {
         if world.connects(origin, destination) { expected.add((origin, destination)) }
       }
     }
 
     expect world.trips_offered(edit desk, request).sorted() == expected.keys().sorted()
+  }
+}
+
+// Each of these is the name of a stage, and may be the name of a neighborhood.
+const places: List<Text> = ["umoja", "kayole", "pipeline"]
+
+// This needs no model. The stage has a second name with no number, and which of the two is typed
+// mustn't matter, whatever else the request says.
+test "a name with a number gets the reply that any other name of its stage does" (seed: u32) {
+  var rng = random.new(seed)
+  numbered =
+    pick(edit rng, ["umoja 1", "umoja 2", "kwa umoja 2", "umoja stage 2", "umoja 2b", "2 umoja"])
+
+  var stages = (places + places + [numbered]).map(name => {
+    Stage { code: name, name, neighborhood: pick(edit rng, places) }
+  })
+
+  stages[6].nicknames = ["zimmerman"]
+  if rng.below(2) == 0 {
+    (stages[6].name, stages[6].nicknames) = ("zimmerman", [numbered])
+  }
+
+  routes = List.filled_by(5, _ => List.filled_by(2 + rng.below(3), _ => rng.below(stages.size)))
+  var network = network_of(stages, routes)
+  network.routes[4].name = "2b"
+
+  var desk = Desk(network)
+  areas = [""] + network.stages.filter_map(stage => stage.neighborhood)
+  for _ in 0..20 {
+    area = pick(edit rng, areas)
+    here = pick(edit rng, ["NAME", "NAME {area}", "NAME in {area}", "{area} NAME"])
+    there = "{pick(edit rng, places + ["kayoli"])} {pick(edit rng, areas)}"
+    trip = pick(edit rng, [
+      "{here} to {there}",
+      "{there} to {here}",
+      "{here} {there}",
+      "to {here} from {there}",
+    ])
+
+    route = network.routes[rng.below(5)].name
+    request = pick(edit rng, [trip, "{trip} on {route}", "{route} pls {trip} by {rng.below(4)}"])
+    (typed, other) = if rng.below(2) == 0 {
+      (numbered, "zimmerman")
+    } else {
+      (numbered.replace("umoja", "umoha"), "zimerman")
+    }
+
+    expect desk.reply(request.replace("NAME", typed)) == desk.reply(request.replace("NAME", other))
   }
 }
