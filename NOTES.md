@@ -8,6 +8,12 @@
   first in the question.
 - **Can a passenger walk between stages?** Every leg has to be on a listed route, so no. A change is
   always at one stage.
+- **Is a number part of a name if the request then makes no sense?** With a stage called Umoja 2,
+  "Total Umoja 2 Kencom" would name three stages. It isn't refused: it's from the Total in Umoja to
+  Kencom. A number is parted from a name only if there's no other way to read the request.
+- **Is an exact name passed over if it's read as a neighborhood?** Say that Kayole is a stage and a
+  neighborhood. "Umoha 2 Kayole" at one end of a trip could be the stage Kayole, in a misspelled
+  Umoja, by route 2. It's taken as Umoja 2 in Kayole, since "Kayole" is still matched exactly.
 
 ## Rules that must always hold
 1. A name or nickname that I typed exactly is never passed over for a misspelled match.
@@ -18,15 +24,23 @@
 5. My ride starts at my origin and ends at my destination, and I board each matatu where I left the
    last.
 6. I never change more often than I have to, and I'm never told that there's no ride when there is.
+7. If I type a stage's whole name, number included, mentioning a route or a neighborhood never swaps
+   it for the stage whose name lacks the number.
 
 ## Other rules
 - Case, accents, apostrophes and punctuation are ignored, and an arrow to the right means "to". A
   name is exact if it's the same after that. A missing or extra space is a typo.
 - A stage's or neighborhood's name is forgiven no typo if it has up to 3 characters, one up to 7, and
   two beyond that. Its numbers have to be right, and so does a route's name.
-- Readings are ranked by the fewest misspelled stages, then the fewest stages that are outside the
-  neighborhood or off the routes mentioned, then the fewest typos, then the fewest phrases. So
-  "Kawangware 46" is the stage of that name, and "Kawangware on 46" is Kawangware.
+- A number that's typed with a stage's name or nickname that has it is part of the name, and isn't a
+  route or "to". That holds for a misspelled name too, if it needs no more typos than the name
+  without the number. So "Kawangwre 46" is Kawangware 46, but "Kawangware on 46" is Kawangware, and
+  "Total 46" is the Total on route 46.
+- That rule doesn't cover a nickname that's only a number, a number that begins a route's name, as
+  in "Kawangware 46A", or one that ends a neighborhood's. Those are ranked like any other reading.
+- The readings that are left are ranked by the fewest misspelled stages, then the fewest stages that
+  are outside the neighborhood or off the routes mentioned, then the fewest typos, then the fewest
+  phrases.
 - A neighborhood or route that fits no candidate doesn't stop a ride. Stages are printed with their
   neighborhoods, and with their ids if they'd otherwise look the same.
 - Every word has to be a name, a neighborhood, a route, or one of the English, Swahili and Sheng

@@ -19,7 +19,11 @@ A neighborhood or a route chooses among stages that share a name:
     Odeon (CBD) to Total (Westlands), direct
       Take the 23 towards Kangemi: Odeon (CBD) to Total (Westlands), 3 stops
 
-Without one, you're asked. A message that's only a number answers the question:
+A number that's in a stage's name belongs to the name, so "karen to kawangware 46 by 111" goes to
+Kawangware 46 and mentions only the 111.
+
+If nothing chooses among namesakes, you're asked. A message that's only a number answers the
+question:
 
     $ tmp/main sample "total to kangemi" 1
     Which stage did you mean to start from?
@@ -44,7 +48,11 @@ It has three CSV files in UTF-8, each with a header.
 ## What's proved
 - Every leg of a chosen ride visits its two stages in that order on a listed route. The legs join
   up, from the origin to the destination of one of the best readings of the request.
-- Of the readings that were found, one with more exactly typed stages always beats one with fewer,
+- A reading that parts a name from its number is left out before ranking, if another has every name
+  whole and as many exactly typed stages. So no route or neighborhood can favor it. That step only
+  leaves a reading out for one with fewer parted pieces, which also has as many exactly typed stages
+  unless the first has a misspelled neighborhood. Noticing that a name was parted is only tested.
+- Of the readings that are left, one with more exactly typed stages always beats one with fewer,
   whatever neighborhood or route is mentioned. A phrase that's in the vocabulary is never taken for
   a misspelling.
 - Every ride that was found for a best reading is offered. So if two differ, the result is a
@@ -55,7 +63,8 @@ It has three CSV files in UTF-8, each with a header.
   slow search on random networks.
 - Reading the files, building the vocabulary, counting typos, finding a request's readings, scoring
   neighborhoods and routes, wording the replies and taking an answer. The printed replies are
-  compared with a plain model on random networks.
+  compared with a plain model on random networks. A name with a number is also compared with another
+  name of the same stage, among random routes and neighborhoods.
 - Cleaning text, which Python's unicodedata does in a sandbox (src/cleaner.py). Each word that it
   returns is checked at run time to be neither empty nor several words.
 - Size. On 5,000 stages, it starts in about half a second and takes about 6 ms for a request.

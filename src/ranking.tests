@@ -88,6 +88,52 @@ test "a number that completes a name is part of it" {
   expect best_trips("gpo to kawangware on 46", sample()) == "gpo > kawangware"
 }
 
+// Route 0 serves GPO and the first stage, and route 2 serves GPO and all but the second.
+fn estate(stages: [(Str, Str)]) -> Network {
+  all = stages.map(((name, neighborhood)) => Stage { code: name, name, neighborhood })
+    + [Stage { code: "GPO", name: "GPO", neighborhood: none }]
+  positions = List.filled_by(all.size, at => at)
+  network_of(all, [[0, stages.size], [], positions.filter(at => at != 1)])
+}
+
+test "a neighborhood doesn't take a name's number away" {
+  network = estate([("Umoja", "Umoja"), ("Umoja 2", "Kayole"), ("Kayole", "Umoja")])
+  request = each("umoja 2 umoja", "umoja umoja 2", "umoja 2 kayole", "umoha 2 kayole")
+  expect best_trips("gpo to {request}", network) == "GPO > Umoja 2"
+}
+
+test "a misspelled name keeps its number if that takes no more typos" {
+  network = estate([("Kariobangi", "Ruaraka"), ("Kariobanga 2", "Ruaraka")])
+  expect best_trips("gpo to kariobangu 2 on 0", network) == "GPO > Kariobanga 2"
+  expect best_trips("gpo to karibanga 2 on 0", network) == "GPO > Kariobanga 2"
+  expect best_trips("gpo to karibangi 2 on 0", network) == "GPO > Kariobangi"
+}
+
+test "an exact name doesn't vanish into a misspelled one with a number" {
+  network = estate([("Total", "Westlands"), ("Total Westlands 2", "Westlands")])
+  expect best_trips("gpo to total westlands 2 on 0", network) == "GPO > Total Westlands 2"
+  expect best_trips("gpo to total westlnds 2 on 0", network) == "GPO > Total"
+}
+
+test "a number is still a route or to where no stage with it can be meant" {
+  network = estate([("Total", "Umoja"), ("Umoja 2", "Umoja"), ("Ongata Umoja", "Umoja")])
+  expect best_trips(each("total umoja 2 gpo", "total umoha 2 to gpo"), network) == "Total > GPO"
+  expect best_trips("ongata umoja 2 gpo", network) == "Ongata Umoja > GPO"
+  expect best_trips("total umoja 2 umoja 2 on 0", network) == "Total > Umoja 2"
+}
+
+test "a nickname that's only a number doesn't hide the route" {
+  network = estate([("Kayole", "Kayole"), ("2", "Kayole")])
+  expect best_trips("gpo to kayole on 2 then 0", network) == "GPO > Kayole"
+}
+
+test "a route with a letter isn't a name's number" {
+  var network = estate([("Umoja", "Kayole"), ("Umoja 2", "Kayole")])
+  letter = each("a", "b")
+  network.routes[0].name = "2{letter}"
+  expect best_trips("gpo to umoja 2{letter} on 2", network) == "GPO > Umoja"
+}
+
 test "a route's letter isn't filler" {
   var network = network_of(stages_named(["Shell", "SHELL", "GPO"]).stages, [[0, 2], [1]])
   (network.routes[0].name, network.routes[1].name) = ("17", "17A")

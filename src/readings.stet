@@ -5,6 +5,7 @@
 // to be accounted for, since one that's skipped could be what tells Kenyatta from Kenyatta Market.
 import ./cleaner { Word }
 import ./network { StageId }
+import ./ranking { exact_ends }
 import ./vocabulary { Direction, Match, Vocabulary }
 
 // One end of a trip, and how the passenger referred to it.
@@ -16,11 +17,20 @@ pub data Reading {
   routes: List<Size>,  // the positions in the network of the routes that were mentioned
   mismatches: Int,     // how often a stage isn't where the request says that it is
   neighborhood_typos: Int,
-  phrases: Int,  // how many phrases the request was divided into
+  exact_neighborhoods: Int,
+  phrases: Int,     // how many phrases the request was divided into
+  fragments: Size,  // how many of those are a piece of a stage's name, parted from its number
+}
+
+fn Reading.exact_stages(self) -> Int {
+  (if @origin.typos == 0 { 1 } else { 0 }) + (if @destination.typos == 0 { 1 } else { 0 })
 }
 
 // A known phrase, which is the request's words from `start` up to `end`.
 data Mention { start: Size, end: Size, found: Match }
+
+// The words from `start` up to `end` match a stage's name that has a number in it.
+data NumberedName { start: Size, end: Size, typos: Int }
 
 data Half { direction: Direction? = none, end: End? = none, neighborhood: Text? = none }
 
@@ -30,7 +40,9 @@ data Draft {
   current: Half = Half {},
   routes: List<Text> = [],
   neighborhood_typos: Int = 0,
+  exact_neighborhoods: Int = 0,
   phrases: Int = 0,
+  fragments: Size = 0,
 }
 
 pub fn all(vocabulary: Vocabulary, words: [Word]) -> List<Reading> {
@@ -38,10 +50,16 @@ pub fn all(vocabulary: Vocabulary, words: [Word]) -> List<Reading> {
   // long request aren't each followed separately.
   var drafts = List.filled(words.size + 1, Set<Draft>())
   drafts[0].add(Draft {})
-  for mention in mentions(vocabulary, words) {
+  known = mentions(vocabulary, words)
+  numbered = numbered_names(words, known)
+  for mention in known {
+    is_fragment = numbered.any(name => mention.is_fragment_of(name, words))
     for draft in drafts[mention.start].keys() {
-      if draft.followed_by(mention.found) is some(next) { drafts[mention.end].add(next) }
-      if draft.with_second_half()?.followed_by(mention.found) is some(next) {
+      if draft.followed_by(mention.found, is_fragment) is some(next) {
+        drafts[mention.end].add(next)
+      }
+
+      if draft.with_second_half()?.followed_by(mention.found, is_fragment) is some(next) {
         drafts[mention.end].add(next)
       }
     }
@@ -50,9 +68,43 @@ pub fn all(vocabulary: Vocabulary, words: [Word]) -> List<Reading> {
   // "To Kenyatta Market" lacks an origin, and isn't a trip from Kenyatta to something like Market.
   finished = drafts[words.size].keys()
   lone_names = finished.filter(draft => draft.is_one_exact_name())
-  finished
-    .filter(draft => not lone_names.any(lone => lone.phrases < draft.phrases))
-    .flat_map(draft => draft.readings(vocabulary))
+  trips = finished.filter(draft => not lone_names.any(lone => lone.phrases < draft.phrases))
+  with_whole_names(trips.flat_map(draft => draft.readings(vocabulary)))
+}
+
+// Leaves out the readings that part a name from its number, before any hint can favor them. They
+// stay if there's no other way to read the request, as in "Total Umoja 2 Kencom".
+fn with_whole_names(readings: [Reading]) -> List<Reading> {
+  claim every reading in result { readings.has(reading) }
+
+  // A reading isn't left out for a misspelled match, unless it has a misspelled neighborhood
+  // itself.
+  claim every reading in readings {
+    result.has(reading) or any rival in readings {
+      rival.fragments < reading.fragments
+        and (exact_ends(rival) >= exact_ends(reading) or reading.neighborhood_typos > 0)
+    }
+  }
+
+  // No hint can swap a whole name for a piece of it, since that reading isn't there to be chosen.
+  claim every whole in readings {
+    every kept in result {
+      if whole.fragments == 0 and exact_ends(whole) >= exact_ends(kept) { kept.fragments == 0 }
+    }
+  }
+
+  readings.filter(
+    reading => reading.fragments == 0 or not readings.any(rival => reading.yields_to(rival))
+  )
+}
+
+// An exact name never yields to a misspelled match. But "Umoha 2 Kayole" may be a misspelled stage
+// in an exact neighborhood just as well as an exact stage in a misspelled one.
+fn Reading.yields_to(self, rival: Reading) -> Bool {
+  lost_stages = @exact_stages() - rival.exact_stages()
+  gained_neighborhoods = rival.exact_neighborhoods - @exact_neighborhoods
+  rival.fragments < @fragments
+    and (lost_stages <= 0 or (@neighborhood_typos > 0 and lost_stages <= gained_neighborhoods))
 }
 
 // Why a request has no reading.
@@ -118,9 +170,35 @@ fn mentions(vocabulary: Vocabulary, words: [Word]) -> List<Mention> {
   all_found
 }
 
+fn numbered_names(words: [Word], known: [Mention]) -> Set<NumberedName> {
+  var names = Set<NumberedName>()
+  for mention in known {
+    Mention { start, end, found } = mention
+    if found.meaning is :stage(_) and has_number(words[start..end]) {
+      names.add(NumberedName { start, end, typos: found.typos })
+    }
+  }
+
+  // "Kawangware 46A" doesn't name Kawangware 46, if 46A is a route.
+  routes = known.filter(mention => mention.found.meaning is :route(_))
+  names.retain(name => not routes.any(route => route.start < name.end < route.end))
+  names
+}
+
+// True if the phrase is part of the name, leaves out a number of it, and is spelled no better.
+fn Mention.is_fragment_of(self, name: NumberedName, words: [Word]) -> Bool {
+  name.start <= @start
+    and @end <= name.end
+    and name.typos <= @found.typos
+    and (has_number(words[name.start..@start]) or has_number(words[@end..name.end]))
+}
+
+fn has_number(words: [Word]) -> Bool { words.any(word => word[0].is_digit()) }
+
 // Returns none if the phrase can't come next in the current half.
-fn Draft.followed_by(self, found: Match) -> Draft? {
+fn Draft.followed_by(self, found: Match, is_fragment: Bool) -> Draft? {
   var next = Draft { ..self, phrases: @phrases + 1 }
+  if is_fragment { next.fragments += 1 }
   match found.meaning {
     :filler => {}
     :route(name) => next.routes.push_unique(name)
@@ -133,6 +211,7 @@ fn Draft.followed_by(self, found: Match) -> Draft? {
     :neighborhood(name) if @current.neighborhood is none => {
       next.current.neighborhood = name
       next.neighborhood_typos += found.typos
+      if found.typos == 0 { next.exact_neighborhoods += 1 }
     }
     :direction(_) | :stage(_) | :neighborhood(_) => return none
   }
@@ -171,7 +250,9 @@ fn Draft.readings(self, vocabulary: Vocabulary) -> List<Reading> {
     mismatches: mismatches(vocabulary, first.stage, half.neighborhood, @routes)
       + mismatches(vocabulary, second.stage, @current.neighborhood, @routes),
     neighborhood_typos: @neighborhood_typos,
+    exact_neighborhoods: @exact_neighborhoods,
     phrases: @phrases,
+    fragments: @fragments,
   }
 
   backward = Reading { ..forward, origin: second, destination: first }
