@@ -30,8 +30,9 @@ def headings(lines):
     return [line for line in lines if not line.startswith(" ")]
 
 
-# The first thirty stages are all called Total.
+# The first thirty stages are all called Total, and the last is named for another, with a number.
 names = ["Total"] * 30 + [f"{made_up_word()} {made_up_word()}" for _ in range(STAGES - 30)]
+names[-1] = f"{names[30]} 7"
 areas = [made_up_word() for _ in range(100)]
 labels = [f"{name} ({areas[n % 100]})" for n, name in enumerate(names)]
 
@@ -52,6 +53,11 @@ assert [line.split(",")[0] for line in found] == [f"{labels[a]} to {labels[b]}" 
 
 question = replies("thirty namesakes at each end", ["total to total"])
 assert question[0] == "Which trip did you mean?" and len(question) == 1 + 30 * 29
+
+# The 0 serves the stage without the number, and not this one.
+numbered = f"{names[100]} to {names[-1]}" + " by 0" * 3000
+assert replies("a numbered name in 6,000 words", [numbered])[0].startswith(f"{labels[100]} to {labels[-1]},")
+assert replies("a numbered name 2,000 times", [f"{names[-1]} " * 2000])[0].startswith("Please name two stages")
 
 rambling = f"{names[100]} to {names[200]}" + " please take me on route 7" * 1000
 assert replies("a request of 6,000 words", [rambling])[0].startswith(f"{labels[100]} to {labels[200]},")
