@@ -140,3 +140,16 @@ test "a route's letter isn't filler" {
   expect best_trips("17a shell to gpo", network) == "SHELL > GPO"
   expect best_trips("17 shell to gpo", network) == "Shell > GPO"
 }
+
+test "a neighborhood with fewer typos wins" {
+  stages = [
+    Stage { code: "south", name: "Total", neighborhood: "Kariobangi" },
+    Stage { code: "north", name: "Total", neighborhood: "Kariobanga" },
+    Stage { code: "gpo", name: "GPO", neighborhood: none },
+  ]
+
+  network = network_of(stages, [])
+  expect best_trips("total karibangi to gpo", network) == "south > gpo"
+  expect best_trips("gpo to total karibanga", network) == "gpo > north"
+  expect best_trips("total kariobangu to gpo", network) == "north > gpo, south > gpo"
+}

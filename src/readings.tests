@@ -1,5 +1,5 @@
 import ./cleaner { Cleaner }
-import ./helpers { sample, stages_named, trips_of }
+import ./helpers { network_of, sample, stages_named, trips_of }
 import ./network { Network }
 
 fn trips(request: Str, network: Network) -> Text {
@@ -57,4 +57,17 @@ test "a name by itself isn't split into a trip" {
 test "words that aren't known are picked out" {
   found = obstacle(Vocabulary.of(sample()), Cleaner.words("Two Rivers to ngong road"))
   expect found == :unknown_phrases(["two rivers", "road"])
+}
+
+test "the longest name can be typed with two stray spaces" {
+  expect trips("ka wang ware to gpo", stages_named(["Kawangware", "GPO"])) == "Kawangware > GPO"
+  expect trips("gpo to dago retti cor ner", stages_named(["Dagoretti Corner", "GPO"]))
+    == "GPO > Dagoretti Corner"
+}
+
+test "a stage that's named like filler or a route still makes a trip" {
+  var network = network_of(stages_named(["Karen", "Sasa", "46"]).stages, [[0, 1, 2]])
+  network.routes[0].name = "46"
+  expect trips("karen sasa", network) == "Karen > Sasa"
+  expect trips("46 karen", network) == "46 > Karen"
 }
