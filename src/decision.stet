@@ -29,7 +29,17 @@ pub fn decide(network: Network, readings: [Reading]) -> Decision {
     if ride_for(network, reading) is some(ride) { offers(result, ride) }
   }
 
-  // Nothing else is offered, not even when the best readings have no ride and a worse one has.
+  // Nobody is told that there's no ride when there is one.
+  claim if result is :no_ride(tried) {
+    tried == ranking.best(readings) and every reading in tried { not has_ride(network, reading) }
+  }
+
+  claim every reading in ranking.best(readings) {
+    if has_ride(network, reading) { ride_for(network, reading) is not none }
+  }
+
+  // Nothing else is offered, not even when the best readings have no ride and a worse one has. And
+  // nobody changes more often than they have to.
   claim if result is :ride(ride) { serves_one_of(network, ranking.best(readings), ride) }
   claim if result is :question(choices) {
     every ride in choices { serves_one_of(network, ranking.best(readings), ride) }
@@ -50,9 +60,18 @@ pub fn decide(network: Network, readings: [Reading]) -> Decision {
   }
 }
 
+pub spec fn has_ride(network: Network, reading: Reading) -> Bool {
+  (origin, destination) = (reading.origin.stage, reading.destination.stage)
+  origin != destination and rides.are_joined(network.routes, origin, destination)
+}
+
+// The ride joins the two ends of one of the readings, with the fewest legs that any ride could.
 pub spec fn serves_one_of(network: Network, readings: [Reading], ride: Ride) -> Bool {
   any reading in readings {
     rides.can_be_ridden(network.routes, ride, reading.origin.stage, reading.destination.stage)
+      and rides.takes_at_least(
+        network.routes, reading.origin.stage, reading.destination.stage, ride.size,
+      )
   }
 }
 

@@ -1,6 +1,8 @@
 // Finds the ride between two stages that has the fewest changes.
 import ./network { Network, Route, StageId }
 
+part proofs/rides
+
 // One matatu's part of a ride. `route` is a position in the network's routes, and `boards_at` and
 // `alights_at` are the positions of `from` and `to` in that route, which may pass a stage twice.
 pub data Leg { route: Size, from: StageId, to: StageId, boards_at: Size, alights_at: Size }
@@ -32,6 +34,22 @@ pub spec fn can_be_ridden(
     and (every i in 1..legs.size { legs[i - 1].to == legs[i].from })
 }
 
+// No ride between the two stages has fewer legs than this.
+pub spec fn takes_at_least(
+  routes: [Route],
+  origin: StageId,
+  destination: StageId,
+  leg_count: Int,
+) -> Bool {
+  every legs: List<Leg> {
+    if can_be_ridden(routes, legs, origin, destination) { legs.size >= leg_count }
+  }
+}
+
+pub spec fn are_joined(routes: [Route], origin: StageId, destination: StageId) -> Bool {
+  any legs: List<Leg> { can_be_ridden(routes, legs, origin, destination) }
+}
+
 // Rides are compared by these fields, in this order.
 data Cost { legs: Int, unpreferred_legs: Int = 0, stops: Int }
 
@@ -39,14 +57,6 @@ Cost is Ordered
 
 // The cheapest known way to a stage. The origin's has no leg.
 data Arrival { cost: Cost, last_leg: Leg? }
-
-spec fn are_sound(routes: [Route], arrivals: [Arrival?]) -> Bool {
-  every stage, arrival in arrivals {
-    if arrival is some(known) and known.last_leg is some(leg) {
-      is_listed(routes, leg) and Int(leg.to) == stage
-    }
-  }
-}
 
 // Returns the ride with the fewest changes. Ties go to the one with the most legs on `preferred`
 // routes, and then to the fewest stops. Returns none if no routes join the two stages, or if
@@ -58,6 +68,13 @@ pub fn find(
   preferred: [Size] = [],
 ) -> Ride? {
   claim if result is some(ride) { can_be_ridden(network.routes, ride, origin, destination) }
+  claim if result is some(ride) {
+    takes_at_least(network.routes, origin, destination, ride.size)
+  }
+
+  claim if result is none {
+    origin == destination or not are_joined(network.routes, origin, destination)
+  }
 
   if origin == destination { return none }
 
@@ -66,14 +83,32 @@ pub fn find(
 
   // Each round reaches the stages that take one more leg.
   while arrivals[Int(destination)] is none {
-    if not arrivals.any(arrival => arrival?.cost.legs == legs_taken) { return none }
+    invariant are_sound(network.routes, arrivals) and legs_to(arrivals, origin) == 0
+    invariant legs_taken >= 0 and take_at_most(arrivals, legs_taken)
+    invariant are_explored(network.routes, arrivals, legs_taken)
+
+    if not arrivals.any(arrival => arrival?.cost.legs == legs_taken) {
+      proof nothing_else_is_joined(network.routes, arrivals, origin, destination, legs_taken)
+      return none
+    }
+
     for route in 0..network.routes.size {
+      invariant are_sound(network.routes, arrivals) and legs_to(arrivals, origin) == 0
+      invariant take_at_most(arrivals, legs_taken + 1)
+      invariant are_explored(network.routes, arrivals, legs_taken)
+      invariant every leg: Leg {
+        if is_listed(network.routes, leg) and leg.route < route {
+          is_tried(arrivals, leg, legs_taken)
+        }
+      }
+
       ride_along(network.routes, route, preferred.has(route), legs_taken, edit arrivals)
     }
 
     legs_taken += 1
   }
 
+  proof no_ride_is_shorter(network.routes, arrivals, origin, destination, legs_taken)
   trace_back(network.routes, arrivals, origin, destination)
 }
 
@@ -85,13 +120,27 @@ fn ride_along(
   legs_taken: Int,
   edit arrivals: [Arrival?],
 ) {
-  proved require are_sound(routes, arrivals)
-  claim are_sound(routes, arrivals)
+  proved require are_sound(routes, arrivals) and take_at_most(arrivals, legs_taken + 1)
+  claim are_sound(routes, arrivals) and extends(arrivals, old arrivals, legs_taken + 1)
+  claim every leg: Leg {
+    if is_listed(routes, leg) and leg.route == route { is_tried(arrivals, leg, legs_taken) }
+  }
 
   stages = routes[route].stages
   var boards_at: Size = 0, aboard: Cost? = none
   for at, stage in stages {
-    invariant are_sound(routes, arrivals) and (aboard is none or boards_at < at)
+    invariant are_sound(routes, arrivals) and extends(arrivals, old arrivals, legs_taken + 1)
+    invariant if aboard is some(cost) {
+      boards_at < at
+        and legs_to(arrivals, stages[boards_at]) == legs_taken
+        and cost.legs == legs_taken + 1
+    }
+
+    invariant every i in 0..at {
+      if legs_to(old arrivals, stages[i]) == legs_taken {
+        aboard is not none and every j in i + 1..at { legs_to(arrivals, stages[j]) is not none }
+      }
+    }
 
     if edit aboard is some(cost) {
       cost.stops += 1
@@ -120,7 +169,9 @@ fn trace_back(
   destination: StageId,
 ) -> Ride {
   proved require are_sound(routes, arrivals) and origin != destination
+  proved require legs_to(arrivals, origin) == 0 and legs_to(arrivals, destination) is not none
   claim can_be_ridden(routes, result, origin, destination)
+  claim legs_to(arrivals, destination) == result.size
 
   var legs = List<Leg>(), stage = destination
   while stage != origin {
@@ -129,6 +180,10 @@ fn trace_back(
     } else {
       can_be_ridden(routes, legs, stage, destination)
     }
+
+    invariant legs_to(arrivals, stage) is some(left)
+      and legs_to(arrivals, destination) is some(all)
+      and all == left + legs.size
 
     leg = arrivals[Int(stage)]?.last_leg else panic("every leg starts at a stage that was reached")
     legs.insert(0, leg)
