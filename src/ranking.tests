@@ -153,3 +153,17 @@ test "a neighborhood with fewer typos wins" {
   expect best_trips("gpo to total karibanga", network) == "gpo > north"
   expect best_trips("total kariobangu to gpo", network) == "north > gpo, south > gpo"
 }
+
+// Pipeline to Tena, in a misspelled Kayole Umoja, parts the numbered name less. But that reading is
+// itself left out, for one that starts at a misspelled Kayole.
+test "a reading with no typo is never lost to one with a misspelled stage" {
+  network = estate([
+    ("Umoja", "Pipeline Kayoli"),
+    ("Tena", "Kayole Umoja"),
+    ("Umoja Tena 2", "Pipeline"),
+    ("Pipeline", "Pipeline"),
+    ("Kayole", "Pipeline"),
+  ])
+
+  expect best_trips("pipeline kayoli umoja tena 2", network) == "Umoja > Tena"
+}

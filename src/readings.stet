@@ -77,13 +77,17 @@ pub fn all(vocabulary: Vocabulary, words: [Word]) -> List<Reading> {
 fn with_whole_names(readings: [Reading]) -> List<Reading> {
   claim every reading in result { readings.has(reading) }
 
-  // A reading isn't left out for a misspelled match, unless it has a misspelled neighborhood
-  // itself.
+  // A reading is only left out for one that makes up for each exact stage that's lost.
   claim every reading in readings {
     result.has(reading) or any rival in readings {
-      rival.fragments < reading.fragments
-        and (exact_ends(rival) >= exact_ends(reading) or reading.neighborhood_typos > 0)
+      rival.fragments < reading.fragments and is_as_exact(rival, reading)
     }
+  }
+
+  // That rival may be left out in its turn. Even so, no exact stage is lost unless a neighborhood
+  // was misspelled.
+  claim every reading in readings {
+    reading.neighborhood_typos > 0 or any kept in result { exact_ends(kept) >= exact_ends(reading) }
   }
 
   // No hint can swap a whole name for a piece of it, since that reading isn't there to be chosen.
@@ -93,9 +97,42 @@ fn with_whole_names(readings: [Reading]) -> List<Reading> {
     }
   }
 
-  readings.filter(
-    reading => reading.fragments == 0 or not readings.any(rival => reading.yields_to(rival))
-  )
+  in_order = readings.sorted_by(reading => reading.fragments)
+  var kept = List<Reading>()
+  for at, reading in in_order {
+    invariant every one in kept { in_order[..at].has(one) }
+    invariant every done in in_order[..at] {
+      kept.has(done) or any rival in readings {
+        rival.fragments < done.fragments and is_as_exact(rival, done)
+      }
+    }
+
+    invariant every done in in_order[..at] {
+      done.neighborhood_typos > 0 or any one in kept { exact_ends(one) >= exact_ends(done) }
+    }
+
+    invariant every whole in in_order {
+      every one in kept {
+        if whole.fragments == 0 and exact_ends(whole) >= exact_ends(one) { one.fragments == 0 }
+      }
+    }
+
+    // If it could yield to a reading that's left out, it could lose an exact stage at second hand.
+    rivals = if reading.neighborhood_typos > 0 { readings } else { kept[..] }
+    if reading.fragments == 0 or not rivals.any(rival => reading.yields_to(rival)) {
+      kept.push(reading)
+    }
+  }
+
+  kept
+}
+
+// Exact neighborhoods only count against a reading that has a misspelled one.
+spec fn is_as_exact(rival: Reading, reading: Reading) -> Bool {
+  exact_ends(rival) >= exact_ends(reading)
+    or (reading.neighborhood_typos > 0
+      and exact_ends(rival) + rival.exact_neighborhoods
+        >= exact_ends(reading) + reading.exact_neighborhoods)
 }
 
 // An exact name never yields to a misspelled match. But "Umoha 2 Kayole" may be a misspelled stage

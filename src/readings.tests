@@ -71,3 +71,13 @@ test "a stage that's named like filler or a route still makes a trip" {
   expect trips("karen sasa", network) == "Karen > Sasa"
   expect trips("46 karen", network) == "46 > Karen"
 }
+
+test "an exact stage isn't lost by way of a reading that has a misspelled neighborhood" {
+  [exact] = all(Vocabulary.of(sample()), ["gpo", "kencom"]) else panic("it has one reading")
+  parted = Reading { ..exact, fragments: 2 }
+  go_between = Reading { ..exact, fragments: 1, neighborhood_typos: 1 }
+  misspelled = Reading { ..exact, origin: End { ..exact.origin, typos: 1 }, exact_neighborhoods: 1 }
+  expect with_whole_names([parted, go_between]) == [go_between]
+  expect with_whole_names([go_between, misspelled]) == [misspelled]
+  expect with_whole_names([parted, go_between, misspelled]) == [misspelled, parted]
+}
