@@ -36,11 +36,24 @@ type Name { letters: List<Char>, digits: Text, meaning: Meaning }
 pub type Vocabulary {
   meanings: Map<Text, List<Meaning>> = Map(),
   names: List<Name> = [],
-  most_words: Int = 0,
+  most_words: Size = 0,
   neighborhoods: Map<Text, Set<StageId>> = Map(),
   routes_named: Map<Text, List<Size>> = Map(),
   routes_at: Map<StageId, Set<Text>> = Map(),
 }
+  // Each name that may be misspelled is known in its right spelling too.
+  claim every name in @names {
+    any phrase, _ in @meanings { phrase.chars.remaining() == name.letters }
+  }
+  claim every phrase, _ in @meanings { word_count(phrase) <= @most_words }
+
+// The phrase, spelled just so, has this meaning.
+pub spec fn Vocabulary.knows(self, phrase: Str, meaning: Meaning) -> Bool {
+  @meanings.get(phrase) is some(known) and known.has(meaning)
+}
+
+// A clean phrase has one space between each two words.
+pub spec fn word_count(phrase: [u8]) -> Int { phrase.count_of(' ') + 1 }
 
 pub fn Vocabulary.of(network: Network) -> Vocabulary {
   var vocabulary = Vocabulary {}
@@ -68,7 +81,7 @@ pub fn Vocabulary.of(network: Network) -> Vocabulary {
 // Adds a phrase that only matches exactly.
 fn Vocabulary.add(edit self, phrase: Str, meaning: Meaning) {
   @meanings.get_or_insert(phrase, []).push_unique(meaning)
-  @most_words = max(@most_words, phrase.words().count())
+  @most_words = max(@most_words, phrase.bytes.count(byte => byte == ' ') + 1)
 }
 
 fn Vocabulary.add_name(edit self, name: Str, meaning: Meaning) {
@@ -102,11 +115,26 @@ pub fn Vocabulary.look_up(self, phrase: Str) -> List<Match> {
     result.map(found => found.meaning) == known and every found in result { found.typos == 0 }
   }
 
+  // Nor is a misspelling ever taken for an exact match.
+  claim every found in result {
+    found.typos >= 0 and (found.typos == 0) == @knows(phrase, found.meaning)
+  }
+
+  claim if not result.is_empty() { word_count(phrase) <= @longest_phrase() }
+
   if @meanings.get(phrase) is some(known) {
     return known.map(meaning => Match { meaning, typos: 0 })
   }
 
   letters = phrase.char_list()
+  prove typos.spaces(letters) + 1 == word_count(phrase) by { spaces_are_bytes(phrase) }
+  prove every known, _ in @meanings {
+    known.chars.remaining() != letters and typos.spaces(known.chars.remaining()) < @most_words
+  } by {
+    utf8_back(known, phrase)
+    spaces_are_bytes(known)
+  }
+
   digits = digits_of(phrase)
   @names.filter_map(name => {
     // A different number is another place, and no typo: Umoja 2 isn't Umoja 1.
@@ -117,3 +145,7 @@ pub fn Vocabulary.look_up(self, phrase: Str) -> List<Match> {
 }
 
 fn digits_of(phrase: Str) -> Text { phrase.words().filter(word => word[0].is_digit()).join("") }
+
+proof fn spaces_are_bytes(phrase: Str) {
+  claim typos.spaces(phrase.chars.remaining()) == phrase.bytes.count_of(' ')
+}
