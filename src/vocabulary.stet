@@ -1,6 +1,6 @@
 // Everything that a phrase in a request can mean, and the misspellings that are forgiven.
 import ./cleaner
-import ./network { Network, StageId }
+import ./network { Network, Route, Stage, StageId }
 import ./typos
 
 pub type Direction = from | to
@@ -56,30 +56,91 @@ pub spec fn Vocabulary.knows(self, phrase: Str, meaning: Meaning) -> Bool {
 pub spec fn word_count(phrase: [u8]) -> Int { phrase.count_of(' ') + 1 }
 
 pub fn Vocabulary.of(network: Network) -> Vocabulary {
+  Vocabulary.of_clean(network, cleaner.clean_all(network.names()))
+}
+
+// The phrase is the clean form of the stage's name, or of one of its nicknames.
+spec fn is_called(stage: Stage, phrase: Str, clean: Map<Text, Text>) -> Bool {
+  clean.get(stage.name) == phrase
+    or any nickname in stage.nicknames { clean.get(nickname) == phrase }
+}
+
+// Each of the stages is known by its name and its nicknames, and by nothing else.
+spec fn Vocabulary.knows_just(self, stages: [Stage], clean: Map<Text, Text>) -> Bool {
+  every id: StageId {
+    every phrase: Text {
+      @knows(phrase, :stage(id))
+        == (Int(id) < stages.size and is_called(stages[Int(id)], phrase, clean))
+    }
+  }
+}
+
+// `clean` has the clean form of each of the network's names.
+fn Vocabulary.of_clean(network: Network, clean: Map<Text, Text>) -> Vocabulary {
+  claim result.knows_just(network.stages, clean)
+
   var vocabulary = Vocabulary {}
   for word in from_words.words() { vocabulary.add(word, :direction(:from)) }
   for word in to_words.words() { vocabulary.add(word, :direction(:to)) }
   for word in filler_words.words() { vocabulary.add(word, :filler) }
 
-  clean = cleaner.clean_all(network.names())
   for id: StageId, stage in network.stages {
-    vocabulary.add_name(clean[stage.name], :stage(id))
-    for nickname in stage.nicknames { vocabulary.add_name(clean[nickname], :stage(id)) }
-    if stage.neighborhood is some(name) { vocabulary.add_neighborhood(clean[name], id) }
+    invariant vocabulary.knows_just(network.stages[..Int(id)], clean)
+
+    vocabulary.add_stage(id, stage, clean)
   }
 
   for position, route in network.routes {
-    name = clean[route.name]
-    vocabulary.add(name, :route(name))
-    vocabulary.routes_named.get_or_insert(name, []).push(position)
-    for stage in route.stages { vocabulary.routes_at.get_or_insert(stage, Set()).add(name) }
+    invariant vocabulary.knows_just(network.stages, clean)
+
+    vocabulary.add_route(position, route, clean[route.name])
   }
 
   vocabulary
 }
 
+fn Vocabulary.add_stage(edit self, id: StageId, stage: Stage, clean: Map<Text, Text>) {
+  claim every other: StageId {
+    every phrase: Text {
+      @knows(phrase, :stage(other))
+        == ((old self).knows(phrase, :stage(other))
+          or (other == id and is_called(stage, phrase, clean)))
+    }
+  }
+
+  @add_name(clean[stage.name], :stage(id))
+  for at, nickname in stage.nicknames {
+    invariant every other: StageId {
+      every phrase: Text {
+        @knows(phrase, :stage(other))
+          == ((old self).knows(phrase, :stage(other))
+            or (other == id
+              and is_called(Stage { ..stage, nicknames: stage.nicknames[..at] }, phrase, clean)))
+      }
+    }
+
+    @add_name(clean[nickname], :stage(id))
+  }
+
+  if stage.neighborhood is some(name) { @add_neighborhood(clean[name], id) }
+}
+
+fn Vocabulary.add_route(edit self, position: Size, route: Route, name: Str) {
+  @add(name, :route(name))
+  @routes_named.get_or_insert(name, []).push(position)
+  for stage in route.stages { @routes_at.get_or_insert(stage, Set()).add(name) }
+}
+
 // Adds a phrase that only matches exactly.
 fn Vocabulary.add(edit self, phrase: Str, meaning: Meaning) {
+  claim @meanings.has(phrase)
+  claim every id: StageId {
+    every other: Text {
+      @knows(other, :stage(id))
+        == ((old self).knows(other, :stage(id)) or (other == phrase and meaning == :stage(id)))
+    }
+  }
+
   @meanings.get_or_insert(phrase, []).push_unique(meaning)
   @most_words = max(@most_words, phrase.bytes.count(byte => byte == ' ') + 1)
 }
