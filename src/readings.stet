@@ -6,7 +6,9 @@
 import ./cleaner { Word }
 import ./network { StageId }
 import ./ranking { exact_ends }
-import ./vocabulary { Direction, Match, Vocabulary }
+import ./vocabulary { Direction, Match, Meaning, Vocabulary, word_count }
+
+part proofs/readings
 
 // One end of a trip, and how the passenger referred to it.
 pub data End { stage: StageId, typos: Int }
@@ -188,19 +190,84 @@ fn unknown_phrases(words: [Word], known: [Mention]) -> List<Text> {
 
 // Returns them in order of where they start.
 fn mentions(vocabulary: Vocabulary, words: [Word]) -> List<Mention> {
+  claim are_in_order(result, words.size)
+
+  // A mention has no typos just if its words are spelled exactly.
+  claim every mention in result { is_counted_right(vocabulary, words, mention) }
+
+  // No exact phrase is missed, however long it is, unless it's a route.
+  claim every mention: Mention {
+    if is_exact(vocabulary, words, mention) and mention.found.meaning is not :route(_) {
+      result.has(mention)
+    }
+  }
+
   var all_found = List<Mention>()
   for start in 0..words.size {
-    var has_route = false
-    for end in reverse start + 1..min(start + vocabulary.longest_phrase(), words.size) + 1 {
-      for found in vocabulary.look_up(words[start..end].join(" ")) {
-        // Only the longest route's name counts, so that 17A isn't also the 17 and the word "a".
-        if found.meaning is :route(_) {
-          if has_route { continue }
-          has_route = true
-        }
-
-        all_found.push(Mention { start, end, found })
+    invariant are_in_order(all_found, words.size) and every one in all_found { one.start < start }
+    invariant every one in all_found { is_counted_right(vocabulary, words, one) }
+    invariant every one: Mention {
+      if one.start < start
+          and is_exact(vocabulary, words, one)
+          and one.found.meaning is not :route(_) {
+        all_found.has(one)
       }
+    }
+
+    all_found.append(mentions_at(vocabulary, words, start))
+  }
+
+  all_found
+}
+
+fn mentions_at(vocabulary: Vocabulary, words: [Word], start: Size) -> List<Mention> {
+  claim every one in result {
+    one.start == start and is_counted_right(vocabulary, words, one)
+  }
+
+  claim every one: Mention {
+    if one.start == start
+        and is_exact(vocabulary, words, one)
+        and one.found.meaning is not :route(_) {
+      result.has(one)
+    }
+  }
+
+  proof exact_phrases_are_short(vocabulary, words)
+  var all_found = List<Mention>(), has_route = false
+  for end in reverse start + 1..min(start + vocabulary.longest_phrase(), words.size) + 1 {
+    invariant every one in all_found {
+      one.start == start and is_counted_right(vocabulary, words, one)
+    }
+
+    invariant every one: Mention {
+      if one.start == start
+          and one.end >= end
+          and is_exact(vocabulary, words, one)
+          and one.found.meaning is not :route(_) {
+        all_found.has(one)
+      }
+    }
+
+    spec longer = all_found
+    matches = vocabulary.look_up(words[start..end].join(" "))
+    for at, found in matches {
+      invariant every one in all_found {
+        one.start == start and is_counted_right(vocabulary, words, one)
+      }
+
+      invariant every one in longer { all_found.has(one) }
+      invariant every done in matches[..at] {
+        done.meaning is :route(_) or all_found.has(Mention { start, end, found: done })
+      }
+
+      // Only the longest route's name counts, so that 17A isn't also the 17 and the word "a".
+      if found.meaning is :route(_) {
+        if has_route { continue }
+        has_route = true
+      }
+
+      all_found.push(Mention { start, end, found })
     }
   }
 

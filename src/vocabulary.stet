@@ -176,6 +176,10 @@ pub fn Vocabulary.look_up(self, phrase: Str) -> List<Match> {
     result.map(found => found.meaning) == known and every found in result { found.typos == 0 }
   }
 
+  claim every meaning: Meaning {
+    if @knows(phrase, meaning) { result.has(Match { meaning, typos: 0 }) }
+  }
+
   // Nor is a misspelling ever taken for an exact match.
   claim every found in result {
     found.typos >= 0 and (found.typos == 0) == @knows(phrase, found.meaning)
