@@ -8,7 +8,7 @@ import ./network { StageId }
 import ./ranking { exact_ends }
 import ./vocabulary { Direction, Match, Meaning, Vocabulary, word_count }
 
-part proofs/readings
+part grammar, proofs/readings
 
 // One end of a trip, and how the passenger referred to it.
 pub data End { stage: StageId, typos: Int }
@@ -48,30 +48,115 @@ data Draft {
 }
 
 pub fn all(vocabulary: Vocabulary, words: [Word]) -> List<Reading> {
-  // Item n has the drafts of the first n words. They're sets, so that the many ways to divide a
-  // long request aren't each followed separately.
-  var drafts = List.filled(words.size + 1, Set<Draft>())
-  drafts[0].add(Draft {})
-  known = mentions(vocabulary, words)
-  numbered = numbered_names(words, known)
-  for mention in known {
-    is_fragment = numbered.any(name => mention.is_fragment_of(name, words))
-    for draft in drafts[mention.start].keys() {
-      if draft.followed_by(mention.found, is_fragment) is some(next) {
-        drafts[mention.end].add(next)
-      }
+  spec known = mentions(vocabulary, words)
 
-      if draft.with_second_half()?.followed_by(mention.found, is_fragment) is some(next) {
-        drafts[mention.end].add(next)
+  // However the request can be divided into a trip, the best readings have as many exact stages.
+  claim every trip: Division {
+    if is_trip(known, words.size, trip)
+        and neighborhood_typos_in(trip) == 0
+        and not may_be_one_name(known, words.size) {
+      not result.is_empty()
+        and every chosen in ranking.best(result) { exact_ends(chosen) >= exact_stages_in(trip) }
+    }
+  }
+
+  // Each end of a reading is a stage that the request mentions, with as many typos.
+  claim every reading in result {
+    is_mentioned(known, reading.origin) and is_mentioned(known, reading.destination)
+  }
+
+  with_whole_names(candidates(vocabulary, words, mentions(vocabulary, words)))
+}
+
+fn candidates(vocabulary: Vocabulary, words: [Word], known: [Mention]) -> List<Reading> {
+  proved require are_in_order(known, words.size)
+
+  // Every way to divide the request into a trip is found, in each direction that its words allow.
+  claim every trip: Division {
+    if is_trip(known, words.size, trip) and not may_be_one_name(known, words.size) {
+      (not may_go_forward(trip) or has_reading(result, trip, trip.first, trip.second))
+        and (not may_go_backward(trip) or has_reading(result, trip, trip.second, trip.first))
+    }
+  }
+
+  claim every reading in result {
+    is_mentioned(known, reading.origin) and is_mentioned(known, reading.destination)
+  }
+
+  // "To Kenyatta Market" lacks an origin, and isn't a trip from Kenyatta to something like Market.
+  finished = finished_drafts(words, known)
+  lone_names = finished.filter(draft => draft.is_one_exact_name())
+  trips = finished.filter(draft => not lone_names.any(lone => lone.phrases < draft.phrases))
+  prove may_be_one_name(known, words.size) or lone_names.is_empty()
+  prove may_be_one_name(known, words.size) or trips == finished
+  readings_of(trips, vocabulary)
+}
+
+fn readings_of(drafts: [Draft], vocabulary: Vocabulary) -> List<Reading> {
+  claim every draft in drafts { draft.has_its_readings(result) }
+  claim every reading in result {
+    any draft in drafts {
+      draft.has_end(reading.origin) and draft.has_end(reading.destination)
+    }
+  }
+
+  drafts.flat_map(draft => draft.readings(vocabulary))
+}
+
+// Returns the drafts that account for every word.
+fn finished_drafts(words: [Word], known: [Mention]) -> List<Draft> {
+  proved require are_in_order(known, words.size)
+  claim every trip: Division {
+    if is_trip(known, words.size, trip) {
+      any draft in result {
+        draft.holds(half_of(trip.first), half_of(trip.second), neighborhood_typos_in(trip))
       }
     }
   }
 
-  // "To Kenyatta Market" lacks an origin, and isn't a trip from Kenyatta to something like Market.
-  finished = drafts[words.size].keys()
-  lone_names = finished.filter(draft => draft.is_one_exact_name())
-  trips = finished.filter(draft => not lone_names.any(lone => lone.phrases < draft.phrases))
-  with_whole_names(trips.flat_map(draft => draft.readings(vocabulary)))
+  claim every draft in result { draft.is_grounded(known, words.size) }
+
+  // Item n has the drafts of the first n words. They're sets, so that the many ways to divide a
+  // long request aren't each followed separately.
+  var drafts = List.filled(words.size + 1, Set<Draft>())
+  drafts[0].add(Draft {})
+  numbered = numbered_names(words, known)
+  for at, mention in known {
+    invariant drafts.size == words.size + 1 and drafts[0].has(Draft {})
+    invariant every i in 0..at {
+      are_extended(drafts[known[i].start], known[i].found, drafts[known[i].end])
+    }
+
+    invariant every n in 0..drafts.size {
+      every draft in drafts[n] { draft.is_grounded(known, n) }
+    }
+
+    is_fragment = numbered.any(name => mention.is_fragment_of(name, words))
+    extend(drafts[mention.start].keys(), mention.found, is_fragment, edit drafts[mention.end])
+  }
+
+  proof every_trip_is_drafted(known, drafts)
+  drafts[words.size].keys()
+}
+
+// Adds to `longer` each draft that one of `drafts` becomes if the phrase comes next.
+fn extend(drafts: [Draft], found: Match, is_fragment: Bool, edit longer: Set<Draft>) {
+  claim every draft in old longer { longer.has(draft) }
+  claim every draft in drafts { draft.is_extended(found, longer) }
+  claim every next in longer {
+    (old longer).has(next) or any draft in drafts { draft.leads_to(found, next) }
+  }
+
+  for at, draft in drafts {
+    invariant every one in old longer { longer.has(one) }
+    invariant every done in drafts[..at] { done.is_extended(found, longer) }
+    invariant every next in longer {
+      (old longer).has(next) or any one in drafts { one.leads_to(found, next) }
+    }
+
+    if draft.followed_by(found, is_fragment) is some(next) { longer.add(next) }
+    if draft.with_second_half()?.followed_by(found, is_fragment) is some(next) { longer.add(next) }
+  }
 }
 
 // Leaves out the readings that part a name from its number, before any hint can favor them. They
@@ -301,6 +386,15 @@ fn has_number(words: [Word]) -> Bool { words.any(word => word[0].is_digit()) }
 
 // Returns none if the phrase can't come next in the current half.
 fn Draft.followed_by(self, found: Match, is_fragment: Bool) -> Draft? {
+  claim (result is not none) == may_come_next(@current, found.meaning)
+  claim if result is some(next) {
+    next.holds(
+      @first,
+      with_phrase(@current, found),
+      @neighborhood_typos + typos_in_neighborhood(found),
+    )
+  }
+
   var next = Draft { ..self, phrases: @phrases + 1 }
   if is_fragment { next.fragments += 1 }
   match found.meaning {
@@ -344,6 +438,9 @@ table order_of(first: Direction?, second: Direction?) -> Order {
 }
 
 fn Draft.readings(self, vocabulary: Vocabulary) -> List<Reading> {
+  claim @has_its_readings(result)
+  claim every reading in result { @has_end(reading.origin) and @has_end(reading.destination) }
+
   half = @first else return []
   first = half.end else return []
   second = @current.end else return []
