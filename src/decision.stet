@@ -45,8 +45,8 @@ pub fn decide(network: Network, readings: [Reading]) -> Decision {
     every ride in choices { serves_one_of(network, ranking.best(readings), ride) }
   }
 
-  // Nobody is asked a question that has just one answer.
-  claim if result is :question(choices) { choices.size >= 2 and choices[0] != choices[1] }
+  // Nobody is asked a question that has just one answer, or that has the same ride twice.
+  claim if result is :question(choices) { choices.size >= 2 and choices.all_distinct(ride => ride) }
   claim (result is :not_understood) == readings.is_empty()
 
   best = ranking.best(readings)
@@ -82,7 +82,7 @@ fn distinct_rides(network: Network, readings: [Reading]) -> List<Ride> {
   }
 
   claim every ride in result { serves_one_of(network, readings, ride) }
-  claim if result.size >= 2 { result[0] != result[1] }
+  claim result.all_distinct(ride => ride)
 
   found = Set.of(readings.filter_map(reading => ride_for(network, reading)))
   found.keys().sorted_by(ride => (ride.size, rides.origin_of(ride), rides.destination_of(ride)))

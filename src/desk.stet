@@ -21,9 +21,37 @@ pub fn Desk.new(take network: Network) -> Desk {
   Desk { vocabulary: Vocabulary.of(network), wording: Wording.of(network), network }
 }
 
+pub fn Desk.reply(edit self, message: Str) -> Reply { @reply_to_words(Cleaner.words(message)) }
+
 // A request names two stages, so a number by itself can only be the answer to a question.
-pub fn Desk.reply(edit self, message: Str) -> Reply {
-  words = Cleaner.words(message)
+fn Desk.reply_to_words(edit self, words: [Word]) -> Reply {
+  spec is_number = words.size == 1 and every byte in words[0].bytes { byte.is_digit() }
+
+  // Answering n gives choice n, and any other number is refused.
+  claim if is_number {
+    if parsed_int(words[0]) is some(number) and 1 <= number <= @choices.size {
+      result == Reply { lines: @wording.ride(@choices[number - 1]) }
+    } else {
+      result.is_refusal
+    }
+  }
+
+  // The question stays open, so that a slip of the thumb can be corrected.
+  claim if is_number { @choices == old @choices }
+
+  // The passenger is told what was decided, and the choices that are kept are the ones listed.
+  claim if not is_number {
+    match decision.decide(@network, readings.all(@vocabulary, words)) {
+      :ride(ride) => result == Reply { lines: @wording.ride(ride) } and @choices.is_empty()
+      :question(choices) => {
+        result == Reply { lines: @wording.question(choices) } and @choices == choices
+      }
+      :no_ride(_) | :not_understood => result.is_refusal and @choices.is_empty()
+    }
+  }
+
+  claim identical(self, Desk { ..old self, choices: @choices })
+
   if words is [word] and word.bytes.all(byte => byte.is_digit()) {
     @reply_to_answer(word)
   } else {
@@ -31,7 +59,6 @@ pub fn Desk.reply(edit self, message: Str) -> Reply {
   }
 }
 
-// The question stays open, so that a slip of the thumb can be corrected.
 fn Desk.reply_to_answer(self, digits: Str) -> Reply {
   if digits.to_int() is some(number) and 1 <= number <= @choices.size {
     Reply { lines: @wording.ride(@choices[number - 1]) }
