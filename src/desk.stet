@@ -1,7 +1,7 @@
 // The help desk, which replies to each message that a passenger types.
 import ./cleaner { Cleaner, Word }
 import ./decision
-import ./network { Network }
+import ./network { Network, have_plain_codes }
 import ./readings
 import ./rides { Ride }
 import ./vocabulary { Vocabulary }
@@ -18,6 +18,8 @@ pub type Desk {
 pub data Reply { lines: List<Text>, is_refusal: Bool = false }
 
 pub fn Desk.new(take network: Network) -> Desk {
+  proved require have_plain_codes(network.stages)
+
   Desk { vocabulary: Vocabulary.of(network), wording: Wording.of(network), network }
 }
 

@@ -222,3 +222,30 @@ test "a number that completes no name is a route" {
 test "an exact name beats a misspelled one that has the number" {
   expect reply_on(dagoretti("Ungwaru 46"), "karen to ungwaro 46 by 111") == karen_to_kawangware
 }
+
+test "trips that would read the same are told apart by their stages' ids" {
+  stages = [("g", "Gate"), ("gh", "Gate to Heaven"), ("hk", "Heaven to Karen"), ("k", "Karen")]
+  network = network_of(stages.map(((code, name)) => Stage { code, name, neighborhood: none }), [
+    [0, 1, 2, 3],
+  ])
+
+  expect reply_on(network, "gate to heaven to karen") == """
+    Which trip did you mean?
+      1. Gate to Heaven to Karen, by 0 [g to hk]
+      2. Gate to Heaven to Karen, by 0 [gh to k]
+    """
+}
+
+test "a name that looks like another stage's label is told apart too" {
+  stages = [("a", "Shell"), ("b", "Shell"), ("c", "Shell [a]"), ("gpo", "GPO")]
+  network = network_of(
+    stages.map(((code, name)) => Stage { code, name, neighborhood: none, nicknames: ["Petrol"] }),
+    [[0, 2, 3]],
+  )
+
+  expect reply_on(network, "petrol to gpo") == """
+    Which stage did you mean to start from?
+      1. Shell [a], by 0 [a to gpo]
+      2. Shell [a], by 0 [c to gpo]
+    """
+}

@@ -10,6 +10,11 @@ pub data Route { name: Text, stages: List<StageId> }
 
 pub data Network { stages: List<Stage>, routes: List<Route> }
 
+// Each stage's code is one word, and no two are the same.
+pub spec fn have_plain_codes(stages: [Stage]) -> Bool {
+  stages.all_distinct(stage => stage.code) and every stage in stages { not stage.code.has(' ') }
+}
+
 // Returns all that a passenger might call something in the network.
 pub fn Network.names(self) -> List<Text> {
   @stages.flat_map(stage => [stage.name] + stage.nicknames)

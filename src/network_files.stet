@@ -1,7 +1,7 @@
 // Reads a Network from the text of its three CSV files.
 import csv
 import ./cleaner
-import ./network { Network, Route, Stage, StageId }
+import ./network { Network, Route, Stage, StageId, have_plain_codes }
 
 pub data BadFile { file: Text, reason: Text }
 
@@ -33,9 +33,17 @@ NicknameRow is Named {
 type BadRow { reason: Text }
 
 pub fn parse(stages_csv: Str, routes_csv: Str, nicknames_csv: Str) -> Network {
+  claim if succeeds { have_plain_codes(result.stages) }
+
   var network = Network { stages: [], routes: [] }, ids = Map<Text, StageId>()
   each_row<StageRow>("stages.csv", stages_csv, row => {
-    if row.id.words().count() != 1 { fail BadRow { reason: "an id has to be one word" } }
+    invariant have_plain_codes(network.stages)
+    invariant every stage in network.stages { ids.has(stage.code) }
+
+    if row.id.has(' ') or row.id.words().count() != 1 {
+      fail BadRow { reason: "an id has to be one word" }
+    }
+
     if ids.has(row.id) {
       fail BadRow { reason: "two stages have the id \"{row.id}\"" }
     }
@@ -51,6 +59,8 @@ pub fn parse(stages_csv: Str, routes_csv: Str, nicknames_csv: Str) -> Network {
   })
 
   each_row<NicknameRow>("nicknames.csv", nicknames_csv, row => {
+    invariant have_plain_codes(network.stages)
+
     network.stages[stage_with_code(ids, row.stage)].nicknames.push(row.nickname)
   })
 

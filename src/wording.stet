@@ -1,16 +1,21 @@
 // Puts rides, questions and refusals into words. Each reply is a list of lines, and all but the
 // first are indented, so that a batch's replies can be told apart.
 import ./cleaner
-import ./network { Network, Stage, StageId }
+import ./network { Network, Stage, StageId, have_plain_codes }
 import ./readings { Obstacle, Reading }
 import ./rides { Leg, Ride, destination_of, origin_of }
 
-pub type Wording { labels: SideTable<StageId, Text>, routes: List<Sign> }
+part proofs/wording
+
+pub type Wording { labels: SideTable<StageId, Text>, codes: List<Text>, routes: List<Sign> }
+  claim @codes.all_distinct(code => code) and every code in @codes { not code.has(' ') }
 
 // What a matatu's conductor calls out.
 data Sign { name: Text, terminus: Text }
 
 pub fn Wording.of(network: Network) -> Wording {
+  proved require have_plain_codes(network.stages)
+
   clean = cleaner.clean_all(network.names())
   plain = network.stages.map(stage => label(stage, clean))
   var uses = Map<Text, Int>()
@@ -28,7 +33,7 @@ pub fn Wording.of(network: Network) -> Wording {
     Sign { name: route.name, terminus: network.stages[terminus].name }
   })
 
-  Wording { labels, routes }
+  Wording { labels, codes: network.stages.map(stage => stage.code), routes }
 }
 
 data Label { shown: Text, clean: Text }
@@ -57,30 +62,79 @@ fn Wording.leg(self, leg: Leg) -> Text {
   "Take the {sign.name} towards {sign.terminus}: {@trip(leg.from, leg.to)}, {stops}"
 }
 
-// Asks only about the end that's in doubt, if there's just one.
-pub fn Wording.question(self, choices: [Ride]) -> List<Text> {
-  require choices.size >= 2
+table Doubt   | question: Str {
+  origin      | "Which stage did you mean to start from?"
+  destination | "Which stage did you mean to go to?"
+  trip        | "Which trip did you mean?"
+}
 
-  (from, to) = (origin_of(choices[0]), destination_of(choices[0]))
-  has_one_origin = choices.all(ride => origin_of(ride) == from)
-  has_one_destination = choices.all(ride => destination_of(ride) == to)
-  if has_one_destination and not has_one_origin {
-    ["Which stage did you mean to start from?"]
-      + @numbered(choices, ride => @labels[origin_of(ride)])
-  } else if has_one_origin and not has_one_destination {
-    ["Which stage did you mean to go to?"]
-      + @numbered(choices, ride => @labels[destination_of(ride)])
-  } else {
-    ["Which trip did you mean?"]
-      + @numbered(choices, ride => @trip(origin_of(ride), destination_of(ride)))
+// A question is only about the end that's in doubt, if there's just one.
+fn doubt_among(choices: [Ride]) -> Doubt {
+  has_one_origin = choices.all(ride => origin_of(ride) == origin_of(choices[0]))
+  has_one_destination = choices.all(ride => destination_of(ride) == destination_of(choices[0]))
+  match (has_one_origin, has_one_destination) {
+    (false, true) => :origin
+    (true, false) => :destination
+    else => :trip
   }
 }
 
-fn Wording.numbered(self, choices: [Ride], describe: fn(Ride) -> Text) -> List<Text> {
-  List.filled_by(choices.size, at => {
-    routes = choices[at].map(leg => @routes[leg.route].name).join(" then ")
-    "  {at + 1}. {describe(choices[at])}, by {routes}"
-  })
+pub fn Wording.question(self, choices: [Ride]) -> List<Text> {
+  require choices.size >= 2
+
+  // Line n has the number n, and describes choice n.
+  claim result.size == choices.size + 1
+  claim every at, text in @descriptions(choices) { result[at + 1] == "  {at + 1}. {text}" }
+
+  texts = @descriptions(choices)
+  [copy doubt_among(choices).question] + List.filled_by(texts.size, at => "  {at + 1}. {texts[at]}")
+}
+
+fn Wording.descriptions(self, choices: [Ride]) -> List<Text> {
+  claim result.size == choices.size
+  claim every at, ride in choices {
+    result[at].starts_with(@description(ride, doubt_among(choices)))
+  }
+
+  // Two different trips never read the same, whatever their stages are called.
+  claim every j in 0..choices.size {
+    every i in 0..j {
+      result[i] != result[j] or is_same_trip(choices[i], choices[j])
+    }
+  }
+
+  doubt = doubt_among(choices)
+  plain = choices.map(ride => @description(ride, doubt))
+  if Set.of(plain).size == plain.size { return plain }
+
+  // Different labels can add up to the same text, as they do in "Gate to Heaven to Karen".
+  origins = choices.map(ride => @codes[Int(origin_of(ride))])
+  destinations = choices.map(ride => @codes[Int(destination_of(ride))])
+  texts = List.filled_by(choices.size, at => "{plain[at]} [{origins[at]} to {destinations[at]}]")
+  prove every j in 0..choices.size {
+    every i in 0..j {
+      if texts[i] == texts[j] {
+        origins[i] == origins[j] and destinations[i] == destinations[j]
+      }
+    }
+  } by {
+    codes_read_back(plain[i], origins[i], destinations[i], plain[j], origins[j], destinations[j])
+  }
+
+  texts
+}
+
+spec fn is_same_trip(a: Ride, b: Ride) -> Bool {
+  origin_of(a) == origin_of(b) and destination_of(a) == destination_of(b)
+}
+
+fn Wording.description(self, ride: Ride, doubt: Doubt) -> Text {
+  routes = ride.map(leg => @routes[leg.route].name).join(" then ")
+  match doubt {
+    :origin => "{@labels[origin_of(ride)]}, by {routes}"
+    :destination => "{@labels[destination_of(ride)]}, by {routes}"
+    :trip => "{@trip(origin_of(ride), destination_of(ride))}, by {routes}"
+  }
 }
 
 pub fn Wording.no_ride(self, readings: [Reading]) -> List<Text> {
