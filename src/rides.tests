@@ -1,5 +1,5 @@
 import random
-import ./helpers { id_of, network_of, sample }
+import ./helpers { id_of, least_costs, network_of, sample }
 import ./network { Stage }
 
 fn ride_between(origin: Str, destination: Str) -> Text {
@@ -29,30 +29,6 @@ test "a long direct ride beats a short one with a change" {
   network = plain_network(6, [[0, 1], [1, 5], [0, 2, 3, 4, 5]])
   ride = find(network, id_of(network, "0"), id_of(network, "5")) else panic("there's a ride")
   expect ride.map(leg => leg.route) == [2]
-}
-
-// Returns the least legs, unpreferred legs and stops from the origin to each stage, by trying every
-// possible leg until nothing improves.
-fn least_costs(
-  stage_count: Int,
-  routes: [List<Int>],
-  preferred: [Size],
-  origin: Int,
-) -> Map<Int, (Int, Int, Int)> {
-  var least = Map.of_pairs([(origin, (0, 0, 0))])
-  for _ in 0..stage_count {
-    for number, route in routes {
-      for i in 0..route.size {
-        for j in i + 1..route.size {
-          (legs, unpreferred, stops) = least.get(route[i]) else continue
-          cost = (legs + 1, unpreferred + if preferred.has(number) { 0 } else { 1 }, stops + j - i)
-          least[route[j]] = min(cost, least.get(route[j]) else cost)
-        }
-      }
-    }
-  }
-
-  least
 }
 
 test "every ride is as cheap as a slow search's, and none is missed" (seed: u32) {

@@ -1,0 +1,284 @@
+// Compares the desk with a model that tries every way to divide a request into phrases. The names
+// have several words and overlap, so it's often unclear where the origin ends. The model follows
+// NOTES.md, and takes nothing from the program but the cleaner and the built-in words.
+import random { Rng }
+import ./cleaner { Cleaner, Word }
+import ./desk { Desk }
+import ./helpers { least_costs, network_of, plain_count }
+import ./network { Stage }
+import ./vocabulary { Vocabulary }
+
+const names: List<Text> = [
+  "ruai", "ruai 2", "ruai bypass", "ruai bypas", "ruai to kamakis", "bypass", "bypass kamakis",
+  "kamakis", "kamakis 2 gate", "gate", "kwa gate", "sasa",
+]
+
+const areas: List<Text> = ["kamakis", "upper hill", "upper hills", "ruaka"]
+const route_count = 4
+
+data World { stages: List<Stage>, routes: List<List<Int>> }
+
+type Kind = stage(Int) | area(Text) | route(Size) | from | to | filler
+data Phrase { start: Int, end: Int, kind: Kind, typos: Int }
+
+// A request, taken as the phrases that lead up to one end of a trip and those of the other.
+data Parse { origin: List<Phrase>, destination: List<Phrase>, parted: Int }
+
+fn pick(edit rng: Rng, texts: [Text]) -> Text { texts[rng.below(texts.size)] }
+
+fn random_world(edit rng: Rng) -> World {
+  var stages = List<Stage>()
+  for name in names {
+    for neighborhood in areas {
+      nicknames: List<Text> = if rng.below(8) == 0 { [pick(edit rng, names)] } else { [] }
+      code = if name == neighborhood { copy name } else { "{name} ({neighborhood})" }
+      if stages.is_empty() or rng.below(4) == 0 {
+        stages.push(Stage { code, name, neighborhood, nicknames })
+      }
+    }
+  }
+
+  routes = List.filled_by(route_count, _ => List.filled_by(7, _ => rng.below(stages.size)))
+  World { stages, routes }
+}
+
+// Most names are left alone. The rest get one to three typos, which are often stray spaces.
+fn mistyped(edit rng: Rng, name: Str) -> Text {
+  var typed = copy name
+  for _ in 0..[0, 0, 0, 0, 0, 0, 1, 1, 2, 3][rng.below(10)] {
+    at = rng.below(typed.size)
+    typed = typed[..at] + pick(edit rng, [" ", "s", "a"]) + typed[at + rng.below(2)..]
+  }
+
+  typed
+}
+
+fn World.random_place(self, edit rng: Rng) -> Text {
+  name = mistyped(edit rng, @stages[rng.below(@stages.size)].name)
+  area = mistyped(edit rng, @stages[rng.below(@stages.size)].neighborhood else "")
+  pick(edit rng, [name, name, name, name, "{name} {area}", "{name} in {area}", "{area} {name}"])
+}
+
+fn World.random_request(self, edit rng: Rng) -> Text {
+  opening = pick(edit rng, ["", "", "", "", "from", "to", "2", "to go from", "1"])
+  link = pick(edit rng, ["", "", "", "2", "2", "to", "from", "2 to"])
+  closing = pick(edit rng, ["", "", "", "", "pls", "2", "on 0", "on 1 then 3"])
+  other = if rng.below(8) == 0 { "" } else { @random_place(edit rng) }
+  "{opening} {@random_place(edit rng)} {link} {other} {closing}"
+}
+
+fn digits_in(text: Str) -> List<u8> { text.bytes.filter(byte => byte.is_digit()) }
+
+// Returns none unless the typos are forgiven.
+fn typos_in(typed: Str, name: Str) -> Int? {
+  limit = if name.size <= 3 { 0 } else if name.size <= 7 { 1 } else { 2 }
+  if (typed.size - name.size).abs() > limit or digits_in(typed) != digits_in(name) { return none }
+  count = plain_count(typed.char_list(), name.char_list())
+  if count <= limit { count } else { none }
+}
+
+fn World.meanings(self, built_in: Vocabulary, typed: Str) -> List<(Kind, Int)> {
+  var found = built_in.look_up(typed).map(word => match word.meaning {
+    :direction(:from) => (Kind.from, 0)
+    :direction(:to) => (Kind.to, 0)
+    else => (Kind.filler, 0)
+  })
+
+  for route in 0..route_count {
+    if typed == "{route}" { found.push((:route(route), 0)) }
+  }
+
+  for at, stage in @stages {
+    for name in [stage.name] + stage.nicknames {
+      if typos_in(typed, name) is some(typos) { found.push_unique((:stage(at), typos)) }
+    }
+
+    area = stage.neighborhood else continue
+    if typos_in(typed, area) is some(typos) { found.push_unique((:area(area), typos)) }
+  }
+
+  exact = found.filter(((_, typos)) => typos == 0)
+  if exact.is_empty() { found } else { exact }
+}
+
+fn World.phrases(self, built_in: Vocabulary, words: [Word]) -> List<Phrase> {
+  var phrases = List<Phrase>()
+  for start in 0..words.size {
+    for end in start + 1..=words.size {
+      for (kind, typos) in @meanings(built_in, words[start..end].join(" ")) {
+        phrases.push(Phrase { start, end, kind, typos })
+      }
+    }
+  }
+
+  phrases
+}
+
+// Returns every run of phrases from `start` to `end` that has at most `stages_left` stages.
+fn divisions(phrases: [Phrase], start: Int, end: Int, stages_left: Int) -> List<List<Phrase>> {
+  if stages_left < 0 { return [] }
+  if start == end { return [[]] }
+  phrases.filter(phrase => phrase.start == start).flat_map(phrase => {
+    left = if phrase.kind is :stage(_) { stages_left - 1 } else { stages_left }
+    divisions(phrases, phrase.end, end, left).map(rest => [phrase] + rest)
+  })
+}
+
+fn stages_in(half: [Phrase]) -> List<Phrase> { half.filter(phrase => phrase.kind is :stage(_)) }
+fn areas_in(half: [Phrase]) -> List<Phrase> { half.filter(phrase => phrase.kind is :area(_)) }
+fn count_exact(phrases: [Phrase]) -> Int { phrases.count(phrase => phrase.typos == 0) }
+fn link_in(half: [Phrase]) -> Kind? { half.last_where(phrase => phrase.kind is :from | :to)?.kind }
+
+fn stage_of(half: [Phrase]) -> Int {
+  :stage(stage) = stages_in(half)[0].kind else panic("it's a stage")
+  stage
+}
+
+fn is_half(half: [Phrase]) -> Bool {
+  place = half.find_where(phrase => phrase.kind is :stage(_) | :area(_)) else return false
+  stages_in(half).size == 1 and areas_in(half).size <= 1 and link_in(half[place..]) is none
+}
+
+// True if the phrase is a piece of a stage's name, lacks its number and is spelled no better.
+fn is_parted(piece: Phrase, phrases: [Phrase], words: [Word]) -> Bool {
+  stages_in(phrases).any(name => {
+    name.start <= piece.start
+      and piece.end <= name.end
+      and name.typos <= piece.typos
+      and digits_in(words[name.start..name.end].join(""))
+        != digits_in(words[piece.start..piece.end].join(""))
+  })
+}
+
+fn parses(phrases: [Phrase], words: [Word]) -> List<Parse> {
+  all = divisions(phrases, 0, words.size, 2)
+  lone_names = all.filter(
+    one => is_half(one) and areas_in(one).is_empty() and count_exact(stages_in(one)) == 1
+  )
+
+  var found = List<Parse>()
+  for division in all {
+    if lone_names.any(lone => lone.size < division.size) { continue }
+    parted = division.count(piece => is_parted(piece, phrases, words))
+    for cut in 1..division.size {
+      (first, second) = (division[..cut], division[cut..])
+      if not is_half(first) or not is_half(second) { continue }
+
+      forward = Parse { origin: first, destination: second, parted }
+      backward = Parse { origin: second, destination: first, parted }
+      if link_in(second) != :from { found.push(forward) }
+      if link_in(second) == :from and link_in(first) != :from { found.push(backward) }
+      if link_in(second) is none and link_in(first) == :to { found.push(backward) }
+    }
+  }
+
+  found
+}
+
+fn Parse.phrases(self) -> List<Phrase> { @origin + @destination }
+fn Parse.exact_stages(self) -> Int { count_exact(stages_in(@phrases())) }
+fn Parse.exact_places(self) -> Int { @exact_stages() + count_exact(areas_in(@phrases())) }
+fn Parse.has_misspelled_area(self) -> Bool { areas_in(@phrases()).any(area => area.typos > 0) }
+
+fn Parse.routes(self) -> List<Size> {
+  @phrases().filter_map(phrase => if phrase.kind is :route(route) { route } else { none })
+}
+
+fn Parse.is_left_out(self, all: [Parse]) -> Bool {
+  all.filter(rival => rival.parted < @parted).any(rival => if @has_misspelled_area() {
+    rival.exact_stages() >= @exact_stages() or rival.exact_places() >= @exact_places()
+  } else {
+    rival.exact_stages() >= @exact_stages() and not rival.is_left_out(all)
+  })
+}
+
+fn World.hints_missed(self, half: [Phrase], routes: [Size]) -> Int {
+  stage = stage_of(half)
+  home = Kind.area(@stages[stage].neighborhood else "")
+  is_on_route = routes.is_empty() or routes.any(route => @routes[route].has(stage))
+  areas_in(half).count(area => area.kind != home) + if is_on_route { 0 } else { 1 }
+}
+
+fn World.rank(self, parse: Parse) -> (Int, Int, Int, Int) {
+  (
+    -parse.exact_stages(),
+    @hints_missed(parse.origin, parse.routes()) + @hints_missed(parse.destination, parse.routes()),
+    parse.phrases().sum(phrase => phrase.typos),
+    parse.phrases().size,
+  )
+}
+
+// A ride as it's printed: its first line, each leg's route, and all the stops.
+data Printed { heading: Text, routes: List<Size>, stops: Int }
+
+fn read_ride(lines: [Text]) -> Printed {
+  legs = lines[1..].map(line => line.words().list())
+  Printed {
+    heading: lines[0],
+    routes: legs.map(leg => Size(leg[2].to_int() else panic("a leg names its route"))),
+    stops: legs.sum(leg => leg[leg.size - 2].to_int() else panic("a leg counts its stops")),
+  }
+}
+
+// Returns the ride that's printed, or the one that each answer leads to.
+fn rides_offered(edit desk: Desk, request: Str) -> List<Printed> {
+  reply = desk.reply(request)
+  if reply.is_refusal { return [] }
+  if not reply.lines[0].starts_with("Which") { return [read_ride(reply.lines)] }
+
+  choices = reply.lines[1..].map(line => line.cut_text(". ").1 else panic("a choice has a number"))
+  expect Set.of(choices.map(choice => copy choice)).size == choices.size >= 2
+  List.filled_by(choices.size, at => {
+    ride = read_ride(desk.reply(reply.lines[at + 1].cut('.').0).lines)
+    trip = ride.heading.cut(',').0
+    (named, by) = choices[at].cut_text(", by ")
+    expect by?.cut_text(" [").0 == ride.routes.map(route => "{route}").join(" then ")
+    expect match reply.lines[0] {
+      "Which stage did you mean to start from?" => trip.starts_with("{named} to ")
+      "Which stage did you mean to go to?" => trip.ends_with(" to {named}")
+      else => trip == named
+    }
+
+    ride
+  })
+}
+
+// The trip of a best parse, and what its ride has to cost.
+data Wanted { trip: Text, preferred: List<Size>, cost: (Int, Int, Int) }
+
+fn World.wanted(self, parse: Parse) -> Wanted? {
+  (origin, destination) = (stage_of(parse.origin), stage_of(parse.destination))
+  if origin == destination { return none }
+  cost = try least_costs(@stages.size, @routes, parse.routes(), origin).get(destination)
+  Wanted {
+    trip: "{@stages[origin].code} to {@stages[destination].code}",
+    preferred: parse.routes(),
+    cost,
+  }
+}
+
+fn Wanted.is_met_by(self, ride: Printed) -> Bool {
+  ride.heading.starts_with("{@trip}, ")
+    and @cost
+      == (ride.routes.size, ride.routes.count(route => not @preferred.has(route)), ride.stops)
+}
+
+test "the desk offers the rides of the best ways to divide a request, and no others" (seed: u32) {
+  var rng = random.new(seed)
+  world = random_world(edit rng)
+  built_in = Vocabulary.of(network_of([], []))
+  var desk = Desk(network_of(world.stages, world.routes))
+  for _ in 0..20 {
+    request = world.random_request(edit rng)
+    words = Cleaner.words(request)
+    all = parses(world.phrases(built_in, words), words)
+    kept = all.filter(parse => not parse.is_left_out(all))
+    least = kept.map(parse => world.rank(parse)).min()
+    wanted = kept.filter(parse => world.rank(parse) == least).filter_map(one => world.wanted(one))
+
+    offered = rides_offered(edit desk, request)
+    missing = wanted.filter(one => not offered.any(ride => one.is_met_by(ride)))
+    extra = offered.filter(ride => not wanted.any(one => one.is_met_by(ride)))
+    expect (request, missing, extra) == (request, [], [])
+  }
+}
