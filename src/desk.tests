@@ -32,6 +32,7 @@ test "a neighborhood that only repeats its stage's name is left out" {
 test "a route that's mentioned is taken, unless it adds a change" {
   expect reply_on(sample(), "kencom to ungwaro").contains("Take the 46 ")
   expect reply_on(sample(), "kencom to ungwaro by 2").contains("Take the 2 ")
+  expect reply_on(sample(), "ungwaro to kencom by 2").contains("Take the 2 ")
   expect reply_on(sample(), "kencom to ungwaro by 7c") == reply_on(sample(), "kencom to ungwaro")
 }
 
@@ -248,4 +249,14 @@ test "a name that looks like another stage's label is told apart too" {
       1. Shell [a], by 0 [a to gpo]
       2. Shell [a], by 0 [c to gpo]
     """
+}
+
+test "three namesakes each get an id, and each trip with no ride is reported once" {
+  shells = ["a", "b", "c"].map(code => Stage { code, name: "Shell", neighborhood: none })
+  stages = shells + stages_named(["GPO"]).stages
+
+  // Route 2 serves every stage, so "2" gives each trip two readings that tie.
+  network = network_of(stages, [[3, 0], [3, 1], [3, 0, 1, 2]])
+  expect reply_on(network, "shell 2 gpo")
+    == ["a", "b", "c"].map(code => "No listed routes go from Shell [{code}] to GPO.").join(" ")
 }

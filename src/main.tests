@@ -71,3 +71,10 @@ test "a missing or bad file stops the command" with scenarios {
     }
   })
 }
+
+test "a command with no folder is refused" with scenarios {
+  with_tool(() => {
+    result = run_command("")
+    expect result.exit_code == 2 and result.stdout == "" and result.stderr.contains("FOLDER")
+  })
+}

@@ -167,3 +167,14 @@ test "a reading with no typo is never lost to one with a misspelled stage" {
 
   expect best_trips("pipeline kayoli umoja tena 2", network) == "Umoja > Tena"
 }
+
+test "a name keeps its number even if the other end's can't" {
+  network =
+    estate([("Kayole", "Kayole"), ("Kayole 2", "Kayole"), ("Total", "Umoja"), ("Umoja 2", "Umoja")])
+  expect best_trips("total umoja 2 to kayole 2 on 0", network) == "Total > Kayole 2"
+}
+
+test "fewer typos beat fewer phrases" {
+  network = stages_named(["Kariobangi", "Kwa Kariobanga", "GPO"])
+  expect best_trips("gpo to kwa karibangi", network) == "GPO > Kariobangi"
+}

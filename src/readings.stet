@@ -184,6 +184,13 @@ fn with_whole_names(readings: [Reading]) -> List<Reading> {
     }
   }
 
+  // That holds for one end's name even if the other's has to be parted.
+  claim every rival in result {
+    every kept in result {
+      if exact_ends(rival) >= exact_ends(kept) { kept.fragments <= rival.fragments }
+    }
+  }
+
   in_order = readings.sorted_by(reading => reading.fragments)
   var kept = List<Reading>()
   for at, reading in in_order {
@@ -201,6 +208,12 @@ fn with_whole_names(readings: [Reading]) -> List<Reading> {
     invariant every whole in in_order {
       every one in kept {
         if whole.fragments == 0 and exact_ends(whole) >= exact_ends(one) { one.fragments == 0 }
+      }
+    }
+
+    invariant every rival in kept {
+      every one in kept {
+        if exact_ends(rival) >= exact_ends(one) { one.fragments <= rival.fragments }
       }
     }
 

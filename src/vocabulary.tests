@@ -52,3 +52,27 @@ test "the built-in words are clean, or no request could match them" {
     expect cleaner.Cleaner.words(word) == [word]
   }
 }
+
+test "a space inside a number is one typo" {
+  expect stages_for("kawangware 4 6", sample()) == "kawangware-46:1"
+}
+
+test "a route's name is forgiven no typo" {
+  var network = sample()
+  network.routes[0].name = "Super Metro"
+  vocabulary = Vocabulary.of(network)
+  expect vocabulary.look_up("super metro") == [Match { meaning: :route("super metro"), typos: 0 }]
+  expect vocabulary.look_up("super metr") == []
+}
+
+test "each word for from or to means that and nothing else" {
+  (words, direction) = each(
+    ("from frm kutoka toka natoka niko", Direction.from),
+    ("to 2 till until towards hadi mpaka kwenda kuenda naenda", Direction.to),
+  )
+
+  vocabulary = Vocabulary.of(stages_named([]))
+  for word in words.words() {
+    expect vocabulary.look_up(word) == [Match { meaning: :direction(direction), typos: 0 }]
+  }
+}
