@@ -20,6 +20,9 @@ pub spec fn offers(decision: Decision, ride: Ride) -> Bool {
 }
 
 pub fn ride_for(network: Network, reading: Reading) -> Ride? {
+  claim (result is not none) == has_ride(network, reading)
+  claim if result is some(ride) { serves(network, reading, ride) }
+
   rides.find(network, reading.origin.stage, reading.destination.stage, reading.routes)
 }
 
@@ -32,10 +35,6 @@ pub fn decide(network: Network, readings: [Reading]) -> Decision {
   // Nobody is told that there's no ride when there is one.
   claim if result is :no_ride(tried) {
     tried == ranking.best(readings) and every reading in tried { not has_ride(network, reading) }
-  }
-
-  claim every reading in ranking.best(readings) {
-    if has_ride(network, reading) { ride_for(network, reading) is not none }
   }
 
   // Nothing else is offered, not even when the best readings have no ride and a worse one has. And
@@ -65,14 +64,15 @@ pub spec fn has_ride(network: Network, reading: Reading) -> Bool {
   origin != destination and rides.are_joined(network.routes, origin, destination)
 }
 
-// The ride joins the two ends of one of the readings, with the fewest legs that any ride could.
+// The ride joins the reading's two ends, with the fewest legs that any ride could.
+pub spec fn serves(network: Network, reading: Reading, ride: Ride) -> Bool {
+  (origin, destination) = (reading.origin.stage, reading.destination.stage)
+  rides.can_be_ridden(network.routes, ride, origin, destination)
+    and rides.takes_at_least(network.routes, origin, destination, ride.size)
+}
+
 pub spec fn serves_one_of(network: Network, readings: [Reading], ride: Ride) -> Bool {
-  any reading in readings {
-    rides.can_be_ridden(network.routes, ride, reading.origin.stage, reading.destination.stage)
-      and rides.takes_at_least(
-        network.routes, reading.origin.stage, reading.destination.stage, ride.size,
-      )
-  }
+  any reading in readings { serves(network, reading, ride) }
 }
 
 // Those with fewer changes come first, and ties are in the order of the network's stages.

@@ -81,3 +81,9 @@ test "an exact stage isn't lost by way of a reading that has a misspelled neighb
   expect with_whole_names([go_between, misspelled]) == [misspelled]
   expect with_whole_names([parted, go_between, misspelled]) == [misspelled, parted]
 }
+
+test "a name by itself isn't split at a to of its own" {
+  network = stages_named(["Gate", "Heaven", "Gate to Heaven"])
+  expect trips("gate to heaven", network) == ""
+  expect trips("heaven from gate", network) == "Gate > Heaven"
+}

@@ -72,9 +72,8 @@ pub fn find(
     takes_at_least(network.routes, origin, destination, ride.size)
   }
 
-  claim if result is none {
-    origin == destination or not are_joined(network.routes, origin, destination)
-  }
+  claim (result is not none)
+    == (origin != destination and are_joined(network.routes, origin, destination))
 
   if origin == destination { return none }
 

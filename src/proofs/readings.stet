@@ -163,3 +163,11 @@ proof fn every_trip_is_drafted(known: [Mention], drafts: [Set<Draft>]) {
     second_half_is_drafted(known, drafts, trip.first, trip.second)
   }
 }
+
+// The claims about every trip would say nothing if no request were one.
+pub proof fn two_stages_are_a_trip(first: Mention, second: Mention) {
+  require first.found.meaning is :stage(_) and second.found.meaning is :stage(_)
+  require first.start == 0 and second.start == first.end and 0 < first.end < second.end
+  claim is_trip([first, second], second.end, Division { first: [first], second: [second] })
+  claim not may_be_one_name([first, second], second.end)
+}
