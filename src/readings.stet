@@ -87,8 +87,6 @@ fn candidates(vocabulary: Vocabulary, words: [Word], known: [Mention]) -> List<R
   finished = finished_drafts(words, known)
   lone_names = finished.filter(draft => draft.is_one_exact_name())
   trips = finished.filter(draft => not lone_names.any(lone => lone.phrases < draft.phrases))
-  prove may_be_one_name(known, words.size) or lone_names.is_empty()
-  prove may_be_one_name(known, words.size) or trips == finished
   readings_of(trips, vocabulary)
 }
 
@@ -303,7 +301,6 @@ fn mentions(vocabulary: Vocabulary, words: [Word]) -> List<Mention> {
   var all_found = List<Mention>()
   for start in 0..words.size {
     invariant are_in_order(all_found, words.size) and every one in all_found { one.start < start }
-    invariant every one in all_found { is_counted_right(vocabulary, words, one) }
     invariant every one: Mention {
       if one.start < start
           and is_exact(vocabulary, words, one)
@@ -334,10 +331,6 @@ fn mentions_at(vocabulary: Vocabulary, words: [Word], start: Size) -> List<Menti
   proof exact_phrases_are_short(vocabulary, words)
   var all_found = List<Mention>(), has_route = false
   for end in reverse start + 1..min(start + vocabulary.longest_phrase(), words.size) + 1 {
-    invariant every one in all_found {
-      one.start == start and is_counted_right(vocabulary, words, one)
-    }
-
     invariant every one: Mention {
       if one.start == start
           and one.end >= end

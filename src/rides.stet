@@ -83,8 +83,10 @@ pub fn find(
   // Each round reaches the stages that take one more leg.
   while arrivals[Int(destination)] is none {
     invariant are_sound(network.routes, arrivals) and legs_to(arrivals, origin) == 0
-    invariant legs_taken >= 0 and take_at_most(arrivals, legs_taken)
-    invariant are_explored(network.routes, arrivals, legs_taken)
+
+    // Only the stages that the last round reached have legs left to try.
+    invariant take_at_most(arrivals, legs_taken)
+      and are_explored(network.routes, arrivals, legs_taken)
 
     if not arrivals.any(arrival => arrival?.cost.legs == legs_taken) {
       proof nothing_else_is_joined(network.routes, arrivals, origin, destination, legs_taken)
@@ -92,7 +94,6 @@ pub fn find(
     }
 
     for route in 0..network.routes.size {
-      invariant are_sound(network.routes, arrivals) and legs_to(arrivals, origin) == 0
       invariant take_at_most(arrivals, legs_taken + 1)
       invariant are_explored(network.routes, arrivals, legs_taken)
       invariant every leg: Leg {

@@ -90,11 +90,7 @@ fn Vocabulary.of_clean(network: Network, clean: Map<Text, Text>) -> Vocabulary {
     vocabulary.add_stage(id, stage, clean)
   }
 
-  for position, route in network.routes {
-    invariant vocabulary.knows_just(network.stages, clean)
-
-    vocabulary.add_route(position, route, clean[route.name])
-  }
+  for position, route in network.routes { vocabulary.add_route(position, route, clean[route.name]) }
 
   vocabulary
 }

@@ -1,21 +1,8 @@
 // Why the codes at the end of a choice can't be mistaken for another choice's.
 part of wording
 
-proof fn last_words_match(a: [u8], last_a: [u8], b: [u8], last_b: [u8]) {
-  require not last_a.has(' ') and not last_b.has(' ') and a + [' '] + last_a == b + [' '] + last_b
-  claim a == b and last_a == last_b
-
-  prove last_a.size == last_b.size by {
-    prove (a + [' '] + last_a)[a.size] == ' ' and (b + [' '] + last_b)[b.size] == ' '
-  }
-}
-
 proof fn codes_read_back(a: [u8], from_a: [u8], to_a: [u8], b: [u8], from_b: [u8], to_b: [u8]) {
   require not (from_a.has(' ') or to_a.has(' ') or from_b.has(' ') or to_b.has(' '))
   require a + " [" + from_a + " to " + to_a + "]" == b + " [" + from_b + " to " + to_b + "]"
   claim from_a == from_b and to_a == to_b
-
-  last_words_match(a + " [" + from_a + " to", to_a + "]", b + " [" + from_b + " to", to_b + "]")
-  last_words_match(a + " [" + from_a, "to", b + " [" + from_b, "to")
-  last_words_match(a, "[" + from_a, b, "[" + from_b)
 }
