@@ -14,11 +14,21 @@
 - **Is an exact name passed over if it's read as a neighborhood?** Say that Kayole is a stage and a
   neighborhood. "Umoha 2 Kayole" at one end of a trip could be the stage Kayole, in a misspelled
   Umoja, by route 2. It's taken as Umoja 2 in Kayole, since "Kayole" is still matched exactly.
+- **May an exact name be split for a misspelled match, if the request is otherwise no trip?** With
+  stages called Kenyatta Market, Kenyatta and Markit, "Kenyatta Market" is refused as only one
+  stage. But "Kenyatta Market Ngumo", which adds its neighborhood, gets a ride from Kenyatta to
+  Markit. Rule 1 is taken to be about the ways to read a request as a trip. Refusing all such
+  requests would also refuse "Kencom Umoja 2", where Umoja is a neighborhood, 2 is a route and the
+  stage is spelled Umoha 2.
+- **Which gives way when rules 1 and 7 clash?** Rule 7 does, since the spec says "always" of rule 1.
+  If every word can be read exactly by parting a name from its number, and keeping it whole takes a
+  misspelled stage, the name is parted.
 
 ## Rules that must always hold
 1. A name or nickname that I typed exactly is never passed over for a misspelled match.
 2. If my request can equally well mean different rides, I'm asked, and each of them is a choice.
-3. One answer settles the question: each choice is one whole ride.
+3. One answer settles the question: each choice is one whole ride, no two read the same, and I get
+   the one whose number I type.
 4. Every matatu that I'm told to take is on a listed route, and reaches my boarding stage before the
    one where I alight.
 5. My ride starts at my origin and ends at my destination, and I board each matatu where I left the
@@ -30,8 +40,8 @@
 ## Other rules
 - Case, accents, apostrophes and punctuation are ignored, and an arrow to the right means "to". A
   name is exact if it's the same after that. A missing or extra space is a typo.
-- A stage's or neighborhood's name is forgiven no typo if it has up to 3 characters, one up to 7, and
-  two beyond that. Its numbers have to be right, and so does a route's name.
+- A stage's or neighborhood's name is forgiven no typo if it has up to 3 characters, one up to 7,
+  and two beyond that. Its numbers have to be right, and so does a route's name.
 - A number that's typed with a stage's name or nickname that has it is part of the name, and isn't a
   route or "to". That holds for a misspelled name too, if it needs no more typos than the name
   without the number. So "Kawangwre 46" is Kawangware 46, but "Kawangware on 46" is Kawangware, and
@@ -49,10 +59,13 @@
   follows a word for "to", both directions are readings.
 - A "2" before a stage is read both as "to" and as route 2, if there is one.
 - "Via" is filler. A request can't ask to pass through a place, or to avoid one.
-- A request that's one exact name isn't split into two stages, unless "to" or the like divides it.
+- A request that's one exact name isn't split into two stages, even at a "to" that's part of the
+  name. A "to" that the name lacks does divide it, as in "Kenyatta to Market". A stage that's named
+  like filler or a route still counts as a second stage.
 - A neighborhood with no stage gets a list of its stages, and no ride.
 - Among rides with the fewest changes, the one with the most legs on mentioned routes wins, and then
   the one with the fewest stops. A tie after that isn't asked about, since the trip is the same.
 - A question lists every choice, however many, by fewest changes and then in the order of
   stages.csv. It can be answered, more than once, until the next request.
+- If two of a question's choices would read the same, each choice ends with its two stages' ids.
 - Blank messages get no reply, and bytes of standard input that aren't UTF-8 count as punctuation.

@@ -46,25 +46,63 @@ It has three CSV files in UTF-8, each with a header.
 | nicknames.csv | `nickname,stage` | a nickname and a stage's id. Several stages may share a nickname |
 
 ## What's proved
+The proofs start from the words that Python returns, and cover the calls that return. They don't
+rule out a panic, or a search that never ends.
+
+**Exact names**
+- A stage is known by its name and its nicknames, and by nothing else. A phrase counts 0 typos just
+  when it's spelled exactly as something that's known, and it's then never taken for a misspelling.
+  Every such phrase in a request is noticed, however long it is, unless it's a route.
+- Every way to put the noticed phrases together as a trip is found, in each direction that its words
+  allow. src/grammar.stet says what a trip is. Each end of a reading is a stage that was noticed.
+- If one of those trips has no misspelled neighborhood, every best reading has at least as many
+  exactly typed stages as it has, whatever neighborhood or route is mentioned.
+- Those last two leave out a request that could be a single exact name, with only routes, linking
+  words and filler around it. Whether that's split is only tested.
+- Among the readings that reach ranking, one with more exactly typed stages always beats one with
+  fewer.
+
+**Names with a number**
+- A reading that parts a name from its number is left out before ranking, if another has as many
+  exactly typed stages, and either has every name whole or is kept and has fewer parted pieces. So
+  no route or neighborhood can favor it. Noticing that a name was parted is only tested.
+- That step only leaves a reading out for one with fewer parted pieces, and as many exactly typed
+  stages. If the reading has a misspelled neighborhood, each exact stage that's lost may be made up
+  by one more exact neighborhood. Counting exact neighborhoods is only tested.
+
+**Rides**
 - Every leg of a chosen ride visits its two stages in that order on a listed route. The legs join
   up, from the origin to the destination of one of the best readings of the request.
-- A reading that parts a name from its number is left out before ranking, if another has every name
-  whole and as many exactly typed stages. So no route or neighborhood can favor it. That step only
-  leaves a reading out for one with fewer parted pieces, which also has as many exactly typed stages
-  unless the first has a misspelled neighborhood. Noticing that a name was parted is only tested.
-- Of the readings that are left, one with more exactly typed stages always beats one with fewer,
-  whatever neighborhood or route is mentioned. A phrase that's in the vocabulary is never taken for
-  a misspelling.
-- Every ride that was found for a best reading is offered. So if two differ, the result is a
-  question that has them both. A question always has at least two different rides.
+- No ride between those two stages has fewer changes.
+- Each best reading gets its ride, if listed routes join its two stages and they aren't the same
+  stage. So you're only told that there's no ride when no best reading has one.
+
+**Questions**
+- If two of those rides differ, the result is a question that has them both. It has at least two
+  choices, and no ride twice.
+- Choice n is printed with the number n, and answering n gives that ride. Any other number is
+  refused, and the question stays open until the next request.
+- Two choices with a different origin or destination never have the same text. That's before control
+  characters are replaced for printing.
 
 ## What's only tested
-- That a ride is found whenever there is one, and has the fewest changes. This is compared with a
-  slow search on random networks.
-- Reading the files, building the vocabulary, counting typos, finding a request's readings, scoring
-  neighborhoods and routes, wording the replies and taking an answer. The printed replies are
-  compared with a plain model on random networks. A name with a number is also compared with another
-  name of the same stage, among random routes and neighborhoods.
+Two plain models are compared with the printed replies on random networks. One tries every division
+of a request, with overlapping names of several words, typos, stray spaces and a "2" for "to". The
+other draws namesakes and numbered names. Both check each answer to each question. They and the
+examples cover:
+- Which misspellings are noticed, and how many typos each counts beyond 0. Counting is also compared
+  with the textbook's method on all short words.
+- That nothing but a trip is read as one, which routes a request mentions, and how neighborhoods,
+  routes, typos and phrases rank readings that have as many exact stages.
+- Choosing among rides with as few changes, by mentioned routes and then by stops.
+- That the words of a ride or a choice name the right stages and routes, and that two choices for
+  the same trip name different routes.
+
+These are tested in other ways:
+- A name with a number gets the same reply as another name of its stage, among random routes and
+  neighborhoods.
+- Reading the files, setting the desk up with their network, wording refusals, and the command's
+  input, output and exit codes.
 - Cleaning text, which Python's unicodedata does in a sandbox (src/cleaner.py). Each word that it
   returns is checked at run time to be neither empty nor several words.
 - Size. On 5,000 stages, it starts in about half a second and takes about 6 ms for a request.
