@@ -260,3 +260,33 @@ test "three namesakes each get an id, and each trip with no ride is reported onc
   expect reply_on(network, "shell 2 gpo")
     == ["a", "b", "c"].map(code => "No listed routes go from Shell [{code}] to GPO.").join(" ")
 }
+
+// The 5 misses Kenyatta Market, and serves the places that look like pieces of its name.
+fn ngumo(neighborhood_of_kenyatta: Str = "Upper Hill") -> Network {
+  network_files.parse(
+    stages_csv: """
+      id,name,neighborhood
+      km,Kenyatta Market,Ngumo
+      k,Kenyatta,{neighborhood_of_kenyatta}
+      m,Markit,Karen
+      ms,Markit Stage,Karen
+      karen,Karen,Karen
+      """,
+    routes_csv: "route,stages\n5,k m ms karen\n6,km k\n",
+    nicknames_csv: "nickname,stage\n",
+  )
+}
+
+test "one exact name isn't split for a misspelled stage, whatever is said beside it" {
+  request = each("Kenyatta Market (Ngumo)", "kenyatta market ngumu", "kenyatta market stage")
+  expect reply_on(ngumo(), request) == "Please name two stages: from where, and to where?"
+}
+
+test "a route doesn't swap an exact name for a misspelled stage or neighborhood" {
+  (network, request) = each(
+    (ngumo(), "kenyatta market karren on 5"),
+    (ngumo("Markit"), "kenyatta market to karen on 5"),
+  )
+
+  expect reply_on(network, request).starts_with("Kenyatta Market (Ngumo) to Karen, 1 change")
+}
