@@ -1,0 +1,63 @@
+// Checks what must never change a passenger's trip, on random networks and requests. These need no
+// model, so they can't share a mistake in the finer rules.
+import random { Rng }
+import ./cleaner { Cleaner }
+import ./helpers { network_of, trips_of }
+import ./network { Network, Stage }
+import ./ranking
+import ./readings
+import ./vocabulary { Vocabulary }
+
+fn pick(edit rng: Rng, texts: [Text]) -> Text { texts[rng.below(texts.size)] }
+
+fn random_routes(edit rng: Rng, stage_count: Int) -> List<List<Int>> {
+  List.filled_by(4, _ => List.filled_by(3, _ => rng.below(stage_count)))
+}
+
+fn best_trips(network: Network, vocabulary: Vocabulary, request: Str) -> Text {
+  trips_of(ranking.best(readings.all(vocabulary, Cleaner.words(request))), network)
+}
+
+type Role = name | nickname | neighborhood
+
+// Kenyatta Market and `piece` of its name are stages, and `other` is a place's name too.
+fn with_other_place(piece: Str, other: Str, role: Role, routes: [List<Int>]) -> Network {
+  var stages = [
+    ("kenyatta market", "ngumo"),
+    (piece, "upper hill"),
+    ("karen", "karen"),
+    ("zimmerman", "karen"),
+  ].map(((name, neighborhood)) => Stage { code: name, name, neighborhood })
+
+  match role {
+    :name => stages[3].name = other
+    :nickname => stages[3].nicknames.push(other)
+    :neighborhood => stages[1].neighborhood = copy other
+  }
+
+  network_of(stages, routes)
+}
+
+test "a place that's only spelled like part of an exact name changes no trip" (seed: u32) {
+  var rng = random.new(seed)
+  (role, routes) = (Role.all[rng.below(3)], random_routes(edit rng, 4))
+  piece = pick(edit rng, ["kenyatta", "market"])
+  lookalike = if piece == "kenyatta" {
+    pick(edit rng, ["markit", "markit stage", "markets ngumo"])
+  } else {
+    pick(edit rng, ["kenyata", "the kenyata", "ngumo kenyattas"])
+  }
+
+  with_it = with_other_place(piece, lookalike, role, routes)
+  without = with_other_place(piece, "pangani", role, routes)
+  (known_with, known_without) = (Vocabulary.of(with_it), Vocabulary.of(without))
+  for _ in 0..20 {
+    beside = pick(edit rng, ["", "stage", "the", "ngumo", "ngumu"])
+    here = pick(edit rng, ["kenyatta market {beside}", "{beside} kenyatta market"])
+    there = pick(edit rng, ["karen", "karren"])
+    trip = pick(edit rng, [here, "{here} {there}", "{there} {here}", "{here} to {there}"])
+    request = pick(edit rng, [trip, "{trip} on {rng.below(4)}"])
+    expect (request, best_trips(with_it, known_with, request))
+      == (request, best_trips(without, known_without, request))
+  }
+}
