@@ -14,12 +14,6 @@
 - **Is an exact name passed over if it's read as a neighborhood?** Say that Kayole is a stage and a
   neighborhood. "Umoha 2 Kayole" at one end of a trip could be the stage Kayole, in a misspelled
   Umoja, by route 2. It's taken as Umoja 2 in Kayole, since "Kayole" is still matched exactly.
-- **May an exact name be split for a misspelled match, if the request is otherwise no trip?** With
-  stages called Kenyatta Market, Kenyatta and Markit, "Kenyatta Market" is refused as only one
-  stage. But "Kenyatta Market Ngumo", which adds its neighborhood, gets a ride from Kenyatta to
-  Markit. Rule 1 is taken to be about the ways to read a request as a trip. Refusing all such
-  requests would also refuse "Kencom Umoja 2", where Umoja is a neighborhood, 2 is a route and the
-  stage is spelled Umoha 2.
 - **Which gives way when rules 1 and 7 clash?** Rule 7 does, since the spec says "always" of rule 1.
   If every word can be read exactly by parting a name from its number, and keeping it whole takes a
   misspelled stage, the name is parted.
@@ -42,6 +36,11 @@
   name is exact if it's the same after that. A missing or extra space is a typo.
 - A stage's or neighborhood's name is forgiven no typo if it has up to 3 characters, one up to 7,
   and two beyond that. Its numbers have to be right, and so does a route's name.
+- A reading that takes a word of an exactly typed stage's name for a misspelled stage or
+  neighborhood is left out, if the request can be read with fewer such phrases and fewer typos. That
+  other reading may be the one stage alone, and the request is then refused: "Kenyatta Market Ngumo"
+  isn't Kenyatta to Markit. If it's a trip, it needs as many exact stages, and no more typos in its
+  neighborhoods. A request that can be read as one exact stage is never two misspelled ones.
 - A number that's typed with a stage's name or nickname that has it is part of the name, and isn't a
   route or "to". That holds for a misspelled name too, if it needs no more typos than the name
   without the number. So "Kawangwre 46" is Kawangware 46, but "Kawangware on 46" is Kawangware, and

@@ -56,11 +56,15 @@ rule out a panic, or a search that never ends.
 - Every way to put the noticed phrases together as a trip is found, in each direction that its words
   allow. src/grammar.stet says what a trip is. Each end of a reading is a stage that was noticed.
 - If one of those trips has no misspelled neighborhood, every best reading has at least as many
-  exactly typed stages as it has, whatever neighborhood or route is mentioned.
+  exactly typed stages as it has, whatever neighborhood or route is mentioned. And there is a best
+  reading, unless that trip has a misspelled stage and the request could be one exact stage with its
+  neighborhood.
 - Those last two leave out a request that could be a single exact name, with only routes, linking
   words and filler around it. Whether that's split is only tested.
 - Among the readings that reach ranking, one with more exactly typed stages always beats one with
   fewer.
+- Those count exact stages, and don't say which they are. That an exact name isn't cut short for a
+  misspelled stage or neighborhood, as Kenyatta Market would be for Markit, is only tested.
 
 **Names with a number**
 - A reading that parts a name from its number is left out before ranking, if another has as many
@@ -99,6 +103,7 @@ examples cover:
   the same trip name different routes.
 
 These are tested in other ways:
+- Adding a place that's only spelled like part of an exactly typed name changes no trip.
 - A name with a number gets the same reply as another name of its stage, among random routes and
   neighborhoods.
 - Reading the files, setting the desk up with their network, wording refusals, and the command's

@@ -22,7 +22,7 @@ type Kind = stage(Int) | area(Text) | route(Size) | from | to | filler
 data Phrase { start: Int, end: Int, kind: Kind, typos: Int }
 
 // A request, taken as the phrases that lead up to one end of a trip and those of the other.
-data Parse { origin: List<Phrase>, destination: List<Phrase>, parted: Int }
+data Parse { origin: List<Phrase>, destination: List<Phrase>, parted: Int, misread: Int }
 
 fn pick(edit rng: Rng, texts: [Text]) -> Text { texts[rng.below(texts.size)] }
 
@@ -150,29 +150,49 @@ fn is_parted(piece: Phrase, phrases: [Phrase], words: [Word]) -> Bool {
   })
 }
 
+// True if the phrase is misspelled, and overlaps a stage's name that's typed exactly.
+fn is_misread(phrase: Phrase, phrases: [Phrase]) -> Bool {
+  phrase.typos > 0
+    and stages_in(phrases)
+      .any(name => name.typos == 0 and name.start < phrase.end and phrase.start < name.end)
+}
+
+fn typos_of(phrases: [Phrase]) -> Int { phrases.sum(phrase => phrase.typos) }
+
 fn parses(phrases: [Phrase], words: [Word]) -> List<Parse> {
   all = divisions(phrases, 0, words.size, 2)
-  lone_names = all.filter(
-    one => is_half(one) and areas_in(one).is_empty() and count_exact(stages_in(one)) == 1
-  )
+  lone_stages = all.filter(one => is_half(one) and count_exact(stages_in(one)) == 1)
+  lone_names = lone_stages.filter(one => areas_in(one).is_empty())
 
   var found = List<Parse>()
   for division in all {
     if lone_names.any(lone => lone.size < division.size) { continue }
     parted = division.count(piece => is_parted(piece, phrases, words))
+    misread = division.count(phrase => is_misread(phrase, phrases))
     for cut in 1..division.size {
       (first, second) = (division[..cut], division[cut..])
       if not is_half(first) or not is_half(second) { continue }
 
-      forward = Parse { origin: first, destination: second, parted }
-      backward = Parse { origin: second, destination: first, parted }
+      forward = Parse { origin: first, destination: second, parted, misread }
+      backward = Parse { origin: second, destination: first, parted, misread }
       if link_in(second) != :from { found.push(forward) }
       if link_in(second) == :from and link_in(first) != :from { found.push(backward) }
       if link_in(second) is none and link_in(first) == :to { found.push(backward) }
     }
   }
 
-  found
+  found.filter(parse => not parse.loses_an_exact_name(found, lone_stages))
+}
+
+fn Parse.loses_an_exact_name(self, trips: [Parse], lone_stages: [List<Phrase>]) -> Bool {
+  typos = typos_of(@phrases())
+  lone_stages.any(lone => @exact_stages() == 0 or (@misread > 0 and typos_of(lone) < typos))
+    or trips.any(rival => {
+      rival.misread < @misread
+        and typos_of(rival.phrases()) < typos
+        and typos_of(areas_in(rival.phrases())) <= typos_of(areas_in(@phrases()))
+        and rival.exact_stages() >= @exact_stages()
+    })
 }
 
 fn Parse.phrases(self) -> List<Phrase> { @origin + @destination }
@@ -203,7 +223,7 @@ fn World.rank(self, parse: Parse) -> (Int, Int, Int, Int) {
   (
     -parse.exact_stages(),
     @hints_missed(parse.origin, parse.routes()) + @hints_missed(parse.destination, parse.routes()),
-    parse.phrases().sum(phrase => phrase.typos),
+    typos_of(parse.phrases()),
     parse.phrases().size,
   )
 }

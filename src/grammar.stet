@@ -125,3 +125,23 @@ spec fn is_in_no_place(known: [Mention], at: Int) -> Bool {
       and mention.found.meaning is :route(_) | :direction(_) | :filler
   }
 }
+
+// The same, but the other words may name a neighborhood.
+spec fn may_be_one_stage(known: [Mention], size: Int) -> Bool {
+  any name in known {
+    name.found.meaning is :stage(_)
+      and name.found.typos == 0
+      and may_name_no_stage(known, 0, name.start)
+      and may_name_no_stage(known, name.end, size)
+  }
+}
+
+spec fn may_name_no_stage(known: [Mention], start: Int, end: Int) -> Bool {
+  every at in start..end { is_in_no_stage(known, at) }
+}
+
+spec fn is_in_no_stage(known: [Mention], at: Int) -> Bool {
+  any mention in known {
+    mention.start <= at < mention.end and mention.found.meaning is not :stage(_)
+  }
+}

@@ -11,7 +11,7 @@ pub fn penalty(reading: Reading) -> Penalty {
   Penalty {
     misspelled_ends: [reading.origin.typos, reading.destination.typos].count(typos => typos != 0),
     mismatches: reading.mismatches,
-    typos: reading.origin.typos + reading.destination.typos + reading.neighborhood_typos,
+    typos: reading.typos(),
     phrases: reading.phrases,
   }
 }

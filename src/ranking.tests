@@ -178,3 +178,19 @@ test "fewer typos beat fewer phrases" {
   network = stages_named(["Kariobangi", "Kwa Kariobanga", "GPO"])
   expect best_trips("gpo to kwa karibangi", network) == "GPO > Kariobangi"
 }
+
+test "two splits with one typo each tie, though one cuts an exact name" {
+  network = estate([
+    ("Ruai", "Kamakis"),
+    ("Ruai Bypass", "Kamakis"),
+    ("Bypass Kamakis", "Kamakis"),
+    ("Kamakis", "Kamakis"),
+  ])
+  expect best_trips("ruai bypass kamakiss", network)
+    == "Ruai > Bypass Kamakis, Ruai Bypass > Kamakis"
+}
+
+test "a misspelled stage beside an exact one isn't taken for its neighborhood and route" {
+  network = estate([("Total", "Umoja"), ("Umoha 2", "Umoja")])
+  expect best_trips("gpo umoja 2", network) == "GPO > Umoha 2"
+}

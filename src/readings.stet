@@ -20,9 +20,12 @@ pub data Reading {
   mismatches: Int,     // how often a stage isn't where the request says that it is
   neighborhood_typos: Int,
   exact_neighborhoods: Int,
-  phrases: Int,     // how many phrases the request was divided into
-  fragments: Size,  // how many of those are a piece of a stage's name, parted from its number
+  phrases: Int,       // how many phrases the request was divided into
+  fragments: Size,    // how many of those are a piece of a stage's name, parted from its number
+  misreadings: Size,  // how many are misspelled, and have a word of an exactly typed stage's name
 }
+
+pub fn Reading.typos(self) -> Int { @origin.typos + @destination.typos + @neighborhood_typos }
 
 fn Reading.exact_stages(self) -> Int {
   (if @origin.typos == 0 { 1 } else { 0 }) + (if @destination.typos == 0 { 1 } else { 0 })
@@ -45,7 +48,15 @@ data Draft {
   exact_neighborhoods: Int = 0,
   phrases: Int = 0,
   fragments: Size = 0,
+  misreadings: Size = 0,
 }
+
+// What counts against a phrase, given the other ways to read its words.
+data Flaws { is_fragment: Bool, is_misreading: Bool }
+
+// `lone_typos` is none unless the request can also be read as one exactly typed stage. It's then
+// the fewest typos that this takes, which are all in its neighborhood.
+data Candidates { trips: List<Reading>, lone_typos: Int? }
 
 pub fn all(vocabulary: Vocabulary, words: [Word]) -> List<Reading> {
   spec known = mentions(vocabulary, words)
@@ -55,8 +66,17 @@ pub fn all(vocabulary: Vocabulary, words: [Word]) -> List<Reading> {
     if is_trip(known, words.size, trip)
         and neighborhood_typos_in(trip) == 0
         and not may_be_one_name(known, words.size) {
+      every chosen in ranking.best(result) { exact_ends(chosen) >= exact_stages_in(trip) }
+    }
+  }
+
+  // And there are some, unless the trip has a misspelled stage and the request may name just one.
+  claim every trip: Division {
+    if is_trip(known, words.size, trip)
+        and neighborhood_typos_in(trip) == 0
+        and not may_be_one_name(known, words.size)
+        and (exact_stages_in(trip) == 2 or not may_be_one_stage(known, words.size)) {
       not result.is_empty()
-        and every chosen in ranking.best(result) { exact_ends(chosen) >= exact_stages_in(trip) }
     }
   }
 
@@ -65,29 +85,36 @@ pub fn all(vocabulary: Vocabulary, words: [Word]) -> List<Reading> {
     is_mentioned(known, reading.origin) and is_mentioned(known, reading.destination)
   }
 
-  with_whole_names(candidates(vocabulary, words, mentions(vocabulary, words)))
+  found = candidates(vocabulary, words, mentions(vocabulary, words))
+  with_whole_names(with_exact_names(found.trips, found.lone_typos))
 }
 
-fn candidates(vocabulary: Vocabulary, words: [Word], known: [Mention]) -> List<Reading> {
+fn candidates(vocabulary: Vocabulary, words: [Word], known: [Mention]) -> Candidates {
   proved require are_in_order(known, words.size)
 
   // Every way to divide the request into a trip is found, in each direction that its words allow.
   claim every trip: Division {
     if is_trip(known, words.size, trip) and not may_be_one_name(known, words.size) {
-      (not may_go_forward(trip) or has_reading(result, trip, trip.first, trip.second))
-        and (not may_go_backward(trip) or has_reading(result, trip, trip.second, trip.first))
+      (not may_go_forward(trip) or has_reading(result.trips, trip, trip.first, trip.second))
+        and (not may_go_backward(trip) or has_reading(result.trips, trip, trip.second, trip.first))
     }
   }
 
-  claim every reading in result {
+  claim every reading in result.trips {
     is_mentioned(known, reading.origin) and is_mentioned(known, reading.destination)
   }
 
+  claim result.lone_typos is none or may_be_one_stage(known, words.size)
+
   // "To Kenyatta Market" lacks an origin, and isn't a trip from Kenyatta to something like Market.
   finished = finished_drafts(words, known)
-  lone_names = finished.filter(draft => draft.is_one_exact_name())
+  lone_stages = finished.filter(draft => draft.is_one_exact_stage())
+  lone_names = lone_stages.filter(draft => draft.current.neighborhood is none)
   trips = finished.filter(draft => not lone_names.any(lone => lone.phrases < draft.phrases))
-  readings_of(trips, vocabulary)
+  Candidates {
+    trips: readings_of(trips, vocabulary),
+    lone_typos: lone_stages.map(lone => lone.neighborhood_typos).min(),
+  }
 }
 
 fn readings_of(drafts: [Draft], vocabulary: Vocabulary) -> List<Reading> {
@@ -119,6 +146,7 @@ fn finished_drafts(words: [Word], known: [Mention]) -> List<Draft> {
   var drafts = List.filled(words.size + 1, Set<Draft>())
   drafts[0].add(Draft {})
   numbered = numbered_names(words, known)
+  exact_words = words_of_exact_names(known)
   for at, mention in known {
     invariant drafts.size == words.size + 1 and drafts[0].has(Draft {})
     invariant every i in 0..at {
@@ -129,8 +157,12 @@ fn finished_drafts(words: [Word], known: [Mention]) -> List<Draft> {
       every draft in drafts[n] { draft.is_grounded(known, n) }
     }
 
-    is_fragment = numbered.any(name => mention.is_fragment_of(name, words))
-    extend(drafts[mention.start].keys(), mention.found, is_fragment, edit drafts[mention.end])
+    flaws = Flaws {
+      is_fragment: numbered.any(name => mention.is_fragment_of(name, words)),
+      is_misreading: mention.found.typos > 0 and mention.has_any(exact_words),
+    }
+
+    extend(drafts[mention.start].keys(), mention.found, flaws, edit drafts[mention.end])
   }
 
   proof every_trip_is_drafted(known, drafts)
@@ -138,7 +170,7 @@ fn finished_drafts(words: [Word], known: [Mention]) -> List<Draft> {
 }
 
 // Adds to `longer` each draft that one of `drafts` becomes if the phrase comes next.
-fn extend(drafts: [Draft], found: Match, is_fragment: Bool, edit longer: Set<Draft>) {
+fn extend(drafts: [Draft], found: Match, flaws: Flaws, edit longer: Set<Draft>) {
   claim every draft in old longer { longer.has(draft) }
   claim every draft in drafts { draft.is_extended(found, longer) }
   claim every next in longer {
@@ -152,9 +184,48 @@ fn extend(drafts: [Draft], found: Match, is_fragment: Bool, edit longer: Set<Dra
       (old longer).has(next) or any one in drafts { one.leads_to(found, next) }
     }
 
-    if draft.followed_by(found, is_fragment) is some(next) { longer.add(next) }
-    if draft.with_second_half()?.followed_by(found, is_fragment) is some(next) { longer.add(next) }
+    if draft.followed_by(found, flaws) is some(next) { longer.add(next) }
+    if draft.with_second_half()?.followed_by(found, flaws) is some(next) { longer.add(next) }
   }
+}
+
+// Leaves out the readings that pass over an exact name for a misspelled match, before any hint can
+// favor them. The "market" in an exact Kenyatta Market isn't a misspelled Markit.
+fn with_exact_names(readings: [Reading], lone_typos: Int?) -> List<Reading> {
+  claim every reading in result { readings.has(reading) }
+
+  // Nothing that's spelled exactly is left out.
+  claim every reading in readings {
+    if exact_ends(reading) == 2 and reading.neighborhood_typos == 0 { result.has(reading) }
+  }
+
+  // No exact stage is lost, unless the request may name just one. What's left then has one too.
+  claim every reading in readings {
+    lone_typos is not none or any kept in result { is_as_well_spelled(kept, reading) }
+  } by {
+    some_rival_stands(readings, reading)
+  }
+
+  claim if lone_typos is not none {
+    every kept in result { exact_ends(kept) >= 1 }
+  }
+
+  readings.filter(reading => not reading.passes_over_a_name(readings, lone_typos))
+}
+
+// It has to take more typos than the other way to read the name. "Ruai Bypass Kamakiss" may end in
+// a misspelled Bypass Kamakis just as well as in a misspelled Kamakis.
+fn Reading.passes_over_a_name(self, rivals: [Reading], lone_typos: Int?) -> Bool {
+  if lone_typos is not none and @exact_stages() == 0 { return true }
+  if @typos() <= 0 or @misreadings == 0 { return false }
+  (lone_typos is some(typos) and typos < @typos()) or rivals.any(rival => rival.corrects(self))
+}
+
+fn Reading.corrects(self, other: Reading) -> Bool {
+  @misreadings < other.misreadings
+    and @typos() < other.typos()
+    and @exact_stages() >= other.exact_stages()
+    and @neighborhood_typos <= other.neighborhood_typos
 }
 
 // Leaves out the readings that part a name from its number, before any hint can favor them. They
@@ -365,6 +436,26 @@ fn mentions_at(vocabulary: Vocabulary, words: [Word], start: Size) -> List<Menti
   all_found
 }
 
+// Returns their positions in the request.
+fn words_of_exact_names(known: [Mention]) -> Set<Int> {
+  var positions = Set<Int>()
+  for mention in known {
+    if mention.found.meaning is :stage(_) and mention.found.typos == 0 {
+      for at in mention.start..mention.end { positions.add(at) }
+    }
+  }
+
+  positions
+}
+
+fn Mention.has_any(self, positions: Set<Int>) -> Bool {
+  for at in @start..@end {
+    if positions.has(at) { return true }
+  }
+
+  false
+}
+
 fn numbered_names(words: [Word], known: [Mention]) -> Set<NumberedName> {
   var names = Set<NumberedName>()
   for mention in known {
@@ -391,7 +482,7 @@ fn Mention.is_fragment_of(self, name: NumberedName, words: [Word]) -> Bool {
 fn has_number(words: [Word]) -> Bool { words.any(word => word[0].is_digit()) }
 
 // Returns none if the phrase can't come next in the current half.
-fn Draft.followed_by(self, found: Match, is_fragment: Bool) -> Draft? {
+fn Draft.followed_by(self, found: Match, flaws: Flaws) -> Draft? {
   claim (result is not none) == may_come_next(@current, found.meaning)
   claim if result is some(next) {
     next.holds(
@@ -402,7 +493,8 @@ fn Draft.followed_by(self, found: Match, is_fragment: Bool) -> Draft? {
   }
 
   var next = Draft { ..self, phrases: @phrases + 1 }
-  if is_fragment { next.fragments += 1 }
+  if flaws.is_fragment { next.fragments += 1 }
+  if flaws.is_misreading { next.misreadings += 1 }
   match found.meaning {
     :filler => {}
     :route(name) => next.routes.push_unique(name)
@@ -428,9 +520,7 @@ fn Draft.with_second_half(self) -> Draft? {
   Draft { ..self, first: @current, current: Half {} }
 }
 
-fn Draft.is_one_exact_name(self) -> Bool {
-  @first is none and @current.neighborhood is none and @current.end?.typos == 0
-}
+fn Draft.is_one_exact_stage(self) -> Bool { @first is none and @current.end?.typos == 0 }
 
 type Order = origin_first | destination_first | either | neither
 
@@ -460,6 +550,7 @@ fn Draft.readings(self, vocabulary: Vocabulary) -> List<Reading> {
     exact_neighborhoods: @exact_neighborhoods,
     phrases: @phrases,
     fragments: @fragments,
+    misreadings: @misreadings,
   }
 
   backward = Reading { ..forward, origin: second, destination: first }

@@ -84,6 +84,12 @@ spec fn Draft.is_grounded(self, known: [Mention], size: Int) -> Bool {
         some(end) => end.typos != 0 or may_be_one_name(known, size)
       }
     }
+    and if @first is none {
+      match @current.end {
+        none => may_name_no_stage(known, 0, size)
+        some(end) => end.typos != 0 or may_be_one_stage(known, size)
+      }
+    }
 }
 
 spec fn Draft.has_its_readings(self, readings: [Reading]) -> Bool {
@@ -170,4 +176,27 @@ pub proof fn two_stages_are_a_trip(first: Mention, second: Mention) {
   require first.start == 0 and second.start == first.end and 0 < first.end < second.end
   claim is_trip([first, second], second.end, Division { first: [first], second: [second] })
   claim not may_be_one_name([first, second], second.end)
+}
+
+spec fn is_as_well_spelled(rival: Reading, reading: Reading) -> Bool {
+  exact_ends(rival) >= exact_ends(reading)
+    and rival.neighborhood_typos <= reading.neighborhood_typos
+}
+
+spec fn may_correct(rival: Reading, reading: Reading) -> Bool {
+  rival.misreadings < reading.misreadings and is_as_well_spelled(rival, reading)
+}
+
+// The reading that corrects another may be corrected in its turn, but not for ever.
+proof fn some_rival_stands(readings: [Reading], reading: Reading) {
+  require readings.has(reading)
+  claim any kept in readings {
+    is_as_well_spelled(kept, reading) and every rival in readings { not may_correct(rival, kept) }
+  }
+
+  decreases reading.misreadings
+
+  if readings.first_where(rival => may_correct(rival, reading)) is some(rival) {
+    some_rival_stands(readings, rival)
+  }
 }
