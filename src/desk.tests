@@ -290,3 +290,9 @@ test "a route doesn't swap an exact name for a misspelled stage or neighborhood"
 
   expect reply_on(network, request).starts_with("Kenyatta Market (Ngumo) to Karen, 1 change")
 }
+
+test "a 2 after from doesn't turn the trip around" {
+  request =
+    each("to karen from route 2 kencom", "karen from the 2 stage kencom", "from 2 kencom karen")
+  expect reply_on(sample(), request).starts_with("Kencom (CBD) to Karen, ")
+}
