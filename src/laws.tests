@@ -2,7 +2,7 @@
 // model, so they can't share a mistake in the finer rules.
 import random { Rng }
 import ./cleaner { Cleaner }
-import ./helpers { network_of, trips_of }
+import ./helpers { network_of, stages_named, trips_of }
 import ./network { Network, Stage }
 import ./ranking
 import ./readings
@@ -59,5 +59,36 @@ test "a place that's only spelled like part of an exact name changes no trip" (s
     request = pick(edit rng, [trip, "{trip} on {rng.below(4)}"])
     expect (request, best_trips(with_it, known_with, request))
       == (request, best_trips(without, known_without, request))
+  }
+}
+
+// Each of these says which way it goes.
+const ways_to_ask: List<Text> = [
+  "pipeline to karen",
+  "from pipeline karen",
+  "karen from pipeline",
+  "to karen from pipeline",
+  "how to get from pipeline to karen",
+  "naenda karen niko pipeline",
+]
+
+test "a route never changes a trip between stages with no namesake, wherever it's said" (
+  seed: u32,
+) {
+  var rng = random.new(seed)
+  stages = stages_named(["pipeline", "karen", "ngara", "odeon"]).stages
+  var network = network_of(stages, random_routes(edit rng, stages.size))
+  for edit route in network.routes { route.name = pick(edit rng, ["2", "2", "2a", "33"]) }
+
+  vocabulary = Vocabulary.of(network)
+  for _ in 0..20 {
+    var words = pick(edit rng, ways_to_ask).words().map(word => copy word)
+    route = network.routes[rng.below(network.routes.size)].name
+    words.insert(
+      rng.below(words.size + 1),
+      pick(edit rng, [route, "route {route}", "the {route} stage"]),
+    )
+    request = words.join(" ")
+    expect "{request}: {best_trips(network, vocabulary, request)}" == "{request}: pipeline > karen"
   }
 }
