@@ -56,7 +56,8 @@
   linking and filler words in src/vocabulary.stet. Any other is reported, and never skipped.
 - The origin comes first, unless the second stage follows a word for "from". If only the first
   follows a word for "to", both directions are readings.
-- A "2" before a stage is read both as "to" and as route 2, if there is one.
+- A "2" before a stage is read both as "to" and as route 2, if there is one. After a word for
+  "from" it's never "to", so it can't turn the trip around.
 - "Via" is filler. A request can't ask to pass through a place, or to avoid one.
 - A request that's one exact name isn't split into two stages, even at a "to" that's part of the
   name. A "to" that the name lacks does divide it, as in "Kenyatta to Market". A stage that's named

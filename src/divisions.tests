@@ -18,7 +18,7 @@ const route_count = 4
 
 data World { stages: List<Stage>, routes: List<List<Int>> }
 
-type Kind = stage(Int) | area(Text) | route(Size) | from | to | filler
+type Kind = stage(Int) | area(Text) | route(Size) | from | to | two | filler
 data Phrase { start: Int, end: Int, kind: Kind, typos: Int }
 
 // A request, taken as the phrases that lead up to one end of a trip and those of the other.
@@ -61,7 +61,7 @@ fn World.random_place(self, edit rng: Rng) -> Text {
 
 fn World.random_request(self, edit rng: Rng) -> Text {
   opening = pick(edit rng, ["", "", "", "", "from", "to", "2", "to go from", "1"])
-  link = pick(edit rng, ["", "", "", "2", "2", "to", "from", "2 to"])
+  link = pick(edit rng, ["", "", "", "2", "2", "to", "from", "2 to", "from 2"])
   closing = pick(edit rng, ["", "", "", "", "pls", "2", "on 0", "on 1 then 3"])
   other = if rng.below(8) == 0 { "" } else { @random_place(edit rng) }
   "{opening} {@random_place(edit rng)} {link} {other} {closing}"
@@ -81,6 +81,7 @@ fn World.meanings(self, built_in: Vocabulary, typed: Str) -> List<(Kind, Int)> {
   var found = built_in.look_up(typed).map(word => match word.meaning {
     :direction(:from) => (Kind.from, 0)
     :direction(:to) => (Kind.to, 0)
+    :short_to => (Kind.two, 0)
     else => (Kind.filler, 0)
   })
 
@@ -127,7 +128,14 @@ fn divisions(phrases: [Phrase], start: Int, end: Int, stages_left: Int) -> List<
 fn stages_in(half: [Phrase]) -> List<Phrase> { half.filter(phrase => phrase.kind is :stage(_)) }
 fn areas_in(half: [Phrase]) -> List<Phrase> { half.filter(phrase => phrase.kind is :area(_)) }
 fn count_exact(phrases: [Phrase]) -> Int { phrases.count(phrase => phrase.typos == 0) }
-fn link_in(half: [Phrase]) -> Kind? { half.last_where(phrase => phrase.kind is :from | :to)?.kind }
+
+fn links_in(half: [Phrase]) -> List<Kind> {
+  half.map(phrase => phrase.kind).filter(kind => kind is :from | :to | :two)
+}
+
+fn link_in(half: [Phrase]) -> Kind? {
+  links_in(half).last().map(link => if link == :from { Kind.from } else { Kind.to })
+}
 
 fn stage_of(half: [Phrase]) -> Int {
   :stage(stage) = stages_in(half)[0].kind else panic("it's a stage")
@@ -136,6 +144,11 @@ fn stage_of(half: [Phrase]) -> Int {
 
 fn is_half(half: [Phrase]) -> Bool {
   place = half.find_where(phrase => phrase.kind is :stage(_) | :area(_)) else return false
+  links = links_in(half)
+  for at in 1..links.size {
+    if links[at - 1] == :from and links[at] == :two { return false }
+  }
+
   stages_in(half).size == 1 and areas_in(half).size <= 1 and link_in(half[place..]) is none
 }
 

@@ -31,12 +31,14 @@ spec fn end_of(phrases: [Mention], start: Int) -> Int {
   if phrases.last() is some(last) { last.end } else { start }
 }
 
-// A half has one stage and at most one neighborhood, and any "from" or "to" comes before both.
+// A half has one stage and at most one neighborhood, and any "from" or "to" comes before both. A
+// "2" that follows "from" can't be "to".
 spec fn may_come_next(half: Half, meaning: Meaning) -> Bool {
   match meaning {
     :stage(_) => half.end is none
     :neighborhood(_) => half.neighborhood is none
     :direction(_) => half.end is none and half.neighborhood is none
+    :short_to => half.end is none and half.neighborhood is none and half.direction != :from
     :route(_) | :filler => true
   }
 }
@@ -51,6 +53,7 @@ spec fn with_phrase(half: Half, found: Match) -> Half {
     :stage(stage) => Half { ..half, end: End { stage, typos: found.typos } }
     :neighborhood(name) => Half { ..half, neighborhood: name }
     :direction(direction) => Half { ..half, direction }
+    :short_to => Half { ..half, direction: :to }
     :route(_) | :filler => half
   }
 }
@@ -122,7 +125,7 @@ spec fn may_name_no_place(known: [Mention], start: Int, end: Int) -> Bool {
 spec fn is_in_no_place(known: [Mention], at: Int) -> Bool {
   any mention in known {
     mention.start <= at < mention.end
-      and mention.found.meaning is :route(_) | :direction(_) | :filler
+      and mention.found.meaning is :route(_) | :direction(_) | :short_to | :filler
   }
 }
 

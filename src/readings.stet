@@ -39,6 +39,8 @@ data NumberedName { start: Size, end: Size, typos: Int }
 
 data Half { direction: Direction? = none, end: End? = none, neighborhood: Text? = none }
 
+fn Half.has_place(self) -> Bool { @end is not none or @neighborhood is not none }
+
 // A reading of the words so far. `current` is the second half once there's a `first`.
 data Draft {
   first: Half? = none,
@@ -500,8 +502,11 @@ fn Draft.followed_by(self, found: Match, flaws: Flaws) -> Draft? {
     :route(name) => next.routes.push_unique(name)
 
     // The last one counts, as in "how to get from".
-    :direction(direction) if @current.end is none and @current.neighborhood is none => {
-      next.current.direction = direction
+    :direction(direction) if not @current.has_place() => next.current.direction = direction
+
+    // But the 2 in "from route 2" mustn't turn the trip around.
+    :short_to if not @current.has_place() and @current.direction != :from => {
+      next.current.direction = :to
     }
     :stage(stage) if @current.end is none => next.current.end = End { stage, typos: found.typos }
     :neighborhood(name) if @current.neighborhood is none => {
@@ -509,7 +514,7 @@ fn Draft.followed_by(self, found: Match, flaws: Flaws) -> Draft? {
       next.neighborhood_typos += found.typos
       if found.typos == 0 { next.exact_neighborhoods += 1 }
     }
-    :direction(_) | :stage(_) | :neighborhood(_) => return none
+    :direction(_) | :short_to | :stage(_) | :neighborhood(_) => return none
   }
 
   next

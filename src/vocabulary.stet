@@ -5,8 +5,15 @@ import ./typos
 
 pub type Direction = from | to
 
-// A neighborhood or a route is given by its clean name.
-pub type Meaning = stage(StageId) | neighborhood(Text) | route(Text) | direction(Direction) | filler
+// A neighborhood or a route is given by its clean name. `short_to` is a "2", which may stand for
+// "to".
+pub type Meaning =
+  | stage(StageId)
+  | neighborhood(Text)
+  | route(Text)
+  | direction(Direction)
+  | short_to
+  | filler
 
 // `typos` counts the letters that were added, dropped, changed or swapped. It's 0 for an exact
 // match.
@@ -14,7 +21,7 @@ pub data Match { meaning: Meaning, typos: Int }
 
 // These are in English, Swahili and Sheng, and are spelled as the cleaner leaves them.
 const from_words = "from frm kutoka toka natoka niko"
-const to_words = "to 2 till until towards hadi mpaka kwenda kuenda naenda"
+const to_words = "to till until towards hadi mpaka kwenda kuenda naenda"
 const filler_words = """
   a am an and at bus by can do get go going hello hey hi how i im in is mat matatu me near need no
   number on please pls plz ride route stage stop take thanks the then via want way what which
@@ -82,6 +89,7 @@ fn Vocabulary.of_clean(network: Network, clean: Map<Text, Text>) -> Vocabulary {
   var vocabulary = Vocabulary {}
   for word in from_words.words() { vocabulary.add(word, :direction(:from)) }
   for word in to_words.words() { vocabulary.add(word, :direction(:to)) }
+  vocabulary.add("2", :short_to)
   for word in filler_words.words() { vocabulary.add(word, :filler) }
 
   for id: StageId, stage in network.stages {

@@ -68,11 +68,15 @@ test "a route's name is forgiven no typo" {
 test "each word for from or to means that and nothing else" {
   (words, direction) = each(
     ("from frm kutoka toka natoka niko", Direction.from),
-    ("to 2 till until towards hadi mpaka kwenda kuenda naenda", Direction.to),
+    ("to till until towards hadi mpaka kwenda kuenda naenda", Direction.to),
   )
 
   vocabulary = Vocabulary.of(stages_named([]))
   for word in words.words() {
     expect vocabulary.look_up(word) == [Match { meaning: :direction(direction), typos: 0 }]
   }
+}
+
+test "a 2 may stand for to" {
+  expect Vocabulary.of(stages_named([])).look_up("2") == [Match { meaning: :short_to, typos: 0 }]
 }
