@@ -296,3 +296,14 @@ test "a 2 after from doesn't turn the trip around" {
     each("to karen from route 2 kencom", "karen from the 2 stage kencom", "from 2 kencom karen")
   expect reply_on(sample(), request).starts_with("Kencom (CBD) to Karen, ")
 }
+
+test "a route that's named for a stage doesn't hide the stage" {
+  network = network_files.parse(
+    stages_csv: "id,name,neighborhood\np,Pipeline,\nk,Kencom,\n",
+    routes_csv: "route,stages\n33,p k\n33 Pipeline,k p\n",
+    nicknames_csv: "nickname,stage\n",
+  )
+
+  expect reply_on(network, "take the 33, Pipeline to Kencom")
+    == "Pipeline to Kencom, direct\n  Take the 33 towards Kencom: Pipeline to Kencom, 1 stop"
+}
