@@ -3,7 +3,7 @@
 import random { Rng }
 import ./cleaner { Cleaner }
 import ./helpers { network_of, stages_named, trips_of }
-import ./network { Network, Stage }
+import ./network { Network, Route, Stage }
 import ./ranking
 import ./readings
 import ./vocabulary { Vocabulary }
@@ -62,6 +62,10 @@ test "a place that's only spelled like part of an exact name changes no trip" (s
   }
 }
 
+const route_names: List<Text> = [
+  "2", "2", "2a", "33", "33", "33 pipeline", "33 karen", "33 to karen", "33 ngara",
+]
+
 // Each of these says which way it goes.
 const ways_to_ask: List<Text> = [
   "pipeline to karen",
@@ -78,7 +82,7 @@ test "a route never changes a trip between stages with no namesake, wherever it'
   var rng = random.new(seed)
   stages = stages_named(["pipeline", "karen", "ngara", "odeon"]).stages
   var network = network_of(stages, random_routes(edit rng, stages.size))
-  for edit route in network.routes { route.name = pick(edit rng, ["2", "2", "2a", "33"]) }
+  for edit route in network.routes { route.name = pick(edit rng, route_names) }
 
   vocabulary = Vocabulary.of(network)
   for _ in 0..20 {
@@ -90,5 +94,22 @@ test "a route never changes a trip between stages with no namesake, wherever it'
     )
     request = words.join(" ")
     expect "{request}: {best_trips(network, vocabulary, request)}" == "{request}: pipeline > karen"
+  }
+}
+
+test "a route that nobody mentions changes no trip, even if it's named for a stage" (seed: u32) {
+  var rng = random.new(seed)
+  stages = stages_named(["umoja", "umoja 1", "pipeline", "pipeline estate"]).stages
+  without = network_of(stages, random_routes(edit rng, stages.size))
+  var with_it = copy without
+  with_it.routes.push(Route { name: "1 pipeline", stages: without.routes[0].stages })
+
+  (known_with, known_without) = (Vocabulary.of(with_it), Vocabulary.of(without))
+  for _ in 0..20 {
+    here = pick(edit rng, ["umoja 1", "umoha 1", "umoja on 1"])
+    there = pick(edit rng, ["pipeline", "pipeline estate", "pipeline estat"])
+    request = pick(edit rng, ["{here} {there}", "{here} {there} on {rng.below(4)}"])
+    expect (request, best_trips(with_it, known_with, request))
+      == (request, best_trips(without, known_without, request))
   }
 }
