@@ -45,8 +45,9 @@
   route or "to". That holds for a misspelled name too, if it needs no more typos than the name
   without the number. So "Kawangwre 46" is Kawangware 46, but "Kawangware on 46" is Kawangware, and
   "Total 46" is the Total on route 46.
-- That rule doesn't cover a nickname that's only a number, a number that begins a route's name, as
-  in "Kawangware 46A", or one that ends a neighborhood's. Those are ranked like any other reading.
+- That rule doesn't cover a nickname that's only a number, a number that can only begin a longer
+  route's name, as in "Kawangware 46A", or one that ends a neighborhood's. Those are ranked like any
+  other reading.
 - The readings that are left are ranked by the fewest misspelled stages, then the fewest stages that
   are outside the neighborhood or off the routes mentioned, then the fewest typos, then the fewest
   phrases.
@@ -58,6 +59,8 @@
   follows a word for "to", both directions are readings.
 - A "2" before a stage is read both as "to" and as route 2, if there is one. After a word for
   "from" it's never "to", so it can't turn the trip around.
+- Only the longest route's name counts, so 17A isn't the 17, unless a stage or neighborhood begins
+  in the rest of it. "33 Pipeline" may be that route, or the 33 and the stage Pipeline.
 - "Via" is filler. A request can't ask to pass through a place, or to avoid one.
 - A request that's one exact name isn't split into two stages, even at a "to" that's part of the
   name. A "to" that the name lacks does divide it, as in "Kenyatta to Market". A stage that's named

@@ -105,7 +105,7 @@ examples cover:
 These are tested in other ways:
 - Adding a place that's only spelled like part of an exactly typed name changes no trip.
 - If a request says which way it goes and its stages have no namesakes, a route doesn't change its
-  trip, wherever it's mentioned.
+  trip, wherever it's mentioned. Nor does a route that's named for a stage hide that stage.
 - A name with a number gets the same reply as another name of its stage, among random routes and
   neighborhoods.
 - Reading the files, setting the desk up with their network, wording refusals, and the command's

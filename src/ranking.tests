@@ -1,5 +1,5 @@
 import ./cleaner { Cleaner }
-import ./helpers { network_of, sample, stages_named, trips_of }
+import ./helpers { id_of, network_of, sample, stages_named, trips_of }
 import ./network { Network, Stage }
 import ./readings
 import ./vocabulary { Vocabulary }
@@ -193,4 +193,11 @@ test "two splits with one typo each tie, though one cuts an exact name" {
 test "a misspelled stage beside an exact one isn't taken for its neighborhood and route" {
   network = estate([("Total", "Umoja"), ("Umoha 2", "Umoja")])
   expect best_trips("gpo umoja 2", network) == "GPO > Umoha 2"
+}
+
+test "a route's letter isn't a typo in the neighborhood after it" {
+  var network = estate([("Shell", "Westlands"), ("SHELL", "Westlands")])
+  (network.routes[0].name, network.routes[1].name) = ("17", "17A")
+  network.routes[1].stages = [id_of(network, "SHELL")]
+  expect best_trips("17a westlands shell to gpo", network) == "SHELL > GPO"
 }

@@ -49,6 +49,7 @@ data Draft {
   neighborhood_typos: Int = 0,
   exact_neighborhoods: Int = 0,
   phrases: Int = 0,
+  pieces: Int = 0,  // like `phrases`, but each word of a route's name counts
   fragments: Size = 0,
   misreadings: Size = 0,
 }
@@ -109,10 +110,11 @@ fn candidates(vocabulary: Vocabulary, words: [Word], known: [Mention]) -> Candid
   claim result.lone_typos is none or may_be_one_stage(known, words.size)
 
   // "To Kenyatta Market" lacks an origin, and isn't a trip from Kenyatta to something like Market.
+  // But "33 Pipeline to Kencom" only splits a route's name, and is a trip.
   finished = finished_drafts(words, known)
   lone_stages = finished.filter(draft => draft.is_one_exact_stage())
   lone_names = lone_stages.filter(draft => draft.current.neighborhood is none)
-  trips = finished.filter(draft => not lone_names.any(lone => lone.phrases < draft.phrases))
+  trips = finished.filter(draft => not lone_names.any(lone => lone.pieces < draft.pieces))
   Candidates {
     trips: readings_of(trips, vocabulary),
     lone_typos: lone_stages.map(lone => lone.neighborhood_typos).min(),
@@ -375,17 +377,37 @@ fn mentions(vocabulary: Vocabulary, words: [Word]) -> List<Mention> {
   for start in 0..words.size {
     invariant are_in_order(all_found, words.size) and every one in all_found { one.start < start }
     invariant every one: Mention {
-      if one.start < start
-          and is_exact(vocabulary, words, one)
-          and one.found.meaning is not :route(_) {
-        all_found.has(one)
-      }
+      if one.start < start and is_exact(vocabulary, words, one) { all_found.has(one) }
     }
 
     all_found.append(mentions_at(vocabulary, words, start))
   }
 
-  all_found
+  // 17A isn't also the 17 and the word "a".
+  stubs = route_stubs(words, all_found)
+  all_found.filter(one => one.found.meaning is not :route(_) or not stubs.has((one.start, one.end)))
+}
+
+// Returns where each run of words starts and ends that's only the beginning of a route's name. The
+// 33 in "33 Pipeline" isn't one if Pipeline is a place, since that may be where the passenger is.
+fn route_stubs(words: [Word], known: [Mention]) -> Set<(Int, Int)> {
+  // Any long name is within two typos of itself with a route's letter in front.
+  places = known.filter(one => {
+    one.found.meaning is :stage(_) | :neighborhood(_)
+      and (one.found.typos == 0 or words[one.start].size > 1)
+  })
+
+  place_starts = Set.of(places.map(place => place.start))
+  var stubs = Set<(Int, Int)>()
+  for route in known {
+    if route.found.meaning is not :route(_) { continue }
+    for end in reverse route.start + 1..route.end {
+      if place_starts.has(end) { break }
+      stubs.add((route.start, end))
+    }
+  }
+
+  stubs
 }
 
 fn mentions_at(vocabulary: Vocabulary, words: [Word], start: Size) -> List<Mention> {
@@ -394,21 +416,14 @@ fn mentions_at(vocabulary: Vocabulary, words: [Word], start: Size) -> List<Menti
   }
 
   claim every one: Mention {
-    if one.start == start
-        and is_exact(vocabulary, words, one)
-        and one.found.meaning is not :route(_) {
-      result.has(one)
-    }
+    if one.start == start and is_exact(vocabulary, words, one) { result.has(one) }
   }
 
   proof exact_phrases_are_short(vocabulary, words)
-  var all_found = List<Mention>(), has_route = false
+  var all_found = List<Mention>()
   for end in reverse start + 1..min(start + vocabulary.longest_phrase(), words.size) + 1 {
     invariant every one: Mention {
-      if one.start == start
-          and one.end >= end
-          and is_exact(vocabulary, words, one)
-          and one.found.meaning is not :route(_) {
+      if one.start == start and one.end >= end and is_exact(vocabulary, words, one) {
         all_found.has(one)
       }
     }
@@ -421,15 +436,7 @@ fn mentions_at(vocabulary: Vocabulary, words: [Word], start: Size) -> List<Menti
       }
 
       invariant every one in longer { all_found.has(one) }
-      invariant every done in matches[..at] {
-        done.meaning is :route(_) or all_found.has(Mention { start, end, found: done })
-      }
-
-      // Only the longest route's name counts, so that 17A isn't also the 17 and the word "a".
-      if found.meaning is :route(_) {
-        if has_route { continue }
-        has_route = true
-      }
+      invariant every done in matches[..at] { all_found.has(Mention { start, end, found: done }) }
 
       all_found.push(Mention { start, end, found })
     }
@@ -468,8 +475,8 @@ fn numbered_names(words: [Word], known: [Mention]) -> Set<NumberedName> {
   }
 
   // "Kawangware 46A" doesn't name Kawangware 46, if 46A is a route.
-  routes = known.filter(mention => mention.found.meaning is :route(_))
-  names.retain(name => not routes.any(route => route.start < name.end < route.end))
+  stub_ends = Set.of(route_stubs(words, known).map(((_, end)) => end))
+  names.retain(name => not stub_ends.has(name.end))
   names
 }
 
@@ -495,6 +502,7 @@ fn Draft.followed_by(self, found: Match, flaws: Flaws) -> Draft? {
   }
 
   var next = Draft { ..self, phrases: @phrases + 1 }
+  next.pieces += if found.meaning is :route(name) { name.words().count() } else { 1 }
   if flaws.is_fragment { next.fragments += 1 }
   if flaws.is_misreading { next.misreadings += 1 }
   match found.meaning {
