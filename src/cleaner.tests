@@ -34,3 +34,8 @@ test "a name is cleaned just as a request is" (texts: List<Text>) {
   cleaned = clean_all(texts)
   for text in texts { expect cleaned[text] == Cleaner.words(text).join(" ") }
 }
+
+test "every style of arrow to the right means to, and no other arrow does" {
+  expect clean("Kencom{each("⮕", "⇨", "➝", "➞", "➤", "↦", "⟹", "🡒")}Yaya") == "kencom to yaya"
+  expect clean("Kencom{each("←", "↔", "⇄", "⇔", "↑", "↗", "⤴", "⤵")}Yaya") == "kencom yaya"
+}
