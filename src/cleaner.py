@@ -4,12 +4,18 @@ import unicodedata
 
 # These stand inside a word, as in Ng'ang'a, and people often leave them out.
 APOSTROPHES = str.maketrans("", "", "'`´‘’ʻʼ′")
-ARROWS = ">→⇒⟶➔➜➡"
+
+OTHER_DIRECTIONS = re.compile(r"LEFT|\bUP|DOWN|NORTH|SOUTH")
 
 DOT_BETWEEN_INITIALS = re.compile(r"(?<=\b[a-z])\.(?=[a-z]\b)")
 
 # A number is a word of its own, so that "no46" is "no 46" and "Umoja1" is "umoja 1".
 WORD = re.compile(r"[0-9]+|[^0-9 ]+")
+
+
+def points_right(char: str) -> bool:
+    name = unicodedata.name(char, "")
+    return char == ">" or ("RIGHT" in name and "ARROW" in name and not OTHER_DIRECTIONS.search(name))
 
 
 def plain(char: str) -> str:
@@ -20,7 +26,7 @@ def plain(char: str) -> str:
         return char
     if category.startswith("M") or category == "Cf":  # accents and invisible characters
         return ""
-    return " to " if char in ARROWS else " "
+    return " to " if points_right(char) else " "
 
 
 def words(text: str) -> list[str]:
