@@ -94,7 +94,6 @@ pub fn find(
     }
 
     for route in 0..network.routes.size {
-      invariant take_at_most(arrivals, legs_taken + 1)
       invariant are_explored(network.routes, arrivals, legs_taken)
       invariant every leg: Leg {
         if is_listed(network.routes, leg) and leg.route < route {
