@@ -78,3 +78,13 @@ test "a command with no folder is refused" with scenarios {
     expect result.exit_code == 2 and result.stdout == "" and result.stderr.contains("FOLDER")
   })
 }
+
+test "choices differ even after their control characters are replaced" with scenarios {
+  with_tool(() => {
+    write_file("net/stages.csv", "id,name,neighborhood\na,T\u{1}Mall,\nb,T\u{200e}Mall,\ng,GPO,\n")
+    write_file("net/routes.csv", "route,stages\n5,a b g\n")
+    write_file("net/nicknames.csv", "nickname,stage\nTuskys,a\nTuskys,b\n")
+    expect run_command("net 'tuskys gpo'").stdout.lines()[1..]
+      == ["  1. T\u{fffd}Mall, by 5 [a to g]", "  2. T\u{fffd}Mall, by 5 [b to g]"]
+  })
+}

@@ -28,6 +28,7 @@ test "a bad stage is reported with its line" {
     ("k,Kencom,", `two stages have the id "k"`),
     ("a b,Adams,", "an id has to be one word"),
     (",Adams,", "an id has to be one word"),
+    ("a\u{1},Adams,", "an id can't have a control character"),
     ("a,?,", `the name "?" has no letter or digit`),
     ("a,Adams,-", `the name "-" has no letter or digit`),
   )
