@@ -1,9 +1,12 @@
 // Checks what must never change a passenger's trip, on random networks and requests. These need no
 // model, so they can't share a mistake in the finer rules.
+import printf
 import random { Rng }
 import ./cleaner { Cleaner }
+import ./desk { Desk }
 import ./helpers { network_of, stages_named, trips_of }
 import ./network { Network, Route, Stage }
+import ./network_files
 import ./ranking
 import ./readings
 import ./vocabulary { Vocabulary }
@@ -111,5 +114,26 @@ test "a route that nobody mentions changes no trip, even if it's named for a sta
     request = pick(edit rng, ["{here} {there}", "{here} {there} on {rng.below(4)}"])
     expect (request, best_trips(with_it, known_with, request))
       == (request, best_trips(without, known_without, request))
+  }
+}
+
+test "no two choices look the same once they're made safe to print" (seed: u32) {
+  var rng = random.new(seed)
+  marks: List<Text> = ["", "-", "\u{1}", "\u{2}", "\u{200e}", "\u{fffd}"]
+  for _ in 0..10 {
+    ids = ["a", pick(edit rng, ["a", "b"])].map(id => id + pick(edit rng, marks))
+    rows = ids.map(id => "{id},T{pick(edit rng, marks)}Mall,\n").join("")
+    network = network_files.parse(
+      stages_csv: "id,name,neighborhood\ng,GPO,\n{rows}",
+      routes_csv: "route,stages\n5,{ids[0]} {ids[1]} g\n",
+      nicknames_csv: "nickname,stage\nTuskys,{ids[0]}\nTuskys,{ids[1]}\n",
+    ) catch _ {
+      expect ids[0] == ids[1] or ids.any(id => printf.replace_control_chars(id) != id)
+      continue
+    }
+
+    var desk = Desk(network)
+    shown = desk.reply("tuskys gpo").lines.map(line => printf.replace_control_chars(line))
+    expect shown.size == 3 and shown[1].trim_prefix("  1.") != shown[2].trim_prefix("  2.")
   }
 }
