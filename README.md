@@ -41,7 +41,7 @@ It has three CSV files in UTF-8, each with a header.
 
 | File | Columns | A row is |
 |-|-|-|
-| stages.csv | `id,name,neighborhood` | a stage. Its id is one word, and its neighborhood may be empty |
+| stages.csv | `id,name,neighborhood` | a stage. Its id is one word with no control character, and its neighborhood may be empty |
 | routes.csv | `route,stages` | one direction of a route, as stage ids with spaces between them. The way back needs its own row |
 | nicknames.csv | `nickname,stage` | a nickname and a stage's id. Several stages may share a nickname |
 
@@ -106,6 +106,7 @@ These are tested in other ways:
 - Adding a place that's only spelled like part of an exactly typed name changes no trip.
 - If a request says which way it goes and its stages have no namesakes, a route doesn't change its
   trip, wherever it's mentioned. Nor does a route that's named for a stage hide that stage.
+- Two choices still differ after their control characters are replaced.
 - A name with a number gets the same reply as another name of its stage, among random routes and
   neighborhoods.
 - Reading the files, setting the desk up with their network, wording refusals, and the command's

@@ -1,5 +1,6 @@
 // Reads a Network from the text of its three CSV files.
 import csv
+import printf
 import ./cleaner
 import ./network { Network, Route, Stage, StageId, have_plain_codes }
 
@@ -42,6 +43,12 @@ pub fn parse(stages_csv: Str, routes_csv: Str, nicknames_csv: Str) -> Network {
 
     if row.id.has(' ') or row.id.words().count() != 1 {
       fail BadRow { reason: "an id has to be one word" }
+    }
+
+    // Ids are what tells two choices apart when nothing else does, so they have to print as they
+    // are.
+    if printf.replace_control_chars(row.id) != row.id {
+      fail BadRow { reason: "an id can't have a control character" }
     }
 
     if ids.has(row.id) {

@@ -1,5 +1,6 @@
 // Puts rides, questions and refusals into words. Each reply is a list of lines, and all but the
 // first are indented, so that a batch's replies can be told apart.
+import printf
 import ./cleaner
 import ./network { Network, Stage, StageId, have_plain_codes }
 import ./readings { Obstacle, Reading }
@@ -105,7 +106,8 @@ fn Wording.descriptions(self, choices: [Ride]) -> List<Text> {
 
   doubt = doubt_among(choices)
   plain = choices.map(ride => @description(ride, doubt))
-  if Set.of(plain).size == plain.size { return plain }
+  printed = plain.map(text => printf.replace_control_chars(text))
+  if Set.of(printed).size == printed.size { return plain }
 
   // Different labels can add up to the same text, as they do in "Gate to Heaven to Karen".
   origins = choices.map(ride => @codes[Int(origin_of(ride))])
