@@ -17,6 +17,17 @@
 - **Which gives way when rules 1 and 7 clash?** Rule 7 does, since the spec says "always" of rule 1.
   If every word can be read exactly by parting a name from its number, and keeping it whole takes a
   misspelled stage, the name is parted.
+- **May a hint swap one exact name for a shorter one?** With stages called Kwa Chief and Chief, "GPO
+  to Kwa Chief on 5" goes to Chief if only that is on the 5, since "kwa" is also filler. Rule 7
+  could cover every whole name, and not only those with a number.
+- **Is a name with its neighborhood split, if both pieces are exact?** With stages called Kenyatta
+  Market, Kenyatta and Market, "Kenyatta Market Ngumo" is Kenyatta to Market. It could be refused,
+  but a fair trip can have the same form, as "Ruai Bypass Kamakis" does for Ruai to Bypass Kamakis.
+- **May a question be answered in words?** Only a bare number answers it. "No 2" is a new request,
+  which closes the question, and "Total (Westlands)" is a trip from Total to Westlands.
+- **May a hint make both ends the same stage?** "Total to Total on 46" gets "You're already at Total
+  (Hurlingham)", since only that one is on the 46. It could ask about the trips between the two.
+- **Does an arrow to the left mean "from"?** It's punctuation, so "Karen <- Kencom" starts at Karen.
 
 ## Rules that must always hold
 1. A name or nickname that I typed exactly is never passed over for a misspelled match.

@@ -67,6 +67,8 @@ rule out a panic, or a search that never ends.
   misspelled stage or neighborhood, as Kenyatta Market would be for Markit, is only tested.
 
 **Names with a number**
+
+These are about the readings that remain once those that cut an exact name short are left out.
 - A reading that parts a name from its number is left out before ranking, if another has as many
   exactly typed stages, and either has every name whole or is kept and has fewer parted pieces. So
   no route or neighborhood can favor it. Noticing that a name was parted is only tested.
