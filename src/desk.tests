@@ -307,3 +307,68 @@ test "a route that's named for a stage doesn't hide the stage" {
   expect reply_on(network, "take the 33, Pipeline to Kencom")
     == "Pipeline to Kencom, direct\n  Take the 33 towards Kencom: Pipeline to Kencom, 1 stop"
 }
+
+// Karen, Ngong, Westlands and Kangemi are each both a stage and a neighborhood.
+fn western() -> Network {
+  network_files.parse(
+    stages_csv: """
+      id,name,neighborhood
+      kencom,Kencom,CBD
+      adams,Adams Arcade,Kilimani
+      karen,Karen,Karen
+      ngong,Ngong,Ngong
+      westlands,Westlands,Westlands
+      total-w,Total,Westlands
+      total-h,Total,Hurlingham
+      kangemi,Kangemi,Kangemi
+      """,
+    routes_csv: """
+      route,stages
+      111,kencom adams karen ngong
+      111,ngong karen adams kencom
+      23,kencom westlands total-w kangemi
+      23,kangemi total-w westlands kencom
+      46,kencom total-h
+      46,total-h kencom
+      """,
+    nicknames_csv: "nickname,stage\nAdams,adams\n",
+  )
+}
+
+const not_two_stages = "Please name two stages: from where, and to where?"
+
+const kencom_to_karen = """
+  Kencom (CBD) to Karen, direct
+    Take the 111 towards Ngong: Kencom (CBD) to Karen, 2 stops
+  """
+
+const karen_to_kencom = """
+  Karen to Kencom (CBD), direct
+    Take the 111 towards Kencom: Karen to Kencom (CBD), 2 stops
+  """
+
+test "a stage after via or then doesn't replace the one before it" {
+  request = each(
+    "kencom to karen via adams",
+    "kencom to karren via adams",
+    "ngong to karen then kencom",
+    "kencom to westlands via total",
+  )
+
+  expect last_reply(western(), [request]) == refusal([not_two_stages])
+}
+
+test "otherwise via and then are filler" {
+  request = each("kencom to karen via ngong", "kencom via 111 to karen", "kencom then karen")
+  expect reply_on(western(), request) == kencom_to_karen
+  expect reply_on(western(), "karen to cbd via kencom") == karen_to_kencom
+  expect reply_on(western(), "kencom to kangemi via westlands") == """
+    Kencom (CBD) to Kangemi, direct
+      Take the 23 towards Kangemi: Kencom (CBD) to Kangemi, 3 stops
+    """
+
+  expect reply_on(western(), "kencom to total via westlands") == """
+    Kencom (CBD) to Total (Westlands), direct
+      Take the 23 towards Kangemi: Kencom (CBD) to Total (Westlands), 2 stops
+    """
+}
