@@ -137,3 +137,38 @@ test "no two choices look the same once they're made safe to print" (seed: u32) 
     expect shown.size == 3 and shown[1].trim_prefix("  1.") != shown[2].trim_prefix("  2.")
   }
 }
+
+// What a passenger types for a stage, the stage's name, and a neighborhood that it could pass for.
+const lookalikes: List<(Text, Text, Text)> = [
+  ("karen", "karen", "karen"),
+  ("karren", "karen", "karen"),
+  ("karin", "karen", "karan"),
+  ("kwa njenga", "kwa njenga", "njenga"),
+  ("kwa njega", "kwa njenga", "njenga"),
+  ("umoja 2", "umoja 2", "umoja"),
+  ("mountain", "mountain", "mountain view"),
+  ("the zimmer", "zimmer", "thezimmer"),
+]
+
+test "a stage that's named before via or then is never lost to a later one" (seed: u32) {
+  var rng = random.new(seed)
+  (typed, name, area) = lookalikes[rng.below(lookalikes.size)]
+  var stages = ["kencom", "named", "adams"].map(code => {
+    Stage { code, name: code, neighborhood: pick(edit rng, [area, "cbd"]) }
+  })
+
+  stages.push(Stage { code: "odeon", name: "odeon", neighborhood: area })
+  if rng.below(2) == 0 { stages[1].name = name } else { stages[1].nicknames = [name] }
+
+  var network = network_of(stages, random_routes(edit rng, stages.size))
+  network.routes[3].name = "3 via bypass"
+
+  var desk = Desk(network)
+  for _ in 0..20 {
+    via = pick(edit rng, ["via", "then", "and then the", "on 1 via", "via 0", "3 via bypass"])
+    both = "{typed} {via} {pick(edit rng, ["adams", "adamss", "adams stage"])}"
+    request = pick(edit rng, ["kencom to {both}", "kencom from {both}", "{both} to kencom"])
+    expect (request, desk.reply(request).lines)
+      == (request, ["Please name two stages: from where, and to where?"])
+  }
+}
