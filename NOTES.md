@@ -41,6 +41,7 @@
 6. I never change more often than I have to, and I'm never told that there's no ride when there is.
 7. If I type a stage's whole name, number included, mentioning a route or a neighborhood never swaps
    it for the stage whose name lacks the number.
+8. A stage that I name before "via" or "then" is never taken for a later stage's neighborhood.
 
 ## Other rules
 - Case, accents, apostrophes and punctuation are ignored, and an arrow to the right means "to". A
@@ -72,7 +73,9 @@
   "from" it's never "to", so it can't turn the trip around.
 - Only the longest route's name counts, so 17A isn't the 17, unless a stage or neighborhood begins
   in the rest of it. "33 Pipeline" may be that route, or the 33 and the stage Pipeline.
-- "Via" is filler. A request can't ask to pass through a place, or to avoid one.
+- Rule 8 covers a name or nickname, exact or misspelled, and any piece of one. It doesn't cover a
+  name that's only a piece of an exact neighborhood's, as Ngong is of Ngong Road. Otherwise "via"
+  and "then" are filler. A request can't ask to avoid a place.
 - A request that's one exact name isn't split into two stages, even at a "to" that's part of the
   name. A "to" that the name lacks does divide it, as in "Kenyatta to Market". A stage that's named
   like filler or a route still counts as a second stage.

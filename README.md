@@ -22,6 +22,9 @@ A neighborhood or a route chooses among stages that share a name:
 A number that's in a stage's name belongs to the name, so "karen to kawangware 46 by 111" goes to
 Kawangware 46 and mentions only the 111.
 
+A request can't choose a stage to pass through. "kencom to karen via adams" names three stages, so
+it's refused. Ngong is a neighborhood too, so "kencom to karen via ngong" is just a ride to Karen.
+
 If nothing chooses among namesakes, you're asked. A message that's only a number answers the
 question:
 
@@ -105,6 +108,7 @@ examples cover:
   the same trip name different routes.
 
 These are tested in other ways:
+- A stage that's named before "via" or "then" isn't taken for a later stage's neighborhood.
 - Adding a place that's only spelled like part of an exactly typed name changes no trip.
 - If a request says which way it goes and its stages have no namesakes, a route doesn't change its
   trip, wherever it's mentioned. Nor does a route that's named for a stage hide that stage.

@@ -372,3 +372,17 @@ test "otherwise via and then are filler" {
       Take the 23 towards Kangemi: Kencom (CBD) to Total (Westlands), 2 stops
     """
 }
+
+test "a neighborhood before via is still one if it only has a stage's name in it" {
+  stages = [("GPO", "CBD"), ("Njenga", "CBD"), ("Total", "Kwa Njenga"), ("Total", "Ruaka")].map(
+    ((name, neighborhood)) => Stage { code: name + neighborhood[..1], name, neighborhood }
+  )
+  expect reply_on(network_of(stages, [[0, 1, 2, 3]]), "gpo to kwa njenga then total")
+    .starts_with("GPO (CBD) to Total (Kwa Njenga), ")
+  expect reply_on(sample(), "karen to nairobbi west via t mall").starts_with("Karen to T-Mall ")
+}
+
+test "a neighborhood alone is still pointed out in a request with via" {
+  expect reply_on(sample(), "lavington to karen via adams")
+    .starts_with(`"lavington" is a neighborhood.`)
+}

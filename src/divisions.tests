@@ -18,7 +18,7 @@ const route_count = 4
 
 data World { stages: List<Stage>, routes: List<List<Int>> }
 
-type Kind = stage(Int) | area(Text) | route(Size) | from | to | two | filler
+type Kind = stage(Int) | area(Text) | route(Size) | from | to | two | via | filler
 data Phrase { start: Int, end: Int, kind: Kind, typos: Int }
 
 // A request, taken as the phrases that lead up to one end of a trip and those of the other.
@@ -56,12 +56,21 @@ fn mistyped(edit rng: Rng, name: Str) -> Text {
 fn World.random_place(self, edit rng: Rng) -> Text {
   name = mistyped(edit rng, @stages[rng.below(@stages.size)].name)
   area = mistyped(edit rng, @stages[rng.below(@stages.size)].neighborhood else "")
-  pick(edit rng, [name, name, name, name, "{name} {area}", "{name} in {area}", "{area} {name}"])
+  pick(edit rng, [
+    name,
+    name,
+    name,
+    name,
+    "{name} {area}",
+    "{name} in {area}",
+    "{area} {name}",
+    "{area} then {name}",
+  ])
 }
 
 fn World.random_request(self, edit rng: Rng) -> Text {
   opening = pick(edit rng, ["", "", "", "", "from", "to", "2", "to go from", "1"])
-  link = pick(edit rng, ["", "", "", "2", "2", "to", "from", "2 to", "from 2"])
+  link = pick(edit rng, ["", "", "", "2", "2", "to", "from", "2 to", "from 2", "via"])
   closing = pick(edit rng, ["", "", "", "", "pls", "2", "on 0", "on 1 then 3"])
   other = if rng.below(8) == 0 { "" } else { @random_place(edit rng) }
   "{opening} {@random_place(edit rng)} {link} {other} {closing}"
@@ -82,6 +91,7 @@ fn World.meanings(self, built_in: Vocabulary, typed: Str) -> List<(Kind, Int)> {
     :direction(:from) => (Kind.from, 0)
     :direction(:to) => (Kind.to, 0)
     :short_to => (Kind.two, 0)
+    :via => (Kind.via, 0)
     else => (Kind.filler, 0)
   })
 
@@ -142,14 +152,34 @@ fn stage_of(half: [Phrase]) -> Int {
   stage
 }
 
-fn is_half(half: [Phrase]) -> Bool {
+fn is_half(half: [Phrase], phrases: [Phrase]) -> Bool {
   place = half.find_where(phrase => phrase.kind is :stage(_) | :area(_)) else return false
   links = links_in(half)
   for at in 1..links.size {
     if links[at - 1] == :from and links[at] == :two { return false }
   }
 
-  stages_in(half).size == 1 and areas_in(half).size <= 1 and link_in(half[place..]) is none
+  stages_in(half).size == 1
+    and areas_in(half).size <= 1
+    and link_in(half[place..]) is none
+    and not skips_a_stage(half, phrases)
+}
+
+// True if the half has a stage's name for its neighborhood, then "via", and then its stage.
+fn skips_a_stage(half: [Phrase], phrases: [Phrase]) -> Bool {
+  [area] = areas_in(half) else return false
+  links = phrases.filter(phrase => phrase.kind is not :stage(_) | :area(_))
+  stages_in(phrases).any(name => {
+    beside = words_of(area).filter(at => not words_of(name).has(at))
+    beside.size < words_of(area).size
+      and beside.all(at => area.typos > 0 and links.any(link => words_of(link).has(at)))
+      and links.any(via => via.kind == :via and name.end <= via.start < stages_in(half)[0].start)
+      and area.start < stages_in(half)[0].start
+  })
+}
+
+fn words_of(phrase: Phrase) -> List<Int> {
+  List.filled_by(phrase.end - phrase.start, at => phrase.start + at)
 }
 
 // True if the phrase is a piece of a stage's name, lacks its number and is spelled no better.
@@ -174,7 +204,7 @@ fn typos_of(phrases: [Phrase]) -> Int { phrases.sum(phrase => phrase.typos) }
 
 fn parses(phrases: [Phrase], words: [Word]) -> List<Parse> {
   all = divisions(phrases, 0, words.size, 2)
-  lone_stages = all.filter(one => is_half(one) and count_exact(stages_in(one)) == 1)
+  lone_stages = all.filter(one => is_half(one, phrases) and count_exact(stages_in(one)) == 1)
   lone_names = lone_stages.filter(one => areas_in(one).is_empty())
 
   var found = List<Parse>()
@@ -184,7 +214,7 @@ fn parses(phrases: [Phrase], words: [Word]) -> List<Parse> {
     misread = division.count(phrase => is_misread(phrase, phrases))
     for cut in 1..division.size {
       (first, second) = (division[..cut], division[cut..])
-      if not is_half(first) or not is_half(second) { continue }
+      if not is_half(first, phrases) or not is_half(second, phrases) { continue }
 
       forward = Parse { origin: first, destination: second, parted, misread }
       backward = Parse { origin: second, destination: first, parted, misread }

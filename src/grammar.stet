@@ -25,6 +25,29 @@ spec fn is_run(known: [Mention], phrases: [Mention], start: Int) -> Bool {
     and known.has(last)
     and last.start == end_of(before, start)
     and may_come_next(half_of(before), last.found.meaning)
+    and stops_short(last, via_ahead(known, phrases))
+}
+
+// A neighborhood that may be a stage has to get its own stage before the next "via" or "then". This
+// is where that word is, for as long as the phrases have such a neighborhood and no stage.
+spec fn via_ahead(known: [Mention], phrases: [Mention]) -> Size? {
+  claim half_of(phrases).end is none or result is none
+
+  last = phrases.last() else return none
+  before = phrases[..phrases.size - 1]
+  next_via(via_ahead(known, before), half_of(before), last.found.meaning, last.via_after(known))
+}
+
+spec fn next_via(so_far: Size?, half: Half, meaning: Meaning, via_after: Size?) -> Size? {
+  match meaning {
+    :stage(_) => none
+    :neighborhood(_) if half.end is none => via_after
+    else => so_far
+  }
+}
+
+spec fn stops_short(phrase: Mention, via: Size?) -> Bool {
+  not (via is some(at) and at < phrase.end)
 }
 
 spec fn end_of(phrases: [Mention], start: Int) -> Int {
@@ -39,7 +62,7 @@ spec fn may_come_next(half: Half, meaning: Meaning) -> Bool {
     :neighborhood(_) => half.neighborhood is none
     :direction(_) => half.end is none and half.neighborhood is none
     :short_to => half.end is none and half.neighborhood is none and half.direction != :from
-    :route(_) | :filler => true
+    :route(_) | :via | :filler => true
   }
 }
 
@@ -54,7 +77,7 @@ spec fn with_phrase(half: Half, found: Match) -> Half {
     :neighborhood(name) => Half { ..half, neighborhood: name }
     :direction(direction) => Half { ..half, direction }
     :short_to => Half { ..half, direction: :to }
-    :route(_) | :filler => half
+    :route(_) | :via | :filler => half
   }
 }
 
@@ -125,7 +148,7 @@ spec fn may_name_no_place(known: [Mention], start: Int, end: Int) -> Bool {
 spec fn is_in_no_place(known: [Mention], at: Int) -> Bool {
   any mention in known {
     mention.start <= at < mention.end
-      and mention.found.meaning is :route(_) | :direction(_) | :short_to | :filler
+      and mention.found.meaning is :route(_) | :direction(_) | :short_to | :via | :filler
   }
 }
 

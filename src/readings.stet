@@ -34,6 +34,10 @@ fn Reading.exact_stages(self) -> Int {
 // A known phrase, which is the request's words from `start` up to `end`.
 data Mention { start: Size, end: Size, found: Match }
 
+fn Mention.has(self, at: Int) -> Bool { @start <= at < @end }
+fn Mention.is_stage(self) -> Bool { @found.meaning is :stage(_) }
+fn Mention.is_place(self) -> Bool { @found.meaning is :stage(_) | :neighborhood(_) }
+
 // The words from `start` up to `end` match a stage's name that has a number in it.
 data NumberedName { start: Size, end: Size, typos: Int }
 
@@ -52,10 +56,11 @@ data Draft {
   pieces: Int = 0,  // like `phrases`, but each word of a route's name counts
   fragments: Size = 0,
   misreadings: Size = 0,
+  via: Size? = none,  // a word that mustn't come between the current neighborhood and its stage
 }
 
 // What counts against a phrase, given the other ways to read its words.
-data Flaws { is_fragment: Bool, is_misreading: Bool }
+data Flaws { is_fragment: Bool, is_misreading: Bool, via: Size? }
 
 // `lone_typos` is none unless the request can also be read as one exactly typed stage. It's then
 // the fewest typos that this takes, which are all in its neighborhood.
@@ -138,7 +143,7 @@ fn finished_drafts(words: [Word], known: [Mention]) -> List<Draft> {
   claim every trip: Division {
     if is_trip(known, words.size, trip) {
       any draft in result {
-        draft.holds(half_of(trip.first), half_of(trip.second), neighborhood_typos_in(trip))
+        draft.holds(half_of(trip.first), half_of(trip.second), neighborhood_typos_in(trip), none)
       }
     }
   }
@@ -154,7 +159,7 @@ fn finished_drafts(words: [Word], known: [Mention]) -> List<Draft> {
   for at, mention in known {
     invariant drafts.size == words.size + 1 and drafts[0].has(Draft {})
     invariant every i in 0..at {
-      are_extended(drafts[known[i].start], known[i].found, drafts[known[i].end])
+      are_extended(known, drafts[known[i].start], known[i], drafts[known[i].end])
     }
 
     invariant every n in 0..drafts.size {
@@ -164,9 +169,10 @@ fn finished_drafts(words: [Word], known: [Mention]) -> List<Draft> {
     flaws = Flaws {
       is_fragment: numbered.any(name => mention.is_fragment_of(name, words)),
       is_misreading: mention.found.typos > 0 and mention.has_any(exact_words),
+      via: mention.via_after(known),
     }
 
-    extend(drafts[mention.start].keys(), mention.found, flaws, edit drafts[mention.end])
+    extend(drafts[mention.start].keys(), mention, flaws, edit drafts[mention.end])
   }
 
   proof every_trip_is_drafted(known, drafts)
@@ -174,22 +180,22 @@ fn finished_drafts(words: [Word], known: [Mention]) -> List<Draft> {
 }
 
 // Adds to `longer` each draft that one of `drafts` becomes if the phrase comes next.
-fn extend(drafts: [Draft], found: Match, flaws: Flaws, edit longer: Set<Draft>) {
+fn extend(drafts: [Draft], mention: Mention, flaws: Flaws, edit longer: Set<Draft>) {
   claim every draft in old longer { longer.has(draft) }
-  claim every draft in drafts { draft.is_extended(found, longer) }
+  claim every draft in drafts { draft.is_extended(mention, flaws.via, longer) }
   claim every next in longer {
-    (old longer).has(next) or any draft in drafts { draft.leads_to(found, next) }
+    (old longer).has(next) or any draft in drafts { draft.leads_to(mention.found, next) }
   }
 
   for at, draft in drafts {
     invariant every one in old longer { longer.has(one) }
-    invariant every done in drafts[..at] { done.is_extended(found, longer) }
+    invariant every done in drafts[..at] { done.is_extended(mention, flaws.via, longer) }
     invariant every next in longer {
-      (old longer).has(next) or any one in drafts { one.leads_to(found, next) }
+      (old longer).has(next) or any one in drafts { one.leads_to(mention.found, next) }
     }
 
-    if draft.followed_by(found, flaws) is some(next) { longer.add(next) }
-    if draft.with_second_half()?.followed_by(found, flaws) is some(next) { longer.add(next) }
+    if draft.followed_by(mention, flaws) is some(next) { longer.add(next) }
+    if draft.with_second_half()?.followed_by(mention, flaws) is some(next) { longer.add(next) }
   }
 }
 
@@ -328,8 +334,15 @@ pub fn obstacle(vocabulary: Vocabulary, words: [Word]) -> Obstacle {
   unknown = unknown_phrases(words, known)
   if not unknown.is_empty() { return :unknown_phrases(unknown) }
 
+  // "Kencom to Karen via Adams" has a stage too many, and isn't about the neighborhood Karen.
+  has_a_stopover = known.any(one => {
+    one.via_after(known) is some(via) and known.any(later => later.is_stage() and later.start > via)
+  })
+
   for mention in known {
     :neighborhood(name) = mention.found.meaning else continue
+    if has_a_stopover and known.any(other => mention.may_be_stage(other, known)) { continue }
+
     stages = vocabulary.stages_in(name)
     if not known.any(other => other.found.meaning is :stage(stage) and stages.has(stage)) {
       return :only_a_neighborhood(name, stages.keys())
@@ -392,10 +405,8 @@ fn mentions(vocabulary: Vocabulary, words: [Word]) -> List<Mention> {
 // 33 in "33 Pipeline" isn't one if Pipeline is a place, since that may be where the passenger is.
 fn route_stubs(words: [Word], known: [Mention]) -> Set<(Int, Int)> {
   // Any long name is within two typos of itself with a route's letter in front.
-  places = known.filter(one => {
-    one.found.meaning is :stage(_) | :neighborhood(_)
-      and (one.found.typos == 0 or words[one.start].size > 1)
-  })
+  places =
+    known.filter(one => one.is_place() and (one.found.typos == 0 or words[one.start].size > 1))
 
   place_starts = Set.of(places.map(place => place.start))
   var stubs = Set<(Int, Int)>()
@@ -490,23 +501,49 @@ fn Mention.is_fragment_of(self, name: NumberedName, words: [Word]) -> Bool {
 
 fn has_number(words: [Word]) -> Bool { words.any(word => word[0].is_digit()) }
 
+// If the phrase is a neighborhood that may be a stage, returns where the next "via" or "then" is.
+// It can't be the neighborhood of any stage beyond that.
+fn Mention.via_after(self, known: [Mention]) -> Size? {
+  if @found.meaning is not :neighborhood(_) { return none }
+  end = try known.filter(name => @may_be_stage(name, known)).map(name => name.end).min()
+  known.first_where(one => one.found.meaning is :via and one.start >= end)?.start
+}
+
+// True if the phrase is all or part of that stage's name. A misspelled one may have taken in the
+// words beside the name too, as "Mountain via" does if it's read as Mountain View.
+fn Mention.may_be_stage(self, name: Mention, known: [Mention]) -> Bool {
+  if not name.is_stage() or name.end <= @start or @end <= name.start { return false }
+  for at in @start..@end {
+    if name.has(at) { continue }
+    if @found.typos == 0 or not known.any(one => one.has(at) and not one.is_place()) {
+      return false
+    }
+  }
+
+  true
+}
+
 // Returns none if the phrase can't come next in the current half.
-fn Draft.followed_by(self, found: Match, flaws: Flaws) -> Draft? {
-  claim (result is not none) == may_come_next(@current, found.meaning)
+fn Draft.followed_by(self, mention: Mention, flaws: Flaws) -> Draft? {
+  spec via = next_via(@via, @current, mention.found.meaning, flaws.via)
+  claim (result is not none)
+    == (may_come_next(@current, mention.found.meaning) and stops_short(mention, via))
   claim if result is some(next) {
     next.holds(
       @first,
-      with_phrase(@current, found),
-      @neighborhood_typos + typos_in_neighborhood(found),
+      with_phrase(@current, mention.found),
+      @neighborhood_typos + typos_in_neighborhood(mention.found),
+      via,
     )
   }
 
+  found = mention.found
   var next = Draft { ..self, phrases: @phrases + 1 }
   next.pieces += if found.meaning is :route(name) { name.words().count() } else { 1 }
   if flaws.is_fragment { next.fragments += 1 }
   if flaws.is_misreading { next.misreadings += 1 }
   match found.meaning {
-    :filler => {}
+    :via | :filler => {}
     :route(name) => next.routes.push_unique(name)
 
     // The last one counts, as in "how to get from".
@@ -516,21 +553,26 @@ fn Draft.followed_by(self, found: Match, flaws: Flaws) -> Draft? {
     :short_to if not @current.has_place() and @current.direction != :from => {
       next.current.direction = :to
     }
-    :stage(stage) if @current.end is none => next.current.end = End { stage, typos: found.typos }
+    :stage(stage) if @current.end is none => {
+      next.current.end = End { stage, typos: found.typos }
+      next.via = none
+    }
     :neighborhood(name) if @current.neighborhood is none => {
       next.current.neighborhood = name
       next.neighborhood_typos += found.typos
       if found.typos == 0 { next.exact_neighborhoods += 1 }
+      if @current.end is none { next.via = flaws.via }
     }
     :direction(_) | :short_to | :stage(_) | :neighborhood(_) => return none
   }
 
+  if next.via is some(at) and at < mention.end { return none }
   next
 }
 
 fn Draft.with_second_half(self) -> Draft? {
   if @first is not none or @current.end is none { return none }
-  Draft { ..self, first: @current, current: Half {} }
+  Draft { ..self, first: @current, current: Half {}, via: none }
 }
 
 fn Draft.is_one_exact_stage(self) -> Bool { @first is none and @current.end?.typos == 0 }

@@ -6,13 +6,14 @@ import ./typos
 pub type Direction = from | to
 
 // A neighborhood or a route is given by its clean name. `short_to` is a "2", which may stand for
-// "to".
+// "to". `via` is filler too, but may come between two stages.
 pub type Meaning =
   | stage(StageId)
   | neighborhood(Text)
   | route(Text)
   | direction(Direction)
   | short_to
+  | via
   | filler
 
 // `typos` counts the letters that were added, dropped, changed or swapped. It's 0 for an exact
@@ -22,9 +23,10 @@ pub data Match { meaning: Meaning, typos: Int }
 // These are in English, Swahili and Sheng, and are spelled as the cleaner leaves them.
 const from_words = "from frm kutoka toka natoka niko"
 const to_words = "to till until towards hadi mpaka kwenda kuenda naenda"
+const via_words = "via then"
 const filler_words = """
   a am an and at bus by can do get go going hello hey hi how i im in is mat matatu me near need no
-  number on please pls plz ride route stage stop take thanks the then via want way what which
+  number on please pls plz ride route stage stop take thanks the want way what which
   asante gani gari kwa na namba nataka ni niaje pale sasa tafadhali ya
   """
 
@@ -90,6 +92,7 @@ fn Vocabulary.of_clean(network: Network, clean: Map<Text, Text>) -> Vocabulary {
   for word in from_words.words() { vocabulary.add(word, :direction(:from)) }
   for word in to_words.words() { vocabulary.add(word, :direction(:to)) }
   vocabulary.add("2", :short_to)
+  for word in via_words.words() { vocabulary.add(word, :via) }
   for word in filler_words.words() { vocabulary.add(word, :filler) }
 
   for id: StageId, stage in network.stages {

@@ -34,8 +34,17 @@ proof fn exact_phrases_are_short(vocabulary: Vocabulary, words: [Word]) {
   }
 }
 
-spec fn Draft.holds(self, first: Half?, current: Half, neighborhood_typos: Int) -> Bool {
-  @first == first and @current == current and @neighborhood_typos == neighborhood_typos
+spec fn Draft.holds(
+  self,
+  first: Half?,
+  current: Half,
+  neighborhood_typos: Int,
+  via: Size?,
+) -> Bool {
+  @first == first
+    and @current == current
+    and @neighborhood_typos == neighborhood_typos
+    and @via == via
 }
 
 spec fn has_draft(
@@ -43,23 +52,32 @@ spec fn has_draft(
   first: Half?,
   current: Half,
   neighborhood_typos: Int,
+  via: Size?,
 ) -> Bool {
-  any draft in drafts { draft.holds(first, current, neighborhood_typos) }
+  any draft in drafts { draft.holds(first, current, neighborhood_typos, via) }
 }
 
 spec fn Draft.can_start_second_half(self) -> Bool { @first is none and @current.end is not none }
 
 // `longer` has this draft with the phrase added, in each half that can take it.
-spec fn Draft.is_extended(self, found: Match, longer: Set<Draft>) -> Bool {
+spec fn Draft.is_extended(self, mention: Mention, via_after: Size?, longer: Set<Draft>) -> Bool {
+  found = mention.found
   typos = @neighborhood_typos + typos_in_neighborhood(found)
-  (not may_come_next(@current, found.meaning)
-      or has_draft(longer, @first, with_phrase(@current, found), typos))
-    and (not @can_start_second_half()
-      or has_draft(longer, @current, with_phrase(Half {}, found), typos))
+  via = next_via(@via, @current, found.meaning, via_after)
+  second_via = next_via(none, Half {}, found.meaning, via_after)
+  (not (may_come_next(@current, found.meaning) and stops_short(mention, via))
+      or has_draft(longer, @first, with_phrase(@current, found), typos, via))
+    and (not (@can_start_second_half() and stops_short(mention, second_via))
+      or has_draft(longer, @current, with_phrase(Half {}, found), typos, second_via))
 }
 
-spec fn are_extended(drafts: Set<Draft>, found: Match, longer: Set<Draft>) -> Bool {
-  every draft in drafts { draft.is_extended(found, longer) }
+spec fn are_extended(
+  known: [Mention],
+  drafts: Set<Draft>,
+  mention: Mention,
+  longer: Set<Draft>,
+) -> Bool {
+  every draft in drafts { draft.is_extended(mention, mention.via_after(known), longer) }
 }
 
 spec fn Draft.leads_to(self, found: Match, next: Draft) -> Bool {
@@ -112,7 +130,7 @@ spec fn Draft.has_its_readings(self, readings: [Reading]) -> Bool {
 spec fn are_complete(known: [Mention], drafts: [Set<Draft>]) -> Bool {
   drafts.size > 0 and drafts[0].has(Draft {}) and every mention in known {
     mention.start < mention.end < drafts.size
-      and are_extended(drafts[mention.start], mention.found, drafts[mention.end])
+      and are_extended(known, drafts[mention.start], mention, drafts[mention.end])
   }
 }
 
@@ -124,6 +142,7 @@ proof fn first_half_is_drafted(known: [Mention], drafts: [Set<Draft>], phrases: 
       none,
       half_of(phrases),
       typos_in_neighborhoods(phrases),
+      via_ahead(known, phrases),
     )
 
   if phrases.size > 0 {
@@ -145,6 +164,7 @@ proof fn second_half_is_drafted(
       half_of(first),
       half_of(phrases),
       typos_in_neighborhoods(first) + typos_in_neighborhoods(phrases),
+      via_ahead(known, phrases),
     )
 
   if phrases.size == 1 {
@@ -163,6 +183,7 @@ proof fn every_trip_is_drafted(known: [Mention], drafts: [Set<Draft>]) {
         half_of(trip.first),
         half_of(trip.second),
         neighborhood_typos_in(trip),
+        none,
       )
     }
   } by {
