@@ -386,3 +386,41 @@ test "a neighborhood alone is still pointed out in a request with via" {
   expect reply_on(sample(), "lavington to karen via adams")
     .starts_with(`"lavington" is a neighborhood.`)
 }
+
+// Only the 5 goes to Chief, and only the 6 to Kwa Chief.
+fn eastern() -> Network {
+  network_files.parse(
+    stages_csv: """
+      id,name,neighborhood
+      gpo,GPO,CBD
+      kwa,Kwa Chief,Kayole
+      chief,Chief,Ruai
+      ruai,Ruai,Ruai
+      rb,Ruai Bypass,Ruai
+      bk,Bypass Kamakis,Ruiru
+      kam,Kamakis,Ruiru
+      """,
+    routes_csv: "route,stages\n5,gpo chief\n6,gpo kwa\n7,ruai rb bk kam\n",
+    nicknames_csv: "nickname,stage\n",
+  )
+}
+
+test "a hint doesn't shorten a name, or lengthen it" {
+  expect reply_on(eastern(), each("gpo to kwa chief on 5", "gpo to kwa chief in ruai")) == """
+    GPO (CBD) to Kwa Chief (Kayole), direct
+      Take the 6 towards Kwa Chief: GPO (CBD) to Kwa Chief (Kayole), 1 stop
+    """
+
+  expect reply_on(eastern(), "gpo to chief on 6") == """
+    GPO (CBD) to Chief (Ruai), direct
+      Take the 5 towards Chief: GPO (CBD) to Chief (Ruai), 1 stop
+    """
+}
+
+test "whole names that overlap get a question" {
+  expect reply_on(eastern(), "ruai bypass kamakis") == """
+    Which trip did you mean?
+      1. Ruai to Bypass Kamakis (Ruiru), by 7
+      2. Ruai Bypass (Ruai) to Kamakis (Ruiru), by 7
+    """
+}
