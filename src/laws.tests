@@ -172,3 +172,38 @@ test "a stage that's named before via or then is never lost to a later one" (see
       == (request, ["Please name two stages: from where, and to where?"])
   }
 }
+
+// A whole name, a piece of it that's another stage, and a neighborhood that could take the rest.
+const names_with_pieces: List<(Text, Text, Text)> = [
+  ("kwa chief", "chief", "ruai"),
+  ("chief stage", "chief", "ruai"),
+  ("the kwa chief", "kwa chief", "ruai"),
+  ("kenyatta market", "kenyatta", "market"),
+  ("kenyatta market", "market", "kenyatta"),
+  ("kenyatta market", "kenyatta", "market stage"),
+  ("kenyatta market", "market", "the kenyatta"),
+  ("gate to heaven", "gate", "ruai"),
+]
+
+test "no hint swaps a name that's typed exactly and whole for a piece of it" (seed: u32) {
+  var rng = random.new(seed)
+  (whole, piece, area) = names_with_pieces[rng.below(names_with_pieces.size)]
+  var stages = [
+    Stage { code: "whole", name: whole, neighborhood: "kayole" },
+    Stage { code: "piece", name: piece, neighborhood: area },
+    Stage { code: "heaven", name: "heaven", neighborhood: "zimmerman" },
+    Stage { code: "zimmerman", name: "zimmerman", neighborhood: "cbd" },
+  ]
+
+  if rng.below(2) == 0 { (stages[0].name, stages[0].nicknames) = ("pangani", [whole]) }
+
+  network = network_of(stages, random_routes(edit rng, stages.size))
+  vocabulary = Vocabulary.of(network)
+  for _ in 0..20 {
+    here = pick(edit rng, [whole, "the {whole} stage", "{whole} in {area}", "{whole} kayole"])
+    there = pick(edit rng, ["zimmerman", "zimerman"])
+    trip = pick(edit rng, ["{here} to {there}", "{here} {there}", "{there} from {here}"])
+    request = pick(edit rng, [trip, "{trip} on {rng.below(4)}"])
+    expect "{request}: {best_trips(network, vocabulary, request)}" == "{request}: whole > zimmerman"
+  }
+}
