@@ -17,9 +17,6 @@
 - **Which gives way when rules 1 and 7 clash?** Rule 7 does, since the spec says "always" of rule 1.
   If every word can be read exactly by parting a name from its number, and keeping it whole takes a
   misspelled stage, the name is parted.
-- **May a hint swap one exact name for a shorter one?** With stages called Kwa Chief and Chief, "GPO
-  to Kwa Chief on 5" goes to Chief if only that is on the 5, since "kwa" is also filler. Rule 7
-  could cover every whole name, and not only those with a number.
 - **Is a name with its neighborhood split, if both pieces are exact?** With stages called Kenyatta
   Market, Kenyatta and Market, "Kenyatta Market Ngumo" is Kenyatta to Market. It could be refused,
   but a fair trip can have the same form, as "Ruai Bypass Kamakis" does for Ruai to Bypass Kamakis.
@@ -39,8 +36,8 @@
 5. My ride starts at my origin and ends at my destination, and I board each matatu where I left the
    last.
 6. I never change more often than I have to, and I'm never told that there's no ride when there is.
-7. If I type a stage's whole name, number included, mentioning a route or a neighborhood never swaps
-   it for the stage whose name lacks the number.
+7. If I type a stage's name or nickname exactly and whole, no route or neighborhood swaps it for a
+   stage that's named by a piece of it. Nor does one take the number off a misspelled name.
 8. A stage that I name before "via" or "then" is never taken for a later stage's neighborhood.
 
 ## Other rules
@@ -53,6 +50,8 @@
   other reading may be the one stage alone, and the request is then refused: "Kenyatta Market Ngumo"
   isn't Kenyatta to Markit. If it's a trip, it needs as many exact stages, and no more typos in its
   neighborhoods. A request that can be read as one exact stage is never two misspelled ones.
+- A name isn't parted by another stage's name that overlaps it, so "Ruai Bypass Kamakis" may end in
+  Kamakis or in Bypass Kamakis. Those readings are ranked like any others.
 - A number that's typed with a stage's name or nickname that has it is part of the name, and isn't a
   route or "to". That holds for a misspelled name too, if it needs no more typos than the name
   without the number. So "Kawangwre 46" is Kawangware 46, but "Kawangware on 46" is Kawangware, and

@@ -20,7 +20,8 @@ A neighborhood or a route chooses among stages that share a name:
       Take the 23 towards Kangemi: Odeon (CBD) to Total (Westlands), 3 stops
 
 A number that's in a stage's name belongs to the name, so "karen to kawangware 46 by 111" goes to
-Kawangware 46 and mentions only the 111.
+Kawangware 46 and mentions only the 111. No hint shortens an exact name either: "gpo to kwa chief on
+5" goes to Kwa Chief, even if the 5 only serves a stage called Chief.
 
 A request can't choose a stage to pass through. "kencom to karen via adams" names three stages, so
 it's refused. Ngong is a neighborhood too, so "kencom to karen via ngong" is just a ride to Karen.
@@ -69,12 +70,13 @@ rule out a panic, or a search that never ends.
 - Those count exact stages, and don't say which they are. That an exact name isn't cut short for a
   misspelled stage or neighborhood, as Kenyatta Market would be for Markit, is only tested.
 
-**Names with a number**
+**Whole names**
 
 These are about the readings that remain once those that cut an exact name short are left out.
-- A reading that parts a name from its number is left out before ranking, if another has as many
-  exactly typed stages, and either has every name whole or is kept and has fewer parted pieces. So
-  no route or neighborhood can favor it. Noticing that a name was parted is only tested.
+- A reading that parts an exact name, or parts any name from its number, is left out before ranking,
+  if another has as many exactly typed stages, and either has every name whole or is kept and has
+  fewer parted pieces. So no route or neighborhood can favor it. Noticing that a name was parted is
+  only tested.
 - That step only leaves a reading out for one with fewer parted pieces, and as many exactly typed
   stages. If the reading has a misspelled neighborhood, each exact stage that's lost may be made up
   by one more exact neighborhood. Counting exact neighborhoods is only tested.
@@ -109,6 +111,8 @@ examples cover:
 
 These are tested in other ways:
 - A stage that's named before "via" or "then" isn't taken for a later stage's neighborhood.
+- No route or neighborhood swaps a name that's typed exactly and whole for a piece of it, unless
+  keeping it whole takes a misspelled stage.
 - Adding a place that's only spelled like part of an exactly typed name changes no trip.
 - If a request says which way it goes and its stages have no namesakes, a route doesn't change its
   trip, wherever it's mentioned. Nor does a route that's named for a stage hide that stage.

@@ -193,6 +193,16 @@ fn is_parted(piece: Phrase, phrases: [Phrase], words: [Word]) -> Bool {
   })
 }
 
+// True if an exact name is divided between the two phrases, and neither is a stage that overlaps
+// it.
+fn part_a_name(left: Phrase, right: Phrase, phrases: [Phrase]) -> Bool {
+  stages_in(phrases).any(name => {
+    name.typos == 0
+      and name.start < right.start < name.end
+      and stages_in([left, right]).all(stage => name.start <= stage.start and stage.end <= name.end)
+  })
+}
+
 // True if the phrase is misspelled, and overlaps a stage's name that's typed exactly.
 fn is_misread(phrase: Phrase, phrases: [Phrase]) -> Bool {
   phrase.typos > 0
@@ -210,7 +220,10 @@ fn parses(phrases: [Phrase], words: [Word]) -> List<Parse> {
   var found = List<Parse>()
   for division in all {
     if lone_names.any(lone => lone.size < division.size) { continue }
-    parted = division.count(piece => is_parted(piece, phrases, words))
+    parted = division.count(piece => is_parted(piece, phrases, words)) + division.count(left => {
+      division.any(right => right.start == left.end and part_a_name(left, right, phrases))
+    })
+
     misread = division.count(phrase => is_misread(phrase, phrases))
     for cut in 1..division.size {
       (first, second) = (division[..cut], division[cut..])

@@ -201,3 +201,25 @@ test "a route's letter isn't a typo in the neighborhood after it" {
   network.routes[1].stages = [id_of(network, "SHELL")]
   expect best_trips("17a westlands shell to gpo", network) == "SHELL > GPO"
 }
+
+test "whole names that overlap tie, however many there are" {
+  network = stages_named(["Ruai", "Ruai By", "Ruai By Pass", "By Pass Gate", "Pass Gate", "Gate"])
+  expect best_trips("ruai by pass gate", network)
+    == "Ruai > By Pass Gate, Ruai By > Pass Gate, Ruai By Pass > Gate"
+}
+
+test "a piece that two overlapping names share replaces neither" {
+  network = estate([("Chief", "Ruai"), ("Kwa Chief", "Kayole"), ("Chief Stage", "Kayole")])
+  expect best_trips("gpo to kwa chief stage on 0", network) == "GPO > Chief Stage, GPO > Kwa Chief"
+}
+
+test "a whole name is parted if there's no other way to read the request" {
+  network = estate([("Total", "Ruai"), ("Ruai Stage", "Ruai")])
+  expect best_trips("total ruai stage to gpo", network) == "Total > GPO"
+}
+
+test "a hint may still shorten a misspelled name" {
+  network = estate([("Chief", "Ruai"), ("Kwa Chief", "Kayole")])
+  expect best_trips("gpo to kwa chiff", network) == "GPO > Kwa Chief"
+  expect best_trips("gpo to kwa chiff on 0", network) == "GPO > Chief"
+}

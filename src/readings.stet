@@ -21,7 +21,7 @@ pub data Reading {
   neighborhood_typos: Int,
   exact_neighborhoods: Int,
   phrases: Int,       // how many phrases the request was divided into
-  fragments: Size,    // how many of those are a piece of a stage's name, parted from its number
+  fragments: Size,    // how often those part a stage's whole name
   misreadings: Size,  // how many are misspelled, and have a word of an exactly typed stage's name
 }
 
@@ -38,8 +38,8 @@ fn Mention.has(self, at: Int) -> Bool { @start <= at < @end }
 fn Mention.is_stage(self) -> Bool { @found.meaning is :stage(_) }
 fn Mention.is_place(self) -> Bool { @found.meaning is :stage(_) | :neighborhood(_) }
 
-// The words from `start` up to `end` match a stage's name that has a number in it.
-data NumberedName { start: Size, end: Size, typos: Int }
+// The words from `start` up to `end` match a stage's name, which is exact or has a number in it.
+data WholeName { start: Size, end: Size, typos: Int }
 
 data Half { direction: Direction? = none, end: End? = none, neighborhood: Text? = none }
 
@@ -57,10 +57,11 @@ data Draft {
   fragments: Size = 0,
   misreadings: Size = 0,
   via: Size? = none,  // a word that mustn't come between the current neighborhood and its stage
+  name_end: Size? = none,  // where a name ends that the last phrase left unfinished
 }
 
 // What counts against a phrase, given the other ways to read its words.
-data Flaws { is_fragment: Bool, is_misreading: Bool, via: Size? }
+data Flaws { is_fragment: Bool, is_misreading: Bool, via: Size?, name_end: Size? }
 
 // `lone_typos` is none unless the request can also be read as one exactly typed stage. It's then
 // the fewest typos that this takes, which are all in its neighborhood.
@@ -154,7 +155,7 @@ fn finished_drafts(words: [Word], known: [Mention]) -> List<Draft> {
   // long request aren't each followed separately.
   var drafts = List.filled(words.size + 1, Set<Draft>())
   drafts[0].add(Draft {})
-  numbered = numbered_names(words, known)
+  names = whole_names(words, known)
   exact_words = words_of_exact_names(known)
   for at, mention in known {
     invariant drafts.size == words.size + 1 and drafts[0].has(Draft {})
@@ -167,9 +168,10 @@ fn finished_drafts(words: [Word], known: [Mention]) -> List<Draft> {
     }
 
     flaws = Flaws {
-      is_fragment: numbered.any(name => mention.is_fragment_of(name, words)),
+      is_fragment: names.any(name => mention.lacks_number_of(name, words)),
       is_misreading: mention.found.typos > 0 and mention.has_any(exact_words),
       via: mention.via_after(known),
+      name_end: names.filter(name => mention.cuts_short(name)).map(name => name.end).max(),
     }
 
     extend(drafts[mention.start].keys(), mention, flaws, edit drafts[mention.end])
@@ -238,8 +240,8 @@ fn Reading.corrects(self, other: Reading) -> Bool {
     and @neighborhood_typos <= other.neighborhood_typos
 }
 
-// Leaves out the readings that part a name from its number, before any hint can favor them. They
-// stay if there's no other way to read the request, as in "Total Umoja 2 Kencom".
+// Leaves out the readings that part a whole name, before any hint can favor them. They stay if
+// there's no other way to read the request, as in "Total Umoja 2 Kencom".
 fn with_whole_names(readings: [Reading]) -> List<Reading> {
   claim every reading in result { readings.has(reading) }
 
@@ -476,12 +478,12 @@ fn Mention.has_any(self, positions: Set<Int>) -> Bool {
   false
 }
 
-fn numbered_names(words: [Word], known: [Mention]) -> Set<NumberedName> {
-  var names = Set<NumberedName>()
+fn whole_names(words: [Word], known: [Mention]) -> Set<WholeName> {
+  var names = Set<WholeName>()
   for mention in known {
     Mention { start, end, found } = mention
-    if found.meaning is :stage(_) and has_number(words[start..end]) {
-      names.add(NumberedName { start, end, typos: found.typos })
+    if mention.is_stage() and (found.typos == 0 or has_number(words[start..end])) {
+      names.add(WholeName { start, end, typos: found.typos })
     }
   }
 
@@ -492,11 +494,17 @@ fn numbered_names(words: [Word], known: [Mention]) -> Set<NumberedName> {
 }
 
 // True if the phrase is part of the name, leaves out a number of it, and is spelled no better.
-fn Mention.is_fragment_of(self, name: NumberedName, words: [Word]) -> Bool {
+fn Mention.lacks_number_of(self, name: WholeName, words: [Word]) -> Bool {
   name.start <= @start
     and @end <= name.end
     and name.typos <= @found.typos
     and (has_number(words[name.start..@start]) or has_number(words[@end..name.end]))
+}
+
+// True if the phrase ends inside an exact name. That's no fault in a stage that begins before it,
+// since the two names then overlap, as Ruai Bypass and Bypass Kamakis do.
+fn Mention.cuts_short(self, name: WholeName) -> Bool {
+  name.typos == 0 and name.start < @end < name.end and not (@is_stage() and @start < name.start)
 }
 
 fn has_number(words: [Word]) -> Bool { words.any(word => word[0].is_digit()) }
@@ -538,10 +546,16 @@ fn Draft.followed_by(self, mention: Mention, flaws: Flaws) -> Draft? {
   }
 
   found = mention.found
-  var next = Draft { ..self, phrases: @phrases + 1 }
+  var next = Draft { ..self, phrases: @phrases + 1, name_end: flaws.name_end }
   next.pieces += if found.meaning is :route(name) { name.words().count() } else { 1 }
   if flaws.is_fragment { next.fragments += 1 }
   if flaws.is_misreading { next.misreadings += 1 }
+
+  // A name that was left unfinished is parted, unless this is a stage that overlaps its end.
+  if @name_end is some(end) and not (mention.is_stage() and mention.end > end) {
+    next.fragments += 1
+  }
+
   match found.meaning {
     :via | :filler => {}
     :route(name) => next.routes.push_unique(name)
