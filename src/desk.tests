@@ -424,3 +424,51 @@ test "whole names that overlap get a question" {
       2. Ruai Bypass (Ruai) to Kamakis (Ruiru), by 7
     """
 }
+
+// Both pieces of Kenyatta Market are stages, and Stage 2 is named like filler and a route.
+fn markets() -> Network {
+  network_files.parse(
+    stages_csv: """
+      id,name,neighborhood
+      km,Kenyatta Market,Ngumo
+      k,Kenyatta,Upper Hill
+      m,Market,Ngara
+      s2,Stage 2,Pipeline
+      """,
+    routes_csv: "route,stages\n2,s2 k m km\n",
+    nicknames_csv: "nickname,stage\n",
+  )
+}
+
+test "one stage with its neighborhood isn't a trip" {
+  (network, request) = each(
+    (markets(), "kenyatta market ngumo"),
+    (markets(), "to ngumo kenyatta market on 2"),
+    (western(), "Total (Westlands)"),
+    (western(), "westlands total on 23"),
+  )
+
+  expect last_reply(network, [request]) == refusal([not_two_stages])
+}
+
+test "it's a trip with a to between them, with another place, or in another neighborhood" {
+  expect reply_on(markets(), "kenyatta to market") == """
+    Kenyatta (Upper Hill) to Market (Ngara), direct
+      Take the 2 towards Kenyatta Market: Kenyatta (Upper Hill) to Market (Ngara), 1 stop
+    """
+
+  expect reply_on(markets(), "stage 2 to kenyatta market ngumo") == """
+    Stage 2 (Pipeline) to Kenyatta Market (Ngumo), direct
+      Take the 2 towards Kenyatta Market: Stage 2 (Pipeline) to Kenyatta Market (Ngumo), 3 stops
+    """
+
+  expect reply_on(western(), "westlands 2 total on 23") == """
+    Westlands to Total (Westlands), direct
+      Take the 23 towards Kangemi: Westlands to Total (Westlands), 1 stop
+    """
+
+  expect reply_on(western(), "kangemi westlands") == """
+    Kangemi to Westlands, direct
+      Take the 23 towards Kencom: Kangemi to Westlands, 2 stops
+    """
+}
