@@ -212,3 +212,32 @@ test "no hint swaps a name that's typed exactly and whole for a piece of it" (se
     expect "{request}: {best_trips(network, vocabulary, request)}" == "{request}: {expected}"
   }
 }
+
+const overlapping_names: List<Text> = [
+  "ruai", "bypass", "kamakis", "ruai bypass", "bypass kamakis", "ruai 2", "ruai to kamakis",
+]
+
+test "a stage with its own neighborhood is refused, unless a to divides them" (seed: u32) {
+  var rng = random.new(seed)
+  stages = overlapping_names.map(name => {
+    Stage { code: name, name, neighborhood: pick(edit rng, ["ruai", "bypass", "kamakis"]) }
+  })
+
+  var network = network_of(stages, random_routes(edit rng, stages.size))
+  for edit stage in network.stages { stage.nicknames = [pick(edit rng, ["total", "shell"])] }
+
+  var desk = Desk(network)
+  for _ in 0..20 {
+    stage = network.stages[rng.below(stages.size)]
+    (name, home) = (pick(edit rng, [stage.name] + stage.nicknames), stage.neighborhood else "")
+    label = pick(edit rng, ["{name} ({home})", "{name} in {home}", "{home} {name}"])
+    request = pick(edit rng, [label, "to {label} pls", "3 from {label}", "{label} on 1"])
+    expect (request, desk.reply(request).lines[0])
+      == (request, "Please name two stages: from where, and to where?")
+
+    link = pick(edit rng, ["hadi", "from", "pls 2", "on 2"])
+    trip =
+      pick(edit rng, ["{stage.nicknames[0]} {link} {home}", "{home} {link} {stage.nicknames[0]}"])
+    expect (trip, desk.reply(trip).lines[0].starts_with("Please name")) == (trip, false)
+  }
+}

@@ -70,6 +70,9 @@ data Candidates { trips: List<Reading>, lone_typos: Int? }
 pub fn all(vocabulary: Vocabulary, words: [Word]) -> List<Reading> {
   spec known = mentions(vocabulary, words)
 
+  // One stage with its own neighborhood is never read as a trip.
+  claim if is_stage_and_home(vocabulary, known, words.size) { result.is_empty() }
+
   // However the request can be divided into a trip, the best readings have as many exact stages.
   claim every trip: Division {
     if is_trip(known, words.size, trip)
@@ -332,6 +335,10 @@ pub type Obstacle =
   | not_two_stages
 
 pub fn obstacle(vocabulary: Vocabulary, words: [Word]) -> Obstacle {
+  claim if is_stage_and_home(vocabulary, mentions(vocabulary, words), words.size) {
+    result is :not_two_stages
+  }
+
   known = mentions(vocabulary, words)
   unknown = unknown_phrases(words, known)
   if not unknown.is_empty() { return :unknown_phrases(unknown) }

@@ -166,6 +166,10 @@ pub fn Vocabulary.stages_in(self, neighborhood: Str) -> read Set<StageId> {
   @neighborhoods[neighborhood]
 }
 
+pub fn Vocabulary.is_in(self, stage: StageId, neighborhood: Str) -> Bool {
+  @neighborhoods.get(neighborhood) is some(stages) and stages.has(stage)
+}
+
 pub fn Vocabulary.is_on(self, stage: StageId, route: Str) -> Bool {
   @routes_at.get(stage) is some(routes) and routes.has(route)
 }
