@@ -17,11 +17,8 @@
 - **Which gives way when rules 1 and 7 clash?** Rule 7 does, since the spec says "always" of rule 1.
   If every word can be read exactly by parting a name from its number, and keeping it whole takes a
   misspelled stage, the name is parted.
-- **Is a name with its neighborhood split, if both pieces are exact?** With stages called Kenyatta
-  Market, Kenyatta and Market, "Kenyatta Market Ngumo" is Kenyatta to Market. It could be refused,
-  but a fair trip can have the same form, as "Ruai Bypass Kamakis" does for Ruai to Bypass Kamakis.
 - **May a question be answered in words?** Only a bare number answers it. "No 2" is a new request,
-  which closes the question, and "Total (Westlands)" is a trip from Total to Westlands.
+  which closes the question.
 - **May a hint make both ends the same stage?** "Total to Total on 46" gets "You're already at Total
   (Hurlingham)", since only that one is on the 46. It could ask about the trips between the two.
 - **Does an arrow to the left mean "from"?** It's punctuation, so "Karen <- Kencom" starts at Karen.
@@ -78,6 +75,10 @@
 - A request that's one exact name isn't split into two stages, even at a "to" that's part of the
   name. A "to" that the name lacks does divide it, as in "Kenyatta to Market". A stage that's named
   like filler or a route still counts as a second stage.
+- A request that can be read as one stage's exact name or nickname and its own exact neighborhood,
+  in either order, is refused if its other words name no place. A word names a place if it's in an
+  exactly typed stage's or neighborhood's name, or can't be a route, a linking word or filler. It's
+  still a trip if a word for "to" or "from", or a "2", stands between the two and is part of neither.
 - A neighborhood with no stage gets a list of its stages, and no ride.
 - Among rides with the fewest changes, the one with the most legs on mentioned routes wins, and then
   the one with the fewest stops. A tie after that isn't asked about, since the trip is the same.

@@ -26,6 +26,9 @@ Kawangware 46 and mentions only the 111. No hint shortens an exact name either: 
 A request can't choose a stage to pass through. "kencom to karen via adams" names three stages, so
 it's refused. Ngong is a neighborhood too, so "kencom to karen via ngong" is just a ride to Karen.
 
+A stage with its own neighborhood, such as "Total (Westlands)", is one stage, so it's refused too. A
+real trip of that form needs its "to", as in "total to westlands".
+
 If nothing chooses among namesakes, you're asked. A message that's only a number answers the
 question:
 
@@ -65,6 +68,10 @@ rule out a panic, or a search that never ends.
   neighborhood.
 - Those last two leave out a request that could be a single exact name, with only routes, linking
   words and filler around it. Whether that's split is only tested.
+- A request that's just a stage's exact name and its own exact neighborhood, with no "to" between
+  them and no other place, has no reading, and the reason given is that it doesn't name two stages.
+  That's the one other exception to the best readings above. Which stages are in a neighborhood is
+  only tested.
 - Among the readings that reach ranking, one with more exactly typed stages always beats one with
   fewer.
 - Those count exact stages, and don't say which they are. That an exact name isn't cut short for a

@@ -472,3 +472,23 @@ test "it's a trip with a to between them, with another place, or in another neig
       Take the 23 towards Kencom: Kangemi to Westlands, 2 stops
     """
 }
+
+test "a stage with its neighborhood isn't mistaken for a neighborhood alone" {
+  stages = [("Ngong Road", "Kilimani"), ("Milele", "Ngong")].map(((name, neighborhood)) => Stage {
+    code: name,
+    name,
+    neighborhood,
+  })
+
+  expect reply_on(network_of(stages, []), "Ngong Road (Kilimani)") == not_two_stages
+}
+
+test "a word of a longer exact name isn't filler beside a stage and its neighborhood" {
+  expect reply_on(eastern(), "kwa chief ruai")
+    == "No listed routes go from Kwa Chief (Kayole) to Ruai."
+}
+
+test "a stage before then isn't the neighborhood of a lone stage" {
+  expect reply_on(western(), "westlands then total on 23")
+    == reply_on(western(), "westlands to total on 23")
+}

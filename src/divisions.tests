@@ -212,8 +212,23 @@ fn is_misread(phrase: Phrase, phrases: [Phrase]) -> Bool {
 
 fn typos_of(phrases: [Phrase]) -> Int { phrases.sum(phrase => phrase.typos) }
 
-fn parses(phrases: [Phrase], words: [Word]) -> List<Parse> {
+// True if the phrases are an exact stage, its own exact neighborhood, and words that name no place.
+fn World.is_label(self, division: [Phrase], phrases: [Phrase]) -> Bool {
+  ([name], [area]) = (stages_in(division), areas_in(division)) else return false
+  places = (stages_in(phrases) + areas_in(phrases)).filter(place => place.typos == 0)
+  between =
+    phrases.filter(one => min(name.end, area.end) <= one.start < max(name.start, area.start))
+  typos_of(division) == 0
+    and area.kind == :area(@stages[stage_of(division)].neighborhood else "")
+    and links_in(between).is_empty()
+    and not skips_a_stage(division, phrases)
+    and places.flat_map(words_of).all(at => (words_of(name) + words_of(area)).has(at))
+}
+
+fn World.parses(self, phrases: [Phrase], words: [Word]) -> List<Parse> {
   all = divisions(phrases, 0, words.size, 2)
+  if all.any(division => @is_label(division, phrases)) { return [] }
+
   lone_stages = all.filter(one => is_half(one, phrases) and count_exact(stages_in(one)) == 1)
   lone_names = lone_stages.filter(one => areas_in(one).is_empty())
 
@@ -347,7 +362,7 @@ test "the desk offers the rides of the best ways to divide a request, and no oth
   for _ in 0..20 {
     request = world.random_request(edit rng)
     words = Cleaner.words(request)
-    all = parses(world.phrases(built_in, words), words)
+    all = world.parses(world.phrases(built_in, words), words)
     kept = all.filter(parse => not parse.is_left_out(all))
     least = kept.map(parse => world.rank(parse)).min()
     wanted = kept.filter(parse => world.rank(parse) == least).filter_map(one => world.wanted(one))

@@ -77,7 +77,8 @@ pub fn all(vocabulary: Vocabulary, words: [Word]) -> List<Reading> {
   claim every trip: Division {
     if is_trip(known, words.size, trip)
         and neighborhood_typos_in(trip) == 0
-        and not may_be_one_name(known, words.size) {
+        and not may_be_one_name(known, words.size)
+        and not is_stage_and_home(vocabulary, known, words.size) {
       every chosen in ranking.best(result) { exact_ends(chosen) >= exact_stages_in(trip) }
     }
   }
@@ -87,6 +88,7 @@ pub fn all(vocabulary: Vocabulary, words: [Word]) -> List<Reading> {
     if is_trip(known, words.size, trip)
         and neighborhood_typos_in(trip) == 0
         and not may_be_one_name(known, words.size)
+        and not is_stage_and_home(vocabulary, known, words.size)
         and (exact_stages_in(trip) == 2 or not may_be_one_stage(known, words.size)) {
       not result.is_empty()
     }
@@ -97,8 +99,55 @@ pub fn all(vocabulary: Vocabulary, words: [Word]) -> List<Reading> {
     is_mentioned(known, reading.origin) and is_mentioned(known, reading.destination)
   }
 
-  found = candidates(vocabulary, words, mentions(vocabulary, words))
+  noticed = mentions(vocabulary, words)
+  if is_one_label(vocabulary, noticed, words.size) { return [] }
+
+  found = candidates(vocabulary, words, noticed)
   with_whole_names(with_exact_names(found.trips, found.lone_typos))
+}
+
+// True if the request only gives one stage and its neighborhood, as "Total (Westlands)" does. That
+// could be a trip to Westlands too, but such a trip has to have its "to".
+fn is_one_label(vocabulary: Vocabulary, known: [Mention], size: Size) -> Bool {
+  proved require are_in_order(known, size)
+  claim result == is_stage_and_home(vocabulary, known, size)
+
+  places = known.filter(one => one.is_place() and one.found.typos == 0)
+  spare = words_of(known.filter(one => not one.is_place())).difference(words_of(places))
+  links = known.filter(one => one.found.meaning is :direction(_) | :short_to)
+  places.any(first => {
+    first.start == places[0].start and places.any(second => {
+      first.end <= second.start
+        and are_all_spare(spare, second.end, size)
+        and are_all_spare(spare, first.end, second.start)
+        and are_all_spare(spare, 0, first.start)
+        and first.makes_a_label_with(second, vocabulary, known)
+        and not links.any(link => first.end <= link.start < second.start)
+    })
+  })
+}
+
+fn Mention.makes_a_label_with(
+  self,
+  later: Mention,
+  vocabulary: Vocabulary,
+  known: [Mention],
+) -> Bool {
+  match (@found.meaning, later.found.meaning) {
+    (:stage(stage), :neighborhood(name)) => vocabulary.is_in(stage, name)
+    (:neighborhood(name), :stage(stage)) => {
+      vocabulary.is_in(stage, name) and not (@via_after(known) is some(via) and via < later.start)
+    }
+    else => false
+  }
+}
+
+fn are_all_spare(spare: Set<Int>, start: Size, end: Size) -> Bool {
+  for at in start..end {
+    if not spare.has(at) { return false }
+  }
+
+  true
 }
 
 fn candidates(vocabulary: Vocabulary, words: [Word], known: [Mention]) -> Candidates {
@@ -159,7 +208,7 @@ fn finished_drafts(words: [Word], known: [Mention]) -> List<Draft> {
   var drafts = List.filled(words.size + 1, Set<Draft>())
   drafts[0].add(Draft {})
   names = whole_names(words, known)
-  exact_words = words_of_exact_names(known)
+  exact_words = words_of(known.filter(one => one.is_stage() and one.found.typos == 0))
   for at, mention in known {
     invariant drafts.size == words.size + 1 and drafts[0].has(Draft {})
     invariant every i in 0..at {
@@ -340,6 +389,8 @@ pub fn obstacle(vocabulary: Vocabulary, words: [Word]) -> Obstacle {
   }
 
   known = mentions(vocabulary, words)
+  if is_one_label(vocabulary, known, words.size) { return :not_two_stages }
+
   unknown = unknown_phrases(words, known)
   if not unknown.is_empty() { return :unknown_phrases(unknown) }
 
@@ -465,13 +516,11 @@ fn mentions_at(vocabulary: Vocabulary, words: [Word], start: Size) -> List<Menti
   all_found
 }
 
-// Returns their positions in the request.
-fn words_of_exact_names(known: [Mention]) -> Set<Int> {
+// Returns the positions in the request of all their words.
+fn words_of(phrases: [Mention]) -> Set<Int> {
   var positions = Set<Int>()
-  for mention in known {
-    if mention.found.meaning is :stage(_) and mention.found.typos == 0 {
-      for at in mention.start..mention.end { positions.add(at) }
-    }
+  for phrase in phrases {
+    for at in phrase.start..phrase.end { positions.add(at) }
   }
 
   positions
@@ -641,7 +690,7 @@ fn Draft.readings(self, vocabulary: Vocabulary) -> List<Reading> {
 // Where a route is mentioned doesn't say which end it serves, as in "Total to Kencom on the 46". So
 // each end is tried against all the routes.
 fn mismatches(vocabulary: Vocabulary, stage: StageId, neighborhood: Str?, routes: [Text]) -> Int {
-  is_elsewhere = neighborhood is some(name) and not vocabulary.stages_in(name).has(stage)
+  is_elsewhere = neighborhood is some(name) and not vocabulary.is_in(stage, name)
   is_off_route = not routes.is_empty() and not routes.any(route => vocabulary.is_on(stage, route))
   [is_elsewhere, is_off_route].count(is_mismatch => is_mismatch)
 }
