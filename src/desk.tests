@@ -492,3 +492,31 @@ test "a stage before then isn't the neighborhood of a lone stage" {
   expect reply_on(western(), "westlands then total on 23")
     == reply_on(western(), "westlands to total on 23")
 }
+
+test "a message that isn't understood leaves the question open, and says so" {
+  (message, reason) = each(
+    ("no 2", not_two_stages),
+    ("second", `I don't know "second".`),
+    ("total pls", not_two_stages),
+    ("Total (Westlands)", not_two_stages),
+    (
+      "hurlingham",
+      "\"hurlingham\" is a neighborhood. Please ask again with a stage, such as:\n  Total (Hurlingham)",
+    ),
+  )
+
+  var desk = Desk(western())
+  _ = desk.reply("total to kangemi")
+  reply = desk.reply(message)
+  expect reply.is_refusal
+  expect reply.lines.join("\n") == "{reason}\n  Or answer with a number from 1 to 2."
+  expect desk.reply("2").lines.join("\n") == """
+    Total (Hurlingham) to Kangemi, 1 change
+      Take the 46 towards Kencom: Total (Hurlingham) to Kencom (CBD), 1 stop
+      Take the 23 towards Kangemi: Kencom (CBD) to Kangemi, 3 stops
+    """
+
+  expect desk.reply("karen to karen") == refusal(["You're already at Karen."])
+  expect desk.reply(message).lines.join("\n") == reason
+  expect desk.reply("2") == refusal(["There's no question to answer. {not_two_stages}"])
+}
