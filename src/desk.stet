@@ -48,7 +48,10 @@ fn Desk.reply_to_words(edit self, words: [Word]) -> Reply {
       :question(choices) => {
         result == Reply { lines: @wording.question(choices) } and @choices == choices
       }
-      :no_ride(_) | :not_understood => result.is_refusal and @choices.is_empty()
+      :no_ride(_) => result.is_refusal and @choices.is_empty()
+
+      // What isn't understood never changes which ride a number gives.
+      :not_understood => result.is_refusal and @choices == old @choices
     }
   }
 
