@@ -17,8 +17,6 @@
 - **Which gives way when rules 1 and 7 clash?** Rule 7 does, since the spec says "always" of rule 1.
   If every word can be read exactly by parting a name from its number, and keeping it whole takes a
   misspelled stage, the name is parted.
-- **May a question be answered in words?** Only a bare number answers it. "No 2" is a new request,
-  which closes the question.
 - **May a hint make both ends the same stage?** "Total to Total on 46" gets "You're already at Total
   (Hurlingham)", since only that one is on the 46. It could ask about the trips between the two.
 - **Does an arrow to the left mean "from"?** It's punctuation, so "Karen <- Kencom" starts at Karen.
@@ -36,6 +34,7 @@
 7. If I type a stage's name or nickname exactly and whole, no route or neighborhood swaps it for a
    stage that's named by a piece of it. Nor does one take the number off a misspelled name.
 8. A stage that I name before "via" or "then" is never taken for a later stage's neighborhood.
+9. A message that isn't understood never changes which ride a number gives me.
 
 ## Other rules
 - Case, accents, apostrophes and punctuation are ignored, and an arrow to the right means "to". A
@@ -83,6 +82,7 @@
 - Among rides with the fewest changes, the one with the most legs on mentioned routes wins, and then
   the one with the fewest stops. A tie after that isn't asked about, since the trip is the same.
 - A question lists every choice, however many, by fewest changes and then in the order of
-  stages.csv. It can be answered, more than once, until the next request.
+  stages.csv. Only a bare number answers it, so "no 2" doesn't. It can be answered, more than once,
+  until the next request that's understood, even one that has no ride.
 - If two of a question's choices would read the same, each choice ends with its two stages' ids.
 - Blank messages get no reply, and bytes of standard input that aren't UTF-8 count as punctuation.

@@ -39,6 +39,10 @@ question:
     Total (Westlands) to Kangemi, direct
       Take the 23 towards Kangemi: Total (Westlands) to Kangemi, 1 stop
 
+A message that's refused for an unknown word, for a neighborhood alone or for not naming two stages
+leaves the question open, and its reply ends with "Or answer with a number from 1 to 2." Any other
+request closes the question.
+
 With no messages after the folder, it replies to each line of standard input as it arrives. Only a
 reply's first line isn't indented. The exit code is 0 if every message got a ride or a question, 1
 if any didn't, and 2 if the arguments or files are bad.
@@ -99,7 +103,9 @@ These are about the readings that remain once those that cut an exact name short
 - If two of those rides differ, the result is a question that has them both. It has at least two
   choices, and no ride twice.
 - Choice n is printed with the number n, and answering n gives that ride. Any other number is
-  refused, and the question stays open until the next request.
+  refused, and the question stays open.
+- A message that isn't understood is refused, and leaves the choices just as they were. Any other
+  request closes the question, or replaces it with its own.
 - Two choices with a different origin or destination never have the same text. That's before control
   characters are replaced for printing.
 

@@ -11,7 +11,7 @@ pub type Desk {
   network: Network,
   vocabulary: Vocabulary,
   wording: Wording,
-  choices: List<Ride> = [],  // from the latest request, if it got a question
+  choices: List<Ride> = [],  // from the latest request that was understood, if it got a question
 }
 
 // `is_refusal` is true if the reply is neither a ride nor a question.
@@ -73,15 +73,23 @@ fn Desk.reply_to_answer(self, digits: Str) -> Reply {
 }
 
 fn Desk.reply_to_request(edit self, words: [Word]) -> Reply {
-  @choices.clear()
   match decision.decide(@network, readings.all(@vocabulary, words)) {
-    :ride(ride) => Reply { lines: @wording.ride(ride) }
+    :ride(ride) => {
+      @choices.clear()
+      Reply { lines: @wording.ride(ride) }
+    }
     :question(choices) => {
       @choices = choices
       Reply { lines: @wording.question(@choices) }
     }
-    :no_ride(best) => refusal(@wording.no_ride(best))
-    :not_understood => refusal(@wording.not_understood(readings.obstacle(@vocabulary, words)))
+    :no_ride(best) => {
+      @choices.clear()
+      refusal(@wording.no_ride(best))
+    }
+    :not_understood => {
+      reason = @wording.not_understood(readings.obstacle(@vocabulary, words))
+      refusal(reason + wording.open_question(@choices.size))
+    }
   }
 }
 

@@ -116,10 +116,17 @@ test "a number that isn't a choice is refused" {
     == refusal(["Please answer with a number from 1 to 2."])
 }
 
-test "a later request closes the question, however it ends" {
-  later = each("gpo to yaya", "gpo to gpo", "gpo to mombasa")
+test "a later request that's understood closes the question, however it ends" {
+  later = each("gpo to yaya", "gpo to gpo")
   expect last_reply(sample(), ["total to kangemi", later, "1"]) == last_reply(sample(), ["1"])
   expect last_reply(sample(), ["1"]).lines[0].starts_with("There's no question to answer.")
+}
+
+test "a request with an unknown stage doesn't close it, and the reminder counts every choice" {
+  expect last_reply(sample(), ["tao to ngara", "gpo to mombasa", "?"]).lines[1..]
+    == ["  Or answer with a number from 1 to 3."]
+  expect last_reply(sample(), ["total to kangemi", "gpo to mombasa", "1"])
+    == last_reply(sample(), ["total to kangemi", "1"])
 }
 
 test "any text gets a reply" (message: Text) {

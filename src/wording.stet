@@ -172,3 +172,8 @@ pub fn no_such_choice(choice_count: Size) -> List<Text> {
     ["Please answer with a number from 1 to {choice_count}."]
   }
 }
+
+// Ends a refusal that leaves a question open. It has no line if there's no question.
+pub fn open_question(choice_count: Size) -> List<Text> {
+  if choice_count == 0 { [] } else { ["  Or answer with a number from 1 to {choice_count}."] }
+}
