@@ -527,3 +527,9 @@ test "a message that isn't understood leaves the question open, and says so" {
   expect desk.reply(message).lines.join("\n") == reason
   expect desk.reply("2") == refusal(["There's no question to answer. {not_two_stages}"])
 }
+
+test "an arrow to the left means from, and one that points both ways doesn't" {
+  expect reply_on(western(), each("karen <- kencom", "karen ← kencom", "karen⬅️kencom"))
+    == kencom_to_karen
+  expect reply_on(western(), each("karen <-> kencom", "karen ↔ kencom")) == karen_to_kencom
+}
