@@ -37,5 +37,25 @@ test "a name is cleaned just as a request is" (texts: List<Text>) {
 
 test "every style of arrow to the right means to, and no other arrow does" {
   expect clean("Kencom{each("⮕", "⇨", "➝", "➞", "➤", "↦", "⟹", "🡒")}Yaya") == "kencom to yaya"
-  expect clean("Kencom{each("←", "↔", "⇄", "⇔", "↑", "↗", "⤴", "⤵")}Yaya") == "kencom yaya"
+  expect clean("Kencom{each("↔", "⇄", "⇔", "↑", "↗", "⤴", "⤵")}Yaya") == "kencom yaya"
+}
+
+test "just the arrows that point only left mean from, in the whole of Unicode's block of arrows" {
+  left = "←↚↜↞↢↤↩↫↼↽⇇⇍⇐⇚⇜⇠⇤⇦⇷⇺⇽".char_list()
+  for code in 0x2190..0x2200 {
+    arrow = Char.of(u32(code)) else panic("it's a character")
+    expect (arrow, clean("a{arrow}b") == "a from b") == (arrow, left.has(arrow))
+  }
+}
+
+test "so does every other style of arrow to the left" {
+  arrow = each("<", "<-", "<==", "＜", "⬅️", "⟵", "⮜", "⥢", "🡐", "🢦", "🮵")
+  expect clean("Yaya{arrow}Kencom") == "yaya from kencom"
+}
+
+test "no mark that also points another way means from" {
+  expect clean("Kencom{each("<->", "<=>", "<>", " < - > ", "⬅️➡️", "→←")}Yaya") == "kencom to yaya"
+  expect clean("Kencom{each("⟷", "⥊", "⥑", "⤹", "⮎", "⬑")}Yaya") == "kencom yaya"
+  expect not clean("Kencom➪Yaya").contains("from")
+  expect clean("<- Kencom -> Yaya") == "from kencom to yaya"
 }
