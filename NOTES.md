@@ -19,7 +19,6 @@
   misspelled stage, the name is parted.
 - **May a hint make both ends the same stage?** "Total to Total on 46" gets "You're already at Total
   (Hurlingham)", since only that one is on the 46. It could ask about the trips between the two.
-- **Does an arrow to the left mean "from"?** It's punctuation, so "Karen <- Kencom" starts at Karen.
 
 ## Rules that must always hold
 1. A name or nickname that I typed exactly is never passed over for a misspelled match.
@@ -37,8 +36,10 @@
 9. A message that isn't understood never changes which ride a number gives me.
 
 ## Other rules
-- Case, accents, apostrophes and punctuation are ignored, and an arrow to the right means "to". A
-  name is exact if it's the same after that. A missing or extra space is a typo.
+- ">" and an arrow to the right mean "to". "<" and an arrow that points only left mean "from", unless
+  there's one to the right between the same two words. So "<->" is "to", and "↔" is punctuation.
+- Case, accents, apostrophes and other punctuation are ignored. A name is exact if it's the same
+  after that. A missing or extra space is a typo.
 - A stage's or neighborhood's name is forgiven no typo if it has up to 3 characters, one up to 7,
   and two beyond that. Its numbers have to be right, and so does a route's name.
 - A reading that takes a word of an exactly typed stage's name for a misspelled stage or

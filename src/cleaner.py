@@ -7,6 +7,11 @@ APOSTROPHES = str.maketrans("", "", "'`´‘’ʻʼ′")
 
 OTHER_DIRECTIONS = re.compile(r"LEFT|\bUP|DOWN|NORTH|SOUTH")
 
+# These say how an arrow is drawn, as in LEFTWARDS RIGHT-SHADED WHITE ARROW, and not where it points.
+STYLE = re.compile(r"(LEFT|RIGHT)-\w+|BARB \w+")
+
+GAP_BETWEEN_WORDS = re.compile(r"[<> .]+")
+
 DOT_BETWEEN_INITIALS = re.compile(r"(?<=\b[a-z])\.(?=[a-z]\b)")
 
 # A number is a word of its own, so that "no46" is "no 46" and "Umoja1" is "umoja 1".
@@ -18,6 +23,13 @@ def points_right(char: str) -> bool:
     return char == ">" or ("RIGHT" in name and "ARROW" in name and not OTHER_DIRECTIONS.search(name))
 
 
+def points_left(char: str) -> bool:
+    name = STYLE.sub("", unicodedata.name(char, ""))
+    is_arrow = re.search(r"ARROW|HARPOON", name) and not re.search(r"CLOCKWISE", name)
+    directions = set(re.findall(r"LEFT|RIGHT|\bUP(?!PER)|DOWN|NORTH|SOUTH", name))
+    return char == "<" or (bool(is_arrow) and directions == {"LEFT"})
+
+
 def plain(char: str) -> str:
     category = unicodedata.category(char)
     if category == "Nd":
@@ -26,7 +38,12 @@ def plain(char: str) -> str:
         return char
     if category.startswith("M") or category == "Cf":  # accents and invisible characters
         return ""
-    return " to " if points_right(char) else " "
+    return ">" if points_right(char) else "<" if points_left(char) else " "
+
+
+def arrows_as_words(gap: re.Match) -> str:
+    # The "<" in "<->" is half of an arrow that points both ways.
+    return gap[0].replace("<", " " if ">" in gap[0] else " from ").replace(">", " to ")
 
 
 def words(text: str) -> list[str]:
@@ -34,7 +51,7 @@ def words(text: str) -> list[str]:
     # before and after it. Folding comes after it because it can yield capitals, as it does for 𝐊.
     decomposed = unicodedata.normalize("NFKD", text.translate(APOSTROPHES))
     folded = decomposed.casefold().translate(APOSTROPHES)
-    letters = "".join(map(plain, folded))
+    letters = GAP_BETWEEN_WORDS.sub(arrows_as_words, "".join(map(plain, folded)))
     return WORD.findall(DOT_BETWEEN_INITIALS.sub("", letters).replace(".", " "))
 
 
