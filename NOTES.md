@@ -68,7 +68,8 @@
 - A "2" before a stage is read both as "to" and as route 2, if there is one. After a word for
   "from" it's never "to", so it can't turn the trip around.
 - Only the longest route's name counts, so 17A isn't the 17, unless a stage or neighborhood begins
-  in the rest of it. "33 Pipeline" may be that route, or the 33 and the stage Pipeline.
+  in the rest of it. "33 Pipeline" may be that route, or the 33 and the place Pipeline. A misspelled
+  place counts too, unless its first word is one character, as in "17A Westlands".
 - Rule 8 covers a name or nickname, exact or misspelled, and any piece of one. It doesn't cover a
   name that's only a piece of an exact neighborhood's, as Ngong is of Ngong Road. Otherwise "via"
   and "then" are filler. A request can't ask to avoid a place.

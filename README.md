@@ -128,7 +128,8 @@ These are tested in other ways:
   keeping it whole takes a misspelled stage.
 - Adding a place that's only spelled like part of an exactly typed name changes no trip.
 - If a request says which way it goes and its stages have no namesakes, a route doesn't change its
-  trip, wherever it's mentioned. Nor does a route that's named for a stage hide that stage.
+  trip, wherever it's mentioned. Nor does a route that's named for a stage or a neighborhood hide
+  that place, even if it's misspelled.
 - Two choices still differ after their control characters are replaced.
 - A name with a number gets the same reply as another name of its stage, among random routes and
   neighborhoods.

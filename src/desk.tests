@@ -533,3 +533,27 @@ test "an arrow to the left means from, and one that points both ways doesn't" {
     == kencom_to_karen
   expect reply_on(western(), each("karen <-> kencom", "karen ↔ kencom")) == karen_to_kencom
 }
+
+test "a route doesn't hide a neighborhood or a misspelled stage in its name" {
+  network = network_files.parse(
+    stages_csv: """
+      id,name,neighborhood
+      k,Kencom,CBD
+      tp,Total,Pipeline
+      te,Total,Embakasi
+      fe,Fedha,Embakasi
+      """,
+    routes_csv: "route,stages\n33,tp fe k\n33 Pipeline,te fe\n33 Fedah,te fe\n",
+    nicknames_csv: "nickname,stage\n",
+  )
+
+  expect reply_on(network, "33 pipeline total to kencom") == """
+    Total (Pipeline) to Kencom (CBD), direct
+      Take the 33 towards Kencom: Total (Pipeline) to Kencom (CBD), 2 stops
+    """
+
+  expect reply_on(network, "33 fedah to kencom") == """
+    Fedha (Embakasi) to Kencom (CBD), direct
+      Take the 33 towards Kencom: Fedha (Embakasi) to Kencom (CBD), 1 stop
+    """
+}
