@@ -6,11 +6,12 @@ import unicodedata
 APOSTROPHES = str.maketrans("", "", "'`´‘’ʻʼ′")
 
 OTHER_DIRECTIONS = re.compile(r"LEFT|\bUP|DOWN|NORTH|SOUTH")
+DIRECTIONS = re.compile(r"LEFT|RIGHT|\bUP(?!PER)|DOWN|NORTH|SOUTH|CLOCKWISE")
 
 # These say how an arrow is drawn, as in LEFTWARDS RIGHT-SHADED WHITE ARROW, and not where it points.
 STYLE = re.compile(r"(LEFT|RIGHT)-\w+|BARB \w+")
 
-GAP_BETWEEN_WORDS = re.compile(r"[<> .]+")
+ARROWS_BETWEEN_WORDS = re.compile(r"[<>][<> .]*")
 
 DOT_BETWEEN_INITIALS = re.compile(r"(?<=\b[a-z])\.(?=[a-z]\b)")
 
@@ -24,10 +25,9 @@ def points_right(char: str) -> bool:
 
 
 def points_left(char: str) -> bool:
-    name = STYLE.sub("", unicodedata.name(char, ""))
-    is_arrow = re.search(r"ARROW|HARPOON", name) and not re.search(r"CLOCKWISE", name)
-    directions = set(re.findall(r"LEFT|RIGHT|\bUP(?!PER)|DOWN|NORTH|SOUTH", name))
-    return char == "<" or (bool(is_arrow) and directions == {"LEFT"})
+    name = unicodedata.name(char, "")
+    is_arrow = "ARROW" in name or "HARPOON" in name
+    return char == "<" or (is_arrow and set(DIRECTIONS.findall(STYLE.sub("", name))) == {"LEFT"})
 
 
 def plain(char: str) -> str:
@@ -41,9 +41,9 @@ def plain(char: str) -> str:
     return ">" if points_right(char) else "<" if points_left(char) else " "
 
 
-def arrows_as_words(gap: re.Match) -> str:
+def arrows_as_words(arrows: re.Match) -> str:
     # The "<" in "<->" is half of an arrow that points both ways.
-    return gap[0].replace("<", " " if ">" in gap[0] else " from ").replace(">", " to ")
+    return arrows[0].replace("<", " " if ">" in arrows[0] else " from ").replace(">", " to ")
 
 
 def words(text: str) -> list[str]:
@@ -51,7 +51,7 @@ def words(text: str) -> list[str]:
     # before and after it. Folding comes after it because it can yield capitals, as it does for 𝐊.
     decomposed = unicodedata.normalize("NFKD", text.translate(APOSTROPHES))
     folded = decomposed.casefold().translate(APOSTROPHES)
-    letters = GAP_BETWEEN_WORDS.sub(arrows_as_words, "".join(map(plain, folded)))
+    letters = ARROWS_BETWEEN_WORDS.sub(arrows_as_words, "".join(map(plain, folded)))
     return WORD.findall(DOT_BETWEEN_INITIALS.sub("", letters).replace(".", " "))
 
 

@@ -157,11 +157,19 @@ spec fn is_in_no_place(known: [Mention], at: Int) -> Bool {
 spec fn is_stage_and_home(vocabulary: Vocabulary, known: [Mention], size: Int) -> Bool {
   any first in known {
     any second in known {
-      (is_home_of(vocabulary, second, first)
-          or (is_home_of(vocabulary, first, second) and not is_via_between(known, first, second)))
-        and are_alone(known, size, first, second)
+      is_label(vocabulary, known, first, second) and are_alone(known, size, first, second)
     }
   }
+}
+
+spec fn is_label(
+  vocabulary: Vocabulary,
+  known: [Mention],
+  first: Mention,
+  second: Mention,
+) -> Bool {
+  is_home_of(vocabulary, second, first)
+    or (is_home_of(vocabulary, first, second) and not is_via_between(known, first, second))
 }
 
 spec fn is_home_of(vocabulary: Vocabulary, area: Mention, name: Mention) -> Bool {

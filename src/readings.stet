@@ -114,17 +114,70 @@ fn is_one_label(vocabulary: Vocabulary, known: [Mention], size: Size) -> Bool {
 
   places = known.filter(one => one.is_place() and one.found.typos == 0)
   spare = words_of(known.filter(one => not one.is_place())).difference(words_of(places))
-  links = known.filter(one => one.found.meaning is :direction(_) | :short_to)
-  places.any(first => {
-    first.start == places[0].start and places.any(second => {
-      first.end <= second.start
-        and are_all_spare(spare, second.end, size)
-        and are_all_spare(spare, first.end, second.start)
-        and are_all_spare(spare, 0, first.start)
-        and first.makes_a_label_with(second, vocabulary, known)
-        and not links.any(link => first.end <= link.start < second.start)
+  prove every at: Int {
+    spare.has(at) == (is_in_no_place(known, at) and not is_in_exact_place(known, at))
+  }
+
+  // Only the first place can begin the label, since no other word may name one.
+  firsts = places.filter(first => first.start == places[0].start)
+  prove every first in places {
+    every second in places {
+      if are_alone(known, size, first, second) { firsts.has(first) }
+    }
+  } by {
+    prove places[0].start <= first.start and is_in_exact_place(known, places[0].start)
+  }
+
+  prove every first in known {
+    every second in known {
+      if is_label(vocabulary, known, first, second) { places.has(first) and places.has(second) }
+    }
+  }
+
+  for done, first in firsts {
+    invariant every one in firsts[..done] {
+      every second in places {
+        not (is_label(vocabulary, known, one, second) and are_alone(known, size, one, second))
+      }
+    }
+
+    for at, second in places {
+      invariant every one in places[..at] {
+        not (is_label(vocabulary, known, first, one) and are_alone(known, size, first, one))
+      }
+
+      if first.is_alone_with(second, known, spare, size)
+          and first.makes_a_label_with(second, vocabulary, known) {
+        return true
+      }
+    }
+  }
+
+  false
+}
+
+// `spare` has the words that name no place.
+fn Mention.is_alone_with(
+  self,
+  later: Mention,
+  known: [Mention],
+  spare: Set<Int>,
+  size: Size,
+) -> Bool {
+  proved require @start < @end <= size and later.start < later.end <= size
+  proved require every at: Int {
+    spare.has(at) == (is_in_no_place(known, at) and not is_in_exact_place(known, at))
+  }
+
+  claim result == are_alone(known, size, self, later)
+
+  @end <= later.start
+    and are_all_spare(spare, later.end, size)
+    and are_all_spare(spare, @end, later.start)
+    and are_all_spare(spare, 0, @start)
+    and not known.any(link => {
+      link.found.meaning is :direction(_) | :short_to and @end <= link.start < later.start
     })
-  })
 }
 
 fn Mention.makes_a_label_with(
@@ -133,6 +186,10 @@ fn Mention.makes_a_label_with(
   vocabulary: Vocabulary,
   known: [Mention],
 ) -> Bool {
+  claim if @found.typos == 0 and later.found.typos == 0 {
+    result == is_label(vocabulary, known, self, later)
+  }
+
   match (@found.meaning, later.found.meaning) {
     (:stage(stage), :neighborhood(name)) => vocabulary.is_in(stage, name)
     (:neighborhood(name), :stage(stage)) => {
@@ -143,6 +200,8 @@ fn Mention.makes_a_label_with(
 }
 
 fn are_all_spare(spare: Set<Int>, start: Size, end: Size) -> Bool {
+  claim result == every at in start..end { spare.has(at) }
+
   for at in start..end {
     if not spare.has(at) { return false }
   }
@@ -218,6 +277,9 @@ fn finished_drafts(words: [Word], known: [Mention]) -> List<Draft> {
     invariant every n in 0..drafts.size {
       every draft in drafts[n] { draft.is_grounded(known, n) }
     }
+
+    // Finding the flaws takes a pass over the request, so it's only done if a draft needs them.
+    if drafts[mention.start].is_empty() { continue }
 
     flaws = Flaws {
       is_fragment: names.any(name => mention.lacks_number_of(name, words)),
@@ -395,7 +457,7 @@ pub fn obstacle(vocabulary: Vocabulary, words: [Word]) -> Obstacle {
   if not unknown.is_empty() { return :unknown_phrases(unknown) }
 
   // "Kencom to Karen via Adams" has a stage too many, and isn't about the neighborhood Karen.
-  has_a_stopover = known.any(one => {
+  has_a_stopover = known.any(one => one.found.meaning is :via) and known.any(one => {
     one.via_after(known) is some(via) and known.any(later => later.is_stage() and later.start > via)
   })
 
@@ -518,9 +580,24 @@ fn mentions_at(vocabulary: Vocabulary, words: [Word], start: Size) -> List<Menti
 
 // Returns the positions in the request of all their words.
 fn words_of(phrases: [Mention]) -> Set<Int> {
+  claim every at: Int {
+    result.has(at) == any phrase in phrases { phrase.has(at) }
+  }
+
   var positions = Set<Int>()
-  for phrase in phrases {
-    for at in phrase.start..phrase.end { positions.add(at) }
+  for done, phrase in phrases {
+    invariant every at: Int {
+      positions.has(at) == any one in phrases[..done] { one.has(at) }
+    }
+
+    spec before = positions
+    for next in phrase.start..phrase.end {
+      invariant every at: Int {
+        positions.has(at) == (before.has(at) or phrase.start <= at < next)
+      }
+
+      positions.add(next)
+    }
   }
 
   positions
@@ -568,9 +645,30 @@ fn has_number(words: [Word]) -> Bool { words.any(word => word[0].is_digit()) }
 // If the phrase is a neighborhood that may be a stage, returns where the next "via" or "then" is.
 // It can't be the neighborhood of any stage beyond that.
 fn Mention.via_after(self, known: [Mention]) -> Size? {
+  // It's only ever such a word, after a stage that shares a word with this phrase.
+  claim if result is some(at) {
+    (any via in known { via.found.meaning is :via and via.start == at }) and any name in known {
+      name.is_stage() and name.start < @end and @start < name.end <= at
+    }
+  }
+
+  // And none is missed after a stage whose name is this neighborhood's, or has it as a piece.
+  claim if @found.meaning is :neighborhood(_) and @start < @end {
+    every name in known {
+      every via in known {
+        if name.is_stage()
+            and name.start <= @start
+            and @end <= name.end <= via.start
+            and via.found.meaning is :via {
+          result is some(at) and at <= via.start
+        }
+      }
+    }
+  }
+
   if @found.meaning is not :neighborhood(_) { return none }
   end = try known.filter(name => @may_be_stage(name, known)).map(name => name.end).min()
-  known.first_where(one => one.found.meaning is :via and one.start >= end)?.start
+  known.filter(one => one.found.meaning is :via and one.start >= end).map(via => via.start).min()
 }
 
 // True if the phrase is all or part of that stage's name. A misspelled one may have taken in the
