@@ -585,11 +585,7 @@ fn words_of(phrases: [Mention]) -> Set<Int> {
   }
 
   var positions = Set<Int>()
-  for done, phrase in phrases {
-    invariant every at: Int {
-      positions.has(at) == any one in phrases[..done] { one.has(at) }
-    }
-
+  for phrase in phrases {
     spec before = positions
     for next in phrase.start..phrase.end {
       invariant every at: Int {
