@@ -77,9 +77,9 @@
   name. A "to" that the name lacks does divide it, as in "Kenyatta to Market". A stage that's named
   like filler or a route still counts as a second stage.
 - A request that can be read as one stage's exact name or nickname and its own exact neighborhood,
-  in either order, is refused if its other words name no place. A word names a place if it's in an
-  exactly typed stage's or neighborhood's name, or can't be a route, a linking word or filler. It's
-  still a trip if a word for "to" or "from", or a "2", stands between the two and is part of neither.
+  in either order, is refused if its other words name no place. Filler and routes do name one if they
+  spell it, as "ya ya" does Yaya, or are part of its exact name. It's still a trip if a word for
+  "to" or "from", or a "2", stands between the two and is part of neither.
 - A neighborhood with no stage gets a list of its stages, and no ride.
 - Among rides with the fewest changes, the one with the most legs on mentioned routes wins, and then
   the one with the fewest stops. A tie after that isn't asked about, since the trip is the same.

@@ -495,6 +495,11 @@ test "a word of a longer exact name isn't filler beside a stage and its neighbor
     == "No listed routes go from Kwa Chief (Kayole) to Ruai."
 }
 
+test "a misspelled stage that looks like filler still makes a trip of a stage and its neighborhood" {
+  expect reply_on(sample(), "ya ya to gpo cbd") == reply_on(sample(), "yaya to gpo")
+  expect reply_on(sample(), "total a westlands") == not_two_stages
+}
+
 test "a stage before then isn't the neighborhood of a lone stage" {
   expect reply_on(western(), "westlands then total on 23")
     == reply_on(western(), "westlands to total on 23")

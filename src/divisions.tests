@@ -215,14 +215,17 @@ fn typos_of(phrases: [Phrase]) -> Int { phrases.sum(phrase => phrase.typos) }
 // True if the phrases are an exact stage, its own exact neighborhood, and words that name no place.
 fn World.is_label(self, division: [Phrase], phrases: [Phrase]) -> Bool {
   ([name], [area]) = (stages_in(division), areas_in(division)) else return false
-  places = (stages_in(phrases) + areas_in(phrases)).filter(place => place.typos == 0)
+  label = words_of(name) + words_of(area)
   between =
     phrases.filter(one => min(name.end, area.end) <= one.start < max(name.start, area.start))
   typos_of(division) == 0
     and area.kind == :area(@stages[stage_of(division)].neighborhood else "")
     and links_in(between).is_empty()
     and not skips_a_stage(division, phrases)
-    and places.flat_map(words_of).all(at => (words_of(name) + words_of(area)).has(at))
+    and (stages_in(phrases) + areas_in(phrases)).all(place => {
+      inside = words_of(place).count(at => label.has(at))
+      if place.typos == 0 { inside == words_of(place).size } else { inside > 0 }
+    })
 }
 
 fn World.parses(self, phrases: [Phrase], words: [Word]) -> List<Parse> {

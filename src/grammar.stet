@@ -189,6 +189,11 @@ spec fn are_alone(known: [Mention], size: Int, first: Mention, second: Mention) 
         or second.has(at)
         or (is_in_no_place(known, at) and not is_in_exact_place(known, at))
     })
+    and (every other in known {
+      if other.found.meaning is :stage(_) | :neighborhood(_) {
+        first.overlaps(other) or second.overlaps(other)
+      }
+    })
     and every link in known {
       if link.found.meaning is :direction(_) | :short_to {
         not (first.end <= link.start < second.start)

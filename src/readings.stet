@@ -35,6 +35,7 @@ fn Reading.exact_stages(self) -> Int {
 data Mention { start: Size, end: Size, found: Match }
 
 fn Mention.has(self, at: Int) -> Bool { @start <= at < @end }
+fn Mention.overlaps(self, other: Mention) -> Bool { @start < other.end and other.start < @end }
 fn Mention.is_stage(self) -> Bool { @found.meaning is :stage(_) }
 fn Mention.is_place(self) -> Bool { @found.meaning is :stage(_) | :neighborhood(_) }
 
@@ -156,7 +157,7 @@ fn is_one_label(vocabulary: Vocabulary, known: [Mention], size: Size) -> Bool {
   false
 }
 
-// `spare` has the words that name no place.
+// `spare` has the words that may name no place, and are in no exact one.
 fn Mention.is_alone_with(
   self,
   later: Mention,
@@ -178,6 +179,10 @@ fn Mention.is_alone_with(
     and not known.any(link => {
       link.found.meaning is :direction(_) | :short_to and @end <= link.start < later.start
     })
+    // "Ya ya" is filler, but it's also a misspelled Yaya.
+    and not known.any(
+      other => other.is_place() and not @overlaps(other) and not later.overlaps(other)
+    )
 }
 
 fn Mention.makes_a_label_with(
@@ -670,7 +675,7 @@ fn Mention.via_after(self, known: [Mention]) -> Size? {
 // True if the phrase is all or part of that stage's name. A misspelled one may have taken in the
 // words beside the name too, as "Mountain via" does if it's read as Mountain View.
 fn Mention.may_be_stage(self, name: Mention, known: [Mention]) -> Bool {
-  if not name.is_stage() or name.end <= @start or @end <= name.start { return false }
+  if not name.is_stage() or not @overlaps(name) { return false }
   for at in @start..@end {
     if name.has(at) { continue }
     if @found.typos == 0 or not known.any(one => one.has(at) and not one.is_place()) {
