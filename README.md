@@ -45,7 +45,7 @@ request closes the question.
 
 With no messages after the folder, it replies to each line of standard input as it arrives. Only a
 reply's first line isn't indented. The exit code is 0 if every message got a ride or a question, 1
-if any didn't, and 2 if the arguments or files are bad.
+if any didn't, 2 if the arguments or files are bad, and 101 if the output can't be written.
 
 ## The network's folder
 It has three CSV files in UTF-8, each with a header.

@@ -18,3 +18,9 @@ code=0
 echo 'githurai to tao' | "$PROGRAM" net > out || code=$?
 test "$code" = 1
 test "$(cat out)" = 'No listed routes go from Gĩthũrai to Odeon (CBD).'
+
+if test -w /dev/full; then
+  code=0
+  "$PROGRAM" net 'tao to githurai' > /dev/full 2> err || code=$?
+  test "$code" = 101
+fi
