@@ -61,3 +61,7 @@ assert replies("a numbered name 2,000 times", [f"{names[-1]} " * 2000])[0].start
 
 rambling = f"{names[100]} to {names[200]}" + " please take me on route 7" * 1000
 assert replies("a request of 6,000 words", [rambling])[0].startswith(f"{labels[100]} to {labels[200]},")
+
+stopovers = f"{names[100]} to {names[200]}" + f" via {areas[0]} total" * 1000
+assert replies("a thousand stages to pass through", [stopovers])[0].startswith("Please name two stages")
+assert replies("one stage in 3,000 words", [labels[0] + " on route 7" * 1000])[0].startswith("Please name two stages")
