@@ -1,24 +1,12 @@
 # Notes
 
 ## Open questions about the spec
-- **May the network pick the namesake with the shorter ride?** The spec uses the network to choose
-  among stages that share a name, but also asks when equally good readings lead to different rides.
-  A wrong guess strands someone, so the network only rules out readings that have no ride, and tells
-  which stages a mentioned route serves. A direct ride doesn't beat one with a change: it's listed
-  first in the question.
-- **Can a passenger walk between stages?** Every leg has to be on a listed route, so no. A change is
-  always at one stage.
-- **Is a number part of a name if the request then makes no sense?** With a stage called Umoja 2,
-  "Total Umoja 2 Kencom" would name three stages. It isn't refused: it's from the Total in Umoja to
-  Kencom. A number is parted from a name only if there's no other way to read the request.
-- **Is an exact name passed over if it's read as a neighborhood?** Say that Kayole is a stage and a
-  neighborhood. "Umoha 2 Kayole" at one end of a trip could be the stage Kayole, in a misspelled
-  Umoja, by route 2. It's taken as Umoja 2 in Kayole, since "Kayole" is still matched exactly.
-- **Which gives way when rules 1 and 7 clash?** Rule 7 does, since the spec says "always" of rule 1.
-  If every word can be read exactly by parting a name from its number, and keeping it whole takes a
-  misspelled stage, the name is parted.
-- **May a hint make both ends the same stage?** "Total to Total on 46" gets "You're already at Total
-  (Hurlingham)", since only that one is on the 46. It could ask about the trips between the two.
+- **Should rule 7 give way to a misspelled neighborhood?** With stages called Kenyatta Market,
+  Kenyatta and Market, "Kenyatta Market Karren" is Kenyatta to Market, in a misspelled Karen. That
+  has two exact stages, so rule 1 puts it first, as it would for a numbered name. With a "to" it's
+  Kenyatta Market to Karen.
+- **May a stage before "via" be an earlier stage's neighborhood?** Rule 8 only covers a later one.
+  So "Kencom Karen via Adams", which has no "to", is from Kencom, in Karen, to Adams Arcade.
 
 ## Rules that must always hold
 1. A name or nickname that I typed exactly is never passed over for a misspelled match.
@@ -31,13 +19,13 @@
    last.
 6. I never change more often than I have to, and I'm never told that there's no ride when there is.
 7. If I type a stage's name or nickname exactly and whole, no route or neighborhood swaps it for a
-   stage that's named by a piece of it. Nor does one take the number off a misspelled name.
+   stage that's named by a piece of it.
 8. A stage that I name before "via" or "then" is never taken for a later stage's neighborhood.
 9. A message that isn't understood never changes which ride a number gives me.
 
 ## Other rules
-- ">" and an arrow to the right mean "to". "<" and an arrow that points only left mean "from", unless
-  there's one to the right between the same two words. So "<->" is "to", and "↔" is punctuation.
+- ">" and an arrow to the right mean "to". "<" and an arrow that points only left mean "from",
+  unless there's a right one between the same two words. So "<->" is "to", and "↔" is punctuation.
 - Case, accents, apostrophes and other punctuation are ignored. A name is exact if it's the same
   after that. A missing or extra space is a typo.
 - A stage's or neighborhood's name is forgiven no typo if it has up to 3 characters, one up to 7,
@@ -47,6 +35,9 @@
   other reading may be the one stage alone, and the request is then refused: "Kenyatta Market Ngumo"
   isn't Kenyatta to Markit. If it's a trip, it needs as many exact stages, and no more typos in its
   neighborhoods. A request that can be read as one exact stage is never two misspelled ones.
+- A whole name is only parted if there's no other way to read the request with as many exact stages,
+  so rule 1 outranks rule 7. With a stage called Umoja 2, "Total Umoja 2 Kencom" would name three
+  stages, so it's from the Total in Umoja to Kencom.
 - A name isn't parted by another stage's name that overlaps it, so "Ruai Bypass Kamakis" may end in
   Kamakis or in Bypass Kamakis. Those readings are ranked like any others.
 - A number that's typed with a stage's name or nickname that has it is part of the name, and isn't a
@@ -56,9 +47,15 @@
 - That rule doesn't cover a nickname that's only a number, a number that can only begin a longer
   route's name, as in "Kawangware 46A", or one that ends a neighborhood's. Those are ranked like any
   other reading.
+- A stage's name that's read as an exact neighborhood isn't passed over. If Kayole is both, "Umoha 2
+  Kayole" at one end of a trip is Umoja 2 in Kayole, and not Kayole in a misspelled Umoja.
 - The readings that are left are ranked by the fewest misspelled stages, then the fewest stages that
   are outside the neighborhood or off the routes mentioned, then the fewest typos, then the fewest
   phrases.
+- Among equally good readings, the network only rules out those that have no ride. A direct ride
+  doesn't beat one with a change: it's listed first in the question.
+- A hint may make both ends the same stage. "Total to Total on 46" gets "You're already at Total
+  (Hurlingham)", since only that one is on the 46.
 - A neighborhood or route that fits no candidate doesn't stop a ride. Stages are printed with their
   neighborhoods, and with their ids if they'd otherwise look the same.
 - Every word has to be a name, a neighborhood, a route, or one of the English, Swahili and Sheng
@@ -72,15 +69,16 @@
   place counts too, unless its first word is one character, as in "17A Westlands".
 - Rule 8 covers a name or nickname, exact or misspelled, and any piece of one. It doesn't cover a
   name that's only a piece of an exact neighborhood's, as Ngong is of Ngong Road. Otherwise "via"
-  and "then" are filler. A request can't ask to avoid a place.
+  and "then" are filler. A request can't ask to pass through a place, or to avoid one.
 - A request that's one exact name isn't split into two stages, even at a "to" that's part of the
   name. A "to" that the name lacks does divide it, as in "Kenyatta to Market". A stage that's named
   like filler or a route still counts as a second stage.
 - A request that can be read as one stage's exact name or nickname and its own exact neighborhood,
   in either order, is refused if its other words name no place. Filler and routes do name one if they
-  spell it, as "ya ya" does Yaya, or are part of its exact name. It's still a trip if a word for
-  "to" or "from", or a "2", stands between the two and is part of neither.
+  spell it, as "ya ya" does Yaya, or are part of its exact name, as in "Kwa Chief Ruai". It's still
+  a trip if a word for "to" or "from", or a "2", stands between the two and is part of neither.
 - A neighborhood with no stage gets a list of its stages, and no ride.
+- Nobody is told to walk, so a change is always at one stage.
 - Among rides with the fewest changes, the one with the most legs on mentioned routes wins, and then
   the one with the fewest stops. A tie after that isn't asked about, since the trip is the same.
 - A question lists every choice, however many, by fewest changes and then in the order of

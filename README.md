@@ -75,7 +75,7 @@ rule out a panic, or a search that never ends.
 - A request that's just a stage's exact name and its own exact neighborhood, with no "to" between
   them and no other place, has no reading, and the reason given is that it doesn't name two stages.
   That's the one other exception to the best readings above. Which stages are in a neighborhood is
-  only tested.
+  only tested, and so is whether a "via" between the two makes it a trip.
 - Among the readings that reach ranking, one with more exactly typed stages always beats one with
   fewer.
 - Those count exact stages, and don't say which they are. That an exact name isn't cut short for a
@@ -111,8 +111,8 @@ These are about the readings that remain once those that cut an exact name short
 
 ## What's only tested
 Two plain models are compared with the printed replies on random networks. One tries every division
-of a request, with overlapping names of several words, typos, stray spaces and a "2" for "to". The
-other draws namesakes and numbered names. Both check each answer to each question. They and the
+of a request, with overlapping names of several words, typos, stray spaces, "via" and a "2" for "to".
+The other draws namesakes and numbered names. Both check each answer to each question. They and the
 examples cover:
 - Which misspellings are noticed, and how many typos each counts beyond 0. Counting is also compared
   with the textbook's method on all short words.
