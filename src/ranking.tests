@@ -223,3 +223,9 @@ test "a hint may still shorten a misspelled name" {
   expect best_trips("gpo to kwa chiff", network) == "GPO > Kwa Chief"
   expect best_trips("gpo to kwa chiff on 0", network) == "GPO > Chief"
 }
+
+test "a name with no number stays whole even if a route's name begins with its last word" {
+  var network = estate([("Chief", "Ruai"), ("Kwa Chief", "Kayole")])
+  network.routes[1].name = "Chief Stage"
+  expect best_trips("gpo to kwa chief stage on 0", network) == "GPO > Kwa Chief"
+}

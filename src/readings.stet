@@ -623,7 +623,7 @@ fn whole_names(words: [Word], known: [Mention]) -> Set<WholeName> {
 
   // "Kawangware 46A" doesn't name Kawangware 46, if 46A is a route.
   stub_ends = Set.of(route_stubs(words, known).map(((_, end)) => end))
-  names.retain(name => not stub_ends.has(name.end))
+  names.retain(name => not (stub_ends.has(name.end) and has_number(words[name.start..name.end])))
   names
 }
 
