@@ -75,8 +75,8 @@
   like filler or a route still counts as a second stage.
 - A request that can be read as one stage's exact name or nickname and its own exact neighborhood,
   in either order, is refused if its other words name no place. Filler and routes do name one if they
-  spell it, as "ya ya" does Yaya, or are part of its exact name, as in "Kwa Chief Ruai". It's still
-  a trip if a word for "to" or "from", or a "2", stands between the two and is part of neither.
+  spell it, as "ya ya" does Yaya, or are part of its exact name, as in "Kwa Chief Ruai". It's
+  still a trip if a word for "to" or "from", or a "2", is between the two and part of neither.
 - A neighborhood with no stage gets a list of its stages, and no ride.
 - Nobody is told to walk, so a change is always at one stage.
 - Among rides with the fewest changes, the one with the most legs on mentioned routes wins, and then

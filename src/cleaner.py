@@ -8,7 +8,7 @@ APOSTROPHES = str.maketrans("", "", "'`´‘’ʻʼ′")
 OTHER_DIRECTIONS = re.compile(r"LEFT|\bUP|DOWN|NORTH|SOUTH")
 DIRECTIONS = re.compile(r"LEFT|RIGHT|\bUP(?!PER)|DOWN|NORTH|SOUTH|CLOCKWISE")
 
-# These say how an arrow is drawn, as in LEFTWARDS RIGHT-SHADED WHITE ARROW, and not where it points.
+# These say how an arrow is drawn, as in LEFTWARDS RIGHT-SHADED ARROW, and not where it points.
 STYLE = re.compile(r"(LEFT|RIGHT)-\w+|BARB \w+")
 
 ARROWS_BETWEEN_WORDS = re.compile(r"[<>][<> .]*")
