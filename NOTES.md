@@ -1,12 +1,7 @@
 # Notes
 
 ## Open questions about the spec
-- **Should rule 7 give way to a misspelled neighborhood?** With stages called Kenyatta Market,
-  Kenyatta and Market, "Kenyatta Market Karren" is Kenyatta to Market, in a misspelled Karen. That
-  has two exact stages, so rule 1 puts it first, as it would for a numbered name. With a "to" it's
-  Kenyatta Market to Karen.
-- **May a stage before "via" be an earlier stage's neighborhood?** Rule 8 only covers a later one.
-  So "Kencom Karen via Adams", which has no "to", is from Kencom, in Karen, to Adams Arcade.
+None.
 
 ## Rules that must always hold
 1. A name or nickname that I typed exactly is never passed over for a misspelled match.
@@ -15,13 +10,15 @@
    the one whose number I type.
 4. Every matatu that I'm told to take is on a listed route, and reaches my boarding stage before the
    one where I alight.
-5. My ride starts at my origin and ends at my destination, and I board each matatu where I left the
-   last.
-6. I never change more often than I have to, and I'm never told that there's no ride when there is.
+5. My ride starts at my origin and ends at my destination, and each part of it starts where the last
+   one ended.
+6. No ride within my limit on walking has fewer matatus than mine, and I'm never told that there's
+   no ride when there is.
 7. If I type a stage's name or nickname exactly and whole, no route or neighborhood swaps it for a
    stage that's named by a piece of it.
 8. A stage that I name before "via" or "then" is never taken for a later stage's neighborhood.
 9. A message that isn't understood never changes which ride a number gives me.
+10. I only take listed walks, and never walk longer in all than my limit.
 
 ## Other rules
 - ">" and an arrow to the right mean "to". "<" and an arrow that points only left mean "from",
@@ -37,7 +34,8 @@
   neighborhoods. A request that can be read as one exact stage is never two misspelled ones.
 - A whole name is only parted if there's no other way to read the request with as many exact stages,
   so rule 1 outranks rule 7. With a stage called Umoja 2, "Total Umoja 2 Kencom" would name three
-  stages, so it's from the Total in Umoja to Kencom.
+  stages, so it's from the Total in Umoja to Kencom. With stages called Kenyatta Market, Kenyatta
+  and Market, "Kenyatta Market Karren" is Kenyatta to Market, in a misspelled Karen.
 - A name isn't parted by another stage's name that overlaps it, so "Ruai Bypass Kamakis" may end in
   Kamakis or in Bypass Kamakis. Those readings are ranked like any others.
 - A number that's typed with a stage's name or nickname that has it is part of the name, and isn't a
@@ -52,8 +50,8 @@
 - The readings that are left are ranked by the fewest misspelled stages, then the fewest stages that
   are outside the neighborhood or off the routes mentioned, then the fewest typos, then the fewest
   phrases.
-- Among equally good readings, the network only rules out those that have no ride. A direct ride
-  doesn't beat one with a change: it's listed first in the question.
+- Among equally good readings, the network only rules out those that have no ride within the limit.
+  A direct ride doesn't beat one with a change: it's listed first in the question.
 - A hint may make both ends the same stage. "Total to Total on 46" gets "You're already at Total
   (Hurlingham)", since only that one is on the 46.
 - A neighborhood or route that fits no candidate doesn't stop a ride. Stages are printed with their
@@ -70,19 +68,34 @@
 - Rule 8 covers a name or nickname, exact or misspelled, and any piece of one. It doesn't cover a
   name that's only a piece of an exact neighborhood's, as Ngong is of Ngong Road. Otherwise "via"
   and "then" are filler. A request can't ask to pass through a place, or to avoid one.
+- A stage before "via" may be an earlier stage's neighborhood. So "Kencom Karen via Adams", which
+  has no "to", is from Kencom, in Karen, to Adams Arcade.
 - A request that's one exact name isn't split into two stages, even at a "to" that's part of the
   name. A "to" that the name lacks does divide it, as in "Kenyatta to Market". A stage that's named
   like filler or a route still counts as a second stage.
 - A request that can be read as one stage's exact name or nickname and its own exact neighborhood,
-  in either order, is refused if its other words name no place. Filler and routes do name one if they
-  spell it, as "ya ya" does Yaya, or are part of its exact name, as in "Kwa Chief Ruai". It's
+  in either order, is refused if its other words name no place. Filler and routes do name one if
+  they spell it, as "ya ya" does Yaya, or are part of its exact name, as in "Kwa Chief Ruai". It's
   still a trip if a word for "to" or "from", or a "2", is between the two and part of neither.
 - A neighborhood with no stage gets a list of its stages, and no ride.
-- Nobody is told to walk, so a change is always at one stage.
-- Among rides with the fewest changes, the one with the most legs on mentioned routes wins, and then
-  the one with the fewest stops. A tie after that isn't asked about, since the trip is the same.
-- A question lists every choice, however many, by fewest changes and then in the order of
-  stages.csv. Only a bare number answers it, so "no 2" doesn't. It can be answered, more than once,
-  until the next request that's understood, even one that has no ride.
+- A ride's walks may add up to 20 minutes. "walk N min" (or "mins", or "minutes") sets that limit to
+  any whole number N, and "no walking" and "bila kutembea" set it to 0. Of several, the lowest
+  counts. It holds only for its own request and that request's choices.
+- A limit has to be spelled exactly. It's read as one word of filler that no name can take in, so
+  "Kawangware no walking 46" is Kawangware on route 46, and "Safari Walk 5 min" doesn't name a stage
+  called Safari Walk. Outside a limit, its words mean what they otherwise would.
+- A ride may have walks anywhere, several in a row, or walks alone. Among the rides within the
+  limit, the one with the fewest matatus wins, then the fewest minutes walked, then the most legs on
+  mentioned routes, then the fewest stops, then the fewest walks. A tie after that isn't asked
+  about, since the trip is the same. Only matatus count towards changes.
+- If no best reading has a ride within the limit, each that has one beyond it is told the least
+  walking that any of its rides takes. That's a refusal.
+- A question lists every choice, however many, by fewest matatus, then fewest minutes walked, and
+  then in the order of stages.csv. Only a bare number answers it, so "no 2" and "2 no walking"
+  don't. It can be answered, more than once, until the next request that's understood, even one that
+  has no ride.
 - If two of a question's choices would read the same, each choice ends with its two stages' ids.
+- walks.csv is bad if it has an unknown id, minutes that aren't just the digits of a number from 1
+  to 60, a walk from a stage to itself, or a pair that's listed twice in either order. If it's
+  there, it needs its header, even with no walks.
 - Blank messages get no reply, and bytes of standard input that aren't UTF-8 count as punctuation.
