@@ -25,6 +25,8 @@ Kawangware 46 and mentions only the 111. No hint shortens an exact name either: 
 
 A request can't choose a stage to pass through. "kencom to karen via adams" names three stages, so
 it's refused. Ngong is a neighborhood too, so "kencom to karen via ngong" is just a ride to Karen.
+A request with "via" needs its "to". Without it, "kencom karen via adams" is read as a trip from
+Kencom, in Karen, to Adams Arcade.
 
 A stage with its own neighborhood, such as "Total (Westlands)", is one stage, so it's refused too. A
 real trip of that form needs its "to", as in "total to westlands".
