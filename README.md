@@ -50,13 +50,14 @@ reply's first line isn't indented. The exit code is 0 if every message got a rid
 if any didn't, 2 if the arguments or files are bad, and 101 if the output can't be written.
 
 ## The network's folder
-It has three CSV files in UTF-8, each with a header.
+It has CSV files in UTF-8, each with a header. Only walks.csv may be left out.
 
 | File | Columns | A row is |
 |-|-|-|
 | stages.csv | `id,name,neighborhood` | a stage. Its id is one word with no control character, and its neighborhood may be empty |
 | routes.csv | `route,stages` | one direction of a route, as stage ids with spaces between them. The way back needs its own row |
 | nicknames.csv | `nickname,stage` | a nickname and a stage's id. Several stages may share a nickname |
+| walks.csv | `from,to,minutes` | a walk between two stage ids, which goes both ways and takes from 1 to 60 whole minutes. A pair may be listed only once |
 
 ## What's proved
 The proofs start from the words that Python returns, and cover the calls that return. They don't

@@ -11,7 +11,7 @@ import ./network_files
 
 // Works out which stages a matatu passenger means, and prints a ride or a question.
 data Options {
-  folder: cli.File,           // has stages.csv, routes.csv and nicknames.csv
+  folder: cli.File,           // has stages.csv, routes.csv, nicknames.csv and perhaps walks.csv
   messages: List<Text> = [],  // a trip, or the number of a choice (default: lines of input)
 }
 
@@ -22,7 +22,12 @@ fn read_network(folder: Path) -> Network {
     stages_csv: io.read_text("{folder}/stages.csv"),
     routes_csv: io.read_text("{folder}/routes.csv"),
     nicknames_csv: io.read_text("{folder}/nicknames.csv"),
+    walks_csv: read_if_present("{folder}/walks.csv"),
   )
+}
+
+fn read_if_present(path: Path) -> Text? {
+  io.read_text(path) catch io.Error { reason: :missing, .. } { return none }
 }
 
 fn each_message(options: Options, handle: fn(Str)) {

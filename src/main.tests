@@ -72,6 +72,19 @@ test "a missing or bad file stops the command" with scenarios {
   })
 }
 
+test "a list of walks that's bad or can't be read stops the command" with scenarios {
+  with_tool(() => {
+    write_file("net/walks.csv", "from,to,minutes\nkencom,railways,8\nrailways,kencom,8\n")
+    reason = `the walk between "railways" and "kencom" is listed twice`
+    expect run_command("net 'kencom to rongai'")
+      == CommandResult { exit_code: 2, stderr: "which-stage: walks.csv: line 3: {reason}\n" }
+
+    write_file("net/walks.csv", concat(["from,to,minutes\n", [0xff]]))
+    result = run_command("net 'kencom to rongai'")
+    expect result.exit_code == 2 and result.stdout == "" and result.stderr.contains("walks.csv")
+  })
+}
+
 test "a command with no folder is refused" with scenarios {
   with_tool(() => {
     result = run_command("")

@@ -1,4 +1,4 @@
-// The stages, and the routes that join them.
+// The stages, and the routes and walks that join them.
 
 pub type StageId = index of Network.stages
 
@@ -8,7 +8,12 @@ pub data Stage { code: Text, name: Text, neighborhood: Text?, nicknames: List<Te
 // A route runs one way. Its return trip is another Route, which usually has the same name.
 pub data Route { name: Text, stages: List<StageId> }
 
-pub data Network { stages: List<Stage>, routes: List<Route> }
+pub type WalkMinutes = Int where 1 <= it <= 60
+
+// A walk goes both ways, and takes as long in each.
+pub data Walk { from: StageId, to: StageId, minutes: WalkMinutes }
+
+pub data Network { stages: List<Stage>, routes: List<Route>, walks: List<Walk> = [] }
 
 // Each stage's code is one word, and no two are the same.
 pub spec fn have_plain_codes(stages: [Stage]) -> Bool {

@@ -1,18 +1,20 @@
-// Reads a Network from the text of its three CSV files.
+// Reads a Network from the text of its CSV files.
 import csv
 import printf
 import ./cleaner
-import ./network { Network, Route, Stage, StageId, have_plain_codes }
+import ./network { Network, Route, Stage, StageId, Walk, WalkMinutes, have_plain_codes }
 
 pub data BadFile { file: Text, reason: Text }
 
 data StageRow { id: Text, name: Text, neighborhood: Text? }
 data RouteRow { route: Text, stages: Text }
 data NicknameRow { nickname: Text, stage: Text }
+data WalkRow { from: Text, to: Text, minutes: Text }
 
 StageRow is csv.Csv
 RouteRow is csv.Csv
 NicknameRow is csv.Csv
+WalkRow is csv.Csv
 
 // The cells that a passenger has to be able to type.
 trait Named { names(self) -> List<Text> }
@@ -31,9 +33,18 @@ NicknameRow is Named {
   fn names(self) -> List<Text> { [@nickname] }
 }
 
+WalkRow is Named {
+  fn names(self) -> List<Text> { [] }
+}
+
 type BadRow { reason: Text }
 
-pub fn parse(stages_csv: Str, routes_csv: Str, nicknames_csv: Str) -> Network {
+pub fn parse(
+  stages_csv: Str,
+  routes_csv: Str,
+  nicknames_csv: Str,
+  walks_csv: Str? = none,
+) -> Network {
   claim if succeeds { have_plain_codes(result.stages) }
 
   var network = Network { stages: [], routes: [] }, ids = Map<Text, StageId>()
@@ -71,8 +82,31 @@ pub fn parse(stages_csv: Str, routes_csv: Str, nicknames_csv: Str) -> Network {
     network.stages[stage_with_code(ids, row.stage)].nicknames.push(row.nickname)
   })
 
+  if walks_csv is some(text) { network.walks = parse_walks(text, ids) }
+
   network
 }
+
+fn parse_walks(text: Str, ids: Map<Text, StageId>) -> List<Walk> {
+  var walks = List<Walk>(), pairs = Set<(StageId, StageId)>()
+  each_row<WalkRow>("walks.csv", text, row => {
+    (from, to) = (stage_with_code(ids, row.from), stage_with_code(ids, row.to))
+    minutes = walk_minutes(row.minutes)
+      else fail BadRow { reason: "the minutes have to be a whole number from 1 to 60" }
+
+    if from == to { fail BadRow { reason: "a walk needs two different stages" } }
+    if pairs.has((from, to)) or pairs.has((to, from)) {
+      fail BadRow { reason: "the walk between \"{row.from}\" and \"{row.to}\" is listed twice" }
+    }
+
+    pairs.add((from, to))
+    walks.push(Walk { from, to, minutes })
+  })
+
+  walks
+}
+
+fn walk_minutes(digits: Str) -> WalkMinutes? { WalkMinutes.of(try digits.parse_digits(10)) }
 
 fn stage_with_code(ids: Map<Text, StageId>, code: Str) -> StageId {
   ids.get(code) else fail BadRow { reason: "no stage has the id \"{code}\"" }

@@ -1,9 +1,13 @@
 const stages = "id,name,neighborhood\nk,Kencom,CBD\ny, Yaya ,\n"
 const routes = "route,stages\n46,k y\n46,y  k\n"
 const nicknames = "nickname,stage\nTown,k\nTao,k\n"
+const walks = "from,to,minutes\nk,y,60\n"
 
-fn problem(stages_csv: Str, routes_csv: Str, nicknames_csv: Str) -> Text {
-  _ = parse(stages_csv, routes_csv, nicknames_csv) catch e { return "{e.file}: {e.reason}" }
+fn problem(stages_csv: Str, routes_csv: Str, nicknames_csv: Str, walks_csv: Str? = none) -> Text {
+  _ = parse(stages_csv, routes_csv, nicknames_csv, walks_csv) catch e {
+    return "{e.file}: {e.reason}"
+  }
+
   "none"
 }
 
@@ -56,4 +60,35 @@ test "a bad nickname is reported with its line" {
 test "a file that isn't CSV with the right columns is refused" {
   text = each("", "route,stops\n", "route,stages\n46,\"k y\n", "route,stages\n46,k,y\n")
   expect problem(stages, text, nicknames).starts_with("routes.csv: ")
+}
+
+test "walks are read, if there are any" {
+  parsed = parse(stages + "g,GPO,CBD\n", routes, nicknames, walks + ",,\n g , k , 1 \n")
+  expect parsed.walks.map(walk => (Int(walk.from), Int(walk.to), Int(walk.minutes)))
+    == [(0, 1, 60), (2, 0, 1)]
+  expect parse(stages, routes, nicknames).walks.is_empty()
+  expect parse(stages, routes, nicknames, "from,to,minutes\n").walks.is_empty()
+}
+
+test "a bad walk is reported with its line" {
+  (row, reason) = each(
+    ("x,k,5", `no stage has the id "x"`),
+    ("k,,5", `no stage has the id ""`),
+    ("k,k,5", "a walk needs two different stages"),
+    ("k,y,60", `the walk between "k" and "y" is listed twice`),
+    ("y,k,5", `the walk between "y" and "k" is listed twice`),
+  )
+
+  expect problem(stages, routes, nicknames, walks + row) == "walks.csv: line 3: {reason}"
+}
+
+test "a walk takes a whole number of minutes from 1 to 60" {
+  minutes = each("0", "61", "-5", "+5", "2.5", "5 min", "", "99999999999999999999")
+  expect problem(stages, routes, nicknames, "from,to,minutes\nk,y,{minutes}\n")
+    == "walks.csv: line 2: the minutes have to be a whole number from 1 to 60"
+}
+
+test "a list of walks needs the right columns too" {
+  text = each("", "from,to\nk,y\n", "from,to,minutes\nk,y\n")
+  expect problem(stages, routes, nicknames, text).starts_with("walks.csv: ")
 }
