@@ -2,7 +2,7 @@
 import ./network { Network }
 import ./ranking
 import ./readings { Reading }
-import ./rides { Ride }
+import ./rides { Ride, destination_of, matatus_of, minutes_of, origin_of }
 
 pub type Decision =
   | ride(Ride)
@@ -19,29 +19,31 @@ pub spec fn offers(decision: Decision, ride: Ride) -> Bool {
   }
 }
 
-pub fn ride_for(network: Network, reading: Reading) -> Ride? {
-  claim (result is not none) == has_ride(network, reading)
-  claim if result is some(ride) { serves(network, reading, ride) }
+pub fn ride_for(network: Network, reading: Reading, limit: Int) -> Ride? {
+  claim (result is not none) == has_ride(network, reading, limit)
+  claim if result is some(ride) { serves(network, reading, limit, ride) }
 
-  rides.find(network, reading.origin.stage, reading.destination.stage, reading.routes)
+  rides.find(network, reading.origin.stage, reading.destination.stage, limit, reading.routes)
 }
 
-pub fn decide(network: Network, readings: [Reading]) -> Decision {
+// `limit` is the most minutes that a ride's walks may add up to.
+pub fn decide(network: Network, readings: [Reading], limit: Int) -> Decision {
   // No best reading's ride is left out, so if two of them differ, the result has to be a question.
   claim every reading in ranking.best(readings) {
-    if ride_for(network, reading) is some(ride) { offers(result, ride) }
+    if ride_for(network, reading, limit) is some(ride) { offers(result, ride) }
   }
 
   // Nobody is told that there's no ride when there is one.
   claim if result is :no_ride(tried) {
-    tried == ranking.best(readings) and every reading in tried { not has_ride(network, reading) }
+    tried == ranking.best(readings)
+      and every reading in tried { not has_ride(network, reading, limit) }
   }
 
   // Nothing else is offered, not even when the best readings have no ride and a worse one has. And
   // nobody changes more often than they have to.
-  claim if result is :ride(ride) { serves_one_of(network, ranking.best(readings), ride) }
+  claim if result is :ride(ride) { serves_one_of(network, ranking.best(readings), limit, ride) }
   claim if result is :question(choices) {
-    every ride in choices { serves_one_of(network, ranking.best(readings), ride) }
+    every ride in choices { serves_one_of(network, ranking.best(readings), limit, ride) }
   }
 
   // Nobody is asked a question that has just one answer, or that has the same ride twice.
@@ -51,7 +53,7 @@ pub fn decide(network: Network, readings: [Reading]) -> Decision {
   best = ranking.best(readings)
   if best.is_empty() { return :not_understood }
 
-  choices = distinct_rides(network, best)
+  choices = distinct_rides(network, best, limit)
   match choices {
     [] => :no_ride(best)
     [only] => :ride(only)
@@ -59,31 +61,32 @@ pub fn decide(network: Network, readings: [Reading]) -> Decision {
   }
 }
 
-pub spec fn has_ride(network: Network, reading: Reading) -> Bool {
+pub spec fn has_ride(network: Network, reading: Reading, limit: Int) -> Bool {
   (origin, destination) = (reading.origin.stage, reading.destination.stage)
-  origin != destination and rides.are_joined(network.routes, origin, destination)
+  origin != destination and rides.are_joined_within(network, origin, destination, limit)
 }
 
-// The ride joins the reading's two ends, with the fewest legs that any ride could.
-pub spec fn serves(network: Network, reading: Reading, ride: Ride) -> Bool {
-  (origin, destination) = (reading.origin.stage, reading.destination.stage)
-  rides.can_be_ridden(network.routes, ride, origin, destination)
-    and rides.takes_at_least(network.routes, origin, destination, ride.size)
+// The ride joins the reading's two ends, within the limit, with the fewest matatus that it allows.
+pub spec fn serves(network: Network, reading: Reading, limit: Int, ride: Ride) -> Bool {
+  rides.is_best(network, ride, reading.origin.stage, reading.destination.stage, limit)
 }
 
-pub spec fn serves_one_of(network: Network, readings: [Reading], ride: Ride) -> Bool {
-  any reading in readings { serves(network, reading, ride) }
+pub spec fn serves_one_of(network: Network, readings: [Reading], limit: Int, ride: Ride) -> Bool {
+  any reading in readings { serves(network, reading, limit, ride) }
 }
 
-// Those with fewer changes come first, and ties are in the order of the network's stages.
-fn distinct_rides(network: Network, readings: [Reading]) -> List<Ride> {
+// Those with fewer matatus come first, and then those with less walking. Ties are in the order of
+// the network's stages.
+fn distinct_rides(network: Network, readings: [Reading], limit: Int) -> List<Ride> {
   claim every reading in readings {
-    if ride_for(network, reading) is some(ride) { result.has(ride) }
+    if ride_for(network, reading, limit) is some(ride) { result.has(ride) }
   }
 
-  claim every ride in result { serves_one_of(network, readings, ride) }
+  claim every ride in result { serves_one_of(network, readings, limit, ride) }
   claim result.all_distinct(ride => ride)
 
-  found = Set.of(readings.filter_map(reading => ride_for(network, reading)))
-  found.keys().sorted_by(ride => (ride.size, rides.origin_of(ride), rides.destination_of(ride)))
+  found = Set.of(readings.filter_map(reading => ride_for(network, reading, limit)))
+  found.keys().sorted_by(ride => {
+    (matatus_of(ride), minutes_of(ride), origin_of(ride), destination_of(ride))
+  })
 }

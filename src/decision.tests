@@ -4,7 +4,7 @@ import ./readings
 import ./vocabulary { Vocabulary }
 
 fn outcome(request: Str, network: Network) -> Text {
-  match decide(network, readings.all(Vocabulary.of(network), Cleaner.words(request))) {
+  match decide(network, readings.all(Vocabulary.of(network), Cleaner.words(request)), limit: 20) {
     :ride(ride) => trip(network, ride)
     :question(choices) => choices.map(ride => trip(network, ride)).join(" or ")
     :no_ride(_) => "no ride"

@@ -7,6 +7,8 @@ import ./rides { Ride }
 import ./vocabulary { Vocabulary }
 import ./wording { Wording }
 
+const usual_limit = 20  // minutes of walking in one ride
+
 pub type Desk {
   network: Network,
   vocabulary: Vocabulary,
@@ -43,7 +45,7 @@ fn Desk.reply_to_words(edit self, words: [Word]) -> Reply {
 
   // The passenger is told what was decided, and the choices that are kept are the ones listed.
   claim if not is_number {
-    match decision.decide(@network, readings.all(@vocabulary, words)) {
+    match decision.decide(@network, readings.all(@vocabulary, words), usual_limit) {
       :ride(ride) => result == Reply { lines: @wording.ride(ride) } and @choices.is_empty()
       :question(choices) => {
         result == Reply { lines: @wording.question(choices) } and @choices == choices
@@ -73,7 +75,7 @@ fn Desk.reply_to_answer(self, digits: Str) -> Reply {
 }
 
 fn Desk.reply_to_request(edit self, words: [Word]) -> Reply {
-  match decision.decide(@network, readings.all(@vocabulary, words)) {
+  match decision.decide(@network, readings.all(@vocabulary, words), usual_limit) {
     :ride(ride) => {
       @choices.clear()
       Reply { lines: @wording.ride(ride) }

@@ -343,11 +343,11 @@ data Wanted { trip: Text, preferred: List<Size>, cost: (Int, Int, Int) }
 fn World.wanted(self, parse: Parse) -> Wanted? {
   (origin, destination) = (stage_of(parse.origin), stage_of(parse.destination))
   if origin == destination { return none }
-  cost = try least_costs(@stages.size, @routes, parse.routes(), origin).get(destination)
+  cost = try least_costs(@routes, [], parse.routes(), origin, limit: 20).get(destination)
   Wanted {
     trip: "{@stages[origin].code} to {@stages[destination].code}",
     preferred: parse.routes(),
-    cost,
+    cost: (cost.legs, cost.unpreferred, cost.stops),
   }
 }
 

@@ -1,4 +1,5 @@
-import ./network { Network, Route, Stage, StageId }
+import random { Rng }
+import ./network { Network, Route, Stage, StageId, Walk }
 import ./network_files
 import ./readings { Reading }
 
@@ -13,13 +14,39 @@ pub fn id_of(network: Network, code: Str) -> StageId {
   StageId.at(network.stages, at)
 }
 
+// A walk between two positions in a list of stages.
+pub data Footpath { from: Int, to: Int, minutes: Int }
+
+// Joins up to `count` different pairs of stages, by walks of at most `longest` minutes.
+pub fn random_walks(edit rng: Rng, stage_count: Int, count: Int, longest: Int) -> List<Footpath> {
+  var walks = List<Footpath>()
+  for _ in 0..count {
+    (from, to) = (rng.below(stage_count), rng.below(stage_count))
+    if from != to and minutes_between(walks, from, to) is none {
+      walks.push(Footpath { from, to, minutes: 1 + rng.below(longest) })
+    }
+  }
+
+  walks
+}
+
+pub fn minutes_between(walks: [Footpath], a: Int, b: Int) -> Int? {
+  walks.first_where(walk => [(a, b), (b, a)].has((walk.from, walk.to)))?.minutes
+}
+
 // Makes a network from positions in `stages`. Each route is named by its own position.
-pub fn network_of(stages: [Stage], routes: [List<Int>]) -> Network {
+pub fn network_of(stages: [Stage], routes: [List<Int>], walks: [Footpath] = []) -> Network {
   var network = Network { stages: copy stages, routes: [] }
   for number, positions in routes {
     ids = positions.map(at => StageId.at(network.stages, at))
     network.routes.push(Route { name: "{number}", stages: ids })
   }
+
+  network.walks = walks.map(walk => Walk {
+    from: StageId.at(network.stages, walk.from),
+    to: StageId.at(network.stages, walk.to),
+    minutes: walk.minutes,
+  })
 
   network
 }
@@ -53,24 +80,51 @@ pub fn plain_count(a: [Char], b: [Char]) -> Int {
   cost[a.size][b.size]
 }
 
-// Returns the least legs, unpreferred legs and stops from the origin to each stage, by trying every
-// possible leg until nothing improves.
+// The ticket compares rides by these fields, in this order.
+pub data Effort {
+  legs: Int = 0,
+  minutes: Int = 0,
+  unpreferred: Int = 0,
+  stops: Int = 0,
+  walks: Int = 0,
+}
+
+pub Effort is Ordered
+
+// Returns the least effort from the origin to each stage that's within the limit. It keeps a way
+// for every stage and every total of minutes, and tries each leg and walk until nothing improves.
 pub fn least_costs(
-  stage_count: Int,
   routes: [List<Int>],
+  walks: [Footpath],
   preferred: [Size],
   origin: Int,
-) -> Map<Int, (Int, Int, Int)> {
-  var least = Map.of_pairs([(origin, (0, 0, 0))])
-  for _ in 0..stage_count {
+  limit: Int,
+) -> Map<Int, Effort> {
+  var ways = Map<(Int, Int), Effort>(), least = Map<Int, Effort>(), untried = Deque<(Int, Effort)>()
+  untried.push_back((origin, Effort {}))
+  while untried.pop_front() is some((stage, effort)) {
+    if effort.minutes > limit { continue }
+    if ways.get((stage, effort.minutes)) is some(known) and known <= effort { continue }
+    ways[(stage, effort.minutes)] = effort
+    least[stage] = min(effort, least.get(stage) else effort)
+
     for number, route in routes {
+      unpreferred = effort.unpreferred + if preferred.has(number) { 0 } else { 1 }
       for i in 0..route.size {
+        if route[i] != stage { continue }
         for j in i + 1..route.size {
-          (legs, unpreferred, stops) = least.get(route[i]) else continue
-          cost = (legs + 1, unpreferred + if preferred.has(number) { 0 } else { 1 }, stops + j - i)
-          least[route[j]] = min(cost, least.get(route[j]) else cost)
+          stops = effort.stops + j - i
+          untried.push_back(
+            (route[j], Effort { ..effort, legs: effort.legs + 1, unpreferred, stops })
+          )
         }
       }
+    }
+
+    for walk in walks {
+      walked = Effort { ..effort, minutes: effort.minutes + walk.minutes, walks: effort.walks + 1 }
+      if walk.from == stage { untried.push_back((walk.to, walked)) }
+      if walk.to == stage { untried.push_back((walk.from, walked)) }
     }
   }
 

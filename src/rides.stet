@@ -1,158 +1,214 @@
-// Finds the ride between two stages that has the fewest changes.
-import ./network { Network, Route, StageId }
-
-part proofs/rides
+// Finds the ride between two stages that has the fewest matatus, within a limit on walking.
+import ./network { Network, Route, StageId, Walk }
 
 // One matatu's part of a ride. `route` is a position in the network's routes, and `boards_at` and
 // `alights_at` are the positions of `from` and `to` in that route, which may pass a stage twice.
 pub data Leg { route: Size, from: StageId, to: StageId, boards_at: Size, alights_at: Size }
 
-pub type Ride = List<Leg> where not it.is_empty()
+pub type Step = leg(Leg) | walk(Walk)
 
-pub fn origin_of(ride: Ride) -> StageId { ride[0].from }
-pub fn destination_of(ride: Ride) -> StageId { ride[ride.size - 1].to }
+pub fn Step.from(self) -> StageId {
+  match self {
+    :leg(leg) => leg.from
+    :walk(walk) => walk.from
+  }
+}
+
+pub fn Step.to(self) -> StageId {
+  match self {
+    :leg(leg) => leg.to
+    :walk(walk) => walk.to
+  }
+}
+
+pub type Ride = List<Step> where not it.is_empty()
+
+pub fn origin_of(ride: Ride) -> StageId { ride[0].from() }
+pub fn destination_of(ride: Ride) -> StageId { ride[ride.size - 1].to() }
+pub fn matatus_of(ride: Ride) -> Int { ride.count(step => step is :leg(_)) }
+
+pub fn minutes_of(ride: Ride) -> Int {
+  ride.sum(step => if step is :walk(walk) { Int(walk.minutes) } else { 0 })
+}
 
 // The leg visits its two stages in that order on a listed route.
-pub spec fn is_listed(routes: [Route], leg: Leg) -> Bool {
+pub spec fn is_on_a_route(routes: [Route], leg: Leg) -> Bool {
   leg.route < routes.size
     and leg.boards_at < leg.alights_at < routes[leg.route].stages.size
     and routes[leg.route].stages[leg.boards_at] == leg.from
     and routes[leg.route].stages[leg.alights_at] == leg.to
 }
 
-// A passenger who takes these legs in turn gets from `origin` to `destination` without walking.
-pub spec fn can_be_ridden(
-  routes: [Route],
-  legs: [Leg],
-  origin: StageId,
-  destination: StageId,
-) -> Bool {
-  legs.size > 0
-    and legs[0].from == origin
-    and legs[legs.size - 1].to == destination
-    and (every leg in legs { is_listed(routes, leg) })
-    and (every i in 1..legs.size { legs[i - 1].to == legs[i].from })
-}
-
-// No ride between the two stages has fewer legs than this.
-pub spec fn takes_at_least(
-  routes: [Route],
-  origin: StageId,
-  destination: StageId,
-  leg_count: Int,
-) -> Bool {
-  every legs: List<Leg> {
-    if can_be_ridden(routes, legs, origin, destination) { legs.size >= leg_count }
+pub spec fn is_listed(network: Network, step: Step) -> Bool {
+  match step {
+    :leg(leg) => is_on_a_route(network.routes, leg)
+    :walk(walk) => {
+      network.walks.has(walk) or network.walks.has(Walk { ..walk, from: walk.to, to: walk.from })
+    }
   }
 }
 
-pub spec fn are_joined(routes: [Route], origin: StageId, destination: StageId) -> Bool {
-  any legs: List<Leg> { can_be_ridden(routes, legs, origin, destination) }
+// A passenger who takes these steps in turn gets from `origin` to `destination`.
+pub spec fn can_be_ridden(
+  network: Network,
+  steps: [Step],
+  origin: StageId,
+  destination: StageId,
+) -> Bool {
+  steps.size > 0
+    and steps[0].from() == origin
+    and steps[steps.size - 1].to() == destination
+    and (every step in steps { is_listed(network, step) })
+    and (every i in 1..steps.size { steps[i - 1].to() == steps[i].from() })
 }
 
-// Rides are compared by these fields, in this order.
-data Cost { legs: Int, unpreferred_legs: Int = 0, stops: Int }
+pub spec fn matatus_taken(steps: [Step]) -> Int { steps.count(step => step is :leg(_)) }
 
-Cost is Ordered
+pub spec fn minutes_walked(steps: [Step]) -> Int {
+  steps.sum(step => if step is :walk(walk) { Int(walk.minutes) } else { 0 })
+}
 
-// The cheapest known way to a stage. The origin's has no leg.
-data Arrival { cost: Cost, last_leg: Leg? }
+// The ride joins the two stages within the limit. No other that does has fewer matatus, or as many
+// and less walking.
+pub spec fn is_best(
+  network: Network,
+  ride: [Step],
+  origin: StageId,
+  destination: StageId,
+  limit: Int,
+) -> Bool {
+  can_be_ridden(network, ride, origin, destination)
+    and minutes_walked(ride) <= limit
+    and every other: List<Step> {
+      if can_be_ridden(network, other, origin, destination) and minutes_walked(other) <= limit {
+        matatus_taken(ride) < matatus_taken(other)
+          or (matatus_taken(ride) == matatus_taken(other)
+            and minutes_walked(ride) <= minutes_walked(other))
+      }
+    }
+}
 
-// Returns the ride with the fewest changes. Ties go to the one with the most legs on `preferred`
-// routes, and then to the fewest stops. Returns none if no routes join the two stages, or if
-// they're the same stage.
+pub spec fn are_joined_within(
+  network: Network,
+  origin: StageId,
+  destination: StageId,
+  limit: Int,
+) -> Bool {
+  any steps: List<Step> {
+    can_be_ridden(network, steps, origin, destination) and minutes_walked(steps) <= limit
+  }
+}
+
+// Returns the ride with the fewest matatus, of those that walk for at most `limit` minutes. Ties go
+// to the fewest minutes, then the most legs on `preferred` routes, then the fewest stops, and then
+// the fewest walks. Returns none if there's no such ride, or if the two stages are the same.
 pub fn find(
   network: Network,
   origin: StageId,
   destination: StageId,
+  limit: Int,
   preferred: [Size] = [],
 ) -> Ride? {
-  claim if result is some(ride) { can_be_ridden(network.routes, ride, origin, destination) }
-  claim if result is some(ride) {
-    takes_at_least(network.routes, origin, destination, ride.size)
-  }
-
+  require limit >= 0
+  claim if result is some(ride) { is_best(network, ride, origin, destination, limit) }
   claim (result is not none)
-    == (origin != destination and are_joined(network.routes, origin, destination))
+    == (origin != destination and are_joined_within(network, origin, destination, limit))
 
   if origin == destination { return none }
 
-  var arrivals = List<Arrival?>.filled(network.stages.size, none), legs_taken = 0
-  arrivals[Int(origin)] = Arrival { cost: Cost { legs: 0, stops: 0 }, last_leg: none }
+  walks = walks_by_stage(network)
+  var search = Search(network, origin), round_start: Size = 0
+  search.spread(walks, limit, round_start)
 
-  // Each round reaches the stages that take one more leg.
-  while arrivals[Int(destination)] is none {
-    invariant are_sound(network.routes, arrivals) and legs_to(arrivals, origin) == 0
+  // Each round takes one more matatu, from where the last round arrived, and then walks on.
+  while search.cheapest[Int(destination)] is none {
+    if round_start == search.arrivals.size { return none }
 
-    // Only the stages that the last round reached have legs left to try.
-    invariant take_at_most(arrivals, legs_taken)
-      and are_explored(network.routes, arrivals, legs_taken)
-
-    if not arrivals.any(arrival => arrival?.cost.legs == legs_taken) {
-      proof nothing_else_is_joined(network.routes, arrivals, origin, destination, legs_taken)
-      return none
-    }
-
+    waiting = search.cheapest.map(at => if (try at) >= round_start { at } else { none })
+    round_start = search.arrivals.size
     for route in 0..network.routes.size {
-      invariant are_explored(network.routes, arrivals, legs_taken)
-      invariant every leg: Leg {
-        if is_listed(network.routes, leg) and leg.route < route {
-          is_tried(arrivals, leg, legs_taken)
-        }
-      }
-
-      ride_along(network.routes, route, preferred.has(route), legs_taken, edit arrivals)
+      search.ride_along(network, route, preferred.has(route), waiting)
     }
 
-    legs_taken += 1
+    search.spread(walks, limit, round_start)
   }
 
-  proof no_ride_is_shorter(network.routes, arrivals, origin, destination, legs_taken)
-  trace_back(network.routes, arrivals, origin, destination)
+  search.trace_back(search.cheapest[Int(destination)] else panic("it was reached"))
 }
 
-// Boards the route at the stages that take `legs_taken` legs, and records each cheaper arrival.
-fn ride_along(
-  routes: [Route],
-  route: Size,
-  is_preferred: Bool,
-  legs_taken: Int,
-  edit arrivals: [Arrival?],
-) {
-  proved require are_sound(routes, arrivals) and take_at_most(arrivals, legs_taken + 1)
-  claim are_sound(routes, arrivals) and extends(arrivals, old arrivals, legs_taken + 1)
-  claim every leg: Leg {
-    if is_listed(routes, leg) and leg.route == route { is_tried(arrivals, leg, legs_taken) }
+// Item n has the walks that start at stage n.
+fn walks_by_stage(network: Network) -> List<List<Step>> {
+  var steps = List.filled(network.stages.size, List<Step>())
+  for walk in network.walks {
+    steps[Int(walk.from)].push(:walk(walk))
+    steps[Int(walk.to)].push(:walk(Walk { ..walk, from: walk.to, to: walk.from }))
   }
 
-  stages = routes[route].stages
-  var boards_at: Size = 0, aboard: Cost? = none
+  steps
+}
+
+// Ways to a stage are compared by these fields, in this order. The rounds are what puts the fewest
+// matatus first. A way with more of them is still kept if it walks less, since only it may leave
+// enough of the limit for the rest of the ride.
+data Cost {
+  minutes: Int = 0,
+  legs: Int = 0,
+  unpreferred_legs: Int = 0,
+  stops: Int = 0,
+  walks: Int = 0,
+}
+
+Cost is Ordered
+
+// A way to a stage. `previous` is where the way to the start of its last step is in the arrivals.
+data Arrival { stage: StageId, cost: Cost, last_step: Step?, previous: Size }
+
+// The origin is the first arrival. None is ever replaced, since later ones may go on from it.
+// `cheapest` has the position of each stage's cheapest one.
+type Search { arrivals: List<Arrival>, cheapest: List<Size?> }
+
+fn Search.new(network: Network, origin: StageId) -> Search {
+  var cheapest = List<Size?>.filled(network.stages.size, none)
+  cheapest[Int(origin)] = 0
+  Search {
+    arrivals: [Arrival { stage: origin, cost: Cost {}, last_step: none, previous: 0 }],
+    cheapest,
+  }
+}
+
+fn Search.is_improved_by(self, stage: StageId, cost: Cost) -> Bool {
+  if @cheapest[Int(stage)] is some(at) { cost < @arrivals[at].cost } else { true }
+}
+
+fn Search.arrive(edit self, previous: Size, step: Step, cost: Cost) {
+  @cheapest[Int(step.to())] = @arrivals.size
+  @arrivals.push(Arrival { stage: step.to(), cost, last_step: step, previous })
+}
+
+// Boards the route at each stage that has a `waiting` arrival, and records each cheaper one.
+fn Search.ride_along(
+  edit self,
+  network: Network,
+  route: Size,
+  is_preferred: Bool,
+  waiting: [Size?],
+) {
+  stages = network.routes[route].stages
+  var boards_at: Size = 0, previous: Size = 0, aboard: Cost? = none
   for at, stage in stages {
-    invariant are_sound(routes, arrivals) and extends(arrivals, old arrivals, legs_taken + 1)
-    invariant if aboard is some(cost) {
-      boards_at < at
-        and legs_to(arrivals, stages[boards_at]) == legs_taken
-        and cost.legs == legs_taken + 1
-    }
-
-    invariant every i in 0..at {
-      if legs_to(old arrivals, stages[i]) == legs_taken {
-        aboard is not none and every j in i + 1..at { legs_to(arrivals, stages[j]) is not none }
-      }
-    }
-
     if edit aboard is some(cost) {
       cost.stops += 1
-      if is_cheaper(cost, arrivals[Int(stage)]?.cost) {
+      if @is_improved_by(stage, cost) {
         leg = Leg { route, from: stages[boards_at], to: stage, boards_at, alights_at: at }
-        arrivals[Int(stage)] = Arrival { cost, last_leg: leg }
+        @arrive(previous, :leg(leg), cost)
       }
     }
 
-    if arrivals[Int(stage)] is some(waiting) and waiting.cost.legs == legs_taken {
-      unpreferred_legs = waiting.cost.unpreferred_legs + if is_preferred { 0 } else { 1 }
-      boarded = Cost { ..waiting.cost, legs: legs_taken + 1, unpreferred_legs }
-      if is_cheaper(boarded, aboard) { (boards_at, aboard) = (at, copy boarded) }
+    if waiting[Int(stage)] is some(arrival) {
+      var boarded = copy @arrivals[arrival].cost
+      boarded.legs += 1
+      if not is_preferred { boarded.unpreferred_legs += 1 }
+      if is_cheaper(boarded, aboard) { (boards_at, previous, aboard) = (at, arrival, copy boarded) }
     }
   }
 }
@@ -161,33 +217,45 @@ fn is_cheaper(cost: Cost, best: Cost?) -> Bool {
   if best is some(known) { cost < known } else { true }
 }
 
-fn trace_back(
-  routes: [Route],
-  arrivals: [Arrival?],
-  origin: StageId,
-  destination: StageId,
-) -> Ride {
-  proved require are_sound(routes, arrivals) and origin != destination
-  proved require legs_to(arrivals, origin) == 0 and legs_to(arrivals, destination) is not none
-  claim can_be_ridden(routes, result, origin, destination)
-  claim legs_to(arrivals, destination) == result.size
-
-  var legs = List<Leg>(), stage = destination
-  while stage != origin {
-    invariant if legs.is_empty() {
-      stage == destination
-    } else {
-      can_be_ridden(routes, legs, stage, destination)
+// Goes on from the arrivals since `start`, by as many of the steps in a row as the limit allows.
+// This is Dijkstra's method. Its ties go by stage, and not by the order of arrival, so that two
+// readings of one trip can't get different rides that read the same.
+fn Search.spread(edit self, steps_by_stage: [List<Step>], limit: Int, start: Size) {
+  var queue = Heap<(Cost, StageId)>()
+  for at in start..@arrivals.size {
+    Arrival { stage, cost, .. } = @arrivals[at]
+    if @cheapest[Int(stage)] == at and not steps_by_stage[Int(stage)].is_empty() {
+      queue.push((cost, stage), (a, b) => a < b)
     }
-
-    invariant legs_to(arrivals, stage) is some(left)
-      and legs_to(arrivals, destination) is some(all)
-      and all == left + legs.size
-
-    leg = arrivals[Int(stage)]?.last_leg else panic("every leg starts at a stage that was reached")
-    legs.insert(0, leg)
-    stage = leg.from
   }
 
-  legs
+  while queue.pop((a, b) => a < b) is some((cost, stage)) {
+    at = @cheapest[Int(stage)] else panic("only a stage that was reached is queued")
+    if @arrivals[at].cost != cost { continue }
+
+    for step in steps_by_stage[Int(stage)] {
+      next = cost.after(step)
+      if next.minutes <= limit and @is_improved_by(step.to(), next) {
+        @arrive(at, step, next)
+        queue.push((next, step.to()), (a, b) => a < b)
+      }
+    }
+  }
+}
+
+fn Cost.after(self, step: Step) -> Cost {
+  match step {
+    :leg(_) => Cost { ..self, legs: @legs + 1 }
+    :walk(walk) => Cost { ..self, minutes: @minutes + walk.minutes, walks: @walks + 1 }
+  }
+}
+
+fn Search.trace_back(self, last: Size) -> Ride {
+  var steps = List<Step>(), at = last
+  while @arrivals[at].last_step is some(step) {
+    steps.insert(0, step)
+    at = @arrivals[at].previous
+  }
+
+  steps
 }

@@ -1,34 +1,63 @@
 import random
-import ./helpers { id_of, least_costs, network_of, sample }
+import ./helpers { Effort, Footpath, id_of, least_costs, network_of, random_walks, sample }
 import ./network { Stage }
 
-fn ride_between(origin: Str, destination: Str) -> Text {
-  network = sample()
-  ride = find(network, id_of(network, origin), id_of(network, destination)) else return "none"
-  ride.map(leg => "{network.routes[leg.route].name} to {network.stages[leg.to].code}").join(", ")
+fn ride_on(network: Network, origin: Str, destination: Str, limit: Int = 20) -> Text {
+  ride =
+    find(network, id_of(network, origin), id_of(network, destination), limit) else return "none"
+  steps = ride.map(step => {
+    way = if step is :leg(leg) { network.routes[leg.route].name } else { "walk" }
+    "{way} to {network.stages[step.to()].code}"
+  })
+
+  steps.join(", ")
 }
 
-fn plain_network(stage_count: Int, routes: [List<Int>]) -> Network {
+fn plain_network(stage_count: Int, routes: [List<Int>], walks: [Footpath] = []) -> Network {
   stages = List.filled_by(stage_count, n => Stage { code: "{n}", name: "{n}", neighborhood: none })
-  network_of(stages, routes)
+  network_of(stages, routes, walks)
 }
 
 test "rides on the sample network" {
-  expect ride_between("kencom", "yaya") == "46 to yaya"
-  expect ride_between("karen", "rongai") == "111 to railways, 125 to rongai"
-  expect ride_between("githurai", "gpo") == "45 to odeon, 48 to yaya, 46 to gpo"
-  expect ride_between("yaya", "yaya") == "none"
+  expect ride_on(sample(), "kencom", "yaya") == "46 to yaya"
+  expect ride_on(sample(), "karen", "rongai") == "111 to railways, 125 to rongai"
+  expect ride_on(sample(), "githurai", "gpo") == "45 to odeon, 48 to yaya, 46 to gpo"
+  expect ride_on(sample(), "yaya", "yaya") == "none"
 }
 
 test "a route isn't ridden backward" {
-  network = plain_network(2, [[0, 1]])
-  expect find(network, id_of(network, "1"), id_of(network, "0")) is none
+  expect ride_on(plain_network(2, [[0, 1]]), "1", "0") == "none"
 }
 
 test "a long direct ride beats a short one with a change" {
-  network = plain_network(6, [[0, 1], [1, 5], [0, 2, 3, 4, 5]])
-  ride = find(network, id_of(network, "0"), id_of(network, "5")) else panic("there's a ride")
-  expect ride.map(leg => leg.route) == [2]
+  expect ride_on(plain_network(6, [[0, 1], [1, 5], [0, 2, 3, 4, 5]]), "0", "5") == "2 to 5"
+}
+
+test "a matatu replaces a walk if that leaves enough of the limit for a later one" {
+  walks = [Footpath { from: 1, to: 0, minutes: 10 }, Footpath { from: 2, to: 3, minutes: 15 }]
+  network = plain_network(4, [[0, 1], [1, 2]], walks)
+  expect ride_on(network, "0", "3", limit: 25) == "walk to 1, 1 to 2, walk to 3"
+  expect ride_on(network, "0", "3", limit: each(24, 15)) == "0 to 1, 1 to 2, walk to 3"
+  expect ride_on(network, "0", "3", limit: 14) == "none"
+}
+
+fn effort_of(ride: Ride, preferred: [Size]) -> Effort {
+  var effort = Effort {}
+  for step in ride {
+    match step {
+      :leg(leg) => {
+        effort.legs += 1
+        effort.stops += leg.alights_at - leg.boards_at
+        if not preferred.has(leg.route) { effort.unpreferred += 1 }
+      }
+      :walk(walk) => {
+        effort.walks += 1
+        effort.minutes += walk.minutes
+      }
+    }
+  }
+
+  effort
 }
 
 test "every ride is as cheap as a slow search's, and none is missed" (seed: u32) {
@@ -36,21 +65,20 @@ test "every ride is as cheap as a slow search's, and none is missed" (seed: u32)
   stage_count = 2 + rng.below(10)
   routes =
     List.filled_by(rng.below(9), _ => List.filled_by(2 + rng.below(5), _ => rng.below(stage_count)))
-  network = plain_network(stage_count, routes)
   preferred = List<Size>.filled_by(rng.below(4), _ => rng.below(9))
-  for origin in 0..stage_count {
-    least = least_costs(stage_count, routes, preferred, origin)
-    for destination in 0..stage_count {
-      if destination == origin { continue }
-      ride = find(network, id_of(network, "{origin}"), id_of(network, "{destination}"), preferred)
-      cost = ride.map(
-        legs => (
-          Int(legs.size),
-          Int(legs.count(leg => not preferred.has(leg.route))),
-          legs.sum(leg => leg.alights_at - leg.boards_at),
-        )
-      )
-      expect cost == least.get(destination)
+
+  // The walks are short, so that different rides often take as many minutes.
+  some_walks = random_walks(edit rng, stage_count, rng.below(16), longest: 4)
+  for (walks, limit) in [(some_walks[..0], 20), (some_walks[..], rng.below(12))] {
+    network = plain_network(stage_count, routes, walks)
+    for origin in 0..stage_count {
+      least = least_costs(routes, walks, preferred, origin, limit)
+      for destination in 0..stage_count {
+        if destination == origin { continue }
+        (from, to) = (id_of(network, "{origin}"), id_of(network, "{destination}"))
+        ride = find(network, from, to, limit, preferred)
+        expect ride.map(steps => effort_of(steps, preferred)) == least.get(destination)
+      }
     }
   }
 }

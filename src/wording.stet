@@ -4,7 +4,7 @@ import printf
 import ./cleaner
 import ./network { Network, Stage, StageId, have_plain_codes }
 import ./readings { Obstacle, Reading }
-import ./rides { Leg, Ride, destination_of, origin_of }
+import ./rides { Ride, Step, destination_of, matatus_of, minutes_of, origin_of }
 
 part proofs/wording
 
@@ -53,14 +53,27 @@ fn label(stage: Stage, clean: Map<Text, Text>) -> Label {
 fn Wording.trip(self, from: StageId, to: StageId) -> Text { "{@labels[from]} to {@labels[to]}" }
 
 pub fn Wording.ride(self, ride: Ride) -> List<Text> {
-  changes = if ride.size == 1 { "direct" } else { (ride.size - 1).with_noun("change", "changes") }
-  ["{@trip(origin_of(ride), destination_of(ride))}, {changes}"] + ride.map(leg => "  {@leg(leg)}")
+  changes = match matatus_of(ride) {
+    0 => ""
+    1 => ", direct"
+    matatus => ", {(matatus - 1).with_noun("change", "changes")}"
+  }
+
+  minutes = minutes_of(ride)
+  walking = if minutes == 0 { "" } else { ", {minutes} min walk" }
+  ["{@trip(origin_of(ride), destination_of(ride))}{changes}{walking}"]
+    + ride.map(step => "  {@step(step)}")
 }
 
-fn Wording.leg(self, leg: Leg) -> Text {
-  sign = @routes[leg.route]
-  stops = (leg.alights_at - leg.boards_at).with_noun("stop", "stops")
-  "Take the {sign.name} towards {sign.terminus}: {@trip(leg.from, leg.to)}, {stops}"
+fn Wording.step(self, step: Step) -> Text {
+  match step {
+    :leg(leg) => {
+      sign = @routes[leg.route]
+      stops = (leg.alights_at - leg.boards_at).with_noun("stop", "stops")
+      "Take the {sign.name} towards {sign.terminus}: {@trip(leg.from, leg.to)}, {stops}"
+    }
+    :walk(walk) => "Walk from {@trip(walk.from, walk.to)}, {walk.minutes} min"
+  }
 }
 
 table Doubt   | question: Str {
@@ -131,11 +144,18 @@ spec fn is_same_trip(a: Ride, b: Ride) -> Bool {
 }
 
 fn Wording.description(self, ride: Ride, doubt: Doubt) -> Text {
-  routes = ride.map(leg => @routes[leg.route].name).join(" then ")
+  ways = ride.map(step => @way(step)).join(" then ")
   match doubt {
-    :origin => "{@labels[origin_of(ride)]}, by {routes}"
-    :destination => "{@labels[destination_of(ride)]}, by {routes}"
-    :trip => "{@trip(origin_of(ride), destination_of(ride))}, by {routes}"
+    :origin => "{@labels[origin_of(ride)]}, by {ways}"
+    :destination => "{@labels[destination_of(ride)]}, by {ways}"
+    :trip => "{@trip(origin_of(ride), destination_of(ride))}, by {ways}"
+  }
+}
+
+fn Wording.way(self, step: Step) -> Text {
+  match step {
+    :leg(leg) => @routes[leg.route].name
+    :walk(walk) => "{walk.minutes} min walk"
   }
 }
 
