@@ -3,11 +3,10 @@ import ./cleaner { Cleaner, Word }
 import ./decision
 import ./network { Network, have_plain_codes }
 import ./readings
+import ./requests { Request }
 import ./rides { Ride }
 import ./vocabulary { Vocabulary }
 import ./wording { Wording }
-
-const usual_limit = 20  // minutes of walking in one ride
 
 pub type Desk {
   network: Network,
@@ -30,6 +29,7 @@ pub fn Desk.reply(edit self, message: Str) -> Reply { @reply_to_words(Cleaner.wo
 // A request names two stages, so a number by itself can only be the answer to a question.
 fn Desk.reply_to_words(edit self, words: [Word]) -> Reply {
   spec is_number = words.size == 1 and every byte in words[0].bytes { byte.is_digit() }
+  spec request = requests.parse(words)
 
   // Answering n gives choice n, and any other number is refused.
   claim if is_number {
@@ -45,7 +45,7 @@ fn Desk.reply_to_words(edit self, words: [Word]) -> Reply {
 
   // The passenger is told what was decided, and the choices that are kept are the ones listed.
   claim if not is_number {
-    match decision.decide(@network, readings.all(@vocabulary, words), usual_limit) {
+    match decision.decide(@network, readings.all(@vocabulary, request.words), request.limit) {
       :ride(ride) => result == Reply { lines: @wording.ride(ride) } and @choices.is_empty()
       :question(choices) => {
         result == Reply { lines: @wording.question(choices) } and @choices == choices
@@ -62,7 +62,7 @@ fn Desk.reply_to_words(edit self, words: [Word]) -> Reply {
   if words is [word] and word.bytes.all(byte => byte.is_digit()) {
     @reply_to_answer(word)
   } else {
-    @reply_to_request(words)
+    @reply_to_request(requests.parse(words))
   }
 }
 
@@ -74,8 +74,8 @@ fn Desk.reply_to_answer(self, digits: Str) -> Reply {
   }
 }
 
-fn Desk.reply_to_request(edit self, words: [Word]) -> Reply {
-  match decision.decide(@network, readings.all(@vocabulary, words), usual_limit) {
+fn Desk.reply_to_request(edit self, request: Request) -> Reply {
+  match decision.decide(@network, readings.all(@vocabulary, request.words), request.limit) {
     :ride(ride) => {
       @choices.clear()
       Reply { lines: @wording.ride(ride) }
@@ -89,7 +89,7 @@ fn Desk.reply_to_request(edit self, words: [Word]) -> Reply {
       refusal(@wording.no_ride(best))
     }
     :not_understood => {
-      reason = @wording.not_understood(readings.obstacle(@vocabulary, words))
+      reason = @wording.not_understood(readings.obstacle(@vocabulary, request.words))
       refusal(reason + wording.open_question(@choices.size))
     }
   }

@@ -32,6 +32,10 @@ const filler_words = """
 
 const max_typos = 2
 
+// Filler that stands for a limit on walking. No clean name has a "#", and this has more of them
+// than typos are forgiven, so it's never part of a name.
+pub const limit_mark = "###"
+
 // In a very short name, such as GPO, one letter is enough to make another word.
 table typos_forgiven(name_length: Size) -> Int {
   0..=3 => 0
@@ -94,6 +98,7 @@ fn Vocabulary.of_clean(network: Network, clean: Map<Text, Text>) -> Vocabulary {
   vocabulary.add("2", :short_to)
   for word in via_words.words() { vocabulary.add(word, :via) }
   for word in filler_words.words() { vocabulary.add(word, :filler) }
+  vocabulary.add(limit_mark, :filler)
 
   for id: StageId, stage in network.stages {
     invariant vocabulary.knows_just(network.stages[..Int(id)], clean)

@@ -143,3 +143,122 @@ test "choices are listed by matatus and then by minutes, and name each walk" {
       3. Odeon (CBD), by 5 min walk then 8 min walk then 125
     """
 }
+
+const rongai_without_walking = """
+  Kencom (CBD) to Rongai, 2 changes
+    Take the 7C towards Community: Kencom (CBD) to Community (Upper Hill), 2 stops
+    Take the 111 towards Railways: Community (Upper Hill) to Railways (CBD), 1 stop
+    Take the 125 towards Rongai: Railways (CBD) to Rongai, 1 stop
+  """
+
+test "the lowest limit in a request counts, and holds for that request alone" {
+  var desk = Desk(town())
+  for (message, expected) in [
+    ("kencom to rongai, no walking", rongai_without_walking),
+    ("Walk 8min from kencom to rongai", rongai_with_a_walk),
+    ("kencom walk 7 minutes to rongai walk 30 mins", rongai_without_walking),
+    ("kencom to rongai", rongai_with_a_walk),
+  ] {
+    expect desk.reply(message).lines.join("\n") == expected
+  }
+
+  expect replies(town(), ["kencom hadi gpo bila kutembea"]) == """
+    Kencom (CBD) to GPO (CBD), direct
+      Take the 7C towards Community: Kencom (CBD) to GPO (CBD), 1 stop
+    """
+}
+
+test "a limit may be above the usual one" {
+  limit = each("28", "99999999999999999999")
+  expect replies(town(), ["railways to arboretum walk {limit} min"]) == """
+    Railways (CBD) to Arboretum (Kileleshwa), direct, 28 min walk
+      Walk from Railways (CBD) to Kencom (CBD), 8 min
+      Walk from Kencom (CBD) to Odeon (CBD), 5 min
+      Take the 23 towards Kangemi: Odeon (CBD) to Westlands, 1 stop
+      Walk from Westlands to Arboretum (Kileleshwa), 15 min
+    """
+}
+
+test "a limit changes nothing if no walks are listed" {
+  expect replies(town(none), ["kencom to rongai walk 60 min"]) == rongai_without_walking
+  expect replies(town(none), ["kencom to odeon no walking"])
+    == "REFUSED\nNo listed routes go from Kencom (CBD) to Odeon (CBD)."
+}
+
+const not_two_stages = "REFUSED\nPlease name two stages: from where, and to where?"
+
+test "a limit by itself is refused, and a number with one answers no question" {
+  (message, refusal) = each(
+    ("no walking", not_two_stages),
+    ("walk 1 min", not_two_stages),
+    ("1 no walking", "REFUSED\nI don't know \"1\"."),
+  )
+
+  expect replies(town(), ["town to rongai", message, "2"])
+    .ends_with("\n{refusal}\n  Or answer with a number from 1 to 3.\n{rongai_with_a_walk}")
+}
+
+test "a limit rules out readings, and holds for the choices" {
+  expect replies(town(), ["town to kangemi no walking", "town to gpo walk 7 min", "3"]) == """
+    Odeon (CBD) to Kangemi, direct
+      Take the 23 towards Kangemi: Odeon (CBD) to Kangemi, 2 stops
+    Which stage did you mean to start from?
+      1. Kencom (CBD), by 7 min walk
+      2. Odeon (CBD), by 5 min walk then 7C
+      3. Railways (CBD), by 111 then 7C then 7 min walk
+    Railways (CBD) to GPO (CBD), 1 change, 7 min walk
+      Take the 111 towards Karen: Railways (CBD) to Community (Upper Hill), 1 stop
+      Take the 7C towards Kencom: Community (Upper Hill) to Kencom (CBD), 1 stop
+      Walk from Kencom (CBD) to GPO (CBD), 7 min
+    """
+}
+
+fn kilimani() -> Network {
+  network_files.parse(
+    stages_csv: """
+      id,name,neighborhood
+      total-h,Total,Hurlingham
+      total-w,Total,Westlands
+      westlands,Westlands,Westlands
+      yaya,Yaya,Kilimani
+      kaw,Kawangware,
+      kaw46,Kawangware 46,
+      """,
+    routes_csv: "route,stages\n46,total-h yaya kaw kaw46\n23,total-w westlands yaya\n",
+    nicknames_csv: "nickname,stage\nSafari Walk,yaya\n",
+    walks_csv: "from,to,minutes\nkaw,kaw46,10\n",
+  )
+}
+
+test "a limit's words mean nothing else, and divide the words on either side" {
+  request = each("yaya to kawangware walk 46 min", "yaya to kawangware no walking 46")
+  expect replies(kilimani(), [request]) == """
+    Yaya (Kilimani) to Kawangware, direct
+      Take the 46 towards Kawangware 46: Yaya (Kilimani) to Kawangware, 1 stop
+    """
+
+  expect replies(kilimani(), ["total to yaya walk 23 min"]) == """
+    Which stage did you mean to start from?
+      1. Total (Hurlingham), by 46
+      2. Total (Westlands), by 23
+    """
+
+  label = each("Total (Westlands) walk 2 min", "total walk 2 min westlands")
+  expect replies(kilimani(), [label]) == not_two_stages
+}
+
+test "unknown words are reported without the limits among them" {
+  (request, unknown) = each(
+    ("yaya to kawangware no walkin", `"walkin"`),
+    ("yaya to kawangware walk 46", `"walk"`),
+    ("thika no walking ruiru", `"thika" or "ruiru"`),
+    ("westlands to safari walk 5 min", `"safari"`),
+  )
+
+  expect replies(kilimani(), [request]) == "REFUSED\nI don't know {unknown}."
+}
+
+test "outside a limit, its words may be part of a name" {
+  expect replies(kilimani(), ["westlands to safari walk walk 5 min"])
+    == replies(kilimani(), ["westlands to yaya"])
+}
