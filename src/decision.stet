@@ -1,5 +1,5 @@
 // Decides whether a request's readings settle on one ride.
-import ./network { Network }
+import ./network { Network, StageId }
 import ./ranking
 import ./readings { Reading }
 import ./rides { Ride, destination_of, matatus_of, minutes_of, origin_of }
@@ -7,8 +7,11 @@ import ./rides { Ride, destination_of, matatus_of, minutes_of, origin_of }
 pub type Decision =
   | ride(Ride)
   | question(choices: List<Ride>)
-  | no_ride(best: List<Reading>)
+  | no_ride(List<MissedTrip>)
   | not_understood
+
+// A trip that has no ride within the limit. `least_walking` is none unless it has one beyond it.
+pub data MissedTrip { origin: StageId, destination: StageId, least_walking: Int? }
 
 // The rides that the passenger is told of.
 pub spec fn offers(decision: Decision, ride: Ride) -> Bool {
@@ -34,9 +37,10 @@ pub fn decide(network: Network, readings: [Reading], limit: Int) -> Decision {
   }
 
   // Nobody is told that there's no ride when there is one.
-  claim if result is :no_ride(tried) {
-    tried == ranking.best(readings)
-      and every reading in tried { not has_ride(network, reading, limit) }
+  claim if result is :no_ride(trips) {
+    trips.size == ranking.best(readings).size and every at, reading in ranking.best(readings) {
+      not has_ride(network, reading, limit) and explains(network, trips[at], reading)
+    }
   }
 
   // Nothing else is offered, not even when the best readings have no ride and a worse one has. And
@@ -55,7 +59,7 @@ pub fn decide(network: Network, readings: [Reading], limit: Int) -> Decision {
 
   choices = distinct_rides(network, best, limit)
   match choices {
-    [] => :no_ride(best)
+    [] => :no_ride(missed_trips(network, best))
     [only] => :ride(only)
     else => :question(choices)
   }
@@ -69,6 +73,18 @@ pub spec fn has_ride(network: Network, reading: Reading, limit: Int) -> Bool {
 // The ride joins the reading's two ends, within the limit, with the fewest matatus that it allows.
 pub spec fn serves(network: Network, reading: Reading, limit: Int, ride: Ride) -> Bool {
   rides.is_best(network, ride, reading.origin.stage, reading.destination.stage, limit)
+}
+
+// The trip is the reading's, and has the least walking that any of its rides takes.
+pub spec fn explains(network: Network, trip: MissedTrip, reading: Reading) -> Bool {
+  MissedTrip { origin, destination, least_walking } = trip
+  origin == reading.origin.stage
+    and destination == reading.destination.stage
+    and match least_walking {
+      some(minutes) =>
+        origin != destination and rides.is_least_walking(network, origin, destination, minutes)
+      none => origin == destination or not rides.are_joined(network, origin, destination)
+    }
 }
 
 pub spec fn serves_one_of(network: Network, readings: [Reading], limit: Int, ride: Ride) -> Bool {
@@ -88,5 +104,19 @@ fn distinct_rides(network: Network, readings: [Reading], limit: Int) -> List<Rid
   found = Set.of(readings.filter_map(reading => ride_for(network, reading, limit)))
   found.keys().sorted_by(ride => {
     (matatus_of(ride), minutes_of(ride), origin_of(ride), destination_of(ride))
+  })
+}
+
+fn missed_trips(network: Network, readings: [Reading]) -> List<MissedTrip> {
+  claim result.size == readings.size
+  claim every at, reading in readings { explains(network, result[at], reading) }
+
+  readings.map(reading => {
+    (origin, destination) = (reading.origin.stage, reading.destination.stage)
+    MissedTrip {
+      origin,
+      destination,
+      least_walking: rides.least_walking(network, origin, destination),
+    }
   })
 }

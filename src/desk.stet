@@ -84,9 +84,9 @@ fn Desk.reply_to_request(edit self, request: Request) -> Reply {
       @choices = choices
       Reply { lines: @wording.question(@choices) }
     }
-    :no_ride(best) => {
+    :no_ride(trips) => {
       @choices.clear()
-      refusal(@wording.no_ride(best))
+      refusal(@wording.no_ride(trips))
     }
     :not_understood => {
       reason = @wording.not_understood(readings.obstacle(@vocabulary, request.words))

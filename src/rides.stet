@@ -99,6 +99,21 @@ pub spec fn are_joined_within(
   }
 }
 
+pub spec fn are_joined(network: Network, origin: StageId, destination: StageId) -> Bool {
+  any steps: List<Step> { can_be_ridden(network, steps, origin, destination) }
+}
+
+// Some ride between the two stages walks for this long, and none walks less.
+pub spec fn is_least_walking(
+  network: Network,
+  origin: StageId,
+  destination: StageId,
+  minutes: Int,
+) -> Bool {
+  are_joined_within(network, origin, destination, minutes)
+    and not are_joined_within(network, origin, destination, minutes - 1)
+}
+
 // Returns the ride with the fewest matatus, of those that walk for at most `limit` minutes. Ties go
 // to the fewest minutes, then the most legs on `preferred` routes, then the fewest stops, and then
 // the fewest walks. Returns none if there's no such ride, or if the two stages are the same.
@@ -134,6 +149,28 @@ pub fn find(
   }
 
   search.trace_back(search.cheapest[Int(destination)] else panic("it was reached"))
+}
+
+// Returns the fewest minutes that any ride walks, however many matatus it takes. Returns none if
+// there's no ride, or if the two stages are the same.
+pub fn least_walking(network: Network, origin: StageId, destination: StageId) -> Int? {
+  claim if result is some(minutes) { is_least_walking(network, origin, destination, minutes) }
+  claim (result is not none) == (origin != destination and are_joined(network, origin, destination))
+
+  if origin == destination { return none }
+
+  // Changes cost nothing here, so a leg is as good as its stops one at a time.
+  var steps = walks_by_stage(network)
+  for route, Route { stages, .. } in network.routes {
+    for at in 1..stages.size {
+      leg = Leg { route, from: stages[at - 1], to: stages[at], boards_at: at - 1, alights_at: at }
+      steps[Int(leg.from)].push(:leg(leg))
+    }
+  }
+
+  var search = Search(network, origin)
+  search.spread(steps, limit: none, start: 0)
+  search.arrivals[try search.cheapest[Int(destination)]].cost.minutes
 }
 
 // Item n has the walks that start at stage n.
@@ -220,7 +257,7 @@ fn is_cheaper(cost: Cost, best: Cost?) -> Bool {
 // Goes on from the arrivals since `start`, by as many of the steps in a row as the limit allows.
 // This is Dijkstra's method. Its ties go by stage, and not by the order of arrival, so that two
 // readings of one trip can't get different rides that read the same.
-fn Search.spread(edit self, steps_by_stage: [List<Step>], limit: Int, start: Size) {
+fn Search.spread(edit self, steps_by_stage: [List<Step>], limit: Int?, start: Size) {
   var queue = Heap<(Cost, StageId)>()
   for at in start..@arrivals.size {
     Arrival { stage, cost, .. } = @arrivals[at]
@@ -235,7 +272,8 @@ fn Search.spread(edit self, steps_by_stage: [List<Step>], limit: Int, start: Siz
 
     for step in steps_by_stage[Int(stage)] {
       next = cost.after(step)
-      if next.minutes <= limit and @is_improved_by(step.to(), next) {
+      if limit is some(most) and next.minutes > most { continue }
+      if @is_improved_by(step.to(), next) {
         @arrive(at, step, next)
         queue.push((next, step.to()), (a, b) => a < b)
       }

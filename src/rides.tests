@@ -82,3 +82,22 @@ test "every ride is as cheap as a slow search's, and none is missed" (seed: u32)
     }
   }
 }
+
+test "the least walking is the lowest limit that a slow search finds a ride within" (seed: u32) {
+  var rng = random.new(seed)
+  stage_count = 2 + rng.below(7)
+  routes =
+    List.filled_by(rng.below(5), _ => List.filled_by(2 + rng.below(3), _ => rng.below(stage_count)))
+  walks = random_walks(edit rng, stage_count, rng.below(10), longest: 4)
+  network = plain_network(stage_count, routes, walks)
+  origin = rng.below(stage_count)
+  by_limit = List.filled_by(
+    walks.sum(walk => walk.minutes) + 1,
+    limit => least_costs(routes, walks, [], origin, limit),
+  )
+
+  for destination in 0..stage_count {
+    expect least_walking(network, id_of(network, "{origin}"), id_of(network, "{destination}"))
+      == by_limit.find_where(least => destination != origin and least.has(destination))
+  }
+}

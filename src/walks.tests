@@ -262,3 +262,37 @@ test "outside a limit, its words may be part of a name" {
   expect replies(kilimani(), ["westlands to safari walk walk 5 min"])
     == replies(kilimani(), ["westlands to yaya"])
 }
+
+test "a trip that's too far is told the least walking that any ride takes" {
+  expect replies(town(), ["railways to arboretum walk 19 min", "kencom to ruai"]) == """
+    REFUSED
+    Railways (CBD) to Arboretum (Kileleshwa) needs 20 min of walking. To allow that, ask with "walk 20 min".
+    REFUSED
+    No listed routes go from Kencom (CBD) to Ruai.
+    """
+}
+
+test "a trip that's too far closes the question" {
+  expect replies(town(), ["town to rongai", "kencom to odeon no walking", "1"]).lines()[4..] == [
+    "REFUSED",
+    `Kencom (CBD) to Odeon (CBD) needs 5 min of walking. To allow that, ask with "walk 5 min".`,
+    "REFUSED",
+    "There's no question to answer. Please name two stages: from where, and to where?",
+  ]
+}
+
+test "each best reading gets its own sentence" {
+  network = network_files.parse(
+    stages_csv: "id,name,neighborhood\nr,Shell,Ruaka\nk,Shell,Karen\nn,Shell,Ngara\n",
+    routes_csv: "route,stages\n",
+    nicknames_csv: "nickname,stage\n",
+    walks_csv: "from,to,minutes\nk,r,25\n",
+  )
+
+  expect replies(network, ["shell ruaka to shell"])
+    == "REFUSED\n"
+      + "You're already at Shell (Ruaka). "
+      + "Shell (Ruaka) to Shell (Karen) needs 25 min of walking. "
+      + `To allow that, ask with "walk 25 min". `
+      + "No listed routes go from Shell (Ruaka) to Shell (Ngara)."
+}

@@ -2,8 +2,9 @@
 // first are indented, so that a batch's replies can be told apart.
 import printf
 import ./cleaner
+import ./decision { MissedTrip }
 import ./network { Network, Stage, StageId, have_plain_codes }
-import ./readings { Obstacle, Reading }
+import ./readings { Obstacle }
 import ./rides { Ride, Step, destination_of, matatus_of, minutes_of, origin_of }
 
 part proofs/wording
@@ -159,11 +160,14 @@ fn Wording.way(self, step: Step) -> Text {
   }
 }
 
-pub fn Wording.no_ride(self, readings: [Reading]) -> List<Text> {
-  reasons = readings.map(reading => {
-    (from, to) = (reading.origin.stage, reading.destination.stage)
+pub fn Wording.no_ride(self, trips: [MissedTrip]) -> List<Text> {
+  reasons = trips.map(trip => {
+    (from, to) = (trip.origin, trip.destination)
     if from == to {
       "You're already at {@labels[from]}."
+    } else if trip.least_walking is some(minutes) {
+      "{@trip(from, to)} needs {minutes} min of walking. "
+        + "To allow that, ask with \"walk {minutes} min\"."
     } else {
       "No listed routes go from {@trip(from, to)}."
     }
