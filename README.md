@@ -13,6 +13,17 @@ illustration, so don't travel by it.
       Take the 111 towards Railways: Karen to Railways (CBD), 5 stops
       Take the 125 towards Ongata Rongai: Railways (CBD) to Ongata Rongai (Rongai), 5 stops
 
+A ride may have listed walks, which add up to at most 20 minutes:
+
+    $ tmp/main sample "kencom to rongai"
+    Kencom (CBD) to Ongata Rongai (Rongai), direct, 8 min walk
+      Walk from Kencom (CBD) to Railways (CBD), 8 min
+      Take the 125 towards Ongata Rongai: Railways (CBD) to Ongata Rongai (Rongai), 5 stops
+
+A request can set its own limit with "walk 30 min" (or "mins", or "minutes"), "no walking" or "bila
+kutembea". Within the limit you get the fewest matatus, and then the least walking. If every ride
+walks too far, you're told the lowest limit that would allow one.
+
 A neighborhood or a route chooses among stages that share a name:
 
     $ tmp/main sample "to total in westlands from tao, route 23"
@@ -37,7 +48,7 @@ question:
     $ tmp/main sample "total to kangemi" 1
     Which stage did you mean to start from?
       1. Total (Westlands), by 23
-      2. Total (Hurlingham), by 46 then 48 then 23
+      2. Total (Hurlingham), by 46 then 5 min walk then 23
     Total (Westlands) to Kangemi, direct
       Take the 23 towards Kangemi: Total (Westlands) to Kangemi, 1 stop
 

@@ -6,7 +6,9 @@ import ./readings { Reading }
 pub const stages_csv: Str = embed "../sample/stages.csv"
 pub const routes_csv: Str = embed "../sample/routes.csv"
 pub const nicknames_csv: Str = embed "../sample/nicknames.csv"
+pub const walks_csv: Str = embed "../sample/walks.csv"
 
+// This leaves out the walks, so that only routes join the stages.
 pub fn sample() -> Network { network_files.parse(stages_csv, routes_csv, nicknames_csv) }
 
 pub fn id_of(network: Network, code: Str) -> StageId {

@@ -72,6 +72,20 @@ test "a missing or bad file stops the command" with scenarios {
   })
 }
 
+test "the sample's walks join its stages in town" with scenarios {
+  with_tool(() => {
+    write_file("net/walks.csv", helpers.walks_csv)
+    expect run_command("net 'kencom to rongai'") == CommandResult {
+      stdout: """
+        Kencom (CBD) to Ongata Rongai (Rongai), direct, 8 min walk
+          Walk from Kencom (CBD) to Railways (CBD), 8 min
+          Take the 125 towards Ongata Rongai: Railways (CBD) to Ongata Rongai (Rongai), 5 stops
+
+        """,
+    }
+  })
+}
+
 test "a list of walks that's bad or can't be read stops the command" with scenarios {
   with_tool(() => {
     write_file("net/walks.csv", "from,to,minutes\nkencom,railways,8\nrailways,kencom,8\n")
