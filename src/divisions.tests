@@ -4,7 +4,7 @@
 import random { Rng }
 import ./cleaner { Cleaner, Word }
 import ./desk { Desk }
-import ./helpers { least_costs, network_of, plain_count }
+import ./helpers { Effort, Footpath, least_costs, network_of, plain_count, random_walks }
 import ./network { Stage }
 import ./vocabulary { Vocabulary }
 
@@ -16,7 +16,7 @@ const names: List<Text> = [
 const areas: List<Text> = ["kamakis", "upper hill", "upper hills", "ruaka"]
 const route_count = 4
 
-data World { stages: List<Stage>, routes: List<List<Int>> }
+data World { stages: List<Stage>, routes: List<List<Int>>, walks: List<Footpath> }
 
 type Kind = stage(Int) | area(Text) | route(Size) | from | to | two | via | filler
 data Phrase { start: Int, end: Int, kind: Kind, typos: Int }
@@ -39,7 +39,8 @@ fn random_world(edit rng: Rng) -> World {
   }
 
   routes = List.filled_by(route_count, _ => List.filled_by(7, _ => rng.below(stages.size)))
-  World { stages, routes }
+  walks = random_walks(edit rng, stages.size, rng.below(2) * rng.below(12), longest: 15)
+  World { stages, routes, walks }
 }
 
 // Most names are left alone. The rest get one to three typos, which are often stray spaces.
@@ -74,6 +75,40 @@ fn World.random_request(self, edit rng: Rng) -> Text {
   closing = pick(edit rng, ["", "", "", "", "pls", "2", "on 0", "on 1 then 3"])
   other = if rng.below(8) == 0 { "" } else { @random_place(edit rng) }
   "{opening} {@random_place(edit rng)} {link} {other} {closing}"
+}
+
+// Puts a limit anywhere, even inside a name. Its number is often one that a route or a name has.
+fn with_a_limit(edit rng: Rng, request: Str) -> Text {
+  minutes = [1, 2, 2, 3, 10, 30][rng.below(6)]
+  limit = pick(edit rng, [
+    "no walking",
+    "bila kutembea",
+    "walk {minutes} min",
+    "walk {minutes} mins",
+    "walk {minutes} minutes",
+  ])
+
+  var words = request.words().map(word => copy word)
+  words.insert(rng.below(words.size + 1), limit)
+  words.join(" ")
+}
+
+// Returns each phrase that sets a limit, and its minutes.
+fn limits_in(words: [Word]) -> List<(Phrase, Int)> {
+  var limits = List<(Phrase, Int)>()
+  for start in 0..words.size {
+    for end in start + 2..=words.size {
+      (typed, phrase) =
+        (words[start..end].join(" "), Phrase { start, end, kind: :filler, typos: 0 })
+      if typed == "no walking" or typed == "bila kutembea" { limits.push((phrase, 0)) }
+      minutes = words[start + 1].to_int() else continue
+      if ["min", "mins", "minutes"].any(unit => typed == "walk {minutes} {unit}") {
+        limits.push((phrase, minutes))
+      }
+    }
+  }
+
+  limits
 }
 
 fn digits_in(text: Str) -> List<u8> { text.bytes.filter(byte => byte.is_digit()) }
@@ -113,9 +148,11 @@ fn World.meanings(self, built_in: Vocabulary, typed: Str) -> List<(Kind, Int)> {
 }
 
 fn World.phrases(self, built_in: Vocabulary, words: [Word]) -> List<Phrase> {
-  var phrases = List<Phrase>()
+  limits = limits_in(words).map(((phrase, _)) => phrase)
+  var phrases = copy limits
   for start in 0..words.size {
     for end in start + 1..=words.size {
+      if limits.any(limit => limit.start < end and start < limit.end) { break }
       for (kind, typos) in @meanings(built_in, words[start..end].join(" ")) {
         phrases.push(Phrase { start, end, kind, typos })
       }
@@ -302,16 +339,32 @@ fn World.rank(self, parse: Parse) -> (Int, Int, Int, Int) {
   )
 }
 
-// A ride as it's printed: its first line, each leg's route, and all the stops.
-data Printed { heading: Text, routes: List<Size>, stops: Int }
+// A ride as it's printed: its first line, each leg's route, all the stops, and each walk's minutes.
+// `ways` has what a choice should call each leg and walk.
+data Printed {
+  heading: Text,
+  routes: List<Size> = [],
+  stops: Int = 0,
+  walks: List<Int> = [],
+  ways: List<Text> = [],
+}
 
 fn read_ride(lines: [Text]) -> Printed {
-  legs = lines[1..].map(line => line.words().list())
-  Printed {
-    heading: lines[0],
-    routes: legs.map(leg => Size(leg[2].to_int() else panic("a leg names its route"))),
-    stops: legs.sum(leg => leg[leg.size - 2].to_int() else panic("a leg counts its stops")),
+  var ride = Printed { heading: lines[0] }
+  for line in lines[1..] {
+    words = line.words().list()
+    length = words[words.size - 2].to_int() else panic("a line counts its stops or minutes")
+    if words[0] == "Walk" {
+      ride.walks.push(length)
+      ride.ways.push("{length} min walk")
+    } else {
+      ride.routes.push(Size(words[2].to_int() else panic("a leg names its route")))
+      ride.stops += length
+      ride.ways.push(words[2])
+    }
   }
+
+  ride
 }
 
 // Returns the ride that's printed, or the one that each answer leads to.
@@ -326,7 +379,7 @@ fn rides_offered(edit desk: Desk, request: Str) -> List<Printed> {
     ride = read_ride(desk.reply(reply.lines[at + 1].cut('.').0).lines)
     trip = ride.heading.cut(',').0
     (named, by) = choices[at].cut_text(", by ")
-    expect by?.cut_text(" [").0 == ride.routes.map(route => "{route}").join(" then ")
+    expect by?.cut_text(" [").0 == ride.ways.join(" then ")
     expect match reply.lines[0] {
       "Which stage did you mean to start from?" => trip.starts_with("{named} to ")
       "Which stage did you mean to go to?" => trip.ends_with(" to {named}")
@@ -338,37 +391,46 @@ fn rides_offered(edit desk: Desk, request: Str) -> List<Printed> {
 }
 
 // The trip of a best parse, and what its ride has to cost.
-data Wanted { trip: Text, preferred: List<Size>, cost: (Int, Int, Int) }
+data Wanted { trip: Text, preferred: List<Size>, cost: Effort }
 
-fn World.wanted(self, parse: Parse) -> Wanted? {
+fn World.wanted(self, parse: Parse, limit: Int) -> Wanted? {
   (origin, destination) = (stage_of(parse.origin), stage_of(parse.destination))
   if origin == destination { return none }
-  cost = try least_costs(@routes, [], parse.routes(), origin, limit: 20).get(destination)
+  cost = try least_costs(@routes, @walks, parse.routes(), origin, limit).get(destination)
   Wanted {
     trip: "{@stages[origin].code} to {@stages[destination].code}",
     preferred: parse.routes(),
-    cost: (cost.legs, cost.unpreferred, cost.stops),
+    cost,
   }
 }
 
 fn Wanted.is_met_by(self, ride: Printed) -> Bool {
   ride.heading.starts_with("{@trip}, ")
-    and @cost
-      == (ride.routes.size, ride.routes.count(route => not @preferred.has(route)), ride.stops)
+    and @cost == Effort {
+      legs: ride.routes.size,
+      minutes: ride.walks.sum(),
+      unpreferred: ride.routes.count(route => not @preferred.has(route)),
+      stops: ride.stops,
+      walks: ride.walks.size,
+    }
 }
 
 test "the desk offers the rides of the best ways to divide a request, and no others" (seed: u32) {
   var rng = random.new(seed)
   world = random_world(edit rng)
   built_in = Vocabulary.of(network_of([], []))
-  var desk = Desk(network_of(world.stages, world.routes))
-  for _ in 0..20 {
-    request = world.random_request(edit rng)
+  var desk = Desk(network_of(world.stages, world.routes, world.walks))
+  for turn in 0..30 {
+    var request = world.random_request(edit rng)
+    for _ in 0..[0, 0, 1, 0, 0, 2][turn % 6] { request = with_a_limit(edit rng, request) }
+
     words = Cleaner.words(request)
+    limit = limits_in(words).map(((_, minutes)) => minutes).min() else 20
     all = world.parses(world.phrases(built_in, words), words)
     kept = all.filter(parse => not parse.is_left_out(all))
     least = kept.map(parse => world.rank(parse)).min()
-    wanted = kept.filter(parse => world.rank(parse) == least).filter_map(one => world.wanted(one))
+    wanted =
+      kept.filter(parse => world.rank(parse) == least).filter_map(one => world.wanted(one, limit))
 
     offered = rides_offered(edit desk, request)
     missing = wanted.filter(one => not offered.any(ride => one.is_met_by(ride)))

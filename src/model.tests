@@ -2,7 +2,7 @@
 // names are often shared, one letter apart, or the same but for a number.
 import random { Rng }
 import ./desk { Desk }
-import ./helpers { network_of }
+import ./helpers { Footpath, minutes_between, network_of, random_walks }
 import ./network { Stage }
 
 const names: List<Text> = ["karen", "karan", "ngara", "total"]
@@ -21,7 +21,7 @@ table one_typo_from(typed: Str) -> List<Text> {
   else                   => []
 }
 
-data World { stages: List<Stage>, routes: List<List<Int>> }
+data World { stages: List<Stage>, routes: List<List<Int>>, walks: List<Footpath> }
 data Place { name: Text, number: Int?, neighborhood: Text? }
 
 fn pick(edit rng: Rng, texts: [Text]) -> Text { texts[rng.below(texts.size)] }
@@ -42,7 +42,8 @@ fn random_world(edit rng: Rng) -> World {
     2 + rng.below(4),
     _ => List.filled_by(2 + rng.below(3), _ => rng.below(stages.size)),
   )
-  World { stages, routes }
+  walks = random_walks(edit rng, stages.size, rng.below(2) * rng.below(12), longest: 15)
+  World { stages, routes, walks }
 }
 
 fn random_place(edit rng: Rng) -> Place {
@@ -94,17 +95,28 @@ fn goes(route: [Int], from: Int, to: Int) -> Bool {
   route.find(from) is some(at) and route[at + 1..].has(to)
 }
 
-fn World.connects(self, from: Int, to: Int) -> Bool {
-  var reached: List<Int> = [from]
+// Returns none if no ride goes between two different stages.
+fn World.least_walking(self, from: Int, to: Int) -> Int? {
+  var least = Map.of_pairs([(from, 0)])
   for _ in @stages {
-    for next in 0..@stages.size {
-      if reached.any(stage => @routes.any(route => goes(route, stage, next))) {
-        reached.push_unique(next)
+    for stage in least.keys() {
+      for next in 0..@stages.size {
+        is_served = @routes.any(route => goes(route, stage, next))
+        minutes = (if is_served { 0 } else { minutes_between(@walks, stage, next) }) else continue
+        total = least[stage] + minutes
+        least[next] = min(total, least.get(next) else total)
       }
     }
   }
 
-  from != to and reached.has(to)
+  if from == to { none } else { least.get(to) }
+}
+
+fn World.why_not(self, from: Int, to: Int) -> Text {
+  trip = "{@stages[from].code} to {@stages[to].code}"
+  if from == to { return "You're already at {@stages[from].code}." }
+  minutes = @least_walking(from, to) else return "No listed routes go from {trip}."
+  "{trip} needs {minutes} min of walking. To allow that, ask with \"walk {minutes} min\"."
 }
 
 // Reads "A to B, anything".
@@ -116,24 +128,47 @@ fn World.ends_of(self, line: Str) -> (Int, Int) {
   (ends[0], ends[1])
 }
 
-// Follows a printed ride as a passenger would, and returns where it starts and ends.
-fn World.follow(self, lines: [Text]) -> (Int, Int) {
+// Choices are listed by these fields, in this order.
+data Followed { matatus: Int = 0, minutes: Int = 0, origin: Int, destination: Int }
+
+Followed is Ordered
+
+// Follows a printed ride as a passenger would, and checks what its first line says of it.
+fn World.follow(self, lines: [Text]) -> Followed {
   (origin, destination) = @ends_of(lines[0])
-  var here = origin
+  var here = origin, ride = Followed { origin, destination }
   for line in lines[1..] {
+    if line.strip_prefix("  Walk from ") is some(rest) {
+      (from, to) = @ends_of(rest)
+      minutes = minutes_between(@walks, from, to) else panic("only listed walks are taken")
+      expect from == here and rest.ends_with(", {minutes} min")
+      ride.minutes += minutes
+      here = to
+      continue
+    }
+
     (sign, some(rest)) = line.cut_text(": ") else panic("a leg has a colon")
     route = sign.words().get(2)?.to_int() else panic("a leg names its route")
     (from, to) = @ends_of(rest)
     expect from == here and goes(@routes[route], from, to)
+    ride.matatus += 1
     here = to
   }
 
-  expect here == destination
-  (origin, destination)
+  var summary: List<Text> = match ride.matatus {
+    0 => []
+    1 => ["direct"]
+    2 => ["1 change"]
+    else => ["{ride.matatus - 1} changes"]
+  }
+
+  if ride.minutes > 0 { summary.push("{ride.minutes} min walk") }
+  expect here == destination and lines[0].cut_text(", ").1 == summary.join(", ")
+  ride
 }
 
-// Returns the trip of the ride that's printed, or of each one that an answer leads to.
-fn World.trips_offered(self, edit desk: Desk, request: Str) -> List<(Int, Int)> {
+// Returns the ride that's printed, or each one that an answer leads to.
+fn World.rides_offered(self, edit desk: Desk, request: Str) -> List<Followed> {
   reply = desk.reply(request)
   if reply.is_refusal { return [] }
   if not reply.lines[0].starts_with("Which") { return [@follow(reply.lines)] }
@@ -145,7 +180,7 @@ fn World.trips_offered(self, edit desk: Desk, request: Str) -> List<(Int, Int)> 
 test "the desk offers just the trips that the model does, and each can be ridden" (seed: u32) {
   var rng = random.new(seed)
   world = random_world(edit rng)
-  var desk = Desk(network_of(world.stages, world.routes))
+  var desk = Desk(network_of(world.stages, world.routes, world.walks))
   for _ in 0..20 {
     (from, to) = (random_place(edit rng), random_place(edit rng))
     route: Int? = if rng.below(3) == 0 { rng.below(2) } else { none }
@@ -155,17 +190,31 @@ test "the desk offers just the trips that the model does, and each can be ridden
       "{to.typed()} from {from.typed()}"
     }
 
-    request = if route is some(number) { "{trip} on {number}" } else { trip }
+    on_route = if route is some(number) { "{trip} on {number}" } else { trip }
+    limit = if rng.below(2) == 0 { 20 } else { rng.below(40) }
+    request = if limit == 20 { on_route } else { "{on_route} walk {limit} min" }
 
     routes = [route, world.route_in(from), world.route_in(to)].filter_map(number => number)
-    var expected = Set<(Int, Int)>()
+    var expected = Set<(Int, Int)>(), reasons = Set<Text>()
     for origin in world.likeliest(from, routes) {
       for destination in world.likeliest(to, routes) {
-        if world.connects(origin, destination) { expected.add((origin, destination)) }
+        if world.least_walking(origin, destination) is some(minutes) and minutes <= limit {
+          expected.add((origin, destination))
+        } else {
+          reasons.add(world.why_not(origin, destination))
+        }
       }
     }
 
-    expect world.trips_offered(edit desk, request).sorted() == expected.keys().sorted()
+    offered = world.rides_offered(edit desk, request)
+    expect offered.map(ride => (ride.origin, ride.destination)).sorted() == expected.keys().sorted()
+    expect offered.is_sorted() and offered.all(ride => ride.minutes <= limit)
+
+    if expected.is_empty() and not reasons.is_empty() {
+      [said] = desk.reply(request).lines else panic("a refusal for no ride is one line")
+      expect reasons.all(reason => said.contains(reason))
+      expect said.size == reasons.keys().join(" ").size
+    }
   }
 }
 

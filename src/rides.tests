@@ -101,3 +101,27 @@ test "the least walking is the lowest limit that a slow search finds a ride with
       == by_limit.find_where(least => destination != origin and least.has(destination))
   }
 }
+
+// What a choice says of a ride, when every route has a name of its own.
+fn ways_of(ride: Ride) -> List<Text> {
+  ride.map(step => match step {
+    :leg(leg) => "{leg.route}"
+    :walk(walk) => "{walk.minutes} min"
+  })
+}
+
+test "mentioning other routes never gives a different ride that would read the same" (seed: u32) {
+  var rng = random.new(seed)
+  stage_count = 6 + rng.below(20)
+  routes = List.filled_by(4, _ => List.filled_by(2 + rng.below(3), _ => rng.below(stage_count)))
+  walks = random_walks(edit rng, stage_count, 2 * stage_count, longest: 1 + rng.below(2))
+  network = plain_network(stage_count, routes, walks)
+  for _ in 0..40 {
+    (from, to) =
+      (id_of(network, "{rng.below(stage_count)}"), id_of(network, "{rng.below(stage_count)}"))
+    limit = rng.below(5)
+    plain = find(network, from, to, limit) else continue
+    hinted = find(network, from, to, limit, [rng.below(4)]) else panic("a hint stops no ride")
+    expect hinted == plain or ways_of(hinted) != ways_of(plain)
+  }
+}
