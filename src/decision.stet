@@ -22,18 +22,38 @@ pub spec fn offers(decision: Decision, ride: Ride) -> Bool {
   }
 }
 
-pub fn ride_for(network: Network, reading: Reading, limit: Int) -> Ride? {
-  claim (result is not none) == has_ride(network, reading, limit)
-  claim if result is some(ride) { serves(network, reading, limit, ride) }
+// Returns each reading's ride. Those with the same origin and routes share a search, since the
+// namesakes at both ends of a trip can make hundreds of readings.
+pub fn rides_for(network: Network, readings: [Reading], limit: Int) -> List<Ride?> {
+  claim result.size == readings.size
+  claim every at, reading in readings {
+    (result[at] is not none) == has_ride(network, reading, limit)
+      and if result[at] is some(ride) { serves(network, reading, limit, ride) }
+  }
 
-  rides.find(network, reading.origin.stage, reading.destination.stage, limit, reading.routes)
+  destinations = destinations_of(readings)
+  var searches = Map<(StageId, List<Size>), Map<StageId, Ride>>(), found = List<Ride?>()
+  for reading in readings {
+    start = (reading.origin.stage, reading.routes)
+    if not searches.has(start) {
+      searches[start] = rides.find(network, start.0, destinations, limit, reading.routes)
+    }
+
+    found.push(searches[start].get(reading.destination.stage))
+  }
+
+  found
+}
+
+fn destinations_of(readings: [Reading]) -> List<StageId> {
+  Set.of(readings.map(reading => reading.destination.stage)).keys()
 }
 
 // `limit` is the most minutes that a ride's walks may add up to.
 pub fn decide(network: Network, readings: [Reading], limit: Int) -> Decision {
   // No best reading's ride is left out, so if two of them differ, the result has to be a question.
-  claim every reading in ranking.best(readings) {
-    if ride_for(network, reading, limit) is some(ride) { offers(result, ride) }
+  claim every found in rides_for(network, ranking.best(readings), limit) {
+    if found is some(ride) { offers(result, ride) }
   }
 
   // Nobody is told that there's no ride when there is one.
@@ -80,11 +100,7 @@ pub spec fn explains(network: Network, trip: MissedTrip, reading: Reading) -> Bo
   MissedTrip { origin, destination, least_walking } = trip
   origin == reading.origin.stage
     and destination == reading.destination.stage
-    and match least_walking {
-      some(minutes) =>
-        origin != destination and rides.is_least_walking(network, origin, destination, minutes)
-      none => origin == destination or not rides.are_joined(network, origin, destination)
-    }
+    and rides.is_least_walking(network, origin, destination, least_walking)
 }
 
 pub spec fn serves_one_of(network: Network, readings: [Reading], limit: Int, ride: Ride) -> Bool {
@@ -94,29 +110,41 @@ pub spec fn serves_one_of(network: Network, readings: [Reading], limit: Int, rid
 // Those with fewer matatus come first, and then those with less walking. Ties are in the order of
 // the network's stages.
 fn distinct_rides(network: Network, readings: [Reading], limit: Int) -> List<Ride> {
-  claim every reading in readings {
-    if ride_for(network, reading, limit) is some(ride) { result.has(ride) }
+  claim every found in rides_for(network, readings, limit) {
+    if found is some(ride) { result.has(ride) }
   }
 
   claim every ride in result { serves_one_of(network, readings, limit, ride) }
   claim result.all_distinct(ride => ride)
 
-  found = Set.of(readings.filter_map(reading => ride_for(network, reading, limit)))
-  found.keys().sorted_by(ride => {
+  distinct = Set.of(rides_for(network, readings, limit).filter_map(ride => ride))
+  distinct.keys().sorted_by(ride => {
     (matatus_of(ride), minutes_of(ride), origin_of(ride), destination_of(ride))
   })
 }
 
 fn missed_trips(network: Network, readings: [Reading]) -> List<MissedTrip> {
   claim result.size == readings.size
-  claim every at, reading in readings { explains(network, result[at], reading) }
+  claim every at, reading in readings {
+    if not has_ride(network, reading, limit: 0) { explains(network, result[at], reading) }
+  }
 
-  readings.map(reading => {
+  destinations = destinations_of(readings)
+  var searches = Map<StageId, Map<StageId, Int>>(), trips = List<MissedTrip>()
+  for reading in readings {
     (origin, destination) = (reading.origin.stage, reading.destination.stage)
-    MissedTrip {
+
+    // With no walks, a trip that has no ride within the limit has none beyond it.
+    if not network.walks.is_empty() and not searches.has(origin) {
+      searches[origin] = rides.least_walking(network, origin, destinations)
+    }
+
+    trips.push(MissedTrip {
       origin,
       destination,
-      least_walking: rides.least_walking(network, origin, destination),
-    }
-  })
+      least_walking: searches.get(origin)?.get(destination),
+    })
+  }
+
+  trips
 }

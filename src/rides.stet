@@ -103,61 +103,84 @@ pub spec fn are_joined(network: Network, origin: StageId, destination: StageId) 
   any steps: List<Step> { can_be_ridden(network, steps, origin, destination) }
 }
 
-// Some ride between the two stages walks for this long, and none walks less.
+// There are minutes just if two different stages are joined. Some ride then walks for that long,
+// and none walks less.
 pub spec fn is_least_walking(
   network: Network,
   origin: StageId,
   destination: StageId,
-  minutes: Int,
+  found: Int?,
 ) -> Bool {
-  are_joined_within(network, origin, destination, minutes)
-    and not are_joined_within(network, origin, destination, minutes - 1)
+  match found {
+    some(minutes) => {
+      origin != destination
+        and are_joined_within(network, origin, destination, minutes)
+        and not are_joined_within(network, origin, destination, minutes - 1)
+    }
+    none => origin == destination or not are_joined(network, origin, destination)
+  }
 }
 
-// Returns the ride with the fewest matatus, of those that walk for at most `limit` minutes. Ties go
-// to the fewest minutes, then the most legs on `preferred` routes, then the fewest stops, and then
-// the fewest walks. Returns none if there's no such ride, or if the two stages are the same.
-pub fn find(
+// There's a ride just if two different stages are joined within the limit, and it's the best.
+pub spec fn is_right_ride(
   network: Network,
   origin: StageId,
   destination: StageId,
   limit: Int,
-  preferred: [Size] = [],
-) -> Ride? {
-  require limit >= 0
-  claim if result is some(ride) { is_best(network, ride, origin, destination, limit) }
-  claim (result is not none)
-    == (origin != destination and are_joined_within(network, origin, destination, limit))
+  found: Ride?,
+) -> Bool {
+  match found {
+    some(ride) => origin != destination and is_best(network, ride, origin, destination, limit)
+    none => origin == destination or not are_joined_within(network, origin, destination, limit)
+  }
+}
 
-  if origin == destination { return none }
+// Returns the ride to each destination that has the fewest matatus, of those that walk for at most
+// `limit` minutes. Ties go to the fewest minutes, then the most legs on `preferred` routes, then
+// the fewest stops, and then the fewest walks. The origin itself gets no ride.
+pub fn find(
+  network: Network,
+  origin: StageId,
+  destinations: [StageId],
+  limit: Int,
+  preferred: [Size] = [],
+) -> Map<StageId, Ride> {
+  require limit >= 0
+  claim every stage in destinations {
+    is_right_ride(network, origin, stage, limit, result.get(stage))
+  }
 
   walks = walks_by_stage(network)
-  var search = Search(network, origin), round_start: Size = 0
-  search.spread(walks, limit, round_start)
+  var search = Search(network, origin), round_start: Size = 0, found = Map<StageId, Ride>()
 
-  // Each round takes one more matatu, from where the last round arrived, and then walks on.
-  while search.cheapest[Int(destination)] is none {
-    if round_start == search.arrivals.size { return none }
+  // Each round ends with its walks, and the next takes one more matatu from where it arrived.
+  loop {
+    search.spread(walks, limit, round_start)
+    for stage in destinations {
+      if stage != origin and not found.has(stage) and search.cheapest[Int(stage)] is some(at) {
+        found[stage] = search.trace_back(at)
+      }
+    }
+
+    is_stuck = round_start == search.arrivals.size
+    if is_stuck or destinations.all(stage => stage == origin or found.has(stage)) { return found }
 
     waiting = search.cheapest.map(at => if (try at) >= round_start { at } else { none })
     round_start = search.arrivals.size
     for route in 0..network.routes.size {
       search.ride_along(network, route, preferred.has(route), waiting)
     }
-
-    search.spread(walks, limit, round_start)
   }
-
-  search.trace_back(search.cheapest[Int(destination)] else panic("it was reached"))
 }
 
-// Returns the fewest minutes that any ride walks, however many matatus it takes. Returns none if
-// there's no ride, or if the two stages are the same.
-pub fn least_walking(network: Network, origin: StageId, destination: StageId) -> Int? {
-  claim if result is some(minutes) { is_least_walking(network, origin, destination, minutes) }
-  claim (result is not none) == (origin != destination and are_joined(network, origin, destination))
-
-  if origin == destination { return none }
+// Returns the fewest minutes that any ride to each destination walks, however many matatus it
+// takes. The origin itself gets none.
+pub fn least_walking(
+  network: Network,
+  origin: StageId,
+  destinations: [StageId],
+) -> Map<StageId, Int> {
+  claim every stage in destinations { is_least_walking(network, origin, stage, result.get(stage)) }
 
   // Changes cost nothing here, so a leg is as good as its stops one at a time.
   var steps = walks_by_stage(network)
@@ -170,7 +193,15 @@ pub fn least_walking(network: Network, origin: StageId, destination: StageId) ->
 
   var search = Search(network, origin)
   search.spread(steps, limit: none, start: 0)
-  search.arrivals[try search.cheapest[Int(destination)]].cost.minutes
+
+  var found = Map<StageId, Int>()
+  for stage in destinations {
+    if stage != origin and search.cheapest[Int(stage)] is some(at) {
+      found[stage] = search.arrivals[at].cost.minutes
+    }
+  }
+
+  found
 }
 
 // Item n has the walks that start at stage n.

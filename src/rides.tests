@@ -2,9 +2,23 @@ import random
 import ./helpers { Effort, Footpath, id_of, least_costs, network_of, random_walks, sample }
 import ./network { Stage }
 
+fn find_one(
+  network: Network,
+  origin: Str,
+  destination: Str,
+  limit: Int,
+  preferred: [Size] = [],
+) -> Ride? {
+  to = id_of(network, destination)
+  find(network, id_of(network, origin), [to], limit, preferred).get(to)
+}
+
+fn all_stages(network: Network) -> List<StageId> {
+  network.stages.map(stage => id_of(network, stage.code))
+}
+
 fn ride_on(network: Network, origin: Str, destination: Str, limit: Int = 20) -> Text {
-  ride =
-    find(network, id_of(network, origin), id_of(network, destination), limit) else return "none"
+  ride = find_one(network, origin, destination, limit) else return "none"
   steps = ride.map(step => {
     way = if step is :leg(leg) { network.routes[leg.route].name } else { "walk" }
     "{way} to {network.stages[step.to()].code}"
@@ -73,10 +87,11 @@ test "every ride is as cheap as a slow search's, and none is missed" (seed: u32)
     network = plain_network(stage_count, routes, walks)
     for origin in 0..stage_count {
       least = least_costs(routes, walks, preferred, origin, limit)
+      shared = find(network, id_of(network, "{origin}"), all_stages(network), limit, preferred)
       for destination in 0..stage_count {
+        ride = find_one(network, "{origin}", "{destination}", limit, preferred)
+        expect ride == shared.get(id_of(network, "{destination}"))
         if destination == origin { continue }
-        (from, to) = (id_of(network, "{origin}"), id_of(network, "{destination}"))
-        ride = find(network, from, to, limit, preferred)
         expect ride.map(steps => effort_of(steps, preferred)) == least.get(destination)
       }
     }
@@ -96,8 +111,9 @@ test "the least walking is the lowest limit that a slow search finds a ride with
     limit => least_costs(routes, walks, [], origin, limit),
   )
 
+  found = least_walking(network, id_of(network, "{origin}"), all_stages(network))
   for destination in 0..stage_count {
-    expect least_walking(network, id_of(network, "{origin}"), id_of(network, "{destination}"))
+    expect found.get(id_of(network, "{destination}"))
       == by_limit.find_where(least => destination != origin and least.has(destination))
   }
 }
@@ -117,11 +133,10 @@ test "mentioning other routes never gives a different ride that would read the s
   walks = random_walks(edit rng, stage_count, 2 * stage_count, longest: 1 + rng.below(2))
   network = plain_network(stage_count, routes, walks)
   for _ in 0..40 {
-    (from, to) =
-      (id_of(network, "{rng.below(stage_count)}"), id_of(network, "{rng.below(stage_count)}"))
+    (from, to) = ("{rng.below(stage_count)}", "{rng.below(stage_count)}")
     limit = rng.below(5)
-    plain = find(network, from, to, limit) else continue
-    hinted = find(network, from, to, limit, [rng.below(4)]) else panic("a hint stops no ride")
+    plain = find_one(network, from, to, limit) else continue
+    hinted = find_one(network, from, to, limit, [rng.below(4)]) else panic("a hint stops no ride")
     expect hinted == plain or ways_of(hinted) != ways_of(plain)
   }
 }

@@ -5,7 +5,7 @@ import random
 import subprocess
 import time
 
-STAGES, ROUTES, STAGES_PER_ROUTE, REQUESTS = 5000, 300, 40, 300
+STAGES, ROUTES, STAGES_PER_ROUTE, REQUESTS, WALKS = 5000, 300, 40, 300, 10_000
 rng = random.Random(1)
 
 
@@ -65,3 +65,25 @@ assert replies("a request of 6,000 words", [rambling])[0].startswith(f"{labels[1
 stopovers = f"{names[100]} to {names[200]}" + f" via {areas[0]} total" * 1000
 assert replies("a thousand stages to pass through", [stopovers])[0].startswith("Please name two stages")
 assert replies("one stage in 3,000 words", [labels[0] + " on route 7" * 1000])[0].startswith("Please name two stages")
+
+# The walks are short and go anywhere, so that most stages are within the limit of most others. One
+# more stage can only be reached by a long walk, and another not at all.
+pairs = set()
+while len(pairs) < WALKS - 1:
+    pairs.add(tuple(sorted(rng.sample(range(STAGES), 2))))
+
+write("walks", ["from", "to", "minutes"], [(a, b, rng.randint(1, 10)) for a, b in sorted(pairs)] + [(30, "far", 60)])
+with open("net/stages.csv", "a") as file:
+    file.write("far,Arboretum,\nalone,Ruai,\n")
+
+for limit, phrase in (20, ""), (0, "no walking"), (3, "walk 3 min"), (10**20, f"walk {10**20} min"):
+    found = headings(replies(f"walks of up to {limit} min", [f"{names[a]} to {names[b]} {phrase}" for a, b in trips]))
+    assert [line.split(",")[0] for line in found] == [f"{labels[a]} to {labels[b]}" for a, b in trips]
+    assert all(int(line.split()[-3]) <= limit for line in found if line.endswith(" min walk"))
+
+assert len(replies("thirty namesakes at each end, with walks", ["total to total"])) == 1 + 30 * 29
+assert replies("thirty trips that are too far", ["total to arboretum"])[0].count("needs 60 min of walking") == 30
+assert replies("thirty trips with no ride", ["total to ruai walk 99999 min"])[0].count("No listed routes") == 30
+
+limits = f"{names[30]} to arboretum" + "".join(f" walk {n} min" for n in range(2059, 59, -1))
+assert replies("2,000 limits", [limits])[0] == f"{labels[30]} to Arboretum, 60 min walk"
