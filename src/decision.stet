@@ -25,6 +25,7 @@ pub spec fn offers(decision: Decision, ride: Ride) -> Bool {
 // Returns each reading's ride. Those with the same origin and routes share a search, since the
 // namesakes at both ends of a trip can make hundreds of readings.
 pub fn rides_for(network: Network, readings: [Reading], limit: Int) -> List<Ride?> {
+  require limit >= 0
   claim result.size == readings.size
   claim every at, reading in readings {
     (result[at] is not none) == has_ride(network, reading, limit)
@@ -33,7 +34,17 @@ pub fn rides_for(network: Network, readings: [Reading], limit: Int) -> List<Ride
 
   destinations = destinations_of(readings)
   var searches = Map<(StageId, List<Size>), Map<StageId, Ride>>(), found = List<Ride?>()
-  for reading in readings {
+  for at, reading in readings {
+    invariant every (origin, _), by_stage in searches {
+      every stage in destinations {
+        rides.is_right_ride(network, origin, stage, limit, by_stage.get(stage))
+      }
+    }
+
+    invariant found.size == at and every i, done in readings[..at] {
+      rides.is_right_ride(network, done.origin.stage, done.destination.stage, limit, found[i])
+    }
+
     start = (reading.origin.stage, reading.routes)
     if not searches.has(start) {
       searches[start] = rides.find(network, start.0, destinations, limit, reading.routes)
@@ -46,11 +57,15 @@ pub fn rides_for(network: Network, readings: [Reading], limit: Int) -> List<Ride
 }
 
 fn destinations_of(readings: [Reading]) -> List<StageId> {
+  claim every reading in readings { result.has(reading.destination.stage) }
+
   Set.of(readings.map(reading => reading.destination.stage)).keys()
 }
 
 // `limit` is the most minutes that a ride's walks may add up to.
 pub fn decide(network: Network, readings: [Reading], limit: Int) -> Decision {
+  require limit >= 0
+
   // No best reading's ride is left out, so if two of them differ, the result has to be a question.
   claim every found in rides_for(network, ranking.best(readings), limit) {
     if found is some(ride) { offers(result, ride) }
@@ -116,6 +131,9 @@ fn distinct_rides(network: Network, readings: [Reading], limit: Int) -> List<Rid
 
   claim every ride in result { serves_one_of(network, readings, limit, ride) }
   claim result.all_distinct(ride => ride)
+  claim if result.is_empty() {
+    every reading in readings { not has_ride(network, reading, limit) }
+  }
 
   distinct = Set.of(rides_for(network, readings, limit).filter_map(ride => ride))
   distinct.keys().sorted_by(ride => {
@@ -124,14 +142,22 @@ fn distinct_rides(network: Network, readings: [Reading], limit: Int) -> List<Rid
 }
 
 fn missed_trips(network: Network, readings: [Reading]) -> List<MissedTrip> {
+  proved require every reading in readings { not has_ride(network, reading, limit: 0) }
   claim result.size == readings.size
-  claim every at, reading in readings {
-    if not has_ride(network, reading, limit: 0) { explains(network, result[at], reading) }
-  }
+  claim every at, reading in readings { explains(network, result[at], reading) }
 
   destinations = destinations_of(readings)
   var searches = Map<StageId, Map<StageId, Int>>(), trips = List<MissedTrip>()
-  for reading in readings {
+  for at, reading in readings {
+    invariant every start, by_stage in searches {
+      every stage in destinations {
+        rides.is_least_walking(network, start, stage, by_stage.get(stage))
+      }
+    }
+
+    invariant trips.size == at
+      and every i, done in readings[..at] { explains(network, trips[i], done) }
+
     (origin, destination) = (reading.origin.stage, reading.destination.stage)
 
     // With no walks, a trip that has no ride within the limit has none beyond it.

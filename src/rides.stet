@@ -1,5 +1,7 @@
-// Finds the ride between two stages that has the fewest matatus, within a limit on walking.
+// Finds the rides from a stage that have the fewest matatus, within a limit on walking.
 import ./network { Network, Route, StageId, Walk }
+
+part proofs/rides
 
 // One matatu's part of a ride. `route` is a position in the network's routes, and `boards_at` and
 // `alights_at` are the positions of `from` and `to` in that route, which may pass a stage twice.
@@ -64,8 +66,10 @@ pub spec fn can_be_ridden(
 
 pub spec fn matatus_taken(steps: [Step]) -> Int { steps.count(step => step is :leg(_)) }
 
-pub spec fn minutes_walked(steps: [Step]) -> Int {
-  steps.sum(step => if step is :walk(walk) { Int(walk.minutes) } else { 0 })
+pub spec fn minutes_walked(steps: [Step]) -> Int { steps.sum(step => minutes_on_foot(step)) }
+
+pub spec fn minutes_on_foot(step: Step) -> Int {
+  if step is :walk(walk) { Int(walk.minutes) } else { 0 }
 }
 
 // The ride joins the two stages within the limit. No other that does has fewer matatus, or as many
@@ -151,25 +155,50 @@ pub fn find(
   }
 
   walks = walks_by_stage(network)
-  var search = Search(network, origin), round_start: Size = 0, found = Map<StageId, Ride>()
+  var search = Search(network, origin, limit), found = Map<StageId, Ride>()
+  spec var rounds = 0
+  spec start = search
+  search.spread(network, walks)
+  proof round_keeps_up(network, start, search, origin, rounds)
 
-  // Each round ends with its walks, and the next takes one more matatu from where it arrived.
+  // Each round takes one more matatu from where the last one arrived, and then walks on.
   loop {
-    search.spread(walks, limit, round_start)
-    for stage in destinations {
+    invariant search.is_sound(network) and search.starts_at(origin) and search.limit == limit
+    invariant rounds >= 0
+      and search.takes_at_most(rounds)
+      and search.keeps_up(network, origin, rounds)
+    invariant search.has_tried_walks(network) and search.has_tried_earlier_legs(network)
+    invariant every stage, ride in found { is_right_ride(network, origin, stage, limit, ride) }
+    invariant every stage in destinations {
+      stage == origin or found.has(stage) or takes_at_least(network, origin, stage, limit, rounds)
+    }
+
+    for done, stage in destinations {
+      invariant every one, ride in found { is_right_ride(network, origin, one, limit, ride) }
+      invariant every one in destinations {
+        one == origin or found.has(one) or takes_at_least(network, origin, one, limit, rounds)
+      }
+
+      invariant every one in destinations[..done] {
+        one == origin or found.has(one) or search.minutes_to(one) is none
+      }
+
       if stage != origin and not found.has(stage) and search.cheapest[Int(stage)] is some(at) {
-        found[stage] = search.trace_back(at)
+        found[stage] = search.trace_back(network, at)
       }
     }
 
-    is_stuck = round_start == search.arrivals.size
-    if is_stuck or destinations.all(stage => stage == origin or found.has(stage)) { return found }
-
-    waiting = search.cheapest.map(at => if (try at) >= round_start { at } else { none })
-    round_start = search.arrivals.size
-    for route in 0..network.routes.size {
-      search.ride_along(network, route, preferred.has(route), waiting)
+    if destinations.all(stage => stage == origin or found.has(stage)) { return found }
+    if search.round_start == search.arrivals.size {
+      proof nothing_is_missed(network, search, origin)
+      return found
     }
+
+    spec before = search
+    spec rounds += 1
+    search.start_round(network, preferred)
+    search.spread(network, walks)
+    proof round_keeps_up(network, before, search, origin, rounds)
   }
 }
 
@@ -183,20 +212,27 @@ pub fn least_walking(
   claim every stage in destinations { is_least_walking(network, origin, stage, result.get(stage)) }
 
   // Changes cost nothing here, so a leg is as good as its stops one at a time.
-  var steps = walks_by_stage(network)
-  for route, Route { stages, .. } in network.routes {
-    for at in 1..stages.size {
-      leg = Leg { route, from: stages[at - 1], to: stages[at], boards_at: at - 1, alights_at: at }
-      steps[Int(leg.from)].push(:leg(leg))
-    }
-  }
-
-  var search = Search(network, origin)
-  search.spread(steps, limit: none, start: 0)
+  var search = Search(network, origin, limit: none)
+  search.spread(network, with_stops(network, walks_by_stage(network)))
+  proof stops_make_legs(network, search)
+  proof nothing_is_missed(network, search, origin)
 
   var found = Map<StageId, Int>()
-  for stage in destinations {
+  for done, stage in destinations {
+    invariant every one, minutes in found { is_least_walking(network, origin, one, minutes) }
+    invariant every one in destinations[..done] {
+      one == origin or found.has(one) or search.minutes_to(one) is none
+    }
+
     if stage != origin and search.cheapest[Int(stage)] is some(at) {
+      proof arrival_is_a_ride(network, search, at)
+      proof ride_joins(
+        network,
+        search.steps_to(at),
+        origin,
+        stage,
+        search.arrivals[at].cost.minutes,
+      )
       found[stage] = search.arrivals[at].cost.minutes
     }
   }
@@ -206,13 +242,65 @@ pub fn least_walking(
 
 // Item n has the walks that start at stage n.
 fn walks_by_stage(network: Network) -> List<List<Step>> {
+  claim are_by_stage(network, result) and are_all_walks(result) and has_every_walk(network, result)
+
   var steps = List.filled(network.stages.size, List<Step>())
-  for walk in network.walks {
-    steps[Int(walk.from)].push(:walk(walk))
-    steps[Int(walk.to)].push(:walk(Walk { ..walk, from: walk.to, to: walk.from }))
+  for at, walk in network.walks {
+    invariant are_by_stage(network, steps) and are_all_walks(steps)
+    invariant every done in network.walks[..at] {
+      has_step(steps, :walk(done))
+        and has_step(steps, :walk(Walk { ..done, from: done.to, to: done.from }))
+    }
+
+    add_step(edit steps, :walk(walk))
+    add_step(edit steps, :walk(Walk { ..walk, from: walk.to, to: walk.from }))
   }
 
   steps
+}
+
+// Adds each leg that goes one stop.
+fn with_stops(network: Network, walks: [List<Step>]) -> List<List<Step>> {
+  proved require are_by_stage(network, walks) and has_every_walk(network, walks)
+  claim are_by_stage(network, result) and has_every_walk(network, result)
+  claim every leg: Leg {
+    if is_one_stop(network, leg) { has_step(result, :leg(leg)) }
+  }
+
+  var steps = copy walks
+  for route, Route { stages, .. } in network.routes {
+    invariant are_by_stage(network, steps) and has_every_walk(network, steps)
+    invariant every leg: Leg {
+      if is_one_stop(network, leg) and leg.route < route { has_step(steps, :leg(leg)) }
+    }
+
+    for at in 1..stages.size {
+      invariant are_by_stage(network, steps) and has_every_walk(network, steps)
+      invariant every leg: Leg {
+        if is_one_stop(network, leg)
+            and (leg.route < route or (leg.route == route and leg.alights_at < at)) {
+          has_step(steps, :leg(leg))
+        }
+      }
+
+      stop = Leg { route, from: stages[at - 1], to: stages[at], boards_at: at - 1, alights_at: at }
+      add_step(edit steps, :leg(stop))
+    }
+  }
+
+  steps
+}
+
+fn add_step(edit steps_by_stage: [List<Step>], step: Step) {
+  claim has_step(steps_by_stage, step)
+  claim every at, steps in steps_by_stage {
+    every other: Step {
+      steps.has(other)
+        == ((old steps_by_stage)[at].has(other) or (other == step and at == Int(step.from())))
+    }
+  }
+
+  steps_by_stage[Int(step.from())].push(step)
 }
 
 // Ways to a stage are compared by these fields, in this order. The rounds are what puts the fewest
@@ -232,25 +320,67 @@ Cost is Ordered
 data Arrival { stage: StageId, cost: Cost, last_step: Step?, previous: Size }
 
 // The origin is the first arrival. None is ever replaced, since later ones may go on from it.
-// `cheapest` has the position of each stage's cheapest one.
-type Search { arrivals: List<Arrival>, cheapest: List<Size?> }
+type Search {
+  limit: Int?,
+  arrivals: List<Arrival>,
+  cheapest: List<Size?>,  // the position of each stage's cheapest arrival
+  round_start: Size = 0,  // the position of the latest round's first one
+}
 
-fn Search.new(network: Network, origin: StageId) -> Search {
+fn Search.new(network: Network, origin: StageId, limit: Int?) -> Search {
+  require (limit else 0) >= 0
+  claim result.is_sound(network) and result.starts_at(origin) and result.takes_at_most(0)
+  claim result.limit == limit and result.round_start == 0
+
   var cheapest = List<Size?>.filled(network.stages.size, none)
   cheapest[Int(origin)] = 0
-  Search {
-    arrivals: [Arrival { stage: origin, cost: Cost {}, last_step: none, previous: 0 }],
-    cheapest,
+  arrival = Arrival { stage: origin, cost: Cost {}, last_step: none, previous: 0 }
+  Search { limit, arrivals: [arrival], cheapest }
+}
+
+// Records the step from an earlier arrival, unless its end has as cheap a way. Returns true if so.
+fn Search.offer(edit self, network: Network, previous: Size, step: Step, cost: Cost) -> Bool {
+  proved require @is_sound(network) and @may_follow(network, previous, step, cost)
+  claim @is_sound(network) and @extends(old self) and @reaches(step.to(), cost.minutes)
+  claim if result {
+    @arrivals == old @arrivals + [Arrival { stage: step.to(), cost, last_step: step, previous }]
+      and every stage: StageId {
+        @cheapest_at(stage)
+          == if stage == step.to() { old @arrivals.size } else { (old self).cheapest_at(stage) }
+      }
+  } else {
+    identical(self, old self)
   }
+
+  stage = step.to()
+  if @cheapest[Int(stage)] is some(at) and @arrivals[at].cost <= cost { return false }
+
+  @cheapest[Int(stage)] = @arrivals.size
+  @arrivals.push(Arrival { stage, cost, last_step: step, previous })
+  true
 }
 
-fn Search.is_improved_by(self, stage: StageId, cost: Cost) -> Bool {
-  if @cheapest[Int(stage)] is some(at) { cost < @arrivals[at].cost } else { true }
-}
+// Takes every matatu from the stages where the last round found a cheaper arrival.
+fn Search.start_round(edit self, network: Network, preferred: [Size]) {
+  proved require @is_sound(network) and @has_tried_earlier_legs(network)
+  claim @is_sound(network) and @rode_on_from(network, old self)
+  claim @round_start == old @arrivals.size
+    and @extends(Search { ..old self, round_start: @round_start })
+  claim every rounds: Int {
+    if (old self).takes_at_most(rounds) { @takes_at_most(rounds + 1) }
+  }
 
-fn Search.arrive(edit self, previous: Size, step: Step, cost: Cost) {
-  @cheapest[Int(step.to())] = @arrivals.size
-  @arrivals.push(Arrival { stage: step.to(), cost, last_step: step, previous })
+  waiting = @cheapest.map(at => if (try at) >= @round_start { at } else { none })
+  @round_start = @arrivals.size
+  spec start = self
+  for route in 0..network.routes.size {
+    invariant @is_sound(network) and @extends(start) and @has_one_step_in_round()
+    invariant every leg: Leg {
+      if is_on_a_route(network.routes, leg) and leg.route < route { @has_tried_leg(leg, waiting) }
+    }
+
+    @ride_along(network, route, preferred.has(route), waiting)
+  }
 }
 
 // Boards the route at each stage that has a `waiting` arrival, and records each cheaper one.
@@ -261,15 +391,36 @@ fn Search.ride_along(
   is_preferred: Bool,
   waiting: [Size?],
 ) {
+  proved require @is_sound(network) and @are_waiting(waiting) and @has_one_step_in_round()
+  claim @is_sound(network) and @extends(old self) and @has_one_step_in_round()
+  claim every leg: Leg {
+    if is_on_a_route(network.routes, leg) and leg.route == route { @has_tried_leg(leg, waiting) }
+  }
+
   stages = network.routes[route].stages
   var boards_at: Size = 0, previous: Size = 0, aboard: Cost? = none
   for at, stage in stages {
+    invariant @is_sound(network) and @extends(old self) and @has_one_step_in_round()
+    invariant @are_waiting(waiting)
+    invariant if aboard is some(cost) {
+      boards_at < at
+        and waiting.get(Int(stages[boards_at])) == some(some(previous))
+        and cost.legs == @arrivals[previous].cost.legs + 1
+        and cost.minutes == @arrivals[previous].cost.minutes
+    }
+
+    invariant every i in 0..at {
+      if (old self).minutes_waited(waiting, stages[i]) is some(minutes) {
+        aboard is some(cost)
+          and cost.minutes <= minutes
+          and every j in i + 1..at { @reaches(stages[j], minutes) }
+      }
+    }
+
     if edit aboard is some(cost) {
       cost.stops += 1
-      if @is_improved_by(stage, cost) {
-        leg = Leg { route, from: stages[boards_at], to: stage, boards_at, alights_at: at }
-        @arrive(previous, :leg(leg), cost)
-      }
+      leg = Leg { route, from: stages[boards_at], to: stage, boards_at, alights_at: at }
+      _ = @offer(network, previous, :leg(leg), cost)
     }
 
     if waiting[Int(stage)] is some(arrival) {
@@ -285,12 +436,32 @@ fn is_cheaper(cost: Cost, best: Cost?) -> Bool {
   if best is some(known) { cost < known } else { true }
 }
 
-// Goes on from the arrivals since `start`, by as many of the steps in a row as the limit allows.
-// This is Dijkstra's method. Its ties go by stage, and not by the order of arrival, so that two
-// readings of one trip can't get different rides that read the same.
-fn Search.spread(edit self, steps_by_stage: [List<Step>], limit: Int?, start: Size) {
+// Goes on from this round's arrivals, by as many of the steps in a row as the limit allows. This is
+// Dijkstra's method. Its ties go by stage, and not by the order of arrival, so that two readings of
+// one trip can't get different rides that read the same.
+fn Search.spread(edit self, network: Network, steps_by_stage: [List<Step>]) {
+  proved require @is_sound(network) and are_by_stage(network, steps_by_stage)
+  proved require every stage: StageId {
+    if @cheapest_at(stage) is some(at) and at < @round_start { @has_left(stage, steps_by_stage) }
+  }
+
+  claim @is_sound(network) and @extends(old self)
+  claim every step: Step {
+    if has_step(steps_by_stage, step) { @has_tried(step) }
+  }
+
+  claim every rounds: Int {
+    if are_all_walks(steps_by_stage) and (old self).takes_at_most(rounds) { @takes_at_most(rounds) }
+  }
+
   var queue = Heap<(Cost, StageId)>()
-  for at in start..@arrivals.size {
+  for at in @round_start..@arrivals.size {
+    invariant every stage: StageId {
+      if @cheapest_at(stage) is some(done) and done < at {
+        @has_left(stage, steps_by_stage) or @is_queued(stage, queue.items())
+      }
+    }
+
     Arrival { stage, cost, .. } = @arrivals[at]
     if @cheapest[Int(stage)] == at and not steps_by_stage[Int(stage)].is_empty() {
       queue.push((cost, stage), (a, b) => a < b)
@@ -298,16 +469,37 @@ fn Search.spread(edit self, steps_by_stage: [List<Step>], limit: Int?, start: Si
   }
 
   while queue.pop((a, b) => a < b) is some((cost, stage)) {
+    invariant @is_sound(network) and @extends(old self)
+    invariant every one: StageId {
+      @has_left(one, steps_by_stage) or @is_queued(one, queue.items())
+    }
+
+    invariant every rounds: Int {
+      if are_all_walks(steps_by_stage) and (old self).takes_at_most(rounds) {
+        @takes_at_most(rounds)
+      }
+    }
+
     at = @cheapest[Int(stage)] else panic("only a stage that was reached is queued")
     if @arrivals[at].cost != cost { continue }
 
-    for step in steps_by_stage[Int(stage)] {
-      next = cost.after(step)
-      if limit is some(most) and next.minutes > most { continue }
-      if @is_improved_by(step.to(), next) {
-        @arrive(at, step, next)
-        queue.push((next, step.to()), (a, b) => a < b)
+    for done, step in steps_by_stage[Int(stage)] {
+      invariant @is_sound(network) and @extends(old self)
+      invariant at < @arrivals.size and @arrivals[at].stage == stage and @arrivals[at].cost == cost
+      invariant every one: StageId {
+        @has_left(one, steps_by_stage) or @is_queued(one, queue.items()) or @cheapest_at(one) == at
       }
+
+      invariant every one in steps_by_stage[Int(stage)][..done] { @is_beaten(one, cost.minutes) }
+      invariant every rounds: Int {
+        if are_all_walks(steps_by_stage) and (old self).takes_at_most(rounds) {
+          @takes_at_most(rounds)
+        }
+      }
+
+      next = cost.after(step)
+      if @limit is some(most) and next.minutes > most { continue }
+      if @offer(network, at, step, next) { queue.push((next, step.to()), (a, b) => a < b) }
     }
   }
 }
@@ -319,9 +511,19 @@ fn Cost.after(self, step: Step) -> Cost {
   }
 }
 
-fn Search.trace_back(self, last: Size) -> Ride {
+fn Search.trace_back(self, network: Network, last: Size) -> Ride {
+  proved require @is_sound(network) and last < @arrivals.size
+  claim can_be_ridden(network, result, @arrivals[0].stage, @arrivals[last].stage)
+  claim minutes_walked(result) == @arrivals[last].cost.minutes
+  claim matatus_taken(result) == @arrivals[last].cost.legs
+
   var steps = List<Step>(), at = last
   while @arrivals[at].last_step is some(step) {
+    invariant at < @arrivals.size
+      and leads(network, steps, @arrivals[at].stage, @arrivals[last].stage)
+    invariant minutes_walked(steps) + @arrivals[at].cost.minutes == @arrivals[last].cost.minutes
+    invariant matatus_taken(steps) + @arrivals[at].cost.legs == @arrivals[last].cost.legs
+
     steps.insert(0, step)
     at = @arrivals[at].previous
   }
