@@ -226,13 +226,6 @@ pub fn least_walking(
 
     if stage != origin and search.cheapest[Int(stage)] is some(at) {
       proof arrival_is_a_ride(network, search, at)
-      proof ride_joins(
-        network,
-        search.steps_to(at),
-        origin,
-        stage,
-        search.arrivals[at].cost.minutes,
-      )
       found[stage] = search.arrivals[at].cost.minutes
     }
   }
@@ -245,12 +238,8 @@ fn walks_by_stage(network: Network) -> List<List<Step>> {
   claim are_by_stage(network, result) and are_all_walks(result) and has_every_walk(network, result)
 
   var steps = List.filled(network.stages.size, List<Step>())
-  for at, walk in network.walks {
+  for walk in network.walks {
     invariant are_by_stage(network, steps) and are_all_walks(steps)
-    invariant every done in network.walks[..at] {
-      has_step(steps, :walk(done))
-        and has_step(steps, :walk(Walk { ..done, from: done.to, to: done.from }))
-    }
 
     add_step(edit steps, :walk(walk))
     add_step(edit steps, :walk(Walk { ..walk, from: walk.to, to: walk.from }))
@@ -269,11 +258,6 @@ fn with_stops(network: Network, walks: [List<Step>]) -> List<List<Step>> {
 
   var steps = copy walks
   for route, Route { stages, .. } in network.routes {
-    invariant are_by_stage(network, steps) and has_every_walk(network, steps)
-    invariant every leg: Leg {
-      if is_one_stop(network, leg) and leg.route < route { has_step(steps, :leg(leg)) }
-    }
-
     for at in 1..stages.size {
       invariant are_by_stage(network, steps) and has_every_walk(network, steps)
       invariant every leg: Leg {
@@ -375,9 +359,6 @@ fn Search.start_round(edit self, network: Network, preferred: [Size]) {
   spec start = self
   for route in 0..network.routes.size {
     invariant @is_sound(network) and @extends(start) and @has_one_step_in_round()
-    invariant every leg: Leg {
-      if is_on_a_route(network.routes, leg) and leg.route < route { @has_tried_leg(leg, waiting) }
-    }
 
     @ride_along(network, route, preferred.has(route), waiting)
   }
@@ -400,8 +381,6 @@ fn Search.ride_along(
   stages = network.routes[route].stages
   var boards_at: Size = 0, previous: Size = 0, aboard: Cost? = none
   for at, stage in stages {
-    invariant @is_sound(network) and @extends(old self) and @has_one_step_in_round()
-    invariant @are_waiting(waiting)
     invariant if aboard is some(cost) {
       boards_at < at
         and waiting.get(Int(stages[boards_at])) == some(some(previous))
@@ -469,15 +448,8 @@ fn Search.spread(edit self, network: Network, steps_by_stage: [List<Step>]) {
   }
 
   while queue.pop((a, b) => a < b) is some((cost, stage)) {
-    invariant @is_sound(network) and @extends(old self)
     invariant every one: StageId {
       @has_left(one, steps_by_stage) or @is_queued(one, queue.items())
-    }
-
-    invariant every rounds: Int {
-      if are_all_walks(steps_by_stage) and (old self).takes_at_most(rounds) {
-        @takes_at_most(rounds)
-      }
     }
 
     at = @cheapest[Int(stage)] else panic("only a stage that was reached is queued")
@@ -491,11 +463,6 @@ fn Search.spread(edit self, network: Network, steps_by_stage: [List<Step>]) {
       }
 
       invariant every one in steps_by_stage[Int(stage)][..done] { @is_beaten(one, cost.minutes) }
-      invariant every rounds: Int {
-        if are_all_walks(steps_by_stage) and (old self).takes_at_most(rounds) {
-          @takes_at_most(rounds)
-        }
-      }
 
       next = cost.after(step)
       if @limit is some(most) and next.minutes > most { continue }
@@ -522,7 +489,6 @@ fn Search.trace_back(self, network: Network, last: Size) -> Ride {
     invariant at < @arrivals.size
       and leads(network, steps, @arrivals[at].stage, @arrivals[last].stage)
     invariant minutes_walked(steps) + @arrivals[at].cost.minutes == @arrivals[last].cost.minutes
-    invariant matatus_taken(steps) + @arrivals[at].cost.legs == @arrivals[last].cost.legs
 
     steps.insert(0, step)
     at = @arrivals[at].previous

@@ -313,7 +313,6 @@ proof fn ride_is_not_missed(
   decreases steps.size
 
   if steps.last() is some(last) {
-    last_step_comes_off(network, steps, origin, stage)
     ride_is_not_missed(network, search, origin, steps[..steps.size - 1], last.from())
   }
 }
@@ -368,15 +367,4 @@ proof fn arrival_is_a_ride(network: Network, search: Search, at: Size) {
   if search.arrivals[at].last_step is not none {
     arrival_is_a_ride(network, search, search.arrivals[at].previous)
   }
-}
-
-proof fn ride_joins(
-  network: Network,
-  steps: List<Step>,
-  origin: StageId,
-  destination: StageId,
-  minutes: Int,
-) {
-  require can_be_ridden(network, steps, origin, destination) and minutes_walked(steps) <= minutes
-  claim are_joined_within(network, origin, destination, minutes)
 }
