@@ -249,14 +249,14 @@ fn walks_by_stage(network: Network) -> List<List<Step>> {
 }
 
 // Adds each leg that goes one stop.
-fn with_stops(network: Network, walks: [List<Step>]) -> List<List<Step>> {
+fn with_stops(network: Network, take walks: List<List<Step>>) -> List<List<Step>> {
   proved require are_by_stage(network, walks) and has_every_walk(network, walks)
   claim are_by_stage(network, result) and has_every_walk(network, result)
   claim every leg: Leg {
     if is_one_stop(network, leg) { has_step(result, :leg(leg)) }
   }
 
-  var steps = copy walks
+  var steps = walks
   for route, Route { stages, .. } in network.routes {
     for at in 1..stages.size {
       invariant are_by_stage(network, steps) and has_every_walk(network, steps)
@@ -322,7 +322,7 @@ fn Search.new(network: Network, origin: StageId, limit: Int?) -> Search {
   Search { limit, arrivals: [arrival], cheapest }
 }
 
-// Records the step from an earlier arrival, unless its end has as cheap a way. Returns true if so.
+// Records the step from an earlier arrival, or returns false if its end already has as cheap a way.
 fn Search.offer(edit self, network: Network, previous: Size, step: Step, cost: Cost) -> Bool {
   proved require @is_sound(network) and @may_follow(network, previous, step, cost)
   claim @is_sound(network) and @extends(old self) and @reaches(step.to(), cost.minutes)
