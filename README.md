@@ -1,7 +1,7 @@
 # Which Stage Did You Mean
 
 Reads a Nairobi matatu passenger's typed request, with its nicknames and misspellings. It prints the
-ride with the fewest changes, or one question if the request could mean different rides.
+ride with the fewest matatus, or one question if the request could mean different rides.
 
 ## Running it
 Build it with `stet build`, which needs Python 3.11 or later and a C compiler. That writes tmp/main,
@@ -72,7 +72,8 @@ It has CSV files in UTF-8, each with a header. Only walks.csv may be left out.
 
 ## What's proved
 The proofs start from the words that Python returns, and cover the calls that return. They don't
-rule out a panic, or a search that never ends.
+rule out a panic, or a search that never ends. Each limit on walking becomes one word of filler before
+names are looked for, so what's said of names is about the words that are left.
 
 **Exact names**
 - A stage is known by its name and its nicknames, and by nothing else. A phrase counts 0 typos just
@@ -107,11 +108,17 @@ These are about the readings that remain once those that cut an exact name short
   by one more exact neighborhood. Counting exact neighborhoods is only tested.
 
 **Rides**
-- Every leg of a chosen ride visits its two stages in that order on a listed route. The legs join
-  up, from the origin to the destination of one of the best readings of the request.
-- No ride between those two stages has fewer changes.
-- Each best reading gets its ride, if listed routes join its two stages and they aren't the same
-  stage. So you're only told that there's no ride when no best reading has one.
+- Every leg of a chosen ride visits its two stages in that order on a listed route, and every walk
+  is a listed one, in either direction and with its listed minutes. Each part starts where the last
+  one ended, from the origin to the destination of one of the best readings of the request.
+- Its walks add up to no more than the limit. That's the lowest one in the request, or 20 minutes if
+  it has none.
+- No ride between those two stages that's within the limit has fewer matatus, or has as many and
+  less walking.
+- Each best reading gets its ride, if there's one within the limit and its two stages aren't the
+  same. So you're only told that there's no ride when no best reading has one within the limit.
+- Each of their trips between two different stages is then given the least walking that any of its
+  rides takes, or none if it has no ride at any limit. Putting that into words is only tested.
 
 **Questions**
 - If two of those rides differ, the result is a question that has them both. It has at least two
@@ -126,15 +133,17 @@ These are about the readings that remain once those that cut an exact name short
 ## What's only tested
 Two plain models are compared with the printed replies on random networks. One tries every division
 of a request, with overlapping names of several words, typos, stray spaces, "via" and a "2" for "to".
-The other draws namesakes and numbered names. Both check each answer to each question. They and the
+The other draws namesakes and numbered names. Both draw walks and limits, and check each answer to each question. They and the
 examples cover:
 - Which misspellings are noticed, and how many typos each counts beyond 0. Counting is also compared
   with the textbook's method on all short words.
 - That nothing but a trip is read as one, which routes a request mentions, and how neighborhoods,
   routes, typos and phrases rank readings that have as many exact stages.
-- Choosing among rides with as few changes, by mentioned routes and then by stops.
-- That the words of a ride or a choice name the right stages and routes, and that two choices for
-  the same trip name different routes.
+- That a limit is read as filler wherever it stands, and that its words mean nothing else.
+- Choosing among rides with as few matatus and minutes, by mentioned routes, stops and then walks.
+- That the words of a ride, a choice or a trip that's too far give the right stages, routes, minutes
+  and changes, and that two choices for the same trip name different routes or walks.
+- The order of a question's choices.
 
 These are tested in other ways:
 - A stage that's named before "via" or "then" isn't taken for a later stage's neighborhood.
@@ -151,6 +160,8 @@ These are tested in other ways:
   input, output and exit codes.
 - Cleaning text, which Python's unicodedata does in a sandbox (src/cleaner.py). Each word that it
   returns is checked at run time to be neither empty nor several words.
-- Size. On 5,000 stages, it starts in about half a second and takes about 6 ms for a request.
+- Size. On 5,000 stages, it starts in about half a second and takes about 6 ms for a request. With
+  10,000 walks that's about 7 ms, and 0.1 s if thirty stages share the name at each end. A ride of
+  thousands of matatus with a limit of thousands of minutes can take seconds and over 1 GB.
 
 NOTES.md has the finer rules.
