@@ -72,8 +72,8 @@ It has CSV files in UTF-8, each with a header. Only walks.csv may be left out.
 
 ## What's proved
 The proofs start from the words that Python returns, and cover the calls that return. They don't
-rule out a panic, or a search that never ends. Each limit on walking becomes one word of filler before
-names are looked for, so what's said of names is about the words that are left.
+rule out a panic, or a search that never ends. Each limit on walking becomes one word of filler
+before names are looked for, so what's said of names is about the words that are left.
 
 **Exact names**
 - A stage is known by its name and its nicknames, and by nothing else. A phrase counts 0 typos just
@@ -132,9 +132,9 @@ These are about the readings that remain once those that cut an exact name short
 
 ## What's only tested
 Two plain models are compared with the printed replies on random networks. One tries every division
-of a request, with overlapping names of several words, typos, stray spaces, "via" and a "2" for "to".
-The other draws namesakes and numbered names. Both draw walks and limits, and check each answer to each question. They and the
-examples cover:
+of a request, with overlapping names of several words, typos, stray spaces, "via" and a "2" for
+"to". The other draws namesakes and numbered names. Both draw walks and limits, and check each
+answer to each question. They and the examples cover:
 - Which misspellings are noticed, and how many typos each counts beyond 0. Counting is also compared
   with the textbook's method on all short words.
 - That nothing but a trip is read as one, which routes a request mentions, and how neighborhoods,
