@@ -100,6 +100,11 @@ fn Vocabulary.of_clean(network: Network, clean: Map<Text, Text>) -> Vocabulary {
   for word in filler_words.words() { vocabulary.add(word, :filler) }
   vocabulary.add(limit_mark, :filler)
 
+  // This step only makes the proof quicker.
+  prove every id: StageId {
+    every phrase: Text { not vocabulary.knows(phrase, :stage(id)) }
+  }
+
   for id: StageId, stage in network.stages {
     invariant vocabulary.knows_just(network.stages[..Int(id)], clean)
 
