@@ -1,7 +1,10 @@
 # Notes
 
 ## Open questions about the spec
-None.
+- Should "no 2" or "2 pls" give choice 2? It's a route with filler around it, so if there's a route
+  2, it fits the choices that take that route, and may give choice 1. A bare "2" is always choice 2.
+- Should "total westlnds" answer which Total was meant? With that typo it has always been a trip,
+  from Total to the stage Westlands, so it's a new request. "Total Westlands" is an answer.
 
 ## Rules that must always hold
 1. A name or nickname that I typed exactly is never passed over for a misspelled match.
@@ -19,6 +22,8 @@ None.
 8. A stage that I name before "via" or "then" is never taken for a later stage's neighborhood.
 9. A message that isn't understood never changes which ride a number gives me.
 10. I only take listed walks, and never walk longer in all than my limit.
+11. An answer in words only gives me a choice of the open question, and one that fits what I typed.
+12. A name or route that fits several choices never picks one for me.
 
 ## Other rules
 - ">" and an arrow to the right mean "to". "<" and an arrow that points only left mean "from",
@@ -91,9 +96,24 @@ None.
 - If no best reading has a ride within the limit, each that has one beyond it is told the least
   walking that any of its rides takes. That's a refusal.
 - A question lists every choice, however many, by fewest matatus, then fewest minutes walked, and
-  then in the order of stages.csv. Only a bare number answers it, so "no 2" and "2 no walking"
-  don't. It can be answered, more than once, until the next request that's understood, even one that
-  has no ride.
+  then in the order of stages.csv. It can be answered, more than once, until the next request that's
+  understood, even one that has no ride.
+- A bare number from 1 to the number of choices is that choice, even if a route has that name. Any
+  other message that names no trip is an answer in words, if it's filler and just one of these: a
+  stage, a neighborhood, a stage with its own neighborhood, or a route. The stage and its
+  neighborhood may come in either order, and have filler between them.
+- An answer's stage fits each choice whose line shows it, its neighborhood each whose line shows a
+  stage that's in it, and its route each that takes it. A line only shows the end that's in doubt,
+  or both ends if the question is "Which trip did you mean?"
+- Of an answer's meanings, those with the fewest typos count, even if they fit no choice. They fit a
+  choice if any of them does, so "kwa chief" fits both Kwa Chief and Chief, and "stage 2" fits both
+  Stage 2 and route 2. An answer that fits no choice gets the reply that any other message would.
+- Rules 1 and 7 hold for answers. A misspelled meaning picks no choice if the message can be read as
+  a different stage's exact name. Nor does a piece of an exact name with its neighborhood, as in
+  "kwa chief ruai" for the Chief in Ruai. Either still counts towards fitting several.
+- Rules 6 and 10 hold for answers too. A limit in one is filler, and changes no choice. But if the
+  one ride that fits walks longer than that limit, or a ride within it has fewer matatus, the answer
+  is refused as if it fitted none.
 - If two of a question's choices would read the same, each choice ends with its two stages' ids.
 - walks.csv is bad if it has an unknown id, minutes that aren't just the digits of a number from 1
   to 60, a walk from a stage to itself, or a pair that's listed twice in either order. If it's
