@@ -1,4 +1,5 @@
 // The help desk, which replies to each message that a passenger types.
+import ./answers
 import ./cleaner { Cleaner, Word }
 import ./decision
 import ./network { Network, have_plain_codes }
@@ -31,12 +32,12 @@ fn Desk.reply_to_words(edit self, words: [Word]) -> Reply {
   spec is_number = words.size == 1 and every byte in words[0].bytes { byte.is_digit() }
   spec request = requests.parse(words)
 
-  // Answering n gives choice n, and any other number is refused.
+  // Answering n gives choice n, even if a route has that name.
   claim if is_number {
     if parsed_int(words[0]) is some(number) and 1 <= number <= @choices.size {
       result == Reply { lines: @wording.ride(@choices[number - 1]) }
     } else {
-      result.is_refusal
+      @is_answer_or_refusal(request, result)
     }
   }
 
@@ -53,24 +54,39 @@ fn Desk.reply_to_words(edit self, words: [Word]) -> Reply {
       :no_ride(_) => result.is_refusal and @choices.is_empty()
 
       // What isn't understood never changes which ride a number gives.
-      :not_understood => result.is_refusal and @choices == old @choices
+      :not_understood => @is_answer_or_refusal(request, result) and @choices == old @choices
     }
   }
 
   claim identical(self, Desk { ..old self, choices: @choices })
 
   if words is [word] and word.bytes.all(byte => byte.is_digit()) {
-    @reply_to_answer(word)
+    @reply_to_number(word)
   } else {
     @reply_to_request(requests.parse(words))
   }
 }
 
-fn Desk.reply_to_answer(self, digits: Str) -> Reply {
+spec fn Desk.is_answer_or_refusal(self, request: Request, reply: Reply) -> Bool {
+  if @reply_to_answer(request) is some(answer) { reply == answer } else { reply.is_refusal }
+}
+
+fn Desk.reply_to_number(self, digits: Word) -> Reply {
   if digits.to_int() is some(number) and 1 <= number <= @choices.size {
     Reply { lines: @wording.ride(@choices[number - 1]) }
   } else {
-    refusal(wording.no_such_choice(@choices.size))
+    @reply_to_answer(requests.parse([digits])) else refusal(wording.no_such_choice(@choices.size))
+  }
+}
+
+// Returns none unless the message is an answer in words that fits a choice.
+fn Desk.reply_to_answer(self, message: Request) -> Reply? {
+  if @choices.is_empty() { return none }
+
+  match answers.fit(@vocabulary, @choices, readings.subjects(@vocabulary, message.words)) {
+    :one(ride) => Reply { lines: @wording.ride(ride) }
+    :several => refusal(wording.several_choices(@choices.size))
+    :nothing => none
   }
 }
 
@@ -89,6 +105,8 @@ fn Desk.reply_to_request(edit self, request: Request) -> Reply {
       refusal(@wording.no_ride(trips))
     }
     :not_understood => {
+      if @reply_to_answer(request) is some(reply) { return reply }
+
       reason = @wording.not_understood(readings.obstacle(@vocabulary, request.words))
       refusal(reason + wording.open_question(@choices.size))
     }

@@ -509,10 +509,11 @@ test "a message that isn't understood leaves the question open, and says so" {
   (message, reason) = each(
     ("no 2", not_two_stages),
     ("second", `I don't know "second".`),
-    ("total pls", not_two_stages),
-    ("Total (Westlands)", not_two_stages),
+    ("karen pls", not_two_stages),
+    ("from total pls", not_two_stages),
+    ("Kencom (CBD)", not_two_stages),
     (
-      "hurlingham",
+      "from hurlingham",
       "\"hurlingham\" is a neighborhood. Please ask again with a stage, such as:\n  Total (Hurlingham)",
     ),
   )
@@ -531,6 +532,20 @@ test "a message that isn't understood leaves the question open, and says so" {
   expect desk.reply("karen to karen") == refusal(["You're already at Karen."])
   expect desk.reply(message).lines.join("\n") == reason
   expect desk.reply("2") == refusal(["There's no question to answer. {not_two_stages}"])
+}
+
+test "an answer in words leaves it open too, and is only an answer until it's closed" {
+  var desk = Desk(western())
+  _ = desk.reply("total to kangemi")
+  expect desk.reply("total pls")
+    == refusal(["That fits more than one choice. Please answer with a number from 1 to 2."])
+  expect desk.reply("hurlingham") == last_reply(western(), ["total to kangemi", "2"])
+  expect desk.reply("Total (Westlands)") == last_reply(western(), ["total to kangemi", "1"])
+  expect desk.reply("2") == last_reply(western(), ["total to kangemi", "2"])
+
+  _ = desk.reply("karen to karen")
+  expect desk.reply(each("total pls", "Total (Westlands)")) == refusal([not_two_stages])
+  expect desk.reply("hurlingham").lines[0].starts_with(`"hurlingham" is a neighborhood.`)
 }
 
 test "an arrow to the left means from, and one that points both ways doesn't" {

@@ -1,4 +1,5 @@
 import random { Rng }
+import ./desk { Desk }
 import ./network { Network, Route, Stage, StageId, Walk }
 import ./network_files
 import ./readings { Reading }
@@ -10,6 +11,18 @@ pub const walks_csv: Str = embed "../sample/walks.csv"
 
 // This leaves out the walks, so that only routes join the stages.
 pub fn sample() -> Network { network_files.parse(stages_csv, routes_csv, nicknames_csv) }
+
+// Marks each refusal, so that a test sees which replies would set the exit code.
+pub fn replies(network: Network, messages: [Str]) -> Text {
+  var desk = Desk(network), lines = List<Text>()
+  for message in messages {
+    reply = desk.reply(message)
+    if reply.is_refusal { lines.push("REFUSED") }
+    lines.extend(reply.lines)
+  }
+
+  lines.join("\n")
+}
 
 pub fn id_of(network: Network, code: Str) -> StageId {
   at = network.stages.find_where(stage => stage.code == code) else panic("no such stage")

@@ -228,6 +228,9 @@ test "a stage with its own neighborhood is refused, unless a to divides them" (s
 
   var desk = Desk(network)
   for _ in 0..20 {
+    // This closes the last round's question, which a stage with its neighborhood could answer.
+    expect desk.reply("ruai 2 hadi ruai 2").lines[0].starts_with("You're already at")
+
     stage = network.stages[rng.below(stages.size)]
     (name, home) = (pick(edit rng, [stage.name] + stage.nicknames), stage.neighborhood else "")
     label = pick(edit rng, ["{name} ({home})", "{name} in {home}", "{home} {name}"])

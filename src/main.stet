@@ -12,7 +12,7 @@ import ./network_files
 // Works out which stages a matatu passenger means, and prints a ride or a question.
 data Options {
   folder: cli.File,           // has stages.csv, routes.csv, nicknames.csv and perhaps walks.csv
-  messages: List<Text> = [],  // a trip, or the number of a choice (default: lines of input)
+  messages: List<Text> = [],  // a trip, or the answer to a question (default: lines of input)
 }
 
 Options is cli.Cli { folder as "FOLDER", messages as "MESSAGE" }

@@ -8,7 +8,7 @@ import ./network { StageId }
 import ./ranking { exact_ends }
 import ./vocabulary { Direction, Match, Meaning, Vocabulary, word_count }
 
-part grammar, proofs/readings
+part grammar, subjects, proofs/readings
 
 // One end of a trip, and how the passenger referred to it.
 pub data End { stage: StageId, typos: Int }

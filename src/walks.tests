@@ -1,19 +1,8 @@
 // The cases from the ticket that added walks, and others like them.
 import ./desk { Desk }
+import ./helpers { replies }
 import ./network { Network }
 import ./network_files
-
-// Marks each refusal, so that a test sees which replies would set the exit code.
-fn replies(network: Network, messages: [Str]) -> Text {
-  var desk = Desk(network), lines = List<Text>()
-  for message in messages {
-    reply = desk.reply(message)
-    if reply.is_refusal { lines.push("REFUSED") }
-    lines.extend(reply.lines)
-  }
-
-  lines.join("\n")
-}
 
 const town_walks = """
   from,to,minutes

@@ -77,20 +77,29 @@ fn Wording.step(self, step: Step) -> Text {
   }
 }
 
-table Doubt   | question: Str {
-  origin      | "Which stage did you mean to start from?"
-  destination | "Which stage did you mean to go to?"
-  trip        | "Which trip did you mean?"
+pub table Doubt | question: Str {
+  origin        | "Which stage did you mean to start from?"
+  destination   | "Which stage did you mean to go to?"
+  trip          | "Which trip did you mean?"
 }
 
 // A question is only about the end that's in doubt, if there's just one.
-fn doubt_among(choices: [Ride]) -> Doubt {
+pub fn doubt_among(choices: [Ride]) -> Doubt {
   has_one_origin = choices.all(ride => origin_of(ride) == origin_of(choices[0]))
   has_one_destination = choices.all(ride => destination_of(ride) == destination_of(choices[0]))
   match (has_one_origin, has_one_destination) {
     (false, true) => :origin
     (true, false) => :destination
     else => :trip
+  }
+}
+
+// The stages that a choice's line shows.
+pub fn Doubt.stages_shown(self, ride: Ride) -> List<StageId> {
+  match self {
+    :origin => [origin_of(ride)]
+    :destination => [destination_of(ride)]
+    :trip => [origin_of(ride), destination_of(ride)]
   }
 }
 
@@ -146,11 +155,8 @@ spec fn is_same_trip(a: Ride, b: Ride) -> Bool {
 
 fn Wording.description(self, ride: Ride, doubt: Doubt) -> Text {
   ways = ride.map(step => @way(step)).join(" then ")
-  match doubt {
-    :origin => "{@labels[origin_of(ride)]}, by {ways}"
-    :destination => "{@labels[destination_of(ride)]}, by {ways}"
-    :trip => "{@trip(origin_of(ride), destination_of(ride))}, by {ways}"
-  }
+  stages = doubt.stages_shown(ride).map(stage => @labels[stage]).join(" to ")
+  "{stages}, by {ways}"
 }
 
 fn Wording.way(self, step: Step) -> Text {
@@ -195,6 +201,10 @@ pub fn no_such_choice(choice_count: Size) -> List<Text> {
   } else {
     ["Please answer with a number from 1 to {choice_count}."]
   }
+}
+
+pub fn several_choices(choice_count: Size) -> List<Text> {
+  ["That fits more than one choice. Please answer with a number from 1 to {choice_count}."]
 }
 
 // Ends a refusal that leaves a question open. It has no line if there's no question.

@@ -1,0 +1,209 @@
+// The cases from the ticket that added answers in words, and others like them.
+import ./helpers { replies, sample }
+import ./network { Network }
+import ./network_files
+
+fn town() -> Network {
+  network_files.parse(
+    stages_csv: """
+      id,name,neighborhood
+      kencom,Kencom,CBD
+      railways,Railways,CBD
+      odeon,Odeon,CBD
+      knh,Kenyatta Hospital,Upper Hill
+      market,Kenyatta Market,Ngumo
+      rongai,Rongai,Rongai
+      westlands,Westlands,Westlands
+      total-w,Total,Westlands
+      total-h,Total,Hurlingham
+      kangemi,Kangemi,Kangemi
+      """,
+    routes_csv: """
+      route,stages
+      23,odeon westlands total-w kangemi
+      23,kangemi total-w westlands odeon
+      46,kencom total-h
+      46,total-h kencom
+      7C,kencom knh market
+      7C,market knh kencom
+      125,railways rongai
+      125,rongai railways
+      """,
+    nicknames_csv: """
+      nickname,stage
+      Town,kencom
+      Town,railways
+      Town,odeon
+      Kenyatta,knh
+      Kenyatta,market
+      KNH,knh
+      """,
+    walks_csv: "from,to,minutes\nkencom,railways,8\nkencom,odeon,5\nrailways,odeon,12\n",
+  )
+}
+
+// Returns the reply to each answer, when they're sent in turn after the request.
+fn answered(network: Network, request: Str, answers: [Str]) -> Text {
+  replies(network, [request] + answers).trim_prefix("{replies(network, [request])}\n")
+}
+
+fn lines(texts: [Str]) -> Text { texts.join("\n") }
+
+fn several(count: Int) -> Text {
+  "REFUSED\nThat fits more than one choice. Please answer with a number from 1 to {count}."
+}
+
+fn not_two_stages(count: Int) -> Text {
+  "REFUSED\nPlease name two stages: from where, and to where?\n"
+    + "  Or answer with a number from 1 to {count}."
+}
+
+const which_total = """
+  Which stage did you mean to start from?
+    1. Total (Westlands), by 23
+    2. Total (Hurlingham), by 46 then 5 min walk then 23
+  """
+
+const from_westlands = """
+  Total (Westlands) to Kangemi, direct
+    Take the 23 towards Kangemi: Total (Westlands) to Kangemi, 1 stop
+  """
+
+const from_hurlingham = """
+  Total (Hurlingham) to Kangemi, 1 change, 5 min walk
+    Take the 46 towards Kencom: Total (Hurlingham) to Kencom (CBD), 1 stop
+    Walk from Kencom (CBD) to Odeon (CBD), 5 min
+    Take the 23 towards Kangemi: Odeon (CBD) to Kangemi, 3 stops
+  """
+
+const from_the_hospital = """
+  Kenyatta Hospital (Upper Hill) to Kencom (CBD), direct
+    Take the 7C towards Kencom: Kenyatta Hospital (Upper Hill) to Kencom (CBD), 1 stop
+  """
+
+const from_the_market = """
+  Kenyatta Market (Ngumo) to Kencom (CBD), direct
+    Take the 7C towards Kencom: Kenyatta Market (Ngumo) to Kencom (CBD), 2 stops
+  """
+
+const only_a_neighborhood = """
+  REFUSED
+  "hurlingham" is a neighborhood. Please ask again with a stage, such as:
+    Total (Hurlingham)
+  """
+
+test "a neighborhood answers a question, with or without its stage" {
+  answers = ["hurlingham", "in westlands pls", "Total (Hurlingham)", "hurlingam", "1"]
+  expect replies(town(), ["total to kangemi"] + answers) == lines([
+    which_total,
+    from_hurlingham,
+    from_westlands,
+    from_hurlingham,
+    from_hurlingham,
+    from_westlands,
+  ])
+}
+
+test "a stage and its neighborhood may come in either order, and be misspelled" {
+  answer = each("hurlingham total", "the total in hurlingham pls", "totl hurlingam")
+  expect answered(town(), "total to kangemi", [answer]) == from_hurlingham
+}
+
+test "a route fits each choice that takes it" {
+  answers = ["46", "route 46 please", "via 46", "23", "125", "route 7C", "2"]
+  expect answered(town(), "total to kangemi", answers) == lines([
+    from_hurlingham,
+    from_hurlingham,
+    from_hurlingham,
+    several(2),
+    "REFUSED\nPlease answer with a number from 1 to 2.",
+    not_two_stages(2),
+    from_hurlingham,
+  ])
+}
+
+test "only the end that's in doubt can be named" {
+  answers = ["railways", "kencm", "cbd", "town", "rongai", "Odeon, CBD"]
+  expect replies(town(), ["rongai to town"] + answers) == """
+    Which stage did you mean to go to?
+      1. Railways (CBD), by 125
+      2. Kencom (CBD), by 125 then 8 min walk
+      3. Odeon (CBD), by 125 then 12 min walk
+    Rongai to Railways (CBD), direct
+      Take the 125 towards Railways: Rongai to Railways (CBD), 1 stop
+    Rongai to Kencom (CBD), direct, 8 min walk
+      Take the 125 towards Railways: Rongai to Railways (CBD), 1 stop
+      Walk from Railways (CBD) to Kencom (CBD), 8 min
+    {several(3)}
+    {several(3)}
+    {not_two_stages(3)}
+    Rongai to Odeon (CBD), direct, 12 min walk
+      Take the 125 towards Railways: Rongai to Railways (CBD), 1 stop
+      Walk from Railways (CBD) to Odeon (CBD), 12 min
+    """
+}
+
+test "a nickname answers a question, and so does a name of several words" {
+  answers = ["KNH", "kenyatta market", "upper hill", "ni ngumo"]
+  expect answered(town(), "kenyatta to kencom", answers)
+    == lines([from_the_hospital, from_the_market, from_the_hospital, from_the_market])
+}
+
+test "a question about the whole trip shows both ends, and no stage on the way" {
+  expect answered(town(), "kenyatta to total", ["hurlingham", "knh", "kencom", "23"])
+    == lines([several(4), several(4), not_two_stages(4), several(4)])
+}
+
+test "other messages are treated as before, and so are answers with no question" {
+  no_question =
+    "REFUSED\nThere's no question to answer. Please name two stages: from where, and to where?"
+
+  messages = [
+    "hurlingham", "46", "total to kangemi", "from hurlingham", "kangemi", "knh kencom",
+    "hurlingham", "46",
+  ]
+
+  expect replies(town(), messages) == lines([
+    only_a_neighborhood,
+    no_question,
+    which_total,
+    only_a_neighborhood,
+    "  Or answer with a number from 1 to 2.",
+    not_two_stages(2),
+    from_the_hospital,
+    only_a_neighborhood,
+    no_question,
+  ])
+}
+
+test "a message that names two things, or none, isn't an answer" {
+  message = each("total 46", "46 then 23", "total ngumo", "to total", "pls", "?")
+  expect answered(town(), "total to kangemi", [message])
+    .ends_with("Or answer with a number from 1 to 2.")
+}
+
+test "a message that names a trip is a new request, even if it could be an answer" {
+  message = each("total westlnds", "westlands then total")
+  expect answered(town(), "total to kangemi", [message]) == replies(town(), [message])
+}
+
+// Choice 1 is by the 2, and choice 2 is by the 1.
+fn crossed_numbers() -> Network {
+  network_files.parse(
+    stages_csv: "id,name,neighborhood\na,Shell,Ruaka\nb,Shell,Ruiru\nc,Shell,Juja\ng,GPO,\n",
+    routes_csv: "route,stages\n2,a g\n1,b g\n4,c g\n",
+    nicknames_csv: "nickname,stage\n",
+  )
+}
+
+test "a choice's bare number is never taken for a route" {
+  (answer, neighborhood) =
+    each(("1", "Ruaka"), ("2", "Ruiru"), ("4", "Juja"), ("route 1", "Ruiru"), ("no 2", "Ruaka"))
+  expect answered(crossed_numbers(), "shell to gpo", [answer])
+    .starts_with("Shell ({neighborhood}) to")
+}
+
+test "a route chooses between two rides for the same trip" {
+  expect answered(sample(), "kencom 2 ungwaro", ["46", "route 2", "kencom"])
+    == lines([answered(sample(), "kencom 2 ungwaro", ["1", "2"]), several(2)])
+}
