@@ -207,3 +207,65 @@ test "a route chooses between two rides for the same trip" {
   expect answered(sample(), "kencom 2 ungwaro", ["46", "route 2", "kencom"])
     == lines([answered(sample(), "kencom 2 ungwaro", ["1", "2"]), several(2)])
 }
+
+// Each stage is a row of stages.csv. Those whose ids are listed in `offered` are called Depot too,
+// so they're the choices for "depot to gpo". The 46 serves just the last of them.
+fn depots(stages: [Str], offered: [Str]) -> Network {
+  network_files.parse(
+    stages_csv: lines(["id,name,neighborhood", "gpo,GPO,"] + stages),
+    routes_csv: "route,stages\n5,{offered[..offered.size - 1].join(" ")} gpo\n46,{offered[offered.size - 1]} gpo\n",
+    nicknames_csv: "nickname,stage\n{offered.map(id => "Depot,{id}").join("\n")}\n",
+  )
+}
+
+// Returns the stage that the answer picks, or else the first line of the refusal.
+fn picked(stages: [Str], offered: [Str], answer: Str) -> Text {
+  reply = answered(depots(stages, offered), "depot to gpo", [answer])
+  reply.trim_prefix("REFUSED\n").lines()[0].cut_text(" to GPO").0
+}
+
+const fits_both = "That fits more than one choice. Please answer with a number from 1 to 2."
+const fits_none = "Please name two stages: from where, and to where?"
+
+test "only the meanings with the fewest typos count, even if they fit no choice" {
+  stages = ["a,Kangemi,", "b,Kangema,", "c,Kangemis Gate,Kangemiss", "d,Ruai,"]
+  expect picked(stages, ["a", "b"], "kangema") == "Kangema"
+  expect picked(stages, ["a", "b"], "kangemo") == fits_both
+  expect picked(stages, ["a", "c"], "kangemo") == "Kangemi"
+  expect picked(stages, ["c", "d"], "kangemo") == fits_none
+  expect picked(stages, ["b", "d"], "kangemi") == fits_none
+}
+
+test "an answer with several meanings fits a choice if any of them does" {
+  stages = ["k,Karen,Langata", "h,Hardy,Karen", "s,Stage 46,", "r,Ruai,"]
+  expect picked(stages, ["k", "h"], "karen") == fits_both
+  expect picked(stages, ["h", "r"], "karen") == "Hardy (Karen)"
+  expect picked(stages, ["s", "r"], "stage 46") == fits_both
+  expect picked(stages, ["r", "s"], "stage 46") == "Stage 46"
+}
+
+test "a misspelled meaning doesn't pick a choice if the answer has another stage's exact name" {
+  stages = ["o,Ungwaro,", "u,Ungwaru 46,", "r,Ruai,"]
+  expect picked(stages, ["o", "u"], "ungwaro 46") == fits_none
+  expect picked(stages, ["r", "u"], "ungwaro 46") == fits_none
+  expect picked(stages, ["o", "u"], "ungwaru 46") == "Ungwaru 46"
+  expect answered(town(), "kenyatta to kencom", ["kenyatta markt"]) == from_the_market
+}
+
+test "a neighborhood doesn't swap an exact name for a piece of it" {
+  stages = ["k,Kwa Chief,Kayole", "c,Chief,Ruai", "s,Shell,Juja"]
+  expect picked(stages, each(["k", "c"], ["s", "c"]), "kwa chief ruai") == fits_none
+  expect picked(stages, ["k", "c"], "kwa chief kayole") == "Kwa Chief (Kayole)"
+  expect picked(stages, ["k", "c"], "chief ruai") == "Chief (Ruai)"
+  expect picked(stages, ["k", "c"], "kwa chief") == fits_both
+}
+
+test "a longer name doesn't count if it would leave a word of the neighborhood over" {
+  stages = ["r,Ruai,Bypass Estate", "b,Ruai Bypass,Kamulu"]
+  expect picked(stages, ["r", "b"], "Ruai (Bypass Estate)") == "Ruai (Bypass Estate)"
+}
+
+test "a choice's own words never pick another stage that has them for its name" {
+  stages = ["t,Total,Ruaka", "r,Total Ruaka,Ndenderu"]
+  expect picked(stages, ["t", "r"], "Total (Ruaka)") == fits_both
+}
