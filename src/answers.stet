@@ -1,6 +1,7 @@
 // Decides which of a question's choices an answer in words means.
+import ./network { Network }
 import ./readings { Subject }
-import ./rides { Ride }
+import ./rides { Ride, destination_of, matatus_of, minutes_of, origin_of }
 import ./vocabulary { Vocabulary }
 import ./wording { Doubt }
 
@@ -32,4 +33,14 @@ fn any_fits(vocabulary: Vocabulary, subjects: [Subject], ride: Ride, doubt: Doub
 
 fn takes_one_of(ride: Ride, routes: [Size]) -> Bool {
   ride.any(step => step is :leg(leg) and routes.has(leg.route))
+}
+
+// A choice was found under its request's limit on walking, and an answer may give another. This is
+// true if the ride is within that limit too, and no other that is has fewer matatus.
+pub fn suits_limit(network: Network, ride: Ride, limit: Int) -> Bool {
+  require limit >= 0
+
+  destination = destination_of(ride)
+  best = rides.find(network, origin_of(ride), [destination], limit)
+  minutes_of(ride) <= limit and best.all((_, other) => matatus_of(ride) <= matatus_of(other))
 }

@@ -269,3 +269,29 @@ test "a choice's own words never pick another stage that has them for its name" 
   stages = ["t,Total,Ruaka", "r,Total Ruaka,Ndenderu"]
   expect picked(stages, ["t", "r"], "Total (Ruaka)") == fits_both
 }
+
+test "a limit in an answer is filler, unless the ride would walk for longer" {
+  answers = ["westlands no walking", "walk 5 min 46", "total no walking", "46 walk 4 min", "2"]
+  expect answered(town(), "total to kangemi", answers)
+    == lines([from_westlands, from_hurlingham, several(2), not_two_stages(2), from_hurlingham])
+}
+
+// The Shell in Ruaka is two matatus from the GPO, or a long walk and one.
+fn long_walks() -> Network {
+  network_files.parse(
+    stages_csv: "id,name,neighborhood\na,Shell,Ruaka\nb,Shell,Juja\no,Odeon,\ng,GPO,\n",
+    routes_csv: "route,stages\n11,a o\n12,o g\n13,b g\n",
+    nicknames_csv: "nickname,stage\n",
+    walks_csv: "from,to,minutes\na,o,25\n",
+  )
+}
+
+test "an answer doesn't give a ride that has more matatus than its own limit needs" {
+  expect answered(long_walks(), "shell to gpo", ["11 walk 24 min", "11 walk 25 min"])
+    == lines([answered(long_walks(), "shell to gpo", ["2"]), not_two_stages(2)])
+}
+
+test "an answer with no limit keeps its request's" {
+  expect answered(long_walks(), "shell to gpo walk 30 min", ["ruaka"])
+    .starts_with("Shell (Ruaka) to GPO, direct, 25 min walk")
+}

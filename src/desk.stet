@@ -84,7 +84,13 @@ fn Desk.reply_to_answer(self, message: Request) -> Reply? {
   if @choices.is_empty() { return none }
 
   match answers.fit(@vocabulary, @choices, readings.subjects(@vocabulary, message.words)) {
-    :one(ride) => Reply { lines: @wording.ride(ride) }
+    :one(ride) => {
+      if message.sets_a_limit() and not answers.suits_limit(@network, ride, message.limit) {
+        return none
+      }
+
+      Reply { lines: @wording.ride(ride) }
+    }
     :several => refusal(wording.several_choices(@choices.size))
     :nothing => none
   }
