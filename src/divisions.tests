@@ -3,7 +3,7 @@
 // NOTES.md, and takes nothing from the program but the cleaner and the built-in words.
 import random { Rng }
 import ./cleaner { Cleaner, Word }
-import ./desk { Desk }
+import ./desk { Desk, Reply }
 import ./helpers { Effort, Footpath, least_costs, network_of, plain_count, random_walks }
 import ./network { Stage }
 import ./vocabulary { Vocabulary }
@@ -436,5 +436,161 @@ test "the desk offers the rides of the best ways to divide a request, and no oth
     missing = wanted.filter(one => not offered.any(ride => one.is_met_by(ride)))
     extra = offered.filter(ride => not wanted.any(one => one.is_met_by(ride)))
     expect (request, missing, extra) == (request, [], [])
+  }
+}
+
+fn World.random_answer(self, edit rng: Rng, choices: [Choice]) -> Text {
+  shown = choices.flat_map(choice => choice.shown)
+  stage =
+    @stages[if rng.below(4) == 0 { rng.below(@stages.size) } else { shown[rng.below(shown.size)] }]
+  name = mistyped(edit rng, pick(edit rng, [stage.name] + stage.nicknames))
+  area = mistyped(edit rng, pick(edit rng, [stage.neighborhood else "", pick(edit rng, areas)]))
+  route = "{rng.below(route_count + 1)}"
+  link = pick(edit rng, ["", "", "in", "via"])
+  subject =
+    pick(edit rng, [name, name, area, route, "{name} {link} {area}", "{area} {link} {name}"])
+  opening = pick(edit rng, ["", "", "", "", "kwa", "the", "via", "sasa", "from", "2"])
+  answer = "{opening} {subject} {pick(edit rng, ["", "", "", "", "pls", "sasa", "2"])}"
+  if rng.below(5) == 0 { with_a_limit(edit rng, answer) } else { answer }
+}
+
+// A line of a question: the stages that it shows, and the ride that its number gives.
+data Choice { shown: List<Int>, ends: (Int, Int), ride: Printed, reply: Reply }
+
+// Reads a stage's label, or two with a "to" between them.
+fn World.stages_in_text(self, text: Str) -> List<Int> {
+  for first, stage in @stages {
+    if text == stage.code { return [first] }
+    rest = text.strip_prefix("{stage.code} to ") else continue
+    if @stages.find_where(other => other.code == rest) is some(second) { return [first, second] }
+  }
+
+  panic("it has one label or two")
+}
+
+fn World.choices_listed(self, edit desk: Desk, question: [Text]) -> List<Choice> {
+  question[1..].map(line => {
+    (number, some(text)) = line.cut_text(". ") else panic("a choice has a number")
+    reply = desk.reply(number)
+    ends = @stages_in_text(reply.lines[0].cut(',').0)
+    Choice {
+      shown: @stages_in_text(text.cut(',').0),
+      ends: (ends[0], ends[1]),
+      ride: read_ride(reply.lines),
+      reply,
+    }
+  })
+}
+
+fn named_in(division: [Phrase]) -> List<Phrase> {
+  division.filter(phrase => phrase.kind is not :filler | :via)
+}
+
+fn World.is_answer(self, division: [Phrase], phrases: [Phrase]) -> Bool {
+  named = named_in(division)
+  if named is [only] { return only.kind is :stage(_) | :area(_) | :route(_) }
+
+  ([_], [area]) = (stages_in(named), areas_in(named)) else return false
+  named.size == 2
+    and area.kind == :area(@stages[stage_of(named)].neighborhood else "")
+    and not skips_a_stage(division, phrases)
+}
+
+fn World.fits(self, meaning: [Phrase], choice: Choice) -> Bool {
+  if not stages_in(meaning).is_empty() { return choice.shown.has(stage_of(meaning)) }
+
+  kind = named_in(meaning)[0].kind
+  choice.shown.any(stage => kind == :area(@stages[stage].neighborhood else ""))
+    or choice.ride.routes.any(route => kind == :route(route))
+}
+
+// `exact` has the exactly typed stage of each way to read the message as one end of a trip.
+fn breaks_rule_1_or_7(meaning: [Phrase], exact: [Phrase]) -> Bool {
+  name = stages_in(meaning).first() else named_in(meaning)[0]
+  if name.typos > 0 and not exact.is_empty() and exact.all(other => other.kind != name.kind) {
+    return true
+  }
+
+  named_in(meaning).size == 2 and exact.any(whole => {
+    whole.kind != name.kind
+      and words_of(whole).size > words_of(name).size
+      and words_of(name).all(at => words_of(whole).has(at))
+  })
+}
+
+fn World.breaks_rule_6_or_10(self, choice: Choice, words: [Word]) -> Bool {
+  limit = limits_in(words).map(((_, minutes)) => minutes).min() else return false
+  (origin, destination) = choice.ends
+  choice.ride.walks.sum() > limit
+    or least_costs(@routes, @walks, [], origin, limit)[destination].legs < choice.ride.routes.size
+}
+
+// Returns none unless the words are an answer that fits a choice.
+fn World.reply_to_answer(self, choices: [Choice], phrases: [Phrase], words: [Word]) -> Reply? {
+  all = divisions(phrases, 0, words.size, 1)
+  meanings = all.filter(division => @is_answer(division, phrases))
+  fewest = meanings.map(meaning => typos_of(meaning)).min()
+  best = meanings.filter(meaning => typos_of(meaning) == fewest)
+  fitting = choices.filter(choice => best.any(meaning => @fits(meaning, choice)))
+  if fitting.size > 1 {
+    line = "That fits more than one choice. Please answer with a number from 1 to {choices.size}."
+    return Reply { lines: [line], is_refusal: true }
+  }
+
+  choice = try fitting.first()
+  exact = all.filter(one => is_half(one, phrases)).flat_map(stages_in).filter(one => one.typos == 0)
+  if best.all(meaning => not @fits(meaning, choice) or breaks_rule_1_or_7(meaning, exact)) {
+    return none
+  }
+
+  if @breaks_rule_6_or_10(choice, words) { none } else { choice.reply }
+}
+
+// `usual` is the reply that the message gets when no question is open.
+fn World.reply_to(
+  self,
+  choices: [Choice],
+  phrases: [Phrase],
+  words: [Word],
+  usual: Reply,
+) -> Reply {
+  numbers = "with a number from 1 to {choices.size}."
+  answer = @reply_to_answer(choices, phrases, words)
+  if words is [word] and word.to_int() is some(number) {
+    choices.get(number - 1)?.reply
+      else answer
+      else Reply { lines: ["Please answer {numbers}"], is_refusal: true }
+  } else {
+    answer else Reply { lines: usual.lines + ["  Or answer {numbers}"], is_refusal: true }
+  }
+}
+
+test "an answer in words gets the one choice that it fits, and leaves the question open" (
+  seed: u32,
+) {
+  var rng = random.new(seed)
+  world = random_world(edit rng)
+  built_in = Vocabulary.of(network_of([], []))
+  unasked = Desk(network_of(world.stages, world.routes, world.walks))
+  for _ in 0..8 {
+    var desk = copy unasked
+    (from, to) = (pick(edit rng, names), pick(edit rng, names))
+    question = desk.reply("{from} hadi {to} {pick(edit rng, ["", "walk 5 min", "walk 40 min"])}")
+    if not question.lines[0].starts_with("Which") { continue }
+
+    choices = world.choices_listed(edit desk, question.lines)
+    for _ in 0..10 {
+      message = world.random_answer(edit rng, choices)
+      words = Cleaner.words(message)
+      phrases = world.phrases(built_in, words)
+      var other = copy unasked, asked = copy desk
+      (usual, reply) = (other.reply(message), asked.reply(message))
+      if world.parses(phrases, words).is_empty() {
+        expect (message, reply) == (message, world.reply_to(choices, phrases, words, usual))
+        expect world.choices_listed(edit asked, question.lines) == choices
+      } else {
+        expect (message, reply, asked.reply("1")) == (message, usual, other.reply("1"))
+      }
+    }
   }
 }
