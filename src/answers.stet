@@ -1,24 +1,89 @@
 // Decides which of a question's choices an answer in words means.
-import ./network { Network }
+import ./network { Network, StageId }
 import ./readings { Subject }
-import ./rides { Ride, destination_of, matatus_of, minutes_of, origin_of }
-import ./vocabulary { Vocabulary }
+import ./rides { Ride, Step, destination_of, matatus_of, minutes_of, origin_of }
+import ./vocabulary { Meaning, Vocabulary }
 import ./wording { Doubt }
 
 pub type Fit = one(Ride) | several | nothing
 
+// A choice's line shows both its ends, unless just the other one differs among the choices.
+spec fn shows(choices: [Ride], ride: Ride, stage: StageId) -> Bool {
+  origins_differ = any other in choices { origin_of(other) != origin_of(ride) }
+  destinations_differ = any other in choices { destination_of(other) != destination_of(ride) }
+  (stage == origin_of(ride) and (origins_differ or not destinations_differ))
+    or (stage == destination_of(ride) and (destinations_differ or not origins_differ))
+}
+
+spec fn means(vocabulary: Vocabulary, choices: [Ride], meaning: Meaning, ride: Ride) -> Bool {
+  match meaning {
+    :stage(stage) => shows(choices, ride, stage)
+    :neighborhood(name) => any stage in [origin_of(ride), destination_of(ride)] {
+      shows(choices, ride, stage) and vocabulary.is_in(stage, name)
+    }
+    :route(name) => any step in ride { step is :leg(leg) and vocabulary.is_named(leg.route, name) }
+    :direction(_) | :short_to | :via | :filler => false
+  }
+}
+
+// The answer fits the choice at that position.
+pub spec fn fits(vocabulary: Vocabulary, choices: [Ride], subjects: [Subject], at: Int) -> Bool {
+  0 <= at < choices.size
+    and any subject in subjects { means(vocabulary, choices, subject.meaning, choices[at]) }
+}
+
+// It fits that choice and no other, and does so without hiding an exact name.
+pub spec fn picks(vocabulary: Vocabulary, choices: [Ride], subjects: [Subject], at: Int) -> Bool {
+  0 <= at < choices.size
+    and (any subject in subjects {
+      not subject.hides_a_name and means(vocabulary, choices, subject.meaning, choices[at])
+    })
+    and every other in 0..choices.size {
+      other == at or not fits(vocabulary, choices, subjects, other)
+    }
+}
+
+pub spec fn fits_several(vocabulary: Vocabulary, choices: [Ride], subjects: [Subject]) -> Bool {
+  any j in 0..choices.size {
+    any i in 0..j {
+      fits(vocabulary, choices, subjects, i) and fits(vocabulary, choices, subjects, j)
+    }
+  }
+}
+
 // `subjects` has all that the answer may name.
 pub fn fit(vocabulary: Vocabulary, choices: [Ride], subjects: [Subject]) -> Fit {
+  claim if result is :one(ride) {
+    any at in 0..choices.size {
+      picks(vocabulary, choices, subjects, at) and ride == choices[at]
+    }
+  }
+
+  claim every at in 0..choices.size {
+    if picks(vocabulary, choices, subjects, at) { result == :one(choices[at]) }
+  }
+
+  claim (result is :several) == fits_several(vocabulary, choices, subjects)
+
   doubt = wording.doubt_among(choices)
-  fitting = choices.filter(ride => any_fits(vocabulary, subjects, ride, doubt))
+  prove every ride in choices {
+    every stage: StageId {
+      doubt.stages_shown(ride).has(stage) == shows(choices, ride, stage)
+    }
+  }
+
+  prove every at, ride in choices {
+    any_fits(vocabulary, subjects, ride, doubt) == fits(vocabulary, choices, subjects, at)
+  }
+
+  first =
+    choices.find_where(ride => any_fits(vocabulary, subjects, ride, doubt)) else return :nothing
+  last = choices.find_last_where(ride => any_fits(vocabulary, subjects, ride, doubt))
+  if last != first { return :several }
 
   // A meaning that hides an exact name may leave the choice in doubt, but it can't settle it.
   plain = subjects.filter(subject => not subject.hides_a_name)
-  match fitting {
-    [only] if any_fits(vocabulary, plain, only, doubt) => :one(only)
-    [] | [_] => :nothing
-    else => :several
-  }
+  if any_fits(vocabulary, plain, choices[first], doubt) { :one(choices[first]) } else { :nothing }
 }
 
 fn any_fits(vocabulary: Vocabulary, subjects: [Subject], ride: Ride, doubt: Doubt) -> Bool {
@@ -26,21 +91,28 @@ fn any_fits(vocabulary: Vocabulary, subjects: [Subject], ride: Ride, doubt: Doub
   subjects.any(subject => match subject.meaning {
     :stage(stage) => shown.has(stage)
     :neighborhood(name) => shown.any(stage => vocabulary.is_in(stage, name))
-    :route(name) => takes_one_of(ride, vocabulary.positions_of(name))
+    :route(name) => ride.any(step => step is :leg(leg) and vocabulary.is_named(leg.route, name))
     :direction(_) | :short_to | :via | :filler => false
   })
-}
-
-fn takes_one_of(ride: Ride, routes: [Size]) -> Bool {
-  ride.any(step => step is :leg(leg) and routes.has(leg.route))
 }
 
 // A choice was found under its request's limit on walking, and an answer may give another. This is
 // true if the ride is within that limit too, and no other that is has fewer matatus.
 pub fn suits_limit(network: Network, ride: Ride, limit: Int) -> Bool {
   require limit >= 0
+  spec from = origin_of(ride)
+  spec to = destination_of(ride)
+  claim if from != to {
+    result
+      == (rides.minutes_walked(ride) <= limit and every other: List<Step> {
+        if rides.can_be_ridden(network, other, from, to) and rides.minutes_walked(other) <= limit {
+          rides.matatus_taken(ride) <= rides.matatus_taken(other)
+        }
+      })
+  }
 
   destination = destination_of(ride)
   best = rides.find(network, origin_of(ride), [destination], limit)
-  minutes_of(ride) <= limit and best.all((_, other) => matatus_of(ride) <= matatus_of(other))
+  minutes_of(ride) <= limit
+    and not (best.get(destination) is some(other) and matatus_of(other) < matatus_of(ride))
 }

@@ -81,6 +81,29 @@ fn Desk.reply_to_number(self, digits: Word) -> Reply {
 
 // Returns none unless the message is an answer in words that fits a choice.
 fn Desk.reply_to_answer(self, message: Request) -> Reply? {
+  spec subjects = readings.subjects(@vocabulary, message.words)
+
+  // It only gives a choice that it fits, and never one of several. Nor does it overrun a limit.
+  claim if result is some(reply) and not reply.is_refusal {
+    any at, ride in @choices {
+      reply.lines == @wording.ride(ride)
+        and answers.picks(@vocabulary, @choices, subjects, at)
+        and (not message.sets_a_limit() or answers.suits_limit(@network, ride, message.limit))
+    }
+  }
+
+  // If it picks one, that's the reply, just as it would be to the choice's number.
+  claim every at, ride in @choices {
+    if answers.picks(@vocabulary, @choices, subjects, at)
+        and (not message.sets_a_limit() or answers.suits_limit(@network, ride, message.limit)) {
+      result == Reply { lines: @wording.ride(ride) }
+    }
+  }
+
+  claim if answers.fits_several(@vocabulary, @choices, subjects) {
+    result == refusal(wording.several_choices(@choices.size))
+  }
+
   if @choices.is_empty() { return none }
 
   match answers.fit(@vocabulary, @choices, readings.subjects(@vocabulary, message.words)) {

@@ -7,6 +7,26 @@ pub data Subject { meaning: Meaning, hides_a_name: Bool }
 // Returns each stage, neighborhood or route that the message may name, with nothing but filler
 // around it. Only those that take the fewest typos count.
 pub fn subjects(vocabulary: Vocabulary, words: [Word]) -> List<Subject> {
+  spec noticed = mentions(vocabulary, words)
+
+  // No meaning is made up.
+  claim every subject in result {
+    any naming: Naming {
+      is_closest(vocabulary, noticed, words.size, naming)
+        and subject.meaning == naming.name.found.meaning
+    }
+  }
+
+  // None is missed, and one that's a single exact name can always pick a choice.
+  claim every naming: Naming {
+    if is_closest(vocabulary, noticed, words.size, naming) {
+      any subject in result {
+        subject.meaning == naming.name.found.meaning
+          and if naming.home is none and naming.name.found.typos == 0 { not subject.hides_a_name }
+      }
+    }
+  }
+
   known = mentions(vocabulary, words)
   found = namings(vocabulary, known, words.size)
   fewest = found.map(naming => naming.typos()).min() else return []
@@ -51,23 +71,66 @@ fn Naming.shortens_one_of(self, exact: [StageId], known: [Mention]) -> Bool {
 }
 
 fn namings(vocabulary: Vocabulary, known: [Mention], size: Size) -> List<Naming> {
-  filler = words_of(known.filter(one => one.found.meaning is :via | :filler))
-  needed = List.filled_by(size, at => at).filter(at => not filler.has(at))
+  proved require are_in_order(known, size)
+  claim every naming: Naming {
+    result.has(naming) == is_naming(vocabulary, known, size, naming)
+  }
+
+  needed = words_beyond_filler(known, size)
   names = known.filter(one => one.found.meaning is :stage(_) | :neighborhood(_) | :route(_))
 
   // A long message has too many pairs of phrases to try, but few with only filler before them.
   firsts = names.filter(name => needed.is_empty() or name.start <= needed[0])
-  labels = firsts.flat_map(first => names.filter_map(later => {
-    if later.start < first.end or not first.makes_a_label_with(later, vocabulary, known) {
-      return none
-    }
+  prove every naming: Naming {
+    if is_naming(vocabulary, known, size, naming) { firsts.has(first_of(naming)) }
+  } by {
+    prove needed.is_empty() or (needed.has(needed[0]) and naming.has(needed[0]))
+  }
 
-    if first.is_stage() {
-      Naming { name: first, home: later }
-    } else {
-      Naming { name: later, home: first }
-    }
-  }))
+  (singles, pairs) = (firsts.map(name => Naming { name }), labels(vocabulary, known, firsts))
+  prove every naming: Naming {
+    if is_naming(vocabulary, known, size, naming) and naming.home is none { singles.has(naming) }
+  }
 
-  (firsts.map(name => Naming { name }) + labels).filter(naming => needed.all(at => naming.has(at)))
+  prove every naming: Naming {
+    if is_naming(vocabulary, known, size, naming) and naming.home is not none { pairs.has(naming) }
+  }
+
+  prove every naming: Naming {
+    if is_naming(vocabulary, known, size, naming) {
+      every at in needed { naming.has(at) }
+    }
+  }
+
+  (singles + pairs).filter(naming => needed.all(at => naming.has(at)))
+}
+
+// Returns the position of each word that can't be filler.
+fn words_beyond_filler(known: [Mention], size: Size) -> List<Int> {
+  claim every at: Int {
+    result.has(at) == (0 <= at < size and not is_filler(known, at))
+  }
+
+  filler = words_of(known.filter(one => one.found.meaning is :via | :filler))
+  List.filled_by(size, at => at).filter(at => not filler.has(at))
+}
+
+// Returns each stage with its own neighborhood, in either order, that begins with one of `firsts`.
+fn labels(vocabulary: Vocabulary, known: [Mention], firsts: [Mention]) -> List<Naming> {
+  proved require every one in known { one.start < one.end }
+  proved require every first in firsts { known.has(first) }
+  claim every naming in result { is_stage_with_home(vocabulary, known, naming) }
+
+  claim every naming: Naming {
+    if is_stage_with_home(vocabulary, known, naming) and firsts.has(first_of(naming)) {
+      result.has(naming)
+    }
+  }
+
+  firsts.flat_map(first => known.filter_map(later => first.label_with(later, vocabulary, known)))
+}
+
+fn Mention.label_with(self, later: Mention, vocabulary: Vocabulary, known: [Mention]) -> Naming? {
+  if later.start < @end or not @makes_a_label_with(later, vocabulary, known) { return none }
+  if @is_stage() { Naming { name: self, home: later } } else { Naming { name: later, home: self } }
 }

@@ -184,6 +184,11 @@ pub fn Vocabulary.is_on(self, stage: StageId, route: Str) -> Bool {
   @routes_at.get(stage) is some(routes) and routes.has(route)
 }
 
+// `position` is that of one of the network's routes.
+pub fn Vocabulary.is_named(self, position: Size, route: Str) -> Bool {
+  @routes_named.get(route) is some(positions) and positions.has(position)
+}
+
 // Returns the position in the network of each direction and branch of the route.
 pub fn Vocabulary.positions_of(self, route: Str) -> [Size] { @routes_named[route] }
 
