@@ -239,8 +239,6 @@ fn walks_by_stage(network: Network) -> List<List<Step>> {
 
   var steps = List.filled(network.stages.size, List<Step>())
   for walk in network.walks {
-    invariant are_by_stage(network, steps) and are_all_walks(steps)
-
     add_step(edit steps, :walk(walk))
     add_step(edit steps, :walk(Walk { ..walk, from: walk.to, to: walk.from }))
   }

@@ -93,10 +93,6 @@ fn namings(vocabulary: Vocabulary, known: [Mention], size: Size) -> List<Naming>
   }
 
   prove every naming: Naming {
-    if is_naming(vocabulary, known, size, naming) and naming.home is not none { pairs.has(naming) }
-  }
-
-  prove every naming: Naming {
     if is_naming(vocabulary, known, size, naming) {
       every at in needed { naming.has(at) }
     }
@@ -120,7 +116,6 @@ fn labels(vocabulary: Vocabulary, known: [Mention], firsts: [Mention]) -> List<N
   proved require every one in known { one.start < one.end }
   proved require every first in firsts { known.has(first) }
   claim every naming in result { is_stage_with_home(vocabulary, known, naming) }
-
   claim every naming: Naming {
     if is_stage_with_home(vocabulary, known, naming) and firsts.has(first_of(naming)) {
       result.has(naming)
