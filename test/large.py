@@ -66,6 +66,16 @@ stopovers = f"{names[100]} to {names[200]}" + f" via {areas[0]} total" * 1000
 assert replies("a thousand stages to pass through", [stopovers])[0].startswith("Please name two stages")
 assert replies("one stage in 3,000 words", [labels[0] + " on route 7" * 1000])[0].startswith("Please name two stages")
 
+# Each Total is in a different neighborhood, and they're all on route 0.
+several = "That fits more than one choice. Please answer with a number from 1 to 30."
+answers = [labels[0], areas[0], f"pls {labels[0]}" + " please" * 6000, "total", f"{labels[0]} " * 2000]
+found = headings(replies("answers of up to 6,000 words", [f"total to {names[100]}", "total " + areas[29], *answers]))
+assert [line.split(",")[0] for line in found[1:5]] == [f"{labels[n]} to {labels[100]}" for n in (29, 0, 0, 0)]
+assert found[5] == several and found[6].startswith("Please name two stages")
+
+found = headings(replies("300 answers to 870 choices", ["total to total"] + ["totl", areas[0], "route 0"] * 100))
+assert found[1:] == [several.replace("30", "870")] * 300
+
 # The walks are short and go anywhere, so that most stages are within the limit of most others. One
 # more stage can only be reached by a long walk, and another not at all.
 pairs = set()
