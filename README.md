@@ -39,11 +39,10 @@ it's refused. Ngong is a neighborhood too, so "kencom to karen via ngong" is jus
 A request with "via" needs its "to". Without it, "kencom karen via adams" is read as a trip from
 Kencom, in Karen, to Adams Arcade.
 
-A stage with its own neighborhood, such as "Total (Westlands)", is one stage, so it's refused too. A
-real trip of that form needs its "to", as in "total to westlands".
+A stage with its own neighborhood, such as "Total (Westlands)", is one stage, so it's refused too,
+unless it answers a question. A real trip of that form needs its "to", as in "total to westlands".
 
-If nothing chooses among namesakes, you're asked. A message that's only a number answers the
-question:
+If nothing chooses among namesakes, you're asked. The number of a choice answers the question:
 
     $ tmp/main sample "total to kangemi" 1
     Which stage did you mean to start from?
@@ -51,6 +50,21 @@ question:
       2. Total (Hurlingham), by 46 then 5 min walk then 23
     Total (Westlands) to Kangemi, direct
       Take the 23 towards Kangemi: Total (Westlands) to Kangemi, 1 stop
+
+You can answer in words too, with a stage that a choice shows, its neighborhood, both of those, or a
+route that the choice takes. Typos and filler are forgiven, and the question stays open:
+
+    $ tmp/main sample "total to kangemi" 23 "in westlands pls"
+    Which stage did you mean to start from?
+      1. Total (Westlands), by 23
+      2. Total (Hurlingham), by 46 then 5 min walk then 23
+    That fits more than one choice. Please answer with a number from 1 to 2.
+    Total (Westlands) to Kangemi, direct
+      Take the 23 towards Kangemi: Total (Westlands) to Kangemi, 1 stop
+
+There "hurlingham", "Total (Hurlingham)" or "46" would give choice 2. A bare "2" is always choice 2,
+so say "route 2" for that route. "From hurlingham" isn't an answer, and a message that names a trip
+is a new request.
 
 A message that's refused for an unknown word, for a neighborhood alone or for not naming two stages
 leaves the question open, and its reply ends with "Or answer with a number from 1 to 2." Any other
@@ -123,18 +137,30 @@ These are about the readings that remain once those that cut an exact name short
 **Questions**
 - If two of those rides differ, the result is a question that has them both. It has at least two
   choices, and no ride twice.
-- Choice n is printed with the number n, and answering n gives that ride. Any other number is
-  refused, and the question stays open.
-- A message that isn't understood is refused, and leaves the choices just as they were. Any other
-  request closes the question, or replaces it with its own.
+- Choice n is printed with the number n, and answering n gives that ride.
+- Any other number, and any message that isn't understood as a trip, is either an answer in words or
+  refused. Those and a choice's number leave the choices just as they were. Any other request closes
+  the question, or replaces it with its own.
 - Two choices with a different origin or destination never have the same text. That's before control
   characters are replaced for printing.
+
+**Answers in words**
+- An answer's meanings are all the ways to read its noticed phrases as filler and one stage,
+  neighborhood, stage with its own neighborhood, or route, that take the fewest typos. It has no
+  others. Which stages are in a neighborhood, and which routes have a name, is only tested.
+- It only gives a choice of the open question, in the same words as that choice's number would. One
+  of its meanings fits that choice, and none fits any other.
+- If it fits several choices, it's refused with the line that says so.
+- If it fits just one, you get that ride, with two exceptions. One is that each meaning that fits
+  would pass over an exactly typed name. A single exact name never does, and the rest of that rule
+  is only tested. The other is that the answer has a limit on walking, and the ride walks for longer
+  or another within it has fewer matatus. Noticing that it has a limit is only tested.
 
 ## What's only tested
 Two plain models are compared with the printed replies on random networks. One tries every division
 of a request, with overlapping names of several words, typos, stray spaces, "via" and a "2" for
 "to". The other draws namesakes and numbered names. Both draw walks and limits, and check each
-answer to each question. They and the examples cover:
+number of each question. The first also draws answers in words. They and the examples cover:
 - Which misspellings are noticed, and how many typos each counts beyond 0. Counting is also compared
   with the textbook's method on all short words.
 - That nothing but a trip is read as one, which routes a request mentions, and how neighborhoods,
@@ -144,6 +170,8 @@ answer to each question. They and the examples cover:
 - That the words of a ride, a choice or a trip that's too far give the right stages, routes, minutes
   and changes, and that two choices for the same trip name different routes or walks.
 - The order of a question's choices.
+- That the stages that an answer can name are those that a choice's line shows, and that a message
+  that fits no choice gets its usual refusal.
 
 These are tested in other ways:
 - A stage that's named before "via" or "then" isn't taken for a later stage's neighborhood.
