@@ -419,7 +419,8 @@ test "the desk offers the rides of the best ways to divide a request, and no oth
   var rng = random.new(seed)
   world = random_world(edit rng)
   built_in = Vocabulary.of(network_of([], []))
-  var desk = Desk(network_of(world.stages, world.routes, world.walks))
+  unasked = Desk(network_of(world.stages, world.routes, world.walks))
+  var desk = copy unasked
   for turn in 0..30 {
     var request = world.random_request(edit rng)
     for _ in 0..[0, 0, 1, 0, 0, 2][turn % 6] { request = with_a_limit(edit rng, request) }
@@ -431,6 +432,9 @@ test "the desk offers the rides of the best ways to divide a request, and no oth
     least = kept.map(parse => world.rank(parse)).min()
     wanted =
       kept.filter(parse => world.rank(parse) == least).filter_map(one => world.wanted(one, limit))
+
+    // What names no trip may answer the last turn's question, which the next test is about.
+    if all.is_empty() { desk = copy unasked }
 
     offered = rides_offered(edit desk, request)
     missing = wanted.filter(one => not offered.any(ride => one.is_met_by(ride)))
