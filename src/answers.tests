@@ -208,13 +208,13 @@ test "a route chooses between two rides for the same trip" {
     == lines([answered(sample(), "kencom 2 ungwaro", ["1", "2"]), several(2)])
 }
 
-// Each stage is a row of stages.csv. Those whose ids are listed in `offered` are called Depot too,
-// so they're the choices for "depot to gpo". The 46 serves just the last of them.
+// Each stage is a row of stages.csv. The two whose ids are in `offered` are called Depot too, so
+// they're the choices for "depot to gpo". The 5 serves the first, and the 46 the second.
 fn depots(stages: [Str], offered: [Str]) -> Network {
   network_files.parse(
     stages_csv: lines(["id,name,neighborhood", "gpo,GPO,"] + stages),
-    routes_csv: "route,stages\n5,{offered[..offered.size - 1].join(" ")} gpo\n46,{offered[offered.size - 1]} gpo\n",
-    nicknames_csv: "nickname,stage\n{offered.map(id => "Depot,{id}").join("\n")}\n",
+    routes_csv: "route,stages\n5,{offered[0]} gpo\n46,{offered[1]} gpo\n",
+    nicknames_csv: "nickname,stage\nDepot,{offered[0]}\nDepot,{offered[1]}\n",
   )
 }
 
