@@ -85,41 +85,50 @@ It has CSV files in UTF-8, each with a header. Only walks.csv may be left out.
 | walks.csv | `from,to,minutes` | a walk between two stage ids, which goes both ways and takes from 1 to 60 whole minutes. A pair may be listed only once |
 
 ## What's proved
-The proofs start from the words that Python returns, and cover the calls that return. They don't
-rule out a panic, or a search that never ends. Each limit on walking becomes one word of filler
-before names are looked for, so what's said of names is about the words that are left.
+A *reading* is one way to understand a request as a trip from one stage to another. Readings are
+ranked, and the *best* ones are those that tie for first place. A stage is *exact* if its name or a
+nickname was typed with no typo.
+
+The proofs start from the words that Python returns. They don't rule out a panic, or a search that
+never ends. A limit on walking counts as one word of filler, so what's said of names is about the
+other words. These are only tested: which misspellings, neighborhoods and routes are noticed in a
+message, which stages are in a neighborhood, and which routes have a given name.
 
 **Exact names**
-- A stage is known by its name and its nicknames, and by nothing else. A phrase counts 0 typos just
-  when it's spelled exactly as something that's known, and it's then never taken for a misspelling.
-  Every such phrase in a request is noticed, however long it is, unless it's a route.
+- A stage is known by its name and its nicknames, and by nothing else.
+- A name or nickname that's spelled exactly is always noticed, however long it is. It counts 0
+  typos, which no misspelling does, and that same phrase is never taken for a misspelling too.
 - Every way to put the noticed phrases together as a trip is found, in each direction that its words
   allow. src/grammar.stet says what a trip is. Each end of a reading is a stage that was noticed.
-- If one of those trips has no misspelled neighborhood, every best reading has at least as many
-  exactly typed stages as it has, whatever neighborhood or route is mentioned. And there is a best
-  reading, unless that trip has a misspelled stage and the request could be one exact stage with its
-  neighborhood.
-- Those last two leave out a request that could be a single exact name, with only routes, linking
-  words and filler around it. Whether that's split is only tested.
-- A request that's just a stage's exact name and its own exact neighborhood, with no "to" between
-  them and no other place, has no reading, and the reason given is that it doesn't name two stages.
-  That's the one other exception to the best readings above. Which stages are in a neighborhood is
-  only tested, and so is whether a "via" between the two makes it a trip.
-- Among the readings that reach ranking, one with more exactly typed stages always beats one with
-  fewer.
-- Those count exact stages, and don't say which they are. That an exact name isn't cut short for a
-  misspelled stage or neighborhood, as Kenyatta Market would be for Markit, is only tested.
+- If one of those trips has no misspelled neighborhood, the best readings have at least as many
+  exact stages as it has, whatever neighborhood or route is mentioned. And the request is
+  understood, unless that trip has a misspelled stage and the request could be one exact stage with
+  its neighborhood.
+- In ranking, a reading with more exact stages always beats one with fewer.
+- A request that's just an exact stage and its own exact neighborhood is never a trip, if it has no
+  "to" or "from" between them and no other place. Unless it answers a question, it's refused for not
+  naming two stages. Whether a "via" between the two makes it a trip is only tested.
+
+The two rules on finding trips don't cover that last kind of request. Nor do they cover one that
+could be a single exact stage with only routes, linking words and filler around it. Whether that's
+read as two stages is only tested.
+
+These proofs count exact stages, and don't say which they are. So it's only tested that a word of a
+stage's exact name isn't taken for a misspelling, as the end of Kenyatta Market might be for Markit.
+A word of a neighborhood's exact name can be: "odeon to kahawa west" may go to the stage that's
+nicknamed Westi. REVIEWS.md has that bug.
 
 **Whole names**
 
-These are about the readings that remain once those that cut an exact name short are left out.
-- A reading that parts an exact name, or parts any name from its number, is left out before ranking,
-  if another has as many exactly typed stages, and either has every name whole or is kept and has
-  fewer parted pieces. So no route or neighborhood can favor it. Noticing that a name was parted is
-  only tested.
-- That step only leaves a reading out for one with fewer parted pieces, and as many exactly typed
-  stages. If the reading has a misspelled neighborhood, each exact stage that's lost may be made up
-  by one more exact neighborhood. Counting exact neighborhoods is only tested.
+A reading *splits* a name if it reads an exact stage's name in pieces, or separates any stage's name
+from its number. One step drops such readings before ranking, so that no route or neighborhood can
+favor them. The step itself is proved. It's only tested that each split is noticed, and that every
+request goes through the step.
+- It drops a reading that splits a name, if another with as many exact stages splits none, or has
+  fewer splits and is kept.
+- It only drops a reading for one that has fewer splits and as many exact stages. If the dropped one
+  has a misspelled neighborhood, an extra exact neighborhood may stand in for an exact stage.
+  Counting exact neighborhoods is only tested.
 
 **Rides**
 - Every leg of a chosen ride visits its two stages in that order on a listed route, and every walk
@@ -131,12 +140,13 @@ These are about the readings that remain once those that cut an exact name short
   less walking.
 - Each best reading gets its ride, if there's one within the limit and its two stages aren't the
   same. So you're only told that there's no ride when no best reading has one within the limit.
-- Each of their trips between two different stages is then given the least walking that any of its
-  rides takes, or none if it has no ride at any limit. Putting that into words is only tested.
+- If none has, the walking that each is said to need is the least that any of its rides takes. A
+  trip is only said to have no routes if it has no ride at any limit. Putting those two into words
+  is only tested.
 
 **Questions**
-- If two of those rides differ, the result is a question that has them both. It has at least two
-  choices, and no ride twice.
+- If the best readings give different rides, you're asked, and each of those rides is a choice. A
+  question has at least two choices, and no ride twice.
 - Choice n is printed with the number n, and answering n gives that ride.
 - Any other number, and any message that isn't understood as a trip, is either an answer in words or
   refused. Those and a choice's number leave the choices just as they were. Any other request closes
@@ -145,16 +155,20 @@ These are about the readings that remain once those that cut an exact name short
   characters are replaced for printing.
 
 **Answers in words**
-- An answer's meanings are all the ways to read its noticed phrases as filler and one stage,
-  neighborhood, stage with its own neighborhood, or route, that take the fewest typos. It has no
-  others. Which stages are in a neighborhood, and which routes have a name, is only tested.
+
+These only cover a message that isn't a choice's number, and can't be read as a trip. One that can,
+even by way of a typo, is a new request. So "totl westlands" doesn't say which Total you meant: it
+asks for a ride from Total to Westlands.
+- An answer is filler and one thing: a stage, a neighborhood, a stage with its own neighborhood, or
+  a route. Of all the ways to read it like that, its meanings are just those with the fewest typos.
 - It only gives a choice of the open question, in the same words as that choice's number would. One
   of its meanings fits that choice, and none fits any other.
 - If it fits several choices, it's refused with the line that says so.
-- If it fits just one, you get that ride, with two exceptions. One is that each meaning that fits
-  would pass over an exactly typed name. A single exact name never does, and the rest of that rule
-  is only tested. The other is that the answer has a limit on walking, and the ride walks for longer
-  or another within it has fewer matatus. Noticing that it has a limit is only tested.
+- If it's one name with no typo and fits just one choice, you get that ride. So "kwa chief" can pick
+  Chief, even if there's a Kwa Chief that isn't a choice. A misspelled answer, or a stage with its
+  neighborhood, gets its ride too unless it would pass over an exact stage, but that's only tested.
+- If the answer has a limit on walking, it's refused when the ride walks for longer, or another ride
+  within the limit has fewer matatus. Noticing that an answer has a limit is only tested.
 
 ## What's only tested
 Two plain models are compared with the printed replies on random networks. One tries every division
@@ -177,7 +191,7 @@ These are tested in other ways:
 - A stage that's named before "via" or "then" isn't taken for a later stage's neighborhood.
 - No route or neighborhood swaps a name that's typed exactly and whole for a piece of it, unless
   keeping it whole takes a misspelled stage.
-- Adding a place that's only spelled like part of an exactly typed name changes no trip.
+- Adding a place that's only spelled like part of an exactly typed stage's name changes no trip.
 - If a request says which way it goes and its stages have no namesakes, a route doesn't change its
   trip, wherever it's mentioned. Nor does a route that's named for a stage or a neighborhood hide
   that place, even if it's misspelled.
