@@ -75,3 +75,91 @@ use the sample, except where they add a stage.
    stages, and doesn't get the list of Kilimani's.
 9. **A broken link for walks.csv counts as no walks,** with no warning. "kencom to karen" then takes
    two matatus, and not one.
+
+## 2027-01-07, at 0f3ef3e
+Two more bugs were found. No code has changed since the review above, so its bug is still open.
+
+### What was tried
+This review looked at hints that disagree, words for direction, rides and the running process.
+- 40,000 requests on 400 random networks with namesakes, loops, branches and one-way routes. Each of
+  the 20,257 rides that they got between the stages that were asked for was compared with a separate
+  search, down to the ties on routes, stops and walks. None differed, and no two choices read the
+  same.
+- Each of 144,761 Unicode characters between two stages, and about 140 requests and answers by hand.
+- Files with extra, repeated or misspelled columns, stray quotes, bare CRs, UTF-16 and line breaks
+  in names. Input that's closed or comes a byte at a time, a full output, and four signals.
+- 400,000 messages in one run, which stayed at 14 MB, and up to 300 namesakes among 5,000 stages.
+
+Nothing panicked.
+
+### Bug 1: naming a route of my ride swaps my stage for its namesake
+Copy sample/ to net/, and add these rows:
+
+    stages.csv    total-kas,Total,Kasarani
+    walks.csv     total-kas,roysambu,25
+
+The ride from that Total to Kangemi is a 25 min walk, the 45 and then the 23. Without a route, the
+reply is right:
+
+    $ tmp/main net "Total (Kasarani) to Kangemi"
+    Total (Kasarani) to Kangemi needs 25 min of walking. To allow that, ask with "walk 25 min".
+
+Adding "by 23" should give the same reply, or at least a question. The stage is typed exactly as the
+program prints it, and the 23 is part of its ride. Instead the passenger gets another stage's ride,
+with no warning and exit code 0:
+
+    $ tmp/main net "Total (Kasarani) to Kangemi by 23"
+    Total (Westlands) to Kangemi, direct
+      Take the 23 towards Kangemi: Total (Westlands) to Kangemi, 1 stop
+    $ tmp/main net "Kangemi to Total (Kasarani) by 23 then 45"
+    Kangemi to Total (Westlands), direct
+      Take the 23 towards Odeon: Kangemi to Total (Westlands), 1 stop
+
+It happens with a walk of 10 minutes and "no walking" too. In 761 of the random requests, which
+named any route, a trip with no ride within its limit got a namesake's ride. The finer rules on
+ranking in NOTES.md allow that. But its rule 5 says that my ride starts at my origin and ends at my
+destination, and README.md says that I'm told if every ride walks too far.
+
+### Bug 2: an arrow after "from" turns the trip around
+This should be the ride from Kencom to Karen, as "To: Karen, From: Kencom" is. The passenger has
+labeled both ends, and NOTES.md makes the second stage the origin if it follows a word for "from".
+Instead the ride goes the opposite way, with no question and exit code 0:
+
+    $ tmp/main sample "To -> Karen, From -> Kencom"
+    Karen to Kencom (CBD), direct, 8 min walk
+      Take the 111 towards Railways: Karen to Railways (CBD), 5 stops
+      Walk from Railways (CBD) to Kencom (CBD), 8 min
+
+"karen from > kencom" and "naenda ➡️ karen, niko ➡️ kencom" do the same. "From -> Kencom, To ->
+Karen" is right.
+
+### For the owner to decide
+These follow the written rules, and aren't in the list above. The worst come first. They use the
+sample, except where they add to it.
+
+1. **A namesake that's beyond my limit is dropped without a word.** Add a Bomas in Kasarani, 25 min
+   from Roysambu. "bomas to kencom" then rides from the one in Lang'ata, and doesn't ask. In bug 1's
+   network, "total to kangemi" leaves out Total (Kasarani), and answering "kasarani" doesn't tell
+   me why.
+2. **A request that starts with its destination can ride backwards, without asking.** "going to
+   karen, i want to take 111 at railways" rides from Karen to Railways. "going to karen, take route
+   2 at kencom" starts at Karen too, though with "route 46" it asks. "karen 👈 kencom" and "karen ◀
+   kencom" also start at Karen, and "to mall at kencom" at T-Mall.
+3. **A real place that isn't listed is taken for a typo of its neighbor.** If only South B and
+   Kariobangi North are stages, "railways to south c" and "odeon to kariobangi south" ride to those.
+   No reply says that a name was corrected.
+4. **A route can put in doubt a stage that I named in full.** "total hurlingham to kangemi by 23"
+   asks which Total, and lists Total (Westlands) first. This is bug 1 when both stages have a ride.
+5. **A hint that's true of every choice can still pick one.** Both Totals reach Kangemi by the 23,
+   and the answer "23" is refused for that. But "total to kangemi by 23" starts in Westlands without
+   asking. After "kangemi to total", "via westlands" picks Total (Westlands), though both rides pass
+   through Westlands. "total to total westlands by 23" is told that it's already there.
+6. **A circular route has the same sign both ways.** Add a route 9 as "kencom gpo community yaya
+   kencom", and its reverse. From Community, the rides to Yaya and to the GPO (by 9) go opposite
+   ways, and both say "Take the 9 towards Kencom".
+7. **Two exceptions in NOTES.md send me to a piece of a name that I typed whole.** With stages
+   Safari Walk and Safari, "kencom to safari walk 5 min" goes to Safari. With stages Kenyatta and
+   Market, "Kenyatta Market Karren" goes from one to the other, and not to Karen.
+8. **Overlapping names are slow if very many stages share them.** With 100 stages each called Total,
+   Total Petrol and Stage, three called Petro and a neighborhood Petrol, "to total petrol stage 2
+   total petrl stage" was stopped after 40 s. With 30 of each, it takes 0.6 s.
