@@ -1,5 +1,5 @@
 // The cases from the ticket that added answers in words, and others like them.
-import ./helpers { replies, sample }
+import ./helpers { replies, sample, sample_with }
 import ./network { Network }
 import ./network_files
 
@@ -201,6 +201,24 @@ test "a choice's bare number is never taken for a route" {
     each(("1", "Ruaka"), ("2", "Ruiru"), ("4", "Juja"), ("route 1", "Ruiru"), ("no 2", "Ruaka"))
   expect answered(crossed_numbers(), "shell to gpo", [answer])
     .starts_with("Shell ({neighborhood}) to")
+}
+
+test "a choice's number with filler around it is that choice, and not the route" {
+  by_the_2 = """
+    Kenyatta Hospital (Upper Hill) to Valley Arcade (Lavington), 1 change
+      Take the 2 towards Kawangware: Kenyatta Hospital (Upper Hill) to Kawangware (Dagoretti), 3 stops
+      Take the 46 towards Kencom: Kawangware (Dagoretti) to Valley Arcade (Lavington), 1 stop
+    """
+
+  second = """
+    Kenyatta Market (Ngumo) to Valley Arcade (Lavington), 1 change
+      Take the 7C towards Kencom: Kenyatta Market (Ngumo) to Kencom (CBD), 3 stops
+      Take the 46 towards Kawangware 46: Kencom (CBD) to Valley Arcade (Lavington), 4 stops
+    """
+
+  answers = ["number 2", "no 2", "namba 2", "2 pls", "i want 1", "route 2", "take the 2"]
+  expect answered(sample_with(), "kenyatta to valley arcade", answers)
+    == lines([second, second, second, second, by_the_2, by_the_2, by_the_2])
 }
 
 test "a route chooses between two rides for the same trip" {

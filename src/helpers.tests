@@ -12,6 +12,11 @@ pub const walks_csv: Str = embed "../sample/walks.csv"
 // This leaves out the walks, so that only routes join the stages.
 pub fn sample() -> Network { network_files.parse(stages_csv, routes_csv, nicknames_csv) }
 
+// The whole sample, and some more rows for each of its files.
+pub fn sample_with(stages: Str = "", routes: Str = "", walks: Str = "") -> Network {
+  network_files.parse(stages_csv + stages, routes_csv + routes, nicknames_csv, walks_csv + walks)
+}
+
 // Marks each refusal, so that a test sees which replies would set the exit code.
 pub fn replies(network: Network, messages: [Str]) -> Text {
   var desk = Desk(network), lines = List<Text>()
