@@ -244,3 +244,35 @@ test "a stage with its own neighborhood is refused, unless a to divides them" (s
     expect (trip, desk.reply(trip).lines[0].starts_with("Please name")) == (trip, false)
   }
 }
+
+// This is all the filler, but for the words that say that a number is a route.
+const polite_words = """
+  a am an and at can do get go going hello hey hi how i im in is me near need no number please pls
+  plz ride stage stop take thanks want way what which asante gani kwa na namba nataka ni niaje pale
+  sasa tafadhali ya via then
+  """
+
+test "a choice's number gives that choice, however politely it's typed" (seed: u32) {
+  var rng = random.new(seed)
+  filler = polite_words.words().map(word => copy word)
+
+  // The last two are only spelled like "take 2" and "ya ya".
+  names = ["shell", "shell", "shell", "total", "total", "gpo", "lake 2", "yaya"]
+  stages = List.filled_by(names.size, at => {
+    Stage { code: "s{at}", name: names[at], neighborhood: none }
+  })
+
+  var desk = Desk(network_of(stages, random_routes(edit rng, stages.size) + [[0, 1, 2, 3, 4, 5]]))
+  question = desk.reply(pick(edit rng, ["shell to gpo", "shell to total", "gpo from total"])).lines
+  expect question[0].starts_with("Which")
+
+  for number in 1..question.size {
+    bare = desk.reply("{number}")
+    for _ in 0..10 {
+      var words = List.filled_by(1 + rng.below(3), _ => pick(edit rng, filler))
+      words.insert(rng.below(words.size + 1), "{number}")
+      message = pick(edit rng, [words.join(" "), "take {number}", "ya ya {number} ya ya"])
+      expect (message, desk.reply(message)) == (message, bare)
+    }
+  }
+}
