@@ -1,8 +1,8 @@
 # Notes
 
 ## Open questions about the spec
-- Should "no 2" or "2 pls" give choice 2? It's a route with filler around it, so if there's a route
-  2, it fits the choices that take that route, and may give choice 1. A bare "2" is always choice 2.
+- Should "2 no walking" give choice 2 if that choice walks? Rule 3 says so, and rule 10 says not.
+  It's refused, and the question stays open.
 - Should "total westlnds" answer which Total was meant? With that typo it has always been a trip,
   from Total to the stage Westlands, so it's a new request. "Total Westlands" is an answer.
 
@@ -10,7 +10,7 @@
 1. A name or nickname that I typed exactly is never passed over for a misspelled match.
 2. If my request can equally well mean different rides, I'm asked, and each of them is a choice.
 3. One answer settles the question: each choice is one whole ride, no two read the same, and I get
-   the one whose number I type.
+   the one whose number I type, however politely I type it.
 4. Every matatu that I'm told to take is on a listed route, and reaches my boarding stage before the
    one where I alight.
 5. My ride starts at my origin and ends at my destination, and each part of it starts where the last
@@ -98,9 +98,12 @@
 - A question lists every choice, however many, by fewest matatus, then fewest minutes walked, and
   then in the order of stages.csv. It can be answered, more than once, until the next request that's
   understood, even one that has no ride.
-- A bare number from 1 to the number of choices is that choice, even if a route has that name. Any
-  other message that names no trip is an answer in words, if it's filler and just one of these: a
-  stage, a neighborhood, a stage with its own neighborhood, or a route. The stage and its
+- A bare number from 1 to the number of choices is that choice, even if a route or a place has that
+  name. With filler around it, only a place's exact name stops it being the choice, so "take 2" is
+  never a misspelled Lake 2. "via", "then" and a limit are filler there, and the letter of a listed
+  route such as 2A isn't.
+- Any other message that names no trip is an answer in words, if it's filler and just one of these:
+  a stage, a neighborhood, a stage with its own neighborhood, or a route. The stage and its
   neighborhood may come in either order, and have filler between them.
 - An answer's stage fits each choice whose line shows it, its neighborhood each whose line shows a
   stage that's in it, and its route each that takes it. A line only shows the end that's in doubt,
@@ -111,9 +114,9 @@
 - Rules 1 and 7 hold for answers. A misspelled meaning picks no choice if the message can be read as
   a different stage's exact name. Nor does a piece of an exact name with its neighborhood, as in
   "kwa chief ruai" for the Chief in Ruai. Either still counts towards fitting several.
-- Rules 6 and 10 hold for answers too. A limit in one is filler, and changes no choice. But if the
-  one ride that fits walks longer than that limit, or a ride within it has fewer matatus, the answer
-  is refused as if it fitted none.
+- Rules 6 and 10 hold for answers too, in words or by number. A limit in one is filler, and changes
+  no choice. But if the ride that's chosen walks longer than that limit, or a ride within it has
+  fewer matatus, the answer is refused like a message that isn't understood.
 - If two of a question's choices would read the same, each choice ends with its two stages' ids.
 - walks.csv is bad if it has an unknown id, minutes that aren't just the digits of a number from 1
   to 60, a walk from a stage to itself, or a pair that's listed twice in either order. If it's

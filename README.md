@@ -62,9 +62,12 @@ route that the choice takes. Typos and filler are forgiven, and the question sta
     Total (Westlands) to Kangemi, direct
       Take the 23 towards Kangemi: Total (Westlands) to Kangemi, 1 stop
 
-There "hurlingham", "Total (Hurlingham)" or "46" would give choice 2. A bare "2" is always choice 2,
-so say "route 2" for that route. "From hurlingham" isn't an answer, and a message that names a trip
-is a new request.
+There "hurlingham", "Total (Hurlingham)" or "46" would give choice 2. "From hurlingham" isn't an
+answer, and a message that names a trip is a new request.
+
+A bare "2" is always choice 2. So is a 2 with only filler around it, as in "number 2" or "2 pls",
+unless the message spells a place's name, as "stage 2" may, or has one of these words: route, by,
+on, the, bus, mat, matatu, gari. So "route 2" and "take the 2" mean the route.
 
 A message that's refused for an unknown word, for a neighborhood alone or for not naming two stages
 leaves the question open, and its reply ends with "Or answer with a number from 1 to 2." Any other

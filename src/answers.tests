@@ -198,9 +198,26 @@ fn crossed_numbers() -> Network {
 
 test "a choice's bare number is never taken for a route" {
   (answer, neighborhood) =
-    each(("1", "Ruaka"), ("2", "Ruiru"), ("4", "Juja"), ("route 1", "Ruiru"), ("no 2", "Ruaka"))
+    each(("1", "Ruaka"), ("2", "Ruiru"), ("4", "Juja"), ("route 1", "Ruiru"), ("no 2", "Ruiru"))
   expect answered(crossed_numbers(), "shell to gpo", [answer])
     .starts_with("Shell ({neighborhood}) to")
+}
+
+test "a number is a route beside a word for one, or if no choice has it" {
+  word = each("route", "by", "on", "the", "bus", "mat", "matatu", "gari")
+  expect answered(crossed_numbers(), "shell to gpo", ["{word} 2", "2 {word} pls", "no 4"])
+    == answered(crossed_numbers(), "shell to gpo", ["1", "1", "3"])
+}
+
+test "a route's letter isn't filler around a choice's number" {
+  var network = crossed_numbers()
+  network.routes[2].name = "2A"
+  expect answered(network, "shell to gpo", ["2A pls", "2 pls"])
+    == answered(network, "shell to gpo", ["3", "2"])
+
+  // This may be route 2 as well.
+  network.routes[2].name = "A2"
+  expect answered(network, "shell to gpo", ["A2"]) == several(3)
 }
 
 test "a choice's number with filler around it is that choice, and not the route" {
@@ -262,6 +279,12 @@ test "an answer with several meanings fits a choice if any of them does" {
   expect picked(stages, ["r", "s"], "stage 46") == "Stage 46"
 }
 
+test "a choice's number that spells a place's name with its filler is that place" {
+  stages = [each("s,Stage 2,", "s,Shell,Stage 2"), "r,Ruai,"]
+  expect picked(stages, ["s", "r"], "stage 2 pls") == picked(stages, ["s", "r"], "1")
+  expect picked(stages, ["s", "r"], "stop 2 pls") == "Ruai"
+}
+
 test "a misspelled meaning doesn't pick a choice if the answer has another stage's exact name" {
   stages = ["o,Ungwaro,", "u,Ungwaru 46,", "r,Ruai,"]
   expect picked(stages, ["o", "u"], "ungwaro 46") == fits_none
@@ -292,6 +315,12 @@ test "a limit in an answer is filler, unless the ride would walk for longer" {
   answers = ["westlands no walking", "walk 5 min 46", "total no walking", "46 walk 4 min", "2"]
   expect answered(town(), "total to kangemi", answers)
     == lines([from_westlands, from_hurlingham, several(2), not_two_stages(2), from_hurlingham])
+}
+
+test "a choice's number doesn't overrun a limit that's typed with it" {
+  answers = ["1 no walking", "2 walk 5 min", "2 no walking"]
+  expect answered(sample_with(), "total to kangemi", answers)
+    == lines([answered(sample_with(), "total to kangemi", ["1", "2"]), not_two_stages(2)])
 }
 
 // The Shell in Ruaka is two matatus from the GPO, or a long walk and one.

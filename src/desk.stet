@@ -44,8 +44,18 @@ fn Desk.reply_to_words(edit self, words: [Word]) -> Reply {
   // The question stays open, so that a slip of the thumb can be corrected.
   claim if is_number { @choices == old @choices }
 
+  // Filler around the number changes nothing, unless it has a limit that the ride doesn't suit.
+  claim if not is_number and (old self).choice_numbered(request.words) is some(ride) {
+    @choices == old @choices
+      and if not request.sets_a_limit() or answers.suits_limit(@network, ride, request.limit) {
+        result == Reply { lines: @wording.ride(ride) }
+      } else {
+        result.is_refusal
+      }
+  }
+
   // The passenger is told what was decided, and the choices that are kept are the ones listed.
-  claim if not is_number {
+  claim if not is_number and (old self).choice_numbered(request.words) is none {
     match decision.decide(@network, readings.all(@vocabulary, request.words), request.limit) {
       :ride(ride) => result == Reply { lines: @wording.ride(ride) } and @choices.is_empty()
       :question(choices) => {
@@ -79,6 +89,31 @@ fn Desk.reply_to_number(self, digits: Word) -> Reply {
   }
 }
 
+// Returns the choice whose number the message has, with only filler around it.
+fn Desk.choice_numbered(self, words: [Word]) -> Ride? {
+  claim every at, ride in @choices {
+    if readings.polite_number(@vocabulary, words) == at + 1 { result == ride }
+  }
+
+  claim if result is some(ride) {
+    any at, choice in @choices {
+      ride == choice and readings.polite_number(@vocabulary, words) == at + 1
+    }
+  }
+
+  number = try readings.polite_number(@vocabulary, words)
+  if 1 <= number <= @choices.size { @choices[number - 1] } else { none }
+}
+
+// Returns none if the answer sets a limit on walking that the choice doesn't suit.
+fn Desk.reply_with_choice(self, answer: Request, choice: Ride) -> Reply? {
+  if answer.sets_a_limit() and not answers.suits_limit(@network, choice, answer.limit) {
+    return none
+  }
+
+  Reply { lines: @wording.ride(choice) }
+}
+
 // Returns none unless the message is an answer in words that fits a choice.
 fn Desk.reply_to_answer(self, message: Request) -> Reply? {
   spec subjects = readings.subjects(@vocabulary, message.words)
@@ -107,19 +142,17 @@ fn Desk.reply_to_answer(self, message: Request) -> Reply? {
   if @choices.is_empty() { return none }
 
   match answers.fit(@vocabulary, @choices, readings.subjects(@vocabulary, message.words)) {
-    :one(ride) => {
-      if message.sets_a_limit() and not answers.suits_limit(@network, ride, message.limit) {
-        return none
-      }
-
-      Reply { lines: @wording.ride(ride) }
-    }
+    :one(ride) => @reply_with_choice(message, ride)
     :several => refusal(wording.several_choices(@choices.size))
     :nothing => none
   }
 }
 
 fn Desk.reply_to_request(edit self, request: Request) -> Reply {
+  if @choice_numbered(request.words) is some(ride) {
+    return @reply_with_choice(request, ride) else @not_understood(request)
+  }
+
   match decision.decide(@network, readings.all(@vocabulary, request.words), request.limit) {
     :ride(ride) => {
       @choices.clear()
@@ -133,13 +166,13 @@ fn Desk.reply_to_request(edit self, request: Request) -> Reply {
       @choices.clear()
       refusal(@wording.no_ride(trips))
     }
-    :not_understood => {
-      if @reply_to_answer(request) is some(reply) { return reply }
-
-      reason = @wording.not_understood(readings.obstacle(@vocabulary, request.words))
-      refusal(reason + wording.open_question(@choices.size))
-    }
+    :not_understood => @reply_to_answer(request) else @not_understood(request)
   }
+}
+
+fn Desk.not_understood(self, message: Request) -> Reply {
+  reason = @wording.not_understood(readings.obstacle(@vocabulary, message.words))
+  refusal(reason + wording.open_question(@choices.size))
 }
 
 fn refusal(take lines: List<Text>) -> Reply { Reply { lines, is_refusal: true } }

@@ -507,7 +507,7 @@ test "a stage before then isn't the neighborhood of a lone stage" {
 
 test "a message that isn't understood leaves the question open, and says so" {
   (message, reason) = each(
-    ("no 2", not_two_stages),
+    ("the 2", not_two_stages),
     ("second", `I don't know "second".`),
     ("karen pls", not_two_stages),
     ("from total pls", not_two_stages),

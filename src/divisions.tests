@@ -522,6 +522,17 @@ fn breaks_rule_1_or_7(meaning: [Phrase], exact: [Phrase]) -> Bool {
   })
 }
 
+const route_words: List<Text> = ["route", "by", "on", "the", "bus", "mat", "matatu", "gari"]
+
+// Returns the choice whose number the message has, with only filler around it.
+fn numbered(choices: [Choice], phrases: [Phrase], words: [Word]) -> Choice? {
+  filler = phrases.filter(phrase => phrase.kind is :filler | :via).flat_map(words_of)
+  [at] = List.filled_by(words.size, at => at).filter(at => not filler.has(at)) else return none
+  if count_exact(stages_in(phrases) + areas_in(phrases)) > 0 { return none }
+  if words.any(word => route_words.has(word)) { return none }
+  choices.get((try words[at].to_int()) - 1)
+}
+
 fn World.breaks_rule_6_or_10(self, choice: Choice, words: [Word]) -> Bool {
   limit = limits_in(words).map(((_, minutes)) => minutes).min() else return false
   (origin, destination) = choice.ends
@@ -559,7 +570,12 @@ fn World.reply_to(
   usual: Reply,
 ) -> Reply {
   numbers = "with a number from 1 to {choices.size}."
-  answer = @reply_to_answer(choices, phrases, words)
+  answer: Reply? = if numbered(choices, phrases, words) is some(choice) {
+    if @breaks_rule_6_or_10(choice, words) { none } else { choice.reply }
+  } else {
+    @reply_to_answer(choices, phrases, words)
+  }
+
   if words is [word] and word.to_int() is some(number) {
     choices.get(number - 1)?.reply
       else answer

@@ -4,6 +4,28 @@ part of readings
 // `hides_a_name` is true if this meaning would pass over a stage's name that was typed exactly.
 pub data Subject { meaning: Meaning, hides_a_name: Bool }
 
+// Returns the message's number, if the rest is plain filler and it spells no name.
+pub fn polite_number(vocabulary: Vocabulary, words: [Word]) -> Int? {
+  claim if result is some(number) {
+    (any word in words { parsed_int(word) == number }) and every word in words {
+      parsed_int(word) == number or vocabulary.is_plain_filler(word)
+    }
+  }
+
+  [digits] = words.filter(word => not vocabulary.is_plain_filler(word)) else return none
+  number = try digits.to_int()
+  exact = mentions(vocabulary, words).filter(one => one.found.typos == 0)
+  if exact.any(one => one.is_place() or one.is_lettered_route(words)) { none } else { number }
+}
+
+// The "a" in a route's name, such as 2A, isn't filler.
+fn Mention.is_lettered_route(self, words: [Word]) -> Bool {
+  typed = words[@start..@end]
+  @found.meaning is :route(_)
+    and has_number(typed)
+    and typed.any(word => word.size == 1 and word[0].is_letter())
+}
+
 // Returns each stage, neighborhood or route that the message may name, with nothing but filler
 // around it. Only those that take the fewest typos count.
 pub fn subjects(vocabulary: Vocabulary, words: [Word]) -> List<Subject> {

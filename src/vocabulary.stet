@@ -30,6 +30,9 @@ const filler_words = """
   asante gani gari kwa na namba nataka ni niaje pale sasa tafadhali ya
   """
 
+// These are filler too, but a number beside one may be a route, as it is in "take the 2".
+const route_words = "route by on the bus mat matatu gari"
+
 const max_typos = 2
 
 // Filler that stands for a limit on walking. No clean name has a "#", and this has more of them
@@ -191,6 +194,13 @@ pub fn Vocabulary.is_named(self, position: Size, route: Str) -> Bool {
 
 // Returns the position in the network of each direction and branch of the route.
 pub fn Vocabulary.positions_of(self, route: Str) -> [Size] { @routes_named[route] }
+
+// True if the word is filler that says nothing about a number beside it.
+pub fn Vocabulary.is_plain_filler(self, word: Str) -> Bool {
+  @meanings.get(word) is some(known)
+    and known.any(meaning => meaning is :via | :filler)
+    and not route_words.words().has(word)
+}
 
 // No phrase with more words than this matches anything. Each typo could be a stray space.
 pub fn Vocabulary.longest_phrase(self) -> Int { @most_words + max_typos }

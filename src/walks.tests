@@ -176,11 +176,11 @@ test "a limit changes nothing if no walks are listed" {
 
 const not_two_stages = "REFUSED\nPlease name two stages: from where, and to where?"
 
-test "a limit by itself is refused, and a number with one answers no question" {
+test "a limit is refused by itself, or with the number of a choice that walks too far" {
   (message, refusal) = each(
     ("no walking", not_two_stages),
     ("walk 1 min", not_two_stages),
-    ("1 no walking", "REFUSED\nI don't know \"1\"."),
+    ("3 no walking", "REFUSED\nI don't know \"3\"."),
   )
 
   expect replies(town(), ["town to rongai", message, "2"])
