@@ -1,4 +1,4 @@
-import ./helpers { network_of, sample, stages_named }
+import ./helpers { network_of, replies, sample, sample_with, stages_named }
 import ./network { Stage }
 import ./network_files
 
@@ -575,5 +575,42 @@ test "a route doesn't hide a neighborhood or a misspelled stage in its name" {
   expect reply_on(network, "33 fedah to kencom") == """
     Fedha (Embakasi) to Kencom (CBD), direct
       Take the 33 towards Kencom: Fedha (Embakasi) to Kencom (CBD), 1 stop
+    """
+}
+
+// The sample has the nickname Westi, which is one typo from "west".
+fn kahawa_west() -> Network {
+  sample_with(
+    stages: "kahawa,Kahawa,Kahawa\ntotal-kw,Total,Kahawa West\n",
+    routes: "44,odeon kahawa total-kw\n44,total-kw kahawa odeon\n",
+  )
+}
+
+test "a piece of a neighborhood's exact name isn't a misspelled stage" {
+  expect replies(kahawa_west(), [each("odeon to kahawa west", "kahawa west to odeon")]) == """
+    REFUSED
+    "kahawa west" is a neighborhood. Please ask again with a stage, such as:
+      Total (Kahawa West)
+    """
+
+  expect replies(kahawa_west(), ["total to odeon", "Kahawa West", "2"]) == """
+    Which stage did you mean to start from?
+      1. Total (Westlands), by 23
+      2. Total (Kahawa West), by 44
+      3. Total (Hurlingham), by 46 then 5 min walk
+    Total (Kahawa West) to Odeon (CBD), direct
+      Take the 44 towards Odeon: Total (Kahawa West) to Odeon (CBD), 2 stops
+    Total (Kahawa West) to Odeon (CBD), direct
+      Take the 44 towards Odeon: Total (Kahawa West) to Odeon (CBD), 2 stops
+    """
+}
+
+test "a misspelled stage may have a neighborhood's whole name, or a word that's apart from it" {
+  expect replies(kahawa_west(), ["kahawa to west", "ongta rongai to railways"]) == """
+    Kahawa to Westlands, 1 change
+      Take the 44 towards Odeon: Kahawa to Odeon (CBD), 1 stop
+      Take the 23 towards Kangemi: Odeon (CBD) to Westlands, 2 stops
+    Ongata Rongai (Rongai) to Railways (CBD), direct
+      Take the 125 towards Railways: Ongata Rongai (Rongai) to Railways (CBD), 5 stops
     """
 }
