@@ -513,6 +513,14 @@ fn mentions(vocabulary: Vocabulary, words: [Word]) -> List<Mention> {
     }
   }
 
+  // No trip or answer can break up a neighborhood's exact name to make a misspelled stage, since
+  // they only have these phrases to choose from.
+  claim every name in result {
+    every area: Mention {
+      if is_exact(vocabulary, words, area) { not breaks_up(name, area) }
+    }
+  }
+
   var all_found = List<Mention>()
   for start in 0..words.size {
     invariant are_in_order(all_found, words.size) and every one in all_found { one.start < start }
