@@ -24,6 +24,7 @@
 10. I only take listed walks, and never walk longer in all than my limit.
 11. An answer in words only gives me a choice of the open question, and one that fits what I typed.
 12. A name or route that fits several choices never picks one for me.
+13. A neighborhood's name that I type exactly is never broken up to make a misspelled stage.
 
 ## Other rules
 - ">" and an arrow to the right mean "to". "<" and an arrow that points only left mean "from",
@@ -37,6 +38,9 @@
   other reading may be the one stage alone, and the request is then refused: "Kenyatta Market Ngumo"
   isn't Kenyatta to Markit. If it's a trip, it needs as many exact stages, and no more typos in its
   neighborhoods. A request that can be read as one exact stage is never two misspelled ones.
+- Rule 13 covers a misspelling that takes in a word beside the name too, as "west i" would for
+  Westi. It doesn't cover one that has the whole name, so "ongta rongai" is Ongata Rongai. Nor does
+  it cover exact stages, so "Kahawa Sukari" may be a trip from Kahawa to Sukari.
 - A whole name is only parted if there's no other way to read the request with as many exact stages,
   so rule 1 outranks rule 7. With a stage called Umoja 2, "Total Umoja 2 Kencom" would name three
   stages, so it's from the Total in Umoja to Kencom. With stages called Kenyatta Market, Kenyatta

@@ -101,6 +101,8 @@ message, which stages are in a neighborhood, and which routes have a given name.
 - A stage is known by its name and its nicknames, and by nothing else.
 - A name or nickname that's spelled exactly is always noticed, however long it is. It counts 0
   typos, which no misspelling does, and that same phrase is never taken for a misspelling too.
+- A phrase that has part of a neighborhood's exactly typed name, and not all of it, is never taken
+  for a misspelled stage, in a trip or in an answer. So the end of "kahawa west" isn't Westi.
 - Every way to put the noticed phrases together as a trip is found, in each direction that its words
   allow. src/grammar.stet says what a trip is. Each end of a reading is a stage that was noticed.
 - If one of those trips has no misspelled neighborhood, the best readings have at least as many
@@ -118,8 +120,6 @@ read as two stages is only tested.
 
 These proofs count exact stages, and don't say which they are. So it's only tested that a word of a
 stage's exact name isn't taken for a misspelling, as the end of Kenyatta Market might be for Markit.
-A word of a neighborhood's exact name can be: "odeon to kahawa west" may go to the stage that's
-nicknamed Westi. REVIEWS.md has that bug.
 
 **Whole names**
 

@@ -605,6 +605,11 @@ test "a piece of a neighborhood's exact name isn't a misspelled stage" {
     """
 }
 
+test "a word beside a neighborhood's exact name doesn't make a misspelled stage of its end" {
+  expect replies(kahawa_west(), ["odeon to kahawa west i am near"])
+    == replies(kahawa_west(), ["odeon to kahawa west"])
+}
+
 test "a misspelled stage may have a neighborhood's whole name, or a word that's apart from it" {
   expect replies(kahawa_west(), ["kahawa to west", "ongta rongai to railways"]) == """
     Kahawa to Westlands, 1 change

@@ -13,7 +13,7 @@ const names: List<Text> = [
   "kamakis", "kamakis 2 gate", "gate", "kwa gate", "sasa",
 ]
 
-const areas: List<Text> = ["kamakis", "upper hill", "upper hills", "ruaka"]
+const areas: List<Text> = ["kamakis", "upper hill", "upper hills", "ruaka", "ruai gates"]
 const route_count = 4
 
 data World { stages: List<Stage>, routes: List<List<Int>>, walks: List<Footpath> }
@@ -159,7 +159,15 @@ fn World.phrases(self, built_in: Vocabulary, words: [Word]) -> List<Phrase> {
     }
   }
 
-  phrases
+  phrases.filter(phrase => not breaks_up_an_area(phrase, phrases))
+}
+
+// True if the phrase is a misspelled stage, and has just a piece of an exact neighborhood's name.
+fn breaks_up_an_area(phrase: Phrase, phrases: [Phrase]) -> Bool {
+  phrase.kind is :stage(_) and phrase.typos > 0 and areas_in(phrases).any(area => {
+    shared = words_of(area).count(at => words_of(phrase).has(at))
+    area.typos == 0 and 0 < shared < words_of(area).size
+  })
 }
 
 // Returns every run of phrases from `start` to `end` that has at most `stages_left` stages.

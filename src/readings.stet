@@ -532,8 +532,20 @@ fn mentions(vocabulary: Vocabulary, words: [Word]) -> List<Mention> {
   }
 
   // 17A isn't also the 17 and the word "a".
-  stubs = route_stubs(words, all_found)
-  all_found.filter(one => one.found.meaning is not :route(_) or not stubs.has((one.start, one.end)))
+  known = with_whole_neighborhoods(all_found)
+  stubs = route_stubs(words, known)
+  known.filter(one => one.found.meaning is not :route(_) or not stubs.has((one.start, one.end)))
+}
+
+// Leaves out each misspelled stage that begins or ends inside a neighborhood's exact name. The
+// "west" in Kahawa West isn't a misspelled Westi.
+fn with_whole_neighborhoods(known: [Mention]) -> List<Mention> {
+  areas = known.filter(one => one.found is Match { meaning: :neighborhood(_), typos: 0 })
+  later_words = words_of(areas.map(area => Mention { ..area, start: area.start + 1 }))
+  known.filter(one => {
+    is_misspelled_stage = one.is_stage() and one.found.typos > 0
+    not (is_misspelled_stage and (later_words.has(one.start) or later_words.has(one.end)))
+  })
 }
 
 // Returns where each run of words starts and ends that's only the beginning of a route's name. The
