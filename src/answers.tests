@@ -187,6 +187,49 @@ test "a message that names a trip is a new request, even if it could be an answe
   expect answered(town(), "total to kangemi", [message]) == replies(town(), [message])
 }
 
+test "a misspelled answer isn't taken for a new trip" {
+  answers = ["totl westlands", "total westlnds", "number 2 please", "1", "totl to westlands"]
+  expect answered(sample_with(), "total to kangemi", answers) == """
+    {from_westlands}
+    {from_westlands}
+    Total (Hurlingham) to Kangemi, 1 change, 5 min walk
+      Take the 46 towards Kencom: Total (Hurlingham) to Kencom (CBD), 2 stops
+      Walk from Kencom (CBD) to Odeon (CBD), 5 min
+      Take the 23 towards Kangemi: Odeon (CBD) to Kangemi, 4 stops
+    {from_westlands}
+    Which stage did you mean to start from?
+      1. Total (Westlands), by 23
+      2. Total (Hurlingham), by 46 then 48
+    """
+}
+
+// Both words of the neighborhood Kahawa Sukari are stages.
+fn kahawa_sukari() -> Network {
+  sample_with(
+    stages: "kahawa,Kahawa,Kahawa\nsukari,Sukari,Kahawa Sukari\ntotal-ks,Total,Kahawa Sukari\n",
+    routes: "44,odeon kahawa sukari total-ks\n44,total-ks sukari kahawa odeon\n",
+  )
+}
+
+test "a neighborhood that could be a trip is an answer while its question is open" {
+  trip = """
+    Kahawa to Sukari (Kahawa Sukari), direct
+      Take the 44 towards Total: Kahawa to Sukari (Kahawa Sukari), 1 stop
+    """
+
+  messages = ["Kahawa Sukari", "total to odeon", "Kahawa Sukari", "kahawa to sukari"]
+  expect replies(kahawa_sukari(), messages) == """
+    {trip}
+    Which stage did you mean to start from?
+      1. Total (Westlands), by 23
+      2. Total (Kahawa Sukari), by 44
+      3. Total (Hurlingham), by 46 then 5 min walk
+    Total (Kahawa Sukari) to Odeon (CBD), direct
+      Take the 44 towards Odeon: Total (Kahawa Sukari) to Odeon (CBD), 3 stops
+    {trip}
+    """
+}
+
 // Choice 1 is by the 2, and choice 2 is by the 1.
 fn crossed_numbers() -> Network {
   network_files.parse(
