@@ -276,3 +276,37 @@ test "a choice's number gives that choice, however politely it's typed" (seed: u
     }
   }
 }
+
+// Each of these is a stage too, or two stages.
+const homes_like_stages: List<Text> = ["karen", "ngara", "kahawa sukari", "sukari kahawa"]
+
+// Doubles a letter of the text, which is one typo.
+fn with_a_typo(edit rng: Rng, text: Str) -> Text {
+  at = rng.below(text.size)
+  text[..=at] + text[at..]
+}
+
+test "a choice's own words give that choice, even if they could be a trip" (seed: u32) {
+  var rng = random.new(seed)
+  totals = homes_like_stages.map(home => Stage {
+    code: "at-{home.replace(" ", "-")}",
+    name: "total",
+    neighborhood: home,
+  })
+
+  stages = totals + stages_named(["gpo", "karen", "ngara", "kahawa", "sukari"]).stages
+  var desk = Desk(network_of(stages, random_routes(edit rng, stages.size) + [[0, 1, 2, 3, 4]]))
+  question = desk.reply("total to gpo").lines
+  expect question.size == 1 + totals.size
+
+  for line in question[1..] {
+    bare = desk.reply(line.cut('.').0)
+    home = line.cut('(').1?.cut(')').0 else panic("a choice shows its neighborhood")
+    for _ in 0..5 {
+      name = pick(edit rng, ["total", with_a_typo(edit rng, "total"), ""])
+      area = pick(edit rng, [home, with_a_typo(edit rng, home)])
+      answer = pick(edit rng, ["{name} {area}", "{area} {name}", "{name} in {area} pls"])
+      expect (answer, desk.reply(answer)) == (answer, bare)
+    }
+  }
+}
