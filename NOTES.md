@@ -3,8 +3,9 @@
 ## Open questions about the spec
 - Should "2 no walking" give choice 2 if that choice walks? Rule 3 says so, and rule 10 says not.
   It's refused, and the question stays open.
-- Should "total westlnds" answer which Total was meant? With that typo it has always been a trip,
-  from Total to the stage Westlands, so it's a new request. "Total Westlands" is an answer.
+- Should "kahwa sukari" answer for Total (Kahawa Sukari)? If Kahawa is a neighborhood too, it could
+  be the exact stage Sukari, so rule 1 keeps it from picking a choice. It's refused, and the question
+  stays open.
 
 ## Rules that must always hold
 1. A name or nickname that I typed exactly is never passed over for a misspelled match.
@@ -106,9 +107,13 @@
   name. With filler around it, only a place's exact name stops it being the choice, so "take 2" is
   never a misspelled Lake 2. "via", "then" and a limit are filler there, and the letter of a listed
   route such as 2A isn't.
-- Any other message that names no trip is an answer in words, if it's filler and just one of these:
-  a stage, a neighborhood, a stage with its own neighborhood, or a route. The stage and its
-  neighborhood may come in either order, and have filler between them.
+- Any other message is an answer in words, if it's filler and just one of these: a stage, a
+  neighborhood, a stage with its own neighborhood, or a route. The stage and its neighborhood may
+  come in either order, and have filler between them.
+- One that could be a trip is only an answer if it fits a choice, needs no more typos than any of
+  its trips, and has no word for "to", "from" or "via". An arrow or "then" is such a word, even
+  inside a name, and a "2" isn't. If that answer is refused, it doesn't fall back on the trip. But
+  by rule 7, the exact trip "kwa chief ruai" is never an answer for the Chief in Ruai.
 - An answer's stage fits each choice whose line shows it, its neighborhood each whose line shows a
   stage that's in it, and its route each that takes it. A line only shows the end that's in doubt,
   or both ends if the question is "Which trip did you mean?"

@@ -63,7 +63,9 @@ route that the choice takes. Typos and filler are forgiven, and the question sta
       Take the 23 towards Kangemi: Total (Westlands) to Kangemi, 1 stop
 
 There "hurlingham", "Total (Hurlingham)" or "46" would give choice 2. "From hurlingham" isn't an
-answer, and a message that names a trip is a new request.
+answer. "Totl westlands" is one, though it could be a trip from Total to Westlands. Such a message
+is only a new request if it fits no choice, needs more typos as an answer than as a trip, or has a
+word for "to", "from" or "via".
 
 A bare "2" is always choice 2. So is a 2 with only filler around it, as in "number 2" or "2 pls",
 unless the message spells a place's name, as "stage 2" may, or has one of these words: route, by,
@@ -151,17 +153,21 @@ request goes through the step.
 - If the best readings give different rides, you're asked, and each of those rides is a choice. A
   question has at least two choices, and no ride twice.
 - Choice n is printed with the number n, and answering n gives that ride.
-- Any other number, and any message that isn't understood as a trip, is either an answer in words or
-  refused. Those and a choice's number leave the choices just as they were. Any other request closes
-  the question, or replaces it with its own.
+- So does a message that's taken for n with filler around it, unless it has a limit on walking that
+  the ride doesn't suit. Such a message has no word but n and filler. It's only tested that each
+  such message is noticed, and that a place's name or a word like "route" stops it.
+- Any other number, any message that isn't understood as a trip, and any that's taken for an answer
+  though it could be one, is either an answer in words or refused. Those and a choice's number leave
+  the choices just as they were. Any other request closes the question, or replaces it with its own.
 - Two choices with a different origin or destination never have the same text. That's before control
   characters are replaced for printing.
 
 **Answers in words**
 
-These only cover a message that isn't a choice's number, and can't be read as a trip. One that can,
-even by way of a typo, is a new request. So "totl westlands" doesn't say which Total you meant: it
-asks for a ride from Total to Westlands.
+These cover a message that isn't a choice's number or a new request.
+- A message that can be read as a trip is a new request, unless it has no word for "to", "from" or
+  "via", and a meaning that fits a choice with no more typos than any of its trips. That meaning
+  doesn't count if it has no typo and shortens an exact name, but noticing that is only tested.
 - An answer is filler and one thing: a stage, a neighborhood, a stage with its own neighborhood, or
   a route. Of all the ways to read it like that, its meanings are just those with the fewest typos.
 - It only gives a choice of the open question, in the same words as that choice's number would. One

@@ -1,8 +1,9 @@
 // Decides which of a question's choices an answer in words means.
+import ./cleaner { Word }
 import ./network { Network, StageId }
-import ./readings { Subject }
+import ./readings { Reading, Subject }
 import ./rides { Ride, Step, destination_of, matatus_of, minutes_of, origin_of }
-import ./vocabulary { Meaning, Vocabulary }
+import ./vocabulary { Meaning, Vocabulary, is_link }
 import ./wording { Doubt }
 
 pub type Fit = one(Ride) | several | nothing
@@ -94,6 +95,48 @@ fn any_fits(vocabulary: Vocabulary, subjects: [Subject], ride: Ride, doubt: Doub
     :route(name) => ride.any(step => step is :leg(leg) and vocabulary.is_named(leg.route, name))
     :direction(_) | :short_to | :via | :filler => false
   })
+}
+
+// True if the message is an answer, though it could be one of the trips.
+pub fn beats_trips(
+  vocabulary: Vocabulary,
+  choices: [Ride],
+  words: [Word],
+  trips: [Reading],
+) -> Bool {
+  claim result
+    == (not trips.is_empty()
+      and (every word in words { not is_link(word) })
+      and any subject in readings.subjects(vocabulary, words) {
+        (any ride in choices { means(vocabulary, choices, subject.meaning, ride) })
+          and (every trip in trips { subject.typos <= trip.typos() })
+          and (subject.typos > 0 or not subject.hides_a_name)
+      })
+
+  if choices.is_empty() or trips.is_empty() or words.any(word => is_link(word)) { return false }
+
+  // "Kwa Chief Ruai" stays a trip, since only a piece of its exact name fits the Chief in Ruai.
+  rivals = readings.subjects(vocabulary, words).filter(subject => {
+    trips.all(trip => subject.typos <= trip.typos())
+      and (subject.typos > 0 or not subject.hides_a_name)
+  })
+
+  fits_a_choice(vocabulary, choices, rivals)
+}
+
+fn fits_a_choice(vocabulary: Vocabulary, choices: [Ride], subjects: [Subject]) -> Bool {
+  claim result == any subject in subjects {
+    any ride in choices { means(vocabulary, choices, subject.meaning, ride) }
+  }
+
+  doubt = wording.doubt_among(choices)
+  prove every ride in choices {
+    every stage: StageId {
+      doubt.stages_shown(ride).has(stage) == shows(choices, ride, stage)
+    }
+  }
+
+  choices.any(ride => any_fits(vocabulary, subjects, ride, doubt))
 }
 
 // A choice was found under its request's limit on walking, and an answer may give another. This is

@@ -1,5 +1,5 @@
 // The cases from the ticket that added answers in words, and others like them.
-import ./helpers { replies, sample, sample_with }
+import ./helpers { id_of, replies, sample, sample_with }
 import ./network { Network }
 import ./network_files
 
@@ -182,9 +182,14 @@ test "a message that names two things, or none, isn't an answer" {
     .ends_with("Or answer with a number from 1 to 2.")
 }
 
-test "a message that names a trip is a new request, even if it could be an answer" {
-  message = each("total westlnds", "westlands then total")
+test "a trip with a word for to, from or via is a new request, even if it could be an answer" {
+  message = each("westlands then total", "totl via westlands", "totl hadi westlands")
   expect answered(town(), "total to kangemi", [message]) == replies(town(), [message])
+}
+
+test "a trip that fits no choice as an answer is a new request" {
+  expect answered(town(), "kenyatta to kencom", ["totl westlands"])
+    == replies(town(), ["totl westlands"])
 }
 
 test "a misspelled answer isn't taken for a new trip" {
@@ -228,6 +233,26 @@ test "a neighborhood that could be a trip is an answer while its question is ope
       Take the 44 towards Odeon: Total (Kahawa Sukari) to Odeon (CBD), 3 stops
     {trip}
     """
+}
+
+test "a message that takes more typos as an answer than as a trip is the trip" {
+  var network = kahawa_sukari()
+  network.stages[id_of(network, "sukari")].nicknames = ["Sukar"]
+  expect answered(network, "total to odeon", ["kahawa sukar"]) == replies(network, ["kahawa sukar"])
+  expect answered(network, "total to odeon", ["kahawa sukri"])
+    == answered(network, "total to odeon", ["2"])
+}
+
+test "an answer that could be a trip is refused if it fits several choices, or walks too far" {
+  expect answered(kahawa_sukari(), "total to town", ["kahawa sukari"]) == several(9)
+  expect answered(kahawa_sukari(), "total to kencom", ["kahawa sukari no walking"])
+    == not_two_stages(3)
+}
+
+// This could also be the stage Sukari, in a misspelled Kahawa.
+test "a misspelled answer that may not pick its choice isn't a trip either" {
+  expect answered(kahawa_sukari(), "total to odeon", ["kahwa sukari", "2"])
+    == lines([not_two_stages(3), answered(kahawa_sukari(), "total to odeon", ["2"])])
 }
 
 // Choice 1 is by the 2, and choice 2 is by the 1.
@@ -342,6 +367,12 @@ test "a neighborhood doesn't swap an exact name for a piece of it" {
   expect picked(stages, ["k", "c"], "kwa chief kayole") == "Kwa Chief (Kayole)"
   expect picked(stages, ["k", "c"], "chief ruai") == "Chief (Ruai)"
   expect picked(stages, ["k", "c"], "kwa chief") == fits_both
+}
+
+test "an exact trip isn't given up for an answer that only has a piece of its stage's name" {
+  stages = ["k,Kwa Chief,Kayole", "c,Chief,Ruai", "r,Ruai,Ruai"]
+  expect picked(stages, ["k", "c"], "kwa chief ruai")
+    == "No listed routes go from Kwa Chief (Kayole) to Ruai."
 }
 
 test "a longer name doesn't count if it would leave a word of the neighborhood over" {

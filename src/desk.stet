@@ -31,6 +31,9 @@ pub fn Desk.reply(edit self, message: Str) -> Reply { @reply_to_words(Cleaner.wo
 fn Desk.reply_to_words(edit self, words: [Word]) -> Reply {
   spec is_number = words.size == 1 and every byte in words[0].bytes { byte.is_digit() }
   spec request = requests.parse(words)
+  spec trips = readings.all(old @vocabulary, request.words)
+  spec numbered = (old self).choice_numbered(request.words)
+  spec beats_trips = answers.beats_trips(old @vocabulary, old @choices, request.words, trips)
 
   // Answering n gives choice n, even if a route has that name.
   claim if is_number {
@@ -45,7 +48,7 @@ fn Desk.reply_to_words(edit self, words: [Word]) -> Reply {
   claim if is_number { @choices == old @choices }
 
   // Filler around the number changes nothing, unless it has a limit that the ride doesn't suit.
-  claim if not is_number and (old self).choice_numbered(request.words) is some(ride) {
+  claim if not is_number and numbered is some(ride) {
     @choices == old @choices
       and if not request.sets_a_limit() or answers.suits_limit(@network, ride, request.limit) {
         result == Reply { lines: @wording.ride(ride) }
@@ -54,9 +57,14 @@ fn Desk.reply_to_words(edit self, words: [Word]) -> Reply {
       }
   }
 
+  // An answer that could be a trip never gives that trip, or loses the question.
+  claim if not is_number and numbered is none and beats_trips {
+    @is_answer_or_refusal(request, result) and @choices == old @choices
+  }
+
   // The passenger is told what was decided, and the choices that are kept are the ones listed.
-  claim if not is_number and (old self).choice_numbered(request.words) is none {
-    match decision.decide(@network, readings.all(@vocabulary, request.words), request.limit) {
+  claim if not is_number and numbered is none and not beats_trips {
+    match decision.decide(@network, trips, request.limit) {
       :ride(ride) => result == Reply { lines: @wording.ride(ride) } and @choices.is_empty()
       :question(choices) => {
         result == Reply { lines: @wording.question(choices) } and @choices == choices
@@ -153,7 +161,12 @@ fn Desk.reply_to_request(edit self, request: Request) -> Reply {
     return @reply_with_choice(request, ride) else @not_understood(request)
   }
 
-  match decision.decide(@network, readings.all(@vocabulary, request.words), request.limit) {
+  trips = readings.all(@vocabulary, request.words)
+  if answers.beats_trips(@vocabulary, @choices, request.words, trips) {
+    return @reply_to_answer(request) else @not_understood(request)
+  }
+
+  match decision.decide(@network, trips, request.limit) {
     :ride(ride) => {
       @choices.clear()
       Reply { lines: @wording.ride(ride) }
@@ -162,9 +175,9 @@ fn Desk.reply_to_request(edit self, request: Request) -> Reply {
       @choices = choices
       Reply { lines: @wording.question(@choices) }
     }
-    :no_ride(trips) => {
+    :no_ride(missed) => {
       @choices.clear()
-      refusal(@wording.no_ride(trips))
+      refusal(@wording.no_ride(missed))
     }
     :not_understood => @reply_to_answer(request) else @not_understood(request)
   }

@@ -188,6 +188,8 @@ fn links_in(half: [Phrase]) -> List<Kind> {
   half.map(phrase => phrase.kind).filter(kind => kind is :from | :to | :two)
 }
 
+fn has_a_link(phrases: [Phrase]) -> Bool { phrases.any(one => one.kind is :from | :to | :via) }
+
 fn link_in(half: [Phrase]) -> Kind? {
   links_in(half).last().map(link => if link == :from { Kind.from } else { Kind.to })
 }
@@ -435,14 +437,15 @@ test "the desk offers the rides of the best ways to divide a request, and no oth
 
     words = Cleaner.words(request)
     limit = limits_in(words).map(((_, minutes)) => minutes).min() else 20
-    all = world.parses(world.phrases(built_in, words), words)
+    phrases = world.phrases(built_in, words)
+    all = world.parses(phrases, words)
     kept = all.filter(parse => not parse.is_left_out(all))
     least = kept.map(parse => world.rank(parse)).min()
     wanted =
       kept.filter(parse => world.rank(parse) == least).filter_map(one => world.wanted(one, limit))
 
-    // What names no trip may answer the last turn's question, which the next test is about.
-    if all.is_empty() { desk = copy unasked }
+    // Such a message may answer the last turn's question, which the next test is about.
+    if all.is_empty() or not has_a_link(phrases) { desk = copy unasked }
 
     offered = rides_offered(edit desk, request)
     missing = wanted.filter(one => not offered.any(ride => one.is_met_by(ride)))
@@ -516,8 +519,10 @@ fn World.fits(self, meaning: [Phrase], choice: Choice) -> Bool {
     or choice.ride.routes.any(route => kind == :route(route))
 }
 
-// `exact` has the exactly typed stage of each way to read the message as one end of a trip.
-fn breaks_rule_1_or_7(meaning: [Phrase], exact: [Phrase]) -> Bool {
+fn breaks_rule_1_or_7(meaning: [Phrase], phrases: [Phrase], words: [Word]) -> Bool {
+  // This has the exactly typed stage of each way to read the message as one end of a trip.
+  halves = divisions(phrases, 0, words.size, 1).filter(one => is_half(one, phrases))
+  exact = halves.flat_map(stages_in).filter(one => one.typos == 0)
   name = stages_in(meaning).first() else named_in(meaning)[0]
   if name.typos > 0 and not exact.is_empty() and exact.all(other => other.kind != name.kind) {
     return true
@@ -548,12 +553,28 @@ fn World.breaks_rule_6_or_10(self, choice: Choice, words: [Word]) -> Bool {
     or least_costs(@routes, @walks, [], origin, limit)[destination].legs < choice.ride.routes.size
 }
 
+// Returns the ways to read the message as an answer in words that take the fewest typos.
+fn World.best_meanings(self, phrases: [Phrase], words: [Word]) -> List<List<Phrase>> {
+  meanings = divisions(phrases, 0, words.size, 1).filter(one => @is_answer(one, phrases))
+  fewest = meanings.map(meaning => typos_of(meaning)).min()
+  meanings.filter(meaning => typos_of(meaning) == fewest)
+}
+
+fn World.is_new_request(self, choices: [Choice], phrases: [Phrase], words: [Word]) -> Bool {
+  all = @parses(phrases, words)
+  trips = all.filter(parse => not parse.is_left_out(all))
+  if trips.is_empty() or numbered(choices, phrases, words) is not none { return false }
+
+  has_a_link(phrases) or not @best_meanings(phrases, words).any(meaning => {
+    choices.any(choice => @fits(meaning, choice))
+      and trips.all(trip => typos_of(meaning) <= typos_of(trip.phrases()))
+      and not (typos_of(meaning) == 0 and breaks_rule_1_or_7(meaning, phrases, words))
+  })
+}
+
 // Returns none unless the words are an answer that fits a choice.
 fn World.reply_to_answer(self, choices: [Choice], phrases: [Phrase], words: [Word]) -> Reply? {
-  all = divisions(phrases, 0, words.size, 1)
-  meanings = all.filter(division => @is_answer(division, phrases))
-  fewest = meanings.map(meaning => typos_of(meaning)).min()
-  best = meanings.filter(meaning => typos_of(meaning) == fewest)
+  best = @best_meanings(phrases, words)
   fitting = choices.filter(choice => best.any(meaning => @fits(meaning, choice)))
   if fitting.size > 1 {
     line = "That fits more than one choice. Please answer with a number from 1 to {choices.size}."
@@ -561,21 +582,20 @@ fn World.reply_to_answer(self, choices: [Choice], phrases: [Phrase], words: [Wor
   }
 
   choice = try fitting.first()
-  exact = all.filter(one => is_half(one, phrases)).flat_map(stages_in).filter(one => one.typos == 0)
-  if best.all(meaning => not @fits(meaning, choice) or breaks_rule_1_or_7(meaning, exact)) {
+  if best.all(one => not @fits(one, choice) or breaks_rule_1_or_7(one, phrases, words)) {
     return none
   }
 
   if @breaks_rule_6_or_10(choice, words) { none } else { choice.reply }
 }
 
-// `usual` is the reply that the message gets when no question is open.
+// `reason` is what a refusal would say was wrong with the message.
 fn World.reply_to(
   self,
   choices: [Choice],
   phrases: [Phrase],
   words: [Word],
-  usual: Reply,
+  reason: [Text],
 ) -> Reply {
   numbers = "with a number from 1 to {choices.size}."
   answer: Reply? = if numbered(choices, phrases, words) is some(choice) {
@@ -589,7 +609,7 @@ fn World.reply_to(
       else answer
       else Reply { lines: ["Please answer {numbers}"], is_refusal: true }
   } else {
-    answer else Reply { lines: usual.lines + ["  Or answer {numbers}"], is_refusal: true }
+    answer else Reply { lines: reason + ["  Or answer {numbers}"], is_refusal: true }
   }
 }
 
@@ -613,12 +633,16 @@ test "an answer in words gets the one choice that it fits, and leaves the questi
       phrases = world.phrases(built_in, words)
       var other = copy unasked, asked = copy desk
       (usual, reply) = (other.reply(message), asked.reply(message))
-      if world.parses(phrases, words).is_empty() {
-        expect (message, reply) == (message, world.reply_to(choices, phrases, words, usual))
-        expect world.choices_listed(edit asked, question.lines) == choices
-      } else {
+      if world.is_new_request(choices, phrases, words) {
         expect (message, reply, asked.reply("1")) == (message, usual, other.reply("1"))
+        continue
       }
+
+      // An answer that could be a trip has no usual refusal, so its reason is left to the examples.
+      is_trip = not world.parses(phrases, words).is_empty()
+      reason = if is_trip { reply.lines[..reply.lines.size - 1] } else { usual.lines[..] }
+      expect (message, reply) == (message, world.reply_to(choices, phrases, words, reason))
+      expect world.choices_listed(edit asked, question.lines) == choices
     }
   }
 }

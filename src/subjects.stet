@@ -2,7 +2,7 @@
 part of readings
 
 // `hides_a_name` is true if this meaning would pass over a stage's name that was typed exactly.
-pub data Subject { meaning: Meaning, hides_a_name: Bool }
+pub data Subject { meaning: Meaning, typos: Int, hides_a_name: Bool }
 
 // Returns the message's number, if the rest is plain filler and it spells no name.
 pub fn polite_number(vocabulary: Vocabulary, words: [Word]) -> Int? {
@@ -36,6 +36,7 @@ pub fn subjects(vocabulary: Vocabulary, words: [Word]) -> List<Subject> {
     any naming: Naming {
       is_closest(vocabulary, noticed, words.size, naming)
         and subject.meaning == naming.name.found.meaning
+        and subject.typos == typos_in(naming)
     }
   }
 
@@ -55,6 +56,7 @@ pub fn subjects(vocabulary: Vocabulary, words: [Word]) -> List<Subject> {
   exact = lone_exact_stages(words, known)
   found.filter(naming => naming.typos() == fewest).map(naming => Subject {
     meaning: naming.name.found.meaning,
+    typos: fewest,
     hides_a_name: naming.misspells_one_of(exact) or naming.shortens_one_of(exact, known),
   })
 }
