@@ -619,3 +619,34 @@ test "a misspelled stage may have a neighborhood's whole name, or a word that's 
       Take the 125 towards Railways: Ongata Rongai (Rongai) to Railways (CBD), 5 stops
     """
 }
+
+test "a route doesn't swap a stage that's named with its neighborhood for a namesake" {
+  network = sample_with(stages: "total-kas,Total,Kasarani\n", walks: "total-kas,roysambu,25\n")
+  requests = ["Total (Kasarani) to Kangemi by 23", "Kangemi to Total (Kasarani) by 23 then 45"]
+  expect replies(network, requests) == """
+    REFUSED
+    Total (Kasarani) to Kangemi needs 25 min of walking. To allow that, ask with "walk 25 min".
+    REFUSED
+    Kangemi to Total (Kasarani) needs 25 min of walking. To allow that, ask with "walk 25 min".
+    """
+
+  requests_in_full = ["total hurlingham to kangemi by 23", "kenyatta ngumo to karen by 111"]
+  expect replies(sample_with(), requests_in_full) == """
+    Total (Hurlingham) to Kangemi, 1 change, 5 min walk
+      Take the 46 towards Kencom: Total (Hurlingham) to Kencom (CBD), 2 stops
+      Walk from Kencom (CBD) to Odeon (CBD), 5 min
+      Take the 23 towards Kangemi: Odeon (CBD) to Kangemi, 4 stops
+    Kenyatta Market (Ngumo) to Karen, 1 change
+      Take the 7C towards Kencom: Kenyatta Market (Ngumo) to Kenyatta Hospital (Upper Hill), 1 stop
+      Take the 111 towards Ngong: Kenyatta Hospital (Upper Hill) to Karen, 3 stops
+    """
+}
+
+test "a route still chooses among namesakes that fit the neighborhoods equally well" {
+  expect replies(sample_with(), ["town cbd to karen by 111", "total to kangemi by 23"]) == """
+    Railways (CBD) to Karen, direct
+      Take the 111 towards Ngong: Railways (CBD) to Karen, 5 stops
+    Total (Westlands) to Kangemi, direct
+      Take the 23 towards Kangemi: Total (Westlands) to Kangemi, 1 stop
+    """
+}
