@@ -310,3 +310,36 @@ test "a choice's own words give that choice, even if they could be a trip" (seed
     }
   }
 }
+
+// Some of these can also be read as another of them with filler or a route, or as a route alone.
+const homes: List<Text> = ["ruaka", "umoja", "umoja 2", "njenga", "kwa njenga", "pipeline"]
+
+test "no route swaps a stage that's named with its own neighborhood for a namesake" (seed: u32) {
+  var rng = random.new(seed)
+  totals = homes.map(home => Stage { code: "total in {home}", name: "total", neighborhood: home })
+  gpo = Stage { code: "gpo", name: "gpo", neighborhood: pick(edit rng, homes) }
+  var network = network_of(totals + [gpo], random_routes(edit rng, homes.size + 1))
+  network.routes[3].name = "pipeline"
+
+  vocabulary = Vocabulary.of(network)
+  for _ in 0..20 {
+    home = pick(edit rng, homes)
+    here = pick(edit rng, ["total ({home})", "totl in {home}", "{home} total"])
+    link = pick(edit rng, ["to", "to", "2", ""])
+    (trip, meant) = if rng.below(2) == 0 {
+      ("{here} {link} gpo", "total in {home} > gpo")
+    } else {
+      ("gpo {link} {here}", "gpo > total in {home}")
+    }
+
+    route = network.routes[rng.below(4)].name
+    request = pick(edit rng, ["{trip} by {route}", "{trip} by {route} then {rng.below(3)}"])
+    found = best_trips(network, vocabulary, request)
+    if link == "to" and home != "pipeline" {
+      expect "{request}: {found}" == "{request}: {meant}"
+    } else if best_trips(network, vocabulary, trip).split_text(", ").has(meant) {
+      // The name may be the GPO's neighborhood, or a route's. That can take a question to settle.
+      expect (request, found.split_text(", ").has(meant)) == (request, true)
+    }
+  }
+}
