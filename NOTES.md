@@ -58,8 +58,8 @@
 - A stage's name that's read as an exact neighborhood isn't passed over. If Kayole is both, "Umoha 2
   Kayole" at one end of a trip is Umoja 2 in Kayole, and not Kayole in a misspelled Umoja.
 - The readings that are left are ranked by the fewest misspelled stages, then the fewest stages that
-  are outside the neighborhood or off the routes mentioned, then the fewest typos, then the fewest
-  phrases.
+  are outside the neighborhood given for them, then the fewest that are off the routes mentioned,
+  then the fewest typos, then the fewest phrases.
 - Among equally good readings, the network only rules out those that have no ride within the limit.
   A direct ride doesn't beat one with a change: it's listed first in the question.
 - A hint may make both ends the same stage. "Total to Total on 46" gets "You're already at Total

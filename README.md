@@ -30,6 +30,9 @@ A neighborhood or a route chooses among stages that share a name:
     Odeon (CBD) to Total (Westlands), direct
       Take the 23 towards Kangemi: Odeon (CBD) to Total (Westlands), 3 stops
 
+A neighborhood outranks a route, so "total hurlingham to kangemi by 23" starts in Hurlingham, though
+only the other Total is on the 23.
+
 A number that's in a stage's name belongs to the name, so "karen to kawangware 46 by 111" goes to
 Kawangware 46 and mentions only the 111. No hint shortens an exact name either: "gpo to kwa chief on
 5" goes to Kwa Chief, even if the 5 only serves a stage called Chief.
@@ -111,7 +114,9 @@ message, which stages are in a neighborhood, and which routes have a given name.
   exact stages as it has, whatever neighborhood or route is mentioned. And the request is
   understood, unless that trip has a misspelled stage and the request could be one exact stage with
   its neighborhood.
-- In ranking, a reading with more exact stages always beats one with fewer.
+- In ranking, a reading with more exact stages always beats one with fewer. Among those with as
+  many, one with fewer stages outside their given neighborhoods always wins, whatever routes are
+  mentioned. Counting those stages is only tested.
 - A request that's just an exact stage and its own exact neighborhood is never a trip, if it has no
   "to" or "from" between them and no other place. Unless it answers a question, it's refused for not
   naming two stages. Whether a "via" between the two makes it a trip is only tested.

@@ -333,17 +333,18 @@ fn Parse.is_left_out(self, all: [Parse]) -> Bool {
   })
 }
 
-fn World.hints_missed(self, half: [Phrase], routes: [Size]) -> Int {
-  stage = stage_of(half)
-  home = Kind.area(@stages[stage].neighborhood else "")
-  is_on_route = routes.is_empty() or routes.any(route => @routes[route].has(stage))
-  areas_in(half).count(area => area.kind != home) + if is_on_route { 0 } else { 1 }
+fn World.home_of(self, half: [Phrase]) -> Kind {
+  :area(@stages[stage_of(half)].neighborhood else "")
 }
 
-fn World.rank(self, parse: Parse) -> (Int, Int, Int, Int) {
+fn World.rank(self, parse: Parse) -> (Int, Int, Int, Int, Int) {
+  (halves, routes) = ([parse.origin, parse.destination], parse.routes())
   (
     -parse.exact_stages(),
-    @hints_missed(parse.origin, parse.routes()) + @hints_missed(parse.destination, parse.routes()),
+    halves.count(half => areas_in(half).any(area => area.kind != @home_of(half))),
+    halves.count(
+      half => routes.size > 0 and routes.all(one => not @routes[one].has(stage_of(half)))
+    ),
     typos_of(parse.phrases()),
     parse.phrases().size,
   )

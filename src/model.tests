@@ -86,9 +86,12 @@ fn World.likeliest(self, place: Place, routes: [Int]) -> List<Int> {
   candidates.filter(stage => @hints_met(stage, place, routes) == most)
 }
 
-fn World.hints_met(self, stage: Int, place: Place, routes: [Int]) -> Int {
-  (if @stages[stage].neighborhood == place.neighborhood { 1 } else { 0 })
-    + (if routes.any(number => @routes[number].has(stage)) { 1 } else { 0 })
+// A neighborhood outranks a route.
+fn World.hints_met(self, stage: Int, place: Place, routes: [Int]) -> (Bool, Bool) {
+  (
+    @stages[stage].neighborhood == place.neighborhood,
+    routes.any(number => @routes[number].has(stage)),
+  )
 }
 
 fn goes(route: [Int], from: Int, to: Int) -> Bool {

@@ -3,14 +3,21 @@ import ./readings { Reading }
 
 // Readings are compared by these fields, in this order, and less is better. `phrases` lets a whole
 // name beat a shorter one with other words around it.
-pub data Penalty { misspelled_ends: Int, mismatches: Int, typos: Int, phrases: Int }
+pub data Penalty {
+  misspelled_ends: Int,
+  ends_elsewhere: Int,
+  ends_off_route: Int,
+  typos: Int,
+  phrases: Int,
+}
 
 pub Penalty is Ordered
 
 pub fn penalty(reading: Reading) -> Penalty {
   Penalty {
     misspelled_ends: [reading.origin.typos, reading.destination.typos].count(typos => typos != 0),
-    mismatches: reading.mismatches,
+    ends_elsewhere: reading.ends_elsewhere,
+    ends_off_route: reading.ends_off_route,
     typos: reading.typos(),
     phrases: reading.phrases,
   }
@@ -37,6 +44,13 @@ pub fn best(readings: [Reading]) -> List<Reading> {
   // Whatever else is in its favor, a misspelled match never beats an exact one, or ties with it.
   claim every chosen in result {
     every other in readings { exact_ends(chosen) >= exact_ends(other) }
+  }
+
+  // No route makes up for a stage that's outside the neighborhood that's given for it.
+  claim every chosen in result {
+    every other in readings {
+      if exact_ends(other) == exact_ends(chosen) { chosen.ends_elsewhere <= other.ends_elsewhere }
+    }
   }
 
   least = readings.map(penalty).min() else return []

@@ -13,11 +13,15 @@ part grammar, subjects, proofs/readings
 // One end of a trip, and how the passenger referred to it.
 pub data End { stage: StageId, typos: Int }
 
+// A stage, and the neighborhood that the request gives for it.
+data Place { stage: StageId, neighborhood: Text? }
+
 pub data Reading {
   origin: End,
   destination: End,
-  routes: List<Size>,  // the positions in the network of the routes that were mentioned
-  mismatches: Int,     // how often a stage isn't where the request says that it is
+  routes: List<Size>,   // the positions in the network of the routes that were mentioned
+  ends_elsewhere: Int,  // how many of its stages aren't in the neighborhood that's given for them
+  ends_off_route: Int,  // how many are on none of the routes that were mentioned
   neighborhood_typos: Int,
   exact_neighborhoods: Int,
   phrases: Int,       // how many phrases the request was divided into
@@ -784,12 +788,17 @@ fn Draft.readings(self, vocabulary: Vocabulary) -> List<Reading> {
   half = @first else return []
   first = half.end else return []
   second = @current.end else return []
+  places = [
+    Place { stage: first.stage, neighborhood: half.neighborhood },
+    Place { stage: second.stage, neighborhood: @current.neighborhood },
+  ]
+
   forward = Reading {
     origin: first,
     destination: second,
     routes: @routes.flat_map(name => copy vocabulary.positions_of(name)),
-    mismatches: mismatches(vocabulary, first.stage, half.neighborhood, @routes)
-      + mismatches(vocabulary, second.stage, @current.neighborhood, @routes),
+    ends_elsewhere: places.count(place => place.is_elsewhere(vocabulary)),
+    ends_off_route: places.count(place => place.is_off_route(vocabulary, @routes)),
     neighborhood_typos: @neighborhood_typos,
     exact_neighborhoods: @exact_neighborhoods,
     phrases: @phrases,
@@ -806,10 +815,12 @@ fn Draft.readings(self, vocabulary: Vocabulary) -> List<Reading> {
   }
 }
 
+fn Place.is_elsewhere(self, vocabulary: Vocabulary) -> Bool {
+  @neighborhood is some(name) and not vocabulary.is_in(@stage, name)
+}
+
 // Where a route is mentioned doesn't say which end it serves, as in "Total to Kencom on the 46". So
 // each end is tried against all the routes.
-fn mismatches(vocabulary: Vocabulary, stage: StageId, neighborhood: Str?, routes: [Text]) -> Int {
-  is_elsewhere = neighborhood is some(name) and not vocabulary.is_in(stage, name)
-  is_off_route = not routes.is_empty() and not routes.any(route => vocabulary.is_on(stage, route))
-  [is_elsewhere, is_off_route].count(is_mismatch => is_mismatch)
+fn Place.is_off_route(self, vocabulary: Vocabulary, routes: [Text]) -> Bool {
+  not routes.is_empty() and not routes.any(route => vocabulary.is_on(@stage, route))
 }
