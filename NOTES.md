@@ -26,6 +26,8 @@
 11. An answer in words only gives me a choice of the open question, and one that fits what I typed.
 12. A name or route that fits several choices never picks one for me.
 13. A neighborhood's name that I type exactly is never broken up to make a misspelled stage.
+14. If I name a stage with its own neighborhood, no route that I mention swaps it for a namesake
+    elsewhere.
 
 ## Other rules
 - ">" and an arrow to the right mean "to". "<" and an arrow that points only left mean "from",
@@ -60,6 +62,10 @@
 - The readings that are left are ranked by the fewest misspelled stages, then the fewest stages that
   are outside the neighborhood given for them, then the fewest that are off the routes mentioned,
   then the fewest typos, then the fewest phrases.
+- For rule 14, the neighborhoods that I named are those of the readings that would be best if routes
+  didn't count. A reading that moves an end out of them counts as far off the routes as any of those.
+  So "Total (Umoja 2) to Kencom by 35" never starts in Umoja. "Total Westlands Museum Hill by 46"
+  asks which Total, since Museum Hill is in Westlands too.
 - Among equally good readings, the network only rules out those that have no ride within the limit.
   A direct ride doesn't beat one with a change: it's listed first in the question.
 - A hint may make both ends the same stage. "Total to Total on 46" gets "You're already at Total

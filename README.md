@@ -205,6 +205,7 @@ These are tested in other ways:
 - A stage that's named before "via" or "then" isn't taken for a later stage's neighborhood.
 - No route or neighborhood swaps a name that's typed exactly and whole for a piece of it, unless
   keeping it whole takes a misspelled stage.
+- No route swaps a stage that's named with its own neighborhood for a namesake elsewhere.
 - Adding a place that's only spelled like part of an exactly typed stage's name changes no trip.
 - If a request says which way it goes and its stages have no namesakes, a route doesn't change its
   trip, wherever it's mentioned. Nor does a route that's named for a stage or a neighborhood hide

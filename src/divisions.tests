@@ -317,6 +317,11 @@ fn Parse.loses_an_exact_name(self, trips: [Parse], lone_stages: [List<Phrase>]) 
 }
 
 fn Parse.phrases(self) -> List<Phrase> { @origin + @destination }
+
+fn Parse.halves(self) -> List<List<Phrase>> {
+  [@origin, @destination].sorted_by(one => one[0].start)
+}
+
 fn Parse.exact_stages(self) -> Int { count_exact(stages_in(@phrases())) }
 fn Parse.exact_places(self) -> Int { @exact_stages() + count_exact(areas_in(@phrases())) }
 fn Parse.has_misspelled_area(self) -> Bool { areas_in(@phrases()).any(area => area.typos > 0) }
@@ -337,17 +342,42 @@ fn World.home_of(self, half: [Phrase]) -> Kind {
   :area(@stages[stage_of(half)].neighborhood else "")
 }
 
-fn World.rank(self, parse: Parse) -> (Int, Int, Int, Int, Int) {
-  (halves, routes) = ([parse.origin, parse.destination], parse.routes())
-  (
-    -parse.exact_stages(),
-    halves.count(half => areas_in(half).any(area => area.kind != @home_of(half))),
-    halves.count(
-      half => routes.size > 0 and routes.all(one => not @routes[one].has(stage_of(half)))
-    ),
-    typos_of(parse.phrases()),
-    parse.phrases().size,
-  )
+data Rank { misspelled: Int, elsewhere: Int, off_route: Int, typos: Int, phrases: Int }
+
+Rank is Ordered
+
+fn World.rank(self, parse: Parse) -> Rank {
+  (halves, routes) = (parse.halves(), parse.routes())
+  on_route = halves.count(half => routes.any(route => @routes[route].has(stage_of(half))))
+  Rank {
+    misspelled: 2 - parse.exact_stages(),
+    elsewhere: halves.count(half => areas_in(half).any(area => area.kind != @home_of(half))),
+    off_route: if routes.is_empty() { 0 } else { 2 - on_route },
+    typos: typos_of(parse.phrases()),
+    phrases: parse.phrases().size,
+  }
+}
+
+// True if the leaders give an end its own neighborhood, and the parse has that end somewhere else.
+fn World.moves_an_end(self, parse: Parse, leaders: [Parse]) -> Bool {
+  [0, 1].any(at => {
+    halves = leaders.map(leader => leader.halves()[at])
+    named = halves.filter(half => areas_in(half).any(area => area.kind == @home_of(half)))
+    named.size > 0 and named.all(half => @home_of(half) != @home_of(parse.halves()[at]))
+  })
+}
+
+fn World.best(self, parses: [Parse]) -> List<Parse> {
+  leaders = least_by(parses, parse => Rank { ..@rank(parse), off_route: 0 })
+  least_by(parses, parse => {
+    alike = if @moves_an_end(parse, leaders) { leaders + [parse] } else { [parse] }
+    Rank { ..@rank(parse), off_route: alike.map(one => @rank(one).off_route).max() else 0 }
+  })
+}
+
+fn least_by(parses: [Parse], rank: fn(Parse) -> Rank) -> List<Parse> {
+  least = parses.map(rank).min()
+  parses.filter(parse => rank(parse) == least)
 }
 
 // A ride as it's printed: its first line, each leg's route, all the stops, and each walk's minutes.
@@ -441,9 +471,7 @@ test "the desk offers the rides of the best ways to divide a request, and no oth
     phrases = world.phrases(built_in, words)
     all = world.parses(phrases, words)
     kept = all.filter(parse => not parse.is_left_out(all))
-    least = kept.map(parse => world.rank(parse)).min()
-    wanted =
-      kept.filter(parse => world.rank(parse) == least).filter_map(one => world.wanted(one, limit))
+    wanted = world.best(kept).filter_map(parse => world.wanted(parse, limit))
 
     // Such a message may answer the last turn's question, which the next test is about.
     if all.is_empty() or not has_a_link(phrases) { desk = copy unasked }

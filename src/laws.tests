@@ -332,14 +332,15 @@ test "no route swaps a stage that's named with its own neighborhood for a namesa
       ("gpo {link} {here}", "gpo > total in {home}")
     }
 
-    route = network.routes[rng.below(4)].name
+    // This is never Pipeline, since "total by pipeline" names a Total with its neighborhood too.
+    route = rng.below(3)
     request = pick(edit rng, ["{trip} by {route}", "{trip} by {route} then {rng.below(3)}"])
     found = best_trips(network, vocabulary, request)
     if link == "to" and home != "pipeline" {
       expect "{request}: {found}" == "{request}: {meant}"
-    } else if best_trips(network, vocabulary, trip).split_text(", ").has(meant) {
+    } else if "{best_trips(network, vocabulary, trip)},".contains("{meant},") {
       // The name may be the GPO's neighborhood, or a route's. That can take a question to settle.
-      expect (request, found.split_text(", ").has(meant)) == (request, true)
+      expect "{request}: {found},".contains(" {meant},")
     }
   }
 }

@@ -23,6 +23,10 @@ pub fn penalty(reading: Reading) -> Penalty {
   }
 }
 
+pub fn penalty_without_routes(reading: Reading) -> Penalty {
+  Penalty { ..penalty(reading), ends_off_route: 0 }
+}
+
 pub spec fn exact_ends(reading: Reading) -> Int {
   match (reading.origin.typos, reading.destination.typos) {
     (0, 0) => 2

@@ -229,3 +229,20 @@ test "a name with no number stays whole even if a route's name begins with its l
   network.routes[1].name = "Chief Stage"
   expect best_trips("gpo to kwa chief stage on 0", network) == "GPO > Kwa Chief"
 }
+
+test "a route doesn't swap a stage by reading its neighborhood's number as another route" {
+  stages = [("Total", "Umoja"), ("TOTAL", "Umoja 2")]
+  expect best_trips("total (umoja 2) to gpo by 0", estate(stages)) == "TOTAL > GPO"
+}
+
+test "a route doesn't settle whose neighborhood is between two stages that are both in it" {
+  expect best_trips("total (westlands) museum hill by 46", sample())
+    == "total-hurlingham > museum, total-westlands > museum"
+  expect best_trips("total (westlands) museum hill by 23", sample()) == "total-westlands > museum"
+}
+
+test "a route chooses between neighborhoods that are misspelled as badly" {
+  network = estate([("Total", "Kariobangi"), ("TOTAL", "Kariobanga")])
+  expect best_trips("total kariobangu to gpo by 0", network) == "Total > GPO"
+  expect best_trips("total karibanga to gpo by 0", network) == "TOTAL > GPO"
+}

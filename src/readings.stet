@@ -14,11 +14,12 @@ part grammar, subjects, proofs/readings
 pub data End { stage: StageId, typos: Int }
 
 // A stage, and the neighborhood that the request gives for it.
-data Place { stage: StageId, neighborhood: Text? }
+pub data Place { stage: StageId, neighborhood: Text? }
 
 pub data Reading {
   origin: End,
   destination: End,
+  places: [Place; 2],   // the same two stages, in the order that they were typed
   routes: List<Size>,   // the positions in the network of the routes that were mentioned
   ends_elsewhere: Int,  // how many of its stages aren't in the neighborhood that's given for them
   ends_off_route: Int,  // how many are on none of the routes that were mentioned
@@ -108,7 +109,30 @@ pub fn all(vocabulary: Vocabulary, words: [Word]) -> List<Reading> {
   if is_one_label(vocabulary, noticed, words.size) { return [] }
 
   found = candidates(vocabulary, words, noticed)
-  with_whole_names(with_exact_names(found.trips, found.lone_typos))
+  exact = with_exact_names(found.trips, found.lone_typos)
+  kept = with_whole_names(exact)
+
+  // These steps only make the proof quicker.
+  prove every trip: Division {
+    if is_trip(noticed, words.size, trip) and not may_be_one_name(noticed, words.size) {
+      any reading in found.trips {
+        exact_ends(reading) == exact_stages_in(trip)
+          and reading.neighborhood_typos == neighborhood_typos_in(trip)
+      }
+    }
+  }
+
+  prove every reading in found.trips {
+    if reading.neighborhood_typos == 0 and (found.lone_typos is none or exact_ends(reading) == 2) {
+      any one in kept { exact_ends(one) >= exact_ends(reading) }
+    }
+  } by {
+    prove any one in exact { is_as_well_spelled(one, reading) }
+  }
+
+  prove found.lone_typos is none or every one in kept { exact_ends(one) >= 1 }
+
+  with_named_homes(kept, vocabulary)
 }
 
 // True if the request only gives one stage and its neighborhood, as "Total (Westlands)" does. That
@@ -446,6 +470,34 @@ fn Reading.yields_to(self, rival: Reading) -> Bool {
   gained_neighborhoods = rival.exact_neighborhoods - @exact_neighborhoods
   rival.fragments < @fragments
     and (lost_stages <= 0 or (@neighborhood_typos > 0 and lost_stages <= gained_neighborhoods))
+}
+
+// A stage's own neighborhood may have another reading: "Total Umoja 2" could be the Total in Umoja,
+// and a route. The leaders are the readings that would win if routes didn't count. One that moves
+// an end out of their neighborhood counts as no better on routes, so that it can't beat them.
+fn with_named_homes(readings: [Reading], vocabulary: Vocabulary) -> List<Reading> {
+  // No trip is lost or made up.
+  claim every reading in readings {
+    any ranked in result { has_same_ends(ranked, reading) }
+  }
+
+  claim every ranked in result {
+    any reading in readings { has_same_ends(ranked, reading) }
+  }
+
+  least = readings.map(ranking.penalty_without_routes).min() else return []
+  leaders = readings.filter(reading => ranking.penalty_without_routes(reading) == least)
+  most_off_route = leaders.map(leader => leader.ends_off_route).max() else panic("one is least")
+  homes = [0, 1].map(half => Set.of(leaders.filter_map(one => one.places[half].home(vocabulary))))
+  readings.map(reading => {
+    is_moved = [0, 1].any(half => reading.places[half].is_outside(homes[half], vocabulary))
+    at_least = if is_moved { most_off_route } else { 0 }
+    Reading { ..reading, ends_off_route: max(reading.ends_off_route, at_least) }
+  })
+}
+
+spec fn has_same_ends(a: Reading, b: Reading) -> Bool {
+  a.origin == b.origin and a.destination == b.destination
 }
 
 // Why a request has no reading.
@@ -796,6 +848,7 @@ fn Draft.readings(self, vocabulary: Vocabulary) -> List<Reading> {
   forward = Reading {
     origin: first,
     destination: second,
+    places,
     routes: @routes.flat_map(name => copy vocabulary.positions_of(name)),
     ends_elsewhere: places.count(place => place.is_elsewhere(vocabulary)),
     ends_off_route: places.count(place => place.is_off_route(vocabulary, @routes)),
@@ -817,6 +870,15 @@ fn Draft.readings(self, vocabulary: Vocabulary) -> List<Reading> {
 
 fn Place.is_elsewhere(self, vocabulary: Vocabulary) -> Bool {
   @neighborhood is some(name) and not vocabulary.is_in(@stage, name)
+}
+
+// Returns the neighborhood that's given for the stage, if it's the stage's own.
+fn Place.home(self, vocabulary: Vocabulary) -> Text? {
+  if @is_elsewhere(vocabulary) { none } else { @neighborhood }
+}
+
+fn Place.is_outside(self, homes: Set<Text>, vocabulary: Vocabulary) -> Bool {
+  not homes.is_empty() and not homes.any(home => vocabulary.is_in(@stage, home))
 }
 
 // Where a route is mentioned doesn't say which end it serves, as in "Total to Kencom on the 46". So
