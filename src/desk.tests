@@ -650,3 +650,26 @@ test "a route still chooses among namesakes that fit the neighborhoods equally w
       Take the 23 towards Kangemi: Total (Westlands) to Kangemi, 1 stop
     """
 }
+
+test "an arrow straight after a word for from or to is only punctuation" {
+  request = each(
+    "To -> Karen, From -> Kencom",
+    "karen from > kencom",
+    "naenda ➡️ karen, niko ➡️ kencom",
+    "to <- karen, from <- kencom",
+    "From -> Kencom, To -> Karen",
+    "niko kwa stage kencom naenda karen",
+  )
+
+  expect reply_on(sample_with(), request) == """
+    Kencom (CBD) to Karen, direct, 8 min walk
+      Walk from Kencom (CBD) to Railways (CBD), 8 min
+      Take the 111 towards Ngong: Railways (CBD) to Karen, 5 stops
+    """
+}
+
+test "an arrow after a 2 is still a word" {
+  network = network_of(stages_named(["Umoja 2", "Kencom"]).stages, [[0, 1, 0]])
+  expect reply_on(network, "to umoja 2 -> kencom").starts_with("Umoja 2 to Kencom, ")
+  expect reply_on(network, "umoja 2 <- kencom").starts_with("Kencom to Umoja 2, ")
+}
