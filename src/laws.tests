@@ -344,3 +344,28 @@ test "no route swaps a stage that's named with its own neighborhood for a namesa
     }
   }
 }
+
+const from_words: List<Text> = ["from", "FRM", "kutoka", "toka", "natoka", "Niko"]
+
+const to_words: List<Text> = [
+  "to", "Till", "until", "towards", "HADI", "mpaka", "kwenda", "kuenda", "naenda",
+]
+
+const arrows_and_marks: List<Text> = [
+  " ", ":", "-", ".", "🚐", ">", "<", "->", "<=", "<->", "→", "←", "➡️", "⬅️",
+]
+
+fn labeled(edit rng: Rng, labels: [Text], stage: Str) -> Text {
+  between = List.filled_by(1 + rng.below(3), _ => pick(edit rng, arrows_and_marks)).join("")
+  "{pick(edit rng, labels)}{between}{stage}"
+}
+
+test "a trip with both ends labeled goes that way, whatever marks follow the labels" (seed: u32) {
+  var rng = random.new(seed)
+  var desk = Desk(network_of(stages_named(["kencom", "karen"]).stages, [[0, 1, 0]]))
+  for _ in 0..20 {
+    (from, to) = (labeled(edit rng, from_words, "kencom"), labeled(edit rng, to_words, "karen"))
+    request = pick(edit rng, ["{from}, {to}", "{to}, {from}", "karen {from}", "kencom {to}"])
+    expect "{request}: {desk.reply(request).lines[0]}" == "{request}: kencom to karen, direct"
+  }
+}
