@@ -6,6 +6,8 @@
 - Should "kahwa sukari" answer for Total (Kahawa Sukari)? If Kahawa is a neighborhood too, it could
   be the exact stage Sukari, so rule 1 keeps it from picking a choice. It's refused, and the question
   stays open.
+- Should "Mpaka <- Kencom" keep its arrow if Mpaka is a stage? "Mpaka" is also a word for "to", so
+  the arrow is punctuation, and the trip is read from Mpaka.
 
 ## Rules that must always hold
 1. A name or nickname that I typed exactly is never passed over for a misspelled match.
@@ -32,6 +34,8 @@
 ## Other rules
 - ">" and an arrow to the right mean "to". "<" and an arrow that points only left mean "from",
   unless there's a right one between the same two words. So "<->" is "to", and "↔" is punctuation.
+- Arrows straight after a word for "from" or "to" are only punctuation, however many there are. "2"
+  isn't such a word.
 - Case, accents, apostrophes and other punctuation are ignored. A name is exact if it's the same
   after that. A missing or extra space is a typo.
 - A stage's or neighborhood's name is forgiven no typo if it has up to 3 characters, one up to 7,

@@ -37,6 +37,9 @@ A number that's in a stage's name belongs to the name, so "karen to kawangware 4
 Kawangware 46 and mentions only the 111. No hint shortens an exact name either: "gpo to kwa chief on
 5" goes to Kwa Chief, even if the 5 only serves a stage called Chief.
 
+An arrow means "to", or "from" if it points left. Straight after a word for "from" or "to" it's only
+punctuation, so "To -> Karen, From -> Kencom" starts at Kencom.
+
 A request can't choose a stage to pass through. "kencom to karen via adams" names three stages, so
 it's refused. Ngong is a neighborhood too, so "kencom to karen via ngong" is just a ride to Karen.
 A request with "via" needs its "to". Without it, "kencom karen via adams" is read as a trip from
@@ -97,10 +100,10 @@ A *reading* is one way to understand a request as a trip from one stage to anoth
 ranked, and the *best* ones are those that tie for first place. A stage is *exact* if its name or a
 nickname was typed with no typo.
 
-The proofs start from the words that Python returns. They don't rule out a panic, or a search that
-never ends. A limit on walking counts as one word of filler, so what's said of names is about the
-other words. These are only tested: which misspellings, neighborhoods and routes are noticed in a
-message, which stages are in a neighborhood, and which routes have a given name.
+The proofs start from the cleaned words. They don't rule out a panic, or a search that never ends.
+A limit on walking counts as one word of filler, so what's said of names is about the other words.
+These are only tested: which misspellings, neighborhoods and routes are noticed in a message, which
+stages are in a neighborhood, and which routes have a given name.
 
 **Exact names**
 - A stage is known by its name and its nicknames, and by nothing else.
@@ -215,6 +218,7 @@ These are tested in other ways:
   neighborhoods.
 - Reading the files, setting the desk up with their network, wording refusals, and the command's
   input, output and exit codes.
+- Which arrows are words, and that no mark after a word for "from" or "to" turns a trip around.
 - Cleaning text, which Python's unicodedata does in a sandbox (src/cleaner.py). Each word that it
   returns is checked at run time to be neither empty nor several words.
 - Size. On 5,000 stages, it starts in about half a second and takes about 6 ms for a request. With

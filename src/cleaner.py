@@ -41,19 +41,19 @@ def plain(char: str) -> str:
     return ">" if points_right(char) else "<" if points_left(char) else " "
 
 
-def arrows_as_words(arrows: re.Match) -> str:
+def arrows_as_tokens(arrows: re.Match) -> str:
     # The "<" in "<->" is half of an arrow that points both ways.
-    return arrows[0].replace("<", " " if ">" in arrows[0] else " from ").replace(">", " to ")
+    return arrows[0].replace("<", " " if ">" in arrows[0] else " < ").replace(">", " > ")
 
 
-def words(text: str) -> list[str]:
+def tokens(text: str) -> list[str]:
     # Decomposing turns ´ into a space and an accent, and ＇ into ', so apostrophes are removed both
     # before and after it. Folding comes after it because it can yield capitals, as it does for 𝐊.
     decomposed = unicodedata.normalize("NFKD", text.translate(APOSTROPHES))
     folded = decomposed.casefold().translate(APOSTROPHES)
-    letters = ARROWS_BETWEEN_WORDS.sub(arrows_as_words, "".join(map(plain, folded)))
+    letters = ARROWS_BETWEEN_WORDS.sub(arrows_as_tokens, "".join(map(plain, folded)))
     return WORD.findall(DOT_BETWEEN_INITIALS.sub("", letters).replace(".", " "))
 
 
-def words_of_each(texts: list[str]) -> dict[str, list[str]]:
-    return {text: words(text) for text in dict.fromkeys(texts)}
+def tokens_of_each(texts: list[str]) -> dict[str, list[str]]:
+    return {text: tokens(text) for text in dict.fromkeys(texts)}

@@ -32,7 +32,7 @@ test "cleaning twice changes nothing more" (text: Text) { expect clean(clean(tex
 
 test "a name is cleaned just as a request is" (texts: List<Text>) {
   cleaned = clean_all(texts)
-  for text in texts { expect cleaned[text] == Cleaner.words(text).join(" ") }
+  for text in texts { expect cleaned[text] == clean_words(text).join(" ") }
 }
 
 test "every style of arrow to the right means to, and no other arrow does" {
@@ -58,4 +58,10 @@ test "no mark that also points another way means from" {
   expect clean("Kencom{each("⟷", "⥊", "⥑", "⤹", "⮎", "⬑")}Yaya") == "kencom yaya"
   expect not clean("Kencom➪Yaya").contains("from")
   expect clean("<- Kencom -> Yaya") == "from kencom to yaya"
+}
+
+test "only the arrows that come straight after a word for from or to are punctuation" {
+  expect clean("From: ->> Kencom -> Yaya") == "from kencom to yaya"
+  expect clean("Yaya to <- <- Kencom") == "yaya to kencom"
+  expect clean("Toronto -> 2 -> from the -> Yaya") == "toronto to 2 to from the to yaya"
 }

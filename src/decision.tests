@@ -1,10 +1,10 @@
-import ./cleaner { Cleaner }
+import ./cleaner { clean_words }
 import ./helpers { network_of, sample, stages_named }
 import ./readings
 import ./vocabulary { Vocabulary }
 
 fn outcome(request: Str, network: Network) -> Text {
-  match decide(network, readings.all(Vocabulary.of(network), Cleaner.words(request)), limit: 20) {
+  match decide(network, readings.all(Vocabulary.of(network), clean_words(request)), limit: 20) {
     :ride(ride) => trip(network, ride)
     :question(choices) => choices.map(ride => trip(network, ride)).join(" or ")
     :no_ride(_) => "no ride"

@@ -1,6 +1,6 @@
 // The help desk, which replies to each message that a passenger types.
 import ./answers
-import ./cleaner { Cleaner, Word }
+import ./cleaner { Word, clean_words }
 import ./decision
 import ./network { Network, have_plain_codes }
 import ./readings
@@ -25,7 +25,7 @@ pub fn Desk.new(take network: Network) -> Desk {
   Desk { vocabulary: Vocabulary.of(network), wording: Wording.of(network), network }
 }
 
-pub fn Desk.reply(edit self, message: Str) -> Reply { @reply_to_words(Cleaner.words(message)) }
+pub fn Desk.reply(edit self, message: Str) -> Reply { @reply_to_words(clean_words(message)) }
 
 // A request names two stages, so a number by itself can only be the answer to a question.
 fn Desk.reply_to_words(edit self, words: [Word]) -> Reply {

@@ -2,7 +2,7 @@
 // have several words and overlap, so it's often unclear where the origin ends. The model follows
 // NOTES.md, and takes nothing from the program but the cleaner and the built-in words.
 import random { Rng }
-import ./cleaner { Cleaner, Word }
+import ./cleaner { Word, clean_words }
 import ./desk { Desk, Reply }
 import ./helpers { Effort, Footpath, least_costs, network_of, plain_count, random_walks }
 import ./network { Stage }
@@ -466,7 +466,7 @@ test "the desk offers the rides of the best ways to divide a request, and no oth
     var request = world.random_request(edit rng)
     for _ in 0..[0, 0, 1, 0, 0, 2][turn % 6] { request = with_a_limit(edit rng, request) }
 
-    words = Cleaner.words(request)
+    words = clean_words(request)
     limit = limits_in(words).map(((_, minutes)) => minutes).min() else 20
     phrases = world.phrases(built_in, words)
     all = world.parses(phrases, words)
@@ -658,7 +658,7 @@ test "an answer in words gets the one choice that it fits, and leaves the questi
     choices = world.choices_listed(edit desk, question.lines)
     for _ in 0..10 {
       message = world.random_answer(edit rng, choices)
-      words = Cleaner.words(message)
+      words = clean_words(message)
       phrases = world.phrases(built_in, words)
       var other = copy unasked, asked = copy desk
       (usual, reply) = (other.reply(message), asked.reply(message))

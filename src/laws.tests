@@ -2,7 +2,7 @@
 // model, so they can't share a mistake in the finer rules.
 import printf
 import random { Rng }
-import ./cleaner { Cleaner }
+import ./cleaner { clean_words }
 import ./desk { Desk }
 import ./helpers { network_of, stages_named, trips_of }
 import ./network { Network, Route, Stage }
@@ -18,7 +18,7 @@ fn random_routes(edit rng: Rng, stage_count: Int) -> List<List<Int>> {
 }
 
 fn best_trips(network: Network, vocabulary: Vocabulary, request: Str) -> Text {
-  trips_of(ranking.best(readings.all(vocabulary, Cleaner.words(request))), network)
+  trips_of(ranking.best(readings.all(vocabulary, clean_words(request))), network)
 }
 
 type Role = name | nickname | neighborhood

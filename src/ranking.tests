@@ -1,11 +1,11 @@
-import ./cleaner { Cleaner }
+import ./cleaner { clean_words }
 import ./helpers { id_of, network_of, sample, stages_named, trips_of }
 import ./network { Network, Stage }
 import ./readings
 import ./vocabulary { Vocabulary }
 
 fn best_trips(request: Str, network: Network) -> Text {
-  trips_of(best(readings.all(Vocabulary.of(network), Cleaner.words(request))), network)
+  trips_of(best(readings.all(Vocabulary.of(network), clean_words(request))), network)
 }
 
 test "an exact split beats a misspelled one" {

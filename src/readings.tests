@@ -1,9 +1,9 @@
-import ./cleaner { Cleaner }
+import ./cleaner { clean_words }
 import ./helpers { network_of, sample, stages_named, trips_of }
 import ./network { Network }
 
 fn trips(request: Str, network: Network) -> Text {
-  trips_of(all(Vocabulary.of(network), Cleaner.words(request)), network)
+  trips_of(all(Vocabulary.of(network), clean_words(request)), network)
 }
 
 test "the origin is found however the request is put" {
@@ -55,7 +55,7 @@ test "a name by itself isn't split into a trip" {
 }
 
 test "words that aren't known are picked out" {
-  found = obstacle(Vocabulary.of(sample()), Cleaner.words("Two Rivers to ngong road"))
+  found = obstacle(Vocabulary.of(sample()), clean_words("Two Rivers to ngong road"))
   expect found == :unknown_phrases(["two rivers", "road"])
 }
 
@@ -102,6 +102,6 @@ test "a longer route hides a shorter one only if no place begins in the rest of 
   var network = network_of(stages_named(["Fedha"]).stages, [[0], [0]])
   network.stages[0].neighborhood = "Pipeline"
   network.routes[1].name = "0 {rest}"
-  known = mentions(Vocabulary.of(network), Cleaner.words("0 {rest}"))
+  known = mentions(Vocabulary.of(network), clean_words("0 {rest}"))
   expect known.any(one => one.found.meaning == :route("0")) == not is_hidden
 }

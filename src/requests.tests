@@ -1,8 +1,8 @@
-import ./cleaner { Cleaner }
+import ./cleaner { clean_words }
 import ./helpers { stages_named }
 import ./vocabulary { Match, Vocabulary }
 
-fn limit_of(message: Str) -> Int { parse(Cleaner.words(message)).limit }
+fn limit_of(message: Str) -> Int { parse(clean_words(message)).limit }
 
 test limit_of {
   "kencom to karen"                     => 20
@@ -19,7 +19,7 @@ test limit_of {
 }
 
 test "a limit has to be spelled exactly" {
-  words = Cleaner.words(
+  words = clean_words(
     each(
       "no walkin",
       "nowalking",
@@ -37,7 +37,7 @@ test "a limit has to be spelled exactly" {
 }
 
 test "each limit leaves one mark in its place" {
-  expect parse(Cleaner.words("no 46 no walking kencom walk 2 min 2 karen")).words
+  expect parse(clean_words("no 46 no walking kencom walk 2 min 2 karen")).words
     == ["no", "46", limit_mark, "kencom", limit_mark, "2", "karen"]
 }
 
@@ -45,5 +45,5 @@ test "the mark is filler that can't be typed, and no name can take it in" {
   known = Vocabulary.of(stages_named(["Kawangware", "Kawangware A"]))
   expect known.look_up(limit_mark) == [Match { meaning: :filler, typos: 0 }]
   expect known.look_up("kawangware {limit_mark}").is_empty()
-  expect Cleaner.words(limit_mark).is_empty()
+  expect clean_words(limit_mark).is_empty()
 }

@@ -33,10 +33,12 @@ const filler_words = """
 // These are filler too, but a number beside one may be a route, as it is in "take the 2".
 const route_words = "route by on the bus mat matatu gari"
 
-// True if it's a word for "from", "to" or "via".
-pub fn is_link(word: Str) -> Bool {
-  from_words.words().has(word) or to_words.words().has(word) or via_words.words().has(word)
+pub fn is_direction(word: Str) -> Bool {
+  from_words.words().has(word) or to_words.words().has(word)
 }
+
+// True if it's a word for "from", "to" or "via".
+pub fn is_link(word: Str) -> Bool { is_direction(word) or via_words.words().has(word) }
 
 const max_typos = 2
 

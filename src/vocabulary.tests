@@ -49,7 +49,7 @@ test "a different number isn't a typo" {
 
 test "the built-in words are clean, or no request could match them" {
   for word in "{from_words} {to_words} {via_words} {filler_words}".words() {
-    expect cleaner.Cleaner.words(word) == [word]
+    expect cleaner.clean_words(word) == [word]
   }
 }
 
