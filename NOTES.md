@@ -67,9 +67,9 @@
   are outside the neighborhood given for them, then the fewest that are off the routes mentioned,
   then the fewest typos, then the fewest phrases.
 - For rule 14, the neighborhoods that I named are those of the readings that would be best if routes
-  didn't count. A reading that moves an end out of them counts as far off the routes as any of those.
-  So "Total (Umoja 2) to Kencom by 35" never starts in Umoja. "Total Westlands Museum Hill by 46"
-  asks which Total, since Museum Hill is in Westlands too.
+  didn't count. A reading that moves an end out of them may tie on routes with the best that doesn't,
+  but never beats it. So "Total (Umoja 2) to Kencom by 35" never starts in Umoja. "Total Westlands
+  Museum Hill by 46" asks which Total, since Museum Hill is in Westlands too.
 - Among equally good readings, the network only rules out those that have no ride within the limit.
   A direct ride doesn't beat one with a change: it's listed first in the question.
 - A hint may make both ends the same stage. "Total to Total on 46" gets "You're already at Total

@@ -369,9 +369,11 @@ fn World.moves_an_end(self, parse: Parse, leaders: [Parse]) -> Bool {
 
 fn World.best(self, parses: [Parse]) -> List<Parse> {
   leaders = least_by(parses, parse => Rank { ..@rank(parse), off_route: 0 })
+  unmoved = least_by(leaders.filter(one => not @moves_an_end(one, leaders)), one => @rank(one))
   least_by(parses, parse => {
-    alike = if @moves_an_end(parse, leaders) { leaders + [parse] } else { [parse] }
-    Rank { ..@rank(parse), off_route: alike.map(one => @rank(one).off_route).max() else 0 }
+    rank = @rank(parse)
+    if unmoved.is_empty() or not @moves_an_end(parse, leaders) { return rank }
+    Rank { ..rank, off_route: max(rank.off_route, @rank(unmoved[0]).off_route) }
   })
 }
 

@@ -246,3 +246,10 @@ test "a route chooses between neighborhoods that are misspelled as badly" {
   expect best_trips("total kariobangu to gpo by 0", network) == "Total > GPO"
   expect best_trips("total karibanga to gpo by 0", network) == "TOTAL > GPO"
 }
+
+test "a 2 that could be a route doesn't give a neighborhood to the stage beyond it" {
+  expect best_trips("total hurlingham 2 total", sample())
+    == best_trips("total hurlingham to total", sample())
+  expect best_trips("total 2 westlands museum hill", sample())
+    == "total-hurlingham > museum, total-westlands > museum"
+}

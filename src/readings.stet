@@ -474,7 +474,7 @@ fn Reading.yields_to(self, rival: Reading) -> Bool {
 
 // A stage's own neighborhood may have another reading: "Total Umoja 2" could be the Total in Umoja,
 // and a route. The leaders are the readings that would win if routes didn't count. One that moves
-// an end out of their neighborhood counts as no better on routes, so that it can't beat them.
+// an end out of their neighborhood counts as no better on routes than the best that doesn't.
 fn with_named_homes(readings: [Reading], vocabulary: Vocabulary) -> List<Reading> {
   // No trip is lost or made up.
   claim every reading in readings {
@@ -485,14 +485,22 @@ fn with_named_homes(readings: [Reading], vocabulary: Vocabulary) -> List<Reading
     any reading in readings { has_same_ends(ranked, reading) }
   }
 
-  least = readings.map(ranking.penalty_without_routes).min() else return []
+  least = readings.map(ranking.penalty_without_routes).min()
   leaders = readings.filter(reading => ranking.penalty_without_routes(reading) == least)
-  most_off_route = leaders.map(leader => leader.ends_off_route).max() else panic("one is least")
   homes = [0, 1].map(half => Set.of(leaders.filter_map(one => one.places[half].home(vocabulary))))
+  at_home = leaders.filter(leader => not leader.leaves(homes, vocabulary))
+  off_route = at_home.map(leader => leader.ends_off_route).min() else return readings
   readings.map(reading => {
-    is_moved = [0, 1].any(half => reading.places[half].is_outside(homes[half], vocabulary))
-    at_least = if is_moved { most_off_route } else { 0 }
+    at_least = if reading.leaves(homes, vocabulary) { off_route } else { 0 }
     Reading { ..reading, ends_off_route: max(reading.ends_off_route, at_least) }
+  })
+}
+
+// `homes` has the neighborhoods that were named for each half of the request.
+fn Reading.leaves(self, homes: [Set<Text>], vocabulary: Vocabulary) -> Bool {
+  [0, 1].any(half => {
+    stage = @places[half].stage
+    not homes[half].is_empty() and not homes[half].any(home => vocabulary.is_in(stage, home))
   })
 }
 
@@ -875,10 +883,6 @@ fn Place.is_elsewhere(self, vocabulary: Vocabulary) -> Bool {
 // Returns the neighborhood that's given for the stage, if it's the stage's own.
 fn Place.home(self, vocabulary: Vocabulary) -> Text? {
   if @is_elsewhere(vocabulary) { none } else { @neighborhood }
-}
-
-fn Place.is_outside(self, homes: Set<Text>, vocabulary: Vocabulary) -> Bool {
-  not homes.is_empty() and not homes.any(home => vocabulary.is_in(@stage, home))
 }
 
 // Where a route is mentioned doesn't say which end it serves, as in "Total to Kencom on the 46". So
