@@ -76,6 +76,17 @@ assert found[5] == several and found[6].startswith("Please name two stages")
 found = headings(replies("300 answers to 870 choices", ["total to total"] + ["totl", areas[0], "route 0"] * 100))
 assert found[1:] == [several.replace("30", "870")] * 300
 
+polite = ["number 870", "870" + " please" * 6000]
+found = headings(replies("a choice's number in 6,000 words", ["total to total", "870", *polite]))
+assert found[1].startswith("Total (") and found[2:] == [found[1]] * 2
+
+# Route 1 serves neither Total.
+named = f"{labels[0]} to {labels[29]}" + " by 1" * 3000
+assert replies("neighborhoods and 3,000 routes", [named])[0].startswith(f"{labels[0]} to {labels[29]},")
+
+arrows = f"to {'-> ' * 3000}{names[200]} from {'-> ' * 3000}{names[100]}"
+assert replies("6,000 arrows", [arrows])[0].startswith(f"{labels[100]} to {labels[200]},")
+
 # The walks are short and go anywhere, so that most stages are within the limit of most others. One
 # more stage can only be reached by a long walk, and another not at all.
 pairs = set()
