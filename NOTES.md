@@ -4,8 +4,8 @@
 - Should "2 no walking" give choice 2 if that choice walks? Rule 3 says so, and rule 10 says not.
   It's refused, and the question stays open.
 - Should "kahwa sukari" answer for Total (Kahawa Sukari)? If Kahawa is a neighborhood too, it could
-  be the exact stage Sukari, so rule 1 keeps it from picking a choice. It's refused, and the question
-  stays open.
+  be the exact stage Sukari, so rule 1 keeps it from picking a choice. It's refused, and the
+  question stays open.
 - Should "Mpaka <- Kencom" keep its arrow if Mpaka is a stage? "Mpaka" is also a word for "to", so
   the arrow is punctuation, and the trip is read from Mpaka.
 
@@ -67,9 +67,9 @@
   are outside the neighborhood given for them, then the fewest that are off the routes mentioned,
   then the fewest typos, then the fewest phrases.
 - For rule 14, the neighborhoods that I named are those of the readings that would be best if routes
-  didn't count. A reading that moves an end out of them may tie on routes with the best that doesn't,
-  but never beats it. So "Total (Umoja 2) to Kencom by 35" never starts in Umoja. "Total Westlands
-  Museum Hill by 46" asks which Total, since Museum Hill is in Westlands too.
+  didn't count. A reading that moves an end out of them may tie on routes with the best that
+  doesn't, but never beats it. So "Total (Umoja 2) to Kencom by 35" never starts in Umoja. "Total
+  Westlands Museum Hill by 46" asks which Total, since Museum Hill is in Westlands too.
 - Among equally good readings, the network only rules out those that have no ride within the limit.
   A direct ride doesn't beat one with a change: it's listed first in the question.
 - A hint may make both ends the same stage. "Total to Total on 46" gets "You're already at Total

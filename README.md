@@ -70,8 +70,8 @@ route that the choice takes. Typos and filler are forgiven, and the question sta
 
 There "hurlingham", "Total (Hurlingham)" or "46" would give choice 2. "From hurlingham" isn't an
 answer. "Totl westlands" is one, though it could be a trip from Total to Westlands. Such a message
-is only a new request if it fits no choice, needs more typos as an answer than as a trip, or has a
-word for "to", "from" or "via".
+is a new request if it fits no choice, needs more typos as an answer than as a trip, or has a word
+for "to", "from" or "via".
 
 A bare "2" is always choice 2. So is a 2 with only filler around it, as in "number 2" or "2 pls",
 unless the message spells a place's name, as "stage 2" may, or has one of these words: route, by,
@@ -118,7 +118,7 @@ stages are in a neighborhood, and which routes have a given name.
   understood, unless that trip has a misspelled stage and the request could be one exact stage with
   its neighborhood.
 - In ranking, a reading with more exact stages always beats one with fewer. Among those with as
-  many, one with fewer stages outside their given neighborhoods always wins, whatever routes are
+  many, the best have the fewest stages outside their given neighborhoods, whatever routes are
   mentioned. Counting those stages is only tested.
 - A request that's just an exact stage and its own exact neighborhood is never a trip, if it has no
   "to" or "from" between them and no other place. Unless it answers a question, it's refused for not
@@ -205,6 +205,8 @@ number of each question. The first also draws answers in words. They and the exa
   that fits no choice gets its usual refusal.
 
 These are tested in other ways:
+- A choice's number gives that choice however politely it's typed, and its stage and neighborhood
+  aren't taken for a new trip.
 - A stage that's named before "via" or "then" isn't taken for a later stage's neighborhood.
 - No route or neighborhood swaps a name that's typed exactly and whole for a piece of it, unless
   keeping it whole takes a misspelled stage.

@@ -1,5 +1,8 @@
 # Reviews
 
+The three bugs below have been fixed. So have points 1 and 2 of the first review, and point 4 of the
+second. The other points stand.
+
 ## 2027-01-07, at 4d362d2
 One bug was found.
 

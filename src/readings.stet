@@ -22,7 +22,7 @@ pub data Reading {
   places: [Place; 2],   // the same two stages, in the order that they were typed
   routes: List<Size>,   // the positions in the network of the routes that were mentioned
   ends_elsewhere: Int,  // how many of its stages aren't in the neighborhood that's given for them
-  ends_off_route: Int,  // how many are on none of the routes that were mentioned
+  ends_off_route: Int,  // how many count as being on none of the routes that were mentioned
   neighborhood_typos: Int,
   exact_neighborhoods: Int,
   phrases: Int,       // how many phrases the request was divided into
@@ -595,8 +595,9 @@ fn mentions(vocabulary: Vocabulary, words: [Word]) -> List<Mention> {
     all_found.append(mentions_at(vocabulary, words, start))
   }
 
-  // 17A isn't also the 17 and the word "a".
   known = with_whole_neighborhoods(all_found)
+
+  // 17A isn't also the 17 and the word "a".
   stubs = route_stubs(words, known)
   known.filter(one => one.found.meaning is not :route(_) or not stubs.has((one.start, one.end)))
 }
@@ -604,6 +605,7 @@ fn mentions(vocabulary: Vocabulary, words: [Word]) -> List<Mention> {
 // Leaves out each misspelled stage that begins or ends inside a neighborhood's exact name. The
 // "west" in Kahawa West isn't a misspelled Westi.
 fn with_whole_neighborhoods(known: [Mention]) -> List<Mention> {
+  // These are the words of each such name but its first. A phrase's `end` is the word after it.
   areas = known.filter(one => one.found is Match { meaning: :neighborhood(_), typos: 0 })
   later_words = words_of(areas.map(area => Mention { ..area, start: area.start + 1 }))
   known.filter(one => {

@@ -4,7 +4,7 @@ part of readings
 // `hides_a_name` is true if this meaning would pass over a stage's name that was typed exactly.
 pub data Subject { meaning: Meaning, typos: Int, hides_a_name: Bool }
 
-// Returns the message's number, if the rest is plain filler and it spells no name.
+// Returns the message's number, if the rest is plain filler and no name is spelled exactly.
 pub fn polite_number(vocabulary: Vocabulary, words: [Word]) -> Int? {
   claim if result is some(number) {
     (any word in words { parsed_int(word) == number }) and every word in words {
