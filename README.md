@@ -173,8 +173,8 @@ request goes through the step.
 **Answers in words**
 
 These cover a message that isn't a choice's number or a new request.
-- A message that can be read as a trip is a new request, unless it has no word for "to", "from" or
-  "via", and a meaning that fits a choice with no more typos than any of its trips. That meaning
+- A message that can be read as a trip is an answer just if one of its meanings fits a choice with
+  no more typos than any of its trips, and it has no word for "to", "from" or "via". A meaning
   doesn't count if it has no typo and shortens an exact name, but noticing that is only tested.
 - An answer is filler and one thing: a stage, a neighborhood, a stage with its own neighborhood, or
   a route. Of all the ways to read it like that, its meanings are just those with the fewest typos.
