@@ -1,9 +1,13 @@
-// The cases from the ticket that added answers in words, and others like them.
-import ./helpers { id_of, replies, sample, sample_with }
+// Answers to a question, in words or by a number with filler around it.
+import ./helpers {
+  fits_several_of, id_of, no_question, not_two_stages, refused, replies, sample, sample_with,
+  still_asking,
+}
 import ./network { Network }
 import ./network_files
 
-fn town() -> Network {
+// Total, Kenyatta and Town each name several stages.
+fn namesakes() -> Network {
   network_files.parse(
     stages_csv: """
       id,name,neighborhood
@@ -42,21 +46,7 @@ fn town() -> Network {
   )
 }
 
-// Returns the reply to each answer, when they're sent in turn after the request.
-fn answered(network: Network, request: Str, answers: [Str]) -> Text {
-  replies(network, [request] + answers).trim_prefix("{replies(network, [request])}\n")
-}
-
 fn lines(texts: [Str]) -> Text { texts.join("\n") }
-
-fn several(count: Int) -> Text {
-  "REFUSED\nThat fits more than one choice. Please answer with a number from 1 to {count}."
-}
-
-fn not_two_stages(count: Int) -> Text {
-  "REFUSED\nPlease name two stages: from where, and to where?\n"
-    + "  Or answer with a number from 1 to {count}."
-}
 
 const which_total = """
   Which stage did you mean to start from?
@@ -94,7 +84,7 @@ const only_a_neighborhood = """
 
 test "a neighborhood answers a question, with or without its stage" {
   answers = ["hurlingham", "in westlands pls", "Total (Hurlingham)", "hurlingam", "1"]
-  expect replies(town(), ["total to kangemi"] + answers) == lines([
+  expect replies(namesakes(), ["total to kangemi"] + answers) == lines([
     which_total,
     from_hurlingham,
     from_westlands,
@@ -106,25 +96,25 @@ test "a neighborhood answers a question, with or without its stage" {
 
 test "a stage and its neighborhood may come in either order, and be misspelled" {
   answer = each("hurlingham total", "the total in hurlingham pls", "totl hurlingam")
-  expect answered(town(), "total to kangemi", [answer]) == from_hurlingham
+  expect replies(namesakes(), [answer], after: ["total to kangemi"]) == from_hurlingham
 }
 
 test "a route fits each choice that takes it" {
   answers = ["46", "route 46 please", "via 46", "23", "125", "route 7C", "2"]
-  expect answered(town(), "total to kangemi", answers) == lines([
+  expect replies(namesakes(), answers, after: ["total to kangemi"]) == lines([
     from_hurlingham,
     from_hurlingham,
     from_hurlingham,
-    several(2),
+    fits_several_of(2),
     "REFUSED\nPlease answer with a number from 1 to 2.",
-    not_two_stages(2),
+    still_asking(not_two_stages, 2),
     from_hurlingham,
   ])
 }
 
 test "only the end that's in doubt can be named" {
   answers = ["railways", "kencm", "cbd", "town", "rongai", "Odeon, CBD"]
-  expect replies(town(), ["rongai to town"] + answers) == """
+  expect replies(namesakes(), ["rongai to town"] + answers) == """
     Which stage did you mean to go to?
       1. Railways (CBD), by 125
       2. Kencom (CBD), by 125 then 8 min walk
@@ -134,9 +124,9 @@ test "only the end that's in doubt can be named" {
     Rongai to Kencom (CBD), direct, 8 min walk
       Take the 125 towards Railways: Rongai to Railways (CBD), 1 stop
       Walk from Railways (CBD) to Kencom (CBD), 8 min
-    {several(3)}
-    {several(3)}
-    {not_two_stages(3)}
+    {fits_several_of(3)}
+    {fits_several_of(3)}
+    {still_asking(not_two_stages, 3)}
     Rongai to Odeon (CBD), direct, 12 min walk
       Take the 125 towards Railways: Rongai to Railways (CBD), 1 stop
       Walk from Railways (CBD) to Odeon (CBD), 12 min
@@ -145,56 +135,59 @@ test "only the end that's in doubt can be named" {
 
 test "a nickname answers a question, and so does a name of several words" {
   answers = ["KNH", "kenyatta market", "upper hill", "ni ngumo"]
-  expect answered(town(), "kenyatta to kencom", answers)
+  expect replies(namesakes(), answers, after: ["kenyatta to kencom"])
     == lines([from_the_hospital, from_the_market, from_the_hospital, from_the_market])
 }
 
 test "a question about the whole trip shows both ends, and no stage on the way" {
-  expect answered(town(), "kenyatta to total", ["hurlingham", "knh", "kencom", "23"])
-    == lines([several(4), several(4), not_two_stages(4), several(4)])
+  expect replies(namesakes(), ["hurlingham", "knh", "kencom", "23"], after: ["kenyatta to total"])
+    == lines([
+      fits_several_of(4),
+      fits_several_of(4),
+      still_asking(not_two_stages, 4),
+      fits_several_of(4),
+    ])
 }
 
 test "other messages are treated as before, and so are answers with no question" {
-  no_question =
-    "REFUSED\nThere's no question to answer. Please name two stages: from where, and to where?"
-
   messages = [
     "hurlingham", "46", "total to kangemi", "from hurlingham", "kangemi", "knh kencom",
     "hurlingham", "46",
   ]
 
-  expect replies(town(), messages) == lines([
+  expect replies(namesakes(), messages) == lines([
     only_a_neighborhood,
-    no_question,
+    refused(no_question),
     which_total,
     only_a_neighborhood,
     "  Or answer with a number from 1 to 2.",
-    not_two_stages(2),
+    still_asking(not_two_stages, 2),
     from_the_hospital,
     only_a_neighborhood,
-    no_question,
+    refused(no_question),
   ])
 }
 
 test "a message that names two things, or none, isn't an answer" {
   message = each("total 46", "46 then 23", "total ngumo", "to total", "pls", "?")
-  expect answered(town(), "total to kangemi", [message])
+  expect replies(namesakes(), [message], after: ["total to kangemi"])
     .ends_with("Or answer with a number from 1 to 2.")
 }
 
 test "a trip with a word for to, from or via is a new request, even if it could be an answer" {
   message = each("westlands then total", "totl via westlands", "totl hadi westlands")
-  expect answered(town(), "total to kangemi", [message]) == replies(town(), [message])
+  expect replies(namesakes(), [message], after: ["total to kangemi"])
+    == replies(namesakes(), [message])
 }
 
 test "a trip that fits no choice as an answer is a new request" {
-  expect answered(town(), "kenyatta to kencom", ["totl westlands"])
-    == replies(town(), ["totl westlands"])
+  expect replies(namesakes(), ["totl westlands"], after: ["kenyatta to kencom"])
+    == replies(namesakes(), ["totl westlands"])
 }
 
 test "a misspelled answer isn't taken for a new trip" {
   answers = ["totl westlands", "total westlnds", "number 2 please", "1", "totl to westlands"]
-  expect answered(sample_with(), "total to kangemi", answers) == """
+  expect replies(sample_with(), answers, after: ["total to kangemi"]) == """
     {from_westlands}
     {from_westlands}
     Total (Hurlingham) to Kangemi, 1 change, 5 min walk
@@ -238,21 +231,24 @@ test "a neighborhood that could be a trip is an answer while its question is ope
 test "a message that takes more typos as an answer than as a trip is the trip" {
   var network = kahawa_sukari()
   network.stages[id_of(network, "sukari")].nicknames = ["Sukar"]
-  expect answered(network, "total to odeon", ["kahawa sukar"]) == replies(network, ["kahawa sukar"])
-  expect answered(network, "total to odeon", ["kahawa sukri"])
-    == answered(network, "total to odeon", ["2"])
+  expect replies(network, ["kahawa sukar"], after: ["total to odeon"])
+    == replies(network, ["kahawa sukar"])
+  expect replies(network, ["kahawa sukri"], after: ["total to odeon"])
+    == replies(network, ["2"], after: ["total to odeon"])
 }
 
 test "an answer that could be a trip is refused if it fits several choices, or walks too far" {
-  expect answered(kahawa_sukari(), "total to town", ["kahawa sukari"]) == several(9)
-  expect answered(kahawa_sukari(), "total to kencom", ["kahawa sukari no walking"])
-    == not_two_stages(3)
+  expect replies(kahawa_sukari(), ["kahawa sukari"], after: ["total to town"]) == fits_several_of(9)
+  expect replies(kahawa_sukari(), ["kahawa sukari no walking"], after: ["total to kencom"])
+    == still_asking(not_two_stages, 3)
 }
 
 // This could also be the stage Sukari, in a misspelled Kahawa.
 test "a misspelled answer that may not pick its choice isn't a trip either" {
-  expect answered(kahawa_sukari(), "total to odeon", ["kahwa sukari", "2"])
-    == lines([not_two_stages(3), answered(kahawa_sukari(), "total to odeon", ["2"])])
+  expect replies(kahawa_sukari(), ["kahwa sukari", "2"], after: ["total to odeon"]) == lines([
+    still_asking(not_two_stages, 3),
+    replies(kahawa_sukari(), ["2"], after: ["total to odeon"]),
+  ])
 }
 
 // Choice 1 is by the 2, and choice 2 is by the 1.
@@ -267,25 +263,25 @@ fn crossed_numbers() -> Network {
 test "a choice's bare number is never taken for a route" {
   (answer, neighborhood) =
     each(("1", "Ruaka"), ("2", "Ruiru"), ("4", "Juja"), ("route 1", "Ruiru"), ("no 2", "Ruiru"))
-  expect answered(crossed_numbers(), "shell to gpo", [answer])
+  expect replies(crossed_numbers(), [answer], after: ["shell to gpo"])
     .starts_with("Shell ({neighborhood}) to")
 }
 
 test "a number is a route beside a word for one, or if no choice has it" {
   word = each("route", "by", "on", "the", "bus", "mat", "matatu", "gari")
-  expect answered(crossed_numbers(), "shell to gpo", ["{word} 2", "2 {word} pls", "no 4"])
-    == answered(crossed_numbers(), "shell to gpo", ["1", "1", "3"])
+  expect replies(crossed_numbers(), ["{word} 2", "2 {word} pls", "no 4"], after: ["shell to gpo"])
+    == replies(crossed_numbers(), ["1", "1", "3"], after: ["shell to gpo"])
 }
 
 test "a route's letter isn't filler around a choice's number" {
   var network = crossed_numbers()
   network.routes[2].name = "2A"
-  expect answered(network, "shell to gpo", ["2A pls", "2 pls"])
-    == answered(network, "shell to gpo", ["3", "2"])
+  expect replies(network, ["2A pls", "2 pls"], after: ["shell to gpo"])
+    == replies(network, ["3", "2"], after: ["shell to gpo"])
 
   // This may be route 2 as well.
   network.routes[2].name = "A2"
-  expect answered(network, "shell to gpo", ["A2"]) == several(3)
+  expect replies(network, ["A2"], after: ["shell to gpo"]) == fits_several_of(3)
 }
 
 test "a choice's number with filler around it is that choice, and not the route" {
@@ -302,13 +298,13 @@ test "a choice's number with filler around it is that choice, and not the route"
     """
 
   answers = ["number 2", "no 2", "namba 2", "2 pls", "i want 1", "route 2", "take the 2"]
-  expect answered(sample_with(), "kenyatta to valley arcade", answers)
+  expect replies(sample_with(), answers, after: ["kenyatta to valley arcade"])
     == lines([second, second, second, second, by_the_2, by_the_2, by_the_2])
 }
 
 test "a route chooses between two rides for the same trip" {
-  expect answered(sample(), "kencom 2 ungwaro", ["46", "route 2", "kencom"])
-    == lines([answered(sample(), "kencom 2 ungwaro", ["1", "2"]), several(2)])
+  expect replies(sample(), ["46", "route 2", "kencom"], after: ["kencom 2 ungwaro"])
+    == lines([replies(sample(), ["1", "2"], after: ["kencom 2 ungwaro"]), fits_several_of(2)])
 }
 
 // Each stage is a row of stages.csv. The two whose ids are in `offered` are called Depot too, so
@@ -321,29 +317,26 @@ fn depots(stages: [Str], offered: [Str]) -> Network {
   )
 }
 
-// Returns the stage that the answer picks, or else the first line of the refusal.
+// Returns the stage that the answer picks, or else the refusal.
 fn picked(stages: [Str], offered: [Str], answer: Str) -> Text {
-  reply = answered(depots(stages, offered), "depot to gpo", [answer])
-  reply.trim_prefix("REFUSED\n").lines()[0].cut_text(" to GPO").0
+  reply = replies(depots(stages, offered), [answer], after: ["depot to gpo"])
+  reply.cut_text(" to GPO").0
 }
-
-const fits_both = "That fits more than one choice. Please answer with a number from 1 to 2."
-const fits_none = "Please name two stages: from where, and to where?"
 
 test "only the meanings with the fewest typos count, even if they fit no choice" {
   stages = ["a,Kangemi,", "b,Kangema,", "c,Kangemis Gate,Kangemiss", "d,Ruai,"]
   expect picked(stages, ["a", "b"], "kangema") == "Kangema"
-  expect picked(stages, ["a", "b"], "kangemo") == fits_both
+  expect picked(stages, ["a", "b"], "kangemo") == fits_several_of(2)
   expect picked(stages, ["a", "c"], "kangemo") == "Kangemi"
-  expect picked(stages, ["c", "d"], "kangemo") == fits_none
-  expect picked(stages, ["b", "d"], "kangemi") == fits_none
+  expect picked(stages, ["c", "d"], "kangemo") == still_asking(not_two_stages, 2)
+  expect picked(stages, ["b", "d"], "kangemi") == still_asking(not_two_stages, 2)
 }
 
 test "an answer with several meanings fits a choice if any of them does" {
   stages = ["k,Karen,Langata", "h,Hardy,Karen", "s,Stage 46,", "r,Ruai,"]
-  expect picked(stages, ["k", "h"], "karen") == fits_both
+  expect picked(stages, ["k", "h"], "karen") == fits_several_of(2)
   expect picked(stages, ["h", "r"], "karen") == "Hardy (Karen)"
-  expect picked(stages, ["s", "r"], "stage 46") == fits_both
+  expect picked(stages, ["s", "r"], "stage 46") == fits_several_of(2)
   expect picked(stages, ["r", "s"], "stage 46") == "Stage 46"
 }
 
@@ -355,24 +348,25 @@ test "a choice's number that spells a place's name with its filler is that place
 
 test "a misspelled meaning doesn't pick a choice if the answer has another stage's exact name" {
   stages = ["o,Ungwaro,", "u,Ungwaru 46,", "r,Ruai,"]
-  expect picked(stages, ["o", "u"], "ungwaro 46") == fits_none
-  expect picked(stages, ["r", "u"], "ungwaro 46") == fits_none
+  expect picked(stages, ["o", "u"], "ungwaro 46") == still_asking(not_two_stages, 2)
+  expect picked(stages, ["r", "u"], "ungwaro 46") == still_asking(not_two_stages, 2)
   expect picked(stages, ["o", "u"], "ungwaru 46") == "Ungwaru 46"
-  expect answered(town(), "kenyatta to kencom", ["kenyatta markt"]) == from_the_market
+  expect replies(namesakes(), ["kenyatta markt"], after: ["kenyatta to kencom"]) == from_the_market
 }
 
 test "a neighborhood doesn't swap an exact name for a piece of it" {
   stages = ["k,Kwa Chief,Kayole", "c,Chief,Ruai", "s,Shell,Juja"]
-  expect picked(stages, each(["k", "c"], ["s", "c"]), "kwa chief ruai") == fits_none
+  expect picked(stages, each(["k", "c"], ["s", "c"]), "kwa chief ruai")
+    == still_asking(not_two_stages, 2)
   expect picked(stages, ["k", "c"], "kwa chief kayole") == "Kwa Chief (Kayole)"
   expect picked(stages, ["k", "c"], "chief ruai") == "Chief (Ruai)"
-  expect picked(stages, ["k", "c"], "kwa chief") == fits_both
+  expect picked(stages, ["k", "c"], "kwa chief") == fits_several_of(2)
 }
 
 test "an exact trip isn't given up for an answer that only has a piece of its stage's name" {
   stages = ["k,Kwa Chief,Kayole", "c,Chief,Ruai", "r,Ruai,Ruai"]
   expect picked(stages, ["k", "c"], "kwa chief ruai")
-    == "No listed routes go from Kwa Chief (Kayole) to Ruai."
+    == refused("No listed routes go from Kwa Chief (Kayole) to Ruai.")
 }
 
 test "a longer name doesn't count if it would leave a word of the neighborhood over" {
@@ -382,19 +376,26 @@ test "a longer name doesn't count if it would leave a word of the neighborhood o
 
 test "a choice's own words never pick another stage that has them for its name" {
   stages = ["t,Total,Ruaka", "r,Total Ruaka,Ndenderu"]
-  expect picked(stages, ["t", "r"], "Total (Ruaka)") == fits_both
+  expect picked(stages, ["t", "r"], "Total (Ruaka)") == fits_several_of(2)
 }
 
 test "a limit in an answer is filler, unless the ride would walk for longer" {
   answers = ["westlands no walking", "walk 5 min 46", "total no walking", "46 walk 4 min", "2"]
-  expect answered(town(), "total to kangemi", answers)
-    == lines([from_westlands, from_hurlingham, several(2), not_two_stages(2), from_hurlingham])
+  expect replies(namesakes(), answers, after: ["total to kangemi"]) == lines([
+    from_westlands,
+    from_hurlingham,
+    fits_several_of(2),
+    still_asking(not_two_stages, 2),
+    from_hurlingham,
+  ])
 }
 
 test "a choice's number doesn't overrun a limit that's typed with it" {
   answers = ["1 no walking", "2 walk 5 min", "2 no walking"]
-  expect answered(sample_with(), "total to kangemi", answers)
-    == lines([answered(sample_with(), "total to kangemi", ["1", "2"]), not_two_stages(2)])
+  expect replies(sample_with(), answers, after: ["total to kangemi"]) == lines([
+    replies(sample_with(), ["1", "2"], after: ["total to kangemi"]),
+    still_asking(not_two_stages, 2),
+  ])
 }
 
 // The Shell in Ruaka is two matatus from the GPO, or a long walk and one.
@@ -408,11 +409,14 @@ fn long_walks() -> Network {
 }
 
 test "an answer doesn't give a ride that has more matatus than its own limit needs" {
-  expect answered(long_walks(), "shell to gpo", ["11 walk 24 min", "11 walk 25 min"])
-    == lines([answered(long_walks(), "shell to gpo", ["2"]), not_two_stages(2)])
+  expect replies(long_walks(), ["11 walk 24 min", "11 walk 25 min"], after: ["shell to gpo"])
+    == lines([
+      replies(long_walks(), ["2"], after: ["shell to gpo"]),
+      still_asking(not_two_stages, 2),
+    ])
 }
 
 test "an answer with no limit keeps its request's" {
-  expect answered(long_walks(), "shell to gpo walk 30 min", ["ruaka"])
+  expect replies(long_walks(), ["ruaka"], after: ["shell to gpo walk 30 min"])
     .starts_with("Shell (Ruaka) to GPO, direct, 25 min walk")
 }

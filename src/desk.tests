@@ -1,24 +1,17 @@
-import ./helpers { network_of, replies, sample, sample_with, stages_named }
+import ./helpers {
+  fits_several_of, network_of, no_question, not_two_stages, refused, replies, sample, sample_with,
+  stages_named, still_asking,
+}
 import ./network { Stage }
 import ./network_files
 
-fn reply_on(network: Network, message: Str) -> Text {
-  last_reply(network, [message]).lines.join("\n")
-}
-
-fn last_reply(network: Network, messages: [Str]) -> Reply {
-  var desk = Desk(network), reply = Reply { lines: [] }
-  for message in messages { reply = desk.reply(message) }
-  reply
-}
-
 test "a ride says what to take, where to board and where to alight" {
-  expect reply_on(sample(), "Kencom 👉 posta") == """
+  expect replies(sample(), ["Kencom 👉 posta"]) == """
     Kencom (CBD) to GPO (CBD), direct
       Take the 46 towards Kawangware 46: Kencom (CBD) to GPO (CBD), 1 stop
     """
 
-  expect reply_on(sample(), "karren hadi ronga") == """
+  expect replies(sample(), ["karren hadi ronga"]) == """
     Karen to Ongata Rongai (Rongai), 1 change
       Take the 111 towards Railways: Karen to Railways (CBD), 5 stops
       Take the 125 towards Ongata Rongai: Railways (CBD) to Ongata Rongai (Rongai), 5 stops
@@ -26,24 +19,24 @@ test "a ride says what to take, where to board and where to alight" {
 }
 
 test "a neighborhood that only repeats its stage's name is left out" {
-  expect reply_on(sample(), "githu to ngara").starts_with("Gĩthũrai to Ngara, direct")
+  expect replies(sample(), ["githu to ngara"]).starts_with("Gĩthũrai to Ngara, direct")
 }
 
 test "a route that's mentioned is taken, unless it adds a change" {
-  expect reply_on(sample(), "kencom to ungwaro").contains("Take the 46 ")
-  expect reply_on(sample(), "kencom to ungwaro by 2").contains("Take the 2 ")
-  expect reply_on(sample(), "ungwaro to kencom by 2").contains("Take the 2 ")
-  expect reply_on(sample(), "kencom to ungwaro by 7c") == reply_on(sample(), "kencom to ungwaro")
+  expect replies(sample(), ["kencom to ungwaro"]).contains("Take the 46 ")
+  expect replies(sample(), ["kencom to ungwaro by 2"]).contains("Take the 2 ")
+  expect replies(sample(), ["ungwaro to kencom by 2"]).contains("Take the 2 ")
+  expect replies(sample(), ["kencom to ungwaro by 7c"]) == replies(sample(), ["kencom to ungwaro"])
 }
 
 test "a question is about the end that's in doubt" {
-  expect reply_on(sample(), "total to kangemi") == """
+  expect replies(sample(), ["total to kangemi"]) == """
     Which stage did you mean to start from?
       1. Total (Westlands), by 23
       2. Total (Hurlingham), by 46 then 48 then 23
     """
 
-  expect reply_on(sample(), "ngong to kenyatta") == """
+  expect replies(sample(), ["ngong to kenyatta"]) == """
     Which stage did you mean to go to?
       1. Kenyatta Hospital (Upper Hill), by 111
       2. Kenyatta Market (Ngumo), by 111 then 7C
@@ -51,7 +44,7 @@ test "a question is about the end that's in doubt" {
 }
 
 test "one question covers both ends" {
-  expect reply_on(sample(), "total to total") == """
+  expect replies(sample(), ["total to total"]) == """
     Which trip did you mean?
       1. Total (Hurlingham) to Total (Westlands), by 46 then 48 then 23
       2. Total (Westlands) to Total (Hurlingham), by 23 then 48 then 46
@@ -59,8 +52,8 @@ test "one question covers both ends" {
 }
 
 test "a 2 between the stages may be the word to, or the route" {
-  expect reply_on(sample(), "odeon 2 ngara") == reply_on(sample(), "odeon to ngara")
-  expect reply_on(sample(), "kencom 2 ungwaro") == """
+  expect replies(sample(), ["odeon 2 ngara"]) == replies(sample(), ["odeon to ngara"])
+  expect replies(sample(), ["kencom 2 ungwaro"]) == """
     Which trip did you mean?
       1. Kencom (CBD) to Kawangware (Dagoretti), by 46
       2. Kencom (CBD) to Kawangware (Dagoretti), by 2
@@ -74,7 +67,7 @@ test "namesakes in one neighborhood are told apart by their ids" {
     Stage { code: "gpo", name: "GPO", neighborhood: none },
   ]
 
-  expect reply_on(network_of(stages, [[0, 1, 2]]), "shell gpo") == """
+  expect replies(network_of(stages, [[0, 1, 2]]), ["shell gpo"]) == """
     Which stage did you mean to start from?
       1. Shell (Ruaka) [upper], by 0
       2. SHELL (Ruaka) [lower], by 0
@@ -85,52 +78,52 @@ test "a refusal says what's wrong" {
   (message, expected) = each(
     ("gpo to karen", "No listed routes go from GPO to Karen."),
     ("gpo to gpo", "You're already at GPO."),
-    ("to karen", "Please name two stages: from where, and to where?"),
+    ("to karen", not_two_stages),
     ("Two Rivers to Ruaka", `I don't know "two rivers" or "ruaka".`),
   )
 
-  expect last_reply(stages_named(["GPO", "Karen"]), [message])
-    == Reply { lines: [expected], is_refusal: true }
+  expect replies(stages_named(["GPO", "Karen"]), [message]) == refused(expected)
 }
 
 test "a neighborhood alone gets a list of its stages" {
-  expect reply_on(sample(), "kilimanii to gpo") == """
+  expect replies(sample(), ["kilimanii to gpo"]) == """
+    REFUSED
     "kilimani" is a neighborhood. Please ask again with a stage, such as:
       Yaya Centre (Kilimani)
       Adams Arcade (Kilimani)
     """
 
-  expect reply_on(sample(), "yaya kilimani").starts_with("Please name two stages")
+  expect replies(sample(), ["yaya kilimani"]) == refused(not_two_stages)
 }
 
 test "a number settles the question, and can be corrected" {
-  expect last_reply(sample(), ["total to kangemi", "1"])
-    == last_reply(sample(), ["total westlands to kangemi"])
-  expect last_reply(sample(), ["total to kangemi", "1", "9", "2."])
-    == last_reply(sample(), ["total hurlingham to kangemi"])
+  expect replies(sample(), ["1"], after: ["total to kangemi"])
+    == replies(sample(), ["total westlands to kangemi"])
+  expect replies(sample(), ["2."], after: ["total to kangemi", "1", "9"])
+    == replies(sample(), ["total hurlingham to kangemi"])
 }
 
 test "a number that isn't a choice is refused" {
   number = each("0", "3", "99999999999999999999")
-  expect last_reply(sample(), ["total to kangemi", number])
-    == refusal(["Please answer with a number from 1 to 2."])
+  expect replies(sample(), [number], after: ["total to kangemi"])
+    == refused("Please answer with a number from 1 to 2.")
 }
 
 test "a later request that's understood closes the question, however it ends" {
   later = each("gpo to yaya", "gpo to gpo")
-  expect last_reply(sample(), ["total to kangemi", later, "1"]) == last_reply(sample(), ["1"])
-  expect last_reply(sample(), ["1"]).lines[0].starts_with("There's no question to answer.")
+  expect replies(sample(), ["1"], after: ["total to kangemi", later]) == replies(sample(), ["1"])
+  expect replies(sample(), ["1"]) == refused(no_question)
 }
 
 test "a request with an unknown stage doesn't close it, and the reminder counts every choice" {
-  expect last_reply(sample(), ["tao to ngara", "gpo to mombasa", "?"]).lines[1..]
-    == ["  Or answer with a number from 1 to 3."]
-  expect last_reply(sample(), ["total to kangemi", "gpo to mombasa", "1"])
-    == last_reply(sample(), ["total to kangemi", "1"])
+  expect replies(sample(), ["?"], after: ["tao to ngara", "gpo to mombasa"])
+    == still_asking(not_two_stages, 3)
+  expect replies(sample(), ["1"], after: ["total to kangemi", "gpo to mombasa"])
+    == replies(sample(), ["1"], after: ["total to kangemi"])
 }
 
 test "any text gets a reply" (message: Text) {
-  expect not last_reply(sample(), [message]).lines.is_empty()
+  expect not replies(sample(), [message]).trim_prefix("REFUSED").is_empty()
 }
 
 // Kawangware 46 is one stop past Kawangware, and only the 46 goes there.
@@ -166,7 +159,7 @@ test "a name keeps its number when a route is mentioned" {
     "karen to ungwaro46 by 111",
   )
 
-  expect reply_on(dagoretti(), request) == """
+  expect replies(dagoretti(), [request]) == """
     Karen to Kawangware 46 (Dagoretti), 2 changes
       Take the 111 towards Dagoretti Corner: Karen to Dagoretti Corner (Dagoretti), 2 stops
       Take the 2 towards Kawangware: Dagoretti Corner (Dagoretti) to Kawangware (Dagoretti), 1 stop
@@ -175,7 +168,7 @@ test "a name keeps its number when a route is mentioned" {
 }
 
 test "an origin keeps its number too" {
-  expect reply_on(dagoretti(), "kawangware 46 to karen on 111") == """
+  expect replies(dagoretti(), ["kawangware 46 to karen on 111"]) == """
     Kawangware 46 (Dagoretti) to Karen, 2 changes
       Take the 46 towards Kencom: Kawangware 46 (Dagoretti) to Kawangware (Dagoretti), 1 stop
       Take the 2 towards Kencom: Kawangware (Dagoretti) to Dagoretti Corner (Dagoretti), 1 stop
@@ -184,14 +177,14 @@ test "an origin keeps its number too" {
 }
 
 test "a route that misses a numbered stage doesn't stop the ride" {
-  expect reply_on(dagoretti(), "kencom to kawangware 46 on 2") == """
+  expect replies(dagoretti(), ["kencom to kawangware 46 on 2"]) == """
     Kencom (CBD) to Kawangware 46 (Dagoretti), direct
       Take the 46 towards Kawangware 46: Kencom (CBD) to Kawangware 46 (Dagoretti), 3 stops
     """
 }
 
 test "a name's number doesn't help to choose among namesakes" {
-  expect reply_on(dagoretti(), "total to kawangware 46 on 111") == """
+  expect replies(dagoretti(), ["total to kawangware 46 on 111"]) == """
     Total (Karen) to Kawangware 46 (Dagoretti), 2 changes
       Take the 111 towards Dagoretti Corner: Total (Karen) to Dagoretti Corner (Dagoretti), 1 stop
       Take the 2 towards Kawangware: Dagoretti Corner (Dagoretti) to Kawangware (Dagoretti), 1 stop
@@ -206,7 +199,7 @@ test "a name's 2 isn't the word to" {
     nicknames_csv: "nickname,stage\n",
   )
 
-  expect reply_on(network, each("umoja 2 to kencom on 35", "umoja 2 kencom on 35")) == """
+  expect replies(network, [each("umoja 2 to kencom on 35", "umoja 2 kencom on 35")]) == """
     Umoja 2 (Kayole) to Kencom (CBD), 1 change
       Take the 60 towards Umoja: Umoja 2 (Kayole) to Umoja (Embakasi), 1 stop
       Take the 35 towards Kencom: Umoja (Embakasi) to Kencom (CBD), 1 stop
@@ -220,15 +213,15 @@ const karen_to_kawangware = """
   """
 
 test "a number that completes no name is a route" {
-  expect reply_on(dagoretti(), "karen to kawangware on 46 by 111") == karen_to_kawangware
-  expect reply_on(dagoretti(), "kencom to total 46") == """
+  expect replies(dagoretti(), ["karen to kawangware on 46 by 111"]) == karen_to_kawangware
+  expect replies(dagoretti(), ["kencom to total 46"]) == """
     Kencom (CBD) to Total (Hurlingham), direct
       Take the 46 towards Kawangware 46: Kencom (CBD) to Total (Hurlingham), 1 stop
     """
 }
 
 test "an exact name beats a misspelled one that has the number" {
-  expect reply_on(dagoretti("Ungwaru 46"), "karen to ungwaro 46 by 111") == karen_to_kawangware
+  expect replies(dagoretti("Ungwaru 46"), ["karen to ungwaro 46 by 111"]) == karen_to_kawangware
 }
 
 test "trips that would read the same are told apart by their stages' ids" {
@@ -237,7 +230,7 @@ test "trips that would read the same are told apart by their stages' ids" {
     [0, 1, 2, 3],
   ])
 
-  expect reply_on(network, "gate to heaven to karen") == """
+  expect replies(network, ["gate to heaven to karen"]) == """
     Which trip did you mean?
       1. Gate to Heaven to Karen, by 0 [g to hk]
       2. Gate to Heaven to Karen, by 0 [gh to k]
@@ -251,7 +244,7 @@ test "a name that looks like another stage's label is told apart too" {
     [[0, 2, 3]],
   )
 
-  expect reply_on(network, "petrol to gpo") == """
+  expect replies(network, ["petrol to gpo"]) == """
     Which stage did you mean to start from?
       1. Shell [a], by 0 [a to gpo]
       2. Shell [a], by 0 [c to gpo]
@@ -264,8 +257,8 @@ test "three namesakes each get an id, and each trip with no ride is reported onc
 
   // Route 2 serves every stage, so "2" gives each trip two readings that tie.
   network = network_of(stages, [[3, 0], [3, 1], [3, 0, 1, 2]])
-  expect reply_on(network, "shell 2 gpo")
-    == ["a", "b", "c"].map(code => "No listed routes go from Shell [{code}] to GPO.").join(" ")
+  reasons = ["a", "b", "c"].map(code => "No listed routes go from Shell [{code}] to GPO.")
+  expect replies(network, ["shell 2 gpo"]) == refused(reasons.join(" "))
 }
 
 // The 5 misses Kenyatta Market, and serves the places that look like pieces of its name.
@@ -286,7 +279,7 @@ fn ngumo(neighborhood_of_kenyatta: Str = "Upper Hill") -> Network {
 
 test "one exact name isn't split for a misspelled stage, whatever is said beside it" {
   request = each("Kenyatta Market (Ngumo)", "kenyatta market ngumu", "kenyatta market stage")
-  expect reply_on(ngumo(), request) == "Please name two stages: from where, and to where?"
+  expect replies(ngumo(), [request]) == refused(not_two_stages)
 }
 
 test "a route doesn't swap an exact name for a misspelled stage or neighborhood" {
@@ -295,13 +288,13 @@ test "a route doesn't swap an exact name for a misspelled stage or neighborhood"
     (ngumo("Markit"), "kenyatta market to karen on 5"),
   )
 
-  expect reply_on(network, request).starts_with("Kenyatta Market (Ngumo) to Karen, 1 change")
+  expect replies(network, [request]).starts_with("Kenyatta Market (Ngumo) to Karen, 1 change")
 }
 
 test "a 2 after from doesn't turn the trip around" {
   request =
     each("to karen from route 2 kencom", "karen from the 2 stage kencom", "from 2 kencom karen")
-  expect reply_on(sample(), request).starts_with("Kencom (CBD) to Karen, ")
+  expect replies(sample(), [request]).starts_with("Kencom (CBD) to Karen, ")
 }
 
 test "a route that's named for a stage doesn't hide the stage" {
@@ -311,7 +304,7 @@ test "a route that's named for a stage doesn't hide the stage" {
     nicknames_csv: "nickname,stage\n",
   )
 
-  expect reply_on(network, "take the 33, Pipeline to Kencom")
+  expect replies(network, ["take the 33, Pipeline to Kencom"])
     == "Pipeline to Kencom, direct\n  Take the 33 towards Kencom: Pipeline to Kencom, 1 stop"
 }
 
@@ -342,8 +335,6 @@ fn western() -> Network {
   )
 }
 
-const not_two_stages = "Please name two stages: from where, and to where?"
-
 const kencom_to_karen = """
   Kencom (CBD) to Karen, direct
     Take the 111 towards Ngong: Kencom (CBD) to Karen, 2 stops
@@ -362,19 +353,19 @@ test "a stage after via or then doesn't replace the one before it" {
     "kencom to westlands via total",
   )
 
-  expect last_reply(western(), [request]) == refusal([not_two_stages])
+  expect replies(western(), [request]) == refused(not_two_stages)
 }
 
 test "otherwise via and then are filler" {
   request = each("kencom to karen via ngong", "kencom via 111 to karen", "kencom then karen")
-  expect reply_on(western(), request) == kencom_to_karen
-  expect reply_on(western(), "karen to cbd via kencom") == karen_to_kencom
-  expect reply_on(western(), "kencom to kangemi via westlands") == """
+  expect replies(western(), [request]) == kencom_to_karen
+  expect replies(western(), ["karen to cbd via kencom"]) == karen_to_kencom
+  expect replies(western(), ["kencom to kangemi via westlands"]) == """
     Kencom (CBD) to Kangemi, direct
       Take the 23 towards Kangemi: Kencom (CBD) to Kangemi, 3 stops
     """
 
-  expect reply_on(western(), "kencom to total via westlands") == """
+  expect replies(western(), ["kencom to total via westlands"]) == """
     Kencom (CBD) to Total (Westlands), direct
       Take the 23 towards Kangemi: Kencom (CBD) to Total (Westlands), 2 stops
     """
@@ -384,14 +375,14 @@ test "a neighborhood before via is still one if it only has a stage's name in it
   stages = [("GPO", "CBD"), ("Njenga", "CBD"), ("Total", "Kwa Njenga"), ("Total", "Ruaka")].map(
     ((name, neighborhood)) => Stage { code: name + neighborhood[..1], name, neighborhood }
   )
-  expect reply_on(network_of(stages, [[0, 1, 2, 3]]), "gpo to kwa njenga then total")
+  expect replies(network_of(stages, [[0, 1, 2, 3]]), ["gpo to kwa njenga then total"])
     .starts_with("GPO (CBD) to Total (Kwa Njenga), ")
-  expect reply_on(sample(), "karen to nairobbi west via t mall").starts_with("Karen to T-Mall ")
+  expect replies(sample(), ["karen to nairobbi west via t mall"]).starts_with("Karen to T-Mall ")
 }
 
 test "a neighborhood alone is still pointed out in a request with via" {
-  expect reply_on(sample(), "lavington to karen via adams")
-    .starts_with(`"lavington" is a neighborhood.`)
+  expect replies(sample(), ["lavington to karen via adams"])
+    .starts_with(refused(`"lavington" is a neighborhood.`))
 }
 
 // Only the 5 goes to Chief, and only the 6 to Kwa Chief.
@@ -413,19 +404,19 @@ fn eastern() -> Network {
 }
 
 test "a hint doesn't shorten a name, or lengthen it" {
-  expect reply_on(eastern(), each("gpo to kwa chief on 5", "gpo to kwa chief in ruai")) == """
+  expect replies(eastern(), [each("gpo to kwa chief on 5", "gpo to kwa chief in ruai")]) == """
     GPO (CBD) to Kwa Chief (Kayole), direct
       Take the 6 towards Kwa Chief: GPO (CBD) to Kwa Chief (Kayole), 1 stop
     """
 
-  expect reply_on(eastern(), "gpo to chief on 6") == """
+  expect replies(eastern(), ["gpo to chief on 6"]) == """
     GPO (CBD) to Chief (Ruai), direct
       Take the 5 towards Chief: GPO (CBD) to Chief (Ruai), 1 stop
     """
 }
 
 test "whole names that overlap get a question" {
-  expect reply_on(eastern(), "ruai bypass kamakis") == """
+  expect replies(eastern(), ["ruai bypass kamakis"]) == """
     Which trip did you mean?
       1. Ruai to Bypass Kamakis (Ruiru), by 7
       2. Ruai Bypass (Ruai) to Kamakis (Ruiru), by 7
@@ -455,26 +446,26 @@ test "one stage with its neighborhood isn't a trip" {
     (western(), "westlands total on 23"),
   )
 
-  expect last_reply(network, [request]) == refusal([not_two_stages])
+  expect replies(network, [request]) == refused(not_two_stages)
 }
 
 test "it's a trip with a to between them, with another place, or in another neighborhood" {
-  expect reply_on(markets(), "kenyatta to market") == """
+  expect replies(markets(), ["kenyatta to market"]) == """
     Kenyatta (Upper Hill) to Market (Ngara), direct
       Take the 2 towards Kenyatta Market: Kenyatta (Upper Hill) to Market (Ngara), 1 stop
     """
 
-  expect reply_on(markets(), "stage 2 to kenyatta market ngumo") == """
+  expect replies(markets(), ["stage 2 to kenyatta market ngumo"]) == """
     Stage 2 (Pipeline) to Kenyatta Market (Ngumo), direct
       Take the 2 towards Kenyatta Market: Stage 2 (Pipeline) to Kenyatta Market (Ngumo), 3 stops
     """
 
-  expect reply_on(western(), "westlands 2 total on 23") == """
+  expect replies(western(), ["westlands 2 total on 23"]) == """
     Westlands to Total (Westlands), direct
       Take the 23 towards Kangemi: Westlands to Total (Westlands), 1 stop
     """
 
-  expect reply_on(western(), "kangemi westlands") == """
+  expect replies(western(), ["kangemi westlands"]) == """
     Kangemi to Westlands, direct
       Take the 23 towards Kencom: Kangemi to Westlands, 2 stops
     """
@@ -487,22 +478,22 @@ test "a stage with its neighborhood isn't mistaken for a neighborhood alone" {
     neighborhood,
   })
 
-  expect reply_on(network_of(stages, []), "Ngong Road (Kilimani)") == not_two_stages
+  expect replies(network_of(stages, []), ["Ngong Road (Kilimani)"]) == refused(not_two_stages)
 }
 
 test "a word of a longer exact name isn't filler beside a stage and its neighborhood" {
-  expect reply_on(eastern(), "kwa chief ruai")
-    == "No listed routes go from Kwa Chief (Kayole) to Ruai."
+  expect replies(eastern(), ["kwa chief ruai"])
+    == refused("No listed routes go from Kwa Chief (Kayole) to Ruai.")
 }
 
 test "a misspelled stage that looks like filler still makes a trip of a stage and its neighborhood" {
-  expect reply_on(sample(), "ya ya to gpo cbd") == reply_on(sample(), "yaya to gpo")
-  expect reply_on(sample(), "total a westlands") == not_two_stages
+  expect replies(sample(), ["ya ya to gpo cbd"]) == replies(sample(), ["yaya to gpo"])
+  expect replies(sample(), ["total a westlands"]) == refused(not_two_stages)
 }
 
 test "a stage before then isn't the neighborhood of a lone stage" {
-  expect reply_on(western(), "westlands then total on 23")
-    == reply_on(western(), "westlands to total on 23")
+  expect replies(western(), ["westlands then total on 23"])
+    == replies(western(), ["westlands to total on 23"])
 }
 
 test "a message that isn't understood leaves the question open, and says so" {
@@ -531,27 +522,24 @@ test "a message that isn't understood leaves the question open, and says so" {
 
   expect desk.reply("karen to karen") == refusal(["You're already at Karen."])
   expect desk.reply(message).lines.join("\n") == reason
-  expect desk.reply("2") == refusal(["There's no question to answer. {not_two_stages}"])
+  expect desk.reply("2") == refusal([no_question])
 }
 
 test "an answer in words leaves it open too, and is only an answer until it's closed" {
-  var desk = Desk(western())
-  _ = desk.reply("total to kangemi")
-  expect desk.reply("total pls")
-    == refusal(["That fits more than one choice. Please answer with a number from 1 to 2."])
-  expect desk.reply("hurlingham") == last_reply(western(), ["total to kangemi", "2"])
-  expect desk.reply("Total (Westlands)") == last_reply(western(), ["total to kangemi", "1"])
-  expect desk.reply("2") == last_reply(western(), ["total to kangemi", "2"])
+  asked = ["total to kangemi"]
+  answers = ["total pls", "hurlingham", "Total (Westlands)", "2"]
+  expect replies(western(), answers, after: asked)
+    == "{fits_several_of(2)}\n{replies(western(), ["2", "1", "2"], after: asked)}"
 
-  _ = desk.reply("karen to karen")
-  expect desk.reply(each("total pls", "Total (Westlands)")) == refusal([not_two_stages])
-  expect desk.reply("hurlingham").lines[0].starts_with(`"hurlingham" is a neighborhood.`)
+  closed = asked[..] + answers + ["karen to karen"]
+  expect replies(western(), [each("total pls", "Total (Westlands)"), "hurlingham"], after: closed)
+    .starts_with("{refused(not_two_stages)}\n{refused(`"hurlingham" is a neighborhood.`)}")
 }
 
 test "an arrow to the left means from, and one that points both ways doesn't" {
-  expect reply_on(western(), each("karen <- kencom", "karen ← kencom", "karen⬅️kencom"))
+  expect replies(western(), [each("karen <- kencom", "karen ← kencom", "karen⬅️kencom")])
     == kencom_to_karen
-  expect reply_on(western(), each("karen <-> kencom", "karen ↔ kencom")) == karen_to_kencom
+  expect replies(western(), [each("karen <-> kencom", "karen ↔ kencom")]) == karen_to_kencom
 }
 
 test "a route doesn't hide a neighborhood or a misspelled stage in its name" {
@@ -567,12 +555,12 @@ test "a route doesn't hide a neighborhood or a misspelled stage in its name" {
     nicknames_csv: "nickname,stage\n",
   )
 
-  expect reply_on(network, "33 pipeline total to kencom") == """
+  expect replies(network, ["33 pipeline total to kencom"]) == """
     Total (Pipeline) to Kencom (CBD), direct
       Take the 33 towards Kencom: Total (Pipeline) to Kencom (CBD), 2 stops
     """
 
-  expect reply_on(network, "33 fedah to kencom") == """
+  expect replies(network, ["33 fedah to kencom"]) == """
     Fedha (Embakasi) to Kencom (CBD), direct
       Take the 33 towards Kencom: Fedha (Embakasi) to Kencom (CBD), 1 stop
     """
@@ -661,7 +649,7 @@ test "an arrow straight after a word for from or to is only punctuation" {
     "niko kwa stage kencom naenda karen",
   )
 
-  expect reply_on(sample_with(), request) == """
+  expect replies(sample_with(), [request]) == """
     Kencom (CBD) to Karen, direct, 8 min walk
       Walk from Kencom (CBD) to Railways (CBD), 8 min
       Take the 111 towards Ngong: Railways (CBD) to Karen, 5 stops
@@ -670,6 +658,6 @@ test "an arrow straight after a word for from or to is only punctuation" {
 
 test "an arrow after a 2 is still a word" {
   network = network_of(stages_named(["Umoja 2", "Kencom"]).stages, [[0, 1, 0]])
-  expect reply_on(network, "to umoja 2 -> kencom").starts_with("Umoja 2 to Kencom, ")
-  expect reply_on(network, "umoja 2 <- kencom").starts_with("Kencom to Umoja 2, ")
+  expect replies(network, ["to umoja 2 -> kencom"]).starts_with("Umoja 2 to Kencom, ")
+  expect replies(network, ["umoja 2 <- kencom"]).starts_with("Kencom to Umoja 2, ")
 }

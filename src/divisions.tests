@@ -4,7 +4,7 @@
 import random { Rng }
 import ./cleaner { Word, clean_words }
 import ./desk { Desk, Reply }
-import ./helpers { Effort, Footpath, least_costs, network_of, plain_count, random_walks }
+import ./helpers { Effort, Footpath, least_costs, network_of, pick, plain_count, random_walks }
 import ./network { Stage }
 import ./vocabulary { Vocabulary }
 
@@ -23,8 +23,6 @@ data Phrase { start: Int, end: Int, kind: Kind, typos: Int }
 
 // A request, taken as the phrases that lead up to one end of a trip and those of the other.
 data Parse { origin: List<Phrase>, destination: List<Phrase>, parted: Int, misread: Int }
-
-fn pick(edit rng: Rng, texts: [Text]) -> Text { texts[rng.below(texts.size)] }
 
 fn random_world(edit rng: Rng) -> World {
   var stages = List<Stage>()

@@ -1,8 +1,11 @@
 import random { Rng }
+import ./cleaner { clean_words }
 import ./desk { Desk }
 import ./network { Network, Route, Stage, StageId, Walk }
 import ./network_files
+import ./ranking
 import ./readings { Reading }
+import ./vocabulary { Vocabulary }
 
 pub const stages_csv: Str = embed "../sample/stages.csv"
 pub const routes_csv: Str = embed "../sample/routes.csv"
@@ -17,9 +20,11 @@ pub fn sample_with(stages: Str = "", routes: Str = "", walks: Str = "") -> Netwo
   network_files.parse(stages_csv + stages, routes_csv + routes, nicknames_csv, walks_csv + walks)
 }
 
-// Marks each refusal, so that a test sees which replies would set the exit code.
-pub fn replies(network: Network, messages: [Str]) -> Text {
+// Returns the replies to the messages, from a new desk that has first been sent those in `after`.
+// It marks each refusal, so that a test sees which replies would set the exit code.
+pub fn replies(network: Network, messages: [Str], after: [Str] = []) -> Text {
   var desk = Desk(network), lines = List<Text>()
+  for message in after { _ = desk.reply(message) }
   for message in messages {
     reply = desk.reply(message)
     if reply.is_refusal { lines.push("REFUSED") }
@@ -28,6 +33,22 @@ pub fn replies(network: Network, messages: [Str]) -> Text {
 
   lines.join("\n")
 }
+
+pub fn refused(reason: Str) -> Text { "REFUSED\n{reason}" }
+
+// A refusal that leaves a question open.
+pub fn still_asking(reason: Str, choice_count: Int) -> Text {
+  refused("{reason}\n  Or answer with a number from 1 to {choice_count}.")
+}
+
+pub fn fits_several_of(choice_count: Int) -> Text {
+  refused("That fits more than one choice. Please answer with a number from 1 to {choice_count}.")
+}
+
+pub const not_two_stages = "Please name two stages: from where, and to where?"
+pub const no_question = "There's no question to answer. " + not_two_stages
+
+pub fn pick(edit rng: Rng, texts: [Text]) -> Text { texts[rng.below(texts.size)] }
 
 pub fn id_of(network: Network, code: Str) -> StageId {
   at = network.stages.find_where(stage => stage.code == code) else panic("no such stage")
@@ -84,6 +105,12 @@ pub fn trips_of(readings: [Reading], network: Network) -> Text {
   Set.of(trips).keys().sorted().join(", ")
 }
 
+// A test with many requests passes the network's vocabulary, so that it's only made once.
+pub fn best_trips(request: Str, network: Network, known: Vocabulary? = none) -> Text {
+  vocabulary = known else Vocabulary.of(network)
+  trips_of(ranking.best(readings.all(vocabulary, clean_words(request))), network)
+}
+
 // The textbook table for the optimal string alignment distance.
 pub fn plain_count(a: [Char], b: [Char]) -> Int {
   var cost = List.filled_by(a.size + 1, i => List.filled_by(b.size + 1, j => i + j))
@@ -100,7 +127,7 @@ pub fn plain_count(a: [Char], b: [Char]) -> Int {
   cost[a.size][b.size]
 }
 
-// The ticket compares rides by these fields, in this order.
+// Rides are compared by these fields, in this order.
 pub data Effort {
   legs: Int = 0,
   minutes: Int = 0,

@@ -2,23 +2,14 @@
 // model, so they can't share a mistake in the finer rules.
 import printf
 import random { Rng }
-import ./cleaner { clean_words }
 import ./desk { Desk }
-import ./helpers { network_of, stages_named, trips_of }
+import ./helpers { best_trips, network_of, not_two_stages, pick, stages_named }
 import ./network { Network, Route, Stage }
 import ./network_files
-import ./ranking
-import ./readings
 import ./vocabulary { Vocabulary }
-
-fn pick(edit rng: Rng, texts: [Text]) -> Text { texts[rng.below(texts.size)] }
 
 fn random_routes(edit rng: Rng, stage_count: Int) -> List<List<Int>> {
   List.filled_by(4, _ => List.filled_by(3, _ => rng.below(stage_count)))
-}
-
-fn best_trips(network: Network, vocabulary: Vocabulary, request: Str) -> Text {
-  trips_of(ranking.best(readings.all(vocabulary, clean_words(request))), network)
 }
 
 type Role = name | nickname | neighborhood
@@ -60,8 +51,8 @@ test "a place that's only spelled like part of an exact name changes no trip" (s
     there = pick(edit rng, ["karen", "karren"])
     trip = pick(edit rng, [here, "{here} {there}", "{there} {here}", "{here} to {there}"])
     request = pick(edit rng, [trip, "{trip} on {rng.below(4)}"])
-    expect (request, best_trips(with_it, known_with, request))
-      == (request, best_trips(without, known_without, request))
+    expect (request, best_trips(request, with_it, known_with))
+      == (request, best_trips(request, without, known_without))
   }
 }
 
@@ -96,7 +87,7 @@ test "a route never changes a trip between stages with no namesake, wherever it'
       pick(edit rng, [route, "route {route}", "the {route} stage"]),
     )
     request = words.join(" ")
-    expect "{request}: {best_trips(network, vocabulary, request)}" == "{request}: pipeline > karen"
+    expect "{request}: {best_trips(request, network, vocabulary)}" == "{request}: pipeline > karen"
   }
 }
 
@@ -112,8 +103,8 @@ test "a route that nobody mentions changes no trip, even if it's named for a sta
     here = pick(edit rng, ["umoja 1", "umoha 1", "umoja on 1"])
     there = pick(edit rng, ["pipeline", "pipeline estate", "pipeline estat"])
     request = pick(edit rng, ["{here} {there}", "{here} {there} on {rng.below(4)}"])
-    expect (request, best_trips(with_it, known_with, request))
-      == (request, best_trips(without, known_without, request))
+    expect (request, best_trips(request, with_it, known_with))
+      == (request, best_trips(request, without, known_without))
   }
 }
 
@@ -168,8 +159,7 @@ test "a stage that's named before via or then is never lost to a later one" (see
     via = pick(edit rng, ["via", "then", "and then the", "on 1 via", "via 0", "3 via bypass"])
     both = "{typed} {via} {pick(edit rng, ["adams", "adamss", "adams stage"])}"
     request = pick(edit rng, ["kencom to {both}", "kencom from {both}", "{both} to kencom"])
-    expect (request, desk.reply(request).lines)
-      == (request, ["Please name two stages: from where, and to where?"])
+    expect (request, desk.reply(request).lines) == (request, [not_two_stages])
   }
 }
 
@@ -209,7 +199,7 @@ test "no hint swaps a name that's typed exactly and whole for a piece of it" (se
     has_two_exact_stages =
       trip.ends_with("heaven zimerman") or trip.ends_with("heaven stage zimerman")
     expected = if has_two_exact_stages { "piece > heaven" } else { "whole > zimmerman" }
-    expect "{request}: {best_trips(network, vocabulary, request)}" == "{request}: {expected}"
+    expect "{request}: {best_trips(request, network, vocabulary)}" == "{request}: {expected}"
   }
 }
 
@@ -235,8 +225,7 @@ test "a stage with its own neighborhood is refused, unless a to divides them" (s
     (name, home) = (pick(edit rng, [stage.name] + stage.nicknames), stage.neighborhood else "")
     label = pick(edit rng, ["{name} ({home})", "{name} in {home}", "{home} {name}"])
     request = pick(edit rng, [label, "to {label} pls", "3 from {label}", "{label} on 1"])
-    expect (request, desk.reply(request).lines[0])
-      == (request, "Please name two stages: from where, and to where?")
+    expect (request, desk.reply(request).lines[0]) == (request, not_two_stages)
 
     link = pick(edit rng, ["hadi", "from", "pls 2", "on 2"])
     trip =
@@ -335,10 +324,10 @@ test "no route swaps a stage that's named with its own neighborhood for a namesa
     // This is never Pipeline, since "total by pipeline" names a Total with its neighborhood too.
     route = rng.below(3)
     request = pick(edit rng, ["{trip} by {route}", "{trip} by {route} then {rng.below(3)}"])
-    found = best_trips(network, vocabulary, request)
+    found = best_trips(request, network, vocabulary)
     if link == "to" and home != "pipeline" {
       expect "{request}: {found}" == "{request}: {meant}"
-    } else if "{best_trips(network, vocabulary, trip)},".contains("{meant},") {
+    } else if "{best_trips(trip, network, vocabulary)},".contains("{meant},") {
       // The name may be the GPO's neighborhood, or a route's. That can take a question to settle.
       expect "{request}: {found},".contains(" {meant},")
     }

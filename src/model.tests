@@ -2,7 +2,7 @@
 // names are often shared, one letter apart, or the same but for a number.
 import random { Rng }
 import ./desk { Desk }
-import ./helpers { Footpath, minutes_between, network_of, random_walks }
+import ./helpers { Footpath, minutes_between, network_of, pick, random_walks }
 import ./network { Stage }
 
 const names: List<Text> = ["karen", "karan", "ngara", "total"]
@@ -23,8 +23,6 @@ table one_typo_from(typed: Str) -> List<Text> {
 
 data World { stages: List<Stage>, routes: List<List<Int>>, walks: List<Footpath> }
 data Place { name: Text, number: Int?, neighborhood: Text? }
-
-fn pick(edit rng: Rng, texts: [Text]) -> Text { texts[rng.below(texts.size)] }
 
 // No two stages share both a name and a neighborhood, so a printed label says which one is meant.
 fn random_world(edit rng: Rng) -> World {

@@ -1,12 +1,5 @@
-import ./cleaner { clean_words }
-import ./helpers { id_of, network_of, sample, stages_named, trips_of }
+import ./helpers { best_trips, id_of, network_of, sample, stages_named }
 import ./network { Network, Stage }
-import ./readings
-import ./vocabulary { Vocabulary }
-
-fn best_trips(request: Str, network: Network) -> Text {
-  trips_of(best(readings.all(Vocabulary.of(network), clean_words(request))), network)
-}
 
 test "an exact split beats a misspelled one" {
   network = stages_named(["Ruai", "Ruai Bypas", "Bypass Kamakis", "Kamakis"])

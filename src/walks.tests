@@ -1,10 +1,10 @@
-// The cases from the ticket that added walks, and others like them.
+// Rides with walks, and limits on walking.
 import ./desk { Desk }
-import ./helpers { replies }
+import ./helpers { no_question, not_two_stages, refused, replies, still_asking }
 import ./network { Network }
 import ./network_files
 
-const town_walks = """
+const downtown_walks = """
   from,to,minutes
   kencom,railways,8
   odeon,kencom,5
@@ -12,7 +12,7 @@ const town_walks = """
   westlands,arboretum,15
   """
 
-fn town(walks_csv: Str? = town_walks) -> Network {
+fn downtown(walks_csv: Str? = downtown_walks) -> Network {
   network_files.parse(
     stages_csv: """
       id,name,neighborhood
@@ -51,8 +51,8 @@ const rongai_with_a_walk = """
   """
 
 test "walks may come before, between or after matatus, or alone" {
-  expect replies(town(), ["kencom to rongai"]) == rongai_with_a_walk
-  expect replies(town(), ["rongai to kangemi", "karen to kencom", "kencom to gpo on 7c"]) == """
+  expect replies(downtown(), ["kencom to rongai"]) == rongai_with_a_walk
+  expect replies(downtown(), ["rongai to kangemi", "karen to kencom", "kencom to gpo on 7c"]) == """
     Rongai to Kangemi, 1 change, 13 min walk
       Take the 125 towards Railways: Rongai to Railways (CBD), 1 stop
       Walk from Railways (CBD) to Kencom (CBD), 8 min
@@ -67,14 +67,14 @@ test "walks may come before, between or after matatus, or alone" {
 }
 
 test "a walk isn't taken just to save stops" {
-  expect replies(town(), ["kencom to community"]) == """
+  expect replies(downtown(), ["kencom to community"]) == """
     Kencom (CBD) to Community (Upper Hill), direct
       Take the 7C towards Community: Kencom (CBD) to Community (Upper Hill), 2 stops
     """
 }
 
 test "a ride's walks add up to at most 20 minutes" {
-  expect replies(town(), ["railways to arboretum"]) == """
+  expect replies(downtown(), ["railways to arboretum"]) == """
     Railways (CBD) to Arboretum (Kileleshwa), 2 changes, 20 min walk
       Take the 111 towards Karen: Railways (CBD) to Community (Upper Hill), 1 stop
       Take the 7C towards Kencom: Community (Upper Hill) to Kencom (CBD), 1 stop
@@ -83,7 +83,7 @@ test "a ride's walks add up to at most 20 minutes" {
       Walk from Westlands to Arboretum (Kileleshwa), 15 min
     """
 
-  expect replies(town("from,to,minutes\nkencom,gpo,21\n"), ["kencom to gpo"])
+  expect replies(downtown("from,to,minutes\nkencom,gpo,21\n"), ["kencom to gpo"])
     .starts_with("Kencom (CBD) to GPO (CBD), direct\n")
 }
 
@@ -125,7 +125,7 @@ test "the fewest minutes come first, then mentioned routes, then stops, and then
 }
 
 test "choices are listed by matatus and then by minutes, and name each walk" {
-  expect replies(town(), ["town to rongai"]) == """
+  expect replies(downtown(), ["town to rongai"]) == """
     Which stage did you mean to start from?
       1. Railways (CBD), by 125
       2. Kencom (CBD), by 8 min walk then 125
@@ -141,7 +141,7 @@ const rongai_without_walking = """
   """
 
 test "the lowest limit in a request counts, and holds for that request alone" {
-  var desk = Desk(town())
+  var desk = Desk(downtown())
   for (message, expected) in [
     ("kencom to rongai, no walking", rongai_without_walking),
     ("Walk 8min from kencom to rongai", rongai_with_a_walk),
@@ -151,7 +151,7 @@ test "the lowest limit in a request counts, and holds for that request alone" {
     expect desk.reply(message).lines.join("\n") == expected
   }
 
-  expect replies(town(), ["kencom hadi gpo bila kutembea"]) == """
+  expect replies(downtown(), ["kencom hadi gpo bila kutembea"]) == """
     Kencom (CBD) to GPO (CBD), direct
       Take the 7C towards Community: Kencom (CBD) to GPO (CBD), 1 stop
     """
@@ -159,7 +159,7 @@ test "the lowest limit in a request counts, and holds for that request alone" {
 
 test "a limit may be above the usual one" {
   limit = each("28", "99999999999999999999")
-  expect replies(town(), ["railways to arboretum walk {limit} min"]) == """
+  expect replies(downtown(), ["railways to arboretum walk {limit} min"]) == """
     Railways (CBD) to Arboretum (Kileleshwa), direct, 28 min walk
       Walk from Railways (CBD) to Kencom (CBD), 8 min
       Walk from Kencom (CBD) to Odeon (CBD), 5 min
@@ -169,26 +169,24 @@ test "a limit may be above the usual one" {
 }
 
 test "a limit changes nothing if no walks are listed" {
-  expect replies(town(none), ["kencom to rongai walk 60 min"]) == rongai_without_walking
-  expect replies(town(none), ["kencom to odeon no walking"])
+  expect replies(downtown(none), ["kencom to rongai walk 60 min"]) == rongai_without_walking
+  expect replies(downtown(none), ["kencom to odeon no walking"])
     == "REFUSED\nNo listed routes go from Kencom (CBD) to Odeon (CBD)."
 }
 
-const not_two_stages = "REFUSED\nPlease name two stages: from where, and to where?"
-
 test "a limit is refused by itself, or with the number of a choice that walks too far" {
-  (message, refusal) = each(
+  (message, reason) = each(
     ("no walking", not_two_stages),
     ("walk 1 min", not_two_stages),
-    ("3 no walking", "REFUSED\nI don't know \"3\"."),
+    ("3 no walking", `I don't know "3".`),
   )
 
-  expect replies(town(), ["town to rongai", message, "2"])
-    .ends_with("\n{refusal}\n  Or answer with a number from 1 to 3.\n{rongai_with_a_walk}")
+  expect replies(downtown(), ["town to rongai", message, "2"])
+    .ends_with("\n{still_asking(reason, 3)}\n{rongai_with_a_walk}")
 }
 
 test "a limit rules out readings, and holds for the choices" {
-  expect replies(town(), ["town to kangemi no walking", "town to gpo walk 7 min", "3"]) == """
+  expect replies(downtown(), ["town to kangemi no walking", "town to gpo walk 7 min", "3"]) == """
     Odeon (CBD) to Kangemi, direct
       Take the 23 towards Kangemi: Odeon (CBD) to Kangemi, 2 stops
     Which stage did you mean to start from?
@@ -233,7 +231,7 @@ test "a limit's words mean nothing else, and divide the words on either side" {
     """
 
   label = each("Total (Westlands) walk 2 min", "total walk 2 min westlands")
-  expect replies(kilimani(), [label]) == not_two_stages
+  expect replies(kilimani(), [label]) == refused(not_two_stages)
 }
 
 test "unknown words are reported without the limits among them" {
@@ -253,7 +251,7 @@ test "outside a limit, its words may be part of a name" {
 }
 
 test "a trip that's too far is told the least walking that any ride takes" {
-  expect replies(town(), ["railways to arboretum walk 19 min", "kencom to ruai"]) == """
+  expect replies(downtown(), ["railways to arboretum walk 19 min", "kencom to ruai"]) == """
     REFUSED
     Railways (CBD) to Arboretum (Kileleshwa) needs 20 min of walking. To allow that, ask with "walk 20 min".
     REFUSED
@@ -262,12 +260,13 @@ test "a trip that's too far is told the least walking that any ride takes" {
 }
 
 test "a trip that's too far closes the question" {
-  expect replies(town(), ["town to rongai", "kencom to odeon no walking", "1"]).lines()[4..] == [
-    "REFUSED",
-    `Kencom (CBD) to Odeon (CBD) needs 5 min of walking. To allow that, ask with "walk 5 min".`,
-    "REFUSED",
-    "There's no question to answer. Please name two stages: from where, and to where?",
-  ]
+  expect replies(downtown(), ["town to rongai", "kencom to odeon no walking", "1"]).lines()[4..]
+    == [
+      "REFUSED",
+      `Kencom (CBD) to Odeon (CBD) needs 5 min of walking. To allow that, ask with "walk 5 min".`,
+      "REFUSED",
+      no_question,
+    ]
 }
 
 test "each best reading gets its own sentence" {
