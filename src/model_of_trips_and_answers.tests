@@ -1,6 +1,7 @@
-// Compares the desk with a model that tries every way to divide a request into phrases. The names
-// have several words and overlap, so it's often unclear where the origin ends. The model follows
-// NOTES.md, and takes nothing from the program but the cleaner and the built-in words.
+// Compares the desk with a model of trips, and then with a model of answers. Both try every way to
+// divide a message into phrases. The names have several words and overlap, so it's often unclear
+// where the origin ends. The models follow README.md and NOTES.md, and take nothing from the
+// program but the cleaner and the built-in words.
 import random { Rng }
 import ./cleaner { Word, clean_words }
 import ./desk { Desk, Reply }

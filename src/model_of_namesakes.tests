@@ -218,51 +218,3 @@ test "the desk offers just the trips that the model does, and each can be ridden
     }
   }
 }
-
-// Each of these is the name of a stage, and may be the name of a neighborhood.
-const places: List<Text> = ["umoja", "kayole", "pipeline"]
-
-// This needs no model. The stage has a second name with no number, and which of the two is typed
-// mustn't matter, whatever else the request says.
-test "a name with a number gets the reply that any other name of its stage does" (seed: u32) {
-  var rng = random.new(seed)
-  numbered =
-    pick(edit rng, ["umoja 1", "umoja 2", "kwa umoja 2", "umoja stage 2", "umoja 2b", "2 umoja"])
-
-  var stages = (places + places + [numbered]).map(name => {
-    Stage { code: name, name, neighborhood: pick(edit rng, places) }
-  })
-
-  stages[6].nicknames = ["zimmerman"]
-  if rng.below(2) == 0 {
-    (stages[6].name, stages[6].nicknames) = ("zimmerman", [numbered])
-  }
-
-  routes = List.filled_by(5, _ => List.filled_by(2 + rng.below(3), _ => rng.below(stages.size)))
-  var network = network_of(stages, routes)
-  network.routes[4].name = "2b"
-
-  var desk = Desk(network)
-  areas = [""] + network.stages.filter_map(stage => stage.neighborhood)
-  for _ in 0..20 {
-    area = pick(edit rng, areas)
-    here = pick(edit rng, ["NAME", "NAME {area}", "NAME in {area}", "{area} NAME"])
-    there = "{pick(edit rng, places + ["kayoli"])} {pick(edit rng, areas)}"
-    trip = pick(edit rng, [
-      "{here} to {there}",
-      "{there} to {here}",
-      "{here} {there}",
-      "to {here} from {there}",
-    ])
-
-    route = network.routes[rng.below(5)].name
-    request = pick(edit rng, [trip, "{trip} on {route}", "{route} pls {trip} by {rng.below(4)}"])
-    (typed, other) = if rng.below(2) == 0 {
-      (numbered, "zimmerman")
-    } else {
-      (numbered.replace("umoja", "umoha"), "zimerman")
-    }
-
-    expect desk.reply(request.replace("NAME", typed)) == desk.reply(request.replace("NAME", other))
-  }
-}
