@@ -251,6 +251,15 @@ test "a misspelled answer that may not pick its choice isn't a trip either" {
   ])
 }
 
+test "a misspelled answer picks its choice if it has no other stage's exact name" {
+  expect replies(kahawa_sukari(), ["kahwa sukari", "kahawa sukri"], after: ["total to odeon"])
+    == """
+      {still_asking(not_two_stages, 3)}
+      Total (Kahawa Sukari) to Odeon (CBD), direct
+        Take the 44 towards Odeon: Total (Kahawa Sukari) to Odeon (CBD), 3 stops
+      """
+}
+
 // Choice 1 is by the 2, and choice 2 is by the 1.
 fn crossed_numbers() -> Network {
   network_files.parse(
@@ -282,6 +291,21 @@ test "a route's letter isn't filler around a choice's number" {
   // This may be route 2 as well.
   network.routes[2].name = "A2"
   expect replies(network, ["A2"], after: ["shell to gpo"]) == fits_several_of(3)
+}
+
+test "one question tells a 2 from route 2 and route 2A" {
+  var network = crossed_numbers()
+  network.routes[2].name = "2A"
+  expect replies(network, ["2A pls", "take 2", "gari 2", "4"], after: ["shell to gpo"]) == """
+    Shell (Juja) to GPO, direct
+      Take the 2A towards GPO: Shell (Juja) to GPO, 1 stop
+    Shell (Ruiru) to GPO, direct
+      Take the 1 towards GPO: Shell (Ruiru) to GPO, 1 stop
+    Shell (Ruaka) to GPO, direct
+      Take the 2 towards GPO: Shell (Ruaka) to GPO, 1 stop
+    REFUSED
+    Please answer with a number from 1 to 3.
+    """
 }
 
 test "a choice's number with filler around it is that choice, and not the route" {
@@ -363,6 +387,14 @@ test "a neighborhood doesn't swap an exact name for a piece of it" {
   expect picked(stages, ["k", "c"], "kwa chief") == fits_several_of(2)
 }
 
+test "a neighborhood doesn't swap an exact name that ends in filler" {
+  stages = ["s,Chief Stage,Ruaka", "c,Chief,Ruai"]
+  expect picked(stages, ["s", "c"], "chief stage ruai") == still_asking(not_two_stages, 2)
+  expect picked(stages, ["s", "c"], "chief stage") == fits_several_of(2)
+  expect picked(stages, ["s", "c"], "chief stage ruaka") == "Chief Stage (Ruaka)"
+  expect picked(stages, ["s", "c"], "chief ruai") == "Chief (Ruai)"
+}
+
 test "an exact trip isn't given up for an answer that only has a piece of its stage's name" {
   stages = ["k,Kwa Chief,Kayole", "c,Chief,Ruai", "r,Ruai,Ruai"]
   expect picked(stages, ["k", "c"], "kwa chief ruai")
@@ -396,6 +428,12 @@ test "a choice's number doesn't overrun a limit that's typed with it" {
     replies(sample_with(), ["1", "2"], after: ["total to kangemi"]),
     still_asking(not_two_stages, 2),
   ])
+}
+
+test "a number that's refused for its limit can be typed again with another" {
+  answers = ["2 no walking", "1 no walking", "2 walk 5 min"]
+  expect replies(namesakes(), answers, after: ["total to kangemi"])
+    == lines([still_asking(not_two_stages, 2), from_westlands, from_hurlingham])
 }
 
 // The Shell in Ruaka is two matatus from the GPO, or a long walk and one.

@@ -40,6 +40,11 @@ test "an arrow straight after a word for from or to is only punctuation" {
     """
 }
 
+test "a stage that's named like a word for to loses the arrow after it" {
+  network = network_of(stages_named(["Mpaka", "Kencom"]).stages, [[0, 1, 0]])
+  expect replies(network, ["Mpaka <- Kencom"]).starts_with("Mpaka to Kencom, ")
+}
+
 test "an arrow after a 2 is still a word" {
   network = network_of(stages_named(["Umoja 2", "Kencom"]).stages, [[0, 1, 0]])
   expect replies(network, ["to umoja 2 -> kencom"]).starts_with("Umoja 2 to Kencom, ")

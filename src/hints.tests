@@ -66,6 +66,23 @@ test "a route doesn't swap a stage that's named with its neighborhood for a name
     """
 }
 
+test "a route never beats the neighborhood that's named, though it may tie with it" {
+  network = sample_with(
+    stages: "shell-u,Shell,Umoja\nshell-u2,Shell,Umoja 2\n",
+    routes: "35,shell-u kencom\n60,shell-u2 shell-u\n",
+  )
+
+  requests = ["Shell (Umoja 2) to Kencom by 35", "Total (Westlands) Museum Hill by 46"]
+  expect replies(network, requests) == """
+    Shell (Umoja 2) to Kencom (CBD), 1 change
+      Take the 60 towards Shell: Shell (Umoja 2) to Shell (Umoja), 1 stop
+      Take the 35 towards Kencom: Shell (Umoja) to Kencom (CBD), 1 stop
+    Which stage did you mean to start from?
+      1. Total (Westlands), by 23
+      2. Total (Hurlingham), by 46 then 48
+    """
+}
+
 test "a route still chooses among namesakes that fit the neighborhoods equally well" {
   expect replies(sample_with(), ["town cbd to karen by 111", "total to kangemi by 23"]) == """
     Railways (CBD) to Karen, direct

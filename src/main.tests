@@ -36,6 +36,37 @@ test "a question is printed before the command waits for its answer" with scenar
   })
 }
 
+test "lines of input are cleaned, and blank ones leave the question open" with scenarios {
+  with_tool(() => {
+    write_file(
+      "net/stages.csv",
+      """
+        id,name,neighborhood
+        upper,Shell,Ruaka
+        lower,Shell,Ruaka
+        g,Gĩthũrai,Githurai
+        n,Ng'ando,
+        """,
+    )
+    write_file("net/routes.csv", "route,stages\n45,upper lower g n\n")
+    write_file("net/nicknames.csv", "nickname,stage\n")
+
+    input = "ＳＨＥＬＬ hadi githurai\n\n  \n2\nngando kutoka GITHURAI\n"
+    expect run_command("net", input: input) == CommandResult {
+      stdout: """
+        Which stage did you mean to start from?
+          1. Shell (Ruaka) [upper], by 45
+          2. Shell (Ruaka) [lower], by 45
+        Shell (Ruaka) [lower] to Gĩthũrai, direct
+          Take the 45 towards Ng'ando: Shell (Ruaka) [lower] to Gĩthũrai, 1 stop
+        Gĩthũrai to Ng'ando, direct
+          Take the 45 towards Ng'ando: Gĩthũrai to Ng'ando, 1 stop
+
+        """,
+    }
+  })
+}
+
 test "a refusal sets the exit code, and later requests are still answered" with scenarios {
   with_tool(() => {
     expect run_command("net 'odeon to mombasa' 'odeon to ngara'")
@@ -68,6 +99,16 @@ test "a missing or bad file stops the command" with scenarios {
     expect run_command("net 'odeon ngara'") == CommandResult {
       exit_code: 2,
       stderr: "which-stage: routes.csv: line 2: no stage has the id \"thika\"\n",
+    }
+  })
+}
+
+test "two stages with one id stop the command" with scenarios {
+  with_tool(() => {
+    write_file("net/stages.csv", "id,name,neighborhood\nk,Kencom,CBD\nk,Karen,Karen\n")
+    expect run_command("net 'kencom to karen'") == CommandResult {
+      exit_code: 2,
+      stderr: "which-stage: stages.csv: line 3: two stages have the id \"k\"\n",
     }
   })
 }

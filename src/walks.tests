@@ -124,6 +124,40 @@ test "the fewest minutes come first, then mentioned routes, then stops, and then
     """
 }
 
+test "of two ways that take as many minutes, the one with fewer walks wins" {
+  network = network_files.parse(
+    stages_csv: """
+      id,name,neighborhood
+      ngara,Ngara,
+      guru,Guru Nanak,
+      fig,Fig Tree,
+      park,Park Road,
+      pangani,Pangani,
+      roysambu,Roysambu,
+      """,
+    routes_csv: "route,stages\n45,pangani roysambu\n",
+    nicknames_csv: "nickname,stage\n",
+    walks_csv: """
+      from,to,minutes
+      ngara,guru,1
+      guru,fig,1
+      fig,pangani,8
+      ngara,park,5
+      park,pangani,5
+      """,
+  )
+
+  expect replies(network, ["ngara to roysambu", "pangani to ngara"]) == """
+    Ngara to Roysambu, direct, 10 min walk
+      Walk from Ngara to Park Road, 5 min
+      Walk from Park Road to Pangani, 5 min
+      Take the 45 towards Roysambu: Pangani to Roysambu, 1 stop
+    Pangani to Ngara, 10 min walk
+      Walk from Pangani to Park Road, 5 min
+      Walk from Park Road to Ngara, 5 min
+    """
+}
+
 test "choices are listed by matatus and then by minutes, and name each walk" {
   expect replies(downtown(), ["town to rongai"]) == """
     Which stage did you mean to start from?
