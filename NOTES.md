@@ -32,7 +32,7 @@ Where they clash, rule 1 outranks rule 7, and rules 6 and 10 outrank rule 3.
   name is forgiven no typo if it has up to 3 characters, one up to 7, and two beyond that. A missing
   or extra space is a typo. A name's numbers have to be right, and so does a route's name.
 - **Unknown words.** Every word has to be in a name, a neighborhood or a route, or be one of the
-  built-in words in src/vocabulary.stet. Any other is reported, and never skipped.
+  built-in words in src/built_in.stet. Any other is reported, and never skipped.
 - **Direction.** The origin comes first, unless the second stage follows a word for "from". If only
   the first follows a word for "to", both directions are readings. A "2" before a stage may be "to",
   except after a word for "from".

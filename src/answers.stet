@@ -1,9 +1,10 @@
 // Decides which of a question's choices an answer in words means.
+import ./built_in { is_link }
 import ./cleaner { Word }
 import ./network { Network, StageId }
 import ./readings { Reading, Subject }
 import ./rides { Ride, Step, destination_of, matatus_of, minutes_of, origin_of }
-import ./vocabulary { Meaning, Vocabulary, is_link }
+import ./vocabulary { Meaning, Vocabulary }
 import ./wording { Doubt }
 
 pub type Fit = one(Ride) | several | nothing

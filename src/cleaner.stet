@@ -1,5 +1,5 @@
 // Turns what people type into plain words. cleaner.py answers the port, with Python's unicodedata.
-import ./vocabulary { is_direction }
+import ./built_in { is_direction }
 
 pub type Word = Text where not it.is_empty() and not it.has(' ')
 

@@ -3,6 +3,7 @@
 // A request has two halves, and each names one stage, perhaps after a word such as "from" or "to".
 // A neighborhood may come before or after its stage, and routes and filler anywhere. Every word has
 // to be accounted for, since one that's skipped could be what tells Kenyatta from Kenyatta Market.
+import ./built_in { is_plain_filler }
 import ./cleaner { Word }
 import ./network { StageId }
 import ./ranking { exact_ends }

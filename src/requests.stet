@@ -1,11 +1,11 @@
 // Finds the limit on walking in a request, and sets it apart from the words that name the trip.
+import ./built_in { limit_mark }
 import ./cleaner { Word }
-import ./vocabulary { limit_mark }
 
 const usual_limit = 20
 
 // `limit` is the most minutes that a ride's walks may add up to. In `words`, each phrase that sets
-// one has become the vocabulary's mark. Dropping it would join the words on either side.
+// one has become `limit_mark`. Dropping it would join the words on either side.
 pub data Request { words: List<Word>, limit: Int } where limit >= 0
 
 pub fn Request.sets_a_limit(self) -> Bool { @words.has(limit_mark) }

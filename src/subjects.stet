@@ -7,12 +7,11 @@ pub data Subject { meaning: Meaning, typos: Int, hides_a_name: Bool }
 // Returns the message's number, if the rest is plain filler and no name is spelled exactly.
 pub fn polite_number(vocabulary: Vocabulary, words: [Word]) -> Int? {
   claim if result is some(number) {
-    (any word in words { parsed_int(word) == number }) and every word in words {
-      parsed_int(word) == number or vocabulary.is_plain_filler(word)
-    }
+    (any word in words { parsed_int(word) == number })
+      and every word in words { parsed_int(word) == number or is_plain_filler(word) }
   }
 
-  [digits] = words.filter(word => not vocabulary.is_plain_filler(word)) else return none
+  [digits] = words.filter(word => not is_plain_filler(word)) else return none
   number = try digits.to_int()
   exact = mentions(vocabulary, words).filter(one => one.found.typos == 0)
   if exact.any(one => one.is_place() or one.is_lettered_route(words)) { none } else { number }

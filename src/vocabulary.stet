@@ -1,4 +1,5 @@
 // Everything that a phrase in a request can mean, and the misspellings that are forgiven.
+import ./built_in { Role }
 import ./cleaner
 import ./network { Network, Route, Stage, StageId }
 import ./typos
@@ -20,31 +21,15 @@ pub type Meaning =
 // match.
 pub data Match { meaning: Meaning, typos: Int }
 
-// These are in English, Swahili and Sheng, and are spelled as the cleaner leaves them.
-const from_words = "from frm kutoka toka natoka niko"
-const to_words = "to till until towards hadi mpaka kwenda kuenda naenda"
-const via_words = "via then"
-const filler_words = """
-  a am an and at bus by can do get go going hello hey hi how i im in is mat matatu me near need no
-  number on please pls plz ride route stage stop take thanks the want way what which
-  asante gani gari kwa na namba nataka ni niaje pale sasa tafadhali ya
-  """
-
-// These are filler too, but a number beside one may be a route, as it is in "take the 2".
-const route_words = "route by on the bus mat matatu gari"
-
-pub fn is_direction(word: Str) -> Bool {
-  from_words.words().has(word) or to_words.words().has(word)
+table meaning_of(role: Role) -> Meaning {
+  :from                              => :direction(:from)
+  :to                                => :direction(:to)
+  :short_to                          => :short_to
+  :via                               => :via
+  :filler or :route_filler or :limit => :filler
 }
 
-// True if it's a word for "from", "to" or "via".
-pub fn is_link(word: Str) -> Bool { is_direction(word) or via_words.words().has(word) }
-
 const max_typos = 2
-
-// Filler that stands for a limit on walking. No clean name has a "#", and this has more of them
-// than typos are forgiven, so it's never part of a name.
-pub const limit_mark = "###"
 
 // In a very short name, such as GPO, one letter is enough to make another word.
 table typos_forgiven(name_length: Size) -> Int {
@@ -103,12 +88,7 @@ fn Vocabulary.of_clean(network: Network, clean: Map<Text, Text>) -> Vocabulary {
   claim result.knows_just(network.stages, clean)
 
   var vocabulary = Vocabulary {}
-  for word in from_words.words() { vocabulary.add(word, :direction(:from)) }
-  for word in to_words.words() { vocabulary.add(word, :direction(:to)) }
-  vocabulary.add("2", :short_to)
-  for word in via_words.words() { vocabulary.add(word, :via) }
-  for word in filler_words.words() { vocabulary.add(word, :filler) }
-  vocabulary.add(limit_mark, :filler)
+  for word, role in built_in.roles { vocabulary.add(word, meaning_of(role)) }
 
   // This step only makes the proof quicker.
   prove every id: StageId {
@@ -201,13 +181,6 @@ pub fn Vocabulary.is_named(self, position: Size, route: Str) -> Bool {
 
 // Returns the position in the network of each direction and branch of the route.
 pub fn Vocabulary.positions_of(self, route: Str) -> [Size] { @routes_named[route] }
-
-// True if the word is filler that says nothing about a number beside it.
-pub fn Vocabulary.is_plain_filler(self, word: Str) -> Bool {
-  @meanings.get(word) is some(known)
-    and known.any(meaning => meaning is :via | :filler)
-    and not route_words.words().has(word)
-}
 
 // No phrase with more words than this matches anything. Each typo could be a stray space.
 pub fn Vocabulary.longest_phrase(self) -> Int { @most_words + max_typos }

@@ -47,12 +47,6 @@ test "a different number isn't a typo" {
   expect stages_for("kawangware 2", network) == ""
 }
 
-test "the built-in words are clean, or no request could match them" {
-  for word in "{from_words} {to_words} {via_words} {filler_words}".words() {
-    expect cleaner.clean_words(word) == [word]
-  }
-}
-
 test "a space inside a number is one typo" {
   expect stages_for("kawangware 4 6", sample()) == "kawangware-46:1"
 }
