@@ -130,15 +130,6 @@ spec fn is_match_for(found: Match, end: End) -> Bool {
   found.meaning == :stage(end.stage) and found.typos == end.typos
 }
 
-// The name is a misspelled stage's, and has some of the neighborhood's words but not all of them.
-spec fn breaks_up(name: Mention, area: Mention) -> Bool {
-  name.is_stage()
-    and name.found.typos > 0
-    and area.found.meaning is :neighborhood(_)
-    and name.overlaps(area)
-    and not (name.start <= area.start and area.end <= name.end)
-}
-
 // The first `size` words are one stage's exact name, and others that needn't name any place.
 spec fn may_be_one_name(known: [Mention], size: Int) -> Bool {
   any name in known {

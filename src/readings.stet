@@ -5,9 +5,10 @@
 // to be accounted for, since one that's skipped could be what tells Kenyatta from Kenyatta Market.
 import ./built_in { is_plain_filler }
 import ./cleaner { Word }
+import ./mentions { Mention, are_in_order, has_number, route_stubs, words_of }
 import ./network { StageId }
 import ./ranking { exact_ends }
-import ./vocabulary { Direction, Match, Meaning, Vocabulary, word_count }
+import ./vocabulary { Direction, Match, Meaning, Vocabulary }
 
 part grammar, subjects, proofs/readings
 
@@ -36,14 +37,6 @@ pub fn Reading.typos(self) -> Int { @origin.typos + @destination.typos + @neighb
 fn Reading.exact_stages(self) -> Int {
   (if @origin.typos == 0 { 1 } else { 0 }) + (if @destination.typos == 0 { 1 } else { 0 })
 }
-
-// A known phrase, which is the request's words from `start` up to `end`.
-data Mention { start: Size, end: Size, found: Match }
-
-fn Mention.has(self, at: Int) -> Bool { @start <= at < @end }
-fn Mention.overlaps(self, other: Mention) -> Bool { @start < other.end and other.start < @end }
-fn Mention.is_stage(self) -> Bool { @found.meaning is :stage(_) }
-fn Mention.is_place(self) -> Bool { @found.meaning is :stage(_) | :neighborhood(_) }
 
 // The words from `start` up to `end` match a stage's name, which is exact or has a number in it.
 data WholeName { start: Size, end: Size, typos: Int }
@@ -75,7 +68,7 @@ data Flaws { is_fragment: Bool, is_misreading: Bool, via: Size?, name_end: Size?
 data Candidates { trips: List<Reading>, lone_typos: Int? }
 
 pub fn all(vocabulary: Vocabulary, words: [Word]) -> List<Reading> {
-  spec known = mentions(vocabulary, words)
+  spec known = mentions.find(vocabulary, words)
 
   // One stage with its own neighborhood is never read as a trip.
   claim if is_stage_and_home(vocabulary, known, words.size) { result.is_empty() }
@@ -106,7 +99,7 @@ pub fn all(vocabulary: Vocabulary, words: [Word]) -> List<Reading> {
     is_mentioned(known, reading.origin) and is_mentioned(known, reading.destination)
   }
 
-  noticed = mentions(vocabulary, words)
+  noticed = mentions.find(vocabulary, words)
   if is_one_label(vocabulary, noticed, words.size) { return [] }
 
   found = candidates(vocabulary, words, noticed)
@@ -176,8 +169,8 @@ fn is_one_label(vocabulary: Vocabulary, known: [Mention], size: Size) -> Bool {
         not (is_label(vocabulary, known, first, one) and are_alone(known, size, first, one))
       }
 
-      if first.is_alone_with(second, known, spare, size)
-          and first.makes_a_label_with(second, vocabulary, known) {
+      if stand_alone(first, second, known, spare, size)
+          and make_a_label(vocabulary, known, first, second) {
         return true
       }
     }
@@ -187,47 +180,43 @@ fn is_one_label(vocabulary: Vocabulary, known: [Mention], size: Size) -> Bool {
 }
 
 // `spare` has the words that may name no place, and are in no exact one.
-fn Mention.is_alone_with(
-  self,
-  later: Mention,
+fn stand_alone(
+  first: Mention,
+  second: Mention,
   known: [Mention],
   spare: Set<Int>,
   size: Size,
 ) -> Bool {
-  proved require @start < @end <= size and later.start < later.end <= size
+  proved require first.start < first.end <= size and second.start < second.end <= size
   proved require every at: Int {
     spare.has(at) == (is_in_no_place(known, at) and not is_in_exact_place(known, at))
   }
 
-  claim result == are_alone(known, size, self, later)
+  claim result == are_alone(known, size, first, second)
 
-  @end <= later.start
-    and are_all_spare(spare, later.end, size)
-    and are_all_spare(spare, @end, later.start)
-    and are_all_spare(spare, 0, @start)
+  first.end <= second.start
+    and are_all_spare(spare, second.end, size)
+    and are_all_spare(spare, first.end, second.start)
+    and are_all_spare(spare, 0, first.start)
     and not known.any(link => {
-      link.found.meaning is :direction(_) | :short_to and @end <= link.start < later.start
+      link.found.meaning is :direction(_) | :short_to and first.end <= link.start < second.start
     })
     // "Ya ya" is filler, but it's also a misspelled Yaya.
     and not known.any(
-      other => other.is_place() and not @overlaps(other) and not later.overlaps(other)
+      other => other.is_place() and not first.overlaps(other) and not second.overlaps(other)
     )
 }
 
-fn Mention.makes_a_label_with(
-  self,
-  later: Mention,
-  vocabulary: Vocabulary,
-  known: [Mention],
-) -> Bool {
-  claim if @found.typos == 0 and later.found.typos == 0 {
-    result == is_label(vocabulary, known, self, later)
+fn make_a_label(vocabulary: Vocabulary, known: [Mention], first: Mention, second: Mention) -> Bool {
+  claim if first.found.typos == 0 and second.found.typos == 0 {
+    result == is_label(vocabulary, known, first, second)
   }
 
-  match (@found.meaning, later.found.meaning) {
+  match (first.found.meaning, second.found.meaning) {
     (:stage(stage), :neighborhood(name)) => vocabulary.is_in(stage, name)
     (:neighborhood(name), :stage(stage)) => {
-      vocabulary.is_in(stage, name) and not (@via_after(known) is some(via) and via < later.start)
+      vocabulary.is_in(stage, name)
+        and not (first.via_after(known) is some(via) and via < second.start)
     }
     else => false
   }
@@ -316,10 +305,10 @@ fn finished_drafts(words: [Word], known: [Mention]) -> List<Draft> {
     if drafts[mention.start].is_empty() { continue }
 
     flaws = Flaws {
-      is_fragment: names.any(name => mention.lacks_number_of(name, words)),
+      is_fragment: names.any(name => name.loses_its_number_in(mention, words)),
       is_misreading: mention.found.typos > 0 and mention.has_any(exact_words),
       via: mention.via_after(known),
-      name_end: names.filter(name => mention.cuts_short(name)).map(name => name.end).max(),
+      name_end: names.filter(name => name.is_cut_short_by(mention)).map(name => name.end).max(),
     }
 
     extend(drafts[mention.start].keys(), mention, flaws, edit drafts[mention.end])
@@ -516,11 +505,11 @@ pub type Obstacle =
   | not_two_stages
 
 pub fn obstacle(vocabulary: Vocabulary, words: [Word]) -> Obstacle {
-  claim if is_stage_and_home(vocabulary, mentions(vocabulary, words), words.size) {
+  claim if is_stage_and_home(vocabulary, mentions.find(vocabulary, words), words.size) {
     result is :not_two_stages
   }
 
-  known = mentions(vocabulary, words)
+  known = mentions.find(vocabulary, words)
   if is_one_label(vocabulary, known, words.size) { return :not_two_stages }
 
   unknown = unknown_phrases(words, known)
@@ -564,141 +553,6 @@ fn unknown_phrases(words: [Word], known: [Mention]) -> List<Text> {
   unknown
 }
 
-// Returns them in order of where they start.
-fn mentions(vocabulary: Vocabulary, words: [Word]) -> List<Mention> {
-  claim are_in_order(result, words.size)
-
-  // A mention has no typos just if its words are spelled exactly.
-  claim every mention in result { is_counted_right(vocabulary, words, mention) }
-
-  // No exact phrase is missed, however long it is, unless it's a route.
-  claim every mention: Mention {
-    if is_exact(vocabulary, words, mention) and mention.found.meaning is not :route(_) {
-      result.has(mention)
-    }
-  }
-
-  // No trip or answer can break up a neighborhood's exact name to make a misspelled stage, since
-  // they only have these phrases to choose from.
-  claim every name in result {
-    every area: Mention {
-      if is_exact(vocabulary, words, area) { not breaks_up(name, area) }
-    }
-  }
-
-  var all_found = List<Mention>()
-  for start in 0..words.size {
-    invariant are_in_order(all_found, words.size) and every one in all_found { one.start < start }
-    invariant every one: Mention {
-      if one.start < start and is_exact(vocabulary, words, one) { all_found.has(one) }
-    }
-
-    all_found.append(mentions_at(vocabulary, words, start))
-  }
-
-  known = with_whole_neighborhoods(all_found)
-
-  // 17A isn't also the 17 and the word "a".
-  stubs = route_stubs(words, known)
-  known.filter(one => one.found.meaning is not :route(_) or not stubs.has((one.start, one.end)))
-}
-
-// Leaves out each misspelled stage that begins or ends inside a neighborhood's exact name. The
-// "west" in Kahawa West isn't a misspelled Westi.
-fn with_whole_neighborhoods(known: [Mention]) -> List<Mention> {
-  // These are the words of each such name but its first. A phrase's `end` is the word after it.
-  areas = known.filter(one => one.found is Match { meaning: :neighborhood(_), typos: 0 })
-  later_words = words_of(areas.map(area => Mention { ..area, start: area.start + 1 }))
-  known.filter(one => {
-    is_misspelled_stage = one.is_stage() and one.found.typos > 0
-    not (is_misspelled_stage and (later_words.has(one.start) or later_words.has(one.end)))
-  })
-}
-
-// Returns where each run of words starts and ends that's only the beginning of a route's name. The
-// 33 in "33 Pipeline" isn't one if Pipeline is a place, since that may be where the passenger is.
-fn route_stubs(words: [Word], known: [Mention]) -> Set<(Int, Int)> {
-  // Any long name is within two typos of itself with a route's letter in front.
-  places =
-    known.filter(one => one.is_place() and (one.found.typos == 0 or words[one.start].size > 1))
-
-  place_starts = Set.of(places.map(place => place.start))
-  var stubs = Set<(Int, Int)>()
-  for route in known {
-    if route.found.meaning is not :route(_) { continue }
-    for end in reverse route.start + 1..route.end {
-      if place_starts.has(end) { break }
-      stubs.add((route.start, end))
-    }
-  }
-
-  stubs
-}
-
-fn mentions_at(vocabulary: Vocabulary, words: [Word], start: Size) -> List<Mention> {
-  claim every one in result {
-    one.start == start and is_counted_right(vocabulary, words, one)
-  }
-
-  claim every one: Mention {
-    if one.start == start and is_exact(vocabulary, words, one) { result.has(one) }
-  }
-
-  proof exact_phrases_are_short(vocabulary, words)
-  var all_found = List<Mention>()
-  for end in reverse start + 1..min(start + vocabulary.longest_phrase(), words.size) + 1 {
-    invariant every one: Mention {
-      if one.start == start and one.end >= end and is_exact(vocabulary, words, one) {
-        all_found.has(one)
-      }
-    }
-
-    spec longer = all_found
-    matches = vocabulary.look_up(words[start..end].join(" "))
-    for at, found in matches {
-      invariant every one in all_found {
-        one.start == start and is_counted_right(vocabulary, words, one)
-      }
-
-      invariant every one in longer { all_found.has(one) }
-      invariant every done in matches[..at] { all_found.has(Mention { start, end, found: done }) }
-
-      all_found.push(Mention { start, end, found })
-    }
-  }
-
-  all_found
-}
-
-// Returns the positions in the request of all their words.
-fn words_of(phrases: [Mention]) -> Set<Int> {
-  claim every at: Int {
-    result.has(at) == any phrase in phrases { phrase.has(at) }
-  }
-
-  var positions = Set<Int>()
-  for phrase in phrases {
-    spec before = positions
-    for next in phrase.start..phrase.end {
-      invariant every at: Int {
-        positions.has(at) == (before.has(at) or phrase.start <= at < next)
-      }
-
-      positions.add(next)
-    }
-  }
-
-  positions
-}
-
-fn Mention.has_any(self, positions: Set<Int>) -> Bool {
-  for at in @start..@end {
-    if positions.has(at) { return true }
-  }
-
-  false
-}
-
 fn whole_names(words: [Word], known: [Mention]) -> Set<WholeName> {
   var names = Set<WholeName>()
   for mention in known {
@@ -715,62 +569,17 @@ fn whole_names(words: [Word], known: [Mention]) -> Set<WholeName> {
 }
 
 // True if the phrase is part of the name, leaves out a number of it, and is spelled no better.
-fn Mention.lacks_number_of(self, name: WholeName, words: [Word]) -> Bool {
-  name.start <= @start
-    and @end <= name.end
-    and name.typos <= @found.typos
-    and (has_number(words[name.start..@start]) or has_number(words[@end..name.end]))
+fn WholeName.loses_its_number_in(self, phrase: Mention, words: [Word]) -> Bool {
+  @start <= phrase.start
+    and phrase.end <= @end
+    and @typos <= phrase.found.typos
+    and (has_number(words[@start..phrase.start]) or has_number(words[phrase.end..@end]))
 }
 
-// True if the phrase ends inside an exact name. That's no fault in a stage that begins before it,
-// since the two names then overlap, as Ruai Bypass and Bypass Kamakis do.
-fn Mention.cuts_short(self, name: WholeName) -> Bool {
-  name.typos == 0 and name.start < @end < name.end and not (@is_stage() and @start < name.start)
-}
-
-fn has_number(words: [Word]) -> Bool { words.any(word => word[0].is_digit()) }
-
-// If the phrase is a neighborhood that may be a stage, returns where the next "via" or "then" is.
-// It can't be the neighborhood of any stage beyond that.
-fn Mention.via_after(self, known: [Mention]) -> Size? {
-  // It's only ever such a word, after a stage that shares a word with this phrase.
-  claim if result is some(at) {
-    (any via in known { via.found.meaning is :via and via.start == at }) and any name in known {
-      name.is_stage() and name.start < @end and @start < name.end <= at
-    }
-  }
-
-  // And none is missed after a stage whose name is this neighborhood's, or has it as a piece.
-  claim if @found.meaning is :neighborhood(_) and @start < @end {
-    every name in known {
-      every via in known {
-        if name.is_stage()
-            and name.start <= @start
-            and @end <= name.end <= via.start
-            and via.found.meaning is :via {
-          result is some(at) and at <= via.start
-        }
-      }
-    }
-  }
-
-  if @found.meaning is not :neighborhood(_) { return none }
-  end = try known.filter(name => @may_be_stage(name, known)).map(name => name.end).min()
-  known.filter(one => one.found.meaning is :via and one.start >= end).map(via => via.start).min()
-}
-
-// True if the phrase is all or part of that stage's name. A misspelled one may have taken in the
-// words beside the name too, as "Mountain via" does if it's read as Mountain View.
-fn Mention.may_be_stage(self, name: Mention, known: [Mention]) -> Bool {
-  if not name.is_stage() or not @overlaps(name) { return false }
-  for at in @start..@end {
-    if name.has(at) { continue }
-    if @found.typos == 0 or not known.any(one => one.has(at) and not one.is_place()) {
-      return false
-    }
-  }
-
-  true
+// True if the name is exact, and the phrase ends inside it. That's no fault in a stage that begins
+// before it, since the two names then overlap, as Ruai Bypass and Bypass Kamakis do.
+fn WholeName.is_cut_short_by(self, phrase: Mention) -> Bool {
+  @typos == 0 and @start < phrase.end < @end and not (phrase.is_stage() and phrase.start < @start)
 }
 
 // Returns none if the phrase can't come next in the current half.

@@ -87,21 +87,3 @@ test "a name by itself isn't split at a to of its own" {
   expect trips("gate to heaven", network) == ""
   expect trips("heaven from gate", network) == "Gate > Heaven"
 }
-
-test "a longer route hides a shorter one only if no place begins in the rest of its name" {
-  (rest, is_hidden) = each(
-    ("fedha", false),
-    ("fedah", false),
-    ("pipeline", false),
-    ("pipelin", false),
-    ("via pipeline", false),
-    ("express", true),
-    ("via express", true),
-  )
-
-  var network = network_of(stages_named(["Fedha"]).stages, [[0], [0]])
-  network.stages[0].neighborhood = "Pipeline"
-  network.routes[1].name = "0 {rest}"
-  known = mentions(Vocabulary.of(network), clean_words("0 {rest}"))
-  expect known.any(one => one.found.meaning == :route("0")) == not is_hidden
-}

@@ -13,22 +13,14 @@ pub fn polite_number(vocabulary: Vocabulary, words: [Word]) -> Int? {
 
   [digits] = words.filter(word => not is_plain_filler(word)) else return none
   number = try digits.to_int()
-  exact = mentions(vocabulary, words).filter(one => one.found.typos == 0)
+  exact = mentions.find(vocabulary, words).filter(one => one.found.typos == 0)
   if exact.any(one => one.is_place() or one.is_lettered_route(words)) { none } else { number }
-}
-
-// The "a" in a route's name, such as 2A, isn't filler.
-fn Mention.is_lettered_route(self, words: [Word]) -> Bool {
-  typed = words[@start..@end]
-  @found.meaning is :route(_)
-    and has_number(typed)
-    and typed.any(word => word.size == 1 and word[0].is_letter())
 }
 
 // Returns each stage, neighborhood or route that the message may name, with nothing but filler
 // around it. Only those that take the fewest typos count.
 pub fn subjects(vocabulary: Vocabulary, words: [Word]) -> List<Subject> {
-  spec noticed = mentions(vocabulary, words)
+  spec noticed = mentions.find(vocabulary, words)
 
   // No meaning is made up.
   claim every subject in result {
@@ -49,7 +41,7 @@ pub fn subjects(vocabulary: Vocabulary, words: [Word]) -> List<Subject> {
     }
   }
 
-  known = mentions(vocabulary, words)
+  known = mentions.find(vocabulary, words)
   found = namings(vocabulary, known, words.size)
   fewest = found.map(naming => naming.typos()).min() else return []
   exact = lone_exact_stages(words, known)
@@ -145,10 +137,14 @@ fn labels(vocabulary: Vocabulary, known: [Mention], firsts: [Mention]) -> List<N
     }
   }
 
-  firsts.flat_map(first => known.filter_map(later => first.label_with(later, vocabulary, known)))
+  firsts.flat_map(first => known.filter_map(later => label_of(vocabulary, known, first, later)))
 }
 
-fn Mention.label_with(self, later: Mention, vocabulary: Vocabulary, known: [Mention]) -> Naming? {
-  if later.start < @end or not @makes_a_label_with(later, vocabulary, known) { return none }
-  if @is_stage() { Naming { name: self, home: later } } else { Naming { name: later, home: self } }
+fn label_of(vocabulary: Vocabulary, known: [Mention], first: Mention, later: Mention) -> Naming? {
+  if later.start < first.end or not make_a_label(vocabulary, known, first, later) { return none }
+  if first.is_stage() {
+    Naming { name: first, home: later }
+  } else {
+    Naming { name: later, home: first }
+  }
 }
