@@ -1,6 +1,6 @@
 // Decides which of a question's choices an answer in words means.
 import ./built_in { is_link }
-import ./cleaner { Word }
+import ./messages { Message }
 import ./network { Network, StageId }
 import ./readings { Reading, Subject }
 import ./rides { Ride, Step, destination_of, matatus_of, minutes_of, origin_of }
@@ -102,22 +102,24 @@ fn any_fits(vocabulary: Vocabulary, subjects: [Subject], ride: Ride, doubt: Doub
 pub fn beats_trips(
   vocabulary: Vocabulary,
   choices: [Ride],
-  words: [Word],
+  message: Message,
   trips: [Reading],
 ) -> Bool {
   claim result
     == (not trips.is_empty()
-      and (every word in words { not is_link(word) })
-      and any subject in readings.subjects(vocabulary, words) {
+      and (every word in message.words { not is_link(word) })
+      and any subject in readings.subjects(vocabulary, message) {
         (any ride in choices { means(vocabulary, choices, subject.meaning, ride) })
           and (every trip in trips { subject.typos <= trip.typos() })
           and (subject.typos > 0 or not subject.hides_a_name)
       })
 
-  if choices.is_empty() or trips.is_empty() or words.any(word => is_link(word)) { return false }
+  if choices.is_empty() or trips.is_empty() or message.words.any(word => is_link(word)) {
+    return false
+  }
 
   // "Kwa Chief Ruai" stays a trip, since only a piece of its exact name fits the Chief in Ruai.
-  rivals = readings.subjects(vocabulary, words).filter(subject => {
+  rivals = readings.subjects(vocabulary, message).filter(subject => {
     trips.all(trip => subject.typos <= trip.typos())
       and (subject.typos > 0 or not subject.hides_a_name)
   })

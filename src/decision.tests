@@ -1,10 +1,8 @@
-import ./cleaner { clean_words }
-import ./helpers { network_of, sample, stages_named }
-import ./readings
+import ./helpers { network_of, readings_for, sample, stages_named }
 import ./vocabulary { Vocabulary }
 
 fn outcome(request: Str, network: Network) -> Text {
-  match decide(network, readings.all(Vocabulary.of(network), clean_words(request)), limit: 20) {
+  match decide(network, readings_for(request, Vocabulary.of(network)), limit: 20) {
     :ride(ride) => trip(network, ride)
     :question(choices) => choices.map(ride => trip(network, ride)).join(" or ")
     :no_ride(_) => "no ride"

@@ -2,9 +2,9 @@
 import ./answers
 import ./cleaner { Word, clean_words }
 import ./decision
+import ./messages { Message }
 import ./network { Network, have_plain_codes }
 import ./readings
-import ./requests { Request }
 import ./rides { Ride }
 import ./vocabulary { Vocabulary }
 import ./wording { Wording }
@@ -25,22 +25,22 @@ pub fn Desk.new(take network: Network) -> Desk {
   Desk { vocabulary: Vocabulary.of(network), wording: Wording.of(network), network }
 }
 
-pub fn Desk.reply(edit self, message: Str) -> Reply { @reply_to_words(clean_words(message)) }
+pub fn Desk.reply(edit self, text: Str) -> Reply { @reply_to_words(clean_words(text)) }
 
 // A request names two stages, so a number by itself can only be the answer to a question.
 fn Desk.reply_to_words(edit self, words: [Word]) -> Reply {
   spec is_number = words.size == 1 and every byte in words[0].bytes { byte.is_digit() }
-  spec request = requests.parse(words)
-  spec trips = readings.all(old @vocabulary, request.words)
-  spec numbered = (old self).choice_numbered(request.words)
-  spec beats_trips = answers.beats_trips(old @vocabulary, old @choices, request.words, trips)
+  spec message = Message(old @vocabulary, words)
+  spec trips = readings.all(old @vocabulary, message)
+  spec numbered = (old self).choice_numbered(message)
+  spec beats_trips = answers.beats_trips(old @vocabulary, old @choices, message, trips)
 
   // Answering n gives choice n, even if a route has that name.
   claim if is_number {
     if parsed_int(words[0]) is some(number) and 1 <= number <= @choices.size {
       result == Reply { lines: @wording.ride(@choices[number - 1]) }
     } else {
-      @is_answer_or_refusal(request, result)
+      @is_answer_or_refusal(message, result)
     }
   }
 
@@ -50,7 +50,7 @@ fn Desk.reply_to_words(edit self, words: [Word]) -> Reply {
   // Filler around the number changes nothing, unless it has a limit that the ride doesn't suit.
   claim if not is_number and numbered is some(ride) {
     @choices == old @choices
-      and if not request.sets_a_limit() or answers.suits_limit(@network, ride, request.limit) {
+      and if not message.sets_a_limit() or answers.suits_limit(@network, ride, message.limit) {
         result == Reply { lines: @wording.ride(ride) }
       } else {
         result.is_refusal
@@ -59,12 +59,12 @@ fn Desk.reply_to_words(edit self, words: [Word]) -> Reply {
 
   // An answer that could be a trip never gives that trip, or loses the question.
   claim if not is_number and numbered is none and beats_trips {
-    @is_answer_or_refusal(request, result) and @choices == old @choices
+    @is_answer_or_refusal(message, result) and @choices == old @choices
   }
 
   // The passenger is told what was decided, and the choices that are kept are the ones listed.
   claim if not is_number and numbered is none and not beats_trips {
-    match decision.decide(@network, trips, request.limit) {
+    match decision.decide(@network, trips, message.limit) {
       :ride(ride) => result == Reply { lines: @wording.ride(ride) } and @choices.is_empty()
       :question(choices) => {
         result == Reply { lines: @wording.question(choices) } and @choices == choices
@@ -72,7 +72,7 @@ fn Desk.reply_to_words(edit self, words: [Word]) -> Reply {
       :no_ride(_) => result.is_refusal and @choices.is_empty()
 
       // What isn't understood never changes which ride a number gives.
-      :not_understood => @is_answer_or_refusal(request, result) and @choices == old @choices
+      :not_understood => @is_answer_or_refusal(message, result) and @choices == old @choices
     }
   }
 
@@ -81,40 +81,39 @@ fn Desk.reply_to_words(edit self, words: [Word]) -> Reply {
   if words is [word] and word.bytes.all(byte => byte.is_digit()) {
     @reply_to_number(word)
   } else {
-    @reply_to_request(requests.parse(words))
+    @reply_to_request(Message(@vocabulary, words))
   }
 }
 
-spec fn Desk.is_answer_or_refusal(self, request: Request, reply: Reply) -> Bool {
-  if @reply_to_answer(request) is some(answer) { reply == answer } else { reply.is_refusal }
+spec fn Desk.is_answer_or_refusal(self, message: Message, reply: Reply) -> Bool {
+  if @reply_to_answer(message) is some(answer) { reply == answer } else { reply.is_refusal }
 }
 
 fn Desk.reply_to_number(self, digits: Word) -> Reply {
   if digits.to_int() is some(number) and 1 <= number <= @choices.size {
     Reply { lines: @wording.ride(@choices[number - 1]) }
   } else {
-    @reply_to_answer(requests.parse([digits])) else refusal(wording.no_such_choice(@choices.size))
+    @reply_to_answer(Message(@vocabulary, [digits]))
+      else refusal(wording.no_such_choice(@choices.size))
   }
 }
 
 // Returns the choice whose number the message has, with only filler around it.
-fn Desk.choice_numbered(self, words: [Word]) -> Ride? {
+fn Desk.choice_numbered(self, message: Message) -> Ride? {
   claim every at, ride in @choices {
-    if readings.polite_number(@vocabulary, words) == at + 1 { result == ride }
+    if readings.polite_number(message) == at + 1 { result == ride }
   }
 
   claim if result is some(ride) {
-    any at, choice in @choices {
-      ride == choice and readings.polite_number(@vocabulary, words) == at + 1
-    }
+    any at, choice in @choices { ride == choice and readings.polite_number(message) == at + 1 }
   }
 
-  number = try readings.polite_number(@vocabulary, words)
+  number = try readings.polite_number(message)
   if 1 <= number <= @choices.size { @choices[number - 1] } else { none }
 }
 
 // Returns none if the answer sets a limit on walking that the choice doesn't suit.
-fn Desk.reply_with_choice(self, answer: Request, choice: Ride) -> Reply? {
+fn Desk.reply_with_choice(self, answer: Message, choice: Ride) -> Reply? {
   if answer.sets_a_limit() and not answers.suits_limit(@network, choice, answer.limit) {
     return none
   }
@@ -123,8 +122,8 @@ fn Desk.reply_with_choice(self, answer: Request, choice: Ride) -> Reply? {
 }
 
 // Returns none unless the message is an answer in words that fits a choice.
-fn Desk.reply_to_answer(self, message: Request) -> Reply? {
-  spec subjects = readings.subjects(@vocabulary, message.words)
+fn Desk.reply_to_answer(self, message: Message) -> Reply? {
+  spec subjects = readings.subjects(@vocabulary, message)
 
   // It only gives a choice that it fits, and never one of several. Nor does it overrun a limit.
   claim if result is some(reply) and not reply.is_refusal {
@@ -149,24 +148,24 @@ fn Desk.reply_to_answer(self, message: Request) -> Reply? {
 
   if @choices.is_empty() { return none }
 
-  match answers.fit(@vocabulary, @choices, readings.subjects(@vocabulary, message.words)) {
+  match answers.fit(@vocabulary, @choices, readings.subjects(@vocabulary, message)) {
     :one(ride) => @reply_with_choice(message, ride)
     :several => refusal(wording.several_choices(@choices.size))
     :nothing => none
   }
 }
 
-fn Desk.reply_to_request(edit self, request: Request) -> Reply {
-  if @choice_numbered(request.words) is some(ride) {
-    return @reply_with_choice(request, ride) else @not_understood(request)
+fn Desk.reply_to_request(edit self, message: Message) -> Reply {
+  if @choice_numbered(message) is some(ride) {
+    return @reply_with_choice(message, ride) else @not_understood(message)
   }
 
-  trips = readings.all(@vocabulary, request.words)
-  if answers.beats_trips(@vocabulary, @choices, request.words, trips) {
-    return @reply_to_answer(request) else @not_understood(request)
+  trips = readings.all(@vocabulary, message)
+  if answers.beats_trips(@vocabulary, @choices, message, trips) {
+    return @reply_to_answer(message) else @not_understood(message)
   }
 
-  match decision.decide(@network, trips, request.limit) {
+  match decision.decide(@network, trips, message.limit) {
     :ride(ride) => {
       @choices.clear()
       Reply { lines: @wording.ride(ride) }
@@ -179,12 +178,12 @@ fn Desk.reply_to_request(edit self, request: Request) -> Reply {
       @choices.clear()
       refusal(@wording.no_ride(missed))
     }
-    :not_understood => @reply_to_answer(request) else @not_understood(request)
+    :not_understood => @reply_to_answer(message) else @not_understood(message)
   }
 }
 
-fn Desk.not_understood(self, message: Request) -> Reply {
-  reason = @wording.not_understood(readings.obstacle(@vocabulary, message.words))
+fn Desk.not_understood(self, message: Message) -> Reply {
+  reason = @wording.not_understood(readings.obstacle(@vocabulary, message))
   refusal(reason + wording.open_question(@choices.size))
 }
 

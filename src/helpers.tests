@@ -1,6 +1,7 @@
 import random { Rng }
 import ./cleaner { clean_words }
 import ./desk { Desk }
+import ./messages { Message }
 import ./network { Network, Route, Stage, StageId, Walk }
 import ./network_files
 import ./ranking
@@ -96,6 +97,10 @@ pub fn stages_named(names: [Str]) -> Network {
   network_of(names.map(name => Stage { code: name, name, neighborhood: none }), [])
 }
 
+pub fn readings_for(request: Str, vocabulary: Vocabulary) -> List<Reading> {
+  readings.all(vocabulary, Message(vocabulary, clean_words(request)))
+}
+
 // Lists the distinct trips among the readings, by their stages' codes.
 pub fn trips_of(readings: [Reading], network: Network) -> Text {
   trips = readings.map(reading => {
@@ -108,7 +113,7 @@ pub fn trips_of(readings: [Reading], network: Network) -> Text {
 // A test with many requests passes the network's vocabulary, so that it's only made once.
 pub fn best_trips(request: Str, network: Network, known: Vocabulary? = none) -> Text {
   vocabulary = known else Vocabulary.of(network)
-  trips_of(ranking.best(readings.all(vocabulary, clean_words(request))), network)
+  trips_of(ranking.best(readings_for(request, vocabulary)), network)
 }
 
 // The textbook table for the optimal string alignment distance.

@@ -6,6 +6,7 @@
 import ./built_in { is_plain_filler }
 import ./cleaner { Word }
 import ./mentions { Mention, are_in_order, has_number, route_stubs, words_of }
+import ./messages { Message }
 import ./network { StageId }
 import ./ranking { exact_ends }
 import ./vocabulary { Direction, Match, Meaning, Vocabulary }
@@ -67,29 +68,30 @@ data Flaws { is_fragment: Bool, is_misreading: Bool, via: Size?, name_end: Size?
 // the fewest typos that this takes, which are all in its neighborhood.
 data Candidates { trips: List<Reading>, lone_typos: Int? }
 
-pub fn all(vocabulary: Vocabulary, words: [Word]) -> List<Reading> {
-  spec known = mentions.find(vocabulary, words)
+pub fn all(vocabulary: Vocabulary, message: Message) -> List<Reading> {
+  spec known = message.known
+  spec size = message.words.size
 
   // One stage with its own neighborhood is never read as a trip.
-  claim if is_stage_and_home(vocabulary, known, words.size) { result.is_empty() }
+  claim if is_stage_and_home(vocabulary, known, size) { result.is_empty() }
 
   // However the request can be divided into a trip, the best readings have as many exact stages.
   claim every trip: Division {
-    if is_trip(known, words.size, trip)
+    if is_trip(known, size, trip)
         and neighborhood_typos_in(trip) == 0
-        and not may_be_one_name(known, words.size)
-        and not is_stage_and_home(vocabulary, known, words.size) {
+        and not may_be_one_name(known, size)
+        and not is_stage_and_home(vocabulary, known, size) {
       every chosen in ranking.best(result) { exact_ends(chosen) >= exact_stages_in(trip) }
     }
   }
 
   // And there are some, unless the trip has a misspelled stage and the request may name just one.
   claim every trip: Division {
-    if is_trip(known, words.size, trip)
+    if is_trip(known, size, trip)
         and neighborhood_typos_in(trip) == 0
-        and not may_be_one_name(known, words.size)
-        and not is_stage_and_home(vocabulary, known, words.size)
-        and (exact_stages_in(trip) == 2 or not may_be_one_stage(known, words.size)) {
+        and not may_be_one_name(known, size)
+        and not is_stage_and_home(vocabulary, known, size)
+        and (exact_stages_in(trip) == 2 or not may_be_one_stage(known, size)) {
       not result.is_empty()
     }
   }
@@ -99,16 +101,15 @@ pub fn all(vocabulary: Vocabulary, words: [Word]) -> List<Reading> {
     is_mentioned(known, reading.origin) and is_mentioned(known, reading.destination)
   }
 
-  noticed = mentions.find(vocabulary, words)
-  if is_one_label(vocabulary, noticed, words.size) { return [] }
+  if is_one_label(vocabulary, message.known, message.words.size) { return [] }
 
-  found = candidates(vocabulary, words, noticed)
+  found = candidates(vocabulary, message.words, message.known)
   exact = with_exact_names(found.trips, found.lone_typos)
   kept = with_whole_names(exact)
 
   // These steps only make the proof quicker.
   prove every trip: Division {
-    if is_trip(noticed, words.size, trip) and not may_be_one_name(noticed, words.size) {
+    if is_trip(known, size, trip) and not may_be_one_name(known, size) {
       any reading in found.trips {
         exact_ends(reading) == exact_stages_in(trip)
           and reading.neighborhood_typos == neighborhood_typos_in(trip)
@@ -504,12 +505,12 @@ pub type Obstacle =
   | only_a_neighborhood(name: Text, stages: List<StageId>)
   | not_two_stages
 
-pub fn obstacle(vocabulary: Vocabulary, words: [Word]) -> Obstacle {
-  claim if is_stage_and_home(vocabulary, mentions.find(vocabulary, words), words.size) {
+pub fn obstacle(vocabulary: Vocabulary, message: Message) -> Obstacle {
+  claim if is_stage_and_home(vocabulary, message.known, message.words.size) {
     result is :not_two_stages
   }
 
-  known = mentions.find(vocabulary, words)
+  Message { words, known, .. } = message
   if is_one_label(vocabulary, known, words.size) { return :not_two_stages }
 
   unknown = unknown_phrases(words, known)

@@ -1,9 +1,9 @@
 import ./cleaner { clean_words }
-import ./helpers { network_of, sample, stages_named, trips_of }
+import ./helpers { network_of, readings_for, sample, stages_named, trips_of }
 import ./network { Network }
 
 fn trips(request: Str, network: Network) -> Text {
-  trips_of(all(Vocabulary.of(network), clean_words(request)), network)
+  trips_of(readings_for(request, Vocabulary.of(network)), network)
 }
 
 test "the origin is found however the request is put" {
@@ -55,7 +55,8 @@ test "a name by itself isn't split into a trip" {
 }
 
 test "words that aren't known are picked out" {
-  found = obstacle(Vocabulary.of(sample()), clean_words("Two Rivers to ngong road"))
+  vocabulary = Vocabulary.of(sample())
+  found = obstacle(vocabulary, Message(vocabulary, clean_words("Two Rivers to ngong road")))
   expect found == :unknown_phrases(["two rivers", "road"])
 }
 
@@ -73,7 +74,7 @@ test "a stage that's named like filler or a route still makes a trip" {
 }
 
 test "an exact stage isn't lost by way of a reading that has a misspelled neighborhood" {
-  [exact] = all(Vocabulary.of(sample()), ["gpo", "kencom"]) else panic("it has one reading")
+  [exact] = readings_for("gpo kencom", Vocabulary.of(sample())) else panic("it has one reading")
   parted = Reading { ..exact, fragments: 2 }
   go_between = Reading { ..exact, fragments: 1, neighborhood_typos: 1 }
   misspelled = Reading { ..exact, origin: End { ..exact.origin, typos: 1 }, exact_neighborhoods: 1 }

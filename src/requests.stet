@@ -8,8 +8,6 @@ const usual_limit = 20
 // one has become `limit_mark`. Dropping it would join the words on either side.
 pub data Request { words: List<Word>, limit: Int } where limit >= 0
 
-pub fn Request.sets_a_limit(self) -> Bool { @words.has(limit_mark) }
-
 data LimitPhrase { size: Size, minutes: Int }
 
 // Returns the minutes of the limit that begins at that word, if one does.

@@ -5,27 +5,29 @@ part of readings
 pub data Subject { meaning: Meaning, typos: Int, hides_a_name: Bool }
 
 // Returns the message's number, if the rest is plain filler and no name is spelled exactly.
-pub fn polite_number(vocabulary: Vocabulary, words: [Word]) -> Int? {
+pub fn polite_number(message: Message) -> Int? {
   claim if result is some(number) {
-    (any word in words { parsed_int(word) == number })
-      and every word in words { parsed_int(word) == number or is_plain_filler(word) }
+    (any word in message.words { parsed_int(word) == number })
+      and every word in message.words { parsed_int(word) == number or is_plain_filler(word) }
   }
 
-  [digits] = words.filter(word => not is_plain_filler(word)) else return none
+  [digits] = message.words.filter(word => not is_plain_filler(word)) else return none
   number = try digits.to_int()
-  exact = mentions.find(vocabulary, words).filter(one => one.found.typos == 0)
-  if exact.any(one => one.is_place() or one.is_lettered_route(words)) { none } else { number }
+  exact = message.known.filter(one => one.found.typos == 0)
+  if exact.any(one => one.is_place() or one.is_lettered_route(message.words)) {
+    none
+  } else {
+    number
+  }
 }
 
 // Returns each stage, neighborhood or route that the message may name, with nothing but filler
 // around it. Only those that take the fewest typos count.
-pub fn subjects(vocabulary: Vocabulary, words: [Word]) -> List<Subject> {
-  spec noticed = mentions.find(vocabulary, words)
-
+pub fn subjects(vocabulary: Vocabulary, message: Message) -> List<Subject> {
   // No meaning is made up.
   claim every subject in result {
     any naming: Naming {
-      is_closest(vocabulary, noticed, words.size, naming)
+      is_closest(vocabulary, message.known, message.words.size, naming)
         and subject.meaning == naming.name.found.meaning
         and subject.typos == typos_in(naming)
     }
@@ -33,7 +35,7 @@ pub fn subjects(vocabulary: Vocabulary, words: [Word]) -> List<Subject> {
 
   // None is missed, and one that's a single exact name can always pick a choice.
   claim every naming: Naming {
-    if is_closest(vocabulary, noticed, words.size, naming) {
+    if is_closest(vocabulary, message.known, message.words.size, naming) {
       any subject in result {
         subject.meaning == naming.name.found.meaning
           and if naming.home is none and naming.name.found.typos == 0 { not subject.hides_a_name }
@@ -41,7 +43,7 @@ pub fn subjects(vocabulary: Vocabulary, words: [Word]) -> List<Subject> {
     }
   }
 
-  known = mentions.find(vocabulary, words)
+  Message { words, known, .. } = message
   found = namings(vocabulary, known, words.size)
   fewest = found.map(naming => naming.typos()).min() else return []
   exact = lone_exact_stages(words, known)
