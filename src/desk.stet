@@ -4,6 +4,7 @@ import ./cleaner { Word, clean_words }
 import ./decision
 import ./messages { Message }
 import ./network { Network, have_plain_codes }
+import ./obstacles
 import ./readings
 import ./rides { Ride }
 import ./vocabulary { Vocabulary }
@@ -183,7 +184,7 @@ fn Desk.reply_to_request(edit self, message: Message) -> Reply {
 }
 
 fn Desk.not_understood(self, message: Message) -> Reply {
-  reason = @wording.not_understood(readings.obstacle(@vocabulary, message))
+  reason = @wording.not_understood(obstacles.find(@vocabulary, message))
   refusal(reason + wording.open_question(@choices.size))
 }
 

@@ -5,13 +5,14 @@
 // to be accounted for, since one that's skipped could be what tells Kenyatta from Kenyatta Market.
 import ./built_in { is_plain_filler }
 import ./cleaner { Word }
+import ./labels { is_in_no_place, is_one_label, is_stage_and_home, is_via_between, make_a_label }
 import ./mentions { Mention, are_in_order, has_number, route_stubs, words_of }
 import ./messages { Message }
 import ./network { StageId }
 import ./ranking { exact_ends }
 import ./vocabulary { Direction, Match, Meaning, Vocabulary }
 
-part grammar, subjects, proofs/readings
+part grammar/readings, subjects, proofs/readings
 
 // One end of a trip, and how the passenger referred to it.
 pub data End { stage: StageId, typos: Int }
@@ -128,109 +129,6 @@ pub fn all(vocabulary: Vocabulary, message: Message) -> List<Reading> {
   prove found.lone_typos is none or every one in kept { exact_ends(one) >= 1 }
 
   with_named_homes(kept, vocabulary)
-}
-
-// True if the request only gives one stage and its neighborhood, as "Total (Westlands)" does. That
-// could be a trip to Westlands too, but such a trip has to have its "to".
-fn is_one_label(vocabulary: Vocabulary, known: [Mention], size: Size) -> Bool {
-  proved require are_in_order(known, size)
-  claim result == is_stage_and_home(vocabulary, known, size)
-
-  places = known.filter(one => one.is_place() and one.found.typos == 0)
-  spare = words_of(known.filter(one => not one.is_place())).difference(words_of(places))
-  prove every at: Int {
-    spare.has(at) == (is_in_no_place(known, at) and not is_in_exact_place(known, at))
-  }
-
-  // Only the first place can begin the label, since no other word may name one.
-  firsts = places.filter(first => first.start == places[0].start)
-  prove every first in places {
-    every second in places {
-      if are_alone(known, size, first, second) { firsts.has(first) }
-    }
-  } by {
-    prove places[0].start <= first.start and is_in_exact_place(known, places[0].start)
-  }
-
-  prove every first in known {
-    every second in known {
-      if is_label(vocabulary, known, first, second) { places.has(first) and places.has(second) }
-    }
-  }
-
-  for done, first in firsts {
-    invariant every one in firsts[..done] {
-      every second in places {
-        not (is_label(vocabulary, known, one, second) and are_alone(known, size, one, second))
-      }
-    }
-
-    for at, second in places {
-      invariant every one in places[..at] {
-        not (is_label(vocabulary, known, first, one) and are_alone(known, size, first, one))
-      }
-
-      if stand_alone(first, second, known, spare, size)
-          and make_a_label(vocabulary, known, first, second) {
-        return true
-      }
-    }
-  }
-
-  false
-}
-
-// `spare` has the words that may name no place, and are in no exact one.
-fn stand_alone(
-  first: Mention,
-  second: Mention,
-  known: [Mention],
-  spare: Set<Int>,
-  size: Size,
-) -> Bool {
-  proved require first.start < first.end <= size and second.start < second.end <= size
-  proved require every at: Int {
-    spare.has(at) == (is_in_no_place(known, at) and not is_in_exact_place(known, at))
-  }
-
-  claim result == are_alone(known, size, first, second)
-
-  first.end <= second.start
-    and are_all_spare(spare, second.end, size)
-    and are_all_spare(spare, first.end, second.start)
-    and are_all_spare(spare, 0, first.start)
-    and not known.any(link => {
-      link.found.meaning is :direction(_) | :short_to and first.end <= link.start < second.start
-    })
-    // "Ya ya" is filler, but it's also a misspelled Yaya.
-    and not known.any(
-      other => other.is_place() and not first.overlaps(other) and not second.overlaps(other)
-    )
-}
-
-fn make_a_label(vocabulary: Vocabulary, known: [Mention], first: Mention, second: Mention) -> Bool {
-  claim if first.found.typos == 0 and second.found.typos == 0 {
-    result == is_label(vocabulary, known, first, second)
-  }
-
-  match (first.found.meaning, second.found.meaning) {
-    (:stage(stage), :neighborhood(name)) => vocabulary.is_in(stage, name)
-    (:neighborhood(name), :stage(stage)) => {
-      vocabulary.is_in(stage, name)
-        and not (first.via_after(known) is some(via) and via < second.start)
-    }
-    else => false
-  }
-}
-
-fn are_all_spare(spare: Set<Int>, start: Size, end: Size) -> Bool {
-  claim result == every at in start..end { spare.has(at) }
-
-  for at in start..end {
-    if not spare.has(at) { return false }
-  }
-
-  true
 }
 
 fn candidates(vocabulary: Vocabulary, words: [Word], known: [Mention]) -> Candidates {
@@ -497,61 +395,6 @@ fn Reading.leaves(self, homes: [Set<Text>], vocabulary: Vocabulary) -> Bool {
 
 spec fn has_same_ends(a: Reading, b: Reading) -> Bool {
   a.origin == b.origin and a.destination == b.destination
-}
-
-// Why a request has no reading.
-pub type Obstacle =
-  | unknown_phrases(List<Text>)
-  | only_a_neighborhood(name: Text, stages: List<StageId>)
-  | not_two_stages
-
-pub fn obstacle(vocabulary: Vocabulary, message: Message) -> Obstacle {
-  claim if is_stage_and_home(vocabulary, message.known, message.words.size) {
-    result is :not_two_stages
-  }
-
-  Message { words, known, .. } = message
-  if is_one_label(vocabulary, known, words.size) { return :not_two_stages }
-
-  unknown = unknown_phrases(words, known)
-  if not unknown.is_empty() { return :unknown_phrases(unknown) }
-
-  // "Kencom to Karen via Adams" has a stage too many, and isn't about the neighborhood Karen.
-  has_a_stopover = known.any(one => one.found.meaning is :via) and known.any(one => {
-    one.via_after(known) is some(via) and known.any(later => later.is_stage() and later.start > via)
-  })
-
-  for mention in known {
-    :neighborhood(name) = mention.found.meaning else continue
-    if has_a_stopover and known.any(other => mention.may_be_stage(other, known)) { continue }
-
-    stages = vocabulary.stages_in(name)
-    if not known.any(other => other.found.meaning is :stage(stage) and stages.has(stage)) {
-      return :only_a_neighborhood(name, stages.keys())
-    }
-  }
-
-  :not_two_stages
-}
-
-// Returns each run of words that's in no known phrase.
-fn unknown_phrases(words: [Word], known: [Mention]) -> List<Text> {
-  var is_known = List.filled(words.size, false)
-  for mention in known {
-    for at in mention.start..mention.end { is_known[at] = true }
-  }
-
-  var unknown = List<Text>()
-  for at, word in words {
-    if is_known[at] { continue }
-    if at == 0 or is_known[at - 1] {
-      unknown.push(word)
-    } else {
-      unknown[unknown.size - 1].add(" {word}")
-    }
-  }
-
-  unknown
 }
 
 fn whole_names(words: [Word], known: [Mention]) -> Set<WholeName> {

@@ -1,4 +1,3 @@
-import ./cleaner { clean_words }
 import ./helpers { network_of, readings_for, sample, stages_named, trips_of }
 import ./network { Network }
 
@@ -52,12 +51,6 @@ test "a name by itself isn't split into a trip" {
   network = stages_named(["Kenyatta Market", "Kenyatta", each("Market", "Markit")])
   expect trips(each("kenyatta market", "to kenyatta market pls"), network) == ""
   expect trips("kenyatta to market", network).starts_with("Kenyatta > Mark")
-}
-
-test "words that aren't known are picked out" {
-  vocabulary = Vocabulary.of(sample())
-  found = obstacle(vocabulary, Message(vocabulary, clean_words("Two Rivers to ngong road")))
-  expect found == :unknown_phrases(["two rivers", "road"])
 }
 
 test "the longest name can be typed with two stray spaces" {

@@ -4,7 +4,7 @@ import printf
 import ./cleaner
 import ./decision { MissedTrip }
 import ./network { Network, Stage, StageId, have_plain_codes }
-import ./readings { Obstacle }
+import ./obstacles { Obstacle }
 import ./rides { Ride, Step, destination_of, matatus_of, minutes_of, origin_of }
 
 part proofs/wording
