@@ -1,13 +1,31 @@
-// Decides which of a question's choices an answer in words means.
-import ./built_in { is_link }
+// Decides which of a question's choices a message means.
+import ./built_in { is_link, is_plain_filler }
 import ./messages { Message }
 import ./network { Network, StageId }
-import ./readings { Reading, Subject }
+import ./readings { Reading }
 import ./rides { Ride, Step, destination_of, matatus_of, minutes_of, origin_of }
+import ./subjects { Subject }
 import ./vocabulary { Meaning, Vocabulary }
 import ./wording { Doubt }
 
 pub type Fit = one(Ride) | several | nothing
+
+// Returns the message's number, if the rest is plain filler and no name is spelled exactly.
+pub fn polite_number(message: Message) -> Int? {
+  claim if result is some(number) {
+    (any word in message.words { parsed_int(word) == number })
+      and every word in message.words { parsed_int(word) == number or is_plain_filler(word) }
+  }
+
+  [digits] = message.words.filter(word => not is_plain_filler(word)) else return none
+  number = try digits.to_int()
+  exact = message.known.filter(one => one.found.typos == 0)
+  if exact.any(one => one.is_place() or one.is_lettered_route(message.words)) {
+    none
+  } else {
+    number
+  }
+}
 
 // A choice's line shows both its ends, unless just the other one differs among the choices.
 spec fn shows(choices: [Ride], ride: Ride, stage: StageId) -> Bool {
@@ -108,7 +126,7 @@ pub fn beats_trips(
   claim result
     == (not trips.is_empty()
       and (every word in message.words { not is_link(word) })
-      and any subject in readings.subjects(vocabulary, message) {
+      and any subject in subjects.find(vocabulary, message) {
         (any ride in choices { means(vocabulary, choices, subject.meaning, ride) })
           and (every trip in trips { subject.typos <= trip.typos() })
           and (subject.typos > 0 or not subject.hides_a_name)
@@ -119,7 +137,7 @@ pub fn beats_trips(
   }
 
   // "Kwa Chief Ruai" stays a trip, since only a piece of its exact name fits the Chief in Ruai.
-  rivals = readings.subjects(vocabulary, message).filter(subject => {
+  rivals = subjects.find(vocabulary, message).filter(subject => {
     trips.all(trip => subject.typos <= trip.typos())
       and (subject.typos > 0 or not subject.hides_a_name)
   })

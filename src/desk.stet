@@ -7,6 +7,7 @@ import ./network { Network, have_plain_codes }
 import ./obstacles
 import ./readings
 import ./rides { Ride }
+import ./subjects
 import ./vocabulary { Vocabulary }
 import ./wording { Wording }
 
@@ -102,14 +103,14 @@ fn Desk.reply_to_number(self, digits: Word) -> Reply {
 // Returns the choice whose number the message has, with only filler around it.
 fn Desk.choice_numbered(self, message: Message) -> Ride? {
   claim every at, ride in @choices {
-    if readings.polite_number(message) == at + 1 { result == ride }
+    if answers.polite_number(message) == at + 1 { result == ride }
   }
 
   claim if result is some(ride) {
-    any at, choice in @choices { ride == choice and readings.polite_number(message) == at + 1 }
+    any at, choice in @choices { ride == choice and answers.polite_number(message) == at + 1 }
   }
 
-  number = try readings.polite_number(message)
+  number = try answers.polite_number(message)
   if 1 <= number <= @choices.size { @choices[number - 1] } else { none }
 }
 
@@ -124,32 +125,32 @@ fn Desk.reply_with_choice(self, answer: Message, choice: Ride) -> Reply? {
 
 // Returns none unless the message is an answer in words that fits a choice.
 fn Desk.reply_to_answer(self, message: Message) -> Reply? {
-  spec subjects = readings.subjects(@vocabulary, message)
+  spec named = subjects.find(@vocabulary, message)
 
   // It only gives a choice that it fits, and never one of several. Nor does it overrun a limit.
   claim if result is some(reply) and not reply.is_refusal {
     any at, ride in @choices {
       reply.lines == @wording.ride(ride)
-        and answers.picks(@vocabulary, @choices, subjects, at)
+        and answers.picks(@vocabulary, @choices, named, at)
         and (not message.sets_a_limit() or answers.suits_limit(@network, ride, message.limit))
     }
   }
 
   // If it picks one, that's the reply, just as it would be to the choice's number.
   claim every at, ride in @choices {
-    if answers.picks(@vocabulary, @choices, subjects, at)
+    if answers.picks(@vocabulary, @choices, named, at)
         and (not message.sets_a_limit() or answers.suits_limit(@network, ride, message.limit)) {
       result == Reply { lines: @wording.ride(ride) }
     }
   }
 
-  claim if answers.fits_several(@vocabulary, @choices, subjects) {
+  claim if answers.fits_several(@vocabulary, @choices, named) {
     result == refusal(wording.several_choices(@choices.size))
   }
 
   if @choices.is_empty() { return none }
 
-  match answers.fit(@vocabulary, @choices, readings.subjects(@vocabulary, message)) {
+  match answers.fit(@vocabulary, @choices, subjects.find(@vocabulary, message)) {
     :one(ride) => @reply_with_choice(message, ride)
     :several => refusal(wording.several_choices(@choices.size))
     :nothing => none

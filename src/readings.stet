@@ -3,16 +3,15 @@
 // A request has two halves, and each names one stage, perhaps after a word such as "from" or "to".
 // A neighborhood may come before or after its stage, and routes and filler anywhere. Every word has
 // to be accounted for, since one that's skipped could be what tells Kenyatta from Kenyatta Market.
-import ./built_in { is_plain_filler }
 import ./cleaner { Word }
-import ./labels { is_in_no_place, is_one_label, is_stage_and_home, is_via_between, make_a_label }
+import ./labels { is_in_no_place, is_one_label, is_stage_and_home }
 import ./mentions { Mention, are_in_order, has_number, route_stubs, words_of }
 import ./messages { Message }
 import ./network { StageId }
 import ./ranking { exact_ends }
 import ./vocabulary { Direction, Match, Meaning, Vocabulary }
 
-part grammar/readings, subjects, proofs/readings
+part grammar/readings, proofs/readings
 
 // One end of a trip, and how the passenger referred to it.
 pub data End { stage: StageId, typos: Int }
@@ -158,6 +157,12 @@ fn candidates(vocabulary: Vocabulary, words: [Word], known: [Mention]) -> Candid
     trips: readings_of(trips, vocabulary),
     lone_typos: lone_stages.map(lone => lone.neighborhood_typos).min(),
   }
+}
+
+// Returns each exactly typed stage that the message could be about, were it half of a request.
+pub fn lone_exact_stages(message: Message) -> List<StageId> {
+  finished = finished_drafts(message.words, message.known)
+  finished.filter(draft => draft.is_one_exact_stage()).filter_map(draft => draft.current.end?.stage)
 }
 
 fn readings_of(drafts: [Draft], vocabulary: Vocabulary) -> List<Reading> {

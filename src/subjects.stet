@@ -1,29 +1,19 @@
 // Finds what a message names, if it's read as the answer to a question and not as a trip.
-part of readings
+import ./labels { is_via_between, make_a_label }
+import ./mentions { Mention, are_in_order, words_of }
+import ./messages { Message }
+import ./network { StageId }
+import ./readings
+import ./vocabulary { Match, Meaning, Vocabulary }
+
+part grammar/subjects
 
 // `hides_a_name` is true if this meaning would pass over a stage's name that was typed exactly.
 pub data Subject { meaning: Meaning, typos: Int, hides_a_name: Bool }
 
-// Returns the message's number, if the rest is plain filler and no name is spelled exactly.
-pub fn polite_number(message: Message) -> Int? {
-  claim if result is some(number) {
-    (any word in message.words { parsed_int(word) == number })
-      and every word in message.words { parsed_int(word) == number or is_plain_filler(word) }
-  }
-
-  [digits] = message.words.filter(word => not is_plain_filler(word)) else return none
-  number = try digits.to_int()
-  exact = message.known.filter(one => one.found.typos == 0)
-  if exact.any(one => one.is_place() or one.is_lettered_route(message.words)) {
-    none
-  } else {
-    number
-  }
-}
-
 // Returns each stage, neighborhood or route that the message may name, with nothing but filler
 // around it. Only those that take the fewest typos count.
-pub fn subjects(vocabulary: Vocabulary, message: Message) -> List<Subject> {
+pub fn find(vocabulary: Vocabulary, message: Message) -> List<Subject> {
   // No meaning is made up.
   claim every subject in result {
     any naming: Naming {
@@ -46,20 +36,12 @@ pub fn subjects(vocabulary: Vocabulary, message: Message) -> List<Subject> {
   Message { words, known, .. } = message
   found = namings(vocabulary, known, words.size)
   fewest = found.map(naming => naming.typos()).min() else return []
-  exact = lone_exact_stages(words, known)
+  exact = readings.lone_exact_stages(message)
   found.filter(naming => naming.typos() == fewest).map(naming => Subject {
     meaning: naming.name.found.meaning,
     typos: fewest,
     hides_a_name: naming.misspells_one_of(exact) or naming.shortens_one_of(exact, known),
   })
-}
-
-// Returns each exactly typed stage that the message could be about, were it half of a request.
-fn lone_exact_stages(words: [Word], known: [Mention]) -> List<StageId> {
-  proved require are_in_order(known, words.size)
-
-  lone_stages = finished_drafts(words, known).filter(draft => draft.is_one_exact_stage())
-  lone_stages.filter_map(draft => draft.current.end?.stage)
 }
 
 // The phrases that name one thing. Only a stage can have a `home`, which is its own neighborhood.
@@ -104,7 +86,7 @@ fn namings(vocabulary: Vocabulary, known: [Mention], size: Size) -> List<Naming>
     prove needed.is_empty() or (needed.has(needed[0]) and naming.has(needed[0]))
   }
 
-  (singles, pairs) = (firsts.map(name => Naming { name }), labels(vocabulary, known, firsts))
+  (singles, pairs) = (firsts.map(name => Naming { name }), labels_from(vocabulary, known, firsts))
   prove every naming: Naming {
     if is_naming(vocabulary, known, size, naming) and naming.home is none { singles.has(naming) }
   }
@@ -129,7 +111,7 @@ fn words_beyond_filler(known: [Mention], size: Size) -> List<Int> {
 }
 
 // Returns each stage with its own neighborhood, in either order, that begins with one of `firsts`.
-fn labels(vocabulary: Vocabulary, known: [Mention], firsts: [Mention]) -> List<Naming> {
+fn labels_from(vocabulary: Vocabulary, known: [Mention], firsts: [Mention]) -> List<Naming> {
   proved require every one in known { one.start < one.end }
   proved require every first in firsts { known.has(first) }
   claim every naming in result { is_stage_with_home(vocabulary, known, naming) }
