@@ -1,6 +1,5 @@
-// Decides whether a request's readings settle on one ride.
+// Decides whether a request's best readings settle on one ride.
 import ./network { Network, StageId }
-import ./ranking
 import ./readings { Reading }
 import ./rides { Ride, destination_of, matatus_of, minutes_of, origin_of }
 
@@ -62,34 +61,34 @@ fn destinations_of(readings: [Reading]) -> List<StageId> {
   Set.of(readings.map(reading => reading.destination.stage)).keys()
 }
 
-// `limit` is the most minutes that a ride's walks may add up to.
-pub fn decide(network: Network, readings: [Reading], limit: Int) -> Decision {
+// `best` has the readings that tie for first place, and `limit` is the most minutes that a ride's
+// walks may add up to.
+pub fn decide(network: Network, best: [Reading], limit: Int) -> Decision {
   require limit >= 0
 
   // No best reading's ride is left out, so if two of them differ, the result has to be a question.
-  claim every found in rides_for(network, ranking.best(readings), limit) {
+  claim every found in rides_for(network, best, limit) {
     if found is some(ride) { offers(result, ride) }
   }
 
   // Nobody is told that there's no ride when there is one.
   claim if result is :no_ride(trips) {
-    trips.size == ranking.best(readings).size and every at, reading in ranking.best(readings) {
+    trips.size == best.size and every at, reading in best {
       not has_ride(network, reading, limit) and explains(network, trips[at], reading)
     }
   }
 
   // Nothing else is offered, not even when the best readings have no ride and a worse one has. And
   // nobody changes more often than they have to.
-  claim if result is :ride(ride) { serves_one_of(network, ranking.best(readings), limit, ride) }
+  claim if result is :ride(ride) { serves_one_of(network, best, limit, ride) }
   claim if result is :question(choices) {
-    every ride in choices { serves_one_of(network, ranking.best(readings), limit, ride) }
+    every ride in choices { serves_one_of(network, best, limit, ride) }
   }
 
   // Nobody is asked a question that has just one answer, or that has the same ride twice.
   claim if result is :question(choices) { choices.size >= 2 and choices.all_distinct(ride => ride) }
-  claim (result is :not_understood) == readings.is_empty()
+  claim (result is :not_understood) == best.is_empty()
 
-  best = ranking.best(readings)
   if best.is_empty() { return :not_understood }
 
   choices = distinct_rides(network, best, limit)

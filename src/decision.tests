@@ -1,8 +1,10 @@
 import ./helpers { network_of, readings_for, sample, stages_named }
+import ./ranking
 import ./vocabulary { Vocabulary }
 
 fn outcome(request: Str, network: Network) -> Text {
-  match decide(network, readings_for(request, Vocabulary.of(network)), limit: 20) {
+  vocabulary = Vocabulary.of(network)
+  match decide(network, ranking.best(vocabulary, readings_for(request, vocabulary)), limit: 20) {
     :ride(ride) => trip(network, ride)
     :question(choices) => choices.map(ride => trip(network, ride)).join(" or ")
     :no_ride(_) => "no ride"

@@ -5,6 +5,7 @@ import ./decision
 import ./messages { Message }
 import ./network { Network, have_plain_codes }
 import ./obstacles
+import ./ranking
 import ./readings
 import ./rides { Ride }
 import ./subjects
@@ -66,7 +67,7 @@ fn Desk.reply_to_words(edit self, words: [Word]) -> Reply {
 
   // The passenger is told what was decided, and the choices that are kept are the ones listed.
   claim if not is_number and numbered is none and not beats_trips {
-    match decision.decide(@network, trips, message.limit) {
+    match decision.decide(@network, ranking.best(@vocabulary, trips), message.limit) {
       :ride(ride) => result == Reply { lines: @wording.ride(ride) } and @choices.is_empty()
       :question(choices) => {
         result == Reply { lines: @wording.question(choices) } and @choices == choices
@@ -167,7 +168,7 @@ fn Desk.reply_to_request(edit self, message: Message) -> Reply {
     return @reply_to_answer(message) else @not_understood(message)
   }
 
-  match decision.decide(@network, trips, message.limit) {
+  match decision.decide(@network, ranking.best(@vocabulary, trips), message.limit) {
     :ride(ride) => {
       @choices.clear()
       Reply { lines: @wording.ride(ride) }

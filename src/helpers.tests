@@ -113,7 +113,7 @@ pub fn trips_of(readings: [Reading], network: Network) -> Text {
 // A test with many requests passes the network's vocabulary, so that it's only made once.
 pub fn best_trips(request: Str, network: Network, known: Vocabulary? = none) -> Text {
   vocabulary = known else Vocabulary.of(network)
-  trips_of(ranking.best(readings_for(request, vocabulary)), network)
+  trips_of(ranking.best(vocabulary, readings_for(request, vocabulary)), network)
 }
 
 // The textbook table for the optimal string alignment distance.

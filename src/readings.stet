@@ -16,16 +16,14 @@ part grammar/readings, proofs/readings
 // One end of a trip, and how the passenger referred to it.
 pub data End { stage: StageId, typos: Int }
 
-// A stage, and the neighborhood that the request gives for it.
-pub data Place { stage: StageId, neighborhood: Text? }
-
 pub data Reading {
   origin: End,
   destination: End,
-  places: [Place; 2],   // the same two stages, in the order that they were typed
+  is_backward: Bool,    // true if the destination was typed first
+  homes: [Text?; 2],    // the neighborhood given in each half, as typed, if it's its stage's own
   routes: List<Size>,   // the positions in the network of the routes that were mentioned
   ends_elsewhere: Int,  // how many of its stages aren't in the neighborhood that's given for them
-  ends_off_route: Int,  // how many count as being on none of the routes that were mentioned
+  ends_off_route: Int,  // how many are on none of the routes that were mentioned
   neighborhood_typos: Int,
   exact_neighborhoods: Int,
   phrases: Int,       // how many phrases the request was divided into
@@ -35,8 +33,16 @@ pub data Reading {
 
 pub fn Reading.typos(self) -> Int { @origin.typos + @destination.typos + @neighborhood_typos }
 
-fn Reading.exact_stages(self) -> Int {
+pub fn Reading.exact_stages(self) -> Int {
   (if @origin.typos == 0 { 1 } else { 0 }) + (if @destination.typos == 0 { 1 } else { 0 })
+}
+
+pub fn Reading.stages_as_typed(self) -> [StageId; 2] {
+  if @is_backward {
+    [@destination.stage, @origin.stage]
+  } else {
+    [@origin.stage, @destination.stage]
+  }
 }
 
 // The words from `start` up to `end` match a stage's name, which is exact or has a number in it.
@@ -81,7 +87,9 @@ pub fn all(vocabulary: Vocabulary, message: Message) -> List<Reading> {
         and neighborhood_typos_in(trip) == 0
         and not may_be_one_name(known, size)
         and not is_stage_and_home(vocabulary, known, size) {
-      every chosen in ranking.best(result) { exact_ends(chosen) >= exact_stages_in(trip) }
+      every chosen in ranking.best(vocabulary, result) {
+        exact_ends(chosen) >= exact_stages_in(trip)
+      }
     }
   }
 
@@ -127,7 +135,7 @@ pub fn all(vocabulary: Vocabulary, message: Message) -> List<Reading> {
 
   prove found.lone_typos is none or every one in kept { exact_ends(one) >= 1 }
 
-  with_named_homes(kept, vocabulary)
+  kept
 }
 
 fn candidates(vocabulary: Vocabulary, words: [Word], known: [Mention]) -> Candidates {
@@ -366,42 +374,6 @@ fn Reading.yields_to(self, rival: Reading) -> Bool {
     and (lost_stages <= 0 or (@neighborhood_typos > 0 and lost_stages <= gained_neighborhoods))
 }
 
-// A stage's own neighborhood may have another reading: "Total Umoja 2" could be the Total in Umoja,
-// and a route. The leaders are the readings that would win if routes didn't count. One that moves
-// an end out of their neighborhood counts as no better on routes than the best that doesn't.
-fn with_named_homes(readings: [Reading], vocabulary: Vocabulary) -> List<Reading> {
-  // No trip is lost or made up.
-  claim every reading in readings {
-    any ranked in result { has_same_ends(ranked, reading) }
-  }
-
-  claim every ranked in result {
-    any reading in readings { has_same_ends(ranked, reading) }
-  }
-
-  least = readings.map(ranking.penalty_without_routes).min()
-  leaders = readings.filter(reading => ranking.penalty_without_routes(reading) == least)
-  homes = [0, 1].map(half => Set.of(leaders.filter_map(one => one.places[half].home(vocabulary))))
-  at_home = leaders.filter(leader => not leader.leaves(homes, vocabulary))
-  off_route = at_home.map(leader => leader.ends_off_route).min() else return readings
-  readings.map(reading => {
-    at_least = if reading.leaves(homes, vocabulary) { off_route } else { 0 }
-    Reading { ..reading, ends_off_route: max(reading.ends_off_route, at_least) }
-  })
-}
-
-// `homes` has the neighborhoods that were named for each half of the request.
-fn Reading.leaves(self, homes: [Set<Text>], vocabulary: Vocabulary) -> Bool {
-  [0, 1].any(half => {
-    stage = @places[half].stage
-    not homes[half].is_empty() and not homes[half].any(home => vocabulary.is_in(stage, home))
-  })
-}
-
-spec fn has_same_ends(a: Reading, b: Reading) -> Bool {
-  a.origin == b.origin and a.destination == b.destination
-}
-
 fn whole_names(words: [Word], known: [Mention]) -> Set<WholeName> {
   var names = Set<WholeName>()
   for mention in known {
@@ -517,7 +489,8 @@ fn Draft.readings(self, vocabulary: Vocabulary) -> List<Reading> {
   forward = Reading {
     origin: first,
     destination: second,
-    places,
+    is_backward: false,
+    homes: [places[0].home(vocabulary), places[1].home(vocabulary)],
     routes: @routes.flat_map(name => copy vocabulary.positions_of(name)),
     ends_elsewhere: places.count(place => place.is_elsewhere(vocabulary)),
     ends_off_route: places.count(place => place.is_off_route(vocabulary, @routes)),
@@ -528,7 +501,7 @@ fn Draft.readings(self, vocabulary: Vocabulary) -> List<Reading> {
     misreadings: @misreadings,
   }
 
-  backward = Reading { ..forward, origin: second, destination: first }
+  backward = Reading { ..forward, origin: second, destination: first, is_backward: true }
   match order_of(half.direction, @current.direction) {
     :origin_first => [forward]
     :destination_first => [backward]
@@ -536,6 +509,9 @@ fn Draft.readings(self, vocabulary: Vocabulary) -> List<Reading> {
     :neither => []
   }
 }
+
+// A stage, and the neighborhood that the request gives for it.
+data Place { stage: StageId, neighborhood: Text? }
 
 fn Place.is_elsewhere(self, vocabulary: Vocabulary) -> Bool {
   @neighborhood is some(name) and not vocabulary.is_in(@stage, name)
