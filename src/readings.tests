@@ -5,6 +5,8 @@ fn trips(request: Str, network: Network) -> Text {
   trips_of(readings_for(request, Vocabulary.of(network)), network)
 }
 
+// Direction
+
 test "the origin is found however the request is put" {
   request = each(
     "kencom to karen",
@@ -26,6 +28,8 @@ test "a lone to at the start is read both ways" {
   expect trips("i want to go kencom karen", sample()) == "karen > kencom, kencom > karen"
 }
 
+// Where the halves divide
+
 test "the origin can end wherever both halves are names" {
   network = stages_named(["Ruai", "Ruai Bypass", "Bypass Kamakis", "Kamakis"])
   expect trips("ruai bypass kamakis", network) == "Ruai > Bypass Kamakis, Ruai Bypass > Kamakis"
@@ -42,21 +46,17 @@ test "no word is skipped" {
   expect trips("ngong road to gpo", sample()) == ""
 }
 
-test "a request needs one origin and one destination" {
-  request = each("", "to", "to kencom", "gpo to kencom to bomas", "from gpo from kencom")
-  expect trips(request, sample()) == ""
-}
-
-test "a name by itself isn't split into a trip" {
-  network = stages_named(["Kenyatta Market", "Kenyatta", each("Market", "Markit")])
-  expect trips(each("kenyatta market", "to kenyatta market pls"), network) == ""
-  expect trips("kenyatta to market", network).starts_with("Kenyatta > Mark")
-}
-
 test "the longest name can be typed with two stray spaces" {
   expect trips("ka wang ware to gpo", stages_named(["Kawangware", "GPO"])) == "Kawangware > GPO"
   expect trips("gpo to dago retti cor ner", stages_named(["Dagoretti Corner", "GPO"]))
     == "GPO > Dagoretti Corner"
+}
+
+// Two stages, or one
+
+test "a request needs one origin and one destination" {
+  request = each("", "to", "to kencom", "gpo to kencom to bomas", "from gpo from kencom")
+  expect trips(request, sample()) == ""
 }
 
 test "a stage that's named like filler or a route still makes a trip" {
@@ -66,6 +66,20 @@ test "a stage that's named like filler or a route still makes a trip" {
   expect trips("46 karen", network) == "46 > Karen"
 }
 
+test "a name by itself isn't split into a trip" {
+  network = stages_named(["Kenyatta Market", "Kenyatta", each("Market", "Markit")])
+  expect trips(each("kenyatta market", "to kenyatta market pls"), network) == ""
+  expect trips("kenyatta to market", network).starts_with("Kenyatta > Mark")
+}
+
+test "a name by itself isn't split at a to of its own" {
+  network = stages_named(["Gate", "Heaven", "Gate to Heaven"])
+  expect trips("gate to heaven", network) == ""
+  expect trips("heaven from gate", network) == "Gate > Heaven"
+}
+
+// Pruning
+
 test "an exact stage isn't lost by way of a reading that has a misspelled neighborhood" {
   [exact] = readings_for("gpo kencom", Vocabulary.of(sample())) else panic("it has one reading")
   parted = Reading { ..exact, fragments: 2 }
@@ -74,10 +88,4 @@ test "an exact stage isn't lost by way of a reading that has a misspelled neighb
   expect with_whole_names([parted, go_between]) == [go_between]
   expect with_whole_names([go_between, misspelled]) == [misspelled]
   expect with_whole_names([parted, go_between, misspelled]) == [misspelled, parted]
-}
-
-test "a name by itself isn't split at a to of its own" {
-  network = stages_named(["Gate", "Heaven", "Gate to Heaven"])
-  expect trips("gate to heaven", network) == ""
-  expect trips("heaven from gate", network) == "Gate > Heaven"
 }
