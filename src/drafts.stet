@@ -13,8 +13,8 @@ data Draft {
   neighborhood_typos: Int = 0,
   exact_neighborhoods: Int = 0,
   phrases: Int = 0,
-  pieces: Int = 0,  // like `phrases`, but each word of a route's name counts
-  fragments: Size = 0,
+  weighted_phrases: Int = 0,  // like `phrases`, but each word of a route's name counts
+  splits: Size = 0,
   misreadings: Size = 0,
   via: Size? = none,  // a word that mustn't come between the current neighborhood and its stage
   name_end: Size? = none,  // where a name ends that the last phrase left unfinished
@@ -55,7 +55,7 @@ fn finished_drafts(words: [Word], known: [Mention]) -> List<Draft> {
     if drafts[mention.start].is_empty() { continue }
 
     flaws = Flaws {
-      is_fragment: names.any(name => name.loses_its_number_in(mention, words)),
+      lacks_a_number: names.any(name => name.loses_its_number_in(mention, words)),
       is_misreading: mention.found.typos > 0 and mention.has_any(exact_words),
       via: mention.via_after(known),
       name_end: names.filter(name => name.is_cut_short_by(mention)).map(name => name.end).max(),
@@ -104,14 +104,12 @@ fn Draft.followed_by(self, mention: Mention, flaws: Flaws) -> Draft? {
 
   found = mention.found
   var next = Draft { ..self, phrases: @phrases + 1, name_end: flaws.name_end }
-  next.pieces += if found.meaning is :route(name) { name.words().count() } else { 1 }
-  if flaws.is_fragment { next.fragments += 1 }
+  next.weighted_phrases += if found.meaning is :route(name) { name.words().count() } else { 1 }
+  if flaws.lacks_a_number { next.splits += 1 }
   if flaws.is_misreading { next.misreadings += 1 }
 
-  // A name that was left unfinished is parted, unless this is a stage that overlaps its end.
-  if @name_end is some(end) and not (mention.is_stage() and mention.end > end) {
-    next.fragments += 1
-  }
+  // A name that was left unfinished is split, unless this is a stage that overlaps its end.
+  if @name_end is some(end) and not (mention.is_stage() and mention.end > end) { next.splits += 1 }
 
   match found.meaning {
     :via | :filler => {}
@@ -146,8 +144,9 @@ fn Draft.with_second_half(self) -> Draft? {
   Draft { ..self, first: @current, current: Half {}, via: none }
 }
 
-// What counts against a phrase, given the other ways to read its words.
-data Flaws { is_fragment: Bool, is_misreading: Bool, via: Size?, name_end: Size? }
+// What counts against a phrase, given the other ways to read its words. `lacks_a_number` is true if
+// it splits a name from its number.
+data Flaws { lacks_a_number: Bool, is_misreading: Bool, via: Size?, name_end: Size? }
 
 // The words from `start` up to `end` match a stage's name, which is exact or has a number in it.
 data WholeName { start: Size, end: Size, typos: Int }
@@ -215,7 +214,7 @@ fn Draft.readings(self, vocabulary: Vocabulary) -> List<Reading> {
     neighborhood_typos: @neighborhood_typos,
     exact_neighborhoods: @exact_neighborhoods,
     phrases: @phrases,
-    fragments: @fragments,
+    splits: @splits,
     misreadings: @misreadings,
   }
 

@@ -90,7 +90,7 @@ test "no hint swaps a name that's typed exactly and whole for a piece of it" (se
     trip = pick(edit rng, ["{here} to {there}", "{here} {there}", "{there} from {here}"])
     request = pick(edit rng, [trip, "{trip} on {rng.below(4)}"])
 
-    // Rule 1 comes first. Two exact stages beat a misspelled one, even if they part a name.
+    // Rule 1 comes first. Two exact stages beat a misspelled one, even if they split a name.
     has_two_exact_stages =
       trip.ends_with("heaven zimerman") or trip.ends_with("heaven stage zimerman")
     expected = if has_two_exact_stages { "piece > heaven" } else { "whole > zimmerman" }

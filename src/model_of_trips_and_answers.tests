@@ -23,7 +23,7 @@ type Kind = stage(Int) | area(Text) | route(Size) | from | to | two | via | fill
 data Phrase { start: Int, end: Int, kind: Kind, typos: Int }
 
 // A request, taken as the phrases that lead up to one end of a trip and those of the other.
-data Parse { origin: List<Phrase>, destination: List<Phrase>, parted: Int, misread: Int }
+data Parse { origin: List<Phrase>, destination: List<Phrase>, splits: Int, misread: Int }
 
 fn random_world(edit rng: Rng) -> World {
   var stages = List<Stage>()
@@ -229,7 +229,7 @@ fn words_of(phrase: Phrase) -> List<Int> {
 }
 
 // True if the phrase is a piece of a stage's name, lacks its number and is spelled no better.
-fn is_parted(piece: Phrase, phrases: [Phrase], words: [Word]) -> Bool {
+fn lacks_a_number(piece: Phrase, phrases: [Phrase], words: [Word]) -> Bool {
   stages_in(phrases).any(name => {
     name.start <= piece.start
       and piece.end <= name.end
@@ -241,7 +241,7 @@ fn is_parted(piece: Phrase, phrases: [Phrase], words: [Word]) -> Bool {
 
 // True if an exact name is divided between the two phrases, and neither is a stage that overlaps
 // it.
-fn part_a_name(left: Phrase, right: Phrase, phrases: [Phrase]) -> Bool {
+fn split_a_name(left: Phrase, right: Phrase, phrases: [Phrase]) -> Bool {
   stages_in(phrases).any(name => {
     name.typos == 0
       and name.start < right.start < name.end
@@ -284,17 +284,18 @@ fn World.parses(self, phrases: [Phrase], words: [Word]) -> List<Parse> {
   var found = List<Parse>()
   for division in all {
     if lone_names.any(lone => lone.size < division.size) { continue }
-    parted = division.count(piece => is_parted(piece, phrases, words)) + division.count(left => {
-      division.any(right => right.start == left.end and part_a_name(left, right, phrases))
-    })
+    splits = division.count(piece => lacks_a_number(piece, phrases, words))
+      + division.count(left => {
+        division.any(right => right.start == left.end and split_a_name(left, right, phrases))
+      })
 
     misread = division.count(phrase => is_misread(phrase, phrases))
     for cut in 1..division.size {
       (first, second) = (division[..cut], division[cut..])
       if not is_half(first, phrases) or not is_half(second, phrases) { continue }
 
-      forward = Parse { origin: first, destination: second, parted, misread }
-      backward = Parse { origin: second, destination: first, parted, misread }
+      forward = Parse { origin: first, destination: second, splits, misread }
+      backward = Parse { origin: second, destination: first, splits, misread }
       if link_in(second) != :from { found.push(forward) }
       if link_in(second) == :from and link_in(first) != :from { found.push(backward) }
       if link_in(second) is none and link_in(first) == :to { found.push(backward) }
@@ -330,7 +331,7 @@ fn Parse.routes(self) -> List<Size> {
 }
 
 fn Parse.is_left_out(self, all: [Parse]) -> Bool {
-  all.filter(rival => rival.parted < @parted).any(rival => if @has_misspelled_area() {
+  all.filter(rival => rival.splits < @splits).any(rival => if @has_misspelled_area() {
     rival.exact_stages() >= @exact_stages() or rival.exact_places() >= @exact_places()
   } else {
     rival.exact_stages() >= @exact_stages() and not rival.is_left_out(all)

@@ -118,7 +118,7 @@ fn ngumo(neighborhood_of_kenyatta: Str = "Upper Hill") -> Network {
   )
 }
 
-test "one exact name isn't split for a misspelled stage, whatever is said beside it" {
+test "one exact name isn't divided for a misspelled stage, whatever is said beside it" {
   request = each("Kenyatta Market (Ngumo)", "kenyatta market ngumu", "kenyatta market stage")
   expect replies(ngumo(), [request]) == refused(not_two_stages)
 }

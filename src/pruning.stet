@@ -40,7 +40,7 @@ fn Reading.corrects(self, other: Reading) -> Bool {
     and @neighborhood_typos <= other.neighborhood_typos
 }
 
-// Leaves out the readings that part a whole name, before any hint can favor them. They stay if
+// Leaves out the readings that split a whole name, before any hint can favor them. They stay if
 // there's no other way to read the request, as in "Total Umoja 2 Kencom".
 fn with_whole_names(readings: [Reading]) -> List<Reading> {
   claim every reading in result { readings.has(reading) }
@@ -48,7 +48,7 @@ fn with_whole_names(readings: [Reading]) -> List<Reading> {
   // A reading is only left out for one that makes up for each exact stage that's lost.
   claim every reading in readings {
     result.has(reading) or any rival in readings {
-      rival.fragments < reading.fragments and is_as_exact(rival, reading)
+      rival.splits < reading.splits and is_as_exact(rival, reading)
     }
   }
 
@@ -61,25 +61,24 @@ fn with_whole_names(readings: [Reading]) -> List<Reading> {
   // No hint can swap a whole name for a piece of it, since that reading isn't there to be chosen.
   claim every whole in readings {
     every kept in result {
-      if whole.fragments == 0 and exact_ends(whole) >= exact_ends(kept) { kept.fragments == 0 }
+      if whole.splits == 0 and exact_ends(whole) >= exact_ends(kept) { kept.splits == 0 }
     }
   }
 
-  // That holds for one end's name even if the other's has to be parted.
+  // That holds for one end's name even if the other's has to be split.
   claim every rival in result {
     every kept in result {
-      if exact_ends(rival) >= exact_ends(kept) { kept.fragments <= rival.fragments }
+      if exact_ends(rival) >= exact_ends(kept) { kept.splits <= rival.splits }
     }
   }
 
-  in_order = readings.sorted_by(reading => reading.fragments)
+  in_order = readings.sorted_by(reading => reading.splits)
   var kept = List<Reading>()
   for at, reading in in_order {
     invariant every one in kept { in_order[..at].has(one) }
     invariant every done in in_order[..at] {
-      kept.has(done) or any rival in readings {
-        rival.fragments < done.fragments and is_as_exact(rival, done)
-      }
+      kept.has(done)
+        or any rival in readings { rival.splits < done.splits and is_as_exact(rival, done) }
     }
 
     invariant every done in in_order[..at] {
@@ -88,19 +87,19 @@ fn with_whole_names(readings: [Reading]) -> List<Reading> {
 
     invariant every whole in in_order {
       every one in kept {
-        if whole.fragments == 0 and exact_ends(whole) >= exact_ends(one) { one.fragments == 0 }
+        if whole.splits == 0 and exact_ends(whole) >= exact_ends(one) { one.splits == 0 }
       }
     }
 
     invariant every rival in kept {
       every one in kept {
-        if exact_ends(rival) >= exact_ends(one) { one.fragments <= rival.fragments }
+        if exact_ends(rival) >= exact_ends(one) { one.splits <= rival.splits }
       }
     }
 
     // If it could yield to a reading that's left out, it could lose an exact stage at second hand.
     rivals = if reading.neighborhood_typos > 0 { readings } else { kept[..] }
-    if reading.fragments == 0 or not rivals.any(rival => reading.yields_to(rival)) {
+    if reading.splits == 0 or not rivals.any(rival => reading.yields_to(rival)) {
       kept.push(reading)
     }
   }
@@ -121,6 +120,6 @@ spec fn is_as_exact(rival: Reading, reading: Reading) -> Bool {
 fn Reading.yields_to(self, rival: Reading) -> Bool {
   lost_stages = @exact_stages() - rival.exact_stages()
   gained_neighborhoods = rival.exact_neighborhoods - @exact_neighborhoods
-  rival.fragments < @fragments
+  rival.splits < @splits
     and (lost_stages <= 0 or (@neighborhood_typos > 0 and lost_stages <= gained_neighborhoods))
 }

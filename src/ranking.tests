@@ -11,12 +11,12 @@ fn estate(stages: [(Str, Str)]) -> Network {
 
 // Spelling
 
-test "an exact split beats a misspelled one" {
+test "an exact division beats a misspelled one" {
   network = stages_named(["Ruai", "Ruai Bypas", "Bypass Kamakis", "Kamakis"])
   expect best_trips("ruai bypass kamakis", network) == "Ruai > Bypass Kamakis"
 }
 
-test "two exact splits tie" {
+test "two exact divisions tie" {
   network = stages_named(["Ruai", "Ruai Bypass", "Bypass Kamakis", "Kamakis"])
   expect best_trips("ruai bypass kamakis", network)
     == "Ruai > Bypass Kamakis, Ruai Bypass > Kamakis"
@@ -33,7 +33,7 @@ test "fewer typos beat fewer phrases" {
   expect best_trips("gpo to kwa karibangi", network) == "GPO > Kariobangi"
 }
 
-test "two splits with one typo each tie, though one cuts an exact name" {
+test "two divisions with one typo each tie, though one cuts an exact name" {
   network = estate([
     ("Ruai", "Kamakis"),
     ("Ruai Bypass", "Kamakis"),
@@ -44,8 +44,8 @@ test "two splits with one typo each tie, though one cuts an exact name" {
     == "Ruai > Bypass Kamakis, Ruai Bypass > Kamakis"
 }
 
-// Pipeline to Tena, in a misspelled Kayole Umoja, parts the numbered name less. But that reading is
-// itself left out, for one that starts at a misspelled Kayole.
+// Pipeline to Tena, in a misspelled Kayole Umoja, splits the numbered name less. But that reading
+// is itself left out, for one that starts at a misspelled Kayole.
 test "a reading with no typo is never lost to one with a misspelled stage" {
   network = estate([
     ("Umoja", "Pipeline Kayoli"),
@@ -82,7 +82,7 @@ test "a piece that two overlapping names share replaces neither" {
   expect best_trips("gpo to kwa chief stage on 0", network) == "GPO > Chief Stage, GPO > Kwa Chief"
 }
 
-test "a whole name is parted if there's no other way to read the request" {
+test "a whole name is split if there's no other way to read the request" {
   network = estate([("Total", "Ruai"), ("Ruai Stage", "Ruai")])
   expect best_trips("total ruai stage to gpo", network) == "Total > GPO"
 }

@@ -27,7 +27,7 @@ pub data Reading {
   neighborhood_typos: Int,
   exact_neighborhoods: Int,
   phrases: Int,       // how many phrases the request was divided into
-  fragments: Size,    // how often those part a stage's whole name
+  splits: Size,       // how often those split a stage's whole name, or take its number from it
   misreadings: Size,  // how many are misspelled, and have a word of an exactly typed stage's name
 }
 
@@ -131,11 +131,13 @@ fn candidates(vocabulary: Vocabulary, words: [Word], known: [Mention]) -> Candid
   claim result.lone_typos is none or may_be_one_stage(known, words.size)
 
   // "To Kenyatta Market" lacks an origin, and isn't a trip from Kenyatta to something like Market.
-  // But "33 Pipeline to Kencom" only splits a route's name, and is a trip.
+  // But "33 Pipeline to Kencom" only divides a route's name, and is a trip.
   finished = finished_drafts(words, known)
   lone_stages = finished.filter(draft => draft.is_one_exact_stage())
   lone_names = lone_stages.filter(draft => draft.current.neighborhood is none)
-  trips = finished.filter(draft => not lone_names.any(lone => lone.pieces < draft.pieces))
+  trips = finished.filter(
+    draft => not lone_names.any(lone => lone.weighted_phrases < draft.weighted_phrases)
+  )
   Candidates {
     trips: readings_of(trips, vocabulary),
     lone_typos: lone_stages.map(lone => lone.neighborhood_typos).min(),

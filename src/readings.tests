@@ -66,13 +66,13 @@ test "a stage that's named like filler or a route still makes a trip" {
   expect trips("46 karen", network) == "46 > Karen"
 }
 
-test "a name by itself isn't split into a trip" {
+test "a name by itself isn't divided into a trip" {
   network = stages_named(["Kenyatta Market", "Kenyatta", each("Market", "Markit")])
   expect trips(each("kenyatta market", "to kenyatta market pls"), network) == ""
   expect trips("kenyatta to market", network).starts_with("Kenyatta > Mark")
 }
 
-test "a name by itself isn't split at a to of its own" {
+test "a name by itself isn't divided at a to of its own" {
   network = stages_named(["Gate", "Heaven", "Gate to Heaven"])
   expect trips("gate to heaven", network) == ""
   expect trips("heaven from gate", network) == "Gate > Heaven"
@@ -82,10 +82,10 @@ test "a name by itself isn't split at a to of its own" {
 
 test "an exact stage isn't lost by way of a reading that has a misspelled neighborhood" {
   [exact] = readings_for("gpo kencom", Vocabulary.of(sample())) else panic("it has one reading")
-  parted = Reading { ..exact, fragments: 2 }
-  go_between = Reading { ..exact, fragments: 1, neighborhood_typos: 1 }
+  split = Reading { ..exact, splits: 2 }
+  go_between = Reading { ..exact, splits: 1, neighborhood_typos: 1 }
   misspelled = Reading { ..exact, origin: End { ..exact.origin, typos: 1 }, exact_neighborhoods: 1 }
-  expect with_whole_names([parted, go_between]) == [go_between]
+  expect with_whole_names([split, go_between]) == [go_between]
   expect with_whole_names([go_between, misspelled]) == [misspelled]
-  expect with_whole_names([parted, go_between, misspelled]) == [misspelled, parted]
+  expect with_whole_names([split, go_between, misspelled]) == [misspelled, split]
 }
