@@ -195,12 +195,12 @@ pub fn Wording.not_understood(self, obstacle: Obstacle) -> List<Text> {
   }
 }
 
+pub fn no_question() -> List<Text> {
+  ["There's no question to answer. Please name two stages: from where, and to where?"]
+}
+
 pub fn no_such_choice(choice_count: Size) -> List<Text> {
-  if choice_count == 0 {
-    ["There's no question to answer. Please name two stages: from where, and to where?"]
-  } else {
-    ["Please answer with a number from 1 to {choice_count}."]
-  }
+  ["Please answer with a number from 1 to {choice_count}."]
 }
 
 pub fn several_choices(choice_count: Size) -> List<Text> {
