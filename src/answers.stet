@@ -52,11 +52,11 @@ pub spec fn fits(vocabulary: Vocabulary, choices: [Ride], subjects: [Subject], a
     and any subject in subjects { means(vocabulary, choices, subject.meaning, choices[at]) }
 }
 
-// It fits that choice and no other, and does so without hiding an exact name.
+// It fits that choice and no other, and does so without passing over an exact name.
 pub spec fn picks(vocabulary: Vocabulary, choices: [Ride], subjects: [Subject], at: Int) -> Bool {
   0 <= at < choices.size
     and (any subject in subjects {
-      not subject.hides_a_name and means(vocabulary, choices, subject.meaning, choices[at])
+      subject.flaw is none and means(vocabulary, choices, subject.meaning, choices[at])
     })
     and every other in 0..choices.size {
       other == at or not fits(vocabulary, choices, subjects, other)
@@ -101,8 +101,8 @@ pub fn fit(vocabulary: Vocabulary, choices: [Ride], subjects: [Subject]) -> Fit 
   last = choices.find_last_where(ride => any_fits(vocabulary, subjects, ride, doubt))
   if last != first { return :several }
 
-  // A meaning that hides an exact name may leave the choice in doubt, but it can't settle it.
-  plain = subjects.filter(subject => not subject.hides_a_name)
+  // A flawed meaning may leave the choice in doubt, but it can't settle it.
+  plain = subjects.filter(subject => subject.flaw is none)
   if any_fits(vocabulary, plain, choices[first], doubt) { :one(choices[first]) } else { :nothing }
 }
 
@@ -129,7 +129,7 @@ pub fn beats_trips(
       and any subject in subjects.find(vocabulary, message) {
         (any ride in choices { means(vocabulary, choices, subject.meaning, ride) })
           and (every trip in trips { subject.typos <= trip.typos() })
-          and (subject.typos > 0 or not subject.hides_a_name)
+          and subject.flaw != :exact_piece
       })
 
   if choices.is_empty() or trips.is_empty() or message.words.any(word => is_link(word)) {
@@ -138,8 +138,7 @@ pub fn beats_trips(
 
   // "Kwa Chief Ruai" stays a trip, since only a piece of its exact name fits the Chief in Ruai.
   rivals = subjects.find(vocabulary, message).filter(subject => {
-    trips.all(trip => subject.typos <= trip.typos())
-      and (subject.typos > 0 or not subject.hides_a_name)
+    trips.all(trip => subject.typos <= trip.typos()) and subject.flaw != :exact_piece
   })
 
   fits_a_choice(vocabulary, choices, rivals)

@@ -8,8 +8,12 @@ import ./vocabulary { Match, Meaning, Vocabulary }
 
 part grammar/subjects
 
-// `hides_a_name` is true if this meaning would pass over a stage's name that was typed exactly.
-pub data Subject { meaning: Meaning, typos: Int, hides_a_name: Bool }
+// How a meaning would pass over a stage's name that was typed exactly.
+pub type Flaw =
+  | misspelling  // It takes a typo, and the exact name is another stage's.
+  | exact_piece  // It takes none, but its stage is named by only a piece of that name.
+
+pub data Subject { meaning: Meaning, typos: Int, flaw: Flaw? }
 
 // Returns each stage, neighborhood or route that the message may name, with nothing but filler
 // around it. Only those that take the fewest typos count.
@@ -28,9 +32,14 @@ pub fn find(vocabulary: Vocabulary, message: Message) -> List<Subject> {
     if is_closest(vocabulary, message.known, message.words.size, naming) {
       any subject in result {
         subject.meaning == naming.name.found.meaning
-          and if naming.home is none and naming.name.found.typos == 0 { not subject.hides_a_name }
+          and if naming.home is none and naming.name.found.typos == 0 { subject.flaw is none }
       }
     }
+  }
+
+  // A flaw is a misspelling just if its meaning has a typo.
+  claim every subject in result {
+    if subject.flaw is some(flaw) { (flaw == :misspelling) == (subject.typos > 0) }
   }
 
   Message { words, known, .. } = message
@@ -40,7 +49,7 @@ pub fn find(vocabulary: Vocabulary, message: Message) -> List<Subject> {
   found.filter(naming => naming.typos() == fewest).map(naming => Subject {
     meaning: naming.name.found.meaning,
     typos: fewest,
-    hides_a_name: naming.misspells_one_of(exact) or naming.shortens_one_of(exact, known),
+    flaw: naming.flaw(exact, known),
   })
 }
 
@@ -49,6 +58,12 @@ data Naming { name: Mention, home: Mention? = none }
 
 fn Naming.has(self, at: Int) -> Bool { @name.has(at) or (@home is some(home) and home.has(at)) }
 fn Naming.typos(self) -> Int { @name.found.typos + (@home?.found.typos else 0) }
+
+// `exact` has the exactly typed stages that the message could be about.
+fn Naming.flaw(self, exact: [StageId], known: [Mention]) -> Flaw? {
+  if not @misspells_one_of(exact) and not @shortens_one_of(exact, known) { return none }
+  if @typos() > 0 { :misspelling } else { :exact_piece }
+}
 
 // "Ungwaro 46" is Ungwaro on route 46, which is no answer. So it mustn't pick an Ungwaru 46.
 fn Naming.misspells_one_of(self, exact: [StageId]) -> Bool {
