@@ -1,12 +1,12 @@
 // Decides which of a question's choices a message means.
 import ./built_in { is_link, is_plain_filler }
 import ./messages { Message }
-import ./network { Network, StageId }
+import ./network { Network }
 import ./readings { Reading }
 import ./rides { Ride, Step, destination_of, matatus_of, minutes_of, origin_of }
 import ./subjects { Subject }
 import ./vocabulary { Meaning, Vocabulary }
-import ./wording { Doubt }
+import ./wording { Doubt, shows }
 
 pub type Fit = one(Ride) | several | nothing
 
@@ -25,14 +25,6 @@ pub fn polite_number(message: Message) -> Int? {
   } else {
     number
   }
-}
-
-// A choice's line shows both its ends, unless just the other one differs among the choices.
-spec fn shows(choices: [Ride], ride: Ride, stage: StageId) -> Bool {
-  origins_differ = any other in choices { origin_of(other) != origin_of(ride) }
-  destinations_differ = any other in choices { destination_of(other) != destination_of(ride) }
-  (stage == origin_of(ride) and (origins_differ or not destinations_differ))
-    or (stage == destination_of(ride) and (destinations_differ or not origins_differ))
 }
 
 spec fn means(vocabulary: Vocabulary, choices: [Ride], meaning: Meaning, ride: Ride) -> Bool {
@@ -86,12 +78,6 @@ pub fn fit(vocabulary: Vocabulary, choices: [Ride], subjects: [Subject]) -> Fit 
   claim (result is :several) == fits_several(vocabulary, choices, subjects)
 
   doubt = wording.doubt_among(choices)
-  prove every ride in choices {
-    every stage: StageId {
-      doubt.stages_shown(ride).has(stage) == shows(choices, ride, stage)
-    }
-  }
-
   prove every at, ride in choices {
     any_fits(vocabulary, subjects, ride, doubt) == fits(vocabulary, choices, subjects, at)
   }
@@ -150,12 +136,6 @@ fn fits_a_choice(vocabulary: Vocabulary, choices: [Ride], subjects: [Subject]) -
   }
 
   doubt = wording.doubt_among(choices)
-  prove every ride in choices {
-    every stage: StageId {
-      doubt.stages_shown(ride).has(stage) == shows(choices, ride, stage)
-    }
-  }
-
   choices.any(ride => any_fits(vocabulary, subjects, ride, doubt))
 }
 

@@ -83,8 +83,22 @@ pub table Doubt | question: Str {
   trip          | "Which trip did you mean?"
 }
 
+// A choice's line shows both its ends, unless just the other one differs among the choices.
+pub spec fn shows(choices: [Ride], ride: Ride, stage: StageId) -> Bool {
+  origins_differ = any other in choices { origin_of(other) != origin_of(ride) }
+  destinations_differ = any other in choices { destination_of(other) != destination_of(ride) }
+  (stage == origin_of(ride) and (origins_differ or not destinations_differ))
+    or (stage == destination_of(ride) and (destinations_differ or not origins_differ))
+}
+
 // A question is only about the end that's in doubt, if there's just one.
 pub fn doubt_among(choices: [Ride]) -> Doubt {
+  claim every ride in choices {
+    every stage: StageId {
+      result.stages_shown(ride).has(stage) == shows(choices, ride, stage)
+    }
+  }
+
   has_one_origin = choices.all(ride => origin_of(ride) == origin_of(choices[0]))
   has_one_destination = choices.all(ride => destination_of(ride) == destination_of(choices[0]))
   match (has_one_origin, has_one_destination) {
