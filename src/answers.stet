@@ -48,7 +48,7 @@ pub spec fn fits(vocabulary: Vocabulary, choices: [Ride], subjects: [Subject], a
 pub spec fn picks(vocabulary: Vocabulary, choices: [Ride], subjects: [Subject], at: Int) -> Bool {
   0 <= at < choices.size
     and (any subject in subjects {
-      subject.flaw is none and means(vocabulary, choices, subject.meaning, choices[at])
+      subject.oversight is none and means(vocabulary, choices, subject.meaning, choices[at])
     })
     and every other in 0..choices.size {
       other == at or not fits(vocabulary, choices, subjects, other)
@@ -87,8 +87,8 @@ pub fn fit(vocabulary: Vocabulary, choices: [Ride], subjects: [Subject]) -> Fit 
   last = choices.find_last_where(ride => any_fits(vocabulary, subjects, ride, doubt))
   if last != first { return :several }
 
-  // A flawed meaning may leave the choice in doubt, but it can't settle it.
-  plain = subjects.filter(subject => subject.flaw is none)
+  // A meaning with an oversight may leave the choice in doubt, but it can't settle it.
+  plain = subjects.filter(subject => subject.oversight is none)
   if any_fits(vocabulary, plain, choices[first], doubt) { :one(choices[first]) } else { :nothing }
 }
 
@@ -115,7 +115,7 @@ pub fn beats_trips(
       and any subject in subjects.find(vocabulary, message) {
         (any ride in choices { means(vocabulary, choices, subject.meaning, ride) })
           and (every trip in trips { subject.typos <= trip.typos() })
-          and subject.flaw != :exact_piece
+          and subject.oversight != :exact_piece
       })
 
   if choices.is_empty() or trips.is_empty() or message.words.any(word => is_link(word)) {
@@ -124,7 +124,7 @@ pub fn beats_trips(
 
   // "Kwa Chief Ruai" stays a trip, since only a piece of its exact name fits the Chief in Ruai.
   rivals = subjects.find(vocabulary, message).filter(subject => {
-    trips.all(trip => subject.typos <= trip.typos()) and subject.flaw != :exact_piece
+    trips.all(trip => subject.typos <= trip.typos()) and subject.oversight != :exact_piece
   })
 
   fits_a_choice(vocabulary, choices, rivals)

@@ -149,7 +149,7 @@ test "a question about the whole trip shows both ends, and no stage on the way" 
     ])
 }
 
-test "other messages are treated as before, and so are answers with no question" {
+test "a message that's no answer gets its usual reply, and so does an answer with no question" {
   messages = [
     "hurlingham", "46", "total to kangemi", "from hurlingham", "kangemi", "knh kencom",
     "hurlingham", "46",

@@ -40,8 +40,8 @@ fn Reading.corrects(self, other: Reading) -> Bool {
     and @neighborhood_typos <= other.neighborhood_typos
 }
 
-// Leaves out the readings that split a whole name, before any hint can favor them. They stay if
-// there's no other way to read the request, as in "Total Umoja 2 Kencom".
+// Leaves out the readings that split a whole name, by reading it in pieces or taking its number
+// away. They stay if there's no other way to read the request, as in "Total Umoja 2 Kencom".
 fn with_whole_names(readings: [Reading]) -> List<Reading> {
   claim every reading in result { readings.has(reading) }
 

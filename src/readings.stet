@@ -27,7 +27,7 @@ pub data Reading {
   neighborhood_typos: Int,
   exact_neighborhoods: Int,
   phrases: Int,       // how many phrases the request was divided into
-  splits: Size,       // how often those split a stage's whole name, or take its number from it
+  splits: Size,       // how often those split a stage's whole name
   misreadings: Size,  // how many are misspelled, and have a word of an exactly typed stage's name
 }
 

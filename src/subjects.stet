@@ -9,11 +9,11 @@ import ./vocabulary { Match, Meaning, Vocabulary }
 part grammar/subjects
 
 // How a meaning would pass over a stage's name that was typed exactly.
-pub type Flaw =
+pub type Oversight =
   | misspelling  // It takes a typo, and the exact name is another stage's.
   | exact_piece  // It takes none, but its stage is named by only a piece of that name.
 
-pub data Subject { meaning: Meaning, typos: Int, flaw: Flaw? }
+pub data Subject { meaning: Meaning, typos: Int, oversight: Oversight? }
 
 // Returns each stage, neighborhood or route that the message may name, with nothing but filler
 // around it. Only those that take the fewest typos count.
@@ -32,14 +32,14 @@ pub fn find(vocabulary: Vocabulary, message: Message) -> List<Subject> {
     if is_closest(vocabulary, message.known, message.words.size, naming) {
       any subject in result {
         subject.meaning == naming.name.found.meaning
-          and if naming.home is none and naming.name.found.typos == 0 { subject.flaw is none }
+          and if naming.home is none and naming.name.found.typos == 0 { subject.oversight is none }
       }
     }
   }
 
-  // A flaw is a misspelling just if its meaning has a typo.
+  // An oversight is a misspelling just if its meaning has a typo.
   claim every subject in result {
-    if subject.flaw is some(flaw) { (flaw == :misspelling) == (subject.typos > 0) }
+    if subject.oversight is some(oversight) { (oversight == :misspelling) == (subject.typos > 0) }
   }
 
   Message { words, known, .. } = message
@@ -49,7 +49,7 @@ pub fn find(vocabulary: Vocabulary, message: Message) -> List<Subject> {
   found.filter(naming => naming.typos() == fewest).map(naming => Subject {
     meaning: naming.name.found.meaning,
     typos: fewest,
-    flaw: naming.flaw(exact, known),
+    oversight: naming.oversight(exact, known),
   })
 }
 
@@ -60,7 +60,7 @@ fn Naming.has(self, at: Int) -> Bool { @name.has(at) or (@home is some(home) and
 fn Naming.typos(self) -> Int { @name.found.typos + (@home?.found.typos else 0) }
 
 // `exact` has the exactly typed stages that the message could be about.
-fn Naming.flaw(self, exact: [StageId], known: [Mention]) -> Flaw? {
+fn Naming.oversight(self, exact: [StageId], known: [Mention]) -> Oversight? {
   if not @misspells_one_of(exact) and not @shortens_one_of(exact, known) { return none }
   if @typos() > 0 { :misspelling } else { :exact_piece }
 }
