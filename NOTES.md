@@ -27,10 +27,10 @@ Where they clash, rule 1 outranks rule 7, and rules 6 and 10 outrank rule 3.
 ## Other rules
 
 ### Words
-- **Spelling.** Case, accents, apostrophes and other punctuation are ignored, and so is a blank
-  message. Bytes of standard input that aren't UTF-8 are punctuation. A stage's or neighborhood's
-  name is forgiven no typo if it has up to 3 characters, one up to 7, and two beyond that. A missing
-  or extra space is a typo. A name's numbers have to be right, and so does a route's name.
+- **Spelling.** Case, accents, apostrophes and other punctuation are ignored, and a name is exact if
+  it's the same after that. A missing or extra space is a typo. A stage's or neighborhood's name is
+  forgiven no typo if it has up to 3 characters, one up to 7, and two beyond that. Its numbers have
+  to be right, and so does a route's name.
 - **Unknown words.** Every word has to be in a name, a neighborhood or a route, or be one of the
   built-in words in src/built_in.stet. Any other is reported, and never skipped.
 - **Direction.** The origin comes first, unless the second stage follows a word for "from". If only
@@ -51,9 +51,9 @@ Where they clash, rule 1 outranks rule 7, and rules 6 and 10 outrank rule 3.
 - **One stage isn't a trip.** A request that's one exact name isn't divided into two stages, except
   at a "to" that the name lacks, as in "Kenyatta to Market". Nor is one that's a stage's exact name
   and its own exact neighborhood, in either order, unless a word for "to" or "from", or a "2", is
-  between them and part of neither. Both are trips if their other words name a place. Filler and
-  routes name one if they spell it, as "ya ya" does Yaya, or are part of its exact name, as in "Kwa
-  Chief Ruai". A neighborhood with no stage gets a list of its stages, and no ride.
+  between them and part of neither. This only holds if the other words name no place. Filler and
+  routes do name one if they spell it, as "ya ya" does Yaya, or are part of its exact name, as in
+  "Kwa Chief Ruai". A neighborhood with no stage gets a list of its stages, and no ride.
 - **Exact names (rules 1 and 12).** A reading that takes a word of an exactly typed stage's name for
   a misspelled place is left out, if another has fewer such phrases and fewer typos. If that other
   is a trip, it needs as many exact stages, and no more typos in its neighborhoods. If it's the one
@@ -122,10 +122,11 @@ Where they clash, rule 1 outranks rule 7, and rules 6 and 10 outrank rule 3.
   understood. A misspelled meaning picks no choice if the message can be read as a different stage's
   exact name, so "kahwa sukari", which could be the stage Sukari, doesn't pick Total (Kahawa
   Sukari). Nor does a piece of an exact name with its neighborhood, as in "kwa chief ruai" for Chief
-  (Ruai). Either still counts towards fitting several. A limit in an answer changes no choice, but
-  "2 no walking" is refused if that ride walks, and so is any answer whose ride has more matatus
-  than one within its limit.
+  (Ruai). Either still counts towards fitting several. A limit in an answer changes no choice. But
+  the answer is refused if its ride walks for longer, as with "2 no walking" if choice 2 walks, or
+  if another ride within that limit has fewer matatus.
 
-### Files
+### Input
+- A blank message gets no reply, and bytes of standard input that aren't UTF-8 are punctuation.
 - walks.csv is bad if it has an unknown id, minutes that aren't just digits, a walk from a stage to
   itself, or a pair that's listed again in the other order. It needs its header even with no walks.

@@ -15,9 +15,9 @@ request. The network in sample/ is only an illustration, so don't travel by it.
       Walk from Kencom (CBD) to Railways (CBD), 8 min
       Take the 125 towards Ongata Rongai: Railways (CBD) to Ongata Rongai (Rongai), 5 stops
 
-A request names two stages, in English, Swahili or Sheng, so "karren hadi ronga" works too. If
-stages share a name, you can add a neighborhood or a route, as in "total westlands to kangemi" or
-"total to kangemi by 23". A neighborhood counts for more than a route.
+A request names two stages. It can have typos, nicknames and Swahili or Sheng words, as "karren hadi
+ronga" does. If stages share a name, you can add a neighborhood or a route, as in "total westlands
+to kangemi" or "total to kangemi by 23". A neighborhood counts for more than a route.
 
 A ride's walks add up to at most 20 minutes, unless you set your own limit with "walk 30 min", "no
 walking" or "bila kutembea". Within it, you get the fewest matatus, and then the least walking.
@@ -73,8 +73,9 @@ It has CSV files in UTF-8, each with a header. Only walks.csv may be left out.
 The program finds the ways to read a request, sets some aside, and ranks the rest. These things are
 proved for every network and message. The proofs start from the message's cleaned words, and they
 don't rule out a crash or a search that never ends.
-- A stage's name or nickname that you spell exactly is always noticed, and never counts as a typo.
-  In the ranking, a reading with more exactly spelled stages always beats one with fewer.
+- A stage's name or nickname that you spell exactly is always noticed, with no typo counted, unless
+  a limit on walking takes some of its words.
+- In the ranking, a reading with more exactly spelled stages always beats one with fewer.
 - A ride goes from the origin to the destination of one of the best readings, and each part starts
   where the last one ended. Every matatu visits its two stages in that order on a listed route, and
   every walk is a listed one.
@@ -89,13 +90,15 @@ don't rule out a crash or a search that never ends.
 `stet prove --list-claims` lists these claims and the finer ones behind them.
 
 ## What's only tested
-Everything else is only tested, with examples and with random requests. Two slow, plain models of
-the rules are also compared with the program's replies on random networks. That covers:
-- Cleaning the text, which Python's unicodedata does in a sandbox, and reading the files.
+The rest is tested with examples, with random requests, and against slow, plain models of the rules.
+These are the main jobs that are only tested:
+- Cleaning the text, which Python's unicodedata does in a sandbox.
+- Reading the files, and working out which stages are in a neighborhood and which routes have a
+  given name.
 - Noticing misspellings, neighborhoods, routes, a politely typed number and a limit in an answer.
 - Which readings are set aside, such as those that split a stage's name, and how neighborhoods,
   routes and typos rank the rest. Only parts of that are proved.
 - Choosing among rides with as few matatus and as little walking, and the order of the choices.
 - The wording of rides, choices and refusals, and the command's input, output and exit codes.
 
-NOTES.md has the rules in full.
+NOTES.md has the finer rules, and AGENTS.md says where things are in the code.
